@@ -1,0 +1,67 @@
+// Recognizes the lines that begin and end a copy, in any language's comments.
+
+// Every marker has this in it, so a file without it needs no closer look.
+pub const keyword = "passage:"
+
+pub type Edge = begin | end
+
+pub data Marker {
+  edge: Edge,
+  label: Text,
+  // The indentation and comment marks in front of the keyword.
+  lead: List<u8>,
+  // What each line of the copy starts with, if this marker begins it.
+  margin: List<u8>,
+}
+
+// A line that starts as a marker does may still be malformed, as with a label of two words.
+pub type Line = text | marker(Marker) | malformed
+
+const spaces = ascii_set(" \t")
+const label_bytes = ascii_set_where(c => c is 'a'..='z' | 'A'..='Z' | '0'..='9' | '-' | '_' | '.')
+
+// `line` has no line ending.
+pub fn read(line: [u8]) -> Line {
+  (lead, some(after_keyword)) = line.cut_bytes(keyword) else return :text
+  if not is_comment_lead(lead) { return :text }
+
+  (word, arguments) = first_word(after_keyword)
+  edge: Edge = if word == "begin" { :begin } else if word == "end" { :end } else { return :text }
+
+  (name, after_label) = first_word(arguments.trim_start())
+  label = name.utf8() else return :malformed
+  if label.is_empty() or label.starts_with("-") { return :malformed }
+
+  (option, after_option) = first_word(after_label.trim_start())
+  is_bare = option == "bare"
+  closer = if is_bare { after_option.trim() } else { after_label.trim() }
+  if not closer.all(is_punctuation) { return :malformed }
+
+  // After a comment that closes on its own line, the copy is outside the comment.
+  margin = if is_bare or not closer.is_empty() { without_last_mark(lead) } else { lead }
+  :marker(Marker { edge, label, lead, margin })
+}
+
+// A word doesn't end in a dash, so that `setup-->` is a label and the end of a comment.
+fn first_word(text: [u8]) -> ([u8], [u8]) {
+  size = text[..text.skip(0, label_bytes)].trim_end_chars("-").size
+  (text[..size], text[size..])
+}
+
+fn is_punctuation(byte: u8) -> Bool {
+  byte == '\t' or (' ' <= byte <= '~' and not byte.is_letter() and not byte.is_digit())
+}
+
+// A marker that's in a sentence or in quotes is only being talked about.
+fn is_comment_lead(lead: [u8]) -> Bool {
+  if lead.last() is some('`' | '"' | '\'') { return false }
+  lead.all(is_punctuation) or lead.trim().equals_no_case_ascii("rem")
+}
+
+// Turns "  > <!-- " into "  > ".
+fn without_last_mark(lead: [u8]) -> [u8] {
+  marks = lead.trim_end()
+  if marks.is_empty() { return lead }
+  space = marks.find_last_where(byte => spaces.has(byte)) else return []
+  lead[..space + 1]
+}
