@@ -1,0 +1,101 @@
+// A file's contents, cut at its markers.
+import ./markers { Marker }
+import ./wording { Wording, lines_of, without_ending }
+
+pub type Document {
+  pub readonly copies: List<MarkedCopy>,
+  // From the last copy's end marker to the end of the file.
+  pub readonly ending: List<u8>,
+}
+
+pub data MarkedCopy {
+  // From the previous copy's end marker, or the start of the file, through this one's begin marker.
+  before: List<u8>,
+  // The lines between the markers, as they are in the file.
+  body: List<u8>,
+  marker: Marker,
+  line_number: Int,
+  wording: Wording,
+}
+
+// Why a file can't be trusted to say where its copies are, or what they say.
+pub data Flaw { line_number: Int, kind: FlawKind }
+
+pub table FlawKind | message: Str {
+  malformed_marker | "a marker needs one label, made of letters, digits, '-', '_' and '.'"
+  never_ended      | "this copy has no end marker"
+  never_begun      | "this end marker has no begin marker with the same label"
+  nested           | "a copy can't begin inside another"
+  uneven_markers   | "the end marker doesn't have the begin marker's indentation and comment marks"
+  missing_margin   | "this line doesn't have its marker's indentation and comment marks"
+  merge_conflict   | "this copy has an unresolved merge conflict in it"
+}
+
+// A copy whose end marker hasn't been reached yet.
+data OpenCopy { marker: Marker, line_number: Int, start: Size }
+
+const byte_order_mark: [u8; 3] = [0xef, 0xbb, 0xbf]
+
+pub fn Document.parse(contents: [u8]) -> Document {
+  var copies = List<MarkedCopy>(), open: OpenCopy? = none, line_number = 0
+  var outside_start: Size = 0
+  var at: Size = if contents.starts_with(byte_order_mark) { byte_order_mark.size } else { 0 }
+  while at < contents.size {
+    line_end = min(at + contents[at..].find_or_end('\n') + 1, contents.size)
+    line_number += 1
+    match markers.read(without_ending(contents[at..line_end])) {
+      :text => {}
+      :malformed => fail Flaw { line_number, kind: :malformed_marker }
+      :marker(marker) if marker.edge is :begin => {
+        if open is not none { fail Flaw { line_number, kind: :nested } }
+        open = OpenCopy { marker, line_number, start: line_end }
+      }
+      :marker(marker) => {
+        begun = open.take() else fail Flaw { line_number, kind: :never_begun }
+        if marker.label != begun.marker.label { fail Flaw { line_number, kind: :never_begun } }
+        if marker.lead != begun.marker.lead { fail Flaw { line_number, kind: :uneven_markers } }
+
+        body = contents[begun.start..at]
+        copies.push(MarkedCopy {
+          before: contents[outside_start..begun.start],
+          body,
+          marker: begun.marker,
+          line_number: begun.line_number,
+          wording: read_wording(body, begun),
+        })
+
+        outside_start = at
+      }
+    }
+
+    at = line_end
+  }
+
+  if open is some(begun) {
+    fail Flaw { line_number: begun.line_number, kind: :never_ended }
+  }
+
+  Document { copies, ending: contents[outside_start..] }
+}
+
+fn read_wording(body: [u8], begun: OpenCopy) -> Wording {
+  margin = begun.marker.margin
+  var wording = Wording()
+  for index, whole_line in lines_of(body) {
+    line_number = begun.line_number + index + 1
+    line = without_ending(whole_line)
+    if line.starts_with("<<<<<<< ") or line.starts_with(">>>>>>> ") {
+      fail Flaw { line_number, kind: :merge_conflict }
+    }
+
+    if line.strip_prefix(margin) is some(text) {
+      wording.extend(text)
+    } else if not line.trim().is_empty() and line.trim_end() != margin.trim_end() {
+      fail Flaw { line_number, kind: :missing_margin }
+    }
+
+    wording.push('\n')
+  }
+
+  wording
+}

@@ -1,0 +1,24 @@
+// What a copy says, without its file's indentation, comment marks and style of line ending. Each
+// line ends in LF. It's bytes, since a file needn't be UTF-8.
+pub type Wording = List<u8>
+
+// Splits after each LF, so every line keeps its ending. The last may have none.
+pub fn lines_of(text: [u8]) -> List<[u8]> {
+  var lines = List<[u8]>(), start = 0
+  while start < text.size {
+    end = min(start + text[start..].find_or_end('\n') + 1, text.size)
+    lines.push(text[start..end])
+    start = end
+  }
+
+  lines
+}
+
+pub fn without_ending(line: [u8]) -> [u8] { line.trim_end_chars(line_endings) }
+
+const line_endings = ascii_set("\r\n")
+
+test "the lines of a text make up that text" (text: List<u8>) {
+  expect lines_of(text).join("") == text
+  expect lines_of(text).all(line => (line.find('\n') else line.size - 1) == line.size - 1)
+}
