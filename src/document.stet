@@ -61,7 +61,7 @@ pub fn Document.parse(contents: [u8]) -> Document {
           body,
           marker: begun.marker,
           line_number: begun.line_number,
-          wording: read_wording(body, begun),
+          wording: read_wording(body, begun.marker.margin, begun.line_number),
         })
 
         outside_start = at
@@ -78,11 +78,10 @@ pub fn Document.parse(contents: [u8]) -> Document {
   Document { copies, ending: contents[outside_start..] }
 }
 
-fn read_wording(body: [u8], begun: OpenCopy) -> Wording {
-  margin = begun.marker.margin
+fn read_wording(body: [u8], margin: [u8], marker_line_number: Int) -> Wording {
   var wording = Wording()
   for index, whole_line in lines_of(body) {
-    line_number = begun.line_number + index + 1
+    line_number = marker_line_number + index + 1
     line = without_ending(whole_line)
     if line.starts_with("<<<<<<< ") or line.starts_with(">>>>>>> ") {
       fail Flaw { line_number, kind: :merge_conflict }
@@ -98,4 +97,49 @@ fn read_wording(body: [u8], begun: OpenCopy) -> Wording {
   }
 
   wording
+}
+
+pub fn Document.contents(self) -> List<u8> {
+  var contents = List<u8>()
+  for marked in @copies {
+    contents.extend(marked.before)
+    contents.extend(marked.body)
+  }
+
+  contents.extend(@ending)
+  contents
+}
+
+// Why a wording can't be written in a copy.
+pub table Misfit | message: Str {
+  ends_comment   | "the wording has */ in it, which would end this comment"
+  misread        | "a line of the wording would be read as a marker here"
+}
+
+pub fn Document.reword(edit self, index: Size, wording: Wording) {
+  require index < @copies.size
+
+  body = @copies[index].body_for(wording)
+  @copies[index].body = body
+  @copies[index].wording = wording
+}
+
+fn MarkedCopy.body_for(self, wording: Wording) -> List<u8> {
+  margin = @marker.margin
+  line_ending = if @before.ends_with("\r\n") { "\r\n" } else { "\n" }
+  var body = List<u8>()
+  for whole_line in lines_of(wording) {
+    text = without_ending(whole_line)
+    line = if text.is_empty() { copy margin.trim_end() } else { concat([margin, text]) }
+    if markers.read(line) is not :text { fail Misfit.misread }
+    body.extend(line)
+    body.extend(line_ending)
+  }
+
+  if margin.trim() == "*" and body.contains("*/") { fail Misfit.ends_comment }
+
+  // If the copy read back as anything else, that would be taken for an edit, and spread.
+  read_back = read_wording(body, margin, @line_number) catch _ { fail Misfit.misread }
+  if read_back != wording { fail Misfit.misread }
+  body
 }

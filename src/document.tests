@@ -46,3 +46,59 @@ test "a line that isn't commented like its marker is a flaw" {
 test "git's conflict markers aren't a wording" {
   expect_flaw("passage:begin a\n<<<<<<< HEAD\nx\npassage:end a\n", 2, :merge_conflict)
 }
+
+fn reworded(text: Str, wording: Str) -> Text {
+  var document = Document.parse(text)
+  document.reword(0, wording.bytes)
+  document.contents().utf8_lossy()
+}
+
+test "a new wording takes on the file's margin and line endings" {
+  expect reworded("a \n\t// passage:begin x\r\n\t// old\r\n\t// passage:end x\nb", "1\n\n 2\n")
+    == "a \n\t// passage:begin x\r\n\t// 1\r\n\t//\r\n\t//  2\r\n\t// passage:end x\nb"
+}
+
+test "a wording that would end its comment is refused" {
+  expect reworded(" * passage:begin x\n * passage:end x\n", "rm src/*/tmp\n") fails :ends_comment
+  expect reworded(" *passage:begin x\n *passage:end x\n", "/usr\n") fails :ends_comment
+}
+
+test "a wording that wouldn't read back is refused" {
+  wording = each("# passage:end x\n", "<<<<<<< HEAD\n")
+  expect reworded("passage:begin x\npassage:end x\n", wording) fails :misread
+}
+
+table Style | lead: Str | closer: Str | ending: Str {
+  markdown  | "<!-- "   | " -->"      | "\n"
+  quoted    | "> <!-- " | " -->"      | "\n"
+  shell     | "  # "    | ""          | "\n"
+  windows   | "\t// "   | ""          | "\r\n"
+  tight     | ";"       | ""          | "\n"
+}
+
+fn Style.empty_copy(self, label: Str) -> Text {
+  ["begin", "end"].map(edge => "{@lead}passage:{edge} {label}{@closer}{@ending}").join("")
+}
+
+fn one_line(bytes: [u8]) -> List<u8> {
+  bytes.filter(byte => byte is not '\n' | '\r' | ':' | '<' | '>') + ['\n']
+}
+
+test "any wording reads back, and all that's around it stays" (
+  style: Style,
+  outside: List<u8>,
+  lines: List<List<u8>>,
+) {
+  around = one_line(outside)
+  contents = concat([around, style.empty_copy("a"), around, style.empty_copy("b"), outside])
+  var document = Document.parse(contents)
+  expect document.contents() == contents
+
+  wording = lines.flat_map(line => one_line(line))
+  document.reword(0, wording)
+  written = document.contents()
+  expect Document.parse(written).copies.map(marked => marked.wording) == [wording, []]
+
+  cut = around.size + lines_of(style.empty_copy("a"))[0].size
+  expect written.starts_with(contents[..cut]) and written.ends_with(contents[cut..])
+}
