@@ -1,0 +1,80 @@
+// In these tests, a slash ends each line.
+fn combined(base: Str, ours: Str, theirs: Str) -> Text? {
+  [b, o, t] = [base, ours, theirs].map(text => text.replace("/", "\n").into_bytes()) else panic("")
+  merged = combine(b, o, t)
+  expect combine(b, t, o) == merged
+  merged.map(wording => wording.utf8_lossy().replace("\n", "/"))
+}
+
+test "edits to different lines combine, even neighboring ones" {
+  expect combined("a/b/c/", "A/b/c/", "a/b/C/") == "A/b/C/"
+  expect combined("a/b/c/", "A/b/c/", "a/B/c/") == "A/B/c/"
+  expect combined("a/b/c/", "a/c/", "a/b/C/") == "a/C/"
+  expect combined("a/b/", "a/new/b/", "A/B/") == "A/new/B/"
+}
+
+test "an edit that both made is made once" {
+  expect combined("a/b/c/", "A/B/c/", "a/B/C/") == "A/B/C/"
+  expect combined("get node/b/", "get node 20/new/b/", "get node/new/b/") == "get node 20/new/b/"
+}
+
+test "different edits to one line conflict" {
+  expect combined("a/b/", "a/B/", "a/X/") is none
+  expect combined("a/b/", "a/", "a/X/") is none
+  expect combined("a/b/", "a/b/c/", "a/b/d/") is none
+  expect combined("", "a/", "b/") is none
+}
+
+test "an edit to a line that the other side moved conflicts" {
+  expect combined("a/b/c/d/", "b/c/d/a/", "A/b/c/d/") is none
+}
+
+test "the blank lines and fences of a guide don't confuse it" {
+  expect combined(
+    "Get://```/fetch/```//Run://```/go/```/",
+    "Get://```/fetch/```//Build://```/make/```//Run://```/go/```/",
+    "Get://```/fetch -a/```//Run://```/go -v/```/",
+  ) == "Get://```/fetch -a/```//Build://```/make/```//Run://```/go -v/```/"
+}
+
+type Edit = keep | reword | delete | add_before
+
+fn edited_line(at: Int, change: Edit) -> Text {
+  line = "step {at} of{at} many{at}"
+  match change {
+    :keep => "{line}/"
+    :reword => "{line} now/"
+    :delete => ""
+    :add_before => "new{at}/{line}/"
+  }
+}
+
+test "edits that are shared out between two sides all come back" (edits: List<(Edit, Bool)>) {
+  var base = "", ours = "", theirs = "", both = ""
+  for at, (change, is_ours) in edits {
+    // A deletion and an addition with nothing between them would be a rewording.
+    gap = if change is :delete { "gap {at}/" } else { "" }
+    base += edited_line(at, :keep) + gap
+    ours += edited_line(at, if is_ours { change } else { :keep }) + gap
+    theirs += edited_line(at, if is_ours { :keep } else { change }) + gap
+    both += edited_line(at, change) + gap
+  }
+
+  expect combined(base, ours, theirs) == both
+}
+
+type Letter = u8 where 'a' <= it <= 'e'
+
+fn wording_of(letters: [Letter]) -> Wording { letters.flat_map(letter => [letter, '\n']) }
+
+test "no new line is dropped and none is invented, even among repeated lines" (
+  base: List<Letter>,
+  ours: List<Letter>,
+  theirs: List<Letter>,
+) {
+  expect slots(lines_of(wording_of(base)), wording_of(ours)).join("") == wording_of(ours)
+
+  merged = combine(wording_of(base), wording_of(ours), wording_of(theirs)) else return
+  expect (ours + theirs).all(letter => base.has(letter) or merged.has(letter))
+  expect merged.all(byte => byte == '\n' or (ours + theirs).any(letter => letter == byte))
+}
