@@ -2,6 +2,8 @@
 // line ends in LF. It's bytes, since a file needn't be UTF-8.
 pub type Wording = List<u8>
 
+pub fn is_blank(wording: Wording) -> Bool { wording.all(byte => byte.is_space()) }
+
 // Splits after each LF, so every line keeps its ending. The last may have none.
 pub fn lines_of(text: [u8]) -> List<[u8]> {
   var lines = List<[u8]>(), start = 0

@@ -1,0 +1,113 @@
+// The rules for one passage: what its copies should say, and which of them may be rewritten.
+import ./merge
+import ./trail { Sighting, Trail, Trails }
+import ./wording { Wording, is_blank }
+
+pub type Passage {
+  // It's none until the copies first agree.
+  pub readonly agreed: Wording? = none,
+  // Each wording that was ever agreed, taken in or written over, once, with the oldest first.
+  pub readonly history: List<Wording> = [],
+  // A conflict stays even if one side of it goes away, as it does for a moment during some saves.
+  pub readonly is_stopped: Bool = false,
+  trails: Trails = Map(),
+}
+
+pub fn Passage.new() -> Passage { Passage {} }
+
+// How a copy compares with what's remembered.
+pub type Standing =
+  | current
+  | behind                 // nobody has edited it, so it can be brought up to date
+  | edited(base: Wording)  // it has a new wording, which was made from `base`
+  | emptied                // its text was deleted, and its markers were left
+  | unmatched              // it's new, and it doesn't have the agreed wording
+
+pub fn Passage.standings(self, copies: [Sighting]) -> List<Standing> {
+  trails = trail.follow(@trails, @history, copies)
+  List.filled_by(copies.size, at => @standing(trails[at], copies[at].wording))
+}
+
+fn Passage.standing(self, trail: Trail, wording: Wording) -> Standing {
+  if @agreed is none { return :unmatched }
+  if @agreed == wording { return :current }
+  if trail.is_at(@history, wording) { return :behind }
+  if is_blank(wording) {
+    return if trail.held.is_empty() { :behind } else { :emptied }
+  }
+
+  latest = trail.held.last() else return :unmatched
+  :edited(@history[latest])
+}
+
+// Returns the positions of the copies that should be given the agreed wording.
+pub fn Passage.due_for_update(self, copies: [Sighting]) -> List<Size> {
+  var due = List<Size>()
+  if @is_stopped { return due }
+  for at, standing in @standings(copies) {
+    if standing is :behind { due.push(at) }
+  }
+
+  due
+}
+
+// Takes the edits in `copies` into the agreed wording, or stops the passage if they conflict.
+pub fn Passage.reconcile(edit self, copies: [Sighting]) {
+  if @agreed is none { @agree_at_first(copies) }
+  if @is_stopped { return }
+
+  agreed = @agreed else return
+  standings = @standings(copies)
+  combined = combine_edits(agreed, copies, standings) else {
+    @is_stopped = true
+    return
+  }
+
+  @record(copies, standings)
+  @agree(combined)
+}
+
+fn Passage.agree_at_first(edit self, copies: [Sighting]) {
+  first = copies.first_where(seen => not is_blank(seen.wording)) else return
+  if copies.all(seen => is_blank(seen.wording) or seen.wording == first.wording) {
+    @agree(first.wording)
+  }
+}
+
+// Edits that would leave nothing between them count as a conflict.
+fn combine_edits(agreed: Wording, copies: [Sighting], standings: [Standing]) -> Wording? {
+  var combined = copy agreed
+  for at, standing in standings {
+    if standing is :edited(base) {
+      combined = try merge.combine(base, combined, copies[at].wording)
+    }
+  }
+
+  if is_blank(combined) { none } else { combined }
+}
+
+// Moves each copy's trail on to the wording that it has now, unless it's waiting for someone.
+fn Passage.record(edit self, copies: [Sighting], standings: [Standing]) {
+  var trails = trail.follow(@trails, @history, copies)
+  for at, seen in copies {
+    match standings[at] {
+      :current | :behind => trails[at].hold(@remember(seen.wording))
+      :edited(_) => trails[at] = Trail { held: [@remember(seen.wording)] }
+      :emptied | :unmatched => {}
+    }
+  }
+
+  trail.put_back(edit @trails, copies, trails)
+}
+
+fn Passage.agree(edit self, wording: Wording) {
+  _ = @remember(wording)
+  @agreed = wording
+}
+
+// Returns the wording's position in the history.
+fn Passage.remember(edit self, wording: Wording) -> Size {
+  if @history.find(wording) is some(position) { return position }
+  @history.push(wording)
+  @history.size - 1
+}

@@ -1,0 +1,120 @@
+// A passage and its copies, with no files. In these tests, a slash ends each line.
+type Desk { passage: Passage = Passage {}, copies: List<Sighting> = [] }
+
+fn as_wording(text: Str) -> Wording { text.replace("/", "\n").into_bytes() }
+
+fn Desk.new(texts: [Str]) -> Desk {
+  var desk = Desk {}
+  for text in texts { desk.add(text) }
+  desk.sync()
+  desk
+}
+
+fn Desk.add(edit self, text: Str) {
+  @copies.push(Sighting { path: "file{@copies.size}", line_number: 1, wording: as_wording(text) })
+}
+
+fn Desk.write(edit self, at: Size, text: Str) { @copies[at].wording = as_wording(text) }
+
+fn Desk.sync(edit self) {
+  @passage.reconcile(@copies)
+  for at in @passage.due_for_update(@copies) {
+    @copies[at].wording = @passage.agreed else panic("a copy is due with nothing agreed")
+  }
+
+  @passage.reconcile(@copies)
+}
+
+fn Desk.save(edit self, at: Size, text: Str) {
+  @write(at, text)
+  @sync()
+}
+
+fn Desk.texts(self) -> List<Text> {
+  @copies.map(seen => seen.wording.utf8_lossy().replace("\n", "/"))
+}
+
+fn Desk.all_say(self, text: Str) -> Bool { @texts().all(said => said == text) }
+fn Desk.standings(self) -> List<Standing> { @passage.standings(@copies) }
+
+test "an edit spreads from any copy" {
+  var desk = Desk(["a/b/", "a/b/", "a/b/"])
+  desk.save(each(0..3), "a/B/")
+  expect desk.all_say("a/B/")
+  desk.save(each(0..3), "a/B/c/")
+  expect desk.all_say("a/B/c/")
+}
+
+test "edits to different lines are combined" {
+  var desk = Desk(["a/b/c/", "a/b/c/", "a/b/c/"])
+  desk.write(0, "A/b/c/")
+  desk.write(1, "a/B/c/")
+  desk.save(2, "a/b/C/")
+  expect desk.all_say("A/B/C/")
+}
+
+test "a conflict stops the passage, even if one side goes away" {
+  var desk = Desk(["a/b/", "a/b/", "a/b/"])
+  desk.write(1, "X/b/")
+  desk.save(2, "Y/b/")
+  expect desk.passage.is_stopped and desk.texts() == ["a/b/", "X/b/", "Y/b/"]
+
+  _ = desk.copies.pop()
+  desk.add("")
+  desk.copies[2].path = "another"
+  desk.sync()
+  expect desk.passage.is_stopped and desk.texts() == ["a/b/", "X/b/", ""]
+}
+
+test "edits that delete every line between them conflict" {
+  var desk = Desk(["a/b/", "a/b/"])
+  desk.write(0, "a/")
+  desk.save(1, "b/")
+  expect desk.passage.is_stopped and desk.texts() == ["a/", "b/"]
+}
+
+test "a new empty copy is filled in" {
+  var desk = Desk(["", "a/"])
+  desk.add(each("", " /"))
+  desk.sync()
+  expect desk.all_say("a/")
+}
+
+test "copies that differ from the start are left alone" {
+  desk = Desk(["a/", "b/", ""])
+  expect desk.texts() == ["a/", "b/", ""] and desk.passage.agreed is none
+}
+
+test "a new copy that differs neither spreads, nor is replaced, nor holds up the others" {
+  var desk = Desk(["a/", "a/"])
+  desk.add("mine/")
+  desk.save(0, "A/")
+  expect desk.texts() == ["A/", "A/", "mine/"] and desk.standings()[2] is :unmatched
+}
+
+test "emptying or deleting a copy leaves the others" {
+  var desk = Desk(["a/", "a/", "a/"])
+  desk.save(0, "/")
+  _ = desk.copies.pop()
+  desk.sync()
+  expect desk.texts() == ["/", "a/"] and desk.standings()[0] is :emptied
+}
+
+test "a copy that was away catches up, and brings its own edit" {
+  var desk = Desk(["a/b/", "a/b/"])
+  _ = desk.copies.pop()
+  desk.save(0, "A/b/")
+  (back, expected) = each(("a/b/", "A/b/"), ("a/B/", "A/B/"))
+  desk.add(back)
+  desk.sync()
+  expect desk.all_say(expected)
+}
+
+test "a copy that's pasted above another in the same file isn't taken for an edit of it" {
+  var desk = Desk(["a/", "a/"])
+  desk.copies.insert(0, Sighting { ..desk.copies[0], wording: as_wording("mine/") })
+  desk.sync()
+  expect desk.texts() == ["mine/", "a/", "a/"]
+  desk.save(1, "A/")
+  expect desk.texts() == ["mine/", "A/", "A/"]
+}
