@@ -20,6 +20,7 @@ pub type Standing =
   | current
   | behind                 // nobody has edited it, so it can be brought up to date
   | edited(base: Wording)  // it has a new wording, which was made from `base`
+  | returned               // it went back to an earlier wording, which has to be confirmed
   | emptied                // its text was deleted, and its markers were left
   | unmatched              // it's new, and it doesn't have the agreed wording
 
@@ -36,8 +37,11 @@ fn Passage.standing(self, trail: Trail, wording: Wording) -> Standing {
     return if trail.held.is_empty() { :behind } else { :emptied }
   }
 
-  latest = trail.held.last() else return :unmatched
-  :edited(@history[latest])
+  if @history.has(wording) { return :returned }
+  if trail.held.is_empty() { return :unmatched }
+
+  base = trail.base_of(@history, wording) else return :returned
+  :edited(base)
 }
 
 // Returns the positions of the copies that should be given the agreed wording.
@@ -93,6 +97,7 @@ fn Passage.record(edit self, copies: [Sighting], standings: [Standing]) {
     match standings[at] {
       :current | :behind => trails[at].hold(@remember(seen.wording))
       :edited(_) => trails[at] = Trail { held: [@remember(seen.wording)] }
+      :returned => trails[at].unconfirmed = seen.wording
       :emptied | :unmatched => {}
     }
   }

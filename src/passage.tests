@@ -118,3 +118,76 @@ test "a copy that's pasted above another in the same file isn't taken for an edi
   desk.save(1, "A/")
   expect desk.texts() == ["mine/", "A/", "A/"]
 }
+
+// The second file's editor was opened before the first file's edit spread.
+fn desk_with_old_buffer() -> Desk {
+  var desk = Desk(["get node 18/run it/done/", "get node 18/run it/done/", ""])
+  desk.save(0, "get node 20/run it/done/")
+  desk
+}
+
+test "going back to an earlier wording doesn't spread, and doesn't hold up the others" {
+  var desk = desk_with_old_buffer()
+  at = each(0, 1)
+  desk.save(at, "get node 18/run it/done/")
+  expect desk.standings()[at] is :returned and desk.texts()[2] == "get node 20/run it/done/"
+
+  desk.save(2, "get node 20/run it/enjoy/")
+  expect desk.texts()[at] == "get node 18/run it/done/"
+  expect desk.texts()[1 - at] == "get node 20/run it/enjoy/"
+}
+
+test "an old buffer's own edit spreads, and doesn't undo what it missed" {
+  var desk = desk_with_old_buffer()
+  if each(true, false) { desk.save(1, "get node 18/run it/done/") }
+  desk.save(1, "get node 18/run it twice/done/")
+  expect desk.all_say("get node 20/run it twice/done/")
+
+  // She still hasn't reloaded it.
+  desk.save(0, "get node 20/run it twice/enjoy/")
+  desk.save(1, "get node 18/run it three times/done/")
+  expect desk.all_say("get node 20/run it three times/enjoy/")
+}
+
+test "an old buffer's edit to the line that it missed is a conflict" {
+  var desk = desk_with_old_buffer()
+  desk.save(1, "install node 18/run it/done/")
+  expect desk.passage.is_stopped and desk.texts()[0] == "get node 20/run it/done/"
+}
+
+test "a reloaded buffer may edit the line that has just changed" {
+  var desk = desk_with_old_buffer()
+  text = each("install node 20/run it/done/", "get node 22/run it/done/", "run it/done/")
+  desk.save(1, text)
+  expect desk.all_say(text)
+}
+
+test "an author may take back her own change along with another edit" {
+  var desk = desk_with_old_buffer()
+  desk.save(0, "get node 18/run it twice/done/")
+  expect desk.all_say("get node 18/run it twice/done/")
+}
+
+test "editing a wording that's waiting to be confirmed doesn't confirm it" {
+  var desk = desk_with_old_buffer()
+  desk.save(0, "get node 18/run it/done/")
+  desk.save(0, "get node 18/run it twice/done/")
+  expect desk.standings()[0] is :returned and desk.texts()[1] == "get node 20/run it/done/"
+}
+
+test "undoing most of someone's change asks for confirmation, and isn't quietly redone" {
+  (before, after, undone) = each(
+    ("a/", "a/short/a much longer line/", "a/short/"),
+    ("a/short/z/a much longer line/", "a/z/", "a/z/a much longer line/"),
+  )
+  var desk = Desk([before, before])
+  desk.save(0, after)
+  desk.save(1, undone)
+  expect desk.texts() == [after, undone] and desk.standings()[1] is :returned
+}
+
+test "typing in a buffer that still has the empty markers doesn't replace the passage" {
+  var desk = Desk(["get node/run it/", ""])
+  desk.save(1, "mine/")
+  expect desk.texts() == ["get node/run it/", "mine/"]
+}

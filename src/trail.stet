@@ -1,13 +1,17 @@
 // What's remembered about each copy, and how it's found again after its file changes.
-import ./wording { Wording }
+import ./merge
+import ./wording { Wording, distance, lines_of }
 
 // A copy as it is in its file now.
 pub data Sighting { path: Text, line_number: Int, wording: Wording }
 
 pub data Trail {
   // The wordings that this copy has had since someone last edited it, as positions in its passage's
-  // history, with the latest last. It's empty for a new copy.
+  // history, with the latest last. An editor that has the file open may have any of them. It's
+  // empty for a new copy.
   held: List<Size> = [],
+  // The wording that it went back to, while that's waiting to be confirmed.
+  unconfirmed: Wording? = none,
 }
 
 // The trails of one passage's copies, in the order that they have in each file. A file that has
@@ -17,10 +21,41 @@ pub type Trails = Map<Text, List<Trail>>
 pub fn Trail.hold(edit self, position: Size) {
   @held.retain(earlier => earlier != position)
   @held.push(position)
+  @unconfirmed = none
 }
 
 pub fn Trail.is_at(self, history: [Wording], wording: Wording) -> Bool {
   @held.last() is some(position) and history[position] == wording
+}
+
+// Returns the wording that `edited` was made from, which is taken to be the nearest that the copy
+// has held, or the latest of those that are as near. Returns none if it may be going back to an
+// earlier wording on purpose.
+pub fn Trail.base_of(self, history: [Wording], edited: Wording) -> Wording? {
+  require not @held.is_empty()
+
+  newest_first = @held.reversed()
+  nearest = newest_first.min_by(position => distance(history[position], edited))
+    else panic("the copy has held a wording")
+  base = history[nearest]
+  if @unconfirmed is some(waiting) and distance(waiting, edited) < distance(base, edited) {
+    return none
+  }
+
+  latest = history[newest_first[0]]
+  if base != latest and shares_a_change(base, latest, edited) { return none }
+  base
+}
+
+// A buffer that was opened at `base` wouldn't have the changes that were made since. One that has
+// some of them was more likely reloaded, and then had the others undone.
+fn shares_a_change(base: Wording, latest: Wording, edited: Wording) -> Bool {
+  (base_lines, latest_lines) = (Set.of(lines_of(base)), Set.of(lines_of(latest)))
+  has_a_new_line = lines_of(edited).any(line => {
+    latest_lines.has(line) and not base_lines.has(line) and line.any(byte => byte.is_letter())
+  })
+
+  has_a_new_line or merge.combine(base, latest, edited) == latest
 }
 
 // Returns a trail for each of `copies`.

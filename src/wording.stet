@@ -1,3 +1,5 @@
+import diff
+
 // What a copy says, without its file's indentation, comment marks and style of line ending. Each
 // line ends in LF. It's bytes, since a file needn't be UTF-8.
 pub type Wording = List<u8>
@@ -19,6 +21,27 @@ pub fn lines_of(text: [u8]) -> List<[u8]> {
 pub fn without_ending(line: [u8]) -> [u8] { line.trim_end_chars(line_endings) }
 
 const line_endings = ascii_set("\r\n")
+
+// How many words, spaces and marks have to be removed or added to turn one into the other.
+pub fn distance(from: Wording, to: Wording) -> Int {
+  diff.items(tokens(from), tokens(to)).count(change => change is not :same(_, _))
+}
+
+const word_bytes = ascii_set_where(c => c is 'a'..='z' | 'A'..='Z' | '0'..='9')
+
+fn tokens(text: [u8]) -> List<[u8]> {
+  var found = List<[u8]>(), start = 0
+  while start < text.size {
+    end = max(text.skip(start, word_bytes), start + 1)
+    found.push(text[start..end])
+    start = end
+  }
+
+  found
+}
+
+expect distance("get node 18\n".bytes, "get node 20\n".bytes) == 2
+expect distance("a\nb\n".bytes, "a\n\nb\n".bytes) == 1
 
 test "the lines of a text make up that text" (text: List<u8>) {
   expect lines_of(text).join("") == text
