@@ -58,6 +58,13 @@ pub fn Passage.due_for_update(self, copies: [Sighting]) -> List<Size> {
 // Takes the edits in `copies` into the agreed wording, or stops the passage if they conflict.
 pub fn Passage.reconcile(edit self, copies: [Sighting]) {
   if @agreed is none { @agree_at_first(copies) }
+  if @is_settled_by_hand(copies) {
+    // A copy that's away took no part in this, so it has to be treated as new if it comes back.
+    @trails.retain((path, _) => copies.any(seen => seen.path == path))
+    @agree(copies[0].wording)
+    @is_stopped = false
+  }
+
   if @is_stopped { return }
 
   agreed = @agreed else return
@@ -76,6 +83,17 @@ fn Passage.agree_at_first(edit self, copies: [Sighting]) {
   if copies.all(seen => is_blank(seen.wording) or seen.wording == first.wording) {
     @agree(first.wording)
   }
+}
+
+// If someone has made every copy the same, as a checkout of another branch does, there's nothing
+// to spread, and so nothing to ask.
+fn Passage.is_settled_by_hand(self, copies: [Sighting]) -> Bool {
+  if copies.size < 2 or is_blank(copies[0].wording) { return false }
+  if copies.any(seen => seen.wording != copies[0].wording) { return false }
+
+  standings = @standings(copies)
+  if standings.any(standing => standing is :behind) { return false }
+  @is_stopped or standings.any(standing => standing is :returned | :unmatched)
 }
 
 // Edits that would leave nothing between them count as a conflict.
@@ -103,6 +121,40 @@ fn Passage.record(edit self, copies: [Sighting], standings: [Standing]) {
   }
 
   trail.put_back(edit @trails, copies, trails)
+}
+
+// Why a choice or a confirmation was refused.
+pub table Refusal    | message: Str {
+  blank              | "that copy is empty, and choosing it would empty the others"
+  in_conflict        | "it has conflicting edits, so one copy has to be chosen"
+  nothing_to_confirm | "no copy is waiting to be confirmed"
+  several_to_confirm | "its copies went back to different wordings, so one has to be chosen"
+}
+
+// Makes `wording` the agreed one, and every one of `copies` due to get it, whatever it says now.
+pub fn Passage.choose(edit self, copies: [Sighting], wording: Wording) {
+  if is_blank(wording) { fail Refusal.blank }
+
+  @record(copies, List.filled(copies.size, Standing.behind))
+  @agree(wording)
+  @is_stopped = false
+}
+
+// Lets an earlier wording spread. Unlike `choose`, it leaves the copies that have other troubles.
+pub fn Passage.confirm(edit self, copies: [Sighting]) {
+  if @is_stopped { fail Refusal.in_conflict }
+
+  var standings = @standings(copies)
+  first = standings.find(:returned) else fail Refusal.nothing_to_confirm
+  wording = copies[first].wording
+  for at, seen in copies {
+    if standings[at] is not :returned { continue }
+    if seen.wording != wording { fail Refusal.several_to_confirm }
+    standings[at] = :edited(wording)
+  }
+
+  @record(copies, standings)
+  @agree(wording)
 }
 
 fn Passage.agree(edit self, wording: Wording) {

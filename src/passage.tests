@@ -191,3 +191,94 @@ test "typing in a buffer that still has the empty markers doesn't replace the pa
   desk.save(1, "mine/")
   expect desk.texts() == ["get node/run it/", "mine/"]
 }
+
+fn desk_in_conflict() -> Desk {
+  var desk = Desk(["a/", "a/", "a/"])
+  desk.write(1, "X/")
+  desk.save(2, "Y/")
+  desk
+}
+
+test "choosing ends a conflict, and the wordings that lost stay in the history" {
+  var desk = desk_in_conflict()
+  chosen = each("a/", "X/", "Y/")
+  desk.passage.choose(desk.copies, as_wording(chosen))
+  desk.sync()
+  expect desk.all_say(chosen)
+  expect desk.passage.history == ["a/", "X/", "Y/"].map(text => as_wording(text))
+}
+
+test "saving the wording that lost once more doesn't overturn the choice" {
+  var desk = desk_in_conflict()
+  desk.passage.choose(desk.copies, as_wording("X/"))
+  desk.sync()
+  desk.save(2, "Y/")
+  expect desk.texts() == ["X/", "X/", "Y/"] and desk.standings()[2] is :returned
+}
+
+test "a confirmed wording spreads, but not over a new copy that differs" {
+  var desk = Desk(["a/", "a/"])
+  desk.add("mine/")
+  desk.save(0, "b/")
+  desk.save(1, "a/")
+  desk.passage.confirm(desk.copies)
+  desk.sync()
+  expect desk.texts() == ["a/", "a/", "mine/"]
+}
+
+test "a choice or a confirmation has to make sense" {
+  var stopped = desk_in_conflict()
+  expect stopped.passage.choose(stopped.copies, as_wording(" /")) fails :blank
+  expect stopped.passage.confirm(stopped.copies) fails :in_conflict
+
+  var desk = Desk(["a/", "a/"])
+  expect desk.passage.confirm(desk.copies) fails :nothing_to_confirm
+  for text in ["b/", "c/", "b/"] { desk.save(0, text) }
+  desk.save(1, "a/")
+  expect desk.passage.confirm(desk.copies) fails :several_to_confirm
+}
+
+test "making every copy the same by hand settles anything" {
+  var desk = desk_in_conflict()
+  text = each("a/", "X/", "Z/")
+  for at in 0..3 { desk.save(at, text) }
+  expect not desk.passage.is_stopped and desk.passage.agreed == as_wording(text)
+}
+
+test "that doesn't spread to a copy that was away" {
+  var desk = Desk(["a/", "a/", "a/"])
+  desk.save(0, "b/")
+  _ = desk.copies.pop()
+  for at in 0..2 { desk.save(at, "a/") }
+  desk.add("b/")
+  desk.sync()
+  expect desk.passage.agreed == as_wording("a/") and desk.texts() == ["a/", "a/", "b/"]
+}
+
+type Writer = Int where 0 <= it < 3
+type Action = edit_and_save(Writer) | reload(Writer) | sync
+
+// Three writers each have one file open, and only ever edit a line of their own. They reload when
+// they feel like it, and the watcher runs when it gets the chance.
+test "however old their buffers are, every writer's last edit ends up in every copy" (
+  actions: List<Action>,
+) {
+  first = "ann 0/bob 0/cy 0/"
+  var desk = Desk([first, first, first]), latest = ["ann 0", "bob 0", "cy 0"].map(line => "{line}")
+  var buffers = desk.texts()
+  for step, action in actions {
+    match action {
+      :edit_and_save(writer) => {
+        line = "{latest[writer].cut(' ').0} {step + 1}"
+        buffers[writer] = buffers[writer].replace("{latest[writer]}/", "{line}/")
+        latest[writer] = line
+        desk.write(writer, buffers[writer])
+      }
+      :reload(writer) => buffers[writer] = desk.texts()[writer]
+      :sync => desk.sync()
+    }
+  }
+
+  desk.sync()
+  expect desk.all_say("{latest.join("/")}/")
+}
