@@ -1,0 +1,49 @@
+// What the writer is told.
+import printf
+import ./passage { Passage, Standing }
+import ./survey { Problem }
+import ./trail { Sighting }
+
+// Files' names and contents mustn't be able to control the terminal.
+pub fn printable(text: Str) -> Text {
+  text.split('\t').map(part => printf.replace_control_chars(part)).join("\t")
+}
+
+pub fn place(seen: Sighting) -> Text { "{printable(seen.path)}:{seen.line_number}" }
+
+pub fn problem(found: Problem) -> Text {
+  line = if found.line_number is some(number) { ":{number}" } else { "" }
+  "{printable(found.path)}{line}: left alone: {found.message}"
+}
+
+pub fn is_in_step(passage: Passage, copies: [Sighting]) -> Bool {
+  not passage.is_stopped and passage.standings(copies).all(standing => standing is :current)
+}
+
+// A heading, and a line for each copy.
+pub fn passage_status(label: Str, passage: Passage, copies: [Sighting]) -> Text {
+  var lines: List<Text> = ["{label}: {heading(passage, copies)}"]
+  for at, standing in passage.standings(copies) {
+    remark = if passage.agreed is none { "" } else { remark_on(standing) }
+    lines.push("  {place(copies[at])}  {remark}".trim_end())
+  }
+
+  lines.join("\n")
+}
+
+fn heading(passage: Passage, copies: [Sighting]) -> Text {
+  if passage.is_stopped { return "stopped by conflicting edits" }
+  if passage.agreed is none { return "no wording has been agreed yet" }
+
+  state = if is_in_step(passage, copies) { "in step" } else { "not in step" }
+  "{copies.size.with_noun("copy", "copies")}, {state}"
+}
+
+table remark_on(standing: Standing) -> Str {
+  :current   => ""
+  :behind    => "hasn't been updated yet"
+  :edited(_) => "was edited"
+  :returned  => "went back to an earlier wording, perhaps from an old editor buffer"
+  :emptied   => "was emptied"
+  :unmatched => "is new, and differs from the agreed wording"
+}

@@ -1,0 +1,100 @@
+// Finds the marked copies below a folder. It never follows a link.
+import io
+import ./document { Document, Flaw }
+import ./markers
+import ./trail { Sighting }
+
+pub data Survey {
+  // The files that have copies, by their paths below the folder.
+  documents: Map<Text, Document> = Map(),
+  problems: List<Problem> = [],
+}
+
+// Why a file or a folder is being left alone.
+pub data Problem { path: Text, line_number: Int? = none, message: Text }
+
+// Looks at each of `paths`, and at all that's below those that are folders. "" is the top.
+pub fn Survey.of(folder: io.Folder, paths: [Text]) -> Survey {
+  var survey = Survey {}
+  for path in survey.list_files(folder, paths) {
+    survey.read(folder, path) catch e {
+      match e {
+        Flaw(flaw) => survey.problems.push(Problem {
+          path,
+          line_number: flaw.line_number,
+          message: flaw.kind.message,
+        })
+        io.Error(error) => survey.note_failure(path, error)
+      }
+    }
+  }
+
+  survey
+}
+
+// Each entry is looked up by itself, so that one that can't be doesn't hide its neighbors.
+fn Survey.list_files(edit self, folder: io.Folder, paths: [Text]) -> List<Text> {
+  var files = List<Text>(), pending = copy paths, visited = Set<Text>()
+  while pending.pop() is some(path) {
+    if not visited.add(path) { continue }
+    {
+      kind = folder.stat(path)?.kind
+      if kind == :file { files.push(path) }
+      if kind == :folder {
+        prefix = if path.is_empty() { "" } else { "{path}/" }
+        for name in folder.list_names(path) { pending.push("{prefix}{name}") }
+      }
+    } catch e {
+      if path.is_empty() { fail e }
+      @note_failure(path, e)
+    }
+  }
+
+  files.sorted()
+}
+
+fn Survey.note_failure(edit self, path: Str, error: io.Error) {
+  match error.reason {
+    :missing | :not_folder | :link => {}  // It was removed or replaced after it was listed.
+    :canceled => fail error
+    else => @problems.push(Problem { path, message: "can't be read: {error.reason}" })
+  }
+}
+
+fn Survey.read(edit self, folder: io.Folder, path: Str) {
+  if not may_have_markers(folder.open(path)) { return }
+  if folder.is_open_for_writing(path) == true {
+    @problems.push(Problem { path, message: "another program is still writing it" })
+    return
+  }
+
+  document = Document.parse(folder.read(path))
+  if not document.copies.is_empty() { @documents[path] = document }
+}
+
+// Reads a piece at a time, since most files have no markers and some are huge. A file that has a
+// zero byte before its first marker isn't text.
+fn may_have_markers(file: io.File) -> Bool {
+  var at: Size = 0, window = List<u8>()
+  while file.next_at(edit at) is some(piece) {
+    window = window.last_items(markers.keyword.size) + piece
+    (before, after) = window.cut_bytes(markers.keyword)
+    if before.has(0) { return false }
+    if after is not none { return true }
+  }
+
+  false
+}
+
+// The copies of each passage, by its label.
+pub fn Survey.passages(self) -> Map<Text, List<Sighting>> {
+  var passages = Map<Text, List<Sighting>>()
+  for path, document in @documents {
+    for marked in document.copies {
+      seen = Sighting { path, line_number: marked.line_number, wording: marked.wording }
+      passages.get_or_insert(marked.marker.label, []).push(seen)
+    }
+  }
+
+  passages
+}
