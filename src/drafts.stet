@@ -1,0 +1,92 @@
+// Replaces a file that an editor may save at any moment, without losing that save.
+//
+// Editors take no lock, so checking a file and then renaming a new one over it could destroy a save
+// that came in between. Here the new contents go in a draft, which trades places with the file in
+// one step. What was in the file can then be checked at leisure, and put back if it has changed.
+//
+// A draft's name has the digests of the old and the new contents. So even after a crash, a draft
+// that holds anything else is known to be someone's save, and is kept.
+import codec
+import file_details
+import io
+import sha256
+
+// A draft has this name while it's being written, and so may hold only a part of its contents.
+const unfinished_name = ".passages-unfinished"
+const draft_prefix = ".passages-draft-"
+
+// Leaves room for the prefix and the digests in a name of 255 bytes.
+const max_name_bytes = 150
+
+// Fails with :changed, and leaves the file as it is, unless it has the `expected` contents.
+pub fn replace_file(folder: io.Folder, path: Str, expected: [u8], contents: [u8]) {
+  metadata = file_details.metadata_in(folder, path) else fail folder.error(path, :changed)
+  if (metadata.mode & 0o222) == 0 { fail folder.error(path, :denied) }
+
+  (parent, name) = split(path)
+  unfinished = "{parent}{unfinished_name}"
+  digests = "{digest(expected)}-{digest(contents)}"
+  draft = "{parent}{draft_prefix}{digests}-{name.first_bytes(max_name_bytes)}"
+  {
+    folder.stage(path, contents, at: unfinished)
+    folder.rename_new(unfinished, draft)
+    trade_places(folder, path, draft, expected)
+  } catch e {
+    // `e` is the failure to report. Whatever can't be removed now is found by a later survey.
+    for leftover in [unfinished, draft] {
+      _ = clear_away(folder, leftover) catch _ { false }
+    }
+
+    fail e
+  }
+
+  _ = clear_away(folder, draft)
+}
+
+fn trade_places(folder: io.Folder, path: Str, draft: Str, expected: [u8]) {
+  if not is_untouched(folder, path, expected) { fail folder.error(path, :changed) }
+
+  // On a disk that can't swap, such as NFS, the check above is the best that can be done.
+  if not folder.swap(draft, path) { return folder.rename(draft, path) }
+
+  if not is_untouched(folder, draft, expected) {
+    _ = folder.swap(draft, path)
+    fail folder.error(path, :changed)
+  }
+}
+
+fn is_untouched(folder: io.Folder, path: Str, expected: [u8]) -> Bool {
+  folder.stat(path)?.kind == :file
+    and folder.is_open_for_writing(path) != true
+    and folder.read(path) == expected
+}
+
+pub fn is_draft(path: Str) -> Bool {
+  name = split(path).1
+  name == unfinished_name or name.starts_with(draft_prefix)
+}
+
+// Returns true if the draft at `path` holds, or is about to hold, something that a person saved.
+pub fn holds_a_save(folder: io.Folder, path: Str) -> Bool {
+  name = split(path).1
+  if name == unfinished_name { return false }
+  if folder.is_open_for_writing(path) == true { return true }
+
+  contents = folder.read(path) catch io.Error { reason: :missing, .. } { return false }
+  not name.contains(digest(contents))
+}
+
+// Removes a draft unless it holds a save, and returns whether it's gone.
+pub fn clear_away(folder: io.Folder, path: Str) -> Bool {
+  if holds_a_save(folder, path) { return false }
+  folder.remove(path, durable: false)
+  true
+}
+
+fn digest(contents: [u8]) -> Text { codec.hex(sha256.sha256(contents)[..16]) }
+
+// Turns "a/b/c" into "a/b/" and "c".
+fn split(path: Str) -> (Str, Str) {
+  slash = path.find_last('/') else return ("", path)
+  (path[..slash + 1], path[slash + 1..])
+}
