@@ -2,9 +2,10 @@
 // attention, and with 2 if the command couldn't be carried out.
 import cli
 import io
-import ./passage { Passage }
+import sockets
+import tasks
 import ./report
-import ./survey { Survey }
+import ./round { Round }
 
 // Keeps marked passages identical across files, wherever they're edited.
 data Options {
@@ -15,31 +16,59 @@ data Options {
 Options is cli.Cli { folder as "-C --folder FOLDER", command as "COMMAND" }
 
 type Command =
+  | sync    // spread the edits that have been made, once
   | status  // list the passages and what needs attention, and change nothing
 
-fn status(folder: io.Folder) -> u8 {
-  survey = Survey.of(folder, [""])
-  var is_all_well = survey.problems.is_empty()
-  for label, copies in survey.passages() {
-    var passage = Passage()
-    passage.reconcile(copies)
-    Console.print(report.passage_status(label, passage, copies))
-    if not report.is_in_step(passage, copies) { is_all_well = false }
+// How long an update that's under way has to finish, after a signal.
+const grace = 10s
+
+fn exit_code(concerns: [Text]) -> u8 {
+  if concerns.is_empty() { 0 } else { 1 }
+}
+
+fn sync(folder: io.Folder) -> u8 {
+  lock = folder.lock()
+  var round = Round.begin(folder, [""])
+  round.finish(folder)
+  _ = take lock
+
+  concerns = round.concerns()
+  for text in round.events + concerns { Console.print(text) }
+  exit_code(concerns)
+}
+
+// The lock is released before anything is printed, so that a pager can't hold up the watcher.
+fn look(folder: io.Folder) -> Round {
+  _lock = folder.lock(shared: true)
+  Round.begin(folder, [""])
+}
+
+fn status(round: Round) -> u8 {
+  for label, copies in round.survey.passages() {
+    Console.print(report.passage_status(label, round.memory.passages[label], copies))
   }
 
-  for problem in survey.problems { Console.print(report.problem(problem)) }
-  if is_all_well { 0 } else { 1 }
+  for problem in round.survey.problems { Console.print(report.problem(problem)) }
+  exit_code(round.concerns())
 }
 
 fn run(top: Path, command: Command) -> u8 {
   folder = io.Folder.open_to_edit(top)
   match command {
-    :status => status(folder)
+    :sync => sync(folder)
+    :status => status(look(folder))
   }
 }
 
 fn main() -> u8 {
   options = cli.read<Options>("passages") catch e { return cli.report(e) }
   top: Path = options.folder?.path() else "."
-  run(top, options.command) catch e { io.report(2, "passages: {e}") }
+  (code, received) = sockets.until_signal([:int, :term, :hup], grace, () => {
+    run(top, options.command) catch e {
+      if tasks.is_canceled() { 2 } else { io.report(2, "passages: {e}") }
+    }
+  })
+
+  if received is some(signal) { Signals.exit_with_signal(signal) }
+  code
 }

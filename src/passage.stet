@@ -1,4 +1,5 @@
 // The rules for one passage: what its copies should say, and which of them may be rewritten.
+import bytes { Bytes }
 import ./merge
 import ./trail { Sighting, Trail, Trails }
 import ./wording { Wording, is_blank }
@@ -13,7 +14,14 @@ pub type Passage {
   trails: Trails = Map(),
 }
 
+pub Passage is Bytes
+
 pub fn Passage.new() -> Passage { Passage {} }
+
+// Whether a passage that was read from the disk makes sense.
+pub fn Passage.is_sound(self) -> Bool {
+  @trails.all((_, trails) => trails.all(trail => trail.held.all(at => at < @history.size)))
+}
 
 // How a copy compares with what's remembered.
 pub type Standing =

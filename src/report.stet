@@ -16,6 +16,23 @@ pub fn problem(found: Problem) -> Text {
   "{printable(found.path)}{line}: left alone: {found.message}"
 }
 
+// A line for each edit that `passage` hasn't taken in yet.
+pub fn edits(label: Str, passage: Passage, copies: [Sighting]) -> List<Text> {
+  var lines = List<Text>()
+  for at, standing in passage.standings(copies) {
+    :edited(base) = standing else continue
+    how = if passage.agreed == base {
+      ""
+    } else {
+      " in an old buffer, and the newer changes are kept"
+    }
+
+    lines.push("{label}: {printable(copies[at].path)} was edited{how}")
+  }
+
+  lines
+}
+
 pub fn is_in_step(passage: Passage, copies: [Sighting]) -> Bool {
   not passage.is_stopped and passage.standings(copies).all(standing => standing is :current)
 }

@@ -1,13 +1,17 @@
 // Finds the marked copies below a folder. It never follows a link.
 import io
 import ./document { Document, Flaw }
+import ./drafts
 import ./markers
+import ./memory
 import ./trail { Sighting }
 
 pub data Survey {
   // The files that have copies, by their paths below the folder.
   documents: Map<Text, Document> = Map(),
   problems: List<Problem> = [],
+  // Drafts that an interrupted update left behind, and that nobody needs.
+  leftovers: List<Text> = [],
 }
 
 // Why a file or a folder is being left alone.
@@ -36,7 +40,7 @@ pub fn Survey.of(folder: io.Folder, paths: [Text]) -> Survey {
 fn Survey.list_files(edit self, folder: io.Folder, paths: [Text]) -> List<Text> {
   var files = List<Text>(), pending = copy paths, visited = Set<Text>()
   while pending.pop() is some(path) {
-    if not visited.add(path) { continue }
+    if path == memory.folder_name or not visited.add(path) { continue }
     {
       kind = folder.stat(path)?.kind
       if kind == :file { files.push(path) }
@@ -62,6 +66,17 @@ fn Survey.note_failure(edit self, path: Str, error: io.Error) {
 }
 
 fn Survey.read(edit self, folder: io.Folder, path: Str) {
+  if drafts.is_draft(path) {
+    if drafts.holds_a_save(folder, path) {
+      message = "it has a save that was made during an update, so take what you need and delete it"
+      @problems.push(Problem { path, message })
+    } else {
+      @leftovers.push(path)
+    }
+
+    return
+  }
+
   if not may_have_markers(folder.open(path)) { return }
   if folder.is_open_for_writing(path) == true {
     @problems.push(Problem { path, message: "another program is still writing it" })
@@ -84,6 +99,15 @@ fn may_have_markers(file: io.File) -> Bool {
   }
 
   false
+}
+
+pub fn Survey.clear_away_drafts(edit self, folder: io.Folder) {
+  for path in replace(edit @leftovers, []) {
+    _ = drafts.clear_away(folder, path) catch e {
+      @problems.push(Problem { path, message: "can't be removed: {e.reason}" })
+      continue
+    }
+  }
 }
 
 // The copies of each passage, by its label.

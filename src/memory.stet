@@ -1,0 +1,41 @@
+// What's remembered between runs, in a hidden folder at the top of the documents.
+import bytes { Bytes }
+import io
+import ./passage { Passage }
+
+pub const folder_name = ".passages"
+const file_name = "{folder_name}/memory"
+
+// By label. A passage is never forgotten, since its copies may come back.
+pub data Memory { passages: Map<Text, Passage> = Map() }
+
+Memory is Bytes { is_saved = true }
+
+pub data Damaged {}
+
+pub Damaged is Shown {
+  fn text(self) -> LogLine {
+    ".passages/memory is damaged. Restore it, or remove it to start again from the files as they are"
+  }
+}
+
+pub fn Memory.load(folder: io.Folder) -> Memory {
+  saved = folder.read(file_name) catch io.Error { reason: :missing, .. } { return Memory {} }
+  memory = bytes.try_decode<Memory>(saved) else fail Damaged {}
+  if not memory.passages.all((_, passage) => passage.is_sound()) { fail Damaged {} }
+  memory
+}
+
+// `previous` is what's on the disk now. Most rounds change nothing, and so needn't wait for a sync.
+pub fn Memory.save(self, folder: io.Folder, previous: Memory) {
+  if self == previous { return }
+
+  // It has text from files that others may not be allowed to read, and describes this checkout
+  // only.
+  if not folder.exists(file_name) {
+    folder.make_folders(folder_name, mode: 0o700)
+    folder.save("{folder_name}/.gitignore", "*\n")
+  }
+
+  folder.save(file_name, bytes.encode(self))
+}
