@@ -90,7 +90,8 @@ test "any wording reads back, and all that's around it stays" (
   lines: List<List<u8>>,
 ) {
   around = one_line(outside)
-  contents = concat([around, style.empty_copy("a"), around, style.empty_copy("b"), outside])
+  last_line = without_ending(around)
+  contents = concat([around, style.empty_copy("a"), around, style.empty_copy("b"), last_line])
   var document = Document.parse(contents)
   expect document.contents() == contents
 

@@ -79,7 +79,7 @@ pub fn holds_a_save(folder: io.Folder, path: Str) -> Bool {
 // Removes a draft unless it holds a save, and returns whether it's gone.
 pub fn clear_away(folder: io.Folder, path: Str) -> Bool {
   if holds_a_save(folder, path) { return false }
-  folder.remove(path, durable: false)
+  folder.remove(path)
   true
 }
 

@@ -4,6 +4,7 @@ import cli
 import io
 import sockets
 import tasks
+import ./decision { Decision }
 import ./report
 import ./round { Round }
 
@@ -16,8 +17,11 @@ data Options {
 Options is cli.Cli { folder as "-C --folder FOLDER", command as "COMMAND" }
 
 type Command =
-  | sync    // spread the edits that have been made, once
+  | sync  // spread the edits that have been made, once
   | status  // list the passages and what needs attention, and change nothing
+  | choose(label: Text, file: Text)  // give every copy the wording in FILE, or in FILE:LINE
+  | keep(label: Text)  // give every copy the agreed wording
+  | confirm(label: Text)  // let a return to an earlier wording spread
 
 // How long an update that's under way has to finish, after a signal.
 const grace = 10s
@@ -26,9 +30,10 @@ fn exit_code(concerns: [Text]) -> u8 {
   if concerns.is_empty() { 0 } else { 1 }
 }
 
-fn sync(folder: io.Folder) -> u8 {
+fn sync(folder: io.Folder, decision: Decision?) -> u8 {
   lock = folder.lock()
   var round = Round.begin(folder, [""])
+  if decision is some(decided) { round.decide(decided) }
   round.finish(folder)
   _ = take lock
 
@@ -55,8 +60,11 @@ fn status(round: Round) -> u8 {
 fn run(top: Path, command: Command) -> u8 {
   folder = io.Folder.open_to_edit(top)
   match command {
-    :sync => sync(folder)
+    :sync => sync(folder, none)
     :status => status(look(folder))
+    :choose(label, file) => sync(folder, Decision { label, answer: :choose(file) })
+    :keep(label) => sync(folder, Decision { label, answer: :keep })
+    :confirm(label) => sync(folder, Decision { label, answer: :confirm })
   }
 }
 

@@ -1,6 +1,8 @@
 // These tests run the real main on a simulated machine. In a wording, a slash ends each line.
+import sim
 import server/scenarios {
-  CommandResult, main_host, read_file, remove_file, run_command, write_file,
+  check_concurrent, CommandResult, main_host, power_loss, read_file, remove_file, run_command,
+  write_file,
 }
 
 fn guide(wording: Str) -> Text {
@@ -126,5 +128,144 @@ test "damaged memory stops everything" with scenarios {
     result = run_command("sync")
     expect result.exit_code == 2 and result.stderr.contains("is damaged")
     expect read_file("docs/b.md") == guide(first) and read_file(".passages/memory") == "nonsense"
+  })
+}
+
+fn file_names() -> List<Text> {
+  main_host()
+    .edit_disk(disk => disk.files.keys())
+    .filter(name => not name.starts_with(".passages/"))
+}
+
+test "whatever fails during a sync, the next one finishes it, and no draft stays" with scenarios {
+  with_agreed_documents(() => {
+    write_file("a.md", guide("get node 20/run it/"))
+    write_file("src/c.c", source("get node 18/run it twice/"))
+    _ = simulate(() => run_command("sync"))
+    expect run_command("sync").exit_code == 0
+    expect all_say("get node 20/run it twice/")
+
+    // If a run is killed just as it removes a draft, a power cut can bring that back, once.
+    power_loss()
+    expect run_command("sync") == CommandResult {}
+    expect file_names().sorted() == ["a.md", "docs/b.md", "src/c.c"]
+  })
+}
+
+test "a save at any moment of a sync is kept, inside the markers and outside" with scenarios {
+  with_agreed_documents(() => {
+    write_file("a.md", guide("get node 20/run it/"))
+    operation = each(1..=400)
+    (_, saved) = sim.pause_at_file_operation(
+      operation,
+      1m,
+      () => run_command("sync"),
+      _ => write_file("docs/b.md", guide("get node 18/run it twice/") + ", really"),
+    )
+
+    if operation == 400 { expect saved is none }  // So no operation was left out.
+    if saved is none { return }
+
+    expect run_command("sync").exit_code == 0
+    expect read_file("docs/b.md") == guide("get node 20/run it twice/") + ", really"
+    expect read_file("a.md") == guide("get node 20/run it twice/")
+  })
+}
+
+test "two commands at once act as if one ran after the other" with scenarios {
+  with_agreed_documents(() => {
+    write_file("a.md", guide("get node 20/run it/"))
+    check_concurrent("sync", each("sync", "status", "choose setup docs/b.md"))
+  })
+}
+
+fn with_conflict(scene: fn()) {
+  with_agreed_documents(() => {
+    write_file("a.md", guide("get node 20/run it/"))
+    write_file("src/c.c", source("get node 22/run it/"))
+    expect run_command("sync") == CommandResult { exit_code: 1, stdout: conflict_listing }
+    scene()
+  })
+}
+
+const conflict_listing = """
+  setup: stopped by conflicting edits
+    a.md:2  was edited
+    docs/b.md:2
+    src/c.c:2  was edited
+    To use one copy's wording everywhere: passages choose setup FILE
+    To put the agreed wording back everywhere: passages keep setup
+
+  """
+
+test "a conflict changes no file until someone chooses" with scenarios {
+  with_conflict(() => {
+    expect run_command("status") == CommandResult { exit_code: 1, stdout: conflict_listing }
+    expect read_file("docs/b.md") == guide(first)
+
+    (command, chosen) = each(
+      ("choose setup ./a.md", "get node 20/run it/"),
+      ("choose setup src/c.c:2", "get node 22/run it/"),
+      ("keep setup", first),
+    )
+    expect run_command(command).exit_code == 0 and all_say(chosen)
+  })
+}
+
+test "a conflict doesn't stop another passage in the same files" with scenarios {
+  with_conflict(() => {
+    other = "\npassage:begin other\nhello\npassage:end other\n"
+    write_file("docs/b.md", guide(first) + other)
+    write_file("a.md", guide("get node 20/run it/") + other.replace("hello\n", ""))
+    expect run_command("sync").stdout == "other: updated a.md\n{conflict_listing}"
+    expect read_file("a.md") == guide("get node 20/run it/") + other
+  })
+}
+
+test "an earlier wording spreads only once it's confirmed" with scenarios {
+  with_agreed_documents(() => {
+    write_file("a.md", guide("get node 20/run it/"))
+    expect run_command("sync").exit_code == 0
+    write_file("docs/b.md", guide(first))
+    result = run_command("sync")
+    expect result.exit_code == 1 and result.stdout.contains("docs/b.md:2  went back to an earlier")
+    expect read_file("a.md") == guide("get node 20/run it/")
+
+    (command, chosen) = each(("confirm setup", first), ("keep setup", "get node 20/run it/"))
+    expect run_command(command).exit_code == 0 and all_say(chosen)
+  })
+}
+
+test "a decision that makes no sense is refused, and changes nothing" with scenarios {
+  with_conflict(() => {
+    write_file("empty.md", guide(""))
+    write_file("two.md", guide("one/") + "\n" + guide("two/"))
+    before = run_command("status")
+    (command, message) = each(
+      ("keep other", "no readable copy has that label"),
+      ("choose setup z.md", "there's no readable copy of it at z.md"),
+      ("choose setup empty.md", "that copy is empty, and choosing it would empty the others"),
+      ("choose setup two.md", "the copies in two.md differ, so name one, as in two.md:2"),
+      ("confirm setup", "it has conflicting edits, so one copy has to be chosen"),
+    )
+    expect run_command(command) == CommandResult { exit_code: 2, stderr: "passages: {message}\n" }
+    expect run_command("status") == before
+  })
+}
+
+test "a decision waits for a copy that can't be read" with scenarios {
+  with_conflict(() => {
+    write_file("a.md", guide("get node 20/run it/").replace("end setup", "end"))
+    result = run_command("keep setup")
+    expect result.exit_code == 2 and result.stderr.contains("put right first. a.md:5")
+    expect read_file("src/c.c") == source("get node 22/run it/")
+  })
+}
+
+test "whatever fails during a choice, it's made everywhere or nowhere" with scenarios {
+  with_conflict(() => {
+    _ = simulate(() => run_command("choose setup a.md"))
+    result = run_command("sync")
+    expect result.stdout == conflict_listing or all_say("get node 20/run it/")
   })
 }

@@ -39,3 +39,6 @@ pub fn Memory.save(self, folder: io.Folder, previous: Memory) {
 
   folder.save(file_name, bytes.encode(self))
 }
+
+// An earlier run's save can be visible without having reached the disk, if that run was killed.
+pub fn make_durable(folder: io.Folder) { folder.sync(folder_name) }

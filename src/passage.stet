@@ -23,6 +23,11 @@ pub fn Passage.is_sound(self) -> Bool {
   @trails.all((_, trails) => trails.all(trail => trail.held.all(at => at < @history.size)))
 }
 
+// Whether a copy was ever seen in this file, or below this folder.
+pub fn Passage.was_seen_in(self, path: Str) -> Bool {
+  @trails.any((file, _) => file == path or file.starts_with("{path}/"))
+}
+
 // How a copy compares with what's remembered.
 pub type Standing =
   | current

@@ -45,7 +45,20 @@ pub fn passage_status(label: Str, passage: Passage, copies: [Sighting]) -> Text 
     lines.push("  {place(copies[at])}  {remark}".trim_end())
   }
 
+  for advice in advice_on(label, passage, copies) { lines.push("  {advice}") }
   lines.join("\n")
+}
+
+fn advice_on(label: Str, passage: Passage, copies: [Sighting]) -> List<Text> {
+  choose: Text = "To use one copy's wording everywhere: passages choose {label} FILE"
+  keep: Text = "To put the agreed wording back everywhere: passages keep {label}"
+  confirm: Text = "To let the earlier wording spread: passages confirm {label}"
+
+  standings = passage.standings(copies)
+  if passage.agreed is none { return [choose] }
+  if passage.is_stopped or standings.has(:unmatched) { return [choose, keep] }
+  if standings.has(:returned) { return [confirm, keep] }
+  if standings.has(:emptied) { [keep] } else { [] }
 }
 
 fn heading(passage: Passage, copies: [Sighting]) -> Text {

@@ -1,6 +1,7 @@
 // One round of work: read the files, decide, and update the copies that are behind.
 import io
 import tasks
+import ./decision { Decision, Mistake }
 import ./document { Document }
 import ./drafts
 import ./memory { Memory }
@@ -35,6 +36,22 @@ fn Round.reconcile(edit self) {
   }
 }
 
+pub fn Round.copies_of(self, label: Str) -> List<Sighting> {
+  @survey.passages().get(label) else fail Mistake { message: "no readable copy has that label" }
+}
+
+pub fn Round.decide(edit self, decision: Decision) {
+  copies = @copies_of(decision.label)
+  edit passage = @memory.passages[decision.label]
+
+  // A copy that the decision missed would bring its edit back later, and undo it.
+  if @survey.problems.first_where(problem => passage.was_seen_in(problem.path)) is some(problem) {
+    fail Mistake { message: "a copy has to be put right first. {report.problem(problem)}" }
+  }
+
+  decision.answer.apply(edit passage, copies)
+}
+
 pub fn Round.finish(edit self, folder: io.Folder) {
   // A signal waits for this, so that it leaves no drafts behind.
   tasks.uncanceled(forever, () => {
@@ -42,7 +59,11 @@ pub fn Round.finish(edit self, folder: io.Folder) {
 
     // Every wording that's about to be written over is in the history, so that's saved first.
     @save(folder)
-    for path, updates in @updates_by_file() { @update_file(folder, path, updates) }
+    due = @updates_by_file()
+    if due.is_empty() { return }
+
+    memory.make_durable(folder)
+    for path, updates in due { @update_file(folder, path, updates) }
     @reconcile()
     @save(folder)
   })
