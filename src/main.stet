@@ -4,7 +4,8 @@ import cli
 import io
 import sockets
 import tasks
-import ./decision { Decision }
+import ./decision { Decision, Mistake }
+import ./memory { Memory }
 import ./report
 import ./round { Round }
 
@@ -19,6 +20,8 @@ Options is cli.Cli { folder as "-C --folder FOLDER", command as "COMMAND" }
 type Command =
   | sync  // spread the edits that have been made, once
   | status  // list the passages and what needs attention, and change nothing
+  | show(label: Text)  // compare a passage's copies with its agreed wording
+  | history(label: Text)  // print every wording that a passage has had
   | choose(label: Text, file: Text)  // give every copy the wording in FILE, or in FILE:LINE
   | keep(label: Text)  // give every copy the agreed wording
   | confirm(label: Text)  // let a return to an earlier wording spread
@@ -57,11 +60,27 @@ fn status(round: Round) -> u8 {
   exit_code(round.concerns())
 }
 
+fn show(round: Round, label: Str) -> u8 {
+  copies = round.copies_of(label)
+  Console.print(report.comparison(round.memory.passages[label], copies))
+  0
+}
+
+// This needs no copy, so that a passage can be recovered after the last one is deleted.
+fn history(memory: Memory, label: Str) -> u8 {
+  passage = memory.passages.get(label)
+    else fail Mistake { message: "no passage has had that label" }
+  Console.print(report.history(passage))
+  0
+}
+
 fn run(top: Path, command: Command) -> u8 {
   folder = io.Folder.open_to_edit(top)
   match command {
     :sync => sync(folder, none)
     :status => status(look(folder))
+    :show(label) => show(look(folder), label)
+    :history(label) => history(Memory.load(folder), label)
     :choose(label, file) => sync(folder, Decision { label, answer: :choose(file) })
     :keep(label) => sync(folder, Decision { label, answer: :keep })
     :confirm(label) => sync(folder, Decision { label, answer: :confirm })

@@ -193,6 +193,7 @@ const conflict_listing = """
     a.md:2  was edited
     docs/b.md:2
     src/c.c:2  was edited
+    To compare them: passages show setup
     To use one copy's wording everywhere: passages choose setup FILE
     To put the agreed wording back everywhere: passages keep setup
 
@@ -267,5 +268,57 @@ test "whatever fails during a choice, it's made everywhere or nowhere" with scen
     _ = simulate(() => run_command("choose setup a.md"))
     result = run_command("sync")
     expect result.stdout == conflict_listing or all_say("get node 20/run it/")
+  })
+}
+
+test "show compares the copies with the agreed wording" with scenarios {
+  with_conflict(() => {
+    expect run_command("show setup").stdout == """
+      The agreed wording:
+        get node 18
+        run it
+
+      a.md:2:
+      - get node 18
+      + get node 20
+        run it
+
+      src/c.c:2:
+      - get node 18
+      + get node 22
+        run it
+
+      """
+  })
+}
+
+test "show prints each copy if nothing is agreed, without its control characters" with scenarios {
+  with_documents(() => {
+    write_file("a.md", guide("\tred\u{1b}[31m/"))
+    expect run_command("show setup").stdout
+      .starts_with("a.md:2:\n  \tred\u{fffd}[31m\n\ndocs/b.md:2:\n")
+  })
+}
+
+test "the history has the wording that lost, even once every copy is deleted" with scenarios {
+  with_conflict(() => {
+    expect run_command("choose setup a.md").exit_code == 0
+    for path in ["a.md", "docs/b.md", "src/c.c"] { remove_file(path) }
+    expect run_command("sync") == CommandResult {}
+    expect run_command("history other").exit_code == 2
+    expect run_command("history setup").stdout == """
+      Wording 1:
+        get node 18
+        run it
+
+      Wording 2, which is agreed:
+        get node 20
+        run it
+
+      Wording 3:
+        get node 22
+        run it
+
+      """
   })
 }

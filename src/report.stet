@@ -1,8 +1,10 @@
 // What the writer is told.
+import diff
 import printf
 import ./passage { Passage, Standing }
 import ./survey { Problem }
 import ./trail { Sighting }
+import ./wording { Wording, is_blank, lines_of, without_ending }
 
 // Files' names and contents mustn't be able to control the terminal.
 pub fn printable(text: Str) -> Text {
@@ -53,11 +55,12 @@ fn advice_on(label: Str, passage: Passage, copies: [Sighting]) -> List<Text> {
   choose: Text = "To use one copy's wording everywhere: passages choose {label} FILE"
   keep: Text = "To put the agreed wording back everywhere: passages keep {label}"
   confirm: Text = "To let the earlier wording spread: passages confirm {label}"
+  show: Text = "To compare them: passages show {label}"
 
   standings = passage.standings(copies)
-  if passage.agreed is none { return [choose] }
-  if passage.is_stopped or standings.has(:unmatched) { return [choose, keep] }
-  if standings.has(:returned) { return [confirm, keep] }
+  if passage.agreed is none { return [show, choose] }
+  if passage.is_stopped or standings.has(:unmatched) { return [show, choose, keep] }
+  if standings.has(:returned) { return [show, confirm, keep] }
   if standings.has(:emptied) { [keep] } else { [] }
 }
 
@@ -76,4 +79,46 @@ table remark_on(standing: Standing) -> Str {
   :returned  => "went back to an earlier wording, perhaps from an old editor buffer"
   :emptied   => "was emptied"
   :unmatched => "is new, and differs from the agreed wording"
+}
+
+// The agreed wording, and how each copy that doesn't have it differs.
+pub fn comparison(passage: Passage, copies: [Sighting]) -> Text {
+  var sections = List<Text>()
+  if passage.agreed is some(agreed) { sections.push("The agreed wording:\n{quoted(agreed)}") }
+  for seen in copies {
+    if passage.agreed == seen.wording { continue }
+
+    shown = if passage.agreed is some(agreed) {
+      differences(agreed, seen.wording)
+    } else {
+      quoted(seen.wording)
+    }
+
+    sections.push("{place(seen)}:\n{shown}")
+  }
+
+  sections.join("\n\n")
+}
+
+pub fn history(passage: Passage) -> Text {
+  var sections = List<Text>()
+  for index, wording in passage.history.filter(wording => not is_blank(wording)) {
+    remark = if passage.agreed == wording { ", which is agreed" } else { "" }
+    sections.push("Wording {index + 1}{remark}:\n{quoted(wording)}")
+  }
+
+  sections.join("\n\n")
+}
+
+fn quoted(wording: Wording) -> Text {
+  lines_of(wording).map(line => shown_line(" ", line)).join("\n")
+}
+
+fn differences(from: Wording, to: Wording) -> Text {
+  every_line = from.size + to.size
+  diff.lines(from, to, every_line).map(row => shown_line(row.kind.mark(), row.text)).join("\n")
+}
+
+fn shown_line(mark: Str, line: [u8]) -> Text {
+  "{mark} {printable(without_ending(line).utf8_lossy())}"
 }
