@@ -52,7 +52,9 @@ fn look(folder: io.Folder) -> Round {
 }
 
 fn status(round: Round) -> u8 {
-  for label, copies in round.survey.passages() {
+  passages = round.survey.passages()
+  if passages.is_empty() { Console.print("No marked passages were found.") }
+  for label, copies in passages {
     Console.print(report.passage_status(label, round.memory.passages[label], copies))
   }
 

@@ -322,3 +322,21 @@ test "the history has the wording that lost, even once every copy is deleted" wi
       """
   })
 }
+
+test "backups, other programs' folders and ignored files are left out" with scenarios {
+  with_agreed_documents(() => {
+    ignored = ["a.md~", "docs/#b.md#", "a.md.orig", ".git/a.md", "site/a.html", "docs/v1/a.md"]
+    for path in ignored { write_file(path, guide(first)) }
+    write_file(".gitignore", "site/\n/local.md\n")
+    write_file(".passagesignore", "docs/v1\n!/local.md")
+    write_file("local.md", guide(first))
+
+    write_file("a.md", guide("new/"))
+    expect run_command("sync").exit_code == 0
+    expect all_say("new/") and read_file("local.md") == guide("new/")
+    expect ignored.all(path => read_file(path) == guide(first))
+
+    write_file(".passagesignore", "*")
+    expect run_command("status") == CommandResult { stdout: "No marked passages were found.\n" }
+  })
+}

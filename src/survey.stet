@@ -2,8 +2,8 @@
 import io
 import ./document { Document, Flaw }
 import ./drafts
+import ./exclusions { Exclusions }
 import ./markers
-import ./memory
 import ./trail { Sighting }
 
 pub data Survey {
@@ -38,11 +38,13 @@ pub fn Survey.of(folder: io.Folder, paths: [Text]) -> Survey {
 
 // Each entry is looked up by itself, so that one that can't be doesn't hide its neighbors.
 fn Survey.list_files(edit self, folder: io.Folder, paths: [Text]) -> List<Text> {
+  exclusions = Exclusions.load(folder)
   var files = List<Text>(), pending = copy paths, visited = Set<Text>()
   while pending.pop() is some(path) {
-    if path == memory.folder_name or not visited.add(path) { continue }
+    if not visited.add(path) { continue }
     {
       kind = folder.stat(path)?.kind
+      if exclusions.skips(path, kind == :folder) { continue }
       if kind == :file { files.push(path) }
       if kind == :folder {
         prefix = if path.is_empty() { "" } else { "{path}/" }
