@@ -8,6 +8,7 @@ import ./decision { Decision, Mistake }
 import ./memory { Memory }
 import ./report
 import ./round { Round }
+import ./watcher
 
 // Keeps marked passages identical across files, wherever they're edited.
 data Options {
@@ -18,6 +19,7 @@ data Options {
 Options is cli.Cli { folder as "-C --folder FOLDER", command as "COMMAND" }
 
 type Command =
+  | watch  // spread each edit as it's saved, until stopped
   | sync  // spread the edits that have been made, once
   | status  // list the passages and what needs attention, and change nothing
   | show(label: Text)  // compare a passage's copies with its agreed wording
@@ -34,21 +36,10 @@ fn exit_code(concerns: [Text]) -> u8 {
 }
 
 fn sync(folder: io.Folder, decision: Decision?) -> u8 {
-  lock = folder.lock()
-  var round = Round.begin(folder, [""])
-  if decision is some(decided) { round.decide(decided) }
-  round.finish(folder)
-  _ = take lock
-
+  round = Round.run(folder, [""], decision)
   concerns = round.concerns()
   for text in round.events + concerns { Console.print(text) }
   exit_code(concerns)
-}
-
-// The lock is released before anything is printed, so that a pager can't hold up the watcher.
-fn look(folder: io.Folder) -> Round {
-  _lock = folder.lock(shared: true)
-  Round.begin(folder, [""])
 }
 
 fn status(round: Round) -> u8 {
@@ -79,9 +70,13 @@ fn history(memory: Memory, label: Str) -> u8 {
 fn run(top: Path, command: Command) -> u8 {
   folder = io.Folder.open_to_edit(top)
   match command {
+    :watch => {
+      watcher.run(top, folder)
+      0
+    }
     :sync => sync(folder, none)
-    :status => status(look(folder))
-    :show(label) => show(look(folder), label)
+    :status => status(Round.preview(folder))
+    :show(label) => show(Round.preview(folder), label)
     :history(label) => history(Memory.load(folder), label)
     :choose(label, file) => sync(folder, Decision { label, answer: :choose(file) })
     :keep(label) => sync(folder, Decision { label, answer: :keep })

@@ -1,8 +1,8 @@
 // These tests run the real main on a simulated machine. In a wording, a slash ends each line.
 import sim
 import server/scenarios {
-  check_concurrent, CommandResult, main_host, power_loss, read_file, remove_file, run_command,
-  write_file,
+  check_concurrent, CommandResult, main_host, HostProcess, start_command, wait, power_loss,
+  read_file, remove_file, run_command, write_file,
 }
 
 fn guide(wording: Str) -> Text {
@@ -338,5 +338,99 @@ test "backups, other programs' folders and ignored files are left out" with scen
 
     write_file(".passagesignore", "*")
     expect run_command("status") == CommandResult { stdout: "No marked passages were found.\n" }
+  })
+}
+
+fn with_watcher(scene: fn(HostProcess)) {
+  with_documents(() => {
+    watcher = start_command("watch")
+    wait(1s)
+    scene(watcher)
+    watcher.signal(:term)
+    expect watcher.wait_for_exit(1s) == 143
+  })
+}
+
+fn save_and_wait(path: Str, contents: Str) {
+  write_file(path, contents)
+  wait(1s)
+}
+
+test "the watcher spreads an edit from any file, and fills in a new copy" with scenarios {
+  with_watcher(_ => {
+    save_and_wait("docs/b.md", guide("get node 20/run it/"))
+    expect all_say("get node 20/run it/")
+    save_and_wait("src/c.c", source("get node 20/run it twice/"))
+    expect all_say("get node 20/run it twice/")
+    save_and_wait("new/deep/d.md", guide(""))
+    expect read_file("new/deep/d.md") == guide("get node 20/run it twice/")
+  })
+}
+
+test "the watcher lists a conflict once, and carries on after a choice" with scenarios {
+  with_watcher(watcher => {
+    write_file("a.md", guide("get node 20/run it/"))
+    save_and_wait("src/c.c", source("get node 22/run it/"))
+    save_and_wait("unrelated", "hello")
+    expect watcher.stdout() == "Watching for edits.\n{conflict_listing}"
+
+    expect run_command("choose setup a.md").exit_code == 0
+    save_and_wait("docs/b.md", guide("get node 20/run it twice/"))
+    expect all_say("get node 20/run it twice/")
+  })
+}
+
+test "the watcher follows a change to what's ignored" with scenarios {
+  with_watcher(_ => {
+    save_and_wait(".passagesignore", "docs/")
+    save_and_wait("a.md", guide("get node 20/run it/"))
+    expect read_file("docs/b.md") == guide(first)
+
+    save_and_wait(".passagesignore", "")
+    expect all_say("get node 20/run it/")
+    save_and_wait("docs/b.md", guide("get node 20/run it twice/"))
+    expect all_say("get node 20/run it twice/")
+  })
+}
+
+test "the watcher waits out a full disk" with scenarios {
+  with_watcher(watcher => {
+    write_file("a.md", guide("get node 20/run it/"))
+    main_host().edit_disk(disk => disk.free_bytes = 0)
+    wait(30s)
+    expect read_file("docs/b.md") == guide(first)
+    expect watcher.stdout().count("Nothing can spread for now") == 1
+
+    main_host().edit_disk(disk => disk.free_bytes = 1_000_000)
+    wait(11s)
+    expect all_say("get node 20/run it/")
+  })
+}
+
+test "a file that's saved all the time doesn't keep an edit from spreading" with scenarios {
+  with_watcher(_ => {
+    write_file("a.md", guide("get node 20/run it/"))
+    for count in 0..30 {
+      write_file("log", "{count}")
+      wait(100ms)
+    }
+
+    expect all_say("get node 20/run it/")
+  })
+}
+
+test "three writers and two watchers can work at once" with scenarios {
+  with_watcher(_ => {
+    save_and_wait("a.md", guide("ann/bob/cy/"))
+    second = start_command("watch")
+    gap = 10ms * each(0..40)
+    write_file("a.md", guide("Ann/bob/cy/"))
+    wait(gap)
+    write_file("docs/b.md", guide("ann/Bob/cy/"))
+    wait(gap)
+    write_file("src/c.c", source("ann/bob/Cy/"))
+    wait(3s)
+    expect all_say("Ann/Bob/Cy/")
+    second.signal(:kill)
   })
 }

@@ -19,8 +19,22 @@ pub type Round {
   pub readonly events: List<Text> = [],
 }
 
-// Reads the files and decides, but changes nothing. The caller has to hold the folder's lock.
-pub fn Round.begin(folder: io.Folder, paths: [Text]) -> Round {
+// `paths` has to cover every file that has a copy. Rounds take turns, even across processes.
+pub fn Round.run(folder: io.Folder, paths: [Text], decision: Decision?) -> Round {
+  _lock = folder.lock()
+  var round = Round.begin(folder, paths)
+  if decision is some(decided) { round.decide(decided) }
+  round.finish(folder)
+  round
+}
+
+// Works out what a round would do, and changes nothing.
+pub fn Round.preview(folder: io.Folder) -> Round {
+  _lock = folder.lock(shared: true)
+  Round.begin(folder, [""])
+}
+
+fn Round.begin(folder: io.Folder, paths: [Text]) -> Round {
   saved = Memory.load(folder)
   var round = Round { survey: Survey.of(folder, paths), memory: saved, saved }
   round.reconcile()
@@ -40,7 +54,7 @@ pub fn Round.copies_of(self, label: Str) -> List<Sighting> {
   @survey.passages().get(label) else fail Mistake { message: "no readable copy has that label" }
 }
 
-pub fn Round.decide(edit self, decision: Decision) {
+fn Round.decide(edit self, decision: Decision) {
   copies = @copies_of(decision.label)
   edit passage = @memory.passages[decision.label]
 
@@ -52,7 +66,7 @@ pub fn Round.decide(edit self, decision: Decision) {
   decision.answer.apply(edit passage, copies)
 }
 
-pub fn Round.finish(edit self, folder: io.Folder) {
+fn Round.finish(edit self, folder: io.Folder) {
   // A signal waits for this, so that it leaves no drafts behind.
   tasks.uncanceled(forever, () => {
     @survey.clear_away_drafts(folder)

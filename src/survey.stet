@@ -112,6 +112,11 @@ pub fn Survey.clear_away_drafts(edit self, folder: io.Folder) {
   }
 }
 
+// Every path at which something was found.
+pub fn Survey.paths(self) -> Set<Text> {
+  Set.of(@documents.keys() + @problems.map(problem => problem.path))
+}
+
 // The copies of each passage, by its label.
 pub fn Survey.passages(self) -> Map<Text, List<Sighting>> {
   var passages = Map<Text, List<Sighting>>()
