@@ -36,11 +36,22 @@ data OpenCopy { marker: Marker, line_number: Int, start: Size }
 
 const byte_order_mark: [u8; 3] = [0xef, 0xbb, 0xbf]
 
+spec fn joined(copies: [MarkedCopy]) -> [u8] {
+  last = copies.last() else return []
+  joined(copies[..copies.size - 1]) + last.before + last.body
+}
+
 pub fn Document.parse(contents: [u8]) -> Document {
+  // The pieces are the whole file, byte for byte.
+  claim if succeeds { joined(result.copies) + result.ending == contents }
+
   var copies = List<MarkedCopy>(), open: OpenCopy? = none, line_number = 0
   var outside_start: Size = 0
   var at: Size = if contents.starts_with(byte_order_mark) { byte_order_mark.size } else { 0 }
   while at < contents.size {
+    invariant outside_start <= at <= contents.size and joined(copies) == contents[..outside_start]
+    invariant if open is some(begun) { outside_start <= begun.start <= at }
+
     line_end = min(at + contents[at..].find_or_end('\n') + 1, contents.size)
     line_number += 1
     match markers.read(without_ending(contents[at..line_end])) {
@@ -100,8 +111,12 @@ fn read_wording(body: [u8], margin: [u8], marker_line_number: Int) -> Wording {
 }
 
 pub fn Document.contents(self) -> List<u8> {
+  claim result == joined(@copies) + @ending
+
   var contents = List<u8>()
-  for marked in @copies {
+  for at, marked in @copies {
+    invariant contents == joined(@copies[..at])
+
     contents.extend(marked.before)
     contents.extend(marked.body)
   }
@@ -118,6 +133,15 @@ pub table Misfit | message: Str {
 
 pub fn Document.reword(edit self, index: Size, wording: Wording) {
   require index < @copies.size
+
+  // Only the lines between this copy's markers change.
+  claim @ending == old @ending and @copies.size == (old @copies).size
+  claim every at in 0..@copies.size {
+    @copies[at].before == (old @copies)[at].before
+      and (at == index or @copies[at].body == (old @copies)[at].body)
+  }
+
+  claim if fails { identical(self, old self) }
 
   body = @copies[index].body_for(wording)
   @copies[index].body = body
