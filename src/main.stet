@@ -5,10 +5,27 @@ import io
 import sockets
 import tasks
 import ./decision { Decision, Mistake }
+import ./drafts
 import ./memory { Memory }
 import ./report
 import ./round { Round }
 import ./watcher
+
+// A document is written over only after the history has been saved, in the same round.
+claim before drafts.replace_file(_, _, _, _) inside Round.finish {
+  Memory.save returned _ and memory.make_durable returned _
+}
+
+// There's no other way to change a file.
+claim never uses files except [
+  files.read,
+  io.Folder.open_to_edit,
+  io.Folder.lock,
+  Memory.save,
+  memory.make_durable,
+  drafts.replace_file,
+  drafts.clear_away,
+]
 
 // Keeps marked passages identical across files, wherever they're edited.
 data Options {
@@ -68,6 +85,11 @@ fn history(memory: Memory, label: Str) -> u8 {
 }
 
 fn run(top: Path, command: Command) -> u8 {
+  // The commands that only look change nothing.
+  claim if command is :status | :show(_) | :history(_) {
+    Memory.save never called and drafts.replace_file never called and drafts.clear_away never called
+  }
+
   folder = io.Folder.open_to_edit(top)
   match command {
     :watch => {

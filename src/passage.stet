@@ -13,6 +13,21 @@ pub type Passage {
   pub readonly is_stopped: Bool = false,
   trails: Trails = Map(),
 }
+  // Only the agreed wording is ever written to a copy, so no copy is ever emptied.
+  claim if @agreed is some(wording) { not is_blank(wording) }
+  // A wording that's in the history stays there.
+  claim every method {
+    every wording in old @history { @history.has(wording) }
+  }
+
+// Whether a copy has something that nobody has seen before.
+spec fn is_new(wording: Wording, history: [Wording]) -> Bool {
+  not is_blank(wording) and not history.has(wording)
+}
+
+spec fn differ(copies: [Sighting]) -> Bool {
+  any seen in copies { seen.wording != copies[0].wording }
+}
 
 pub Passage is Bytes
 
@@ -38,11 +53,25 @@ pub type Standing =
   | unmatched              // it's new, and it doesn't have the agreed wording
 
 pub fn Passage.standings(self, copies: [Sighting]) -> List<Standing> {
+  claim result.size == copies.size
+  claim every at in 0..copies.size { fits(result[at], copies[at].wording, @history) }
+
   trails = trail.follow(@trails, @history, copies)
   List.filled_by(copies.size, at => @standing(trails[at], copies[at].wording))
 }
 
+spec fn fits(standing: Standing, wording: Wording, history: [Wording]) -> Bool {
+  match standing {
+    :behind => not is_new(wording, history)
+    :edited(_) => is_new(wording, history)
+    :returned => not is_blank(wording)
+    :current | :emptied | :unmatched => true
+  }
+}
+
 fn Passage.standing(self, trail: Trail, wording: Wording) -> Standing {
+  claim fits(result, wording, @history)
+
   if @agreed is none { return :unmatched }
   if @agreed == wording { return :current }
   if trail.is_at(@history, wording) { return :behind }
@@ -59,6 +88,14 @@ fn Passage.standing(self, trail: Trail, wording: Wording) -> Standing {
 
 // Returns the positions of the copies that should be given the agreed wording.
 pub fn Passage.due_for_update(self, copies: [Sighting]) -> List<Size> {
+  // No copy of a stopped passage is written over.
+  claim if @is_stopped { result.is_empty() }
+
+  // Nor is any text that the history doesn't have.
+  claim every at in result {
+    at < copies.size and not is_new(copies[at].wording, @history)
+  }
+
   var due = List<Size>()
   if @is_stopped { return due }
   for at, standing in @standings(copies) {
@@ -70,6 +107,15 @@ pub fn Passage.due_for_update(self, copies: [Sighting]) -> List<Size> {
 
 // Takes the edits in `copies` into the agreed wording, or stops the passage if they conflict.
 pub fn Passage.reconcile(edit self, copies: [Sighting]) {
+  // A stopped passage stays stopped for as long as its copies differ.
+  claim if old @is_stopped and differ(copies) { @is_stopped }
+
+  // Copies that were deleted, emptied or taken back to an earlier wording can't change what's
+  // agreed, unless there are several and every one now says the same.
+  claim if old @agreed is not none and (copies.size < 2 or differ(copies)) {
+    @agreed == old @agreed or any seen in copies { is_new(seen.wording, old @history) }
+  }
+
   if @agreed is none { @agree_at_first(copies) }
   if @is_settled_by_hand(copies) {
     // A copy that's away took no part in this, so it has to be treated as new if it comes back.
@@ -111,6 +157,11 @@ fn Passage.is_settled_by_hand(self, copies: [Sighting]) -> Bool {
 
 // Edits that would leave nothing between them count as a conflict.
 fn combine_edits(agreed: Wording, copies: [Sighting], standings: [Standing]) -> Wording? {
+  claim if result is some(wording) {
+    not is_blank(wording)
+      and (wording == agreed or any standing in standings { standing is :edited(_) })
+  }
+
   var combined = copy agreed
   for at, standing in standings {
     if standing is :edited(base) {
@@ -146,6 +197,9 @@ pub table Refusal    | message: Str {
 
 // Makes `wording` the agreed one, and every one of `copies` due to get it, whatever it says now.
 pub fn Passage.choose(edit self, copies: [Sighting], wording: Wording) {
+  claim fails == is_blank(wording)
+  claim if succeeds { @agreed == wording and not @is_stopped }
+
   if is_blank(wording) { fail Refusal.blank }
 
   @record(copies, List.filled(copies.size, Standing.behind))
@@ -155,6 +209,9 @@ pub fn Passage.choose(edit self, copies: [Sighting], wording: Wording) {
 
 // Lets an earlier wording spread. Unlike `choose`, it leaves the copies that have other troubles.
 pub fn Passage.confirm(edit self, copies: [Sighting]) {
+  claim if old @is_stopped { fails }
+  claim if fails { identical(self, old self) }
+
   if @is_stopped { fail Refusal.in_conflict }
 
   var standings = @standings(copies)
@@ -171,6 +228,8 @@ pub fn Passage.confirm(edit self, copies: [Sighting]) {
 }
 
 fn Passage.agree(edit self, wording: Wording) {
+  proved require not is_blank(wording)
+
   _ = @remember(wording)
   @agreed = wording
 }
