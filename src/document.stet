@@ -114,9 +114,7 @@ pub fn Document.contents(self) -> List<u8> {
   claim result == joined(@copies) + @ending
 
   var contents = List<u8>()
-  for at, marked in @copies {
-    invariant contents == joined(@copies[..at])
-
+  for marked in @copies {
     contents.extend(marked.before)
     contents.extend(marked.body)
   }
