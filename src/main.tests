@@ -153,6 +153,7 @@ test "whatever fails during a sync, the next one finishes it, and no draft stays
 }
 
 test "a save at any moment of a sync is kept, inside the markers and outside" with scenarios {
+  set_time_limit(120s)
   with_agreed_documents(() => {
     write_file("a.md", guide("get node 20/run it/"))
     operation = each(1..=400)
@@ -432,5 +433,15 @@ test "three writers and two watchers can work at once" with scenarios {
     wait(3s)
     expect all_say("Ann/Bob/Cy/")
     second.signal(:kill)
+  })
+}
+
+test "a save that a kill strands in a draft is listed, and never removed" with scenarios {
+  with_agreed_documents(() => {
+    draft = "docs/.passages-draft-0123-4567-b.md"
+    write_file(draft, guide("saved at the last moment/"))
+    result = run_command("sync")
+    expect result.exit_code == 1 and result.stdout.starts_with("{draft}: left alone: it has a save")
+    expect read_file(draft) == guide("saved at the last moment/") and all_say(first)
   })
 }

@@ -1,0 +1,32 @@
+#!/bin/sh
+# Runs the built program, $PROGRAM, on a large tree and a long passage. It runs in an empty folder.
+set -eu
+
+fail() { echo "$*"; exit 1; }
+
+# passage LINES
+passage() { echo '# passage:begin steps'; seq -f '# step %g of many' "$1"; echo '# passage:end steps'; }
+
+# There are 200 copies among 10,000 other files, and one is at the end of 40 MB of other text.
+for folder in $(seq 200); do
+  mkdir -p tree/$folder
+  (cd tree/$folder && seq 50 | xargs touch)
+  passage 30 > tree/$folder/guide
+done
+{ seq 5000000; passage 30; } > tree/1/guide
+"$PROGRAM" -C tree sync
+sed -i 's/step 3 of/step three of/' tree/7/guide
+"$PROGRAM" -C tree sync > out
+test "$(grep -l 'step three' tree/*/guide | wc -l)" = 200 || fail "the edit didn't reach every copy"
+test "$(head -n 5000000 tree/1/guide | cksum)" = "$(seq 5000000 | cksum)" || fail "other text changed"
+
+# Two edits of 25,000 lines each meet in the middle of one passage.
+mkdir long
+for name in a b c; do passage 50000 > long/$name; done
+"$PROGRAM" -C long sync
+sed -i '2,25001s/many/some/' long/a
+sed -i '25002,50001s/many/some/' long/b
+"$PROGRAM" -C long sync > out
+for name in a b c; do
+  passage 50000 | sed 's/many/some/' | cmp - long/$name
+done
