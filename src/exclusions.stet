@@ -34,7 +34,12 @@ pub type Exclusions { pub readonly source: Text, rules: glob.Gitignore }
 pub fn Exclusions.load(folder: io.Folder) -> Exclusions {
   var source: Text = usual_rules
   for name in rule_files {
-    contents = folder.read(name) catch io.Error { reason: :missing, .. } { continue }
+    contents = folder.read(name) catch e {
+      // Git doesn't follow a .gitignore that's a link either.
+      if e.reason is :missing or (e.reason is :link and name == ".gitignore") { continue }
+      fail e
+    }
+
     source.add("\n{contents.utf8_lossy()}")
   }
 

@@ -15,6 +15,7 @@ guide one > docs/b.md
 guide other > elsewhere/c.md
 ln -s ../elsewhere/c.md docs/link.md
 ln -s ../elsewhere docs/linked
+ln -s ../elsewhere/c.md docs/.gitignore
 mkfifo docs/pipe
 "$PROGRAM" -C docs status > out
 grep -q '2 copies, in step' out || fail "expected two copies: $(cat out)"
