@@ -15,7 +15,8 @@ pub type Passage {
 }
   // Only the agreed wording is ever written to a copy, so no copy is ever emptied.
   claim if @agreed is some(wording) { not is_blank(wording) }
-  // A wording that's in the history stays there.
+  // Every agreed wording is in the history, and stays there, so a return to one is never new.
+  claim if @agreed is some(wording) { @history.has(wording) }
   claim every method {
     every wording in old @history { @history.has(wording) }
   }
