@@ -98,6 +98,68 @@ test "an old buffer is recognized in a later run" with scenarios {
   })
 }
 
+fn markdown(title: Str, wording: Str) -> Text {
+  "# {title}\n<!-- passage:begin setup -->\n{wording.replace("/", "\n")}<!-- passage:end setup -->\n"
+}
+
+fn python(wording: Str) -> Text {
+  body = wording.replace("/", "\n").lines().map(line => "    # {line}\n").join("")
+  "def build():\n    # passage:begin setup\n{body}    # passage:end setup\n    pass\n"
+}
+
+const old_buffer_event = "setup: b.py was edited in an old buffer, and the newer changes are kept\n"
+
+test "an old buffer that adds a step keeps the edit to the line above" with scenarios {
+  scenarios.run(main, autostart: false, () => {
+    before = "Install Node 18/Clone the repo./"
+    write_file("a.md", markdown("A", before))
+    write_file("b.py", python(before))
+    write_file("c.md", markdown("C", before))
+    expect run_command("sync") == CommandResult {}
+
+    write_file("a.md", markdown("A", "Install Node 18 LTS/Clone the repo./"))
+    expect run_command("sync") == CommandResult {
+      stdout: "setup: a.md was edited\nsetup: updated b.py\nsetup: updated c.md\n",
+    }
+
+    write_file("b.py", python("Install Node 18/Install Docker/Clone the repo./"))
+    expect run_command("sync") == CommandResult {
+      stdout: "{old_buffer_event}setup: updated a.md\nsetup: updated b.py\nsetup: updated c.md\n",
+    }
+
+    expect run_command("show setup") == CommandResult {
+      stdout: "The agreed wording:\n  Install Node 18 LTS\n  Install Docker\n  Clone the repo.\n",
+    }
+
+    both = "Install Node 18 LTS/Install Docker/Clone the repo./"
+    expect read_file("a.md") == markdown("A", both) and read_file("c.md") == markdown("C", both)
+    expect read_file("b.py") == python(both)
+  })
+}
+
+test "an old buffer that deletes a step keeps the edit to the line above" with scenarios {
+  scenarios.run(main, autostart: false, () => {
+    before = "Install Node 18/Clone the repo and open it in a terminal./Run npm install/"
+    write_file("a.md", markdown("A", before))
+    write_file("b.py", python(before))
+    expect run_command("sync") == CommandResult {}
+
+    write_file("a.md", markdown("A", before.replace("Node 18", "Node")))
+    expect run_command("sync")
+      == CommandResult { stdout: "setup: a.md was edited\nsetup: updated b.py\n" }
+
+    write_file("b.py", python("Install Node 18/Run npm install/"))
+    expect run_command("sync")
+      == CommandResult { stdout: "{old_buffer_event}setup: updated a.md\nsetup: updated b.py\n" }
+
+    expect run_command("show setup")
+      == CommandResult { stdout: "The agreed wording:\n  Install Node\n  Run npm install\n" }
+
+    both = "Install Node/Run npm install/"
+    expect read_file("a.md") == markdown("A", both) and read_file("b.py") == python(both)
+  })
+}
+
 test "deleting a file, or a copy in one, leaves the others" with scenarios {
   with_agreed_documents(() => {
     remove_file("a.md")
