@@ -282,3 +282,44 @@ test "however old their buffers are, every writer's last edit ends up in every c
   desk.sync()
   expect desk.all_say("{latest.join("/")}/")
 }
+
+type Change = keep | reword | shorten | delete | add_before
+type Author = first | second | last
+type Length = Int where 0 <= it < 4
+
+// A line of a passage, and what one of three authors does to it.
+data Step { length: Length, change: Change, author: Author }
+type Steps = List<Step> where it.size <= 8
+
+// The passage with the changes of `authors` made. Its lines differ, but share most of their words.
+fn written_by(steps: [Step], authors: [Author]) -> Text {
+  var text = ""
+  for at, step in steps {
+    tail = " and so on".repeat(step.length)
+    text += match if authors.has(step.author) { step.change } else { Change.keep } {
+      :keep => "install tool {at}{tail}/"
+      :reword => "install tool {at}{tail} now/"
+      :shorten => "install {at}/"
+      :delete => ""
+      :add_before => "install new{at}{tail}/install tool {at}{tail}/"
+    }
+  }
+
+  text + "done/"
+}
+
+test "an old buffer's edits never undo the edits to other lines, however alike the lines are" (
+  steps: Steps,
+) {
+  var desk = Desk(List.filled(3, written_by(steps, [])))
+  desk.save(0, written_by(steps, [:first]))
+  desk.save(1, written_by(steps, [:first, :second]))
+
+  // The last author opened her buffer before both of those edits, or between them.
+  had_seen: List<Author> = if each(true, false) { [:first] } else { [] }
+  saved = written_by(steps, had_seen + [Author.last])
+  if saved == written_by(steps, had_seen) { return }
+
+  desk.save(2, saved)
+  expect desk.all_say(written_by(steps, Author.all))
+}
