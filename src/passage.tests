@@ -162,6 +162,17 @@ test "a reloaded buffer may edit the line that has just changed" {
   expect desk.all_say(text)
 }
 
+test "a reloaded buffer that keeps the latest change isn't questioned, however alike its lines are" {
+  (before, after, saved) = each(
+    ("get node 18/z/", "get node 18/get node 20/z/", "get node 20/z/"),
+    ("a/get the node tool/", "a/node/", "a/node/get the npm tool/"),
+  )
+  var desk = Desk([before, before])
+  desk.save(0, after)
+  desk.save(1, saved)
+  expect desk.all_say(saved)
+}
+
 test "an author may take back her own change along with another edit" {
   var desk = desk_with_old_buffer()
   desk.save(0, "get node 18/run it twice/done/")
