@@ -1,6 +1,6 @@
 // What's remembered about each copy, and how it's found again after its file changes.
 import ./merge
-import ./wording { Wording, distance, lines_of }
+import ./wording { Wording, distance, line_distance, lines_of }
 
 // A copy as it is in its file now.
 pub data Sighting { path: Text, line_number: Int, wording: Wording }
@@ -43,8 +43,13 @@ pub fn Trail.base_of(self, history: [Wording], edited: Wording) -> Wording? {
   }
 
   latest = history[newest_first[0]]
-  if base != latest and shares_a_change(base, latest, edited) { return none }
-  base
+  if base == latest or not shares_a_change(base, latest, edited) { return base }
+  if keeps_every_change(base, latest, edited) { latest } else { none }
+}
+
+// It does if a shortest way from `base` to `edited` goes through `latest`.
+fn keeps_every_change(base: Wording, latest: Wording, edited: Wording) -> Bool {
+  line_distance(base, latest) + line_distance(latest, edited) == line_distance(base, edited)
 }
 
 // A buffer that was opened at `base` wouldn't have the changes that were made since. One that has

@@ -23,8 +23,15 @@ pub fn without_ending(line: [u8]) -> [u8] { line.trim_end_chars(line_endings) }
 const line_endings = ascii_set("\r\n")
 
 // How many words, spaces and marks have to be removed or added to turn one into the other.
-pub fn distance(from: Wording, to: Wording) -> Int {
-  diff.items(tokens(from), tokens(to)).count(change => change is not :same(_, _))
+pub fn distance(from: Wording, to: Wording) -> Int { count_changes(tokens(from), tokens(to)) }
+
+// The same for whole lines, so rewording a line counts as two.
+pub fn line_distance(from: Wording, to: Wording) -> Int {
+  count_changes(lines_of(from), lines_of(to))
+}
+
+fn count_changes(from: [[u8]], to: [[u8]]) -> Int {
+  diff.items(from, to).count(change => change is not :same(_, _))
 }
 
 const word_bytes = ascii_set_where(c => c is 'a'..='z' | 'A'..='Z' | '0'..='9')
