@@ -73,8 +73,8 @@ spec fn fits(standing: Standing, wording: Wording, history: [Wording]) -> Bool {
 fn Passage.standing(self, trail: Trail, wording: Wording) -> Standing {
   claim fits(result, wording, @history)
 
-  if @agreed is none { return :unmatched }
-  if @agreed == wording { return :current }
+  agreed = @agreed else return :unmatched
+  if agreed == wording { return :current }
   if trail.is_at(@history, wording) { return :behind }
   if is_blank(wording) {
     return if trail.held.is_empty() { :behind } else { :emptied }
@@ -83,7 +83,7 @@ fn Passage.standing(self, trail: Trail, wording: Wording) -> Standing {
   if @history.has(wording) { return :returned }
   if trail.held.is_empty() { return :unmatched }
 
-  base = trail.base_of(@history, wording) else return :returned
+  base = trail.base_of(@history, agreed, wording) else return :returned
   :edited(base)
 }
 

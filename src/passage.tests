@@ -149,10 +149,80 @@ test "an old buffer's own edit spreads, and doesn't undo what it missed" {
   expect desk.all_say("get node 20/run it three times/enjoy/")
 }
 
+// Spreads `edits` from the first of two copies, and then saves the second.
+fn desk_after(before: Str, edits: [Str], saved: Str) -> Desk {
+  var desk = Desk([before, before])
+  for text in edits { desk.save(0, text) }
+  desk.save(1, saved)
+  desk
+}
+
+test "of the wordings that an old buffer fits, the one with the fewest edited lines is its base" {
+  expect desk_after("a/b/z/", ["A/b/z/", "A/b/Z/"], "a/B/z/").all_say("A/B/Z/")
+  expect desk_after("a/b/z/", ["A/b/z/", "A/b/Z/"], "A/B/z/").all_say("A/B/Z/")
+
+  // Taking this for a rewording of c would bring b back.
+  expect desk_after("a/b/c/z/", ["a/c/z/", "a/c/Z/"], "a/b/z/").all_say("a/Z/")
+}
+
+test "an old buffer's base is the wording that it fits, even if another has nearer words" {
+  desk = desk_after("node 18/z/", ["node 20/z/", "node 20/Z/"], "get node 18/z/")
+  expect desk.all_say("get node 18/Z/")
+}
+
+test "a save with a line that was written since isn't an old buffer, in any script" {
+  added = each("open the port", "80 443 8080", "открыть порт")
+  expect desk_after("a/z/", ["a/{added}/z/"], "{added}/a/z/").all_say("{added}/a/z/")
+}
+
+test "a line counts as written since, even if it has been deleted again" {
+  desk = desk_after("a/b/", ["a/b/x/y/", "A/b/"], "a/b/x/Y/")
+  expect desk.passage.is_stopped and desk.texts() == ["A/b/", "a/b/x/Y/"]
+}
+
+test "an old buffer is recognized although both edits have a blank line or a fence" {
+  expect desk_after("a/b/", ["a//npm run test/b/"], "a/b//npm run it/")
+    .all_say("a//npm run test/b//npm run it/")
+  expect desk_after("a/b/", ["a/```/npm i/```/b/"], "a/b/```/npm ci/```/")
+    .all_say("a/```/npm i/```/b/```/npm ci/```/")
+
+  // Both are lined up as deleting the second blank line, so the first stays.
+  expect desk_after("a//npm i//npm ci/", ["a//npm ci/"], "a//npm i/").all_say("a//")
+}
+
+test "a change that only moved, repeated or spaced out lines is made once, whatever the buffer" {
+  (before, after, saved, both) = each(
+    ("a//c/", "a///c/", "A///c/", "A///c/"),
+    ("a//c/", "a///c/", "A//c/", "A///c/"),
+    ("a///c/", "a//c/", "a/n//c/", "a/n//c/"),
+    ("a//b/c/", "a/b/c/", "a//c/", "a/c/"),
+    ("x/x/y/", "x/y/", "n/x/y/", "n/x/y/"),
+    ("x/x/y/", "x/y/", "n/x/x/y/", "n/x/y/"),
+    ("a/b/c/", "b/a/c/", "b 2/a/n/c/", "b 2/a/n/c/"),
+    ("a/b/c/d/", "b/c/a/d/", "a/B/c/d/", "B/c/a/d/"),
+  )
+  expect desk_after(before, [after], saved).all_say(both)
+}
+
+test "a copy that was away keeps the changes that it missed when it brings an old buffer's edit" {
+  var desk = Desk(["node 18/z/", "node 18/z/"])
+  desk.save(0, "node 18 LTS/z/")
+  _ = desk.copies.pop()
+  desk.save(0, "node 18 LTS/Z/")
+  desk.add("node 18/node x/z/")
+  desk.sync()
+  expect desk.all_say("node 18 LTS/node x/Z/")
+}
+
 test "an old buffer's edit to the line that it missed is a conflict" {
   var desk = desk_with_old_buffer()
   desk.save(1, "install node 18/run it/done/")
   expect desk.passage.is_stopped and desk.texts()[0] == "get node 20/run it/done/"
+}
+
+test "an old buffer's edit to a line that was deleted is a conflict" {
+  desk = desk_after("get node 18/z/", ["z/"], "get node 20/z/")
+  expect desk.passage.is_stopped and desk.texts() == ["z/", "get node 20/z/"]
 }
 
 test "a reloaded buffer may edit the line that has just changed" {
@@ -184,6 +254,18 @@ test "editing a wording that's waiting to be confirmed doesn't confirm it" {
   desk.save(0, "get node 18/run it/done/")
   desk.save(0, "get node 18/run it twice/done/")
   expect desk.standings()[0] is :returned and desk.texts()[1] == "get node 20/run it/done/"
+}
+
+test "a copy goes on waiting, even if a change to another line makes it look like an old buffer" {
+  var desk = desk_after("a/z/", ["a/short/a much longer line/z/"], "a/short/z/")
+  desk.save(0, "a/short/a much longer line/Z/")
+  expect desk.standings()[1] is :returned and desk.texts()[0] == "a/short/a much longer line/Z/"
+
+  desk = desk_with_old_buffer()
+  desk.save(1, "get node 20/run it/enjoy/")
+  desk.save(0, "get node 18/run it/done/")
+  desk.save(0, "get node 18/run it twice/done/")
+  expect desk.standings()[0] is :returned and desk.texts()[2] == "get node 20/run it/enjoy/"
 }
 
 test "undoing most of someone's change asks for confirmation, and isn't quietly redone" {
@@ -319,12 +401,31 @@ fn written_by(steps: [Step], authors: [Author]) -> Text {
   text + "done/"
 }
 
+// Whether the others only deleted lines that the last author had seen go, and she wrote a line in
+// the place of one. That can't be told from rewording it in an old buffer, which is a conflict.
+fn refills_a_gap(steps: [Step], had_seen: [Author]) -> Bool {
+  others = steps.filter(step => step.author is not :last and step.change is not :keep)
+  if others.any(step => step.change is not :delete or not had_seen.has(step.author)) {
+    return false
+  }
+
+  var has_gap = false, has_new_line = false
+  for step in steps {
+    if step.change is :delete and step.author is not :last { has_gap = true }
+    if step.change is :reword | :shorten | :add_before { has_new_line = true }
+    if has_gap and has_new_line { return true }
+    if step.change is :keep | :add_before { (has_gap, has_new_line) = (false, false) }
+  }
+
+  false
+}
+
 test "an old buffer's edits never undo the edits to other lines, however alike the lines are" (
   steps: Steps,
 ) {
   var desk = Desk(List.filled(3, written_by(steps, [])))
   desk.save(0, written_by(steps, [:first]))
-  desk.save(1, written_by(steps, [:first, :second]))
+  desk.save(0, written_by(steps, [:first, :second]))
 
   // The last author opened her buffer before both of those edits, or between them.
   had_seen: List<Author> = if each(true, false) { [:first] } else { [] }
@@ -332,5 +433,6 @@ test "an old buffer's edits never undo the edits to other lines, however alike t
   if saved == written_by(steps, had_seen) { return }
 
   desk.save(2, saved)
+  if refills_a_gap(steps, had_seen) and desk.passage.is_stopped { return }
   expect desk.all_say(written_by(steps, Author.all))
 }

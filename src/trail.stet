@@ -1,5 +1,6 @@
 // What's remembered about each copy, and how it's found again after its file changes.
 import ./merge
+import ./old_buffer
 import ./wording { Wording, distance, line_distance, lines_of }
 
 // A copy as it is in its file now.
@@ -28,21 +29,21 @@ pub fn Trail.is_at(self, history: [Wording], wording: Wording) -> Bool {
   @held.last() is some(position) and history[position] == wording
 }
 
-// Returns the wording that `edited` was made from, which is taken to be the nearest that the copy
-// has held, or the latest of those that are as near. Returns none if it may be going back to an
-// earlier wording on purpose.
-pub fn Trail.base_of(self, history: [Wording], edited: Wording) -> Wording? {
+// Returns the wording that `edited` was made from. Unless its lines show it to be an old buffer,
+// that's taken to be the one with the nearest words that the copy has held, or the latest of those
+// that are as near. Returns none if it may be going back to an earlier wording on purpose.
+pub fn Trail.base_of(self, history: [Wording], agreed: Wording, edited: Wording) -> Wording? {
   require not @held.is_empty()
 
-  newest_first = @held.reversed()
-  nearest = newest_first.min_by(position => distance(history[position], edited))
+  newest_first = @held.reversed().map(position => copy history[position])
+  base = old_buffer.opened_at(newest_first, agreed, edited)
+    else newest_first.min_by(wording => distance(wording, edited))
     else panic("the copy has held a wording")
-  base = history[nearest]
   if @unconfirmed is some(waiting) and distance(waiting, edited) < distance(base, edited) {
     return none
   }
 
-  latest = history[newest_first[0]]
+  latest = newest_first[0]
   if base == latest or not shares_a_change(base, latest, edited) { return base }
   if keeps_every_change(base, latest, edited) { latest } else { none }
 }
