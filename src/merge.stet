@@ -13,6 +13,17 @@ pub fn combine(base: Wording, ours: Wording, theirs: Wording) -> Wording? {
   merged.join("")
 }
 
+// Whether `theirs` leaves as it was some line or place that `ours` changed.
+pub fn misses_a_change(base: Wording, ours: Wording, theirs: Wording) -> Bool {
+  lines = lines_of(base)
+  (before, changed, other) = (slots(lines, base), slots(lines, ours), slots(lines, theirs))
+  for at, slot in before {
+    if changed[at] != slot and other[at] == slot { return true }
+  }
+
+  false
+}
+
 // What an edit has at one place in the base. Slot 2n has the lines that it added before line n, and
 // slot 2n + 1 has what became of line n, which is nothing if it was deleted.
 type Slot = List<u8>

@@ -7,12 +7,20 @@ import ./wording { Wording, line_distance, lines_of }
 // Of several, it's the one with the fewest edited lines, and then the latest. `held` has the latest
 // first.
 pub fn opened_at(held: [Wording], agreed: Wording, edited: Wording) -> Wording? {
-  without_newer_lines(held, agreed, edited)
+  candidates = without_newer_lines(held, agreed, edited)
+  best = try candidates
     .filter(base => is_edited_elsewhere(base, agreed, edited))
+    .min_by(base => line_distance(base, edited))
+
+  // A buffer that's older still, and has a conflicting edit, can fit too. The changes that it
+  // missed would then pass for edits of its own, and be undone.
+  at = candidates.find(best) else panic("it's one of the candidates")
+  candidates[at..]
+    .filter(base => base == best or merge.misses_a_change(base, best, edited))
     .min_by(base => line_distance(base, edited))
 }
 
-// The earlier wordings of which it's true that `edited` has no line that was written after them.
+// Keeps each earlier wording if `edited` has none of the lines that were written after it.
 fn without_newer_lines(held: [Wording], agreed: Wording, edited: Wording) -> List<Wording> {
   saved = worded_lines(edited)
   var seen_later = saved.intersection(worded_lines(agreed)), found = List<Wording>()

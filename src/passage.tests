@@ -220,6 +220,15 @@ test "an old buffer's edit to the line that it missed is a conflict" {
   expect desk.passage.is_stopped and desk.texts()[0] == "get node 20/run it/done/"
 }
 
+test "an old buffer's conflict isn't passed off as two edits of a later wording" {
+  missed = each("A/b 2/", "b 2/", "new/a/b 2/")
+  desk = desk_after("a/b 1/z 1/", ["{missed}z 1/", "{missed}z 2/"], "a/b 3/z 1/")
+  expect desk.passage.is_stopped and desk.texts() == ["{missed}z 2/", "a/b 3/z 1/"]
+
+  // This rewrites all that the first edit added, so nothing shows that it missed that edit.
+  expect desk_after("a/z 1/", ["a/b/c/z 1/", "a/b/c/z 2/"], "a/mine/z 1/").all_say("a/mine/z 2/")
+}
+
 test "an old buffer's edit to a line that was deleted is a conflict" {
   desk = desk_after("get node 18/z/", ["z/"], "get node 20/z/")
   expect desk.passage.is_stopped and desk.texts() == ["z/", "get node 20/z/"]
