@@ -30,3 +30,14 @@ sed -i '25002,50001s/many/some/' long/b
 for name in a b c; do
   passage 50000 | sed 's/many/some/' | cmp - long/$name
 done
+
+# The first half is edited again, and an old buffer then adds a step after each line of the second.
+sed -i '2,25001s/some/few/' long/a
+"$PROGRAM" -C long sync > out
+add_steps() { sed '25002,50001{p;s/of some/again/}'; }
+passage 50000 | sed 's/many/some/' | add_steps > long/b
+"$PROGRAM" -C long sync > out
+grep -q 'b was edited in an old buffer' out || fail "the old buffer wasn't recognized: $(cat out)"
+for name in a b c; do
+  passage 50000 | sed 's/many/some/; 2,25001s/some/few/' | add_steps | cmp - long/$name
+done
