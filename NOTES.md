@@ -1,15 +1,22 @@
 # Notes
 
 ## Open questions
-- **Is a save that looks like an old buffer plus a new edit always one?** The files can't tell it
-  from someone who undid another file's latest change by hand and edited a second line in the same
-  save. It's taken as an old buffer, so both changes are kept, and the log says so. Undoing the
-  change again then asks for confirmation.
-- **What if an old buffer rewrites exactly the words that had changed?** That looks just like a
-  fresh edit of those words, so it spreads. The wording that it replaced stays in the history.
-- **How old can a buffer be?** It's taken to be no older than the last edit that was made in its own
-  file, so that an author can take back her own typing. So if another program edits a copy behind
-  her editor's back, and she saves over that with a new edit, hers counts as fresh.
+- **Do blank lines count as lines that were written since?** They don't, and nor does bare
+  punctuation such as a code fence. Two people who each add a paragraph or a code block both write
+  those, and the second would undo the first. Both may also add or delete the same one.
+- **Is a rewording one edited line or two?** It's two, one removed and one added. Otherwise an old
+  buffer that deletes the line next to one that was deleted earlier would tie with a later wording,
+  and bring that line back.
+- **Is every save that fits an earlier wording taken for an old buffer of it?** There are three
+  exceptions, which keep rules 4, 7 and 8:
+  - It's nearer to a wording that's waiting to be confirmed. Then it waits too.
+  - It has fewer edited lines from a wording that's older still, and lacks one of the changes that
+    came between the two. Then it's an edit of the older one, which is usually a conflict.
+  - Lines were only moved, repeated or spaced out since, and it's as near to the agreed wording, in
+    whole lines. Then it goes by its words, since it may have been reloaded.
+- **What if a reloaded buffer writes a line just where one was deleted?** If that's nearer in words
+  to the wording before the deletion, it looks like an old buffer's rewording of the deleted line.
+  So it's a conflict: rule 3 outranks rule 8.
 
 ## Rules that must always hold
 1. My text outside the markers is never changed.
@@ -19,8 +26,15 @@
 4. Going back to an earlier wording never spreads until I confirm it.
 5. Deleting or emptying one copy never deletes or empties the others.
 6. Nothing that I saved is lost, even if I save while the watcher is writing, or the power fails.
+7. An old buffer's edit to one line never undoes someone's edit to another line. README.md lists the
+   old buffers that can't be recognized.
+8. An edit from a reloaded buffer that keeps the latest changes spreads without a question.
 
 ## Other rules
+- If an old buffer fits several earlier wordings, it's taken to be from the one with the fewest
+  edited lines, and of those the latest.
+- Any other save with a new wording is taken to be from the wording with the nearest words that its
+  copy has held, and of those the latest.
 - Adding different lines at the same place is a conflict. So are edits that together delete every
   line.
 - Making every copy the same by hand, as a checkout does, counts as choosing or confirming, if there

@@ -62,6 +62,32 @@ The wordings are remembered in `.passages/`, which keeps itself out of git. Link
 backups, patches, `.git` and `node_modules` are passed over, and so is what the top folder's
 `.gitignore` lists. A `.passagesignore` there takes the same patterns, and has the last word.
 
+## Old buffers
+
+A save with a new wording counts as an old buffer if both of these are true, however alike the
+words of its lines are:
+
+- It's an earlier wording that this copy has held, edited only at lines and places that haven't
+  changed since.
+- It has none of the lines that were written since, apart from blank lines and bare punctuation.
+
+Both edits are then kept, and the log says "was edited in an old buffer, and the newer changes are
+kept". If you undo another file's change by hand and edit a second line in the same save, that looks
+the same, so the change is kept. Undo it again, and you're asked to confirm.
+
+Only the text shows how old a buffer is, so these can't be recognized for sure:
+
+- One that edits a line that has changed since, or adds a line where another has been added. If it
+  rewrites just the words that changed, it looks like a fresh edit of them.
+- One in which you happened to write a line that someone else has written since.
+- One whose edit is among identical lines, such as blank ones, and could be at a changed place.
+- One that's older than the last edit made in its own file, as when another program edits the file
+  behind your editor's back. That's so that you can take back your own typing.
+
+Such a save may stop the passage or wait for confirmation. But it may also spread as a fresh edit,
+and replace the changes that it missed, even on other lines. The history has what it replaced: run
+`passages history setup`.
+
 ## What's proved
 
 - Cutting a file into pieces and joining them gives back every byte, and rewording a copy changes

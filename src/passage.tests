@@ -234,6 +234,11 @@ test "an old buffer's edit to a line that was deleted is a conflict" {
   expect desk.passage.is_stopped and desk.texts() == ["z/", "get node 20/z/"]
 }
 
+test "an old buffer that looks like a fresh edit spreads, and the history has what it replaced" {
+  desk = desk_after("get node 18/z/", ["get node 20/z/"], "get node 22/z/")
+  expect desk.all_say("get node 22/z/") and desk.passage.history.has(as_wording("get node 20/z/"))
+}
+
 test "a reloaded buffer may edit the line that has just changed" {
   var desk = desk_with_old_buffer()
   text = each("install node 20/run it/done/", "get node 22/run it/done/", "run it/done/")
