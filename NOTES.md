@@ -17,6 +17,8 @@
 - **What if a reloaded buffer writes a line just where one was deleted?** If that's nearer in words
   to the wording before the deletion, it looks like an old buffer's rewording of the deleted line.
   So it's a conflict: rule 3 outranks rule 8.
+- **What if it keeps the latest change, but undoes an earlier one from another file?** If that
+  leaves its words nearer to the wording before both, it waits, since rule 4 outranks rule 8.
 
 ## Rules that must always hold
 1. My text outside the markers is never changed.
