@@ -1,3 +1,5 @@
+part proofs/wording
+
 import diff
 
 // What a copy says, without its file's indentation, comment marks and style of line ending. Each
@@ -6,10 +8,26 @@ pub type Wording = List<u8>
 
 pub fn is_blank(wording: Wording) -> Bool { wording.all(byte => byte.is_space()) }
 
+// The lines of a text, for claims. Each keeps its LF, and only the last may have none.
+pub spec fn lines_in(text: [u8]) -> [List<u8>] {
+  decreases text.size
+
+  if text.is_empty() { return [] }
+  end = min(text.find_or_end('\n') + 1, text.size)
+  [text[..end]] + lines_in(text[end..])
+}
+
+// Whether the text ends where a line does, as every wording should.
+pub spec fn is_whole(text: [u8]) -> Bool { text.is_empty() or text[text.size - 1] == '\n' }
+
 // Splits after each LF, so every line keeps its ending. The last may have none.
 pub fn lines_of(text: [u8]) -> List<[u8]> {
+  claim result == lines_in(text)
+
   var lines = List<[u8]>(), start = 0
   while start < text.size {
+    invariant 0 <= start <= text.size and lines + lines_in(text[start..]) == lines_in(text)
+
     end = min(start + text[start..].find_or_end('\n') + 1, text.size)
     lines.push(text[start..end])
     start = end

@@ -1,0 +1,30 @@
+// Lemmas about cutting a text into lines, and joining them again.
+part of wording
+
+pub spec fn is_line(text: [u8]) -> Bool {
+  not text.is_empty() and text.find_or_end('\n') == text.size - 1
+}
+
+pub proof fn lines_rejoin(text: [u8]) {
+  claim lines_in(text).join("") == text
+  claim if is_whole(text) {
+    every line in lines_in(text) { is_line(line) }
+  }
+}
+
+pub proof fn lines_of_both(first: [u8], second: [u8]) {
+  require is_whole(first)
+  claim lines_in(first + second) == lines_in(first) + lines_in(second)
+}
+
+pub proof fn lines_read_back(lines: [List<u8>]) {
+  require every line in lines { is_line(line) }
+  claim lines_in(lines.join("")) == lines and is_whole(lines.join(""))
+
+  if lines.last() is some(last) {
+    earlier = lines[..lines.size - 1]
+    lines_read_back(earlier)
+    lines_of_both(earlier.join(""), last)
+    prove lines_in(last) == [last]
+  }
+}
