@@ -1,23 +1,67 @@
 // Combines two edits of one wording. Unlike git's merge, it combines edits to neighboring lines,
 // which are most of the edits in a short passage.
+part proofs/merge
+
 import diff
-import ./wording { Wording, lines_of }
+import ./wording { Wording, is_line, is_whole, lines_in, lines_of }
+
+type Lines = [[u8]]
 
 // Returns none if the two changed the same line, or added lines at the same place, differently.
 pub fn combine(base: Wording, ours: Wording, theirs: Wording) -> Wording? {
+  // An edit never conflicts with no edit, or with the same one.
+  claim if ours == base or ours == theirs { result == theirs }
+  claim if theirs == base { result == ours }
+
+  claim if result is some(merged) and is_whole(ours) and is_whole(theirs) {
+    is_whole(merged)
+      and keeps_both(lines_in(base), lines_in(ours), lines_in(theirs), lines_in(merged))
+  }
+
   if ours == base or ours == theirs { return theirs }
   if theirs == base { return ours }
 
-  lines = lines_of(base)
-  merged = try combine_slots(slots(lines, base), slots(lines, ours), slots(lines, theirs))
+  merged = try combine_lines(lines_of(base), lines_of(ours), lines_of(theirs))
+  proof if is_whole(ours) and is_whole(theirs) {
+    wording.lines_rejoin(ours)
+    wording.lines_rejoin(theirs)
+    wording.lines_read_back(merged)
+  }
+
   merged.join("")
+}
+
+// What's true of a combined wording, however the two edits were lined up.
+pub spec fn keeps_both(base: Lines, ours: Lines, theirs: Lines, merged: Lines) -> Bool {
+  (every line in merged { ours.has(line) or theirs.has(line) })
+    and keeps_common_lines(base, ours, theirs, merged)
+    and keeps_new_lines(base, ours, theirs, merged)
+    and keeps_new_lines(base, theirs, ours, merged)
+}
+
+// A line that both sides have is there, unless `base` repeats it and each may have deleted one.
+pub spec fn keeps_common_lines(base: Lines, ours: Lines, theirs: Lines, merged: Lines) -> Bool {
+  every line in ours {
+    merged.has(line) or not theirs.has(line) or base.count_of(line) > 1
+  }
+}
+
+// Each line that `side` wrote is there. Those that only it wrote are there as often as it wrote
+// them, and in the same order.
+pub spec fn keeps_new_lines(base: Lines, side: Lines, other: Lines, merged: Lines) -> Bool {
+  (every line in side { base.has(line) or merged.has(line) })
+    and leaving_out(merged, base + other) == leaving_out(side, base + other)
+}
+
+pub spec fn leaving_out(lines: Lines, known: Lines) -> Lines {
+  lines.filter(line => not known.has(line))
 }
 
 // Whether `theirs` leaves as it was some line or place that `ours` changed.
 pub fn misses_a_change(base: Wording, ours: Wording, theirs: Wording) -> Bool {
-  lines = lines_of(base)
-  (before, changed, other) = (slots(lines, base), slots(lines, ours), slots(lines, theirs))
-  for at, slot in before {
+  (lines, our_lines, their_lines) = (lines_of(base), lines_of(ours), lines_of(theirs))
+  (changed, other) = (slots(lines, our_lines), slots(lines, their_lines))
+  for at, slot in unedited(lines) {
     if changed[at] != slot and other[at] == slot { return true }
   }
 
@@ -26,7 +70,24 @@ pub fn misses_a_change(base: Wording, ours: Wording, theirs: Wording) -> Bool {
 
 // What an edit has at one place in the base. Slot 2n has the lines that it added before line n, and
 // slot 2n + 1 has what became of line n, which is nothing if it was deleted.
-type Slot = List<u8>
+type Slot = Lines
+
+spec fn flat(slots: [Slot]) -> Lines { slots.flat_map(slot => slot) }
+
+fn combine_lines(base: Lines, ours: Lines, theirs: Lines) -> List<[u8]>? {
+  claim if combine_slots(unedited(base), slots(base, ours), slots(base, theirs)) is some(merged) {
+    result == flat(merged)
+  } else {
+    result is none
+  }
+
+  claim if result is some(merged) { keeps_both(base, ours, theirs, merged) }
+
+  (before, our_slots, their_slots) = (unedited(base), slots(base, ours), slots(base, theirs))
+  merged = try combine_slots(before, our_slots, their_slots)
+  proof slots_keep_both(before, our_slots, their_slots, merged)
+  merged.flat_map(slot => copy slot)
+}
 
 fn combine_slots(base: [Slot], ours: [Slot], theirs: [Slot]) -> List<Slot>? {
   require ours.size == base.size and theirs.size == base.size
@@ -37,13 +98,7 @@ fn combine_slots(base: [Slot], ours: [Slot], theirs: [Slot]) -> List<Slot>? {
   }
 
   // Neither side's change is dropped, and nothing else changes.
-  claim if result is some(merged) {
-    merged.size == base.size and every at in 0..base.size {
-      (ours[at] == base[at] or merged[at] == ours[at])
-        and (theirs[at] == base[at] or merged[at] == theirs[at])
-        and (merged[at] == ours[at] or merged[at] == theirs[at])
-    }
-  }
+  claim if result is some(merged) { has_both_changes(base, ours, theirs, merged) }
 
   var merged = List<Slot>()
   for at in 0..base.size {
@@ -59,22 +114,77 @@ fn combine_slots(base: [Slot], ours: [Slot], theirs: [Slot]) -> List<Slot>? {
   merged
 }
 
-fn slots(base: [[u8]], edited: Wording) -> List<Slot> {
-  lines = lines_of(edited)
-  var result = List.filled(2 * base.size + 1, Slot())
-  var next_base = 0, next_line = 0
-  for (base_at, line_at) in matching_lines(base, lines) {
-    result[2 * next_base] = lines[next_line..line_at].join("")
-    result[2 * base_at + 1] = lines[line_at]
-    (next_base, next_line) = (base_at + 1, line_at + 1)
+spec fn has_both_changes(base: [Slot], ours: [Slot], theirs: [Slot], merged: [Slot]) -> Bool {
+  ours.size == base.size
+    and theirs.size == base.size
+    and merged.size == base.size
+    and every at in 0..base.size {
+      (ours[at] == base[at] or merged[at] == ours[at])
+        and (theirs[at] == base[at] or merged[at] == theirs[at])
+        and (merged[at] == ours[at] or merged[at] == theirs[at])
+    }
+}
+
+// Whether `slots` has each of `lines` once and in order, and at most one in place of each line of
+// `base`.
+spec fn lines_up(slots: [Slot], base: Lines, lines: Lines) -> Bool {
+  flat(slots) == lines
+    and slots.size == 2 * base.size + 1
+    and every at in 0..slots.size { at % 2 == 0 or slots[at].size <= 1 }
+}
+
+fn unedited(base: Lines) -> List<Slot> {
+  claim lines_up(result, base, base)
+  claim every at in 0..result.size {
+    result[at] == if at % 2 == 0 { [] } else { [base[at / 2]] }
   }
 
-  result[2 * next_base] = lines[next_line..].join("")
-  result
+  var slots: List<Slot> = [[]]
+  for at in 0..base.size {
+    invariant lines_up(slots, base[..at], base[..at])
+
+    slots.push(base[at..at + 1])
+    slots.push([])
+  }
+
+  slots
+}
+
+// The diff only proposes which lines match. Its answer can't lose a line, or repeat or move one.
+fn slots(base: Lines, edited: Lines) -> List<Slot> {
+  claim lines_up(result, base, edited)
+
+  var slots = List<Slot>(), next_line = 0
+  for (base_at, line_at) in matching_lines(base, edited) {
+    invariant 0 <= next_line <= edited.size and flat(slots) == edited[..next_line]
+    invariant slots.size % 2 == 0 and slots.size <= 2 * base.size
+    invariant every at in 0..slots.size { at % 2 == 0 or slots[at].size <= 1 }
+
+    if not (slots.size / 2 <= base_at < base.size) { panic("the matches are in order") }
+    add_slots(edit slots, edited[next_line..line_at], 2 * base_at + 1)
+    slots.push(edited[line_at..line_at + 1])
+    next_line = line_at + 1
+  }
+
+  add_slots(edit slots, edited[next_line..], 2 * base.size + 1)
+  slots
+}
+
+// Adds `lines` as one slot, and then empty ones for the lines that were deleted, up to `size`.
+fn add_slots(edit slots: List<Slot>, lines: Lines, size: Int) {
+  from lines
+
+  claim flat(slots) == flat(old slots) + lines
+  claim slots.size == max(size, (old slots).size + 1)
+  claim slots[..(old slots).size] == old slots
+  claim every at in (old slots).size + 1..slots.size { slots[at].is_empty() }
+
+  slots.push(lines)
+  while slots.size < size { slots.push([]) }
 }
 
 // The positions in `base` and `edited` of each line that was kept or reworded, in order.
-fn matching_lines(base: [[u8]], edited: [[u8]]) -> List<(Int, Int)> {
+fn matching_lines(base: Lines, edited: Lines) -> List<(Int, Int)> {
   var kept = List<(Int, Int)>()
   for change in diff.items(base, edited) {
     if change is :same(base_at, edited_at) { kept.push((base_at, edited_at)) }

@@ -72,7 +72,8 @@ test "no new line is dropped and none is invented, even among repeated lines" (
   ours: List<Letter>,
   theirs: List<Letter>,
 ) {
-  expect slots(lines_of(wording_of(base)), wording_of(ours)).join("") == wording_of(ours)
+  (before, after) = (wording_of(base), wording_of(ours))
+  expect slots(lines_of(before), lines_of(after)).flat_map(slot => slot.join("")) == after
 
   merged = combine(wording_of(base), wording_of(ours), wording_of(theirs)) else return
   expect (ours + theirs).all(letter => base.has(letter) or merged.has(letter))
