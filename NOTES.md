@@ -38,7 +38,8 @@
 - Any other save with a new wording is taken to be from the wording with the nearest words that its
   copy has held, and of those the latest.
 - Adding different lines at the same place is a conflict. So are edits that together delete every
-  line.
+  line, and moving a line that another edit deletes or moves somewhere else. Blank lines and bare
+  punctuation don't count as moved.
 - Making every copy the same by hand, as a checkout does, counts as choosing or confirming, if there
   are at least two.
 - If a passage's first copies differ, nothing is agreed or changed until one is chosen.

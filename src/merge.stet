@@ -3,13 +3,74 @@
 part proofs/merge
 
 import diff
-import ./wording { Wording, is_line, is_whole, lines_in, lines_of }
+import ./wording { Wording, has_words, is_whole, is_worded, lines_in, lines_of }
 
 type Lines = [[u8]]
 
-// Returns none if the two changed the same line, or added lines at the same place, differently.
+// Returns none if the two conflict. They do if they can't be overlaid, or if one moved a line that
+// the other deleted or moved somewhere else.
 pub fn combine(base: Wording, ours: Wording, theirs: Wording) -> Wording? {
+  claim if overlay(base, ours, theirs) is some(merged)
+      and has_no_extra_line(base, ours, theirs, merged) {
+    result == merged
+  } else {
+    result is none
+  }
+
   // An edit never conflicts with no edit, or with the same one.
+  claim if ours == base or ours == theirs { result == theirs }
+  claim if theirs == base { result == ours }
+
+  merged = try overlay(base, ours, theirs)
+  if ours == base { return merged }
+
+  // A move is lined up as a deletion and an addition. If the other side made that deletion too, the
+  // slots agree, and yet the line is doubled or brought back.
+  (before, our_counts, their_counts) = (line_counts(base), line_counts(ours), line_counts(theirs))
+  for line, count in line_counts(merged) {
+    (was, a, b) =
+      (before.get(line) else 0, our_counts.get(line) else 0, their_counts.get(line) else 0)
+    if is_worded(line) and count > max(a + b - was, min(a, b)) { return none }
+  }
+
+  merged
+}
+
+// If a worded line is there more often than on one side, it's because the other side added it.
+pub spec fn has_no_extra_line(
+  base: Wording,
+  ours: Wording,
+  theirs: Wording,
+  merged: Wording,
+) -> Bool {
+  every line in lines_in(merged) {
+    not has_words(line)
+      or times(line, merged) <= min(times(line, ours), times(line, theirs))
+      or times(line, merged) - times(line, ours) <= times(line, theirs) - times(line, base)
+  }
+}
+
+pub spec fn times(line: [u8], wording: Wording) -> Int { lines_in(wording).count_of(line) }
+
+fn line_counts(wording: Wording) -> Map<[u8], Int> {
+  claim every line: List<u8> { (result.get(line) else 0) == times(line, wording) }
+  claim every line, _ in result { lines_in(wording).has(line) }
+
+  var counts = Map<[u8], Int>()
+  lines = lines_of(wording)
+  for at, line in lines {
+    invariant every other: List<u8> { (counts.get(other) else 0) == lines[..at].count_of(other) }
+    invariant every _, count in counts { count > 0 }
+
+    counts.increment(line)
+  }
+
+  counts
+}
+
+// Makes both edits. Returns none if the two changed the same line, or added lines at the same
+// place, differently.
+pub fn overlay(base: Wording, ours: Wording, theirs: Wording) -> Wording? {
   claim if ours == base or ours == theirs { result == theirs }
   claim if theirs == base { result == ours }
 

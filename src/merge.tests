@@ -29,6 +29,18 @@ test "an edit to a line that the other side moved conflicts" {
   expect combined("a/b/c/d/", "b/c/d/a/", "A/b/c/d/") is none
 }
 
+test "a line that one side moved, and the other deleted or moved elsewhere, conflicts" {
+  expect combined("a/b/c/d/", "b/c/d/a/", "b/c/a/d/") is none
+  expect combined("a/b/c/d/", "b/c/d/a/", "b/c/d/") is none
+}
+
+test "a line may be moved by one side or alike by both, and be added by each" {
+  expect combined("a/b/c/d/", "b/c/d/a/", "a/b/C/d/") == "b/C/d/a/"
+  expect combined("a/b/c/d/", "b/c/d/a/", "b/C/d/a/") == "b/C/d/a/"
+  expect combined("a/b/c/", "a/make/b/c/", "a/b/c/make/") == "a/make/b/c/make/"
+  expect combined("a//b/c/d/", "a/b/c//d/", "a/b/c/d//") == "a/b/c//d//"
+}
+
 test "the blank lines and fences of a guide don't confuse it" {
   expect combined(
     "Get://```/fetch/```//Run://```/go/```/",
@@ -78,4 +90,26 @@ test "no new line is dropped and none is invented, even among repeated lines" (
   merged = combine(wording_of(base), wording_of(ours), wording_of(theirs)) else return
   expect (ours + theirs).all(letter => base.has(letter) or merged.has(letter))
   expect merged.all(byte => byte == '\n' or (ours + theirs).any(letter => letter == byte))
+}
+
+// Every way to keep, delete or move each of the four lines.
+fn arrangements() -> List<Text> {
+  var found: List<Text> = [""]
+  for line in ["a/", "b/", "c/", "d/"] {
+    for text in copy found {
+      for at in 0..=text.size by 2 { found.push("{text[..at]}{line}{text[at..]}") }
+    }
+  }
+
+  found
+}
+
+test "however two sides move and delete lines, what's combined has those that both kept, once" {
+  ours = each(arrangements())
+  for theirs in arrangements() {
+    merged = combined("a/b/c/d/", ours, theirs) else continue
+    for line in ["a/", "b/", "c/", "d/"] {
+      expect merged.count(line) == min(ours.count(line), theirs.count(line))
+    }
+  }
 }

@@ -1,6 +1,6 @@
 // Recognizes a save from an old editor buffer by its whole lines, however alike their words are.
 import ./merge
-import ./wording { Wording, line_distance, lines_of }
+import ./wording { Wording, is_worded, line_distance, lines_of }
 
 // Returns the earlier wording that `edited` was made from, if it's one of `held` with edits only at
 // lines and places that haven't changed since, and has none of the lines that were written since.
@@ -44,13 +44,9 @@ fn is_edited_elsewhere(base: Wording, agreed: Wording, edited: Wording) -> Bool 
   // reloaded one could be lined up with `base` too, and would have those changes made twice.
   if before == now and line_distance(agreed, edited) <= line_distance(base, edited) { return false }
 
-  merge.combine(base, agreed, edited) is some(merged) and merged != agreed
+  merge.overlay(base, agreed, edited) is some(merged) and merged != agreed
 }
 
-// Leaves out blank lines and bare punctuation, such as a code fence. Two people often write the
-// same ones, so they don't show that one had seen the other's edit.
 fn worded_lines(wording: Wording) -> Set<[u8]> {
-  Set.of(lines_of(wording).filter(line => {
-    line.any(byte => byte.is_letter() or byte.is_digit() or byte > 127)
-  }))
+  Set.of(lines_of(wording).filter(line => is_worded(line)))
 }

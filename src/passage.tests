@@ -234,6 +234,16 @@ test "an old buffer's edit to a line that was deleted is a conflict" {
   expect desk.passage.is_stopped and desk.texts() == ["z/", "get node 20/z/"]
 }
 
+test "an old buffer that moves or deletes a line that has been moved is a conflict" {
+  saved = each("b/c/a/d/z/", "b/c/d/Z/")
+  desk = desk_after("a/b/c/d/z/", ["b/c/d/a/z/new/"], saved)
+  expect desk.passage.is_stopped and desk.texts() == ["b/c/d/a/z/new/", saved]
+
+  // With no other edit, this looks like undoing a part of the change, so it waits instead.
+  undone = desk_after("a/b/c/d/z/", ["b/c/d/a/z/new/"], "b/c/d/z/")
+  expect undone.standings()[1] is :returned and undone.texts()[0] == "b/c/d/a/z/new/"
+}
+
 test "an old buffer that looks like a fresh edit spreads, and the history has what it replaced" {
   desk = desk_after("get node 18/z/", ["get node 20/z/"], "get node 22/z/")
   expect desk.all_say("get node 22/z/") and desk.passage.history.has(as_wording("get node 20/z/"))

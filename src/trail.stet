@@ -61,7 +61,7 @@ fn shares_a_change(base: Wording, latest: Wording, edited: Wording) -> Bool {
     latest_lines.has(line) and not base_lines.has(line) and line.any(byte => byte.is_letter())
   })
 
-  has_a_new_line or merge.combine(base, latest, edited) == latest
+  has_a_new_line or merge.overlay(base, latest, edited) == latest
 }
 
 // Returns a trail for each of `copies`.

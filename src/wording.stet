@@ -36,6 +36,18 @@ pub fn lines_of(text: [u8]) -> List<[u8]> {
   lines
 }
 
+// A blank line or bare punctuation, such as a code fence, isn't worded. Two people often write the
+// same one, so it says nothing about where a line came from.
+pub fn is_worded(line: [u8]) -> Bool {
+  claim result == has_words(line)
+
+  line.any(byte => byte.is_letter() or byte.is_digit() or byte > 127)
+}
+
+pub spec fn has_words(line: [u8]) -> Bool {
+  any byte in line { byte is 'a'..='z' | 'A'..='Z' | '0'..='9' | 128..=255 }
+}
+
 pub fn without_ending(line: [u8]) -> [u8] { line.trim_end_chars(line_endings) }
 
 const line_endings = ascii_set("\r\n")
