@@ -1,7 +1,7 @@
 // What's remembered about each copy, and how it's found again after its file changes.
 import ./merge
 import ./old_buffer
-import ./wording { Wording, distance, line_distance, lines_of }
+import ./wording { Wording, distance, has_words, line_distance, lines_in, lines_of }
 
 // A copy as it is in its file now.
 pub data Sighting { path: Text, line_number: Int, wording: Wording }
@@ -29,13 +29,45 @@ pub fn Trail.is_at(self, history: [Wording], wording: Wording) -> Bool {
   @held.last() is some(position) and history[position] == wording
 }
 
+// The latest is first.
+pub fn Trail.held_wordings(self, history: [Wording]) -> List<Wording> {
+  claim result.size == @held.size
+  claim every at in 0..result.size { history.get(@held[@held.size - 1 - at]) == result[at] }
+
+  @held.reversed().map(position => copy history[position])
+}
+
 // Returns the wording that `edited` was made from. Unless its lines show it to be an old buffer,
 // that's taken to be the one with the nearest words that the copy has held, or the latest of those
 // that are as near. Returns none if it may be going back to an earlier wording on purpose.
 pub fn Trail.base_of(self, history: [Wording], agreed: Wording, edited: Wording) -> Wording? {
   require not @held.is_empty()
 
-  newest_first = @held.reversed().map(position => copy history[position])
+  spec held = @held_wordings(history)
+
+  // The base is a wording that this copy has held.
+  claim if result is some(base) { held.has(base) }
+
+  // A wording that's waiting to be confirmed goes on waiting.
+  claim if @unconfirmed == edited { result is none }
+
+  // An old buffer with an edit of its own gets the base that was found for it, however alike the
+  // words are. It can only be held back instead if the copy was already waiting.
+  claim if old_buffer.opened_at(held, agreed, edited) is some(base)
+      and merge.overlay(base, held[0], edited) != held[0] {
+    result == base or (result is none and @unconfirmed is not none)
+  }
+
+  // Any other save that's nearest to the latest wording is an edit of that.
+  claim if old_buffer.opened_at(held, agreed, edited) is none
+      and @unconfirmed is none
+      and every other in held { distance(held[0], edited) <= distance(other, edited) } {
+    result == held[0]
+  }
+
+  if @unconfirmed == edited { return none }
+
+  newest_first = @held_wordings(history)
   base = old_buffer.opened_at(newest_first, agreed, edited)
     else newest_first.min_by(wording => distance(wording, edited))
     else panic("the copy has held a wording")
@@ -56,6 +88,12 @@ fn keeps_every_change(base: Wording, latest: Wording, edited: Wording) -> Bool {
 // A buffer that was opened at `base` wouldn't have the changes that were made since. One that has
 // some of them was more likely reloaded, and then had the others undone.
 fn shares_a_change(base: Wording, latest: Wording, edited: Wording) -> Bool {
+  claim if result and merge.overlay(base, latest, edited) != latest {
+    any line in lines_in(edited) {
+      has_words(line) and lines_in(latest).has(line) and not lines_in(base).has(line)
+    }
+  }
+
   (base_lines, latest_lines) = (Set.of(lines_of(base)), Set.of(lines_of(latest)))
   has_a_new_line = lines_of(edited).any(line => {
     latest_lines.has(line) and not base_lines.has(line) and line.any(byte => byte.is_letter())
