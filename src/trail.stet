@@ -26,8 +26,14 @@ pub fn Trail.hold(edit self, position: Size) {
 }
 
 pub fn Trail.is_at(self, history: [Wording], wording: Wording) -> Bool {
+  claim result == (@latest(history) == wording)
+  claim @held.is_empty() or @latest(history) is not none
+
   @held.last() is some(position) and history[position] == wording
 }
+
+// The wording that the copy had when it was last in step, or last edited.
+pub spec fn Trail.latest(self, history: [Wording]) -> Wording? { history.get(try @held.last()) }
 
 // The latest is first.
 pub fn Trail.held_wordings(self, history: [Wording]) -> List<Wording> {
@@ -102,15 +108,64 @@ fn shares_a_change(base: Wording, latest: Wording, edited: Wording) -> Bool {
   has_a_new_line or merge.overlay(base, latest, edited) == latest
 }
 
+pub spec fn count_in(copies: [Sighting], path: Str) -> Int {
+  copies.count(seen => seen.path == path)
+}
+
+// The trail of `copies[at]`, if its file has as many copies as it had. No wording comes into it.
+pub spec fn filed(trails: Trails, copies: [Sighting], at: Int) -> Trail? {
+  path = (try copies.get(at)).path
+  in_file = try trails.get(path)
+  if in_file.size == count_in(copies, path) {
+    in_file.get(count_in(copies[..at], path))
+  } else {
+    none
+  }
+}
+
 // Returns a trail for each of `copies`.
 pub fn follow(trails: Trails, history: [Wording], copies: [Sighting]) -> List<Trail> {
   claim result.size == copies.size
+  claim every at in 0..copies.size {
+    if filed(trails, copies, at) is some(trail) { result[at] == trail }
+  }
+
+  // A copy never gets a trail from another file.
+  claim every at in 0..copies.size {
+    result[at] == Trail {}
+      or (trails.get(copies[at].path) is some(in_file) and in_file.has(result[at]))
+  }
 
   var counts = Map<Text, Int>()
-  for seen in copies { counts.increment(seen.path) }
+  for done, seen in copies {
+    invariant every path: Text { (counts.get(path) else 0) == count_in(copies[..done], path) }
+
+    counts.increment(seen.path)
+  }
 
   var unclaimed = copy trails, followed = List<Trail>()
-  for seen in copies {
+  for done, seen in copies {
+    invariant followed.size == done
+    invariant every path, in_file in trails {
+      if in_file.size == count_in(copies, path) {
+        count_in(copies[..done], path) <= in_file.size
+          and unclaimed.get(path) == in_file[count_in(copies[..done], path)..]
+      }
+    }
+
+    invariant every path, left in unclaimed {
+      every trail in left { trails.get(path) is some(in_file) and in_file.has(trail) }
+    }
+
+    invariant every at in 0..done {
+      if filed(trails, copies, at) is some(trail) { followed[at] == trail }
+    }
+
+    invariant every at in 0..done {
+      followed[at] == Trail {}
+        or (trails.get(copies[at].path) is some(in_file) and in_file.has(followed[at]))
+    }
+
     edit candidates = unclaimed.get_or_insert(seen.path, [])
 
     // Once a file has gained or lost a copy, their order no longer says which is which.
@@ -130,6 +185,33 @@ pub fn follow(trails: Trails, history: [Wording], copies: [Sighting]) -> List<Tr
 pub fn put_back(edit trails: Trails, copies: [Sighting], followed: [Trail]) {
   require followed.size == copies.size
 
-  for seen in copies { trails[seen.path] = [] }
-  for at, seen in copies { trails[seen.path].push(followed[at]) }
+  claim every at in 0..copies.size { filed(trails, copies, at) == followed[at] }
+  claim every path: Text {
+    if count_in(copies, path) == 0 { trails.get(path) == (old trails).get(path) }
+  }
+
+  for done, seen in copies {
+    invariant every path: Text {
+      trails.get(path)
+        == if count_in(copies[..done], path) > 0 { some([]) } else { (old trails).get(path) }
+    }
+
+    trails[seen.path] = []
+  }
+
+  for done, seen in copies {
+    invariant every path: Text {
+      if count_in(copies, path) > 0 {
+        trails.get(path)?.size == count_in(copies[..done], path)
+      } else {
+        trails.get(path) == (old trails).get(path)
+      }
+    }
+
+    invariant every at in 0..done {
+      trails.get(copies[at].path)?.get(count_in(copies[..at], copies[at].path)) == followed[at]
+    }
+
+    trails[seen.path].push(followed[done])
+  }
 }
