@@ -1,8 +1,8 @@
 // The rules for one passage: what its copies should say, and which of them may be rewritten.
 import bytes { Bytes }
-import ./merge
+import ./edits { Edit, all_combined, combine_edits, harms_no_line }
 import ./trail { Sighting, Trail, Trails }
-import ./wording { Wording, is_blank }
+import ./wording { Wording, is_blank, is_whole }
 
 pub type Passage {
   // It's none until the copies first agree.
@@ -53,9 +53,16 @@ pub type Standing =
   | emptied                // its text was deleted, and its markers were left
   | unmatched              // it's new, and it doesn't have the agreed wording
 
+// Whether the copy is left alone until someone decides.
+spec fn waits(standing: Standing) -> Bool { standing is :returned | :emptied | :unmatched }
+
 pub fn Passage.standings(self, copies: [Sighting]) -> List<Standing> {
   claim result.size == copies.size
   claim every at in 0..copies.size { fits(result[at], copies[at].wording, @history) }
+  claim every at, followed in trail.follow(@trails, @history, copies) {
+    result[at] == @standing(followed, copies[at].wording)
+      and @allows(result[at], followed, copies[at].wording)
+  }
 
   trails = trail.follow(@trails, @history, copies)
   List.filled_by(copies.size, at => @standing(trails[at], copies[at].wording))
@@ -70,8 +77,32 @@ spec fn fits(standing: Standing, wording: Wording, history: [Wording]) -> Bool {
   }
 }
 
+// Whether a copy with this trail and wording may have this standing. That leaves only one, unless
+// the wording is new. Then `Trail.base_of` says whether it's an edit, and of what.
+spec fn Passage.allows(self, standing: Standing, trail: Trail, wording: Wording) -> Bool {
+  agreed = @agreed else return standing is :unmatched
+  if wording == agreed { return standing is :current }
+  if not trail.held.is_empty() and trail.latest(@history) is none { return false }
+  if trail.latest(@history) == wording { return standing is :behind }
+  if is_blank(wording) {
+    return standing == if trail.held.is_empty() { :behind } else { :emptied }
+  }
+
+  if @history.has(wording) { return standing is :returned }
+  if trail.held.is_empty() { return standing is :unmatched }
+  standing is :returned or (standing is :edited(_) and trail.unconfirmed != wording)
+}
+
 fn Passage.standing(self, trail: Trail, wording: Wording) -> Standing {
   claim fits(result, wording, @history)
+  claim @allows(result, trail, wording)
+  claim if result is :edited(base) {
+    @agreed is some(agreed) and trail.base_of(@history, agreed, wording) == base
+  }
+
+  claim if result is :returned and not @history.has(wording) {
+    @agreed is some(agreed) and trail.base_of(@history, agreed, wording) is none
+  }
 
   agreed = @agreed else return :unmatched
   if agreed == wording { return :current }
@@ -108,6 +139,40 @@ pub fn Passage.due_for_update(self, copies: [Sighting]) -> List<Size> {
 
 // Takes the edits in `copies` into the agreed wording, or stops the passage if they conflict.
 pub fn Passage.reconcile(edit self, copies: [Sighting]) {
+  spec found = (old self).standings(copies)
+  spec made = edits_among(copies, found)
+  spec may_be_by_hand =
+    copies.size >= 2 and not differ(copies) and found.any(standing => waits(standing))
+
+  // Edits that conflict stop the passage. Otherwise they're all taken in, and nothing else is.
+  claim if old @agreed is some(was) and not old @is_stopped and not may_be_by_hand {
+    if all_combined(was, made) is some(combined) and not is_blank(combined) {
+      not @is_stopped and @agreed == combined
+    } else {
+      @is_stopped
+    }
+  }
+
+  // So a lone edit of the agreed wording is taken in just as it is, whatever the other copies say.
+  claim if old @agreed is some(was) and not old @is_stopped and not may_be_by_hand {
+    if made.size == 1 and made[0].base == was { not @is_stopped and @agreed == made[0].wording }
+  }
+
+  // Nothing is taken in while the passage is stopped, or as it stops.
+  claim if @is_stopped and old @agreed is not none {
+    @agreed == old @agreed and @history == old @history
+  }
+
+  // Taking edits in drops no line that they left alone, and brings in none from anywhere else.
+  claim if old @agreed is some(was)
+      and not old @is_stopped
+      and not may_be_by_hand
+      and not @is_stopped {
+    if is_whole(was) and every seen in copies { is_whole(seen.wording) } {
+      @agreed is some(now) and harms_no_line(was, made, now)
+    }
+  }
+
   // A stopped passage stays stopped for as long as its copies differ.
   claim if old @is_stopped and differ(copies) { @is_stopped }
 
@@ -129,7 +194,13 @@ pub fn Passage.reconcile(edit self, copies: [Sighting]) {
 
   agreed = @agreed else return
   standings = @standings(copies)
-  combined = combine_edits(agreed, copies, standings) else {
+  edits = edits_in(copies, standings)
+  prove every change in edits {
+    is_new(change.wording, @history) and change.wording != agreed
+  }
+
+  prove if every seen in copies { seen.wording == agreed } { edits.is_empty() }
+  combined = combine_edits(agreed, edits) else {
     @is_stopped = true
     return
   }
@@ -156,21 +227,37 @@ fn Passage.is_settled_by_hand(self, copies: [Sighting]) -> Bool {
   @is_stopped or standings.any(standing => standing is :returned | :unmatched)
 }
 
-// Edits that would leave nothing between them count as a conflict.
-fn combine_edits(agreed: Wording, copies: [Sighting], standings: [Standing]) -> Wording? {
-  claim if result is some(wording) {
-    not is_blank(wording)
-      and (wording == agreed or any standing in standings { standing is :edited(_) })
-  }
+// Only an edited copy counts. One that's waiting for someone is left out.
+spec fn edits_among(copies: [Sighting], standings: [Standing]) -> [Edit] {
+  require standings.size == copies.size
 
-  var combined = copy agreed
-  for at, standing in standings {
-    if standing is :edited(base) {
-      combined = try merge.combine(base, combined, copies[at].wording)
+  last = standings.last() else return []
+  earlier = edits_among(copies[..copies.size - 1], standings[..standings.size - 1])
+  if last is :edited(base) {
+    earlier + [Edit { base, wording: copies[copies.size - 1].wording }]
+  } else {
+    earlier
+  }
+}
+
+fn edits_in(copies: [Sighting], standings: [Standing]) -> List<Edit> {
+  require standings.size == copies.size
+
+  claim result == edits_among(copies, standings)
+  claim every change in result {
+    any at in 0..copies.size {
+      standings[at] is :edited(_) and copies[at].wording == change.wording
     }
   }
 
-  if is_blank(combined) { none } else { combined }
+  var made = List<Edit>()
+  for at, standing in standings {
+    invariant made == edits_among(copies[..at], standings[..at])
+
+    if standing is :edited(base) { made.push(Edit { base, wording: copies[at].wording }) }
+  }
+
+  made
 }
 
 // Moves each copy's trail on to the wording that it has now, unless it's waiting for someone.
