@@ -7,6 +7,7 @@ import tasks
 import ./decision { Decision, Mistake }
 import ./drafts
 import ./memory { Memory }
+import ./passage { Passage }
 import ./report
 import ./round { Round }
 import ./watcher
@@ -89,6 +90,10 @@ fn run(top: Path, command: Command) -> u8 {
   claim if command is :status | :show(_) | :history(_) {
     Memory.save never called and drafts.replace_file never called and drafts.clear_away never called
   }
+
+  // Nothing is chosen or confirmed for the writer.
+  claim if command is not :choose(_, _) | :keep(_) { Passage.choose never called }
+  claim if command is not :confirm(_) { Passage.confirm never called }
 
   folder = io.Folder.open_to_edit(top)
   match command {

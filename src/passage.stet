@@ -20,6 +20,8 @@ pub type Passage {
   claim every method {
     every wording in old @history { @history.has(wording) }
   }
+  // Nor does any wording move, since the trails refer to them by position.
+  claim every method { (old @history).is_prefix_of(@history) }
 
 // Whether a copy has something that nobody has seen before.
 spec fn is_new(wording: Wording, history: [Wording]) -> Bool {
@@ -118,6 +120,24 @@ fn Passage.standing(self, trail: Trail, wording: Wording) -> Standing {
   :edited(base)
 }
 
+// Whatever happens to the other copies, one keeps its standing until the next `reconcile`, as long
+// as its file has as many copies as before. So one that waits does so from round to round.
+pub proof fn standing_is_its_own(
+  passage: Passage,
+  copies: [Sighting],
+  at: Size,
+  later: [Sighting],
+  later_at: Size,
+) {
+  require at < copies.size, later_at < later.size, copies[at].wording == later[later_at].wording
+  require trail.filed(passage.trails, copies, at) is not none
+  require trail.is_in_same_place(copies, at, later, later_at)
+
+  claim if passage.standings(copies) returns now and passage.standings(later) returns then {
+    now[at] == then[later_at]
+  }
+}
+
 // Returns the positions of the copies that should be given the agreed wording.
 pub fn Passage.due_for_update(self, copies: [Sighting]) -> List<Size> {
   // No copy of a stopped passage is written over.
@@ -126,6 +146,11 @@ pub fn Passage.due_for_update(self, copies: [Sighting]) -> List<Size> {
   // Nor is any text that the history doesn't have.
   claim every at in result {
     at < copies.size and not is_new(copies[at].wording, @history)
+  }
+
+  // Otherwise it's every copy that's behind, and no other.
+  claim every at, standing in @standings(copies) {
+    result.has(at) == (standing is :behind and not @is_stopped)
   }
 
   var due = List<Size>()
@@ -170,6 +195,34 @@ pub fn Passage.reconcile(edit self, copies: [Sighting]) {
       and not @is_stopped {
     if is_whole(was) and every seen in copies { is_whole(seen.wording) } {
       @agreed is some(now) and harms_no_line(was, made, now)
+    }
+  }
+
+  // Unless it's stopped, every copy that wasn't waiting has the agreed wording or is due to get it.
+  claim if old @agreed is not none and not @is_stopped {
+    every at, standing in @standings(copies) { waits(found[at]) or standing is :current | :behind }
+  }
+
+  // A copy that was waiting goes on waiting, unless what it says has been agreed. So it isn't due.
+  claim if old @agreed is not none {
+    every at, standing in @standings(copies) {
+      if waits(found[at]) { waits(standing) or standing is :current }
+    }
+  }
+
+  // Each copy will be found again in the next round.
+  claim if @agreed is not none and not @is_stopped {
+    every at in 0..copies.size { trail.filed(@trails, copies, at) is not none }
+  }
+
+  // The first wording is agreed exactly when the copies that aren't blank all have it.
+  claim if old @agreed is none {
+    every seen in copies {
+      if not is_blank(seen.wording) {
+        (@agreed is not none)
+            == copies.all(other => is_blank(other.wording) or other.wording == seen.wording)
+          and (@agreed is none or @agreed == seen.wording)
+      }
     }
   }
 
@@ -262,8 +315,29 @@ fn edits_in(copies: [Sighting], standings: [Standing]) -> List<Edit> {
 
 // Moves each copy's trail on to the wording that it has now, unless it's waiting for someone.
 fn Passage.record(edit self, copies: [Sighting], standings: [Standing]) {
+  require standings.size == copies.size
+
+  spec followed = trail.follow(old @trails, old @history, copies)
+  claim @agreed == old @agreed and @is_stopped == old @is_stopped
+  claim every at in 0..copies.size {
+    trail.filed(@trails, copies, at) is some(now)
+      and has_moved_on(followed[at], now, standings[at], copies[at].wording, @history)
+  }
+
   var trails = trail.follow(@trails, @history, copies)
   for at, seen in copies {
+    invariant trails.size == copies.size and (old @history).is_prefix_of(@history)
+    invariant every other in at..copies.size { trails[other] == followed[other] }
+    invariant every other in 0..at {
+      has_moved_on(
+        followed[other],
+        trails[other],
+        standings[other],
+        copies[other].wording,
+        @history,
+      )
+    }
+
     match standings[at] {
       :current | :behind => trails[at].hold(@remember(seen.wording))
       :edited(_) => trails[at] = Trail { held: [@remember(seen.wording)] }
@@ -273,6 +347,20 @@ fn Passage.record(edit self, copies: [Sighting], standings: [Standing]) {
   }
 
   trail.put_back(edit @trails, copies, trails)
+}
+
+spec fn has_moved_on(
+  was: Trail,
+  now: Trail,
+  standing: Standing,
+  wording: Wording,
+  history: [Wording],
+) -> Bool {
+  match standing {
+    :current | :behind | :edited(_) => now.latest(history) == wording
+    :returned => now.held == was.held and now.unconfirmed == wording
+    :emptied | :unmatched => now == was
+  }
 }
 
 // Why a choice or a confirmation was refused.
@@ -287,6 +375,11 @@ pub table Refusal    | message: Str {
 pub fn Passage.choose(edit self, copies: [Sighting], wording: Wording) {
   claim fails == is_blank(wording)
   claim if succeeds { @agreed == wording and not @is_stopped }
+  claim if succeeds {
+    every standing in @standings(copies) { standing is :current | :behind }
+  }
+
+  claim if fails { identical(self, old self) }
 
   if is_blank(wording) { fail Refusal.blank }
 
@@ -299,6 +392,34 @@ pub fn Passage.choose(edit self, copies: [Sighting], wording: Wording) {
 pub fn Passage.confirm(edit self, copies: [Sighting]) {
   claim if old @is_stopped { fails }
   claim if fails { identical(self, old self) }
+
+  // It's accepted exactly when the copies that went back all say the same, and that's then agreed.
+  spec found = (old self).standings(copies)
+  claim succeeds
+    == (not old @is_stopped and found.has(:returned) and every i in 0..copies.size {
+      every j in 0..copies.size {
+        if found[i] is :returned and found[j] is :returned {
+          copies[i].wording == copies[j].wording
+        }
+      }
+    })
+
+  claim if succeeds {
+    not @is_stopped and every at in 0..copies.size {
+      if found[at] is :returned { @agreed == copies[at].wording }
+    }
+  }
+
+  // It reaches every copy but those that are emptied or new, which go on waiting.
+  claim if succeeds {
+    every at, standing in @standings(copies) {
+      if found[at] is :emptied | :unmatched {
+        waits(standing) or standing is :current
+      } else {
+        standing is :current | :behind
+      }
+    }
+  }
 
   if @is_stopped { fail Refusal.in_conflict }
 

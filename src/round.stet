@@ -55,6 +55,12 @@ pub fn Round.copies_of(self, label: Str) -> List<Sighting> {
 }
 
 fn Round.decide(edit self, decision: Decision) {
+  claim if decision.answer is :confirm {
+    Passage.choose never called
+  } else {
+    Passage.confirm never called
+  }
+
   copies = @copies_of(decision.label)
   edit passage = @memory.passages[decision.label]
 

@@ -123,6 +123,19 @@ pub spec fn filed(trails: Trails, copies: [Sighting], at: Int) -> Trail? {
   }
 }
 
+// Whether two copies are in the same file, with as many others before and after them in it.
+pub spec fn is_in_same_place(
+  copies: [Sighting],
+  at: Int,
+  later: [Sighting],
+  later_at: Int,
+) -> Bool {
+  path = copies.get(at)?.path else return false
+  later.get(later_at)?.path == path
+    and count_in(copies, path) == count_in(later, path)
+    and count_in(copies[..at], path) == count_in(later[..later_at], path)
+}
+
 // Returns a trail for each of `copies`.
 pub fn follow(trails: Trails, history: [Wording], copies: [Sighting]) -> List<Trail> {
   claim result.size == copies.size
