@@ -1,12 +1,22 @@
 // A file's contents, cut at its markers.
 import ./markers { Marker }
-import ./wording { Wording, lines_of, without_ending }
+import ./wording { Wording, is_whole, line_endings, lines_in, lines_of, without_ending }
 
 pub type Document {
   pub readonly copies: List<MarkedCopy>,
   // From the last copy's end marker to the end of the file.
   pub readonly ending: List<u8>,
 }
+  // The cuts fall at the markers: each body is all the lines between a begin marker and its end
+  // marker, and there are no other markers.
+  claim are_cut_at_markers(@copies)
+    and is_outside(lines_after(@copies.last(), @ending), @copies.last())
+  // Each copy's wording is what its body says.
+  claim every marked in @copies { says(marked.body, marked.marker.margin, marked.wording) }
+  // A line number is enough to tell which copy is meant.
+  claim every j in 0..@copies.size {
+    every i in 0..j { @copies[i].line_number < @copies[j].line_number }
+  }
 
 pub data MarkedCopy {
   // From the previous copy's end marker, or the start of the file, through this one's begin marker.
@@ -41,6 +51,70 @@ spec fn joined(copies: [MarkedCopy]) -> [u8] {
   joined(copies[..copies.size - 1]) + last.before + last.body
 }
 
+spec fn are_cut_at_markers(copies: [MarkedCopy]) -> Bool {
+  every at, marked in copies {
+    leads_up_to(marked.before, copies.get(at - 1), marked.marker)
+      and is_whole(marked.body)
+      and have_no_marker(lines_in(marked.body))
+  }
+}
+
+// Whether `text` goes from the end marker of `previous` through the line that has `marker`.
+spec fn leads_up_to(text: [u8], previous: MarkedCopy?, marker: Marker) -> Bool {
+  lines = lines_after(previous, text)
+  last = lines.last() else return false
+  is_whole(text)
+    and marker.edge is :begin
+    and reads_as(last) == :marker(marker)
+    and is_outside(lines[..lines.size - 1], previous)
+}
+
+// Whether the only marker in `lines` is the one that ends `previous`, on the first of them.
+spec fn is_outside(lines: [List<u8>], previous: MarkedCopy?) -> Bool {
+  ended = previous else return have_no_marker(lines)
+  first = lines.first() else return false
+  reads_as(first) is :marker(marker)
+    and marker.edge is :end
+    and marker.label == ended.marker.label
+    and have_no_marker(lines[1..])
+}
+
+// A byte-order mark at the start of the file isn't part of the first line.
+spec fn lines_after(previous: MarkedCopy?, text: [u8]) -> [List<u8>] {
+  lines_in(
+    if previous is none and text.starts_with(byte_order_mark) {
+      text[byte_order_mark.size..]
+    } else {
+      text
+    }
+  )
+}
+
+spec fn have_no_marker(lines: [List<u8>]) -> Bool {
+  every line in lines { reads_as(line) is :text }
+}
+
+spec fn reads_as(line: [u8]) -> markers.Line {
+  if line.size <= Size.max_items() { markers.read(without_ending(line)) } else { :malformed }
+}
+
+// Whether `wording` is the lines of `body` without their margin, which only a blank line may lack.
+spec fn says(body: [u8], margin: [u8], wording: [u8]) -> Bool {
+  lines = lines_in(body)
+  is_whole(wording)
+    and wording == lines.flat_map(line => text_of(line, margin))
+    and every line in lines { has_margin(line, margin) }
+}
+
+spec fn text_of(line: [u8], margin: [u8]) -> [u8] {
+  (line.trim_end_chars(line_endings).strip_prefix(margin) else []) + "\n"
+}
+
+spec fn has_margin(whole_line: [u8], margin: [u8]) -> Bool {
+  line = whole_line.trim_end_chars(line_endings)
+  line.starts_with(margin) or line.trim().is_empty() or line.trim_end() == margin.trim_end()
+}
+
 pub fn Document.parse(contents: [u8]) -> Document {
   // The pieces are the whole file, byte for byte.
   claim if succeeds { joined(result.copies) + result.ending == contents }
@@ -48,11 +122,39 @@ pub fn Document.parse(contents: [u8]) -> Document {
   var copies = List<MarkedCopy>(), open: OpenCopy? = none, line_number = 0
   var outside_start: Size = 0
   var at: Size = if contents.starts_with(byte_order_mark) { byte_order_mark.size } else { 0 }
+  spec first_line = at
   while at < contents.size {
+    spec from = if copies.is_empty() { first_line } else { outside_start }
+
     invariant outside_start <= at <= contents.size and joined(copies) == contents[..outside_start]
-    invariant if open is some(begun) { outside_start <= begun.start <= at }
+    invariant if open is some(begun) { from <= begun.start <= at }
+    invariant from <= at and (copies.is_empty() == (outside_start == 0))
+    invariant at == first_line or at == contents.size or contents[at - 1] == '\n'
+    invariant are_cut_at_markers(copies)
+    invariant every marked in copies { says(marked.body, marked.marker.margin, marked.wording) }
+    invariant every marked in copies {
+      marked.line_number < (open?.line_number else line_number + 1)
+    }
+
+    invariant every j in 0..copies.size {
+      every i in 0..j { copies[i].line_number < copies[j].line_number }
+    }
+
+    invariant if open is some(begun) {
+      begun.line_number <= line_number
+        and from < begun.start
+        and (begun.start == contents.size
+          or leads_up_to(contents[outside_start..begun.start], copies.last(), begun.marker))
+        and have_no_marker(lines_in(contents[begun.start..at]))
+    } else {
+      is_outside(lines_in(contents[from..at]), copies.last())
+    }
 
     line_end = min(at + contents[at..].find_or_end('\n') + 1, contents.size)
+    proof wording.one_more_line(contents, open?.start else from, at, line_end)
+    proof wording.one_more_line(contents, at, at, line_end)
+    prove lines_after(copies.last(), contents[outside_start..line_end])
+      == lines_in(contents[from..line_end])
     line_number += 1
     match markers.read(without_ending(contents[at..line_end])) {
       :text => {}
@@ -90,8 +192,14 @@ pub fn Document.parse(contents: [u8]) -> Document {
 }
 
 fn read_wording(body: [u8], margin: [u8], marker_line_number: Int) -> Wording {
+  claim if succeeds { says(body, margin, result) }
+
   var wording = Wording()
   for index, whole_line in lines_of(body) {
+    invariant is_whole(wording)
+      and wording == lines_in(body)[..index].flat_map(line => text_of(line, margin))
+    invariant every line in lines_in(body)[..index] { has_margin(line, margin) }
+
     line_number = marker_line_number + index + 1
     line = without_ending(whole_line)
     if line.starts_with("<<<<<<< ") or line.starts_with(">>>>>>> ") {
@@ -147,15 +255,22 @@ pub fn Document.reword(edit self, index: Size, wording: Wording) {
 }
 
 fn MarkedCopy.body_for(self, wording: Wording) -> List<u8> {
+  claim if succeeds {
+    is_whole(result) and have_no_marker(lines_in(result)) and says(result, @marker.margin, wording)
+  }
+
   margin = @marker.margin
   line_ending = if @before.ends_with("\r\n") { "\r\n" } else { "\n" }
   var body = List<u8>()
   for whole_line in lines_of(wording) {
     text = without_ending(whole_line)
     line = if text.is_empty() { copy margin.trim_end() } else { concat([margin, text]) }
-    if markers.read(line) is not :text { fail Misfit.misread }
     body.extend(line)
     body.extend(line_ending)
+  }
+
+  if lines_of(body).any(line => markers.read(without_ending(line)) is not :text) {
+    fail Misfit.misread
   }
 
   if margin.trim() == "*" and body.contains("*/") { fail Misfit.ends_comment }

@@ -22,6 +22,15 @@ const label_bytes = ascii_set_where(c => c is 'a'..='z' | 'A'..='Z' | '0'..='9' 
 
 // `line` has no line ending.
 pub fn read(line: [u8]) -> Line {
+  claim never panics
+  claim terminates
+
+  // A marker has the keyword right after its lead, and its copy's margin is a part of that lead.
+  claim if result is :marker(marker) {
+    line.starts_with(marker.lead + keyword + if marker.edge is :begin { "begin" } else { "end" })
+      and marker.margin.is_prefix_of(marker.lead)
+  }
+
   (lead, some(after_keyword)) = line.cut_bytes(keyword) else return :text
   if not is_comment_lead(lead) { return :text }
 

@@ -11,6 +11,7 @@ pub fn is_blank(wording: Wording) -> Bool { wording.all(byte => byte.is_space())
 // The lines of a text, for claims. Each keeps its LF, and only the last may have none.
 pub spec fn lines_in(text: [u8]) -> [List<u8>] {
   decreases text.size
+  claim every line in result { line.size <= text.size }
 
   if text.is_empty() { return [] }
   end = min(text.find_or_end('\n') + 1, text.size)
@@ -50,7 +51,7 @@ pub spec fn has_words(line: [u8]) -> Bool {
 
 pub fn without_ending(line: [u8]) -> [u8] { line.trim_end_chars(line_endings) }
 
-const line_endings = ascii_set("\r\n")
+pub const line_endings = ascii_set("\r\n")
 
 // How many words, spaces and marks have to be removed or added to turn one into the other.
 pub fn distance(from: Wording, to: Wording) -> Int { count_changes(tokens(from), tokens(to)) }

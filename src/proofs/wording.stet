@@ -28,3 +28,15 @@ pub proof fn lines_read_back(lines: [List<u8>]) {
     prove lines_in(last) == [last]
   }
 }
+
+// Reading on from `at`, which is where a line begins, adds the line up to `end`.
+pub proof fn one_more_line(text: [u8], from: Int, at: Int, end: Int) {
+  require 0 <= from <= at < text.size, is_whole(text[from..at])
+  require end == min(at + text[at..].find_or_end('\n') + 1, text.size)
+  claim lines_in(text[from..end]) == lines_in(text[from..at]) + [text[at..end]]
+
+  prove text[from..end] == text[from..at] + text[at..end]
+
+  lines_of_both(text[from..at], text[at..end])
+  prove lines_in(text[at..end]) == [text[at..end]]
+}
