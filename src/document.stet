@@ -46,7 +46,7 @@ data OpenCopy { marker: Marker, line_number: Int, start: Size }
 
 const byte_order_mark: [u8; 3] = [0xef, 0xbb, 0xbf]
 
-spec fn joined(copies: [MarkedCopy]) -> [u8] {
+pub spec fn joined(copies: [MarkedCopy]) -> [u8] {
   last = copies.last() else return []
   joined(copies[..copies.size - 1]) + last.before + last.body
 }
@@ -117,7 +117,7 @@ spec fn has_margin(whole_line: [u8], margin: [u8]) -> Bool {
 
 pub fn Document.parse(contents: [u8]) -> Document {
   // The pieces are the whole file, byte for byte.
-  claim if succeeds { joined(result.copies) + result.ending == contents }
+  claim if succeeds { result.bytes() == contents }
 
   var copies = List<MarkedCopy>(), open: OpenCopy? = none, line_number = 0
   var outside_start: Size = 0
@@ -218,8 +218,19 @@ fn read_wording(body: [u8], margin: [u8], marker_line_number: Int) -> Wording {
   wording
 }
 
+pub spec fn Document.bytes(self) -> [u8] { joined(@copies) + @ending }
+
+// Whether the two have the same markers, and the same text outside them.
+pub spec fn Document.has_outside_of(self, other: Document) -> Bool {
+  @ending == other.ending and @copies.size == other.copies.size and every at, marked in @copies {
+    marked.before == other.copies[at].before
+      and marked.marker == other.copies[at].marker
+      and marked.line_number == other.copies[at].line_number
+  }
+}
+
 pub fn Document.contents(self) -> List<u8> {
-  claim result == joined(@copies) + @ending
+  claim result == @bytes()
 
   var contents = List<u8>()
   for marked in @copies {
@@ -241,12 +252,9 @@ pub fn Document.reword(edit self, index: Size, wording: Wording) {
   require index < @copies.size
 
   // Only the lines between this copy's markers change.
-  claim @ending == old @ending and @copies.size == (old @copies).size
-  claim every at in 0..@copies.size {
-    @copies[at].before == (old @copies)[at].before
-      and (at == index or @copies[at].body == (old @copies)[at].body)
-  }
-
+  claim @has_outside_of(old self)
+  claim every at in 0..@copies.size { at == index or @copies[at] == (old @copies)[at] }
+  claim if succeeds { @copies[index].wording == wording }
   claim if fails { identical(self, old self) }
 
   body = @copies[index].body_for(wording)

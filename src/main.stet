@@ -28,6 +28,10 @@ claim never uses files except [
   drafts.clear_away,
 ]
 
+// So what those two claim of a document holds for every one that's written.
+claim never uses drafts.replace_file except [round.replace_document]
+claim never uses round.replace_document except [Round.finish]
+
 // Keeps marked passages identical across files, wherever they're edited.
 data Options {
   folder: cli.File?,  // the top of the documents, if it isn't the current folder

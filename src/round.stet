@@ -2,12 +2,12 @@
 import io
 import tasks
 import ./decision { Decision, Mistake }
-import ./document { Document }
+import ./document { Document, MarkedCopy }
 import ./drafts
 import ./memory { Memory }
 import ./passage { Passage }
 import ./report
-import ./survey { Problem, Survey }
+import ./survey { Problem, Survey, is_seen_as }
 import ./trail { Sighting }
 
 pub type Round {
@@ -73,6 +73,22 @@ fn Round.decide(edit self, decision: Decision) {
 }
 
 fn Round.finish(edit self, folder: io.Folder) {
+  // What's written is the document that was read, with the agreed wording in copies that were
+  // picked.
+  claim before replace_document(_, path, original, reworded) {
+    (old @survey).documents.get(path) == original
+      and last Round.updates_by_file returned due
+      and due.get(path) is some(updates)
+      and changes_only(updates, old @memory, path, original, reworded)
+  }
+
+  // Every copy that was picked is written, unless the round fails or lists a problem.
+  claim if succeeds and @survey.problems.is_empty() {
+    any Round.updates_by_file returned due {
+      every path, updates in due { are_written(updates, old @memory, path) }
+    }
+  }
+
   // A signal waits for this, so that it leaves no drafts behind.
   tasks.uncanceled(forever, () => {
     @survey.clear_away_drafts(folder)
@@ -83,7 +99,7 @@ fn Round.finish(edit self, folder: io.Folder) {
     if due.is_empty() { return }
 
     memory.make_durable(folder)
-    for path, updates in due { @update_file(folder, path, updates) }
+    @update_files(folder, due)
     @reconcile()
     @save(folder)
   })
@@ -97,9 +113,39 @@ fn Round.save(edit self, folder: io.Folder) {
 data Update { label: Text, seen: Sighting }
 
 fn Round.updates_by_file(self) -> Map<Text, List<Update>> {
+  // These are the copies that their passages picked, all of them and no others.
+  claim every path, updates in result {
+    every update in updates {
+      update.seen.path == path
+        and @survey.has_copy(update.label, update.seen)
+        and @picks(update.label, update.seen)
+    }
+  }
+
+  claim every label, copies in @survey.passages() {
+    every at in @memory.passages[label].due_for_update(copies) {
+      is_listed(result, label, copies[at])
+    }
+  }
+
   var updates = Map<Text, List<Update>>()
-  for label, copies in @survey.passages() {
-    for at in @memory.passages[label].due_for_update(copies) {
+  passages = @survey.passages()
+  for label, copies in passages {
+    invariant every other, others in passages {
+      _rest.has(other) or every at in @memory.passages[other].due_for_update(others) {
+        is_listed(updates, other, others[at])
+      }
+    }
+
+    spec earlier = updates
+    due = @memory.passages[label].due_for_update(copies)
+    for done, at in due {
+      invariant every path, listed in earlier {
+        updates.get(path) is some(now) and every update in listed { now.has(update) }
+      }
+
+      invariant every position in due[..done] { is_listed(updates, label, copies[position]) }
+
       updates.get_or_insert(copies[at].path, []).push(Update { label, seen: copies[at] })
     }
   }
@@ -107,11 +153,84 @@ fn Round.updates_by_file(self) -> Map<Text, List<Update>> {
   updates
 }
 
+spec fn is_listed(due: Map<Text, List<Update>>, label: Str, seen: Sighting) -> Bool {
+  due.get(seen.path) is some(updates)
+    and any update in updates { update.label == label and update.seen == seen }
+}
+
+spec fn Round.picks(self, label: Str, seen: Sighting) -> Bool {
+  @survey.passages().get(label) is some(copies)
+    and @memory.passages.get(label) is some(passage)
+    and any at in passage.due_for_update(copies) { copies[at] == seen }
+}
+
+fn Round.update_files(edit self, folder: io.Folder, due: Map<Text, List<Update>>) {
+  proved require every path, updates in due {
+    every update in updates {
+      update.seen.path == path and @survey.has_copy(update.label, update.seen)
+    }
+  }
+
+  claim before replace_document(_, path, original, reworded) {
+    (old @survey).documents.get(path) == original
+      and due.get(path) is some(updates)
+      and changes_only(updates, old @memory, path, original, reworded)
+  }
+
+  claim if @survey.problems.size <= (old @survey).problems.size {
+    every path, updates in due { are_written(updates, old @memory, path) }
+  }
+
+  for path, updates in due {
+    invariant @survey.problems.size >= (old @survey).problems.size
+    invariant if @survey.problems.size == (old @survey).problems.size {
+      every other, others in due { _rest.has(other) or are_written(others, old @memory, other) }
+    }
+
+    invariant identical(@memory, old @memory) and identical(@saved, old @saved)
+    invariant every other, _ in _rest {
+      @survey.documents.get(other) == (old @survey).documents.get(other)
+    }
+
+    @update_file(folder, path, updates)
+  }
+}
+
 // A file that can't be updated stays behind, and is tried again in the next round.
 fn Round.update_file(edit self, folder: io.Folder, path: Str, updates: [Update]) {
+  proved require every update in updates {
+    update.seen.path == path and @survey.has_copy(update.label, update.seen)
+  }
+
+  claim before replace_document(_, written, original, reworded) {
+    written == path
+      and (old @survey).documents.get(path) == original
+      and changes_only(updates, old @memory, path, original, reworded)
+  }
+
+  // Each update is written, unless a problem is listed.
+  claim @survey.problems.size >= (old @survey).problems.size
+  claim if @survey.problems.size == (old @survey).problems.size {
+    are_written(updates, @memory, path)
+  }
+
+  claim identical(@memory, old @memory) and identical(@saved, old @saved)
+  claim every other: Text {
+    other == path or @survey.documents.get(other) == (old @survey).documents.get(other)
+  }
+
   original = @survey.documents[path]
   var document = copy original, events = List<Text>()
-  for Update { label, seen } in updates {
+  for done, Update { label, seen } in updates {
+    invariant @survey.problems.size >= (old @survey).problems.size
+    invariant if @survey.problems.size == (old @survey).problems.size {
+      events.size == done
+        and every update in updates[..done] { has_agreed_wording(document, update, @memory) }
+    }
+
+    invariant document.has_outside_of(original)
+    invariant changes_only(updates, @memory, path, original, document)
+
     wording = @memory.passages[label].agreed else panic("a copy is due with nothing agreed")
     index = original.copies.find_where(marked => marked.line_number == seen.line_number)
       else panic("the copy was seen in this document")
@@ -130,16 +249,71 @@ fn Round.update_file(edit self, folder: io.Folder, path: Str, updates: [Update])
 
   if events.is_empty() { return }
 
-  // The copies may be on other lines now.
-  contents = document.contents()
-  updated = Document.parse(contents) catch _ { panic("a reworded file has the same markers") }
-  drafts.replace_file(folder, path, original.contents(), contents) catch e {
+  updated = replace_document(folder, path, original, document) catch e {
     @survey.problems.push(Problem { path, message: "can't be updated: {e.reason}" })
     return
   }
 
   @survey.documents[path] = updated
   @events.append(events)
+}
+
+// Whether each copy is left as it was, or else is one of `updates` and gets its agreed wording.
+spec fn changes_only(
+  updates: [Update],
+  memory: Memory,
+  path: Str,
+  original: Document,
+  reworded: Document,
+) -> Bool {
+  reworded.copies.size == original.copies.size and every at, marked in original.copies {
+    reworded.copies[at] == marked
+      or (is_among(path, marked, updates)
+        and memory.passages.get(marked.marker.label)?.agreed == reworded.copies[at].wording)
+  }
+}
+
+spec fn are_written(updates: [Update], memory: Memory, path: Str) -> Bool {
+  updates.is_empty() or any replace_document(_, written, _, reworded) returned _ {
+    written == path and every update in updates { has_agreed_wording(reworded, update, memory) }
+  }
+}
+
+spec fn has_agreed_wording(document: Document, update: Update, memory: Memory) -> Bool {
+  any marked in document.copies {
+    marked.line_number == update.seen.line_number
+      and marked.marker.label == update.label
+      and memory.passages.get(update.label)?.agreed == marked.wording
+  }
+}
+
+spec fn is_among(path: Str, marked: MarkedCopy, updates: [Update]) -> Bool {
+  any update in updates {
+    update.label == marked.marker.label and is_seen_as(path, marked, update.seen)
+  }
+}
+
+// The only way that a document is written. Returns it as it now reads.
+fn replace_document(
+  folder: io.Folder,
+  path: Str,
+  original: Document,
+  reworded: Document,
+) -> Document {
+  // Nothing outside the markers changes.
+  proved require reworded.has_outside_of(original)
+
+  claim before drafts.replace_file(_, written, expected, contents) {
+    written == path and expected == original.bytes() and contents == reworded.bytes()
+  }
+
+  claim if succeeds { drafts.replace_file returned _ }
+
+  // The copies may be on other lines now.
+  contents = reworded.contents()
+  updated = Document.parse(contents) catch _ { panic("a reworded file has the same markers") }
+  drafts.replace_file(folder, path, original.contents(), contents)
+  updated
 }
 
 // The passages that aren't in step, and the files that are being left alone.

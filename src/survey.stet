@@ -1,6 +1,6 @@
 // Finds the marked copies below a folder. It never follows a link.
 import io
-import ./document { Document, Flaw }
+import ./document { Document, Flaw, MarkedCopy }
 import ./drafts
 import ./exclusions { Exclusions }
 import ./markers
@@ -68,6 +68,14 @@ fn Survey.note_failure(edit self, path: Str, error: io.Error) {
 }
 
 fn Survey.read(edit self, folder: io.Folder, path: Str) {
+  // A document is the whole of what was read from its file.
+  claim every other, document in @documents {
+    (old @documents).get(other) == document
+      or (other == path and any io.Folder.read(_, name) returned contents {
+        name == path and contents == document.bytes()
+      })
+  }
+
   if drafts.is_draft(path) {
     if drafts.holds_a_save(folder, path) {
       message = "it has a save that was made during an update, so take what you need and delete it"
@@ -119,6 +127,17 @@ pub fn Survey.paths(self) -> Set<Text> {
 
 // The copies of each passage, by its label.
 pub fn Survey.passages(self) -> Map<Text, List<Sighting>> {
+  claim every label, copies in result {
+    every seen in copies { @has_copy(label, seen) }
+  }
+
+  claim every path, document in @documents {
+    every marked in document.copies {
+      result.get(marked.marker.label) is some(copies)
+        and copies.any(seen => is_seen_as(path, marked, seen))
+    }
+  }
+
   var passages = Map<Text, List<Sighting>>()
   for path, document in @documents {
     for marked in document.copies {
@@ -128,4 +147,14 @@ pub fn Survey.passages(self) -> Map<Text, List<Sighting>> {
   }
 
   passages
+}
+
+pub spec fn Survey.has_copy(self, label: Str, seen: Sighting) -> Bool {
+  @documents.get(seen.path) is some(document) and any marked in document.copies {
+    marked.marker.label == label and is_seen_as(seen.path, marked, seen)
+  }
+}
+
+pub spec fn is_seen_as(path: Str, marked: MarkedCopy, seen: Sighting) -> Bool {
+  seen.path == path and seen.line_number == marked.line_number and seen.wording == marked.wording
 }
