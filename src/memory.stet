@@ -11,6 +11,16 @@ pub data Memory { passages: Map<Text, Passage> = Map() }
 
 Memory is Bytes { is_saved = true }
 
+// What's saved reads back the same.
+claim every memory: Memory { bytes.try_decode<Memory>(bytes.encode(memory)) == memory }
+
+// Whether this has every wording that `earlier` had.
+pub spec fn Memory.has_history_of(self, earlier: Memory) -> Bool {
+  every label, was in earlier.passages {
+    @passages.get(label) is some(passage) and was.history.is_prefix_of(passage.history)
+  }
+}
+
 pub data Damaged {}
 
 pub Damaged is Shown {
@@ -20,6 +30,15 @@ pub Damaged is Shown {
 }
 
 pub fn Memory.load(folder: io.Folder) -> Memory {
+  // It starts afresh only if there's no file. It never takes a damaged one for none.
+  claim if succeeds {
+    (any io.Folder.read(_, name) returned saved {
+      name == file_name and bytes.try_decode<Memory>(saved) == result
+    })
+      or (result.passages.is_empty()
+        and any io.Folder.read(_, name) failed e { name == file_name and e.reason is :missing })
+  }
+
   saved = folder.read(file_name) catch io.Error { reason: :missing, .. } { return Memory {} }
   memory = bytes.try_decode<Memory>(saved) else fail Damaged {}
   if not memory.passages.all((_, passage) => passage.is_sound()) { fail Damaged {} }
@@ -28,6 +47,18 @@ pub fn Memory.load(folder: io.Folder) -> Memory {
 
 // `previous` is what's on the disk now. Most rounds change nothing, and so needn't wait for a sync.
 pub fn Memory.save(self, folder: io.Folder, previous: Memory) {
+  // Afterward the file has this memory, and that survives a power cut.
+  claim if succeeds and self != previous {
+    last io.Folder.save(_, name, data, _, durable) returned _
+      and name == file_name
+      and data == bytes.encode(self)
+      and durable
+  }
+
+  claim before io.Folder.save(_, name, data, _, _) {
+    name != file_name or data == bytes.encode(self)
+  }
+
   if self == previous { return }
 
   // It has text from files that others may not be allowed to read, and describes this checkout
@@ -41,4 +72,10 @@ pub fn Memory.save(self, folder: io.Folder, previous: Memory) {
 }
 
 // An earlier run's save can be visible without having reached the disk, if that run was killed.
-pub fn make_durable(folder: io.Folder) { folder.sync(folder_name) }
+pub fn make_durable(folder: io.Folder) {
+  claim if succeeds {
+    any io.Folder.sync(_, name) returned _ { name == folder_name }
+  }
+
+  folder.sync(folder_name)
+}

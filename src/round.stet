@@ -9,6 +9,7 @@ import ./passage { Passage }
 import ./report
 import ./survey { Problem, Survey, is_seen_as }
 import ./trail { Sighting }
+import ./wording { Wording, is_blank }
 
 pub type Round {
   pub readonly survey: Survey,
@@ -21,6 +22,22 @@ pub type Round {
 
 // `paths` has to cover every file that has a copy. Rounds take turns, even across processes.
 pub fn Round.run(folder: io.Folder, paths: [Text], decision: Decision?) -> Round {
+  // A save is told truly what's on the disk, so it's only skipped if that's the same. It never
+  // drops a wording from the history there.
+  claim before Memory.save(now, _, previous) {
+    now.has_history_of(previous)
+      and if Memory.save called {
+        last Memory.save(earlier, _, _) returned _ and identical(previous, earlier)
+      } else {
+        last Memory.load returned loaded and identical(previous, loaded)
+      }
+  }
+
+  // All of it happens under the lock, and the edits are taken in before any copy is picked.
+  claim before Memory.load(_) { io.Folder.lock returned _ }
+  claim before Round.finish(_, _) { Round.reconcile returned _ }
+  claim if succeeds { Round.finish returned _ }
+
   _lock = folder.lock()
   var round = Round.begin(folder, paths)
   if decision is some(decided) { round.decide(decided) }
@@ -42,6 +59,13 @@ fn Round.begin(folder: io.Folder, paths: [Text]) -> Round {
 }
 
 fn Round.reconcile(edit self) {
+  // Each passage is reconciled with its own copies, and none is forgotten.
+  claim every _, copies in (old @survey).passages() {
+    any Passage.reconcile(_, given) returned _ { given == copies }
+  }
+
+  claim @memory.has_history_of(old @memory)
+
   for label, copies in @survey.passages() {
     edit passage = @memory.passages.get_or_insert(label, Passage())
     edits = report.edits(label, passage, copies)
@@ -82,6 +106,11 @@ fn Round.finish(edit self, folder: io.Folder) {
       and changes_only(updates, old @memory, path, original, reworded)
   }
 
+  // The memory that has just been saved has the wording that's about to be written over.
+  claim before replace_document(_, _, original, reworded) {
+    last Memory.save(saved, _, _) returned _ and loses_nothing(saved, original, reworded)
+  }
+
   // Every copy that was picked is written, unless the round fails or lists a problem.
   claim if succeeds and @survey.problems.is_empty() {
     any Round.updates_by_file returned due {
@@ -105,6 +134,22 @@ fn Round.finish(edit self, folder: io.Folder) {
   })
 }
 
+// Whether each copy that changes is blank or has its wording in the history, belongs to a passage
+// that isn't stopped, and gets a wording that isn't blank.
+spec fn loses_nothing(memory: Memory, original: Document, reworded: Document) -> Bool {
+  reworded.copies.size == original.copies.size and every at, marked in original.copies {
+    reworded.copies[at] == marked
+      or (may_be_replaced(memory, marked.marker.label, marked.wording)
+        and not is_blank(reworded.copies[at].wording))
+  }
+}
+
+spec fn may_be_replaced(memory: Memory, label: Str, wording: Wording) -> Bool {
+  memory.passages.get(label) is some(passage)
+    and not passage.is_stopped
+    and (is_blank(wording) or passage.history.has(wording))
+}
+
 fn Round.save(edit self, folder: io.Folder) {
   @memory.save(folder, @saved)
   @saved = @memory
@@ -120,6 +165,10 @@ fn Round.updates_by_file(self) -> Map<Text, List<Update>> {
         and @survey.has_copy(update.label, update.seen)
         and @picks(update.label, update.seen)
     }
+  }
+
+  claim every _, updates in result {
+    every update in updates { may_be_replaced(@memory, update.label, update.seen.wording) }
   }
 
   claim every label, copies in @survey.passages() {
