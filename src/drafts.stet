@@ -20,6 +20,27 @@ const max_name_bytes = 150
 
 // Fails with :changed, and leaves the file as it is, unless it has the `expected` contents.
 pub fn replace_file(folder: io.Folder, path: Str, expected: [u8], contents: [u8]) {
+  // The new contents are all that's written, and they're durable before they take the file's place.
+  claim never uses files except [
+    files.read,
+    io.Folder.is_open_for_writing,
+    io.Folder.stage,
+    io.Folder.rename_new,
+    trade_places,
+    clear_away,
+  ]
+  claim before io.Folder.stage(_, _, data, _, _, durable, _) { data == contents and durable }
+  claim before trade_places(_, target, draft, was) {
+    target == path
+      and was == expected
+      and last io.Folder.stage(_, _, _, staged, _, _, _) returned _
+      and last io.Folder.rename_new(_, from, to) returned _
+      and from == staged
+      and to == draft
+  }
+
+  claim if succeeds { trade_places returned _ }
+
   metadata = file_details.metadata_in(folder, path) else fail folder.error(path, :changed)
   if (metadata.mode & 0o222) == 0 { fail folder.error(path, :denied) }
 
@@ -44,6 +65,21 @@ pub fn replace_file(folder: io.Folder, path: Str, expected: [u8], contents: [u8]
 }
 
 fn trade_places(folder: io.Folder, path: Str, draft: Str, expected: [u8]) {
+  // The file is only moved once it's been seen to have the expected contents.
+  claim before io.Folder.swap(_, from, to, _) {
+    from == draft and to == path and is_untouched(_, path, expected) returned true
+  }
+
+  claim before io.Folder.rename(_, from, to, _) {
+    from == draft and to == path and last io.Folder.swap returned false
+  }
+
+  // It only succeeds if what was swapped out still had them, or if the disk can't swap.
+  claim if succeeds {
+    io.Folder.rename returned _
+      or (io.Folder.swap returned true and last is_untouched(_, draft, expected) returned true)
+  }
+
   if not is_untouched(folder, path, expected) { fail folder.error(path, :changed) }
 
   // On a disk that can't swap, such as NFS, the check above is the best that can be done.
@@ -56,6 +92,10 @@ fn trade_places(folder: io.Folder, path: Str, draft: Str, expected: [u8]) {
 }
 
 fn is_untouched(folder: io.Folder, path: Str, expected: [u8]) -> Bool {
+  claim if succeeds and result {
+    any io.Folder.read(_, name) returned found { name == path and found == expected }
+  }
+
   folder.stat(path)?.kind == :file
     and folder.is_open_for_writing(path) != true
     and folder.read(path) == expected
@@ -78,6 +118,9 @@ pub fn holds_a_save(folder: io.Folder, path: Str) -> Bool {
 
 // Removes a draft unless it holds a save, and returns whether it's gone.
 pub fn clear_away(folder: io.Folder, path: Str) -> Bool {
+  claim never uses files except [holds_a_save, io.Folder.remove]
+  claim before io.Folder.remove(_, removed, _) { last holds_a_save(_, removed) returned false }
+
   if holds_a_save(folder, path) { return false }
   folder.remove(path)
   true
