@@ -22,6 +22,12 @@ pub type Passage {
   }
   // Nor does any wording move, since the trails refer to them by position.
   claim every method { (old @history).is_prefix_of(@history) }
+  // So no change can make the saved memory one that the next run would refuse as damaged.
+  claim every method {
+    if trail.are_within(old @trails, (old @history).size) {
+      trail.are_within(@trails, @history.size)
+    }
+  }
 
 // Whether a copy has something that nobody has seen before.
 spec fn is_new(wording: Wording, history: [Wording]) -> Bool {
@@ -38,6 +44,8 @@ pub fn Passage.new() -> Passage { Passage {} }
 
 // Whether a passage that was read from the disk makes sense.
 pub fn Passage.is_sound(self) -> Bool {
+  claim result == trail.are_within(@trails, @history.size)
+
   @trails.all((_, trails) => trails.all(trail => trail.held.all(at => at < @history.size)))
 }
 
@@ -327,6 +335,10 @@ fn Passage.record(edit self, copies: [Sighting], standings: [Standing]) {
   var trails = trail.follow(@trails, @history, copies)
   for at, seen in copies {
     invariant trails.size == copies.size and (old @history).is_prefix_of(@history)
+    invariant if trail.are_within(old @trails, (old @history).size) {
+      every moved in trails { moved.is_within(@history.size) }
+    }
+
     invariant every other in at..copies.size { trails[other] == followed[other] }
     invariant every other in 0..at {
       has_moved_on(

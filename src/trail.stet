@@ -19,6 +19,17 @@ pub data Trail {
 // lost its copy keeps its entry, since some editors remove a file for a moment as they save it.
 pub type Trails = Map<Text, List<Trail>>
 
+// Whether each position that the trails hold is in a history of this size.
+pub spec fn are_within(trails: Trails, size: Int) -> Bool {
+  every _, in_file in trails {
+    every trail in in_file { trail.is_within(size) }
+  }
+}
+
+pub spec fn Trail.is_within(self, size: Int) -> Bool {
+  every position in @held { position < size }
+}
+
 pub fn Trail.hold(edit self, position: Size) {
   @held.retain(earlier => earlier != position)
   @held.push(position)
@@ -71,9 +82,9 @@ pub fn Trail.base_of(self, history: [Wording], agreed: Wording, edited: Wording)
     result == held[0]
   }
 
+  newest_first = @held_wordings(history)
   if @unconfirmed == edited { return none }
 
-  newest_first = @held_wordings(history)
   base = old_buffer.opened_at(newest_first, agreed, edited)
     else newest_first.min_by(wording => distance(wording, edited))
     else panic("the copy has held a wording")
@@ -199,6 +210,10 @@ pub fn put_back(edit trails: Trails, copies: [Sighting], followed: [Trail]) {
   require followed.size == copies.size
 
   claim every at in 0..copies.size { filed(trails, copies, at) == followed[at] }
+  claim every path, in_file in trails {
+    every trail in in_file { followed.has(trail) or (old trails).get(path) == in_file }
+  }
+
   claim every path: Text {
     if count_in(copies, path) == 0 { trails.get(path) == (old trails).get(path) }
   }
@@ -223,6 +238,10 @@ pub fn put_back(edit trails: Trails, copies: [Sighting], followed: [Trail]) {
 
     invariant every at in 0..done {
       trails.get(copies[at].path)?.get(count_in(copies[..at], copies[at].path)) == followed[at]
+    }
+
+    invariant every path, in_file in trails {
+      count_in(copies, path) == 0 or every trail in in_file { followed.has(trail) }
     }
 
     trails[seen.path].push(followed[done])
