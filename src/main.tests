@@ -170,6 +170,58 @@ test "deleting a file, or a copy in one, leaves the others" with scenarios {
   })
 }
 
+test "an emptied copy is listed and left alone, until the agreed wording is kept" with scenarios {
+  with_agreed_documents(() => {
+    write_file("docs/b.md", guide(""))
+    write_file("a.md", guide("get node 20/run it/"))
+    expect run_command("sync") == CommandResult { exit_code: 1, stdout: emptied_listing }
+    expect read_file("docs/b.md") == guide("")
+    expect read_file("src/c.c") == source("get node 20/run it/")
+    expect run_command("keep setup").exit_code == 0 and all_say("get node 20/run it/")
+  })
+}
+
+const emptied_listing = """
+  setup: a.md was edited
+  setup: updated src/c.c
+  setup: 3 copies, not in step
+    a.md:2
+    docs/b.md:2  was emptied
+    src/c.c:2
+    To put the agreed wording back everywhere: passages keep setup
+
+  """
+
+test "copies that differ from the start are listed, and one has to be chosen" with scenarios {
+  with_documents(() => {
+    write_file("a.md", guide("mine/"))
+    result = run_command("sync")
+    expect result.exit_code == 1 and result.stdout.starts_with("setup: no wording has been agreed")
+    expect run_command("keep setup") == CommandResult {
+      exit_code: 2,
+      stderr: "passages: no wording has been agreed yet, so one has to be chosen\n",
+    }
+
+    expect read_file("a.md") == guide("mine/") and read_file("docs/b.md") == guide(first)
+    expect run_command("choose setup a.md").exit_code == 0 and all_say("mine/")
+  })
+}
+
+test "of several copies in one file, only those that are behind are written" with scenarios {
+  with_agreed_documents(() => {
+    // A rewritten copy would lose the trailing space on its blank line.
+    other = "# passage:begin other\n# a\n# \n# passage:end other\n"
+    write_file("a.md", guide(first) + "\n" + other + source(first) + guide(first))
+    expect run_command("sync").exit_code == 0
+
+    write_file("a.md", guide(first) + "\n" + other + source("") + guide(first))
+    longer = "get node 18/run it/enjoy/"
+    write_file("docs/b.md", guide(longer))
+    expect run_command("sync").exit_code == 1
+    expect read_file("a.md") == guide(longer) + "\n" + other + source("") + guide(longer)
+  })
+}
+
 test "a copy that can't hold the wording is listed, and the others in its file are updated"
     with scenarios {
   with_agreed_documents(() => {
@@ -331,6 +383,16 @@ test "whatever fails during a choice, it's made everywhere or nowhere" with scen
     _ = simulate(() => run_command("choose setup a.md"))
     result = run_command("sync")
     expect result.stdout == conflict_listing or all_say("get node 20/run it/")
+  })
+}
+
+test "whatever fails during a choice, a wording that's written over is in the history"
+    with scenarios {
+  with_conflict(() => {
+    _ = simulate(() => run_command("choose setup a.md"))
+    power_loss()
+    expect read_file("src/c.c") == source("get node 22/run it/")
+      or run_command("history setup").stdout.contains("get node 22")
   })
 }
 

@@ -100,6 +100,26 @@ test "emptying or deleting a copy leaves the others" {
   expect desk.texts() == ["/", "a/"] and desk.standings()[0] is :emptied
 }
 
+test "a returned or emptied copy stays out of other edits, and is left alone, round after round" {
+  var desk = Desk(List.filled(3, "a/b/"))
+  desk.save(0, "a/b/short/a much longer line/")
+  (waiting, standing) =
+    each(("a/b/", Standing.returned), ("a/b/short/", Standing.returned), ("", Standing.emptied))
+  desk.write(1, waiting)
+  for (at, start) in [(0, "A/b/"), (2, "A/B/"), (0, "B/")] {
+    text = "{start}short/a much longer line/"
+    desk.save(at, text)
+    expect desk.texts() == [text, waiting, text] and desk.standings()[1] == standing
+  }
+}
+
+test "nothing is agreed while every copy is empty" {
+  var desk = Desk(["", " /"])
+  expect desk.passage.agreed is none
+  desk.save(1, "a/")
+  expect desk.all_say("a/")
+}
+
 test "a copy that was away catches up, and brings its own edit" {
   var desk = Desk(["a/b/", "a/b/"])
   _ = desk.copies.pop()
@@ -372,6 +392,15 @@ test "that doesn't spread to a copy that was away" {
   expect desk.passage.agreed == as_wording("a/") and desk.texts() == ["a/", "a/", "b/"]
 }
 
+test "a copy that has only fallen behind doesn't confirm another's return to its wording" {
+  var desk = Desk(["a/", "a/"])
+  _ = desk.copies.pop()
+  desk.save(0, "b/")
+  desk.add("a/")
+  desk.save(0, "a/")
+  expect desk.passage.agreed == as_wording("b/") and desk.texts() == ["a/", "b/"]
+}
+
 type Writer = Int where 0 <= it < 3
 type Action = edit_and_save(Writer) | reload(Writer) | sync
 
@@ -459,4 +488,40 @@ test "an old buffer's edits never undo the edits to other lines, however alike t
   desk.save(2, saved)
   if refills_a_gap(steps, had_seen) and desk.passage.is_stopped { return }
   expect desk.all_say(written_by(steps, Author.all))
+}
+
+type Touch = keep | reword | rewrite | delete
+type Touches = List<(Touch, Touch, Touch)> where it.size <= 6
+
+fn touched(touches: [Touch]) -> Text {
+  var text = ""
+  for at, touch in touches {
+    text += match touch {
+      :keep => "step{at} of{at} many{at}/"
+      :reword => "step{at} of{at} many{at} now/"
+      :rewrite => "step{at} of{at} few/"
+      :delete => ""
+    }
+  }
+
+  text + "done/"
+}
+
+// The proofs start from how the diff lines edits up. This knows which lines were really edited.
+test "three edits at once stop the passage exactly when two touch one line differently" (
+  lines: Touches,
+) {
+  var desk = Desk(List.filled(4, touched(lines.map(_ => Touch.keep))))
+  desk.write(0, touched(lines.map(line => line.0)))
+  desk.write(1, touched(lines.map(line => line.1)))
+  desk.write(2, touched(lines.map(line => line.2)))
+  saved = desk.texts()
+  desk.sync()
+
+  changes = lines.map(((a, b, c)) => [a, b, c].filter(touch => touch is not :keep))
+  if changes.any(made => made.any(touch => touch != made[0])) {
+    expect desk.passage.is_stopped and desk.texts() == saved
+  } else {
+    expect desk.all_say(touched(changes.map(made => made.first() else Touch.keep)))
+  }
 }
