@@ -49,7 +49,9 @@
   in the history.
 - `choose`, `keep` and `confirm` are refused while a file that had a copy is being left alone.
 - A copy is known by its file's path. After a rename it counts as new, so if it was edited in the
-  same moment it has to be chosen. Empty markers in a file that once had a copy count as emptied.
+  same moment it has to be chosen. Empty markers in a file that once had a copy count as emptied,
+  unless they change how many copies it has. Then they're filled in, apart from any that were
+  already listed as emptied.
 - Copies can't be nested, and both markers need the same indentation and comment marks. A marker in
   a sentence or right after a quote is ordinary text. One in a Markdown code block is a marker.
 - A file is left alone while another program has it open for writing, or while a copy in it has

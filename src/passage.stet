@@ -353,8 +353,12 @@ fn Passage.record(edit self, copies: [Sighting], standings: [Standing]) {
     match standings[at] {
       :current | :behind => trails[at].hold(@remember(seen.wording))
       :edited(_) => trails[at] = Trail { held: [@remember(seen.wording)] }
-      :returned => trails[at].unconfirmed = seen.wording
-      :emptied | :unmatched => {}
+      :returned => {
+        trails[at].unconfirmed = seen.wording
+        trails[at].is_emptied = false
+      }
+      :emptied => trails[at].is_emptied = true
+      :unmatched => {}
     }
   }
 
@@ -371,7 +375,8 @@ spec fn has_moved_on(
   match standing {
     :current | :behind | :edited(_) => now.latest(history) == wording
     :returned => now.held == was.held and now.unconfirmed == wording
-    :emptied | :unmatched => now == was
+    :emptied => now == Trail { ..was, is_emptied: true }
+    :unmatched => now == was
   }
 }
 

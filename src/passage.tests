@@ -113,6 +113,34 @@ test "a returned or emptied copy stays out of other edits, and is left alone, ro
   }
 }
 
+test "an emptied copy goes on waiting when its file gains or loses another copy" {
+  var desk = Desk(["a/", "a/"])
+  desk.save(1, "")
+  desk.copies.insert(each(1, 2), Sighting { ..desk.copies[1], wording: as_wording("a/") })
+  before = desk.texts()
+  desk.sync()
+  expect desk.texts() == before
+
+  desk.copies.retain(seen => seen.path == "file0" or seen.wording.is_empty())
+  desk.sync()
+  expect desk.texts() == ["a/", ""] and desk.standings()[1] is :emptied
+
+  // Only the markers that are new are filled in.
+  desk.copies.push(desk.copies[1])
+  desk.sync()
+  expect desk.texts() == ["a/", "", "a/"]
+}
+
+test "a copy that was emptied and written again is followed by its wording" {
+  var desk = Desk(["a/", "a/"])
+  desk.save(1, "")
+  text = each("a/", "a/b/")
+  desk.save(1, text)
+  desk.copies.insert(1, Sighting { ..desk.copies[1], wording: [] })
+  desk.save(0, "{text}z/")
+  expect desk.all_say("{text}z/")
+}
+
 test "nothing is agreed while every copy is empty" {
   var desk = Desk(["", " /"])
   expect desk.passage.agreed is none

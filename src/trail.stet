@@ -1,7 +1,7 @@
 // What's remembered about each copy, and how it's found again after its file changes.
 import ./merge
 import ./old_buffer
-import ./wording { Wording, distance, has_words, line_distance, lines_in, lines_of }
+import ./wording { Wording, distance, has_words, is_blank, line_distance, lines_in, lines_of }
 
 // A copy as it is in its file now.
 pub data Sighting { path: Text, line_number: Int, wording: Wording }
@@ -13,6 +13,9 @@ pub data Trail {
   held: List<Size> = [],
   // The wording that it went back to, while that's waiting to be confirmed.
   unconfirmed: Wording? = none,
+  // Whether it was last seen with its text deleted. That tells it from new, empty markers beside
+  // it.
+  is_emptied: Bool = false,
 }
 
 // The trails of one passage's copies, in the order that they have in each file. A file that has
@@ -34,6 +37,7 @@ pub fn Trail.hold(edit self, position: Size) {
   @held.retain(earlier => earlier != position)
   @held.push(position)
   @unconfirmed = none
+  @is_emptied = false
 }
 
 pub fn Trail.is_at(self, history: [Wording], wording: Wording) -> Bool {
@@ -196,7 +200,11 @@ pub fn follow(trails: Trails, history: [Wording], copies: [Sighting]) -> List<Tr
     position = if trails.get(seen.path)?.size == counts[seen.path] {
       some(0)
     } else {
-      candidates.find_where(trail => trail.is_at(history, seen.wording))
+      candidates.find_where(trail => if trail.is_emptied {
+        is_blank(seen.wording)
+      } else {
+        trail.is_at(history, seen.wording)
+      })
     }
 
     followed.push(if position is some(at) { candidates.remove(at) } else { Trail {} })
