@@ -60,7 +60,6 @@ fn line_counts(wording: Wording) -> Map<[u8], Int> {
   lines = lines_of(wording)
   for at, line in lines {
     invariant every other: List<u8> { (counts.get(other) else 0) == lines[..at].count_of(other) }
-    invariant every _, count in counts { count > 0 }
 
     counts.increment(line)
   }

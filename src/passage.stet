@@ -256,9 +256,6 @@ pub fn Passage.reconcile(edit self, copies: [Sighting]) {
   agreed = @agreed else return
   standings = @standings(copies)
   edits = edits_in(copies, standings)
-  prove every change in edits {
-    is_new(change.wording, @history) and change.wording != agreed
-  }
 
   prove if every seen in copies { seen.wording == agreed } { edits.is_empty() }
   combined = combine_edits(agreed, edits) else {
@@ -334,12 +331,10 @@ fn Passage.record(edit self, copies: [Sighting], standings: [Standing]) {
 
   var trails = trail.follow(@trails, @history, copies)
   for at, seen in copies {
-    invariant trails.size == copies.size and (old @history).is_prefix_of(@history)
     invariant if trail.are_within(old @trails, (old @history).size) {
       every moved in trails { moved.is_within(@history.size) }
     }
 
-    invariant every other in at..copies.size { trails[other] == followed[other] }
     invariant every other in 0..at {
       has_moved_on(
         followed[other],

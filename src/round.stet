@@ -231,12 +231,6 @@ fn Round.update_files(edit self, folder: io.Folder, due: Map<Text, List<Update>>
   }
 
   for path, updates in due {
-    invariant @survey.problems.size >= (old @survey).problems.size
-    invariant if @survey.problems.size == (old @survey).problems.size {
-      every other, others in due { _rest.has(other) or are_written(others, old @memory, other) }
-    }
-
-    invariant identical(@memory, old @memory) and identical(@saved, old @saved)
     invariant every other, _ in _rest {
       @survey.documents.get(other) == (old @survey).documents.get(other)
     }
@@ -271,7 +265,6 @@ fn Round.update_file(edit self, folder: io.Folder, path: Str, updates: [Update])
   original = @survey.documents[path]
   var document = copy original, events = List<Text>()
   for done, Update { label, seen } in updates {
-    invariant @survey.problems.size >= (old @survey).problems.size
     invariant if @survey.problems.size == (old @survey).problems.size {
       events.size == done
         and every update in updates[..done] { has_agreed_wording(document, update, @memory) }

@@ -23,13 +23,8 @@ proof fn slots_keep_new_lines(base: [Slot], side: [Slot], other: [Slot], merged:
   require has_both_changes(base, side, other, merged)
   claim keeps_new_lines(flat(base), flat(side), flat(other), flat(merged))
 
-  flat_has(base)
   flat_has(side)
-  flat_has(other)
-  flat_has(merged)
   known = flat(base) + flat(other)
-  prove every at in 0..base.size { leaving_out(base[at], known) == [] }
-  prove every at in 0..base.size { leaving_out(other[at], known) == [] }
   same_leaving_out(merged, side, known)
 }
 
@@ -37,14 +32,11 @@ proof fn in_two_slots(slots: [Slot], first: Int, second: Int, line: [u8]) {
   require 0 <= first < second < slots.size, slots[first].has(line), slots[second].has(line)
   claim flat(slots).count_of(line) > 1
 
-  prove slots == slots[..second] + slots[second..]
   prove flat(slots) == flat(slots[..second]) + flat(slots[second..])
 
   flat_has(slots[..second])
   flat_has(slots[second..])
-  prove slots[..second][first].has(line) and slots[second..][0].has(line)
   count_of_positive(flat(slots[..second]), line)
-  count_of_positive(flat(slots[second..]), line)
 }
 
 proof fn slots_keep_common_line(
@@ -57,7 +49,6 @@ proof fn slots_keep_common_line(
   require has_both_changes(base, ours, theirs, merged), flat(ours).has(line), flat(theirs).has(line)
   claim flat(merged).has(line) or flat(base).count_of(line) > 1
 
-  flat_has(ours)
   flat_has(theirs)
   flat_has(merged)
   if ours.find_where(slot => slot.has(line)) is some(i)
@@ -72,7 +63,6 @@ proof fn slots_keep_both(base: [Slot], ours: [Slot], theirs: [Slot], merged: [Sl
   require has_both_changes(base, ours, theirs, merged)
   claim keeps_both(flat(base), flat(ours), flat(theirs), flat(merged))
 
-  flat_has(ours)
   flat_has(theirs)
   flat_has(merged)
   prove every line in flat(ours) {

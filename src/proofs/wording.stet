@@ -35,8 +35,5 @@ pub proof fn one_more_line(text: [u8], from: Int, at: Int, end: Int) {
   require end == min(at + text[at..].find_or_end('\n') + 1, text.size)
   claim lines_in(text[from..end]) == lines_in(text[from..at]) + [text[at..end]]
 
-  prove text[from..end] == text[from..at] + text[at..end]
-
   lines_of_both(text[from..at], text[at..end])
-  prove lines_in(text[at..end]) == [text[at..end]]
 }
