@@ -20,6 +20,17 @@ pub Mistake is Shown {
 }
 
 pub fn Answer.apply(self, edit passage: Passage, copies: [Sighting]) {
+  claim if fails { identical(passage, old passage) }
+  claim if succeeds {
+    not passage.is_stopped and match self {
+      :choose(place) => any seen in copies {
+        is_named(seen, place) and passage.agreed == seen.wording
+      }
+      :keep => passage.agreed == (old passage).agreed
+      :confirm => Passage.confirm returned _
+    }
+  }
+
   {
     match self {
       :choose(place) => passage.choose(copies, wording_at(place, copies))
@@ -36,8 +47,7 @@ pub fn Answer.apply(self, edit passage: Passage, copies: [Sighting]) {
 }
 
 fn wording_at(place: Str, copies: [Sighting]) -> Wording {
-  name = place.trim_prefix("./")
-  named = copies.filter(seen => seen.path == name or report.place(seen) == name)
+  named = copies.filter(seen => is_named(seen, place))
   first = named.first() else fail Mistake { message: "there's no readable copy of it at {place}" }
   if named.any(seen => seen.wording != first.wording) {
     fail Mistake {
@@ -46,4 +56,9 @@ fn wording_at(place: Str, copies: [Sighting]) -> Wording {
   }
 
   first.wording
+}
+
+fn is_named(seen: Sighting, place: Str) -> Bool {
+  name = place.trim_prefix("./")
+  seen.path == name or report.place(seen) == name
 }

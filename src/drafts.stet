@@ -108,6 +108,15 @@ pub fn is_draft(path: Str) -> Bool {
 
 // Returns true if the draft at `path` holds, or is about to hold, something that a person saved.
 pub fn holds_a_save(folder: io.Folder, path: Str) -> Bool {
+  // It doesn't only if it's unfinished, or gone, or has the contents that its name says.
+  claim if succeeds and not result {
+    split(path).1 == unfinished_name
+      or (any io.Folder.read(_, from) failed e { from == path and e.reason is :missing })
+      or any io.Folder.read(_, from) returned found {
+        from == path and split(path).1.contains(digest(found))
+      }
+  }
+
   name = split(path).1
   if name == unfinished_name { return false }
   if folder.is_open_for_writing(path) == true { return true }

@@ -174,11 +174,15 @@ pub fn Passage.due_for_update(self, copies: [Sighting]) -> List<Size> {
 pub fn Passage.reconcile(edit self, copies: [Sighting]) {
   spec found = (old self).standings(copies)
   spec made = edits_among(copies, found)
-  spec may_be_by_hand =
-    copies.size >= 2 and not differ(copies) and found.any(standing => waits(standing))
+  spec are_made_the_same = copies.size >= 2
+    and not differ(copies)
+    and not is_blank(copies[0].wording)
+    and not found.has(:behind)
+  spec is_by_hand =
+    are_made_the_same and (old @is_stopped or found.any(standing => waits(standing)))
 
   // Edits that conflict stop the passage. Otherwise they're all taken in, and nothing else is.
-  claim if old @agreed is some(was) and not old @is_stopped and not may_be_by_hand {
+  claim if old @agreed is some(was) and not old @is_stopped and not is_by_hand {
     if all_combined(was, made) is some(combined) and not is_blank(combined) {
       not @is_stopped and @agreed == combined
     } else {
@@ -187,7 +191,7 @@ pub fn Passage.reconcile(edit self, copies: [Sighting]) {
   }
 
   // So a lone edit of the agreed wording is taken in just as it is, whatever the other copies say.
-  claim if old @agreed is some(was) and not old @is_stopped and not may_be_by_hand {
+  claim if old @agreed is some(was) and not old @is_stopped and not is_by_hand {
     if made.size == 1 and made[0].base == was { not @is_stopped and @agreed == made[0].wording }
   }
 
@@ -197,10 +201,7 @@ pub fn Passage.reconcile(edit self, copies: [Sighting]) {
   }
 
   // Taking edits in drops no line that they left alone, and brings in none from anywhere else.
-  claim if old @agreed is some(was)
-      and not old @is_stopped
-      and not may_be_by_hand
-      and not @is_stopped {
+  claim if old @agreed is some(was) and not old @is_stopped and not is_by_hand and not @is_stopped {
     if is_whole(was) and every seen in copies { is_whole(seen.wording) } {
       @agreed is some(now) and harms_no_line(was, made, now)
     }
@@ -231,6 +232,15 @@ pub fn Passage.reconcile(edit self, copies: [Sighting]) {
             == copies.all(other => is_blank(other.wording) or other.wording == seen.wording)
           and (@agreed is none or @agreed == seen.wording)
       }
+    }
+  }
+
+  // Making every copy the same by hand settles the passage, and nothing else here ends a conflict.
+  claim if old @agreed is not none {
+    if is_by_hand {
+      not @is_stopped and @agreed == copies[0].wording
+    } else {
+      @is_stopped or not old @is_stopped
     }
   }
 

@@ -33,7 +33,7 @@ pub fn Round.run(folder: io.Folder, paths: [Text], decision: Decision?) -> Round
       }
   }
 
-  // All of it happens under the lock, and the edits are taken in before any copy is picked.
+  // The lock is taken first, and the edits are taken in before any copy is picked.
   claim before Memory.load(_) { io.Folder.lock returned _ }
   claim before Round.finish(_, _) { Round.reconcile returned _ }
   claim if succeeds { Round.finish returned _ }
@@ -60,8 +60,10 @@ fn Round.begin(folder: io.Folder, paths: [Text]) -> Round {
 
 fn Round.reconcile(edit self) {
   // Each passage is reconciled with its own copies, and none is forgotten.
-  claim every _, copies in (old @survey).passages() {
-    any Passage.reconcile(_, given) returned _ { given == copies }
+  claim every label, copies in (old @survey).passages() {
+    any Passage.reconcile(passage, given) returned _ {
+      given == copies and @memory.passages.get(label) == passage
+    }
   }
 
   claim @memory.has_history_of(old @memory)
