@@ -31,6 +31,10 @@ pub fn Answer.apply(self, edit passage: Passage, copies: [Sighting]) {
     }
   }
 
+  claim if succeeds and self is not :confirm {
+    every standing in passage.standings(copies) { standing is :current | :behind }
+  }
+
   {
     match self {
       :choose(place) => passage.choose(copies, wording_at(place, copies))

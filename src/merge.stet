@@ -73,6 +73,15 @@ pub fn overlay(base: Wording, ours: Wording, theirs: Wording) -> Wording? {
   claim if ours == base or ours == theirs { result == theirs }
   claim if theirs == base { result == ours }
 
+  // Otherwise it goes by the slots, as `combine_slots` says.
+  claim if ours != base and theirs != base and ours != theirs {
+    if combine_lines(lines_of(base), lines_of(ours), lines_of(theirs)) is some(lines) {
+      result == lines.join("")
+    } else {
+      result is none
+    }
+  }
+
   claim if result is some(merged) and is_whole(ours) and is_whole(theirs) {
     is_whole(merged)
       and keeps_both(lines_in(base), lines_in(ours), lines_in(theirs), lines_in(merged))

@@ -320,8 +320,6 @@ fn edits_in(copies: [Sighting], standings: [Standing]) -> List<Edit> {
 
   var made = List<Edit>()
   for at, standing in standings {
-    invariant made == edits_among(copies[..at], standings[..at])
-
     if standing is :edited(base) { made.push(Edit { base, wording: copies[at].wording }) }
   }
 

@@ -32,11 +32,8 @@ proof fn in_two_slots(slots: [Slot], first: Int, second: Int, line: [u8]) {
   require 0 <= first < second < slots.size, slots[first].has(line), slots[second].has(line)
   claim flat(slots).count_of(line) > 1
 
-  prove flat(slots) == flat(slots[..second]) + flat(slots[second..])
-
   flat_has(slots[..second])
   flat_has(slots[second..])
-  count_of_positive(flat(slots[..second]), line)
 }
 
 proof fn slots_keep_common_line(
@@ -49,8 +46,6 @@ proof fn slots_keep_common_line(
   require has_both_changes(base, ours, theirs, merged), flat(ours).has(line), flat(theirs).has(line)
   claim flat(merged).has(line) or flat(base).count_of(line) > 1
 
-  flat_has(theirs)
-  flat_has(merged)
   if ours.find_where(slot => slot.has(line)) is some(i)
       and theirs.find_where(slot => slot.has(line)) is some(j) {
     if not merged[i].has(line) and not merged[j].has(line) {
@@ -63,7 +58,6 @@ proof fn slots_keep_both(base: [Slot], ours: [Slot], theirs: [Slot], merged: [Sl
   require has_both_changes(base, ours, theirs, merged)
   claim keeps_both(flat(base), flat(ours), flat(theirs), flat(merged))
 
-  flat_has(theirs)
   flat_has(merged)
   prove every line in flat(ours) {
     if flat(theirs).has(line) { flat(merged).has(line) or flat(base).count_of(line) > 1 }
