@@ -40,6 +40,7 @@
 - Adding different lines at the same place is a conflict. So are edits that together delete every
   line, and moving a line that another edit deletes or moves somewhere else. Blank lines and bare
   punctuation don't count as moved.
+- If two edits add the same line at different places, it's kept at both.
 - Making every copy the same by hand, as a checkout does, counts as choosing or confirming, if there
   are at least two.
 - If a passage's first copies differ, nothing is agreed or changed until one is chosen.

@@ -90,24 +90,78 @@ and replace the changes that it missed, even on other lines. The history has wha
 
 ## What's proved
 
-- Cutting a file into pieces and joining them gives back every byte, and rewording a copy changes
-  only that copy's piece. That the cuts fall at the markers is only tested.
-- Once two edits are lined up with the wording that they came from, they conflict exactly when they
-  differ at the same place, and otherwise both are kept. Lining them up is only tested.
-- A stopped passage stays stopped while its copies differ, unless you `choose` or `keep`, and none
-  of its copies is picked for an update. That a conflict stops it is only tested.
-- Until you decide, a wording that's been agreed changes only if some copy has a new wording, or if there are
-  several copies and all say the same. So deleting, emptying or reverting one copy can't change it.
-  That such a copy is also left out of another copy's edit is only tested.
-- The agreed wording is never blank.
-- A copy is picked for an update only if it's blank or its wording is in the history, which never
-  loses one. No file is replaced until the step that saves the history has succeeded. What that step
-  writes is only tested.
+A copy *waits* if it went back to an earlier wording, was emptied, or is new and differs. A *worded*
+line has a letter, a digit or a character outside ASCII. The proofs are about calls that end without
+a panic, and take the standard library and the disk at their word.
+
+**Your files**
+
+- A file is cut at its marker lines and nowhere else, and the pieces are the whole file. Each copy's
+  wording is its lines without their comment marks. Which lines count as markers, what their comment
+  marks are, and that a sound file isn't refused, are only tested.
+- The bytes that are written are the bytes that were read, except between the markers of the copies
+  that were picked. Those get the agreed wording, which is never blank.
+- Every copy that's picked is written, unless the round fails or lists a problem. That it doesn't do
+  so needlessly, and finding the files in the first place, are only tested.
+- A copy is written over only if it's blank, or its wording is in the memory that has just been
+  saved or was on the disk already. That memory reads back the same, and no save drops a wording
+  from its history.
+- A file is replaced only after it's been seen to be unchanged, and by a draft that's on the disk. A
+  draft is removed only if it's unfinished, or has the contents that its name says. Putting back a
+  save that came during the update is only tested.
 - `status`, `show` and `history` change no file.
 
-Each time a copy is reworded, it's checked to read back as the agreed wording.
+**What spreads**
 
-The rest is only tested: recognizing old buffers, writing just the copies that were picked,
-watching, and keeping a save that comes during an update. The tests try a save before each file
-operation of a sync, kills, power cuts and failing disks on a simulated machine, and the scripts in
-test/ use real files.
+- Once a wording is agreed, edits that conflict stop the passage. Otherwise they're all taken in,
+  and every copy that isn't waiting has the result or is picked to get it. A lone edit of the agreed
+  wording is taken in just as it is.
+- While a passage is stopped, its wording stays and none of its copies is written. It goes on only
+  if you `choose` or `keep`, or make its copies, at least two, all the same.
+- A copy waits if it's saved with a wording from the history, other than the agreed one or the last
+  that it had, or if it's emptied after it has been in step. A waiting copy is left out of every
+  edit, and isn't written over, until you decide or what it says is agreed. So it can't change the
+  agreed wording, unless there are several copies and all say the same. Nor can deleting a copy.
+- That holds from round to round while its file has the same number of copies, in the same order.
+  Following a copy when its file gains or loses one is only tested.
+- `choose` and `keep` pick every copy that differs. `confirm` is accepted exactly when the passage
+  isn't stopped and some copies went back, all to one wording. It picks every other copy that
+  isn't waiting. No other command chooses or confirms.
+
+**Combining edits**
+
+- Lining an edit up with its base keeps each of its lines, once and in order. Two edits conflict
+  exactly when they differ at the same place, or when making both would double or bring back a
+  worded line. Otherwise the result has both changes, each in its place.
+- However two edits are lined up, the result has every line that either wrote, and no line that
+  neither has. The lines that only one wrote keep their number and order.
+- A line that was agreed, or that an edit wrote, is dropped only if an edit removed it from its own
+  base, or that base repeats it. So an old buffer whose base is found can't drop a newer line.
+- Which line became which is proposed by a diff, and that it guesses well is only tested. A bad
+  guess could raise a needless conflict, miss a real one, or misplace a line.
+
+**Old buffers**
+
+- An edit's base is always a wording that its copy has held.
+- A new wording is recognized as an old buffer exactly when it fits an earlier one of those: it has
+  no worded line that was written since, and its edits are elsewhere. NOTES.md has an exception for
+  lines that were only moved. It has no worded line that's newer than the base that's chosen, and no
+  wording that it fits has fewer edited lines.
+- If such a save adds an edit of its own, it's combined from that base, unless the copy was already
+  waiting. A save that isn't recognized, from a copy that isn't waiting for confirmation, is an edit
+  of the copy's latest wording if it's nearest to that.
+- That this is the wording that the editor really had can't be proved, and is only tested. So are
+  the measures of nearness, the choice among wordings that tie, and asking about a save that undoes
+  only a part of a change.
+
+**Checked as it runs**
+
+- Each reworded copy is checked to have no marker in it, and to read back as the agreed wording.
+- Each combined wording is checked for a doubled or brought-back line, which makes it a conflict.
+- The diff's matches are checked to be in order, and the program stops if they aren't.
+
+**Only tested**
+
+The rest is only tested, including the command line, watching, what's ignored and what's printed.
+The tests try a save before each file operation of a sync, kills, power cuts and failing disks on a
+simulated machine, and the scripts in test/ use real files.
