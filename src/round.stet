@@ -68,7 +68,16 @@ fn Round.reconcile(edit self) {
 
   claim @memory.has_history_of(old @memory)
 
-  for label, copies in @survey.passages() {
+  passages = @survey.passages()
+  for label, copies in passages {
+    // The proof takes a long search without this.
+    invariant every other, others in passages {
+      _rest.has(other)
+        or any Passage.reconcile(done, given) returned _ {
+          given == others and @memory.passages.get(other) == done
+        }
+    }
+
     edit passage = @memory.passages.get_or_insert(label, Passage())
     edits = report.edits(label, passage, copies)
     passage.reconcile(copies)
