@@ -41,6 +41,9 @@ pub fn replace_file(folder: io.Folder, path: Str, expected: [u8], contents: [u8]
 
   claim if succeeds { trade_places returned _ }
 
+  // No other run can take this draft for its own, or for a leftover.
+  claim before io.Folder.stage(_, _, _, _, _, _, _) { has_locked_folder_of(path) }
+
   metadata = file_details.metadata_in(folder, path) else fail folder.error(path, :changed)
   if (metadata.mode & 0o222) == 0 { fail folder.error(path, :denied) }
 
@@ -130,9 +133,22 @@ pub fn clear_away(folder: io.Folder, path: Str) -> Bool {
   claim never uses files except [holds_a_save, io.Folder.remove]
   claim before io.Folder.remove(_, removed, _) { last holds_a_save(_, removed) returned false }
 
+  // A draft that another run is still using is never removed.
+  claim before io.Folder.remove(_, _, _) { has_locked_folder_of(path) }
+
   if holds_a_save(folder, path) { return false }
   folder.remove(path)
   true
+}
+
+// The top folder is locked for the whole round.
+spec fn has_locked_folder_of(path: Str) -> Bool {
+  parent = split(path).0
+  parent.is_empty() or any io.Folder.subfolder(_, name) returned opened {
+    name == parent.trim_suffix("/") and any io.Folder.lock(locked, _, shared) returned _ {
+      identical(locked, opened) and not shared
+    }
+  }
 }
 
 fn digest(contents: [u8]) -> Text { codec.hex(sha256.sha256(contents)[..16]) }
