@@ -65,5 +65,7 @@
 - A save that's caught in the middle of an update is put back. If a crash or a second save prevents
   that, it's kept in a `.passages-draft-…` file beside the document, and listed. On a disk that
   can't swap two files, such as NFS, a save in the instant before an update can be lost.
+- Runs on a folder and on one inside it take turns to write, but each has its own memory. A file
+  whose folder another program keeps locked for 10 s is listed, and tried again.
 - The watcher acts 0.2 s after the last change, or after 2 s if changes keep coming. It retries what
   failed every 10 s. It stops if its folder is moved or removed, or its memory is damaged.

@@ -6,6 +6,9 @@
 //
 // A draft's name has the digests of the old and the new contents. So even after a crash, a draft
 // that holds anything else is known to be someone's save, and is kept.
+//
+// Runs on different top folders can reach the same file, if one folder is inside the other. So they
+// take turns in the file's own folder. The caller holds the top folder's lock.
 import codec
 import file_details
 import io
@@ -18,16 +21,20 @@ const draft_prefix = ".passages-draft-"
 // Leaves room for the prefix and the digests in a name of 255 bytes.
 const max_name_bytes = 150
 
+// After this, the file is listed as busy, and is tried again in a later round.
+const longest_wait = 10s
+
 // Fails with :changed, and leaves the file as it is, unless it has the `expected` contents.
 pub fn replace_file(folder: io.Folder, path: Str, expected: [u8], contents: [u8]) {
   // The new contents are all that's written, and they're durable before they take the file's place.
   claim never uses files except [
     files.read,
     io.Folder.is_open_for_writing,
+    io.Folder.lock,
     io.Folder.stage,
     io.Folder.rename_new,
     trade_places,
-    clear_away,
+    remove_unless_saved,
   ]
   claim before io.Folder.stage(_, _, data, _, _, durable, _) { data == contents and durable }
   claim before trade_places(_, target, draft, was) {
@@ -44,6 +51,7 @@ pub fn replace_file(folder: io.Folder, path: Str, expected: [u8], contents: [u8]
   // No other run can take this draft for its own, or for a leftover.
   claim before io.Folder.stage(_, _, _, _, _, _, _) { has_locked_folder_of(path) }
 
+  _lock = lock_folder_of(folder, path)
   metadata = file_details.metadata_in(folder, path) else fail folder.error(path, :changed)
   if (metadata.mode & 0o222) == 0 { fail folder.error(path, :denied) }
 
@@ -58,13 +66,13 @@ pub fn replace_file(folder: io.Folder, path: Str, expected: [u8], contents: [u8]
   } catch e {
     // `e` is the failure to report. Whatever can't be removed now is found by a later survey.
     for leftover in [unfinished, draft] {
-      _ = clear_away(folder, leftover) catch _ { false }
+      _ = remove_unless_saved(folder, leftover) catch _ { false }
     }
 
     fail e
   }
 
-  _ = clear_away(folder, draft)
+  _ = remove_unless_saved(folder, draft)
 }
 
 fn trade_places(folder: io.Folder, path: Str, draft: Str, expected: [u8]) {
@@ -130,15 +138,29 @@ pub fn holds_a_save(folder: io.Folder, path: Str) -> Bool {
 
 // Removes a draft unless it holds a save, and returns whether it's gone.
 pub fn clear_away(folder: io.Folder, path: Str) -> Bool {
-  claim never uses files except [holds_a_save, io.Folder.remove]
-  claim before io.Folder.remove(_, removed, _) { last holds_a_save(_, removed) returned false }
+  claim never uses files except [files.read, io.Folder.lock, remove_unless_saved]
 
   // A draft that another run is still using is never removed.
   claim before io.Folder.remove(_, _, _) { has_locked_folder_of(path) }
 
+  _lock = lock_folder_of(folder, path)
+  remove_unless_saved(folder, path)
+}
+
+fn remove_unless_saved(folder: io.Folder, path: Str) -> Bool {
+  claim never uses files except [holds_a_save, io.Folder.remove]
+  claim before io.Folder.remove(_, removed, _) { last holds_a_save(_, removed) returned false }
+
   if holds_a_save(folder, path) { return false }
   folder.remove(path)
   true
+}
+
+// A run only ever waits for a folder below the one that it holds, so two can't wait for each other.
+fn lock_folder_of(folder: io.Folder, path: Str) -> io.Lock? {
+  parent = split(path).0
+  if parent.is_empty() { return none }
+  folder.subfolder(parent.trim_suffix("/")).lock(longest_wait)
 }
 
 // The top folder is locked for the whole round.

@@ -48,6 +48,20 @@ test "a full disk leaves the old file and no draft" {
   expect holds_only("old")
 }
 
+test "a folder that another run has locked is left alone, along with that run's draft" {
+  unfinished = "docs/{unfinished_name}"
+  folder = io.Folder.open_to_edit(".")
+  folder.save(unfinished, "another guide")
+  lock = io.lock("docs/")
+  expect update() fails io.Error { reason: :busy, .. }
+  expect clear_away(folder, unfinished) fails io.Error { reason: :busy, .. }
+
+  _ = take lock
+  expect folder.exists(unfinished) and clear_away(folder, unfinished)
+  update()
+  expect holds_only("new")
+}
+
 test "a power cut leaves the old file or the new one, and drafts that can be cleared away" {
   Disk.power_loss_after = each(0..16)
   update() catch _ {}
