@@ -369,12 +369,44 @@ test "a decision that makes no sense is refused, and changes nothing" with scena
   })
 }
 
+fn with_broken_marker(text: Str) -> Text { text.replace("end setup", "end") }
+
 test "a decision waits for a copy that can't be read" with scenarios {
   with_conflict(() => {
-    write_file("a.md", guide("get node 20/run it/").replace("end setup", "end"))
+    write_file("a.md", with_broken_marker(guide("get node 20/run it/")))
     result = run_command("keep setup")
     expect result.exit_code == 2 and result.stderr.contains("put right first. a.md:5")
     expect read_file("src/c.c") == source("get node 22/run it/")
+  })
+}
+
+test "a conflict stays while the copy that caused it can't be read" with scenarios {
+  with_agreed_documents(() => {
+    write_file("a.md", guide("get node 20/run it/"))
+    expect run_command("sync").exit_code == 0
+    conflicting = guide("install node 18/run it/")
+    for contents in [conflicting, with_broken_marker(conflicting), conflicting] {
+      write_file("docs/b.md", contents)
+      expect run_command("sync").stdout.starts_with("setup: stopped by conflicting edits")
+    }
+
+    write_file("a.md", guide("get node 20/run it twice/"))
+    expect run_command("sync").exit_code == 1
+    expect read_file("src/c.c") == source("get node 20/run it/")
+  })
+}
+
+test "an earlier wording isn't confirmed by the newer one's being unreadable" with scenarios {
+  with_agreed_documents(() => {
+    newer = "get node 20/run it/"
+    write_file("a.md", guide(newer))
+    expect run_command("sync").exit_code == 0
+    write_file("docs/b.md", guide(first))
+    write_file("src/c.c", source(first))
+    write_file("a.md", with_broken_marker(guide(newer)))
+    expect run_command("sync").exit_code == 1
+    write_file("a.md", guide(newer))
+    expect run_command("keep setup").exit_code == 0 and all_say(newer)
   })
 }
 
