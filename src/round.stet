@@ -68,6 +68,15 @@ fn Round.reconcile(edit self) {
 
   claim @memory.has_history_of(old @memory)
 
+  // A copy that's being left alone isn't taken to agree with the others. So no conflict ends, and
+  // nothing but a new wording changes what's agreed.
+  claim every label, was in (old @memory).passages {
+    if (old @survey).problems.any(problem => was.was_seen_in(problem.path)) {
+      @memory.passages.get(label) is some(now)
+        and is_unsettled(was, now, (old @survey).passages().get(label) else [])
+    }
+  }
+
   passages = @survey.passages()
   for label, copies in passages {
     // The proof takes a long search without this.
@@ -83,6 +92,12 @@ fn Round.reconcile(edit self) {
     passage.reconcile(copies)
     if not passage.is_stopped { @events.append(edits) }
   }
+}
+
+spec fn is_unsettled(was: Passage, now: Passage, copies: [Sighting]) -> Bool {
+  was.agreed is none
+    or ((now.is_stopped or not was.is_stopped)
+      and (now.agreed == was.agreed or any seen in copies { not was.history.has(seen.wording) }))
 }
 
 pub fn Round.copies_of(self, label: Str) -> List<Sighting> {
