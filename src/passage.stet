@@ -9,7 +9,7 @@ pub type Passage {
   pub readonly agreed: Wording? = none,
   // Each wording that was ever agreed, taken in or written over, once, with the oldest first.
   pub readonly history: List<Wording> = [],
-  // A conflict stays even if one side of it goes away, as it does for a moment during some saves.
+  // A conflict stays even if one side of it goes away, unless all the copies left are the same.
   pub readonly is_stopped: Bool = false,
   trails: Trails = Map(),
 }
@@ -171,10 +171,12 @@ pub fn Passage.due_for_update(self, copies: [Sighting]) -> List<Size> {
 }
 
 // Takes the edits in `copies` into the agreed wording, or stops the passage if they conflict.
-pub fn Passage.reconcile(edit self, copies: [Sighting]) {
+// Unless `are_all_seen`, there may be other copies, in files that are being left alone.
+pub fn Passage.reconcile(edit self, copies: [Sighting], are_all_seen: Bool) {
   spec found = (old self).standings(copies)
   spec made = edits_among(copies, found)
-  spec are_made_the_same = copies.size >= 2
+  spec are_made_the_same = are_all_seen
+    and copies.size >= 2
     and not differ(copies)
     and not is_blank(copies[0].wording)
     and not found.has(:behind)
@@ -249,12 +251,12 @@ pub fn Passage.reconcile(edit self, copies: [Sighting]) {
 
   // Copies that were deleted, emptied or taken back to an earlier wording can't change what's
   // agreed, unless there are several and every one now says the same.
-  claim if old @agreed is not none and (copies.size < 2 or differ(copies)) {
+  claim if old @agreed is not none and (not are_all_seen or copies.size < 2 or differ(copies)) {
     @agreed == old @agreed or any seen in copies { is_new(seen.wording, old @history) }
   }
 
   if @agreed is none { @agree_at_first(copies) }
-  if @is_settled_by_hand(copies) {
+  if are_all_seen and @is_settled_by_hand(copies) {
     // A copy that's away took no part in this, so it has to be treated as new if it comes back.
     @trails.retain((path, _) => copies.any(seen => seen.path == path))
     @agree(copies[0].wording)

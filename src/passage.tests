@@ -17,12 +17,12 @@ fn Desk.add(edit self, text: Str) {
 fn Desk.write(edit self, at: Size, text: Str) { @copies[at].wording = as_wording(text) }
 
 fn Desk.sync(edit self) {
-  @passage.reconcile(@copies)
+  @passage.reconcile(@copies, are_all_seen: true)
   for at in @passage.due_for_update(@copies) {
     @copies[at].wording = @passage.agreed else panic("a copy is due with nothing agreed")
   }
 
-  @passage.reconcile(@copies)
+  @passage.reconcile(@copies, are_all_seen: true)
 }
 
 fn Desk.save(edit self, at: Size, text: Str) {

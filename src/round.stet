@@ -61,7 +61,7 @@ fn Round.begin(folder: io.Folder, paths: [Text]) -> Round {
 fn Round.reconcile(edit self) {
   // Each passage is reconciled with its own copies, and none is forgotten.
   claim every label, copies in (old @survey).passages() {
-    any Passage.reconcile(passage, given) returned _ {
+    any Passage.reconcile(passage, given, _) returned _ {
       given == copies and @memory.passages.get(label) == passage
     }
   }
@@ -82,14 +82,23 @@ fn Round.reconcile(edit self) {
     // The proof takes a long search without this.
     invariant every other, others in passages {
       _rest.has(other)
-        or any Passage.reconcile(done, given) returned _ {
+        or any Passage.reconcile(done, given, _) returned _ {
           given == others and @memory.passages.get(other) == done
+        }
+    }
+
+    invariant every other, was in (old @memory).passages {
+      @memory.passages.get(other) is some(now)
+        and if _rest.has(other) or not passages.has(other) {
+          identical(now, was)
+        } else {
+          problem_hiding(was, @survey.problems) is none or is_unsettled(was, now, passages[other])
         }
     }
 
     edit passage = @memory.passages.get_or_insert(label, Passage())
     edits = report.edits(label, passage, copies)
-    passage.reconcile(copies)
+    passage.reconcile(copies, are_all_seen: problem_hiding(passage, @survey.problems) is none)
     if not passage.is_stopped { @events.append(edits) }
   }
 }
@@ -98,6 +107,13 @@ spec fn is_unsettled(was: Passage, now: Passage, copies: [Sighting]) -> Bool {
   was.agreed is none
     or ((now.is_stopped or not was.is_stopped)
       and (now.agreed == was.agreed or any seen in copies { not was.history.has(seen.wording) }))
+}
+
+// Why a file that has had a copy of this passage is being left alone, if one is.
+fn problem_hiding(passage: Passage, problems: [Problem]) -> read Problem? {
+  from problems
+
+  problems.first_where(problem => passage.was_seen_in(problem.path))
 }
 
 pub fn Round.copies_of(self, label: Str) -> List<Sighting> {
@@ -115,7 +131,7 @@ fn Round.decide(edit self, decision: Decision) {
   edit passage = @memory.passages[decision.label]
 
   // A copy that the decision missed would bring its edit back later, and undo it.
-  if @survey.problems.first_where(problem => passage.was_seen_in(problem.path)) is some(problem) {
+  if problem_hiding(passage, @survey.problems) is some(problem) {
     fail Mistake { message: "a copy has to be put right first. {report.problem(problem)}" }
   }
 
