@@ -26,16 +26,20 @@ if "$PROGRAM" -C docs status > out; then fail "a file that's open wasn't listed"
 grep -q 'b.md: left alone: another program is still writing it' out || fail "$(cat out)"
 exec 3>&-
 
-# A decision waits for a save that has emptied its file, and hasn't written it again yet.
+# A decision waits for a save in place, however much of the file it has written so far.
 mkdir saving
 for name in a b c; do guide one > saving/$name; done
 "$PROGRAM" -C saving sync
 guide two > saving/a
 guide three > saving/b
 if "$PROGRAM" -C saving sync > out; then fail "there was no conflict"; fi
-exec 3> saving/b
-"$PROGRAM" -C saving keep setup > out 2>&1 || true
-guide three >&3
-exec 3>&-
-"$PROGRAM" -C saving sync > out || true
+for size in $(seq 0 "$(guide three | wc -c)"); do
+  exec 3> saving/b
+  guide three | head -c "$size" >&3
+  if "$PROGRAM" -C saving keep setup > out 2>&1; then fail "keep was accepted after $size bytes"; fi
+  grep -q 'b: left alone: another program is still writing it' out || fail "$(cat out)"
+  exec 3>&-
+done
+
+"$PROGRAM" -C saving sync > out || test $? = 1
 guide one | cmp -s - saving/c || fail "the wording that wasn't chosen spread: $(cat out)"
