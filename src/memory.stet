@@ -21,6 +21,13 @@ pub spec fn Memory.has_history_of(self, earlier: Memory) -> Bool {
   }
 }
 
+// The files in which a copy of any passage was ever seen.
+pub fn Memory.files(self) -> Set<Text> {
+  var files = Set<Text>()
+  for _, passage in @passages { files.extend(passage.files()) }
+  files
+}
+
 pub data Damaged {}
 
 pub Damaged is Shown {

@@ -49,6 +49,9 @@ pub fn Passage.is_sound(self) -> Bool {
   @trails.all((_, trails) => trails.all(trail => trail.held.all(at => at < @history.size)))
 }
 
+// The files in which a copy was ever seen.
+pub fn Passage.files(self) -> List<Text> { @trails.keys() }
+
 // Whether a copy was ever seen in this file, or below this folder.
 pub fn Passage.was_seen_in(self, path: Str) -> Bool {
   @trails.any((file, _) => file == path or file.starts_with("{path}/"))

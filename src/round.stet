@@ -53,7 +53,7 @@ pub fn Round.preview(folder: io.Folder) -> Round {
 
 fn Round.begin(folder: io.Folder, paths: [Text]) -> Round {
   saved = Memory.load(folder)
-  var round = Round { survey: Survey.of(folder, paths), memory: saved, saved }
+  var round = Round { survey: Survey.of(folder, paths, saved.files()), memory: saved, saved }
   round.reconcile()
   round
 }

@@ -18,10 +18,11 @@ pub data Survey {
 pub data Problem { path: Text, line_number: Int? = none, message: Text }
 
 // Looks at each of `paths`, and at all that's below those that are folders. "" is the top.
-pub fn Survey.of(folder: io.Folder, paths: [Text]) -> Survey {
+// `known` is the files that have had a copy.
+pub fn Survey.of(folder: io.Folder, paths: [Text], known: Set<Text>) -> Survey {
   var survey = Survey {}
   for path in survey.list_files(folder, paths) {
-    survey.read(folder, path) catch e {
+    survey.read(folder, path, had_a_copy: known.has(path)) catch e {
       match e {
         Flaw(flaw) => survey.problems.push(Problem {
           path,
@@ -67,7 +68,7 @@ fn Survey.note_failure(edit self, path: Str, error: io.Error) {
   }
 }
 
-fn Survey.read(edit self, folder: io.Folder, path: Str) {
+fn Survey.read(edit self, folder: io.Folder, path: Str, had_a_copy: Bool) {
   // A document is the whole of what was read from its file.
   claim every other, document in @documents {
     (old @documents).get(other) == document
@@ -87,11 +88,14 @@ fn Survey.read(edit self, folder: io.Folder, path: Str) {
     return
   }
 
-  if not may_have_markers(folder.open(path)) { return }
-  if folder.is_open_for_writing(path) == true {
+  // A save in place empties the file first, and that mustn't pass for deleting its copy.
+  has_keyword = may_have_markers(folder.open(path))
+  if (has_keyword or had_a_copy) and folder.is_open_for_writing(path) == true {
     @problems.push(Problem { path, message: "another program is still writing it" })
     return
   }
+
+  if not has_keyword { return }
 
   document = Document.parse(folder.read(path))
   if not document.copies.is_empty() { @documents[path] = document }
