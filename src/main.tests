@@ -352,6 +352,50 @@ test "an earlier wording spreads only once it's confirmed" with scenarios {
   })
 }
 
+fn check_out(wording: Str) {
+  write_file("a.md", guide(wording))
+  write_file("docs/b.md", guide(wording))
+  write_file("src/c.c", source(wording))
+}
+
+test "a checkout isn't mixed with the edits of the branch before" with scenarios {
+  with_agreed_documents(() => {
+    // This branch has a guide of its own, and the last edit was made there.
+    write_file("d.md", guide(first))
+    expect run_command("sync").exit_code == 0
+    write_file("d.md", guide("get node 20/run it/"))
+    expect run_command("sync").exit_code == 0
+
+    other = "get node 18/run it twice/"
+    remove_file("d.md")
+    check_out(other)
+    expect run_command("sync") == CommandResult { stdout: all_were_edited }
+    expect all_say(other)
+  })
+}
+
+const all_were_edited =
+  "setup: a.md was edited\nsetup: docs/b.md was edited\nsetup: src/c.c was edited\n"
+
+test "a file that a checkout brings back doesn't get the other branch's wording" with scenarios {
+  with_agreed_documents(() => {
+    remove_file("docs/b.md")
+    write_file("a.md", guide("get node 20/run it/"))
+    expect run_command("sync").exit_code == 0
+    check_out(first)
+    expect run_command("sync") == CommandResult {} and all_say(first)
+  })
+}
+
+test "an old buffer doesn't undo a change that was pulled into every copy" with scenarios {
+  with_agreed_documents(() => {
+    check_out("get node 20/run it/")
+    expect run_command("sync") == CommandResult { stdout: all_were_edited }
+    write_file("docs/b.md", guide("get node 18/run it twice/"))
+    expect run_command("sync").exit_code == 0 and all_say("get node 20/run it twice/")
+  })
+}
+
 test "a decision that makes no sense is refused, and changes nothing" with scenarios {
   with_conflict(() => {
     write_file("empty.md", guide(""))
