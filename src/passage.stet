@@ -178,13 +178,11 @@ pub fn Passage.due_for_update(self, copies: [Sighting]) -> List<Size> {
 pub fn Passage.reconcile(edit self, copies: [Sighting], are_all_seen: Bool) {
   spec found = (old self).standings(copies)
   spec made = edits_among(copies, found)
-  spec are_made_the_same = are_all_seen
-    and copies.size >= 2
+  spec is_by_hand = are_all_seen
     and not differ(copies)
+    and found.count(standing => standing is not :behind) >= 2
     and not is_blank(copies[0].wording)
-    and not found.has(:behind)
-  spec is_by_hand =
-    are_made_the_same and (old @is_stopped or found.any(standing => waits(standing)))
+    and (old @is_stopped or old @agreed != copies[0].wording)
 
   // Edits that conflict stop the passage. Otherwise they're all taken in, and nothing else is.
   claim if old @agreed is some(was) and not old @is_stopped and not is_by_hand {
@@ -248,6 +246,9 @@ pub fn Passage.reconcile(edit self, copies: [Sighting], are_all_seen: Bool) {
       @is_stopped or not old @is_stopped
     }
   }
+
+  // So no file is rewritten after a checkout, whatever each copy has held before.
+  claim if old @agreed is not none and is_by_hand { @due_for_update(copies).is_empty() }
 
   // A stopped passage stays stopped for as long as its copies differ.
   claim if old @is_stopped and differ(copies) { @is_stopped }
