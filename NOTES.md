@@ -42,7 +42,8 @@
   punctuation don't count as moved.
 - If two edits add the same line at different places, it's kept at both.
 - Making every copy the same by hand, as a checkout does, counts as choosing or confirming, if there
-  are at least two, and no file that had a copy is being left alone.
+  are at least two, and no file that had a copy is being left alone. A copy that had only fallen
+  behind isn't one of the two. One that's missing at that moment counts as new if it comes back.
 - If a passage's first copies differ, nothing is agreed or changed until one is chosen.
 - A save that undoes only part of another file's change needs confirmation, if it's nearer to the
   earlier wording than to the latest. So does a further edit of a wording that's waiting for it.

@@ -54,6 +54,7 @@ attention, and 2 if the command couldn't be carried out.
 | edit the same line differently | stops that passage, and lists the conflict until you `choose` or `keep` |
 | save an old editor buffer with a new edit in it | keeps your edit and the changes that the buffer missed |
 | save a copy with an earlier wording | leaves that copy alone until you `confirm` or `keep` |
+| make every copy the same, as a checkout or a pull does | takes that wording as it is, and changes no file |
 | delete a copy or its file | carries on with the others |
 | empty a copy, or mark a new one that differs | leaves that copy alone, and lists it |
 | break a marker, or leave a comment mark off a line | leaves that file alone, and lists the line |
@@ -82,7 +83,8 @@ Only the text shows how old a buffer is, so these can't be recognized for sure:
 - One in which you happened to write a line that someone else has written since.
 - One whose edit is among identical lines, such as blank ones, and could be at a changed place.
 - One that's older than the last edit made in its own file, as when another program edits the file
-  behind your editor's back. That's so that you can take back your own typing.
+  behind your editor's back. That's so that you can take back your own typing. A change to every
+  copy alike, such as a pull, doesn't count as an edit here.
 
 Such a save may stop the passage or wait for confirmation. But it may also spread as a fresh edit,
 and replace the changes that it missed, even on other lines. The history has what it replaced: run

@@ -164,6 +164,9 @@ pub fn Passage.due_for_update(self, copies: [Sighting]) -> List<Size> {
     result.has(at) == (standing is :behind and not @is_stopped)
   }
 
+  // So copies that all have the agreed wording aren't touched.
+  claim if every seen in copies { @agreed == seen.wording } { result.is_empty() }
+
   var due = List<Size>()
   if @is_stopped { return due }
   for at, standing in @standings(copies) {
@@ -260,7 +263,7 @@ pub fn Passage.reconcile(edit self, copies: [Sighting], are_all_seen: Bool) {
   }
 
   if @agreed is none { @agree_at_first(copies) }
-  if are_all_seen and @is_settled_by_hand(copies) {
+  if @is_settled_by_hand(copies, are_all_seen) {
     // A copy that's away took no part in this, so it has to be treated as new if it comes back.
     @trails.retain((path, _) => copies.any(seen => seen.path == path))
     @agree(copies[0].wording)
@@ -292,13 +295,13 @@ fn Passage.agree_at_first(edit self, copies: [Sighting]) {
 
 // If someone has made every copy the same, as a checkout of another branch does, there's nothing
 // to spread, and so nothing to ask.
-fn Passage.is_settled_by_hand(self, copies: [Sighting]) -> Bool {
-  if copies.size < 2 or is_blank(copies[0].wording) { return false }
+pub fn Passage.is_settled_by_hand(self, copies: [Sighting], are_all_seen: Bool) -> Bool {
+  if not are_all_seen or copies.size < 2 or is_blank(copies[0].wording) { return false }
   if copies.any(seen => seen.wording != copies[0].wording) { return false }
+  if not @is_stopped and @agreed == copies[0].wording { return false }
 
-  standings = @standings(copies)
-  if standings.any(standing => standing is :behind) { return false }
-  @is_stopped or standings.any(standing => standing is :returned | :unmatched)
+  // A copy that has only fallen behind shows nobody's choice.
+  @standings(copies).count(standing => standing is not :behind) >= 2
 }
 
 // Only an edited copy counts. One that's waiting for someone is left out.

@@ -19,11 +19,12 @@ pub fn problem(found: Problem) -> Text {
 }
 
 // A line for each edit that `passage` hasn't taken in yet.
-pub fn edits(label: Str, passage: Passage, copies: [Sighting]) -> List<Text> {
+pub fn edits(label: Str, passage: Passage, copies: [Sighting], are_all_seen: Bool) -> List<Text> {
+  is_by_hand = passage.is_settled_by_hand(copies, are_all_seen)
   var lines = List<Text>()
   for at, standing in passage.standings(copies) {
     :edited(base) = standing else continue
-    how = if passage.agreed == base {
+    how = if is_by_hand or passage.agreed == base {
       ""
     } else {
       " in an old buffer, and the newer changes are kept"

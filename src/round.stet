@@ -97,8 +97,9 @@ fn Round.reconcile(edit self) {
     }
 
     edit passage = @memory.passages.get_or_insert(label, Passage())
-    edits = report.edits(label, passage, copies)
-    passage.reconcile(copies, are_all_seen: problem_hiding(passage, @survey.problems) is none)
+    are_all_seen = problem_hiding(passage, @survey.problems) is none
+    edits = report.edits(label, passage, copies, are_all_seen)
+    passage.reconcile(copies, are_all_seen)
     if not passage.is_stopped { @events.append(edits) }
   }
 }
