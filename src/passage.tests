@@ -167,6 +167,31 @@ test "a copy that's pasted above another in the same file isn't taken for an edi
   expect desk.texts() == ["mine/", "A/", "A/"]
 }
 
+test "a waiting copy doesn't spread when it trades places with another in its file" {
+  var desk = Desk(["a/", "a/"])
+  desk.copies.push(desk.copies[1])
+  desk.save(2, "mine/")
+  desk.copies.swap(1, 2)
+  for _ in 0..2 {
+    desk.sync()
+    expect desk.texts() == ["a/", "mine/", "a/"] and desk.standings()[1] is :unmatched
+  }
+}
+
+test "undoing most of a change isn't confirmed by moving that copy within its file" {
+  var desk = Desk(["a/", "a/"])
+  agreed = "a/short/a much longer line/"
+  desk.save(0, agreed)
+  desk.copies.push(desk.copies[1])
+  desk.sync()
+  desk.save(1, "a/short/")
+  expect desk.standings()[1] is :returned
+
+  desk.copies.swap(1, 2)
+  desk.sync()
+  expect desk.texts() == [agreed, agreed, "a/short/"]
+}
+
 // The second file's editor was opened before the first file's edit spread.
 fn desk_with_old_buffer() -> Desk {
   var desk = Desk(["get node 18/run it/done/", "get node 18/run it/done/", ""])
