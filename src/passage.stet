@@ -77,6 +77,11 @@ pub fn Passage.standings(self, copies: [Sighting]) -> List<Standing> {
       and @allows(result[at], followed, copies[at].wording)
   }
 
+  // A wording that's waiting in a file is never taken for an edit, wherever it is in that file.
+  claim every at in 0..copies.size {
+    result[at] is not :edited(_) or not trail.is_waiting(@trails, copies[at])
+  }
+
   trails = trail.follow(@trails, @history, copies)
   List.filled_by(copies.size, at => @standing(trails[at], copies[at].wording))
 }
@@ -222,6 +227,13 @@ pub fn Passage.reconcile(edit self, copies: [Sighting], are_all_seen: Bool) {
   claim if old @agreed is not none {
     every at, standing in @standings(copies) {
       if waits(found[at]) { waits(standing) or standing is :current }
+    }
+  }
+
+  // Its wording is remembered as waiting, so moving it within its file can't make it an edit.
+  claim if old @agreed is not none and not @is_stopped and not is_by_hand {
+    every at, seen in copies {
+      if found[at] is :returned | :unmatched { trail.is_waiting(@trails, seen) }
     }
   }
 

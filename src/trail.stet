@@ -123,6 +123,11 @@ fn shares_a_change(base: Wording, latest: Wording, edited: Wording) -> Bool {
   has_a_new_line or merge.overlay(base, latest, edited) == latest
 }
 
+// Whether some copy in the same file was last seen waiting with this wording.
+pub spec fn is_waiting(trails: Trails, seen: Sighting) -> Bool {
+  trails.get(seen.path) is some(in_file) and in_file.any(trail => trail.unconfirmed == seen.wording)
+}
+
 pub spec fn count_in(copies: [Sighting], path: Str) -> Int {
   copies.count(seen => seen.path == path)
 }
