@@ -54,6 +54,8 @@
   same moment it has to be chosen. Empty markers in a file that once had a copy count as emptied,
   unless they change how many copies it has. Then they're filled in, apart from any that were
   already listed as emptied.
+- A wording that's waiting goes on waiting anywhere in its file, even if it's pasted over another
+  copy there. Use `choose` to spread it.
 - Copies can't be nested, and both markers need the same indentation and comment marks. A marker in
   a sentence or right after a quote is ordinary text. One in a Markdown code block is a marker.
 - A file is left alone while another program has it open for writing, or while a copy in it has

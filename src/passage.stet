@@ -73,8 +73,7 @@ pub fn Passage.standings(self, copies: [Sighting]) -> List<Standing> {
   claim result.size == copies.size
   claim every at in 0..copies.size { fits(result[at], copies[at].wording, @history) }
   claim every at, followed in trail.follow(@trails, @history, copies) {
-    result[at] == @standing(followed, copies[at].wording)
-      and @allows(result[at], followed, copies[at].wording)
+    result[at] == @standing(followed, copies[at]) and @allows(result[at], followed, copies[at])
   }
 
   // A wording that's waiting in a file is never taken for an edit, wherever it is in that file.
@@ -83,7 +82,7 @@ pub fn Passage.standings(self, copies: [Sighting]) -> List<Standing> {
   }
 
   trails = trail.follow(@trails, @history, copies)
-  List.filled_by(copies.size, at => @standing(trails[at], copies[at].wording))
+  List.filled_by(copies.size, at => @standing(trails[at], copies[at]))
 }
 
 spec fn fits(standing: Standing, wording: Wording, history: [Wording]) -> Bool {
@@ -97,42 +96,51 @@ spec fn fits(standing: Standing, wording: Wording, history: [Wording]) -> Bool {
 
 // Whether a copy with this trail and wording may have this standing. That leaves only one, unless
 // the wording is new. Then `Trail.base_of` says whether it's an edit, and of what.
-spec fn Passage.allows(self, standing: Standing, trail: Trail, wording: Wording) -> Bool {
+spec fn Passage.allows(self, standing: Standing, followed: Trail, seen: Sighting) -> Bool {
+  wording = seen.wording
   agreed = @agreed else return standing is :unmatched
   if wording == agreed { return standing is :current }
-  if not trail.held.is_empty() and trail.latest(@history) is none { return false }
-  if trail.latest(@history) == wording { return standing is :behind }
+  if not followed.held.is_empty() and followed.latest(@history) is none { return false }
+  if followed.latest(@history) == wording { return standing is :behind }
   if is_blank(wording) {
-    return standing == if trail.held.is_empty() { :behind } else { :emptied }
+    return standing == if followed.held.is_empty() { :behind } else { :emptied }
   }
 
   if @history.has(wording) { return standing is :returned }
-  if trail.held.is_empty() { return standing is :unmatched }
-  standing is :returned or (standing is :edited(_) and trail.unconfirmed != wording)
+  if followed.held.is_empty() { return standing is :unmatched }
+  if followed.unconfirmed != wording and trail.is_waiting(@trails, seen) {
+    return standing is :unmatched
+  }
+
+  standing is :returned or (standing is :edited(_) and followed.unconfirmed != wording)
 }
 
-fn Passage.standing(self, trail: Trail, wording: Wording) -> Standing {
-  claim fits(result, wording, @history)
-  claim @allows(result, trail, wording)
+fn Passage.standing(self, followed: Trail, seen: Sighting) -> Standing {
+  claim fits(result, seen.wording, @history)
+  claim @allows(result, followed, seen)
   claim if result is :edited(base) {
-    @agreed is some(agreed) and trail.base_of(@history, agreed, wording) == base
+    @agreed is some(agreed) and followed.base_of(@history, agreed, seen.wording) == base
   }
 
-  claim if result is :returned and not @history.has(wording) {
-    @agreed is some(agreed) and trail.base_of(@history, agreed, wording) is none
+  claim if result is :returned and not @history.has(seen.wording) {
+    @agreed is some(agreed) and followed.base_of(@history, agreed, seen.wording) is none
   }
 
+  wording = seen.wording
   agreed = @agreed else return :unmatched
   if agreed == wording { return :current }
-  if trail.is_at(@history, wording) { return :behind }
+  if followed.is_at(@history, wording) { return :behind }
   if is_blank(wording) {
-    return if trail.held.is_empty() { :behind } else { :emptied }
+    return if followed.held.is_empty() { :behind } else { :emptied }
   }
 
   if @history.has(wording) { return :returned }
-  if trail.held.is_empty() { return :unmatched }
+  if followed.held.is_empty() { return :unmatched }
 
-  base = trail.base_of(@history, agreed, wording) else return :returned
+  // It has been moved to the place of another copy, whose trail says nothing about it.
+  if followed.unconfirmed != wording and trail.is_waiting(@trails, seen) { return :unmatched }
+
+  base = followed.base_of(@history, agreed, wording) else return :returned
   :edited(base)
 }
 
@@ -382,7 +390,7 @@ fn Passage.record(edit self, copies: [Sighting], standings: [Standing]) {
         trails[at].is_emptied = false
       }
       :emptied => trails[at].is_emptied = true
-      :unmatched => {}
+      :unmatched => trails[at] = Trail { unconfirmed: seen.wording }
     }
   }
 
@@ -400,7 +408,7 @@ spec fn has_moved_on(
     :current | :behind | :edited(_) => now.latest(history) == wording
     :returned => now.held == was.held and now.unconfirmed == wording
     :emptied => now == Trail { ..was, is_emptied: true }
-    :unmatched => now == was
+    :unmatched => now == Trail { unconfirmed: wording }
   }
 }
 

@@ -11,7 +11,7 @@ pub data Trail {
   // history, with the latest last. An editor that has the file open may have any of them. It's
   // empty for a new copy.
   held: List<Size> = [],
-  // The wording that it went back to, while that's waiting to be confirmed.
+  // Its wording, while that's waiting to be confirmed or chosen.
   unconfirmed: Wording? = none,
   // Whether it was last seen with its text deleted. That tells it from new, empty markers beside
   // it.
@@ -124,7 +124,7 @@ fn shares_a_change(base: Wording, latest: Wording, edited: Wording) -> Bool {
 }
 
 // Whether some copy in the same file was last seen waiting with this wording.
-pub spec fn is_waiting(trails: Trails, seen: Sighting) -> Bool {
+pub fn is_waiting(trails: Trails, seen: Sighting) -> Bool {
   trails.get(seen.path) is some(in_file) and in_file.any(trail => trail.unconfirmed == seen.wording)
 }
 
