@@ -58,6 +58,14 @@ test "a new wording takes on the file's margin and line endings" {
     == "a \n\t// passage:begin x\r\n\t// 1\r\n\t//\r\n\t//  2\r\n\t// passage:end x\nb"
 }
 
+test "a copy gets its file's comment marks, although its markers have more punctuation" {
+  (begin, end, line) = each(
+    ("# passage:begin x -----", "# passage:end x -----", "# Run make."),
+    (`{{- /* passage:begin x */ -}}`, `{{- /* passage:end x */ -}}`, "Run make."),
+  )
+  expect reworded("{begin}\n{end}\n", "Run make.\n") == "{begin}\n{line}\n{end}\n"
+}
+
 test "a wording that would end its comment is refused" {
   expect reworded(" * passage:begin x\n * passage:end x\n", "rm src/*/tmp\n") fails :ends_comment
   expect reworded(" *passage:begin x\n *passage:end x\n", "/usr\n") fails :ends_comment
