@@ -18,6 +18,33 @@ test "a comment that closes on the marker's line is no part of the margin" {
   expect margin_of(`{/* passage:begin set-up.v2 */}`) == ""
 }
 
+test "nothing after the label ends a comment that runs to the end of its line" {
+  indent = each("", "  ", "\t")
+  mark = each("#", "##", "#'", "//", "///", "//!", "--", ";", ";;", "%", "!", "::", "*", ">", "REM")
+  trim = each(":", " -----", " ====", " \{\{\{", " -->", " {mark}".replace("REM", "*"))
+  expect margin_of("{indent}{mark} passage:begin set-up.v2{trim}") == "{indent}{mark} "
+}
+
+test "no part of a comment that closes is in the margin, however many marks open it" {
+  margin = each("", "  ", "> ", "  > > ", "# ", "\t// ")
+  (opener, closer) = each(
+    ("<!-- ", " -->"),
+    ("/* ", " */"),
+    ("(* ", " *)"),
+    ("#| ", " |#"),
+    ("#= ", " =#"),
+    ("--[[ ", " ]]"),
+    ("--- ", " ---"),
+    ("%% ", " %%"),
+    ("<% # ", " %>"),
+    ("[//]: # (", ")"),
+    (`{# `, ` #}`),
+    (`{ /* `, ` */ }`),
+    (`{{- /* `, ` */ -}}`),
+  )
+  expect margin_of("{margin}{opener}passage:begin set-up.v2{closer}") == margin
+}
+
 test "a bare copy isn't commented" {
   expect margin_of("  # passage:begin set-up.v2 bare") == "  "
   expect margin_of(".. passage:begin set-up.v2 bare") == ""
