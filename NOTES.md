@@ -58,6 +58,8 @@
   copy there. Use `choose` to spread it.
 - Copies can't be nested, and both markers need the same indentation and comment marks. A marker in
   a sentence or right after a quote is ordinary text. One in a Markdown code block is a marker.
+- Punctuation after a marker's label closes its comment, unless all that's in front is a line
+  comment's mark: `#`, `;` or `//`, of any length, or `--`, `%`, `!`, `'`, `::`, `*`, `>` or `REM`.
 - A file is left alone while another program has it open for writing, or while a copy in it has
   git's conflict markers. A read-only file is read, but not updated.
 - A wording with `*/` in it isn't written into a ` * ` comment, which it would end. Other ways in

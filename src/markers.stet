@@ -18,6 +18,7 @@ pub data Marker {
 pub type Line = text | marker(Marker) | malformed
 
 const spaces = ascii_set(" \t")
+const opening_brackets = ascii_set("<([\{")
 const label_bytes = ascii_set_where(c => c is 'a'..='z' | 'A'..='Z' | '0'..='9' | '-' | '_' | '.')
 
 // `line` has no line ending.
@@ -47,7 +48,8 @@ pub fn read(line: [u8]) -> Line {
   if not closer.all(is_punctuation) { return :malformed }
 
   // After a comment that closes on its own line, the copy is outside the comment.
-  margin = if is_bare or not closer.is_empty() { without_last_mark(lead) } else { lead }
+  closes = not closer.is_empty() and not runs_to_end_of_line(lead.trim())
+  margin = if is_bare or closes { without_opener(lead) } else { lead }
   :marker(Marker { edge, label, lead, margin })
 }
 
@@ -65,6 +67,21 @@ fn is_punctuation(byte: u8) -> Bool {
 fn is_comment_lead(lead: [u8]) -> Bool {
   if lead.last() is some('`' | '"' | '\'') { return false }
   lead.all(is_punctuation) or lead.trim().equals_no_case_ascii("rem")
+}
+
+// What follows the label after one of these marks, such as a ruler, is only decoration.
+fn runs_to_end_of_line(mark: [u8]) -> Bool {
+  other_marks = ["#'", "#:", "--", "%", "!", "'", "::", "*", ">", "rem"]
+  mark.all(byte => byte == '#')
+    or mark.all(byte => byte == ';')
+    or (mark.starts_with("//") and mark.find_in(spaces) is none)
+    or other_marks.any(other => mark.equals_no_case_ascii(other))
+}
+
+// A comment that opens with a bracket may have more marks after it, as "{{- /* " does.
+fn without_opener(lead: [u8]) -> [u8] {
+  bracket = lead.find_in(opening_brackets) else return without_last_mark(lead)
+  without_last_mark(lead[..bracket + 1])
 }
 
 // Turns "  > <!-- " into "  > ".
