@@ -542,6 +542,25 @@ test "backups, other programs' folders and ignored files are left out" with scen
   })
 }
 
+test "a .gitignore that lists what to keep doesn't let git's own files be changed" with scenarios {
+  with_agreed_documents(() => {
+    ignored = [".git/rr-cache/1/a.md", "node_modules/tool/a.md"]
+    for path in ignored { write_file(path, guide(first)) }
+    write_file(".gitignore", "*\n!*/\n!*.md\n!*.c\n")
+    write_file("a.md", guide("new/"))
+    expect run_command("sync").exit_code == 0 and all_say("new/")
+    expect ignored.all(path => read_file(path) == guide(first))
+  })
+}
+
+test "the first rule counts in a file that begins with a byte-order mark" with scenarios {
+  with_agreed_documents(() => {
+    write_file("site/a.md", guide(first))
+    write_file(each(".gitignore", ".passagesignore"), "\u{feff}site/\r\n")
+    expect run_command("status") == CommandResult { stdout: all_in_step }
+  })
+}
+
 fn with_watcher(scene: fn(HostProcess)) {
   with_documents(() => {
     watcher = start_command("watch")
