@@ -61,7 +61,8 @@ attention, and 2 if the command couldn't be carried out.
 
 The wordings are remembered in `.passages/`, which keeps itself out of git. Links, editors'
 backups, patches, `.git` and `node_modules` are passed over, and so is what the top folder's
-`.gitignore` lists. A `.passagesignore` there takes the same patterns, and has the last word.
+`.gitignore` lists. A `!` rule in that can't bring the others back. A `.passagesignore` there takes
+the same patterns, and has the last word.
 
 ## Old buffers
 

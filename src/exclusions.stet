@@ -4,7 +4,7 @@ import io
 import ./drafts
 import ./memory
 
-// These are read at the top of the folder only. A later rule overrides an earlier one.
+// These are read at the top of the folder only.
 const rule_files: List<Text> = [".gitignore", ".passagesignore"]
 
 // Other programs' stores, and the copies that editors, merges and patches make of a document.
@@ -32,18 +32,17 @@ const usual_rules = """
 pub type Exclusions { pub readonly source: Text, rules: glob.Gitignore }
 
 pub fn Exclusions.load(folder: io.Folder) -> Exclusions {
-  var source: Text = usual_rules
-  for name in rule_files {
-    contents = folder.read(name) catch e {
-      // Git doesn't follow a .gitignore that's a link either.
-      if e.reason is :missing or (e.reason is :link and name == ".gitignore") { continue }
-      fail e
-    }
+  // Git doesn't follow a .gitignore that's a link either.
+  for_git = read_rules(folder, ".gitignore") catch io.Error { reason: :link, .. } { "" }
 
-    source.add("\n{contents.utf8_lossy()}")
-  }
-
+  // A later rule overrides an earlier one, so a "!" that's meant for git can't bring back .git.
+  source = [for_git, usual_rules, read_rules(folder, ".passagesignore")].join("\n")
   Exclusions { source, rules: glob.parse_gitignore(source) }
+}
+
+fn read_rules(folder: io.Folder, name: Str) -> Text {
+  contents = folder.read(name) catch io.Error { reason: :missing, .. } { return "" }
+  contents.utf8_lossy().trim_prefix("\u{feff}")
 }
 
 pub fn Exclusions.skips(self, path: Str, is_folder: Bool) -> Bool {
