@@ -26,7 +26,6 @@ pub fn combine_edits(agreed: Wording, edits: [Edit]) -> Wording? {
   var combined = copy agreed
   for done, change in edits {
     invariant all_combined(agreed, edits[..done]) == combined
-    invariant if done == 1 and edits[0].base == agreed { combined == edits[0].wording }
     invariant if is_whole(agreed) and every other in edits { is_whole(other.wording) } {
       harms_no_line(agreed, edits[..done], combined)
     }

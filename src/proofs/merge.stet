@@ -32,6 +32,7 @@ proof fn in_two_slots(slots: [Slot], first: Int, second: Int, line: [u8]) {
   require 0 <= first < second < slots.size, slots[first].has(line), slots[second].has(line)
   claim flat(slots).count_of(line) > 1
 
+  // The line is there once before the second slot, and once from it on.
   flat_has(slots[..second])
   flat_has(slots[second..])
 }
