@@ -1,6 +1,23 @@
 # Notes
 
 ## Open questions
+- **Should a copy that's marked again in the same file count as new?** Today it's the old copy come
+  back, so that cutting and pasting it keeps working. But if you delete a copy, and weeks later mark
+  "TODO" in that file, "TODO" spreads to every copy. It could wait to be chosen instead.
+- **Should a quick second edit of the same words be asked about?** If one file changes "node 18" to
+  "node 20", and an old buffer then saves "node 22", that spreads with no conflict. It can't be told
+  from a fresh edit, so asking would also stop some of those.
+- **Should an old buffer be recognized after its file is renamed?** It isn't, so its save undoes the
+  changes that it missed before the rename. Trying every earlier wording would catch that, but would
+  take more fresh edits for old buffers.
+- **Should `confirm` keep the edits that were made while the copy waited?** It spreads the earlier
+  wording exactly, so those are left only in the history. It could combine them, or refuse.
+- **Does deleting the copies that conflict count as choosing?** It does, if at least two are left
+  and they're all the same. So does an editor's removing the file for a moment, if a round falls
+  just then. The passage could stay stopped until `keep` instead.
+- **Should markers in a Markdown code block count, and should a wording be kept from ending a
+  string?** An example in a code block is filled in like any copy, and a wording with `"""` in it
+  breaks a Python docstring. Telling these apart means knowing each file's language.
 - **Do blank lines count as lines that were written since?** They don't, and nor does bare
   punctuation such as a code fence. Two people who each add a paragraph or a code block both write
   those, and the second would undo the first. Both may also add or delete the same one.
@@ -54,6 +71,9 @@
   same moment it has to be chosen. Empty markers in a file that once had a copy count as emptied,
   unless they change how many copies it has. Then they're filled in, apart from any that were
   already listed as emptied.
+- If a save both edits a copy and changes how many copies of that passage its file has, the edited
+  one counts as new, and has to be chosen. If it both edits and reorders them, they're still
+  followed by position.
 - A wording that's waiting goes on waiting anywhere in its file, even if it's pasted over another
   copy there. Use `choose` to spread it.
 - Copies can't be nested, and both markers need the same indentation and comment marks. A marker in

@@ -57,6 +57,7 @@ attention, and 2 if the command couldn't be carried out.
 | make every copy the same, as a checkout or a pull does | takes that wording as it is, and changes no file |
 | delete a copy or its file | carries on with the others |
 | empty a copy, or mark a new one that differs | leaves that copy alone, and lists it |
+| mark a copy again in a file whose copy you deleted | takes it for the same copy, so a new wording in it spreads |
 | break a marker, or leave a comment mark off a line | leaves that file alone, and lists the line |
 
 The wordings are remembered in `.passages/`, which keeps itself out of git. Links, editors'
@@ -86,6 +87,7 @@ Only the text shows how old a buffer is, so these can't be recognized for sure:
 - One that's older than the last edit made in its own file, as when another program edits the file
   behind your editor's back. That's so that you can take back your own typing. A change to every
   copy alike, such as a pull, doesn't count as an edit here.
+- One that missed a change from before its file was renamed or moved.
 
 Such a save may stop the passage or wait for confirmation. But it may also spread as a fresh edit,
 and replace the changes that it missed, even on other lines. The history has what it replaced: run
@@ -112,21 +114,28 @@ a panic, and take the standard library and the disk at their word.
 - A file is replaced only after it's been seen to be unchanged, and by a draft that's on the disk. A
   draft is removed only if it's unfinished, or has the contents that its name says. Putting back a
   save that came during the update is only tested.
+- A draft is made or removed only once its folder has been locked. That this keeps out a run on
+  another top folder is only tested.
 - `status`, `show` and `history` change no file.
 
 **What spreads**
 
-- Once a wording is agreed, edits that conflict stop the passage. Otherwise they're all taken in,
-  and every copy that isn't waiting has the result or is picked to get it. A lone edit of the agreed
-  wording is taken in just as it is.
+- If you make every copy the same, that wording is agreed and no copy is picked. That takes at least
+  two copies that hadn't just fallen behind. A copy that's been deleted doesn't count.
+- That never happens while a file that had a copy is being left alone. Noticing that a file can't be
+  read, or is being saved, is only tested.
+- Apart from that, once a wording is agreed, edits that conflict stop the passage. Otherwise they're
+  all taken in, and every copy that isn't waiting has the result or is picked to get it. A lone edit
+  of the agreed wording is taken in just as it is.
 - While a passage is stopped, its wording stays and none of its copies is written. It goes on only
-  if you `choose` or `keep`, or make its copies, at least two, all the same.
+  if you `choose` or `keep`, or make every copy the same, even by deleting those that differ.
 - A copy waits if it's saved with a wording from the history, other than the agreed one or the last
   that it had, or if it's emptied after it has been in step. A waiting copy is left out of every
   edit, and isn't written over, until you decide or what it says is agreed. So it can't change the
   agreed wording, unless there are several copies and all say the same. Nor can deleting a copy.
 - That holds from round to round while its file has the same number of copies, in the same order.
-  Following a copy when its file gains or loses one is only tested.
+  Wherever it's moved in its file, the wording that it was waiting with isn't taken for an edit. The
+  rest of following a copy within its file is only tested.
 - `choose` and `keep` pick every copy that differs. `confirm` is accepted exactly when the passage
   isn't stopped and some copies went back, all to one wording. It picks every other copy that
   isn't waiting. No other command chooses or confirms.
@@ -152,7 +161,8 @@ a panic, and take the standard library and the disk at their word.
   wording that it fits has fewer edited lines.
 - If such a save adds an edit of its own, it's combined from that base, unless the copy was already
   waiting. A save that isn't recognized, from a copy that isn't waiting for confirmation, is an edit
-  of the copy's latest wording if it's nearest to that.
+  of the copy's latest wording if it's nearest to that. Either waits instead if another copy in its
+  file was waiting with the same wording.
 - That this is the wording that the editor really had can't be proved, and is only tested. So are
   the measures of nearness, the choice among wordings that tie, and asking about a save that undoes
   only a part of a change.
