@@ -4,38 +4,8 @@
 - **Should a copy that's marked again in the same file count as new?** Today it's the old copy come
   back, so that cutting and pasting it keeps working. But if you delete a copy, and weeks later mark
   "TODO" in that file, "TODO" spreads to every copy. It could wait to be chosen instead.
-- **Should a quick second edit of the same words be asked about?** If one file changes "node 18" to
-  "node 20", and an old buffer then saves "node 22", that spreads with no conflict. It can't be told
-  from a fresh edit, so asking would also stop some of those.
-- **Should an old buffer be recognized after its file is renamed?** It isn't, so its save undoes the
-  changes that it missed before the rename. Trying every earlier wording would catch that, but would
-  take more fresh edits for old buffers.
 - **Should `confirm` keep the edits that were made while the copy waited?** It spreads the earlier
   wording exactly, so those are left only in the history. It could combine them, or refuse.
-- **Does deleting the copies that conflict count as choosing?** It does, if at least two are left
-  and they're all the same. So does an editor's removing the file for a moment, if a round falls
-  just then. The passage could stay stopped until `keep` instead.
-- **Should markers in a Markdown code block count, and should a wording be kept from ending a
-  string?** An example in a code block is filled in like any copy, and a wording with `"""` in it
-  breaks a Python docstring. Telling these apart means knowing each file's language.
-- **Do blank lines count as lines that were written since?** They don't, and nor does bare
-  punctuation such as a code fence. Two people who each add a paragraph or a code block both write
-  those, and the second would undo the first. Both may also add or delete the same one.
-- **Is a rewording one edited line or two?** It's two, one removed and one added. Otherwise an old
-  buffer that deletes the line next to one that was deleted earlier would tie with a later wording,
-  and bring that line back.
-- **Is every save that fits an earlier wording taken for an old buffer of it?** There are three
-  exceptions, which keep rules 4, 7 and 8:
-  - It's nearer to a wording that's waiting to be confirmed. Then it waits too.
-  - It has fewer edited lines from a wording that's older still, and lacks one of the changes that
-    came between the two. Then it's an edit of the older one, which is usually a conflict.
-  - Lines were only moved, repeated or spaced out since, and it's as near to the agreed wording, in
-    whole lines. Then it goes by its words, since it may have been reloaded.
-- **What if a reloaded buffer writes a line just where one was deleted?** If that's nearer in words
-  to the wording before the deletion, it looks like an old buffer's rewording of the deleted line.
-  So it's a conflict: rule 3 outranks rule 8.
-- **What if it keeps the latest change, but undoes an earlier one from another file?** If that
-  leaves its words nearer to the wording before both, it waits, since rule 4 outranks rule 8.
 
 ## Rules that must always hold
 1. My text outside the markers is never changed.
@@ -51,16 +21,32 @@
 
 ## Other rules
 - If an old buffer fits several earlier wordings, it's taken to be from the one with the fewest
-  edited lines, and of those the latest.
+  edited lines, and of those the latest. A rewording is two edited lines, one removed and one added.
+- A save that fits an earlier wording is an old buffer of it, with three exceptions, which keep rules
+  4, 7 and 8:
+  - It's nearer to a wording that's waiting to be confirmed. Then it waits too.
+  - It has fewer edited lines from a wording that's older still, and lacks one of the changes that
+    came between the two. Then it's an edit of the older one, which is usually a conflict.
+  - Lines were only moved, repeated or spaced out since, and it's as near to the agreed wording, in
+    whole lines. Then it goes by its words, since it may have been reloaded.
+- A quick second edit of the same words isn't asked about. If one file changes "node 18" to
+  "node 20", and an old buffer then saves "node 22", that spreads.
+- A line that a reloaded buffer writes just where one was deleted is a conflict, if it's nearer in
+  words to the wording before the deletion. Rule 3 outranks rule 8.
+- A save that keeps the latest change, but undoes an earlier one from another file, waits if that
+  leaves its words nearer to the wording before both. Rule 4 outranks rule 8.
 - Any other save with a new wording is taken to be from the wording with the nearest words that its
   copy has held, and of those the latest.
 - Adding different lines at the same place is a conflict. So are edits that together delete every
   line, and moving a line that another edit deletes or moves somewhere else. Blank lines and bare
   punctuation don't count as moved.
-- If two edits add the same line at different places, it's kept at both.
+- If two edits add the same line at different places, it's kept at both. Two edits may both add or
+  delete the same blank line or bare punctuation, such as a code fence.
 - Making every copy the same by hand, as a checkout does, counts as choosing or confirming, if there
   are at least two, and no file that had a copy is being left alone. A copy that had only fallen
   behind isn't one of the two. One that's missing at that moment counts as new if it comes back.
+- Deleting the copies that conflict counts as choosing, if at least two are left and they're all the
+  same. So does an editor's removing the file for a moment, if a round falls just then.
 - If a passage's first copies differ, nothing is agreed or changed until one is chosen.
 - A save that undoes only part of another file's change needs confirmation, if it's nearer to the
   earlier wording than to the latest. So does a further edit of a wording that's waiting for it.
@@ -77,7 +63,7 @@
 - A wording that's waiting goes on waiting anywhere in its file, even if it's pasted over another
   copy there. Use `choose` to spread it.
 - Copies can't be nested, and both markers need the same indentation and comment marks. A marker in
-  a sentence or right after a quote is ordinary text. One in a Markdown code block is a marker.
+  a sentence or right after a quote is ordinary text.
 - Punctuation after a marker's label closes its comment, unless all that's in front is a line
   comment's mark: `#`, `;` or `//`, of any length, or `--`, `%`, `!`, `'`, `::`, `*`, `>` or `REM`.
 - A file is left alone while another program has it open for writing, or while a copy in it has
@@ -86,7 +72,8 @@
   which text can end a comment or a string aren't noticed.
 - A rewritten copy gets its begin marker's line ending, and its blank lines get no trailing space.
 - Text is compared as bytes, so UTF-16 files are passed over, and no encoding is converted.
-- An update replaces the file, keeping its permissions. Its other hard links keep the old contents.
+- An update replaces the file, keeping its permissions, though it may drop a setgid bit. Its other
+  hard links keep the old contents.
 - A save that's caught in the middle of an update is put back. If a crash or a second save prevents
   that, it's kept in a `.passages-draft-…` file beside the document, and listed. On a disk that
   can't swap two files, such as NFS, a save in the instant before an update can be lost.

@@ -29,6 +29,13 @@ A copy's lines start with whatever is in front of its markers, such as `    # `,
 `<!-- … -->` and `/* … */` do, the copy isn't commented. To get that with a line comment, add a word:
 `# passage:begin setup bare`. A label is made of letters, digits, `-`, `_` and `.`.
 
+It doesn't know your files' languages, so take care with two things:
+
+- **Markers in a code block count.** An example in a Markdown code block is filled in and updated
+  like any other copy, and an edit to it spreads. Give it a label that nothing else uses.
+- **A wording can break a string.** If a copy is in a Python docstring, a wording with `"""` in it is
+  written there all the same, and ends the docstring.
+
 ## Commands
 
 | Command | What it does |
