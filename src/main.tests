@@ -170,6 +170,28 @@ test "deleting a file, or a copy in one, leaves the others" with scenarios {
   })
 }
 
+test "a new wording waits in a copy that was found gone, and empty markers are filled in"
+    with scenarios {
+  with_agreed_documents(() => {
+    if each(true, false) { remove_file("a.md") } else { write_file("a.md", "# Guide\n") }
+    expect run_command(each("sync", "keep setup")) == CommandResult {}
+
+    if each(true, false) {
+      write_file("a.md", guide(""))
+      expect run_command("sync").exit_code == 0 and all_say(first)
+      return
+    }
+
+    write_file("a.md", guide("TODO/"))
+    result = run_command("sync")
+    expect result.exit_code == 1 and result.stdout.contains("a.md:2  is new, and differs")
+    expect read_file("docs/b.md") == guide(first) and read_file("src/c.c") == source(first)
+
+    (command, chosen) = each(("choose setup a.md", "TODO/"), ("keep setup", first))
+    expect run_command(command).exit_code == 0 and all_say(chosen)
+  })
+}
+
 test "an emptied copy is listed and left alone, until the agreed wording is kept" with scenarios {
   with_agreed_documents(() => {
     write_file("docs/b.md", guide(""))
@@ -584,6 +606,15 @@ test "the watcher spreads an edit from any file, and fills in a new copy" with s
     expect all_say("get node 20/run it twice/")
     save_and_wait("new/deep/d.md", guide(""))
     expect read_file("new/deep/d.md") == guide("get node 20/run it twice/")
+  })
+}
+
+test "a new wording waits in a copy that the watcher found gone" with scenarios {
+  with_watcher(_ => {
+    remove_file("a.md")
+    wait(1s)
+    save_and_wait("a.md", guide("TODO/"))
+    expect read_file("a.md") == guide("TODO/") and read_file("docs/b.md") == guide(first)
   })
 }
 
