@@ -1,9 +1,10 @@
 # Notes
 
 ## Open questions
-- **Should a copy that's marked again in the same file count as new?** Today it's the old copy come
-  back, so that cutting and pasting it keeps working. But if you delete a copy, and weeks later mark
-  "TODO" in that file, "TODO" spreads to every copy. It could wait to be chosen instead.
+- **Should a copy that's gone during a checkout be brought up to date when it comes back?** A copy
+  that comes back as it was usually is. But if every other copy was made the same by hand while it
+  was gone, it counts as new, and waits. Otherwise a file that's only on one branch would be given
+  another branch's wording, and a return would reach it without being confirmed, against rule 4.
 - **Should `confirm` keep the edits that were made while the copy waited?** It spreads the earlier
   wording exactly, so those are left only in the history. It could combine them, or refuse.
 
@@ -18,6 +19,7 @@
 7. An old buffer's edit to one line never undoes someone's edit to another line. README.md lists the
    old buffers that can't be recognized.
 8. An edit from a reloaded buffer that keeps the latest changes spreads without a question.
+9. A new wording in a copy that was found gone never spreads until I choose it.
 
 ## Other rules
 - If an old buffer fits several earlier wordings, it's taken to be from the one with the fewest
@@ -54,9 +56,14 @@
   in the history.
 - `choose`, `keep` and `confirm` are refused while a file that had a copy is being left alone.
 - A copy is known by its file's path. After a rename it counts as new, so if it was edited in the
-  same moment it has to be chosen. Empty markers in a file that once had a copy count as emptied,
-  unless they change how many copies it has. Then they're filled in, apart from any that were
-  already listed as emptied.
+  same moment it has to be chosen. Empty markers that take the place of a copy in one save count as
+  emptied, unless the save changes how many copies the file has. Then they're filled in, apart from
+  any that were already listed as emptied.
+- A copy is found gone by `sync`, the watcher or a decision that's carried out, even if its passage
+  is stopped. `status`, `show` and a refused decision remember nothing. A copy in a file that has
+  come to be ignored is gone too.
+- A new copy in a file takes the place of one that was gone from it, which then can't come back as
+  the same copy. If several were gone, it's the last to go.
 - If a save both edits a copy and changes how many copies of that passage its file has, the edited
   one counts as new, and has to be chosen. If it both edits and reorders them, they're still
   followed by position.

@@ -64,8 +64,14 @@ attention, and 2 if the command couldn't be carried out.
 | make every copy the same, as a checkout or a pull does | takes that wording as it is, and changes no file |
 | delete a copy or its file | carries on with the others |
 | empty a copy, or mark a new one that differs | leaves that copy alone, and lists it |
-| mark a copy again in a file whose copy you deleted | takes it for the same copy, so a new wording in it spreads |
+| mark a copy again, after it was found gone | counts it as new: empty markers are filled in, and a new wording waits for `choose` or `keep` |
+| cut a copy, and later paste it back in that file | brings it up to date, if it has the wording that it last had in step |
 | break a marker, or leave a comment mark off a line | leaves that file alone, and lists the line |
+
+A copy is found gone when `sync`, a decision or the watcher sees that it or its file has been
+deleted. It isn't gone while its file is only being left alone. Some editors rename or remove a file
+for a moment as they save it, and the watcher waits for that to end. But if a round happens to fall
+in that moment, the copy is found gone, and your edit waits until you `choose` it.
 
 The wordings are remembered in `.passages/`, which keeps itself out of git. Links, editors'
 backups, patches, `.git` and `node_modules` are passed over, and so is what the top folder's
@@ -143,6 +149,10 @@ a panic, and take the standard library and the disk at their word.
 - That holds from round to round while its file has the same number of copies, in the same order.
   Wherever it's moved in its file, the wording that it was waiting with isn't taken for an edit. The
   rest of following a copy within its file is only tested.
+- Each round first counts the copies in every file that has had one, unless it left that file alone
+  or didn't look at it. In a file whose count has changed, no copy is taken for an edit. So nor is
+  one that's marked where a copy was found gone. Telling which files were left alone or not looked
+  at, and knowing a copy that comes back as it was, are only tested.
 - `choose` and `keep` pick every copy that differs. `confirm` is accepted exactly when the passage
   isn't stopped and some copies went back, all to one wording. It picks every other copy that
   isn't waiting. No other command chooses or confirms.

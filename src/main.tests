@@ -192,6 +192,22 @@ test "a new wording waits in a copy that was found gone, and empty markers are f
   })
 }
 
+test "a copy isn't gone while it can't be read, or if only status has missed it" with scenarios {
+  with_agreed_documents(() => {
+    if each(true, false) {
+      main_host().edit_disk(disk => disk.denied.push(each("docs", "docs/b.md")))
+      expect run_command("sync").exit_code == 1
+      main_host().edit_disk(disk => disk.denied.clear())
+    } else {
+      remove_file("docs/b.md")
+      expect run_command("status").exit_code == 0
+    }
+
+    write_file("docs/b.md", guide("get node 20/run it/"))
+    expect run_command("sync").exit_code == 0 and all_say("get node 20/run it/")
+  })
+}
+
 test "an emptied copy is listed and left alone, until the agreed wording is kept" with scenarios {
   with_agreed_documents(() => {
     write_file("docs/b.md", guide(""))
@@ -615,6 +631,16 @@ test "a new wording waits in a copy that the watcher found gone" with scenarios 
     wait(1s)
     save_and_wait("a.md", guide("TODO/"))
     expect read_file("a.md") == guide("TODO/") and read_file("docs/b.md") == guide(first)
+  })
+}
+
+test "the watcher spreads a save that removes the file for a moment" with scenarios {
+  with_watcher(_ => {
+    write_file("a.md~", guide(first))
+    remove_file("a.md")
+    wait(100ms)
+    save_and_wait("a.md", guide("get node 20/run it/"))
+    expect all_say("get node 20/run it/")
   })
 }
 

@@ -12,6 +12,8 @@ pub type Passage {
   // A conflict stays even if one side of it goes away, unless all the copies left are the same.
   pub readonly is_stopped: Bool = false,
   trails: Trails = Map(),
+  // The copies that were found gone, in case they come back as they were.
+  gone: Trails = Map(),
 }
   // Only the agreed wording is ever written to a copy, so no copy is ever emptied.
   claim if @agreed is some(wording) { not is_blank(wording) }
@@ -24,8 +26,9 @@ pub type Passage {
   claim every method { (old @history).is_prefix_of(@history) }
   // So no change can make the saved memory one that the next run would refuse as damaged.
   claim every method {
-    if trail.are_within(old @trails, (old @history).size) {
-      trail.are_within(@trails, @history.size)
+    if trail.are_within(old @trails, (old @history).size)
+        and trail.are_within(old @gone, (old @history).size) {
+      trail.are_within(@trails, @history.size) and trail.are_within(@gone, @history.size)
     }
   }
 
@@ -44,9 +47,16 @@ pub fn Passage.new() -> Passage { Passage {} }
 
 // Whether a passage that was read from the disk makes sense.
 pub fn Passage.is_sound(self) -> Bool {
-  claim result == trail.are_within(@trails, @history.size)
+  claim result
+    == (trail.are_within(@trails, @history.size) and trail.are_within(@gone, @history.size))
 
-  @trails.all((_, trails) => trails.all(trail => trail.held.all(at => at < @history.size)))
+  is_in_history(@trails, @history) and is_in_history(@gone, @history)
+}
+
+fn is_in_history(trails: Trails, history: [Wording]) -> Bool {
+  claim result == trail.are_within(trails, history.size)
+
+  trails.all((_, in_file) => in_file.all(trail => trail.held.all(at => at < history.size)))
 }
 
 // The files in which a copy was ever seen.
@@ -55,6 +65,64 @@ pub fn Passage.files(self) -> List<Text> { @trails.keys() }
 // Whether a copy was ever seen in this file, or below this folder.
 pub fn Passage.was_seen_in(self, path: Str) -> Bool {
   @trails.any((file, _) => file == path or file.starts_with("{path}/"))
+}
+
+// Notes which copies have gone, and which have come back. It comes first in each round, even if the
+// passage is stopped or has no copy left. The files in `unchecked` may have copies that weren't
+// seen.
+pub fn Passage.take_roll(edit self, copies: [Sighting], unchecked: Set<Text>) {
+  claim identical(self, Passage { ..old self, trails: @trails, gone: @gone })
+
+  // A copy that has gone is no longer counted, unless its file is unchecked.
+  claim @has_taken_roll(copies, unchecked)
+
+  // So whatever is marked in its place raises the count, and isn't taken for an edit.
+  claim every at, standing in @standings(copies) {
+    standing is not :edited(_) or trail.filed(old @trails, copies, at) is not none
+  }
+
+  // No other file's copies are affected.
+  claim every path, was in old @trails {
+    if unchecked.has(path) or was.size == trail.count_in(copies, path) { @trails.get(path) == was }
+  }
+
+  by_file = copies.group_by(seen => seen.path)
+  earlier = copy @trails
+  for path, was in earlier {
+    invariant every other: Text { @trails.has(other) == earlier.has(other) }
+    invariant every other, had in earlier {
+      if _rest.has(other) or unchecked.has(other) or had.size == trail.count_in(copies, other) {
+        @trails.get(other) == had
+      } else {
+        @trails.get(other) is some(now)
+          and trail.are_matched(now, @history, trail.copies_in(copies, other))
+      }
+    }
+
+    invariant if trail.are_within(earlier, @history.size)
+        and trail.are_within(old @gone, @history.size) {
+      trail.are_within(@trails, @history.size) and trail.are_within(@gone, @history.size)
+    }
+
+    found = by_file.get(path) else []
+    prove found == trail.copies_in(copies, path)
+    if found.size == was.size or unchecked.has(path) { continue }
+    @trails[path] = trail.rematch(was, edit @gone.get_or_insert(path, []), @history, found)
+  }
+
+  prove every at in 0..copies.size {
+    if trail.filed(earlier, copies, at) is none and trail.filed(@trails, copies, at) is some(now) {
+      now == Trail {} or now.knows(@history, copies[at].wording)
+    }
+  } by {
+    trail.place_in_file(copies, at)
+  }
+}
+
+pub spec fn Passage.has_taken_roll(self, copies: [Sighting], unchecked: Set<Text>) -> Bool {
+  every path, in_file in @trails {
+    unchecked.has(path) or in_file.size == trail.count_in(copies, path)
+  }
 }
 
 // How a copy compares with what's remembered.
@@ -72,7 +140,7 @@ spec fn waits(standing: Standing) -> Bool { standing is :returned | :emptied | :
 pub fn Passage.standings(self, copies: [Sighting]) -> List<Standing> {
   claim result.size == copies.size
   claim every at in 0..copies.size { fits(result[at], copies[at].wording, @history) }
-  claim every at, followed in trail.follow(@trails, @history, copies) {
+  claim every at, followed in trail.follow(@trails, copies) {
     result[at] == @standing(followed, copies[at]) and @allows(result[at], followed, copies[at])
   }
 
@@ -81,7 +149,7 @@ pub fn Passage.standings(self, copies: [Sighting]) -> List<Standing> {
     result[at] is not :edited(_) or not trail.is_waiting(@trails, copies[at])
   }
 
-  trails = trail.follow(@trails, @history, copies)
+  trails = trail.follow(@trails, copies)
   List.filled_by(copies.size, at => @standing(trails[at], copies[at]))
 }
 
@@ -286,6 +354,7 @@ pub fn Passage.reconcile(edit self, copies: [Sighting], are_all_seen: Bool) {
   if @is_settled_by_hand(copies, are_all_seen) {
     // A copy that's away took no part in this, so it has to be treated as new if it comes back.
     @trails.retain((path, _) => copies.any(seen => seen.path == path))
+    @gone.clear()
     @agree(copies[0].wording)
     @is_stopped = false
   }
@@ -359,14 +428,14 @@ fn edits_in(copies: [Sighting], standings: [Standing]) -> List<Edit> {
 fn Passage.record(edit self, copies: [Sighting], standings: [Standing]) {
   require standings.size == copies.size
 
-  spec followed = trail.follow(old @trails, old @history, copies)
+  spec followed = trail.follow(old @trails, copies)
   claim @agreed == old @agreed and @is_stopped == old @is_stopped
   claim every at in 0..copies.size {
     trail.filed(@trails, copies, at) is some(now)
       and has_moved_on(followed[at], now, standings[at], copies[at].wording, @history)
   }
 
-  var trails = trail.follow(@trails, @history, copies)
+  var trails = trail.follow(@trails, copies)
   for at, seen in copies {
     invariant if trail.are_within(old @trails, (old @history).size) {
       every moved in trails { moved.is_within(@history.size) }

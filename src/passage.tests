@@ -1,5 +1,9 @@
 // A passage and its copies, with no files. In these tests, a slash ends each line.
-type Desk { passage: Passage = Passage {}, copies: List<Sighting> = [] }
+type Desk {
+  passage: Passage = Passage {},
+  copies: List<Sighting> = [],
+  left_alone: Set<Text> = Set(),
+}
 
 fn as_wording(text: Str) -> Wording { text.replace("/", "\n").into_bytes() }
 
@@ -16,7 +20,13 @@ fn Desk.add(edit self, text: Str) {
 
 fn Desk.write(edit self, at: Size, text: Str) { @copies[at].wording = as_wording(text) }
 
+// Hides the last copy from the rounds, without its being gone.
+fn Desk.leave_last_alone(edit self) {
+  if @copies.pop() is some(seen) { @left_alone.add(seen.path) }
+}
+
 fn Desk.sync(edit self) {
+  @passage.take_roll(@copies, unchecked: @left_alone)
   @passage.reconcile(@copies, are_all_seen: true)
   for at in @passage.due_for_update(@copies) {
     @copies[at].wording = @passage.agreed else panic("a copy is due with nothing agreed")
@@ -148,14 +158,88 @@ test "nothing is agreed while every copy is empty" {
   expect desk.all_say("a/")
 }
 
-test "a copy that was away catches up, and brings its own edit" {
+test "a copy that was left alone catches up, and brings its own edit" {
   var desk = Desk(["a/b/", "a/b/"])
-  _ = desk.copies.pop()
+  desk.leave_last_alone()
   desk.save(0, "A/b/")
   (back, expected) = each(("a/b/", "A/b/"), ("a/B/", "A/B/"))
   desk.add(back)
   desk.sync()
   expect desk.all_say(expected)
+}
+
+test "a copy that was gone catches up only if it's empty, or has the last wording it had in step" {
+  var desk = Desk(["a/z/", "a/z/"])
+  desk.save(0, "a/b/")
+  if each(true, false) { desk.save(1, each("", "a/z/")) }
+  _ = desk.copies.pop()
+  desk.save(0, "A/b/")
+  (back, expected) = each(("a/b/", "A/b/"), ("", "A/b/"), ("a/B/", "a/B/"), ("a/z/", "a/z/"))
+  desk.add(back)
+  desk.sync()
+  expect desk.texts() == ["A/b/", expected]
+}
+
+test "a copy that's cut and pasted is the same copy, whose old buffers are recognized" {
+  var desk = desk_with_old_buffer()
+  cut = desk.copies.remove(1)
+  desk.sync()
+  desk.copies.insert(1, cut)
+  desk.sync()
+  desk.save(1, "get node 18/run it twice/done/")
+  expect desk.all_say("get node 20/run it twice/done/")
+}
+
+test "two copies can be cut from one file, and pasted back one at a time" {
+  var desk = Desk(["a/", "a/"])
+  desk.copies.push(desk.copies[1])
+  desk.sync()
+  var clipboard = List<Sighting>()
+  for text in ["b/", "c/"] {
+    clipboard.push(desk.copies.remove(1))
+    desk.save(0, text)
+  }
+
+  if each(true, false) { clipboard.reverse() }
+  for cut in clipboard {
+    desk.copies.push(cut)
+    desk.sync()
+    expect desk.all_say("c/")
+  }
+}
+
+test "a waiting copy isn't taken for one that was cut from its file with that wording" {
+  var desk = Desk(["a/", "a/"])
+  desk.copies.push(desk.copies[1])
+  desk.sync()
+  _ = desk.copies.pop()
+  desk.save(0, "b/")
+  desk.save(1, "a/")
+  desk.copies.push(Sighting { ..desk.copies[1], wording: [] })
+  desk.sync()
+  expect desk.texts() == ["b/", "a/", "b/"]
+}
+
+test "a copy that has been replaced by a new one can't come back" {
+  var desk = Desk(["a/", "a/"])
+  _ = desk.copies.pop()
+  desk.save(0, "b/")
+  desk.add("")
+  desk.sync()
+  _ = desk.copies.pop()
+  desk.sync()
+  desk.add("a/")
+  desk.sync()
+  expect desk.texts() == ["b/", "a/"] and desk.standings()[1] is :returned
+}
+
+test "a copy is found gone even while its passage is stopped" {
+  var desk = desk_in_conflict()
+  _ = desk.copies.pop()
+  desk.sync()
+  desk.add("TODO/")
+  desk.sync()
+  expect desk.standings()[2] is :unmatched
 }
 
 test "a copy that's pasted above another in the same file isn't taken for an edit of it" {
@@ -277,10 +361,10 @@ test "a change that only moved, repeated or spaced out lines is made once, whate
   expect desk_after(before, [after], saved).all_say(both)
 }
 
-test "a copy that was away keeps the changes that it missed when it brings an old buffer's edit" {
+test "a copy that was left alone keeps what it missed when it brings an old buffer's edit" {
   var desk = Desk(["node 18/z/", "node 18/z/"])
   desk.save(0, "node 18 LTS/z/")
-  _ = desk.copies.pop()
+  desk.leave_last_alone()
   desk.save(0, "node 18 LTS/Z/")
   desk.add("node 18/node x/z/")
   desk.sync()

@@ -35,6 +35,7 @@ pub fn Round.run(folder: io.Folder, paths: [Text], decision: Decision?) -> Round
 
   // The lock is taken first, and the edits are taken in before any copy is picked.
   claim before Memory.load(_) { io.Folder.lock returned _ }
+  claim before Round.reconcile(_) { Round.take_roll returned _ }
   claim before Round.finish(_, _) { Round.reconcile returned _ }
   claim if succeeds { Round.finish returned _ }
 
@@ -54,8 +55,23 @@ pub fn Round.preview(folder: io.Folder) -> Round {
 fn Round.begin(folder: io.Folder, paths: [Text]) -> Round {
   saved = Memory.load(folder)
   var round = Round { survey: Survey.of(folder, paths, saved.files()), memory: saved, saved }
+  round.take_roll()
   round.reconcile()
   round
+}
+
+fn Round.take_roll(edit self) {
+  // That's of every passage, including those whose last copy has gone.
+  claim every label, passage in @memory.passages {
+    passage.has_taken_roll((old @survey).passages().get(label) else [], @survey.unchecked)
+  }
+
+  claim @memory.has_history_of(old @memory)
+
+  passages = @survey.passages()
+  for label, edit passage in @memory.passages {
+    passage.take_roll(passages.get(label) else [], @survey.unchecked)
+  }
 }
 
 fn Round.reconcile(edit self) {

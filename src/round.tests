@@ -13,6 +13,27 @@ fn sync(answer: Answer? = none) {
   _ = Round.run(io.Folder.open_to_edit("."), [""], decision)
 }
 
+// The watcher may not have heard yet of a file that a command beside it has already read.
+test "a copy isn't gone because a round didn't look at its file" {
+  for file in 0..2 { write(file, marked("one\n")) }
+  sync()
+  _ = Round.run(io.Folder.open_to_edit("."), ["guide0"], none)
+  write(1, marked("two\n"))
+  sync()
+  expect read(0) == marked("two\n")
+}
+
+test "a passage's last copy is found gone too" {
+  write(0, marked("one\n"))
+  sync()
+  write(0, "")
+  sync()
+  write(0, marked("TODO\n"))
+  write(1, marked(""))
+  sync()
+  expect read(0) == marked("TODO\n") and read(1) == marked("one\n")
+}
+
 type File = Int where 0 <= it < 3
 
 type Save = delete_copy | delete_file | leave_empty | write_new | write_last | write_earlier | keep

@@ -12,6 +12,8 @@ pub data Survey {
   problems: List<Problem> = [],
   // Drafts that an interrupted update left behind, and that nobody needs.
   leftovers: List<Text> = [],
+  // The files that have had a copy and may still have, since they were left alone or not looked at.
+  unchecked: Set<Text> = Set(),
 }
 
 // Why a file or a folder is being left alone.
@@ -34,7 +36,21 @@ pub fn Survey.of(folder: io.Folder, paths: [Text], known: Set<Text>) -> Survey {
     }
   }
 
+  (looked_at, left_alone) = (Set.of(paths), Set.of(survey.problems.map(problem => problem.path)))
+  for path in known {
+    if is_covered(path, left_alone) or not is_covered(path, looked_at) {
+      survey.unchecked.add(path)
+    }
+  }
+
   survey
+}
+
+// Whether `paths` has this path, or a folder that it's below.
+fn is_covered(path: Str, paths: Set<Text>) -> Bool {
+  var end = path.size
+  while end > 0 and not paths.has(path[..end]) { end = path[..end].find_last('/') else 0 }
+  paths.has(path[..end])
 }
 
 // Each entry is looked up by itself, so that one that can't be doesn't hide its neighbors.

@@ -19,7 +19,7 @@ pub data Trail {
 }
 
 // The trails of one passage's copies, in the order that they have in each file. A file that has
-// lost its copy keeps its entry, since some editors remove a file for a moment as they save it.
+// lost every copy keeps an empty entry, since it may be marked again.
 pub type Trails = Map<Text, List<Trail>>
 
 // Whether each position that the trails hold is in a history of this size.
@@ -132,6 +132,16 @@ pub spec fn count_in(copies: [Sighting], path: Str) -> Int {
   copies.count(seen => seen.path == path)
 }
 
+pub spec fn copies_in(copies: [Sighting], path: Str) -> [Sighting] {
+  copies.filter(seen => seen.path == path)
+}
+
+pub proof fn place_in_file(copies: [Sighting], at: Int) {
+  require 0 <= at < copies.size
+  claim copies_in(copies, copies[at].path).get(count_in(copies[..at], copies[at].path))
+    == copies[at]
+}
+
 // The trail of `copies[at]`, if its file has as many copies as it had. No wording comes into it.
 pub spec fn filed(trails: Trails, copies: [Sighting], at: Int) -> Trail? {
   path = (try copies.get(at)).path
@@ -156,18 +166,10 @@ pub spec fn is_in_same_place(
     and count_in(copies[..at], path) == count_in(later[..later_at], path)
 }
 
-// Returns a trail for each of `copies`.
-pub fn follow(trails: Trails, history: [Wording], copies: [Sighting]) -> List<Trail> {
+// Returns a trail for each of `copies`. It's a new one unless their order says which is which.
+pub fn follow(trails: Trails, copies: [Sighting]) -> List<Trail> {
   claim result.size == copies.size
-  claim every at in 0..copies.size {
-    if filed(trails, copies, at) is some(trail) { result[at] == trail }
-  }
-
-  // A copy never gets a trail from another file.
-  claim every at in 0..copies.size {
-    result[at] == Trail {}
-      or (trails.get(copies[at].path) is some(in_file) and in_file.has(result[at]))
-  }
+  claim every at in 0..copies.size { result[at] == (filed(trails, copies, at) else Trail {}) }
 
   var counts = Map<Text, Int>()
   for done, seen in copies {
@@ -176,46 +178,89 @@ pub fn follow(trails: Trails, history: [Wording], copies: [Sighting]) -> List<Tr
     counts.increment(seen.path)
   }
 
-  var unclaimed = copy trails, followed = List<Trail>()
+  var passed = Map<Text, Int>(), followed = List<Trail>()
   for done, seen in copies {
+    invariant every path: Text { (passed.get(path) else 0) == count_in(copies[..done], path) }
     invariant followed.size == done
-    invariant every path, in_file in trails {
-      if in_file.size == count_in(copies, path) {
-        count_in(copies[..done], path) <= in_file.size
-          and unclaimed.get(path) == in_file[count_in(copies[..done], path)..]
-      }
-    }
+    invariant every at in 0..done { followed[at] == (filed(trails, copies, at) else Trail {}) }
 
-    invariant every path, left in unclaimed {
-      every trail in left { trails.get(path) is some(in_file) and in_file.has(trail) }
-    }
-
-    invariant every at in 0..done {
-      if filed(trails, copies, at) is some(trail) { followed[at] == trail }
-    }
-
-    invariant every at in 0..done {
-      followed[at] == Trail {}
-        or (trails.get(copies[at].path) is some(in_file) and in_file.has(followed[at]))
-    }
-
-    edit candidates = unclaimed.get_or_insert(seen.path, [])
-
-    // Once a file has gained or lost a copy, their order no longer says which is which.
-    position = if trails.get(seen.path)?.size == counts[seen.path] {
-      some(0)
+    if trails.get(seen.path) is some(in_file) and in_file.size == counts[seen.path] {
+      followed.push(in_file[passed.get(seen.path) else 0])
     } else {
-      candidates.find_where(trail => if trail.is_emptied {
-        is_blank(seen.wording)
-      } else {
-        trail.is_at(history, seen.wording)
-      })
+      followed.push(Trail {})
     }
 
-    followed.push(if position is some(at) { candidates.remove(at) } else { Trail {} })
+    passed.increment(seen.path)
   }
 
   followed
+}
+
+// Once a file has gained or lost a copy, their order no longer says which is which. Returns a trail
+// for each of its `copies`, by their wordings, and leaves in `gone` those that no copy has taken.
+pub fn rematch(
+  present: [Trail],
+  edit gone: List<Trail>,
+  history: [Wording],
+  copies: [Sighting],
+) -> List<Trail> {
+  // A copy never gets a trail that would make its wording an edit.
+  claim are_matched(result, history, copies)
+
+  spec were_within = every trail in present + old gone { trail.is_within(history.size) }
+  claim if were_within {
+    every trail in result + gone { trail.is_within(history.size) }
+  }
+
+  var unclaimed = copy present, stayed = List<Trail?>()
+  for done, seen in copies {
+    invariant stayed.size == done and every trail in unclaimed { present.has(trail) }
+    invariant every at in 0..done {
+      if stayed[at] is some(trail) {
+        present.has(trail) and trail.knows(history, copies[at].wording)
+      }
+    }
+
+    position = unclaimed.find_where(trail => trail.was_last_seen_with(history, seen.wording))
+    stayed.push(if position is some(at) { unclaimed.remove(at) } else { none })
+  }
+
+  gone = unclaimed.map(trail => Trail { held: trail.held }) + gone
+  var matched = List<Trail>(), new_count = 0
+  for done, seen in copies {
+    invariant are_matched(matched, history, copies[..done])
+    invariant if were_within {
+      every trail in matched + gone { trail.is_within(history.size) }
+    }
+
+    if stayed[done] is some(trail) {
+      matched.push(trail)
+    } else if gone.find_where(trail => trail.is_at(history, seen.wording)) is some(at) {
+      matched.push(gone.remove(at))
+    } else {
+      matched.push(Trail {})
+      new_count += 1
+    }
+  }
+
+  // Each new copy takes the place of one that has gone, which then can't come back.
+  gone.remove_range(0, min(new_count, gone.size))
+  matched
+}
+
+fn Trail.was_last_seen_with(self, history: [Wording], wording: Wording) -> Bool {
+  if @is_emptied { return is_blank(wording) }
+  if @unconfirmed is some(waiting) { waiting == wording } else { @is_at(history, wording) }
+}
+
+pub spec fn are_matched(trails: [Trail], history: [Wording], copies: [Sighting]) -> Bool {
+  trails.size == copies.size and every at, trail in trails {
+    trail == Trail {} or trail.knows(history, copies[at].wording)
+  }
+}
+
+pub spec fn Trail.knows(self, history: [Wording], wording: Wording) -> Bool {
+  @latest(history) == wording or @unconfirmed == wording or (@is_emptied and is_blank(wording))
 }
 
 // The reverse of `follow`. Files that have none of `copies` keep their trails.
