@@ -2,7 +2,7 @@
 import sim
 import server/scenarios {
   check_concurrent, CommandResult, main_host, HostProcess, start_command, wait, power_loss,
-  read_file, remove_file, run_command, write_file,
+  read_file, read_file_bytes, remove_file, run_command, write_file,
 }
 
 fn guide(wording: Str) -> Text {
@@ -387,6 +387,95 @@ test "an earlier wording spreads only once it's confirmed" with scenarios {
 
     (command, chosen) = each(("confirm setup", first), ("keep setup", "get node 20/run it/"))
     expect run_command(command).exit_code == 0 and all_say(chosen)
+  })
+}
+
+fn steps(node: Int, make: Str) -> Text { "Install Node {node}./Clone the repo./Run {make}./" }
+
+const listed_return = """
+  setup: b.md was edited
+  setup: 2 copies, not in step
+    a.md:2  went back to an earlier wording, perhaps from an old editor buffer
+    b.md:2
+    To compare them: passages show setup
+    To let the earlier wording spread: passages confirm setup
+    To put the agreed wording back everywhere: passages keep setup
+
+  """
+
+fn listed_with_new_copy(remark: Str) -> Text {
+  """
+    setup: 3 copies, not in step
+      a.md:2{remark}
+      b.md:2
+      c.md:2  is new, and differs from the agreed wording
+      To compare them: passages show setup
+      To use one copy's wording everywhere: passages choose setup FILE
+      To put the agreed wording back everywhere: passages keep setup
+
+    """
+}
+
+const compared_with_new_copy = """
+  The agreed wording:
+    Install Node 18.
+    Clone the repo.
+    Run make test.
+
+  c.md:2:
+  - Install Node 18.
+  - Clone the repo.
+  - Run make test.
+  + TODO
+
+  """
+
+fn documents() -> List<Text?> { ["a.md", "b.md", "c.md"].map(path => read_file(path)) }
+
+test "confirm keeps an edit that came with the return, and is refused if they conflict"
+    with scenarios {
+  scenarios.run(main, autostart: false, () => {
+    for (path, title) in [("a.md", "A"), ("b.md", "B"), ("c.md", "C")] {
+      write_file(path, markdown(title, steps(18, "make")))
+    }
+
+    expect run_command("sync") == CommandResult {}
+    write_file("a.md", markdown("A", steps(20, "make")))
+    write_file("c.md", "# C\n")
+    expect run_command("sync")
+      == CommandResult { stdout: "setup: a.md was edited\nsetup: updated b.md\n" }
+
+    write_file("a.md", markdown("A", steps(18, "make")))
+    write_file("b.md", markdown("B", steps(20, "make test")))
+    expect run_command("sync") == CommandResult { exit_code: 1, stdout: listed_return }
+    expect run_command("confirm setup")
+      == CommandResult { stdout: "setup: updated a.md\nsetup: updated b.md\n" }
+    expect read_file("a.md") == markdown("A", steps(18, "make test"))
+    expect read_file("b.md") == markdown("B", steps(18, "make test"))
+
+    write_file("c.md", markdown("C", "TODO/"))
+    marked_again = documents()
+    expect run_command("sync") == CommandResult { exit_code: 1, stdout: listed_with_new_copy("") }
+    expect run_command("show setup") == CommandResult { stdout: compared_with_new_copy }
+    expect documents() == marked_again
+
+    write_file("a.md", markdown("A", steps(20, "make test")))
+    write_file("b.md", markdown("B", steps(22, "make test")))
+    saved = documents()
+    listing =
+      listed_with_new_copy("  went back to an earlier wording, perhaps from an old editor buffer")
+    expect run_command("sync")
+      == CommandResult { exit_code: 1, stdout: "setup: b.md was edited\n{listing}" }
+
+    remembered = read_file_bytes(".passages/memory")
+    refused = run_command("confirm setup")
+    expect refused.exit_code == 2 and refused.stdout == ""
+    expect refused.stderr.contains("choose") and refused.stderr.contains("keep")
+    expect documents() == saved and read_file_bytes(".passages/memory") == remembered
+    expect run_command("sync") == CommandResult { exit_code: 1, stdout: listing }
+
+    expect run_command("choose setup a.md").exit_code == 0
+    expect read_file("b.md") == markdown("B", steps(20, "make test"))
   })
 }
 
