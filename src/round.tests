@@ -128,3 +128,89 @@ test "however copies come and go, only an edit of one that stayed spreads" (
     }
   }
 }
+
+// How many edits had been made when each line was last reworded.
+type Versions = [Int; 4]
+type Line = Int where 0 <= it < 4
+
+const earliest: Versions = [0, 0, 0, 0]
+
+fn steps(versions: Versions) -> Text {
+  var text = ""
+  for line, version in versions { text += "step{line} of{line} many{line} v{version}\n" }
+  text
+}
+
+// `rearrange` adds a second copy to the file, or moves that above the first, or deletes it.
+type Change = go_back | restore | rename | rearrange | nothing
+
+// In the same round, a fourth guide may reword a line.
+data Turn { file: File, change: Change, reworded: Line? }
+type Turns = List<Turn> where it.size <= 10
+
+// `waiting` has each guide that went back, with what was agreed until then. The latest is last.
+type Returns {
+  agreed: Versions = [1, 0, 0, 0],
+  waiting: List<(Int, Versions)> = [],
+  names: [Int; 3] = [0, 1, 2],
+  layouts: [Int; 3] = [0, 0, 0],
+}
+
+fn Returns.is_waiting(self, file: Int) -> Bool { @waiting.any(entry => entry.0 == file) }
+
+fn Returns.contents(self, file: Int) -> Text {
+  own = marked(steps(if @is_waiting(file) { earliest } else { @agreed }))
+  second = marked(steps(@agreed))
+  [own, own + second, second + own][@layouts[file]]
+}
+
+fn Returns.play(edit self, turn: Turn, version: Int) {
+  file = turn.file
+  match turn.change {
+    :go_back => if not @is_waiting(file) { @waiting.push((file, @agreed)) }
+    :restore => @waiting.retain(entry => entry.0 != file)
+    :rename => {
+      _ = Fs.files.swap_remove("guide{@names[file]}")
+      @names[file] += 10
+    }
+    :rearrange => @layouts[file] = (@layouts[file] + 1) % 3
+    :nothing => {}
+  }
+
+  write(@names[file], @contents(file))
+  if turn.reworded is some(line) { @agreed[line] = version }
+  write(3, marked(steps(@agreed)))
+  sync()
+}
+
+// It's none if there's nothing to confirm, or if the return and a later edit changed the same line.
+fn Returns.confirmed(self) -> Versions? {
+  (_, before) = try @waiting.last()
+  var result = earliest
+  for line in 0..4 {
+    if @agreed[line] == before[line] { continue }
+    if earliest[line] != before[line] { return none }
+    result[line] = @agreed[line]
+  }
+
+  result
+}
+
+test "confirm undoes just what came before the latest return, or is refused" (turns: Turns) {
+  var model = Returns {}
+  for versions in [earliest, model.agreed] {
+    for file in 0..4 { write(file, marked(steps(versions))) }
+    sync()
+  }
+
+  for count, turn in turns { model.play(turn, count + 2) }
+  if model.confirmed() is some(versions) {
+    sync(:confirm)
+    model = Returns { ..model, agreed: versions, waiting: [] }
+  } else {
+    expect sync(:confirm) fails Mistake { .. }
+  }
+
+  expect read(3) == marked(steps(model.agreed))
+  for file in 0..3 { expect read(model.names[file]) == model.contents(file) }
+}
