@@ -5,8 +5,9 @@
   that comes back as it was usually is. But if every other copy was made the same by hand while it
   was gone, it counts as new, and waits. Otherwise a file that's only on one branch would be given
   another branch's wording, and a return would reach it without being confirmed, against rule 4.
-- **Should `confirm` keep the edits that were made while the copy waited?** It spreads the earlier
-  wording exactly, so those are left only in the history. It could combine them, or refuse.
+- **If a waiting copy is changed again, is that a new return?** It isn't, even if it's changed to
+  another earlier wording, or emptied in between. So `confirm` keeps every edit since it first went
+  back, and undoing one of those takes `choose`. Counting afresh would let `confirm` undo them.
 
 ## Rules that must always hold
 1. My text outside the markers is never changed.
@@ -20,6 +21,7 @@
    old buffers that can't be recognized.
 8. An edit from a reloaded buffer that keeps the latest changes spreads without a question.
 9. A new wording in a copy that was found gone never spreads until I choose it.
+10. Confirming never undoes an edit made since the latest return.
 
 ## Other rules
 - If an old buffer fits several earlier wordings, it's taken to be from the one with the fewest
@@ -52,6 +54,11 @@
 - If a passage's first copies differ, nothing is agreed or changed until one is chosen.
 - A save that undoes only part of another file's change needs confirmation, if it's nearer to the
   earlier wording than to the latest. So does a further edit of a wording that's waiting for it.
+- A return dates from the round that finds it. Only copies that are still waiting count toward the
+  latest. One keeps its date if it's moved within its file, or the file is renamed or left alone,
+  but not once it has been found gone.
+- If a copy went back under a release that didn't note when, `confirm` keeps the edits since it was
+  last in step. If it never was, they're kept from the first round of this release.
 - `choose` and `keep` replace every copy, even one whose edit didn't conflict. What they replace goes
   in the history.
 - `choose`, `keep` and `confirm` are refused while a file that had a copy is being left alone.

@@ -47,7 +47,7 @@ It doesn't know your files' languages, so take care with two things:
 | `passages history setup` | Prints every wording that the passage has had |
 | `passages choose setup guide.md` | Gives every copy the wording in that file, or at `guide.md:1` |
 | `passages keep setup` | Gives every copy the agreed wording |
-| `passages confirm setup` | Lets a return to an earlier wording spread |
+| `passages confirm setup` | Lets a return to an earlier wording spread, along with the edits made since |
 
 They can all run beside the watcher. Run them in the same top folder, or name it with `-C FOLDER`.
 The exit code is 1 if `status`, or a command that updates files, leaves something that needs
@@ -72,6 +72,11 @@ A copy is found gone when `sync`, a decision or the watcher sees that it or its 
 deleted. It isn't gone while its file is only being left alone. Some editors rename or remove a file
 for a moment as they save it, and the watcher waits for that to end. But if a round happens to fall
 in that moment, the copy is found gone, and your edit waits until you `choose` it.
+
+`confirm` combines the return with every edit that was taken in while the copy waited, or by the round
+that found it, and the confirmed copy gets the result too. If several copies went back, it counts
+from the last to do so. If the return conflicts with those edits, it's refused and nothing changes.
+Then use `choose`, which spreads a copy's wording exactly, or `keep`.
 
 The wordings are remembered in `.passages/`, which keeps itself out of git. Links, editors'
 backups, patches, `.git` and `node_modules` are passed over, and so is what the top folder's
@@ -153,9 +158,13 @@ a panic, and take the standard library and the disk at their word.
   or didn't look at it. In a file whose count has changed, no copy is taken for an edit. So nor is
   one that's marked where a copy was found gone. Telling which files were left alone or not looked
   at, and knowing a copy that comes back as it was, are only tested.
-- `choose` and `keep` pick every copy that differs. `confirm` is accepted exactly when the passage
-  isn't stopped and some copies went back, all to one wording. It picks every other copy that
-  isn't waiting. No other command chooses or confirms.
+- `choose` and `keep` pick every copy that differs. No other command chooses or confirms.
+- `confirm` is accepted exactly when the passage isn't stopped, some copies went back, all to one
+  wording, and that combines with the edits since the last return that was noted. The result is
+  agreed, and has every line that's new since then. Every copy that isn't emptied or new has it, or
+  is picked to get it.
+- Every return is noted. That it's noted with what was agreed at the time, and keeps its place in
+  their order from round to round, is only tested.
 
 **Combining edits**
 

@@ -4,12 +4,28 @@ import ./trail { Sighting }
 // The files a and b went from "a" to "b". This was saved before trails had `is_emptied`.
 const first_layout = "8111fc624173841aacaecbdde7e4ee006242610a42620a42620a644161a1020fa011fb4101e04162a1020fa011fb420001e0"
 
-test "a memory in the first layout is still understood" {
-  saved = codec.from_hex(first_layout) else panic("it's hex")
-  memory = bytes.try_decode<Memory>(saved) else panic("it was refused")
-  copies = [("a", "b\n"), ("b", "a\n")].map(((path, text)) => {
-    Sighting { path, line_number: 1, wording: text.bytes }
-  })
+// The first line went from "a" to "b", and back in file b. Then the second went from "z" to "Z".
+// This was saved before returns were noted.
+const second_layout = "8111fc624173841aacaecbdde7e4ee006344610a7a0a44620a7a0a44620a5a0a44620a5a0a644161a1037e5f0fa011fb004102e04162a1037e5f0fa011fb0042000144610a7a0a"
 
-  expect memory.passages["s"].standings(copies) == [:current, :returned]
+fn passage_in(hex: Str) -> Passage {
+  saved = codec.from_hex(hex) else panic("it's hex")
+  memory = bytes.try_decode<Memory>(saved) else panic("it was refused")
+  memory.passages["s"]
+}
+
+fn two_copies(a: Str, b: Str) -> List<Sighting> {
+  [("a", a), ("b", b)].map(((path, text)) => Sighting { path, line_number: 1, wording: text.bytes })
+}
+
+test "a memory in the first layout is still understood" {
+  expect passage_in(first_layout).standings(two_copies("b\n", "a\n")) == [:current, :returned]
+}
+
+test "a return in an older memory keeps the edits that its copy has missed" {
+  var passage = passage_in(second_layout)
+  copies = two_copies("b\nZ\n", "a\nz\n")
+  passage.reconcile(copies, are_all_seen: true)
+  passage.confirm(copies)
+  expect passage.agreed == "a\nZ\n".bytes
 }

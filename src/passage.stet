@@ -1,8 +1,10 @@
 // The rules for one passage: what its copies should say, and which of them may be rewritten.
 import bytes { Bytes }
 import ./edits { Edit, all_combined, combine_edits, harms_no_line }
+import ./merge
+import ./returns { Return, Waiting }
 import ./trail { Sighting, Trail, Trails }
-import ./wording { Wording, is_blank, is_whole }
+import ./wording { Wording, is_blank, is_whole, lines_in }
 
 pub type Passage {
   // It's none until the copies first agree.
@@ -14,6 +16,8 @@ pub type Passage {
   trails: Trails = Map(),
   // The copies that were found gone, in case they come back as they were.
   gone: Trails = Map(),
+  // The copies that are waiting to be confirmed, in the order in which they went back.
+  returns: List<Return> = [],
 }
   // Only the agreed wording is ever written to a copy, so no copy is ever emptied.
   claim if @agreed is some(wording) { not is_blank(wording) }
@@ -71,7 +75,7 @@ pub fn Passage.was_seen_in(self, path: Str) -> Bool {
 // passage is stopped or has no copy left. The files in `unchecked` may have copies that weren't
 // seen.
 pub fn Passage.take_roll(edit self, copies: [Sighting], unchecked: Set<Text>) {
-  claim identical(self, Passage { ..old self, trails: @trails, gone: @gone })
+  claim identical(self, Passage { ..old self, trails: @trails, gone: @gone, returns: @returns })
 
   // A copy that has gone is no longer counted, unless its file is unchecked.
   claim @has_taken_roll(copies, unchecked)
@@ -85,6 +89,9 @@ pub fn Passage.take_roll(edit self, copies: [Sighting], unchecked: Set<Text>) {
   claim every path, was in old @trails {
     if unchecked.has(path) or was.size == trail.count_in(copies, path) { @trails.get(path) == was }
   }
+
+  // Otherwise `reconcile` drops the returns of copies that have gone, but it needs a copy to run.
+  if copies.is_empty() { @returns.retain(noted => unchecked.has(noted.path)) }
 
   by_file = copies.group_by(seen => seen.path)
   earlier = copy @trails
@@ -313,6 +320,13 @@ pub fn Passage.reconcile(edit self, copies: [Sighting], are_all_seen: Bool) {
     }
   }
 
+  // Each return is noted, ready for `confirm`.
+  claim if @agreed is not none and not @is_stopped {
+    every at, standing in @standings(copies) {
+      standing is not :returned or returns.has_noted(@returns, copies[at])
+    }
+  }
+
   // Each copy will be found again in the next round.
   claim if @agreed is not none and not @is_stopped {
     every at in 0..copies.size { trail.filed(@trails, copies, at) is not none }
@@ -371,8 +385,41 @@ pub fn Passage.reconcile(edit self, copies: [Sighting], are_all_seen: Bool) {
     return
   }
 
+  followed = trail.follow(@trails, copies)
   @record(copies, standings)
   @agree(combined)
+  @returns = @returns_after_round(copies, followed, agreed)
+}
+
+// `followed` and `was_agreed` are from before the round's edits were taken in.
+fn Passage.returns_after_round(
+  self,
+  copies: [Sighting],
+  followed: [Trail],
+  was_agreed: Wording,
+) -> List<Return> {
+  claim every at, standing in @standings(copies) {
+    standing is not :returned or returns.has_noted(result, copies[at])
+  }
+
+  var waiting = List<Waiting>()
+  standings = @standings(copies)
+  for at, standing in standings {
+    invariant every done in 0..at {
+      standings[done] is not :returned or any found in waiting { found.seen == copies[done] }
+    }
+
+    if standing is not :returned { continue }
+
+    // It may have gone back before, and then been emptied. Or the memory may be from a release that
+    // noted no returns. Either way, it has missed all that came after its last wording in step.
+    trail = followed[at]
+    last_in_step = if trail.unconfirmed is none { none } else { trail.held.last() }
+    base_if_new = if last_in_step is some(position) { @history[position] } else { was_agreed }
+    waiting.push(Waiting { seen: copies[at], trail, base_if_new })
+  }
+
+  returns.carry_over(@returns, waiting, @trails, copies)
 }
 
 fn Passage.agree_at_first(edit self, copies: [Sighting]) {
@@ -487,6 +534,7 @@ pub table Refusal    | message: Str {
   in_conflict        | "it has conflicting edits, so one copy has to be chosen"
   nothing_to_confirm | "no copy is waiting to be confirmed"
   several_to_confirm | "its copies went back to different wordings, so one has to be chosen"
+  overtaken          | "the earlier wording conflicts with an edit made since, so use choose or keep"
 }
 
 // Makes `wording` the agreed one, and every one of `copies` due to get it, whatever it says now.
@@ -503,28 +551,32 @@ pub fn Passage.choose(edit self, copies: [Sighting], wording: Wording) {
 
   @record(copies, List.filled(copies.size, Standing.behind))
   @agree(wording)
+  @returns.clear()
   @is_stopped = false
 }
 
-// Lets an earlier wording spread. Unlike `choose`, it leaves the copies that have other troubles.
+// Takes in a return to an earlier wording, as an edit of what was agreed until the latest copy went
+// back. Unlike `choose`, it leaves the copies that have other troubles. It follows `reconcile`.
 pub fn Passage.confirm(edit self, copies: [Sighting]) {
   claim if old @is_stopped { fails }
   claim if fails { identical(self, old self) }
 
-  // It's accepted exactly when the copies that went back all say the same, and that's then agreed.
+  // It's accepted exactly when the copies that went back all say the same, and that combines with
+  // the edits since the latest return. The result is then agreed.
   spec found = (old self).standings(copies)
   claim succeeds
     == (not old @is_stopped and found.has(:returned) and every i in 0..copies.size {
       every j in 0..copies.size {
         if found[i] is :returned and found[j] is :returned {
           copies[i].wording == copies[j].wording
+            and (old self).with_return_to(copies[i].wording) is not none
         }
       }
     })
 
   claim if succeeds {
     not @is_stopped and every at in 0..copies.size {
-      if found[at] is :returned { @agreed == copies[at].wording }
+      if found[at] is :returned { @agreed == (old self).with_return_to(copies[at].wording) }
     }
   }
 
@@ -545,13 +597,45 @@ pub fn Passage.confirm(edit self, copies: [Sighting]) {
   first = standings.find(:returned) else fail Refusal.nothing_to_confirm
   wording = copies[first].wording
   for at, seen in copies {
+    invariant standings.size == copies.size and every other in 0..copies.size {
+      if other < at and found[other] is :returned {
+        copies[other].wording == wording and standings[other] is :edited(_)
+      } else {
+        standings[other] == found[other]
+      }
+    }
+
     if standings[at] is not :returned { continue }
     if seen.wording != wording { fail Refusal.several_to_confirm }
     standings[at] = :edited(wording)
   }
 
+  combined = @with_return_to(wording) else fail Refusal.overtaken
   @record(copies, standings)
-  @agree(wording)
+  @agree(combined)
+  @returns.clear()
+}
+
+// Combines a return to `wording` with the edits that have been taken in since.
+fn Passage.with_return_to(self, wording: Wording) -> Wording? {
+  // It goes by the usual rules, from what was agreed until the last copy went back to that wording.
+  claim @agreed is some(was)
+    and returns.latest_base(@returns, wording) is some(base)
+    and if merge.combine(base, was, wording) is some(combined) and not is_blank(combined) {
+      result == combined
+    } else {
+      result is none
+    }
+
+  // So no line that was written since is dropped.
+  claim if result is some(now) and @agreed is some(was) and is_whole(was) and is_whole(wording) {
+    returns.latest_base(@returns, wording) is some(base)
+      and every line in lines_in(was) { lines_in(base).has(line) or lines_in(now).has(line) }
+  }
+
+  agreed = @agreed else panic("a copy went back with nothing agreed")
+  base = returns.latest_base(@returns, wording) else panic("the round has noted each return")
+  combine_edits(agreed, [Edit { base, wording }])
 }
 
 fn Passage.agree(edit self, wording: Wording) {

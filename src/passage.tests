@@ -500,6 +500,69 @@ test "a confirmed wording spreads, but not over a new copy that differs" {
   expect desk.texts() == ["a/", "a/", "mine/"]
 }
 
+// The first copy went back to an earlier last line, and the middle one has been edited since.
+fn desk_with_return() -> Desk {
+  var desk = desk_with_old_buffer()
+  desk.save(1, "get node 20/run it/done now/")
+  desk.save(0, "get node 20/run it/done/")
+  desk.save(2, "get node 20/run it twice/done now/")
+  desk
+}
+
+fn Desk.confirm(edit self) {
+  @passage.confirm(@copies)
+  @sync()
+}
+
+test "a waiting copy counts from its first return, even if it's changed again" {
+  var desk = desk_with_return()
+  if each(true, false) { desk.save(0, "") }
+  text = each("get node 18/run it/done/", "get node 20/run it/done/")
+  desk.save(0, text)
+  desk.confirm()
+  expect desk.all_say(text.replace("run it", "run it twice"))
+}
+
+test "a return is remembered while its file is left alone, but not once its copy is gone" {
+  var desk = desk_with_return()
+  waiting = desk.copies.remove(0)
+  is_left_alone = each(true, false)
+  if is_left_alone { desk.left_alone.add(waiting.path) }
+  desk.sync()
+  desk.copies.push(waiting)
+  desk.sync()
+  desk.confirm()
+  expect desk.all_say(
+    if is_left_alone { "get node 20/run it twice/done/" } else { "get node 20/run it/done/" }
+  )
+}
+
+test "a copy that goes back as another is restored or deleted counts from its own return" {
+  var desk = desk_with_return()
+  desk.write(1, "get node 20/run it/done/")
+  if each(true, false) { desk.write(0, desk.texts()[2]) } else { _ = desk.copies.remove(0) }
+  desk.sync()
+  desk.confirm()
+  expect desk.all_say("get node 20/run it/done/")
+}
+
+test "a new copy that has the wording of one of a round's edits doesn't undo the others" {
+  var desk = Desk(["a/b/", "a/b/"])
+  desk.add("A/b/")
+  desk.write(0, "A/b/")
+  desk.save(1, "a/B/")
+  desk.confirm()
+  expect desk.all_say("A/B/")
+}
+
+test "a return isn't confirmed if it and the edits since would delete every line" {
+  var desk = Desk(["a/", "a/"])
+  desk.save(0, "a/b/")
+  desk.write(0, "a/")
+  desk.save(1, "b/")
+  expect desk.passage.confirm(desk.copies) fails :overtaken
+}
+
 test "a choice or a confirmation has to make sense" {
   var stopped = desk_in_conflict()
   expect stopped.passage.choose(stopped.copies, as_wording(" /")) fails :blank

@@ -34,6 +34,22 @@ test "a passage's last copy is found gone too" {
   expect read(0) == marked("TODO\n") and read(1) == marked("one\n")
 }
 
+test "a return is forgotten once every copy has gone" {
+  for text in ["one\nend\n", "two\nend\n"] {
+    for file in 0..2 { write(file, marked(text)) }
+    sync()
+  }
+
+  write(0, marked("one\nend\n"))
+  write(1, marked("two\nthe end\n"))
+  sync()
+  for file in 0..2 { write(file, "") }
+  sync()
+  write(0, marked("one\nend\n"))
+  sync(:confirm)
+  expect read(0) == marked("one\nend\n")
+}
+
 type File = Int where 0 <= it < 3
 
 type Save = delete_copy | delete_file | leave_empty | write_new | write_last | write_earlier | keep
