@@ -22,6 +22,7 @@
 8. An edit from a reloaded buffer that keeps the latest changes spreads without a question.
 9. A new wording in a copy that was found gone never spreads until I choose it.
 10. Confirming never undoes an edit made since the latest return.
+11. Two runs at once never change my text outside the markers.
 
 ## Other rules
 - If an old buffer fits several earlier wordings, it's taken to be from the one with the fewest

@@ -132,8 +132,9 @@ a panic, and take the standard library and the disk at their word.
 - A file is replaced only after it's been seen to be unchanged, and by a draft that's on the disk. A
   draft is removed only if it's unfinished, or has the contents that its name says. Putting back a
   save that came during the update is only tested.
-- A draft is made or removed only once its folder has been locked. That this keeps out a run on
-  another top folder is only tested.
+- A draft is made or removed only once its folder has been locked. That the lock lasts until the
+  drafts are finished with, and keeps out a run on another top folder, is only tested. A test looks
+  at the lock before each file operation of an update, a failed update and a cleanup.
 - `status`, `show` and `history` change no file.
 
 **What spreads**

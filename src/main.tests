@@ -332,6 +332,60 @@ test "two commands at once act as if one ran after the other" with scenarios {
   })
 }
 
+// What a run on another top folder would find there. `status` waits while that folder is locked.
+data Glimpse { files: Map<Text, List<u8>>, is_locked: Bool }
+
+fn glimpse(folder: Str) -> Glimpse {
+  other_run = start_command("-C {folder} status")
+  is_locked = other_run.wait_for_exit(1s) is none
+  other_run.signal(:kill)
+  var files = main_host().edit_disk(disk => copy disk.files)
+  files.retain((name, _) => not name.starts_with(".passages/"))
+  Glimpse { files, is_locked }
+}
+
+type DraftWork = update | failed_update | leftover
+
+// Returns none if the sync has fewer file operations than that.
+fn glimpse_of_sync(work: DraftWork, folder: Str, operation: Int) -> Glimpse? {
+  var seen: Glimpse? = none
+  scenarios.run(main, autostart: false, () => {
+    if work is :leftover {
+      write_file("{folder}/.passages-unfinished", "half a guide")
+    } else {
+      write_file("{folder}/a.md", guide(first))
+      write_file("{folder}/b.md", guide(""))
+      if work is :failed_update { FileControl.swap_in.answer_next(:failed(:denied)) }
+    }
+
+    (result, paused) =
+      sim.pause_at_file_operation(operation, 1m, () => run_command("sync"), _ => glimpse(folder))
+    expect result.exit_code == if work is :failed_update { 1 } else { 0 }
+    seen = paused
+  })
+
+  seen
+}
+
+// Two runs only mix up their drafts by bad luck, so this looks at the lock before every operation.
+test "a folder stays locked from before its drafts are touched until they're finished with"
+    with scenarios {
+  set_time_limit(120s)
+  (work, folder) = (each(DraftWork.all), each("docs", "."))
+  var glimpses = List<Glimpse>()
+  while glimpse_of_sync(work, folder, glimpses.size + 1) is some(seen) { glimpses.push(seen) }
+
+  (before, after) = (glimpses[0].files, (try glimpses.last()).files)
+  start = try glimpses.find_where(seen => seen.files != before)
+  end = try glimpses.find_last_where(seen => seen.files != after)
+  expect glimpses[start - 1..end + 1].all(seen => seen.is_locked)
+  expect after.all((name, _) => not drafts.is_draft(name))
+
+  // It's taken just once, so no other run can come between looking at a draft and removing it.
+  expect not glimpses[0].is_locked
+  expect glimpses.chunks_by(seen => seen.is_locked).count(run => run[0].is_locked) == 1
+}
+
 fn with_conflict(scene: fn()) {
   with_agreed_documents(() => {
     write_file("a.md", guide("get node 20/run it/"))
