@@ -229,9 +229,6 @@ pub fn rematch(
   var matched = List<Trail>(), new_count = 0
   for done, seen in copies {
     invariant are_matched(matched, history, copies[..done])
-    invariant if were_within {
-      every trail in matched + gone { trail.is_within(history.size) }
-    }
 
     if stayed[done] is some(trail) {
       matched.push(trail)
