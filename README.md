@@ -71,7 +71,8 @@ attention, and 2 if the command couldn't be carried out.
 A copy is found gone when `sync`, a decision or the watcher sees that it or its file has been
 deleted. It isn't gone while its file is only being left alone. Some editors rename or remove a file
 for a moment as they save it, and the watcher waits for that to end. But if a round happens to fall
-in that moment, the copy is found gone, and your edit waits until you `choose` it.
+in that moment, the copy is found gone, and your edit waits until you `choose` it. A copy that was
+gone when you made all the others the same always counts as new, even if it comes back as it was.
 
 `confirm` combines the return with every edit that was taken in while the copy waited, or by the round
 that found it, and the confirmed copy gets the result too. If several copies went back, it counts
@@ -164,8 +165,8 @@ a panic, and take the standard library and the disk at their word.
   wording, and that combines with the edits since the last return that was noted. The result is
   agreed, and has every line that's new since then. Every copy that isn't emptied or new has it, or
   is picked to get it.
-- Every return is noted. That it's noted with what was agreed at the time, and keeps its place in
-  their order from round to round, is only tested.
+- Unless the passage is stopped, every return is noted. That it's noted with what was agreed at the
+  time, and that the last one noted is the latest, are only tested.
 
 **Combining edits**
 
