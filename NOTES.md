@@ -1,19 +1,17 @@
 # Notes
 
 ## Open questions
-- **Should a copy that's gone during a checkout be brought up to date when it comes back?** A copy
-  that comes back as it was usually is. But if every other copy was made the same by hand while it
-  was gone, it counts as new, and waits. Otherwise a file that's only on one branch would be given
-  another branch's wording, and a return would reach it without being confirmed, against rule 4.
-- **If a waiting copy is changed again, is that a new return?** It isn't, even if it's changed to
-  another earlier wording, or emptied in between. So `confirm` keeps every edit since it first went
-  back, and undoing one of those takes `choose`. Counting afresh would let `confirm` undo them.
+- **If one edit moves a line and another rewords it, is that a clash at that line?** It's taken to be
+  a conflict that can't be pinned, so the whole passage is one clash. Otherwise the copy that moved
+  the line would seem to have deleted it, and any other answer would leave it in both places.
+- **When the whole passage is one clash, what's an old buffer's version?** It's the wording in its
+  file, as for `choose`. So naming it undoes the changes that it missed, as the listing shows.
 
 ## Rules that must always hold
 1. My text outside the markers is never changed.
 2. An edit to one copy reaches the others, in each file's own indentation and comment marks, and
    edits to different lines are all kept.
-3. When edits conflict, nothing in that passage changes until I choose.
+3. When edits conflict, nothing in that passage changes until I choose or resolve.
 4. Going back to an earlier wording never spreads until I confirm it.
 5. Deleting or emptying one copy never deletes or empties the others.
 6. Nothing that I saved is lost, even if I save while the watcher is writing, or the power fails.
@@ -23,6 +21,9 @@
 9. A new wording in a copy that was found gone never spreads until I choose it.
 10. Confirming never undoes an edit made since the latest return.
 11. Two runs at once never change my text outside the markers.
+12. Resolving keeps every edit that didn't clash, and puts at each clash exactly what I named.
+13. Resolving never spreads or overwrites a waiting copy.
+14. Listing the clashes changes nothing.
 
 ## Other rules
 - If an old buffer fits several earlier wordings, it's taken to be from the one with the fewest
@@ -49,7 +50,8 @@
   delete the same blank line or bare punctuation, such as a code fence.
 - Making every copy the same by hand, as a checkout does, counts as choosing or confirming, if there
   are at least two, and no file that had a copy is being left alone. A copy that had only fallen
-  behind isn't one of the two. One that's missing at that moment counts as new if it comes back.
+  behind isn't one of the two. One that's missing at that moment counts as new if it comes back,
+  even if it's unchanged.
 - Deleting the copies that conflict counts as choosing, if at least two are left and they're all the
   same. So does an editor's removing the file for a moment, if a round falls just then.
 - If a passage's first copies differ, nothing is agreed or changed until one is chosen.
@@ -58,23 +60,39 @@
 - A return dates from the round that finds it. Only copies that are still waiting count toward the
   latest. One keeps its date if it's moved within its file, or the file is renamed or left alone,
   but not once it has been found gone.
+- Changing a waiting copy again isn't a new return, even if it's changed to another earlier wording,
+  or emptied in between. So `confirm` keeps every edit since it first went back, and undoing one of
+  those takes `choose`.
+- A copy that begins to wait while its passage is stopped is followed like any other waiting copy.
 - If a copy went back under a release that didn't note when, `confirm` keeps the edits since it was
   last in step. If it never was, they're kept from the first round of this release.
 - `choose` and `keep` replace every copy, even one whose edit didn't conflict. What they replace goes
   in the history.
-- `choose`, `keep` and `confirm` are refused while a file that had a copy is being left alone.
+- `choose`, `keep`, `confirm` and `resolve` are refused while a file that had a copy is being left
+  alone. `clashes` lists what it finds in the other files.
+- If an old buffer adds lines where others have been added since, the clash covers all of those. A
+  copy that edits among them is in that clash too, and one that adds a line next to them isn't.
+- An old buffer's clash with a change that has spread is listed even if a fresh edit agrees with it.
+- Where lines have been deleted, each one that an old buffer rewords is a clash. But if copies that
+  were edited from different wordings write there, all that they write is at one place.
+- If a line is moved to where another edit adds one, that place is a clash. The line has still gone
+  from where it was, so an answer that leaves it out drops it.
+- An answer isn't split if it's the whole name of any copy of the passage, even one that isn't in
+  that clash. A file's name stands for those of its copies that are in the clash.
+- A passage that isn't stopped has no clashes, even if its first copies differ.
 - A copy is known by its file's path. After a rename it counts as new, so if it was edited in the
   same moment it has to be chosen. Empty markers that take the place of a copy in one save count as
   emptied, unless the save changes how many copies the file has. Then they're filled in, apart from
   any that were already listed as emptied.
 - A copy is found gone by `sync`, the watcher or a decision that's carried out, even if its passage
-  is stopped. `status`, `show` and a refused decision remember nothing. A copy in a file that has
-  come to be ignored is gone too.
+  is stopped. `status`, `show`, `clashes` and a refused decision remember nothing. A copy in a file
+  that has come to be ignored is gone too.
 - A new copy in a file takes the place of one that was gone from it, which then can't come back as
   the same copy. If several were gone, it's the last to go.
 - If a save both edits a copy and changes how many copies of that passage its file has, the edited
   one counts as new, and has to be chosen. If it both edits and reorders them, they're still
-  followed by position.
+  followed by position. While a passage is stopped, its edits count as just made, here and in a
+  rename.
 - A wording that's waiting goes on waiting anywhere in its file, even if it's pasted over another
   copy there. Use `choose` to spread it.
 - Copies can't be nested, and both markers need the same indentation and comment marks. A marker in
