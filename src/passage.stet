@@ -314,21 +314,21 @@ pub fn Passage.reconcile(edit self, copies: [Sighting], are_all_seen: Bool) {
   }
 
   // Its wording is remembered as waiting, so moving it within its file can't make it an edit.
-  claim if old @agreed is not none and not @is_stopped and not is_by_hand {
+  claim if old @agreed is not none and not is_by_hand {
     every at, seen in copies {
       if found[at] is :returned | :unmatched { trail.is_waiting(@trails, seen) }
     }
   }
 
   // Each return is noted, ready for `confirm`.
-  claim if @agreed is not none and not @is_stopped {
+  claim if @agreed is not none {
     every at, standing in @standings(copies) {
       standing is not :returned or returns.has_noted(@returns, copies[at])
     }
   }
 
   // Each copy will be found again in the next round.
-  claim if @agreed is not none and not @is_stopped {
+  claim if @agreed is not none {
     every at in 0..copies.size { trail.filed(@trails, copies, at) is not none }
   }
 
@@ -373,22 +373,26 @@ pub fn Passage.reconcile(edit self, copies: [Sighting], are_all_seen: Bool) {
     @is_stopped = false
   }
 
-  if @is_stopped { return }
-
   agreed = @agreed else return
   standings = @standings(copies)
   edits = edits_in(copies, standings)
 
   prove if every seen in copies { seen.wording == agreed } { edits.is_empty() }
-  combined = combine_edits(agreed, edits) else {
-    @is_stopped = true
-    return
-  }
+  combined = if @is_stopped { none } else { combine_edits(agreed, edits) }
+  @is_stopped = combined is none
+  @move_on(copies, standings, combined else agreed)
+}
 
+// Agrees on `wording`, and remembers how each copy stood. The ones that wait go on waiting.
+fn Passage.move_on(edit self, copies: [Sighting], standings: [Standing], wording: Wording) {
+  proved require not is_blank(wording)
+  require standings.size == copies.size
+
+  was_agreed = @agreed else panic("a wording has been agreed")
   followed = trail.follow(@trails, copies)
   @record(copies, standings)
-  @agree(combined)
-  @returns = @returns_after_round(copies, followed, agreed)
+  @agree(wording)
+  @returns = @returns_after_round(copies, followed, was_agreed)
 }
 
 // `followed` and `was_agreed` are from before the round's edits were taken in.
@@ -471,7 +475,8 @@ fn edits_in(copies: [Sighting], standings: [Standing]) -> List<Edit> {
   made
 }
 
-// Moves each copy's trail on to the wording that it has now, unless it's waiting for someone.
+// Moves each copy's trail on to the wording that it has now, unless it's waiting for someone. While
+// the passage is stopped, it only notes which copies wait, so that none passes for an edit later.
 fn Passage.record(edit self, copies: [Sighting], standings: [Standing]) {
   require standings.size == copies.size
 
@@ -479,7 +484,7 @@ fn Passage.record(edit self, copies: [Sighting], standings: [Standing]) {
   claim @agreed == old @agreed and @is_stopped == old @is_stopped
   claim every at in 0..copies.size {
     trail.filed(@trails, copies, at) is some(now)
-      and has_moved_on(followed[at], now, standings[at], copies[at].wording, @history)
+      and has_moved_on(followed[at], now, standings[at], copies[at].wording, @history, @is_stopped)
   }
 
   var trails = trail.follow(@trails, copies)
@@ -495,10 +500,12 @@ fn Passage.record(edit self, copies: [Sighting], standings: [Standing]) {
         standings[other],
         copies[other].wording,
         @history,
+        @is_stopped,
       )
     }
 
     match standings[at] {
+      :current | :behind | :edited(_) if @is_stopped => trails[at].stop_waiting()
       :current | :behind => trails[at].hold(@remember(seen.wording))
       :edited(_) => trails[at] = Trail { held: [@remember(seen.wording)] }
       :returned => {
@@ -519,8 +526,10 @@ spec fn has_moved_on(
   standing: Standing,
   wording: Wording,
   history: [Wording],
+  is_stopped: Bool,
 ) -> Bool {
   match standing {
+    :current | :behind | :edited(_) if is_stopped => now == Trail { held: was.held }
     :current | :behind | :edited(_) => now.latest(history) == wording
     :returned => now.held == was.held and now.unconfirmed == wording
     :emptied => now == Trail { ..was, is_emptied: true }
@@ -549,10 +558,10 @@ pub fn Passage.choose(edit self, copies: [Sighting], wording: Wording) {
 
   if is_blank(wording) { fail Refusal.blank }
 
+  @is_stopped = false
   @record(copies, List.filled(copies.size, Standing.behind))
   @agree(wording)
   @returns.clear()
-  @is_stopped = false
 }
 
 // Takes in a return to an earlier wording, as an edit of what was agreed until the latest copy went

@@ -473,6 +473,34 @@ fn desk_in_conflict() -> Desk {
   desk
 }
 
+test "a copy that goes back while its passage is stopped goes on waiting if it's edited further" {
+  var desk = desk_with_old_buffer()
+  desk.write(1, "get node 20/run it/enjoy/")
+  desk.write(2, "get node 20/run it/relax/")
+  if each(true, false) { desk.sync() }
+  desk.save(0, "get node 18/run it/done/")
+  desk.save(0, "get node 18/run it twice/done/")
+  expect desk.passage.is_stopped and desk.standings()[0] is :returned
+
+  desk.save(0, "get node 20/run it twice/done/")
+  expect desk.standings()[0] is :edited(_)
+}
+
+test "a copy that begins to wait while its passage is stopped is followed within its file" {
+  var desk = desk_in_conflict()
+  desk.copies.insert(1, Sighting { ..desk.copies[0], wording: as_wording("mine/") })
+  desk.sync()
+  desk.copies.swap(0, 1)
+  desk.sync()
+  expect desk.standings()[0] is :unmatched
+
+  desk = desk_in_conflict()
+  desk.save(0, "")
+  desk.copies.insert(0, Sighting { ..desk.copies[0], wording: as_wording("a/") })
+  desk.sync()
+  expect desk.standings()[1] is :emptied
+}
+
 test "choosing ends a conflict, and the wordings that lost stay in the history" {
   var desk = desk_in_conflict()
   chosen = each("a/", "X/", "Y/")

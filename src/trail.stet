@@ -36,6 +36,10 @@ pub spec fn Trail.is_within(self, size: Int) -> Bool {
 pub fn Trail.hold(edit self, position: Size) {
   @held.retain(earlier => earlier != position)
   @held.push(position)
+  @stop_waiting()
+}
+
+pub fn Trail.stop_waiting(edit self) {
   @unconfirmed = none
   @is_emptied = false
 }
