@@ -5,7 +5,7 @@ part proofs/merge
 import diff
 import ./wording { Wording, has_words, is_whole, is_worded, lines_in, lines_of }
 
-type Lines = [[u8]]
+pub type Lines = [[u8]]
 
 // Returns none if the two conflict. They do if they can't be overlaid, or if one moved a line that
 // the other deleted or moved somewhere else.
@@ -139,7 +139,7 @@ pub fn misses_a_change(base: Wording, ours: Wording, theirs: Wording) -> Bool {
 
 // What an edit has at one place in the base. Slot 2n has the lines that it added before line n, and
 // slot 2n + 1 has what became of line n, which is nothing if it was deleted.
-type Slot = Lines
+pub type Slot = Lines
 
 spec fn flat(slots: [Slot]) -> Lines { slots.flat_map(slot => slot) }
 
@@ -202,7 +202,7 @@ spec fn lines_up(slots: [Slot], base: Lines, lines: Lines) -> Bool {
     and every at in 0..slots.size { at % 2 == 0 or slots[at].size <= 1 }
 }
 
-fn unedited(base: Lines) -> List<Slot> {
+pub fn unedited(base: Lines) -> List<Slot> {
   claim lines_up(result, base, base)
   claim every at in 0..result.size {
     result[at] == if at % 2 == 0 { [] } else { [base[at / 2]] }
@@ -220,7 +220,7 @@ fn unedited(base: Lines) -> List<Slot> {
 }
 
 // The diff only proposes which lines match. Its answer can't lose a line, or repeat or move one.
-fn slots(base: Lines, edited: Lines) -> List<Slot> {
+pub fn slots(base: Lines, edited: Lines) -> List<Slot> {
   claim lines_up(result, base, edited)
 
   var slots = List<Slot>(), next_line = 0
