@@ -2,7 +2,7 @@
 // they disagree are the clashes.
 import ./merge { Lines }
 import ./trail { Sighting }
-import ./wording { Wording, lines_of }
+import ./wording { Wording, is_blank, is_worded, lines_of }
 
 // A copy that has a new wording, and the one that it was made from.
 pub data EditedCopy { seen: Sighting, base: Wording }
@@ -12,24 +12,49 @@ pub data Place {
   agreed: Wording,
   // The copies that edited it, in order. Each has just its lines here as its wording.
   versions: List<Sighting> = [],
-  // Whether an old buffer edited it without seeing what's agreed here.
-  is_overtaken: Bool = false,
+  // Whether it's a clash even if the versions are alike, as when an old buffer edited it without
+  // seeing what's agreed here.
+  needs_answer: Bool = false,
 }
 
 pub fn Place.is_clash(self) -> Bool {
-  @is_overtaken or @versions.any(version => version.wording != @versions[0].wording)
+  @needs_answer or @versions.any(version => version.wording != @versions[0].wording)
 }
 
-// From the top. Together they have the whole of `agreed`.
+// From the top. Together they have the whole of `agreed`. If a conflict can't be pinned to lines
+// and gaps, there's just one, whose versions are whole wordings.
 pub fn places(agreed: Wording, edited: [EditedCopy]) -> List<Place> {
-  lines = lines_of(agreed)
-  var changes = List<Change>()
-  for editor, EditedCopy { seen, base } in edited {
-    changes.append(changes_in(editor, lines_of(base), lines_of(seen.wording), lines))
+  if pinned_places(agreed, edited) is some(found) and not found.all(place => place.is_emptied()) {
+    return found
   }
 
+  [Place { agreed, versions: edited.map(one => one.seen), needs_answer: true }]
+}
+
+fn Place.is_emptied(self) -> Bool {
+  if @versions.is_empty() { return is_blank(@agreed) }
+  @versions.all(version => is_blank(version.wording))
+}
+
+// Returns none if there's a conflict about a moved line.
+fn pinned_places(agreed: Wording, edited: [EditedCopy]) -> List<Place>? {
+  lines = lines_of(agreed)
+  var by_editor = List<List<Change>>()
+  for editor, EditedCopy { seen, base } in edited {
+    (base_lines, saved) = (lines_of(base), lines_of(seen.wording))
+    if base != agreed {
+      own = changes_in(editor, base_lines, saved, base_lines)
+      missed = changes_in(editor, base_lines, lines, base_lines)
+      if has_contested_move(base_lines, [own, missed]) { return none }
+    }
+
+    by_editor.push(changes_in(editor, base_lines, saved, lines))
+  }
+
+  if has_contested_move(lines, by_editor) { return none }
+
   var found = List<Place>(), next_line = 0
-  for span in spans_of(changes) {
+  for span in spans_of(by_editor.flat_map(changes => copy changes)) {
     if next_line < span.from {
       found.push(Place { agreed: lines[next_line..span.from].join("") })
     }
@@ -60,6 +85,30 @@ fn changes_in(editor: Int, base: Lines, edited: Lines, agreed: Lines) -> List<Ch
   }
 
   changes
+}
+
+// Whether one edit moves a worded line that another deletes, rewords or moves somewhere else. A
+// move is lined up as a deletion and an addition, so answering for one place could double the line.
+fn has_contested_move(lines: Lines, by_editor: [List<Change>]) -> Bool {
+  var first_moves = Map<Int, List<(Int, Int)>>()
+  for changes in by_editor {
+    var written_at = Map<[u8], List<(Int, Int)>>()
+    for change in changes {
+      for line in lines_of(change.text) {
+        written_at.get_or_insert(line, []).push((change.from, change.to))
+      }
+    }
+
+    for change in changes {
+      for at in change.from..change.to {
+        if not is_worded(lines[at]) { continue }
+        moves = (written_at.get(lines[at]) else []).filter(to => to != (change.from, change.to))
+        if first_moves.get_or_insert(at, moves) != moves { return true }
+      }
+    }
+  }
+
+  false
 }
 
 // Changes that overlap, and the agreed lines that they cover. There's more than one line only if an
@@ -106,6 +155,6 @@ fn Span.place(self, lines: Lines, edited: [EditedCopy]) -> Place {
     versions.push(Sighting { path: seen.path, line_number: seen.line_number, wording })
   }
 
-  is_overtaken = @changes.any(change => change.is_overtaken)
-  Place { agreed: lines[@from..@to].join(""), versions, is_overtaken }
+  needs_answer = @changes.any(change => change.is_overtaken)
+  Place { agreed: lines[@from..@to].join(""), versions, needs_answer }
 }

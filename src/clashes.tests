@@ -81,3 +81,82 @@ test "each deleted line that an old buffer rewords is a clash" {
   expect outline_from("a/z/", [(before, "a/b 1/c 1/z/"), ("a/z/", "a/new/z/")])
     == "a/[ 0:b 1/c 1/ 1:new/]z/"
 }
+
+fn is_one_clash(agreed: Str, edits: [(Str, Str)]) -> Bool {
+  versions = List.filled_by(edits.size, at => " {at}:{edits[at].1}")
+  outline_from(agreed, edits) == "[{agreed}{versions.join("")}]"
+}
+
+test "the whole passage is one clash if a moved line is also deleted, reworded or moved elsewhere" {
+  (before, moved) = ("a/b/c/d/z/", "b/c/d/a/z 1/")
+  other = each("b/c/d/", "b/c/a/d/", "A/b/c/d/", "b/c/d/new/") + each("z/", "z 2/")
+  expect is_one_clash(before, [(before, moved), (before, "a/B/c/d/z/"), (before, other)])
+
+  // Either of the two may have spread already.
+  expect is_one_clash(moved, [(before, other)]) and is_one_clash(other, [(before, moved)])
+}
+
+test "a move that nobody contests is kept" {
+  expect outline("a/b/c/d/", ["b/c/d/a/", "b/C/d/a/", "a/b/X/d/"]) == "b/[c/ 1:C/ 2:X/]d/a/"
+  expect outline("a/b/c/d/", ["b/c/d/a/", "a/b/c/d/n/"]) == "b/c/d/[ 0:a/ 1:n/]"
+  expect outline("a//b/c/d/", ["a/b/c//d/", "a/b/c/d//"]) == "a/b/c//d//"
+  expect outline_from("b/c/d/a/", [("a/b/c/d/", "a/B/c/d/"), ("b/c/d/a/", "b/c/d/A/")])
+    == "B/c/d/A/"
+}
+
+test "the whole passage is one clash if the edits together delete every line" {
+  expect outline("a/b/", ["a/", "b/"]) == "[a/b/ 0:a/ 1:b/]"
+  expect outline("a//b/", ["a//", "/b/"]) == "[a//b/ 0:a// 1:/b/]"
+  expect outline_from("a/", [("a/b/", "b/")]) == "[a/ 0:b/]"
+
+  // Here an answer can leave a line.
+  expect outline("a 0/b 0/", ["a 1/", "b 0/"]) == "[a 0/ 0:a 1/ 1:]"
+}
+
+type Letter = u8 where 'a' <= it <= 'e'
+
+fn wording_of(letters: [Letter]) -> Wording { letters.flat_map(letter => [letter, '\n']) }
+
+test "the places make up the agreed wording and each edit of it, even among repeated lines" (
+  agreed: List<Letter>,
+  edits: List<(List<Letter>?, List<Letter>)>,
+) {
+  edited = List.filled_by(edits.size, at => EditedCopy {
+    seen: Sighting { path: "{at}", line_number: 1, wording: wording_of(edits[at].1) },
+    base: wording_of(edits[at].0 else agreed),
+  })
+
+  found = places(wording_of(agreed), edited)
+  expect found.flat_map(place => place.agreed) == wording_of(agreed)
+  for EditedCopy { seen, base } in edited {
+    own = found.flat_map(place => {
+      place.versions.first_where(version => version.path == seen.path)?.wording else place.agreed
+    })
+
+    if base == wording_of(agreed) { expect own == seen.wording }
+    expect seen.wording.all(byte => base.has(byte) or own.has(byte))
+  }
+}
+
+test "two edits have a clash if they conflict, and otherwise give what a sync would" (
+  base: List<Letter>,
+  ours: List<Letter>,
+  theirs: List<Letter>,
+) {
+  // Each letter is there once at most, so that there's no doubt about which line has moved.
+  [b, o, t] = [base, ours, theirs].map(letters => wording_of(Set.of(letters).keys())) else return
+  if is_blank(b) or is_blank(o) or is_blank(t) { return }
+
+  (before, first, second) = (as_text(b), as_text(o), as_text(t))
+  text = if each(true, false) {
+    outline(before, [first, second])
+  } else {
+    outline_from(first, [(before, second)])
+  }
+
+  if merge.combine(b, o, t) is some(merged) and not is_blank(merged) {
+    expect text == as_text(merged)
+  } else {
+    expect text.has('[')
+  }
+}
