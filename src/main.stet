@@ -46,6 +46,7 @@ type Command =
   | status  // list the passages and what needs attention, and change nothing
   | show(label: Text)  // compare a passage's copies with its agreed wording
   | history(label: Text)  // print every wording that a passage has had
+  | clashes(label: Text)  // list the lines and places where a passage's edits conflict
   | choose(label: Text, file: Text)  // give every copy the wording in FILE, or in FILE:LINE
   | keep(label: Text)  // give every copy the agreed wording
   | confirm(label: Text)  // let a return to an earlier wording spread
@@ -81,6 +82,13 @@ fn show(round: Round, label: Str) -> u8 {
   0
 }
 
+fn list_clashes(round: Round, label: Str) -> u8 {
+  copies = round.copies_of(label)
+  found = round.memory.passages[label].clashes(copies)
+  Console.print(report.clash_list(found))
+  if found.is_empty() { 0 } else { 1 }
+}
+
 // This needs no copy, so that a passage can be recovered after the last one is deleted.
 fn history(memory: Memory, label: Str) -> u8 {
   passage = memory.passages.get(label)
@@ -91,7 +99,7 @@ fn history(memory: Memory, label: Str) -> u8 {
 
 fn run(top: Path, command: Command) -> u8 {
   // The commands that only look change nothing.
-  claim if command is :status | :show(_) | :history(_) {
+  claim if command is :status | :show(_) | :history(_) | :clashes(_) {
     Memory.save never called and drafts.replace_file never called and drafts.clear_away never called
   }
 
@@ -109,6 +117,7 @@ fn run(top: Path, command: Command) -> u8 {
     :status => status(Round.preview(folder))
     :show(label) => show(Round.preview(folder), label)
     :history(label) => history(Memory.load(folder), label)
+    :clashes(label) => list_clashes(Round.preview(folder), label)
     :choose(label, file) => sync(folder, Decision { label, answer: :choose(file) })
     :keep(label) => sync(folder, Decision { label, answer: :keep })
     :confirm(label) => sync(folder, Decision { label, answer: :confirm })

@@ -400,6 +400,7 @@ const conflict_listing = """
     a.md:2  was edited
     docs/b.md:2
     src/c.c:2  was edited
+    To settle it and keep the other edits: passages clashes setup
     To compare them: passages show setup
     To use one copy's wording everywhere: passages choose setup FILE
     To put the agreed wording back everywhere: passages keep setup
@@ -702,6 +703,55 @@ test "the history has the wording that lost, even once every copy is deleted" wi
         run it
 
       """
+  })
+}
+
+fn disk_contents() -> Map<Text, List<u8>> { main_host().edit_disk(disk => copy disk.files) }
+
+const no_clashes = CommandResult { stdout: "No clashes.\n" }
+
+test "clashes lists the files as they are now, and changes nothing" with scenarios {
+  with_agreed_documents(() => {
+    write_file("a.md", guide("run it/\tred\u{1b}[31m//"))
+    write_file("docs/b.md", guide("get node 22/run it/"))
+    write_file("src/c.c", source("get node 22/run it/enjoy/"))
+    write_file("new.md", guide("get node 24/run it/"))
+    if each(true, false) { expect run_command("sync").exit_code == 1 }
+
+    before = disk_contents()
+    expect run_command("clashes setup") == CommandResult { exit_code: 1, stdout: two_clashes }
+    expect disk_contents() == before
+
+    write_file("a.md", guide(first))
+    expect run_command("clashes setup") == no_clashes
+  })
+}
+
+const two_clashes = """
+  Clash 1
+  agreed:
+    get node 18
+  a.md:2: nothing
+  docs/b.md:2, src/c.c:2:
+    get node 22
+
+  Clash 2
+  agreed: nothing
+  a.md:2:
+    \tred\u{fffd}[31m
+  \u{20}\u{20}
+  src/c.c:2:
+    enjoy
+
+  """
+
+test "a passage that isn't stopped has no clashes, and an unknown one is refused" with scenarios {
+  with_documents(() => {
+    if each(true, false) { expect run_command("sync").exit_code == 0 }
+    write_file("a.md", guide("mine/"))
+    expect run_command("clashes setup") == no_clashes
+    expect run_command("clashes other")
+      == CommandResult { exit_code: 2, stderr: "passages: no readable copy has that label\n" }
   })
 }
 

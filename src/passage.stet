@@ -1,5 +1,6 @@
 // The rules for one passage: what its copies should say, and which of them may be rewritten.
 import bytes { Bytes }
+import ./clashes { EditedCopy, Place }
 import ./edits { Edit, all_combined, combine_edits, harms_no_line }
 import ./merge
 import ./returns { Return, Waiting }
@@ -535,6 +536,22 @@ spec fn has_moved_on(
     :emptied => now == Trail { ..was, is_emptied: true }
     :unmatched => now == Trail { unconfirmed: wording }
   }
+}
+
+// The places that have to be answered for, from the top.
+pub fn Passage.clashes(self, copies: [Sighting]) -> List<Place> {
+  if @is_stopped { @places(copies).filter(place => place.is_clash()) } else { [] }
+}
+
+// Only an edited copy has a version at any of them. One that's waiting is left out.
+fn Passage.places(self, copies: [Sighting]) -> List<Place> {
+  agreed = @agreed else panic("edits conflicted with nothing agreed")
+  var edited = List<EditedCopy>()
+  for at, standing in @standings(copies) {
+    if standing is :edited(base) { edited.push(EditedCopy { seen: copies[at], base }) }
+  }
+
+  clashes.places(agreed, edited)
 }
 
 // Why a choice or a confirmation was refused.

@@ -1,6 +1,7 @@
 // What the writer is told.
 import diff
 import printf
+import ./clashes { Place }
 import ./passage { Passage, Standing }
 import ./survey { Problem }
 import ./trail { Sighting }
@@ -57,10 +58,12 @@ fn advice_on(label: Str, passage: Passage, copies: [Sighting]) -> List<Text> {
   keep: Text = "To put the agreed wording back everywhere: passages keep {label}"
   confirm: Text = "To let the earlier wording spread: passages confirm {label}"
   show: Text = "To compare them: passages show {label}"
+  settle: Text = "To settle it and keep the other edits: passages clashes {label}"
 
   standings = passage.standings(copies)
   if passage.agreed is none { return [show, choose] }
-  if passage.is_stopped or standings.has(:unmatched) { return [show, choose, keep] }
+  if passage.is_stopped { return [settle, show, choose, keep] }
+  if standings.has(:unmatched) { return [show, choose, keep] }
   if standings.has(:returned) { return [show, confirm, keep] }
   if standings.has(:emptied) { [keep] } else { [] }
 }
@@ -99,6 +102,26 @@ pub fn comparison(passage: Passage, copies: [Sighting]) -> Text {
   }
 
   sections.join("\n\n")
+}
+
+pub fn clash_list(found: [Place]) -> Text {
+  if found.is_empty() { return "No clashes." }
+
+  var sections = List<Text>()
+  for index, clash in found {
+    var lines: List<Text> = ["Clash {index + 1}", version("agreed", clash.agreed)]
+    for wording, alike in clash.versions.group_by(seen => seen.wording) {
+      lines.push(version(alike.map(seen => place(seen)).join(", "), wording))
+    }
+
+    sections.push(lines.join("\n"))
+  }
+
+  sections.join("\n\n")
+}
+
+fn version(names: Str, wording: Wording) -> Text {
+  if wording.is_empty() { "{names}: nothing" } else { "{names}:\n{quoted(wording)}" }
 }
 
 pub fn history(passage: Passage) -> Text {
