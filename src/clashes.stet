@@ -31,6 +31,23 @@ pub fn places(agreed: Wording, edited: [EditedCopy]) -> List<Place> {
   [Place { agreed, versions: edited.map(one => one.seen), needs_answer: true }]
 }
 
+// The wording that has the next of `answers` at each clash, and the edits at the other places.
+pub fn settle(found: [Place], answers: [Wording]) -> Wording {
+  require answers.size == found.count(place => place.is_clash())
+
+  var wording = Wording(), answered = 0
+  for place in found {
+    if place.is_clash() {
+      wording.extend(answers[answered])
+      answered += 1
+    } else {
+      wording.extend(place.versions.first()?.wording else place.agreed)
+    }
+  }
+
+  wording
+}
+
 fn Place.is_emptied(self) -> Bool {
   if @versions.is_empty() { return is_blank(@agreed) }
   @versions.all(version => is_blank(version.wording))

@@ -1,5 +1,6 @@
 // The writer's answers to what the status lists.
 import system
+import ./clashes { Place }
 import ./passage { Passage, Refusal }
 import ./report
 import ./trail { Sighting }
@@ -11,6 +12,7 @@ pub type Answer =
   | choose(place: Text)  // a path as the status lists it, with or without its line number
   | keep
   | confirm
+  | resolve(answers: List<Text>)  // for each clash, `agreed` or places, joined by commas
 
 // The command can't be carried out as it was given.
 pub data Mistake { message: Text }
@@ -28,10 +30,11 @@ pub fn Answer.apply(self, edit passage: Passage, copies: [Sighting]) {
       }
       :keep => passage.agreed == (old passage).agreed
       :confirm => Passage.confirm returned _
+      :resolve(_) => Passage.resolve returned _
     }
   }
 
-  claim if succeeds and self is not :confirm {
+  claim if succeeds and self is :choose(_) | :keep {
     every standing in passage.standings(copies) { standing is :current | :behind }
   }
 
@@ -44,6 +47,13 @@ pub fn Answer.apply(self, edit passage: Passage, copies: [Sighting]) {
         passage.choose(copies, agreed)
       }
       :confirm => passage.confirm(copies)
+      :resolve(answers) => {
+        if not passage.is_stopped {
+          fail Mistake { message: "it isn't stopped by conflicting edits" }
+        }
+
+        passage.resolve(copies, answered(answers, passage.clashes(copies), copies))
+      }
     }
   } catch Refusal(refusal) {
     fail Mistake { message: refusal.message }
@@ -56,6 +66,48 @@ fn wording_at(place: Str, copies: [Sighting]) -> Wording {
   if named.any(seen => seen.wording != first.wording) {
     fail Mistake {
       message: "the copies in {place} differ, so name one, as in {report.place(first)}",
+    }
+  }
+
+  first.wording
+}
+
+// What goes at each clash.
+fn answered(answers: [Text], found: [Place], copies: [Sighting]) -> List<Wording> {
+  if answers.size != found.size {
+    how = if answers.size > found.size { "many" } else { "few" }
+    count = found.size.with_noun("clash", "clashes")
+    fail Mistake { message: "there are too {how} answers, since it has {count}" }
+  }
+
+  var wordings = List<Wording>()
+  for index, answer in answers {
+    var versions = List<Wording>()
+    for name in names_in(answer, copies) {
+      versions.push_unique(version_named(name, found[index], index + 1))
+    }
+
+    wordings.push(versions.join(""))
+  }
+
+  wordings
+}
+
+// A file's name may have a comma in it.
+fn names_in(answer: Str, copies: [Sighting]) -> List<Str> {
+  from answer
+
+  if copies.any(seen => is_named(seen, answer)) { [answer] } else { answer.split(',').list() }
+}
+
+fn version_named(name: Str, clash: Place, number: Int) -> Wording {
+  if name == "agreed" { return clash.agreed }
+
+  named = clash.versions.filter(seen => is_named(seen, name))
+  first = named.first() else fail Mistake { message: "{name} isn't listed in clash {number}" }
+  if named.any(seen => seen.wording != first.wording) {
+    fail Mistake {
+      message: "{name} has several versions in clash {number}, so name one, as in {report.place(first)}",
     }
   }
 

@@ -47,6 +47,7 @@ type Command =
   | show(label: Text)  // compare a passage's copies with its agreed wording
   | history(label: Text)  // print every wording that a passage has had
   | clashes(label: Text)  // list the lines and places where a passage's edits conflict
+  | resolve(label: Text, answers: List<Text>)  // settle each clash with agreed, FILE or FILE,FILE
   | choose(label: Text, file: Text)  // give every copy the wording in FILE, or in FILE:LINE
   | keep(label: Text)  // give every copy the agreed wording
   | confirm(label: Text)  // let a return to an earlier wording spread
@@ -103,9 +104,10 @@ fn run(top: Path, command: Command) -> u8 {
     Memory.save never called and drafts.replace_file never called and drafts.clear_away never called
   }
 
-  // Nothing is chosen or confirmed for the writer.
+  // Nothing is chosen, confirmed or resolved for the writer.
   claim if command is not :choose(_, _) | :keep(_) { Passage.choose never called }
   claim if command is not :confirm(_) { Passage.confirm never called }
+  claim if command is not :resolve(_, _) { Passage.resolve never called }
 
   folder = io.Folder.open_to_edit(top)
   match command {
@@ -118,6 +120,7 @@ fn run(top: Path, command: Command) -> u8 {
     :show(label) => show(Round.preview(folder), label)
     :history(label) => history(Memory.load(folder), label)
     :clashes(label) => list_clashes(Round.preview(folder), label)
+    :resolve(label, answers) => sync(folder, Decision { label, answer: :resolve(answers) })
     :choose(label, file) => sync(folder, Decision { label, answer: :choose(file) })
     :keep(label) => sync(folder, Decision { label, answer: :keep })
     :confirm(label) => sync(folder, Decision { label, answer: :confirm })

@@ -339,9 +339,7 @@ fn glimpse(folder: Str) -> Glimpse {
   other_run = start_command("-C {folder} status")
   is_locked = other_run.wait_for_exit(1s) is none
   other_run.signal(:kill)
-  var files = main_host().edit_disk(disk => copy disk.files)
-  files.retain((name, _) => not name.starts_with(".passages/"))
-  Glimpse { files, is_locked }
+  Glimpse { files: document_contents(), is_locked }
 }
 
 type DraftWork = update | failed_update | leftover
@@ -708,6 +706,12 @@ test "the history has the wording that lost, even once every copy is deleted" wi
 
 fn disk_contents() -> Map<Text, List<u8>> { main_host().edit_disk(disk => copy disk.files) }
 
+fn document_contents() -> Map<Text, List<u8>> {
+  var files = disk_contents()
+  files.retain((name, _) => not name.starts_with(".passages/"))
+  files
+}
+
 const no_clashes = CommandResult { stdout: "No clashes.\n" }
 
 test "clashes lists the files as they are now, and changes nothing" with scenarios {
@@ -752,6 +756,129 @@ test "a passage that isn't stopped has no clashes, and an unknown one is refused
     expect run_command("clashes setup") == no_clashes
     expect run_command("clashes other")
       == CommandResult { exit_code: 2, stderr: "passages: no readable copy has that label\n" }
+  })
+}
+
+const two_edits_listing = """
+  setup: stopped by conflicting edits
+    a.md:2  was edited
+    b.md:2  was edited
+    c.py:2  was edited
+    d.md:2
+    e.md:2  was emptied
+    To settle it and keep the other edits: passages clashes setup
+    To compare them: passages show setup
+    To use one copy's wording everywhere: passages choose setup FILE
+    To put the agreed wording back everywhere: passages keep setup
+
+  """
+
+const version_and_last_step = """
+  Clash 1
+  agreed:
+    Install Node 18.
+  a.md:2, c.py:2:
+    Install Node 20.
+  b.md:2:
+    Install Node 22.
+
+  Clash 2
+  agreed: nothing
+  a.md:2:
+    Sign in.
+  b.md:2:
+    Run the smoke tests.
+
+  """
+
+const resolved_listing = """
+  setup: updated a.md
+  setup: updated b.md
+  setup: updated c.py
+  setup: updated d.md
+  setup: 5 copies, not in step
+    a.md:2
+    b.md:2
+    c.py:2
+    d.md:2
+    e.md:2  was emptied
+    To put the agreed wording back everywhere: passages keep setup
+
+  """
+
+const compared_with_emptied_copy = """
+  The agreed wording:
+    Install Node 22.
+    Clone the repo with git.
+    Run make test.
+    Open the app.
+    Sign in.
+    Run the smoke tests.
+
+  e.md:2:
+  - Install Node 22.
+  - Clone the repo with git.
+  - Run make test.
+  - Open the app.
+  - Sign in.
+  - Run the smoke tests.
+
+  """
+
+const old_buffer_clash = """
+  Clash 1
+  agreed:
+    Sign in.
+    Run the smoke tests.
+  d.md:2:
+    Start the server.
+
+  """
+
+fn all_but_the_emptied_say(wording: Str) -> Bool {
+  [("a.md", "A"), ("b.md", "B"), ("d.md", "D")].all(((path, title)) => {
+    read_file(path) == markdown(title, wording)
+  })
+    and read_file("c.py") == python(wording)
+    and read_file("e.md") == markdown("E", "")
+}
+
+test "resolve settles each clash and keeps the other edits, and then an old buffer's"
+    with scenarios {
+  scenarios.run(main, autostart: false, () => {
+    before = "{steps(18, "make")}Open the app./"
+    for (path, title) in [("a.md", "A"), ("b.md", "B"), ("d.md", "D"), ("e.md", "E")] {
+      write_file(path, markdown(title, before))
+    }
+
+    write_file("c.py", python(before))
+    expect run_command("sync") == CommandResult {}
+
+    write_file("a.md", markdown("A", "{steps(20, "make")}Open the app./Sign in./"))
+    write_file("b.md", markdown("B", "{steps(22, "make test")}Open the app./Run the smoke tests./"))
+    write_file("c.py", python(before.replace("18", "20").replace("repo", "repo with git")))
+    write_file("e.md", markdown("E", ""))
+    saved = document_contents()
+    expect run_command("sync") == CommandResult { exit_code: 1, stdout: two_edits_listing }
+    expect run_command("clashes setup")
+      == CommandResult { exit_code: 1, stdout: version_and_last_step }
+    expect run_command("resolve setup b.md c.py")
+      == CommandResult { exit_code: 2, stderr: "passages: c.py isn't listed in clash 2\n" }
+    expect document_contents() == saved
+
+    resolved = CommandResult { exit_code: 1, stdout: resolved_listing }
+    settled = "Install Node 22./Clone the repo with git./Run make test./Open the app./"
+    last_steps = "Sign in./Run the smoke tests./"
+    expect run_command("resolve setup b.md a.md,b.md:2") == resolved
+    expect run_command("show setup") == CommandResult { stdout: compared_with_emptied_copy }
+    expect all_but_the_emptied_say("{settled}{last_steps}")
+
+    write_file("d.md", markdown("D", "{before}Start the server./"))
+    with_old_buffer = disk_contents()
+    expect run_command("clashes setup") == CommandResult { exit_code: 1, stdout: old_buffer_clash }
+    expect disk_contents() == with_old_buffer
+    expect run_command("resolve setup d.md,agreed") == resolved
+    expect all_but_the_emptied_say("{settled}Start the server./{last_steps}")
   })
 }
 

@@ -554,13 +554,14 @@ fn Passage.places(self, copies: [Sighting]) -> List<Place> {
   clashes.places(agreed, edited)
 }
 
-// Why a choice or a confirmation was refused.
+// Why a decision was refused.
 pub table Refusal    | message: Str {
   blank              | "that copy is empty, and choosing it would empty the others"
   in_conflict        | "it has conflicting edits, so one copy has to be chosen"
   nothing_to_confirm | "no copy is waiting to be confirmed"
   several_to_confirm | "its copies went back to different wordings, so one has to be chosen"
   overtaken          | "the earlier wording conflicts with an edit made since, so use choose or keep"
+  blank_result       | "those answers would leave it blank, and empty every copy"
 }
 
 // Makes `wording` the agreed one, and every one of `copies` due to get it, whatever it says now.
@@ -579,6 +580,18 @@ pub fn Passage.choose(edit self, copies: [Sighting], wording: Wording) {
   @record(copies, List.filled(copies.size, Standing.behind))
   @agree(wording)
   @returns.clear()
+}
+
+// Ends a conflict with a wording for each of its clashes, and takes in the edits that don't clash.
+pub fn Passage.resolve(edit self, copies: [Sighting], answers: [Wording]) {
+  require @is_stopped
+
+  settled = clashes.settle(@places(copies), answers)
+  if is_blank(settled) { fail Refusal.blank_result }
+
+  standings = @standings(copies)
+  @is_stopped = false
+  @move_on(copies, standings, settled)
 }
 
 // Takes in a return to an earlier wording, as an edit of what was agreed until the latest copy went

@@ -138,11 +138,9 @@ pub fn Round.copies_of(self, label: Str) -> List<Sighting> {
 }
 
 fn Round.decide(edit self, decision: Decision) {
-  claim if decision.answer is :confirm {
-    Passage.choose never called
-  } else {
-    Passage.confirm never called
-  }
+  claim if decision.answer is not :choose(_) | :keep { Passage.choose never called }
+  claim if decision.answer is not :confirm { Passage.confirm never called }
+  claim if decision.answer is not :resolve(_) { Passage.resolve never called }
 
   copies = @copies_of(decision.label)
   edit passage = @memory.passages[decision.label]
