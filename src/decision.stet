@@ -102,6 +102,9 @@ fn names_in(answer: Str, copies: [Sighting]) -> List<Str> {
 
 fn version_named(name: Str, clash: Place, number: Int) -> Wording {
   if name == "agreed" { return clash.agreed }
+  if name.is_empty() {
+    fail Mistake { message: "a name is missing from the answer to clash {number}" }
+  }
 
   named = clash.versions.filter(seen => is_named(seen, name))
   first = named.first() else fail Mistake { message: "{name} isn't listed in clash {number}" }

@@ -882,6 +882,124 @@ test "resolve settles each clash and keeps the other edits, and then an old buff
   })
 }
 
+// The one line has been reworded by a file that's named `agreed`, one with a comma in its name, and
+// two of the three copies in another.
+fn with_awkward_names(scene: fn()) {
+  scenarios.run(main, autostart: false, () => {
+    for (path, lines) in [("agreed", 1), ("a", 1), ("b", 1), ("a,b", 1), ("b,a", 1), ("two", 2)] {
+      write_file(path, "{guide("v 0/")}\n".repeat(lines))
+    }
+
+    write_file("three", "{guide("v 0/")}\n".repeat(3))
+    expect run_command("sync") == CommandResult {}
+    for (path, text) in [("agreed", "v 1/"), ("a", "v 2/"), ("b", "v 3/"), ("a,b", "v 4/")] {
+      write_file(path, guide(text))
+    }
+
+    write_file("two", "{guide("v 5/")}\n{guide("v 6/")}")
+    write_file("three", "{guide("v 0/")}\n{guide("v 2/")}\n{guide("v 2/")}")
+    scene()
+  })
+}
+
+test "an answer names versions in order, each once, and a copy's whole name isn't split"
+    with scenarios {
+  with_awkward_names(() => {
+    (answer, settled) = each(
+      ("agreed", "v 0/"),
+      ("./agreed", "v 1/"),
+      ("agreed:2,agreed", "v 1/v 0/"),
+      ("a,b", "v 4/"),
+      ("./a,b:2", "v 4/"),
+      ("a,./b", "v 2/v 3/"),
+      ("b,three,agreed,a,b", "v 3/v 2/v 0/"),
+      ("two:7,two:2", "v 6/v 5/"),
+    )
+    expect run_command("resolve setup {answer}").exit_code == 0
+    expect read_file("b,a") == "{guide(settled)}\n"
+  })
+}
+
+test "answers that don't fit the clashes are refused, and change nothing" with scenarios {
+  with_awkward_names(() => {
+    write_file("new", guide("v 7/"))
+    before = disk_contents()
+    (answers, message) = each(
+      ("", "there are too few answers, since it has 1 clash"),
+      ("a b", "there are too many answers, since it has 1 clash"),
+      ("a,nowhere", "nowhere isn't listed in clash 1"),
+      ("a,", "a name is missing from the answer to clash 1"),
+      ("b,a", "b,a isn't listed in clash 1"),
+      ("three:2", "three:2 isn't listed in clash 1"),
+      ("new", "new isn't listed in clash 1"),
+      ("a,two", "two has several versions in clash 1, so name one, as in two:2"),
+    )
+    expect run_command("resolve setup {answers}".trim())
+      == CommandResult { exit_code: 2, stderr: "passages: {message}\n" }
+    expect disk_contents() == before
+  })
+}
+
+test "resolve is refused if nothing is stopped, nothing would be left, or a file is left alone"
+    with scenarios {
+  with_agreed_documents(() => {
+    (in_a, in_b, message) = each(
+      (guide("get node 20/run it/"), guide(first), "it isn't stopped by conflicting edits"),
+      (guide("get node 18/"), guide("run it twice/"), "those answers would leave it blank"),
+      (with_broken_marker(guide(first)), guide(first), "a copy has to be put right first. a.md"),
+    )
+    write_file("a.md", in_a)
+    write_file("docs/b.md", in_b)
+    before = disk_contents()
+    refused = run_command("resolve setup a.md")
+    expect refused.exit_code == 2 and refused.stderr.starts_with("passages: {message}")
+    expect refused.stdout == "" and disk_contents() == before
+  })
+}
+
+test "once the clashes have been removed by hand, resolve takes in the other edits" with scenarios {
+  with_conflict(() => {
+    write_file("src/c.c", source(each("get node 18/run it twice/", "get node 20/run it twice/")))
+    expect run_command("sync").stdout == conflict_listing
+    expect run_command("clashes setup") == no_clashes
+    expect run_command("resolve setup").exit_code == 0 and all_say("get node 20/run it twice/")
+  })
+}
+
+test "a conflict that can't be pinned is listed and resolved as whole wordings" with scenarios {
+  with_agreed_documents(() => {
+    write_file("a.md", guide("get node 18/"))
+    write_file("src/c.c", source("run it/"))
+    expect run_command("clashes setup").stdout
+      == "Clash 1\nagreed:\n  get node 18\n  run it\na.md:2:\n  get node 18\nsrc/c.c:2:\n  run it\n"
+    expect run_command("resolve setup src/c.c,a.md").exit_code == 0
+    expect all_say("run it/get node 18/")
+  })
+}
+
+test "whatever fails during resolve, it's made everywhere or nowhere, and no wording is lost"
+    with scenarios {
+  with_conflict(() => {
+    write_file("docs/b.md", guide("get node 18/run it twice/"))
+    _ = simulate(() => run_command("resolve setup a.md"))
+    power_loss()
+    expect read_file("src/c.c") == source("get node 22/run it/")
+      or run_command("history setup").stdout.contains("get node 22")
+
+    if run_command("sync").exit_code == 1 {
+      expect run_command("resolve setup a.md").exit_code == 0
+    }
+
+    expect all_say("get node 20/run it twice/")
+  })
+}
+
+test "resolve and another command at once act as if one ran after the other" with scenarios {
+  with_conflict(() => {
+    check_concurrent("resolve setup a.md", each("sync", "clashes setup", "resolve setup src/c.c"))
+  })
+}
+
 test "backups, other programs' folders and ignored files are left out" with scenarios {
   with_agreed_documents(() => {
     ignored = ["a.md~", "docs/#b.md#", "a.md.orig", ".git/a.md", "site/a.html", "docs/v1/a.md"]
@@ -974,6 +1092,22 @@ test "the watcher lists a conflict once, and carries on after a choice" with sce
     expect run_command("choose setup a.md").exit_code == 0
     save_and_wait("docs/b.md", guide("get node 20/run it twice/"))
     expect all_say("get node 20/run it twice/")
+  })
+}
+
+test "a conflict can be listed and resolved beside the watcher" with scenarios {
+  with_watcher(_ => {
+    write_file("a.md", guide("get node 20/run it/"))
+    save_and_wait("src/c.c", source("get node 22/run it/"))
+    save_and_wait("docs/b.md", guide("get node 18/run it twice/"))
+    expect run_command("clashes setup").exit_code == 1
+    expect run_command("resolve setup src/c.c").exit_code == 0
+    wait(1s)
+    expect all_say("get node 22/run it twice/")
+
+    // An editor still has the version that lost, and its next edit doesn't bring that back.
+    save_and_wait("a.md", guide("get node 20/run it/enjoy/"))
+    expect all_say("get node 22/run it twice/enjoy/")
   })
 }
 
