@@ -160,3 +160,66 @@ test "two edits have a clash if they conflict, and otherwise give what a sync wo
     expect text.has('[')
   }
 }
+
+type Touch = keep | reword | rewrite | delete
+
+// What a change that has spread, and then three copies, did to one line or one gap.
+data Spot { is_gap: Bool, spread: Touch, touches: [Touch; 3] }
+type Spots = List<Spot> where it.size <= 6
+
+fn Spot.text(self, at: Int, touch: Touch) -> Text {
+  match touch {
+    :keep => if @is_gap { "" } else { "step{at} of{at} many{at}/" }
+    :reword => "step{at} of{at} many{at} now/"
+    :rewrite => "step{at} of{at} few/"
+    :delete => ""
+  }
+}
+
+// A deletion and an addition with nothing between them would be a rewording.
+fn Spot.framed(self, at: Int, text: Str) -> Text {
+  if @is_gap { "above{at}/{text}below{at}/" } else { "{text}" }
+}
+
+fn written(spots: [Spot], touch_of: fn(Spot) -> Touch) -> Text {
+  var text = ""
+  for at, spot in spots { text += spot.framed(at, spot.text(at, touch_of(spot))) }
+  text + "done/"
+}
+
+// A fresh edit starts from what has spread, in which a deleted line isn't there to be edited.
+fn Spot.saved_by(self, who: Int, is_old_buffer: Bool) -> Touch {
+  is_untouched = @touches[who] is :keep or (@spread is :delete and not @is_gap)
+  if is_untouched and not is_old_buffer { @spread } else { @touches[who] }
+}
+
+// This knows which lines were really edited, and by whom.
+test "the clashes are the spots that were edited differently, and every other edit is kept" (
+  spots: Spots,
+  is_old_buffer: [Bool; 3],
+) {
+  var expected = ""
+  for at, spot in spots {
+    (was, now) = (spot.text(at, :keep), spot.text(at, spot.spread))
+    var versions = List<Text>(), listed = "", is_overtaken = false
+    for who in 0..3 {
+      text = spot.text(at, spot.saved_by(who, is_old_buffer[who]))
+      if text == now or (is_old_buffer[who] and text == was) { continue }
+      versions.push_unique(text)
+      listed += " {who}:{text}"
+      if is_old_buffer[who] and now != was { is_overtaken = true }
+    }
+
+    is_clash = is_overtaken or versions.size > 1
+    expected += spot.framed(
+      at,
+      if is_clash { "[{now}{listed}]" } else { versions.first() else now },
+    )
+  }
+
+  (first, agreed) = (written(spots, _ => Touch.keep), written(spots, spot => spot.spread))
+  saved = [0, 1, 2].map(who => written(spots, spot => spot.saved_by(who, is_old_buffer[who])))
+  edits =
+    [0, 1, 2].map(who => (if is_old_buffer[who] { first[..] } else { agreed[..] }, saved[who][..]))
+  expect outline_from(agreed, edits) == "{expected}done/"
+}

@@ -721,17 +721,18 @@ test "an old buffer's edits never undo the edits to other lines, however alike t
 type Touch = keep | reword | rewrite | delete
 type Touches = List<(Touch, Touch, Touch)> where it.size <= 6
 
+fn touched_line(at: Int, touch: Touch) -> Text {
+  match touch {
+    :keep => "step{at} of{at} many{at}/"
+    :reword => "step{at} of{at} many{at} now/"
+    :rewrite => "step{at} of{at} few/"
+    :delete => ""
+  }
+}
+
 fn touched(touches: [Touch]) -> Text {
   var text = ""
-  for at, touch in touches {
-    text += match touch {
-      :keep => "step{at} of{at} many{at}/"
-      :reword => "step{at} of{at} many{at} now/"
-      :rewrite => "step{at} of{at} few/"
-      :delete => ""
-    }
-  }
-
+  for at, touch in touches { text += touched_line(at, touch) }
   text + "done/"
 }
 
@@ -752,4 +753,87 @@ test "three edits at once stop the passage exactly when two touch one line diffe
   } else {
     expect desk.all_say(touched(changes.map(made => made.first() else Touch.keep)))
   }
+}
+
+fn Desk.resolve(edit self, answers: [Str]) {
+  @passage.resolve(@copies, answers.map(text => as_wording(text)))
+  @sync()
+}
+
+test "resolving leaves out a waiting copy, whenever it began to wait, and leaves it waiting" {
+  var desk = Desk(List.filled(3, "a/b/c/"))
+  desk.save(0, "a/b/C/")
+  (at, waiting, standing) = each(
+    (2, "a/b/c/", Standing.returned),
+    (2, "", Standing.emptied),
+    (3, "a/mine/C/", Standing.unmatched),
+  )
+  is_before_the_stop = each(true, false)
+  for is_waiting_turn in [is_before_the_stop, not is_before_the_stop] {
+    if is_waiting_turn {
+      if at == 3 { desk.add(waiting) } else { desk.write(at, waiting) }
+    } else {
+      desk.write(0, "X/b/C/")
+      desk.write(1, "Y/B/C/")
+    }
+
+    desk.sync()
+  }
+
+  expect desk.passage.clashes(desk.copies).map(clash => clash.versions.size) == [2]
+  desk.resolve(["X/"])
+  for other, text in desk.texts() {
+    expect text == if other == at { waiting } else { "X/B/C/" }
+  }
+
+  expect desk.standings()[at] == standing
+}
+
+test "confirm counts what was resolved as an edit made since the return" {
+  var desk = desk_with_old_buffer()
+  desk.add("")
+  desk.sync()
+  went_back = "get node 18/run it/done/"
+  if each(true, false) { desk.save(3, went_back) }
+  desk.write(0, "get node 20/run it twice/enjoy/")
+  desk.save(1, "get node 20/run it/relax/")
+  desk.save(3, went_back)
+  desk.resolve(["relax/"])
+  expect desk.texts()[3] == went_back
+
+  desk.confirm()
+  expect desk.all_say("get node 18/run it twice/relax/")
+}
+
+test "the history has what resolving replaced, and saving that again doesn't overturn it" {
+  var desk = desk_in_conflict()
+  desk.resolve(["X/Y/"])
+  expect desk.passage.history == ["a/", "X/", "Y/", "X/Y/"].map(text => as_wording(text))
+  desk.save(0, "X/")
+  expect desk.texts() == ["X/", "X/Y/", "X/Y/"] and desk.standings()[0] is :returned
+}
+
+test "resolving puts the answer at each line that was touched differently, and keeps the rest" (
+  lines: Touches,
+) {
+  var desk = Desk(List.filled(4, touched(lines.map(_ => Touch.keep))))
+  desk.write(0, touched(lines.map(line => line.0)))
+  desk.save(1, touched(lines.map(line => line.1)))
+  if not desk.passage.is_stopped { return }
+
+  // This edit is saved after the passage has stopped.
+  desk.save(2, touched(lines.map(line => line.2)))
+  var answers = List<Text>(), expected = ""
+  for at, (a, b, c) in lines {
+    made = [a, b, c].filter(touch => touch is not :keep)
+    if made.any(touch => touch != made[0]) {
+      answers.push("answer {at}/")
+      expected += "answer {at}/"
+    } else {
+      expected += touched_line(at, made.first() else Touch.keep)
+    }
+  }
+
+  desk.resolve(answers.map(answer => answer[..]))
+  expect desk.all_say("{expected}done/")
 }
