@@ -107,25 +107,38 @@ fn changes_in(editor: Int, base: Lines, edited: Lines, agreed: Lines) -> List<Ch
 // Whether one edit moves a worded line that another deletes, rewords or moves somewhere else. A
 // move is lined up as a deletion and an addition, so answering for one place could double the line.
 fn has_contested_move(lines: Lines, by_editor: [List<Change>]) -> Bool {
-  var first_moves = Map<Int, List<(Int, Int)>>()
+  // Each list of destinations is given a number, since a repeated line's list can be long.
+  var numbers = Map<List<(Int, Int)>, Int>(), first_moves = Map<Int, Int?>()
   for changes in by_editor {
-    var written_at = Map<[u8], List<(Int, Int)>>()
-    for change in changes {
-      for line in lines_of(change.text) {
-        written_at.get_or_insert(line, []).push((change.from, change.to))
-      }
+    var moves = Map<[u8], Int>()
+    for line, written_at in destinations(changes) {
+      next_number = numbers.size
+      moves[line] = numbers.get_or_insert(written_at, next_number)
     }
 
     for change in changes {
       for at in change.from..change.to {
-        if not is_worded(lines[at]) { continue }
-        moves = (written_at.get(lines[at]) else []).filter(to => to != (change.from, change.to))
-        if first_moves.get_or_insert(at, moves) != moves { return true }
+        move = moves.get(lines[at])
+        if first_moves.get_or_insert(at, move) != move { return true }
       }
     }
   }
 
   false
+}
+
+// Where these changes write each worded line.
+fn destinations(changes: [Change]) -> Map<[u8], List<(Int, Int)>> {
+  var written_at = Map<[u8], List<(Int, Int)>>()
+  for change in changes {
+    for line in lines_of(change.text) {
+      if is_worded(line) {
+        written_at.get_or_insert(line, []).push((change.from, change.to))
+      }
+    }
+  }
+
+  written_at
 }
 
 // Changes that overlap, and the agreed lines that they cover. There's more than one line only if an

@@ -41,3 +41,28 @@ grep -q 'b was edited in an old buffer' out || fail "the old buffer wasn't recog
 for name in a b c; do
   passage 50000 | sed 's/many/some/; 2,25001s/some/few/' | add_steps | cmp - long/$name
 done
+
+# Two copies clash at 25,000 lines, while the third deletes a line and rewords the rest.
+mkdir clashing
+for name in a b c; do passage 50000 > clashing/$name; done
+"$PROGRAM" -C clashing sync
+sed -i '2,25001s/many/some/' clashing/a
+sed -i '2,25001s/many/few/' clashing/b
+sed -i '25002,50000s/many/all/; 50001d' clashing/c
+"$PROGRAM" -C clashing clashes steps > out || test $? = 1
+test "$(grep -c '^Clash' out)" = 25000 || fail "expected 25,000 clashes: $(head out)"
+"$PROGRAM" -C clashing resolve steps $(yes 'a b' | head -n 12500) > out
+for name in a b c; do
+  passage 49999 | sed '25002,$s/many/all/; 2~2s/many/some/; s/many/few/' | cmp - clashing/$name
+done
+
+# Two copies move 20,000 identical lines to the end, and one adds a line after them.
+mkdir repeated
+same() { yes '# the same' | head -n 20000; }
+moved() { passage 21000 | sed '$d'; same; echo "$1" | sed '/^$/d'; echo '# passage:end steps'; }
+for name in a b; do { echo '# passage:begin steps'; same; passage 21000 | sed 1d; } > repeated/$name; done
+"$PROGRAM" -C repeated sync
+moved '' > repeated/a
+moved '# one more' > repeated/b
+"$PROGRAM" -C repeated resolve steps b > out
+moved '# one more' | cmp - repeated/a
