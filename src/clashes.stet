@@ -7,7 +7,7 @@ import ./wording { Wording, is_blank, is_worded, lines_of }
 // A copy that has a new wording, and the one that it was made from.
 pub data EditedCopy { seen: Sighting, base: Wording }
 
-// Usually one line, or the gap between two.
+// Usually a line or a gap that was edited, or the unedited lines between two of those.
 pub data Place {
   agreed: Wording,
   // The copies that edited it, in order. Each has just its lines here as its wording.
@@ -18,12 +18,19 @@ pub data Place {
 }
 
 pub fn Place.is_clash(self) -> Bool {
+  claim result
+    == (@needs_answer or any one in @versions {
+      any other in @versions { one.wording != other.wording }
+    })
+
   @needs_answer or @versions.any(version => version.wording != @versions[0].wording)
 }
 
 // From the top. Together they have the whole of `agreed`. If a conflict can't be pinned to lines
 // and gaps, there's just one, whose versions are whole wordings.
 pub fn places(agreed: Wording, edited: [EditedCopy]) -> List<Place> {
+  claim agreed_in(result) == agreed
+
   if pinned_places(agreed, edited) is some(found) and not found.all(place => place.is_emptied()) {
     return found
   }
@@ -35,8 +42,13 @@ pub fn places(agreed: Wording, edited: [EditedCopy]) -> List<Place> {
 pub fn settle(found: [Place], answers: [Wording]) -> Wording {
   require answers.size == found.count(place => place.is_clash())
 
+  claim result == settled(found, answers)
+
   var wording = Wording(), answered = 0
-  for place in found {
+  for done, place in found {
+    invariant answered == found[..done].count(other => other.is_clash())
+    invariant wording == settled(found[..done], answers)
+
     if place.is_clash() {
       wording.extend(answers[answered])
       answered += 1
@@ -48,6 +60,21 @@ pub fn settle(found: [Place], answers: [Wording]) -> Wording {
   wording
 }
 
+// Each clash has exactly its answer. Any other place has the version that its editors share, or is
+// as it was if nobody edited it.
+pub spec fn settled(found: [Place], answers: [Wording]) -> [u8] {
+  last = found.last() else return []
+  earlier = found[..found.size - 1]
+  settled(earlier, answers)
+    + if last.is_clash() {
+      answers.get(earlier.count(place => place.is_clash())) else []
+    } else {
+      last.versions.last()?.wording else last.agreed
+    }
+}
+
+pub spec fn agreed_in(found: [Place]) -> [u8] { found.flat_map(place => place.agreed) }
+
 fn Place.is_emptied(self) -> Bool {
   if @versions.is_empty() { return is_blank(@agreed) }
   @versions.all(version => is_blank(version.wording))
@@ -55,6 +82,8 @@ fn Place.is_emptied(self) -> Bool {
 
 // Returns none if there's a conflict about a moved line.
 fn pinned_places(agreed: Wording, edited: [EditedCopy]) -> List<Place>? {
+  claim if result is some(found) { agreed_in(found) == agreed }
+
   lines = lines_of(agreed)
   var by_editor = List<List<Change>>()
   for editor, EditedCopy { seen, base } in edited {
@@ -72,15 +101,19 @@ fn pinned_places(agreed: Wording, edited: [EditedCopy]) -> List<Place>? {
 
   var found = List<Place>(), next_line = 0
   for span in spans_of(by_editor.flat_map(changes => copy changes)) {
-    if next_line < span.from {
-      found.push(Place { agreed: lines[next_line..span.from].join("") })
-    }
+    invariant 0 <= next_line <= lines.size and agreed_in(found) == lines[..next_line].join("")
 
-    for part in span.parts(edited) { found.push(part.place(lines, edited)) }
+    found.push(Place { agreed: lines[next_line..span.from].join("") })
+    proof wording.lines_join_on(lines, next_line, span.from)
+    prove agreed_in(found) == lines[..span.from].join("")
+    found.append(span.places(lines, edited))
+    proof wording.lines_join_on(lines, span.from, span.to)
     next_line = span.to
   }
 
-  if next_line < lines.size { found.push(Place { agreed: lines[next_line..].join("") }) }
+  found.push(Place { agreed: lines[next_line..].join("") })
+  proof wording.lines_join_on(lines, next_line, lines.size)
+  proof wording.lines_rejoin(agreed)
   found
 }
 
@@ -162,15 +195,25 @@ fn spans_of(take changes: List<Change>) -> List<Span> {
 
 // Where lines have been deleted, several slots of an old buffer fall in one gap. They're separate
 // places, unless a copy with another base writes there too, since its slots aren't the same ones.
-fn Span.parts(self, edited: [EditedCopy]) -> List<Span> {
+fn Span.places(self, lines: Lines, edited: [EditedCopy]) -> List<Place> {
+  require 0 <= @from <= @to <= lines.size
+
+  claim agreed_in(result) == lines[@from..@to].join("")
+
   base = edited[@changes[0].editor].base
-  if @from < @to or @changes.any(change => edited[change.editor].base != base) { return [self] }
+  if @from < @to or @changes.any(change => edited[change.editor].base != base) {
+    return [@place(lines, edited)]
+  }
 
   by_slot = @changes.sorted_by(change => change.slot)
-  by_slot.chunks_by(change => change.slot).map(changes => Span { from: @from, to: @to, changes })
+  by_slot
+    .chunks_by(change => change.slot)
+    .map(changes => Span { from: @from, to: @to, changes }.place(lines, edited))
 }
 
 fn Span.place(self, lines: Lines, edited: [EditedCopy]) -> Place {
+  claim 0 <= @from <= @to <= lines.size and result.agreed == lines[@from..@to].join("")
+
   by_editor = @changes.sorted_by(change => change.editor)
   var versions = List<Sighting>()
   for own in by_editor.chunks_by(change => change.editor) {

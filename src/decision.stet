@@ -30,7 +30,10 @@ pub fn Answer.apply(self, edit passage: Passage, copies: [Sighting]) {
       }
       :keep => passage.agreed == (old passage).agreed
       :confirm => Passage.confirm returned _
-      :resolve(_) => Passage.resolve returned _
+      :resolve(answers) => (old passage).is_stopped
+        and any Passage.resolve(_, _, given) returned _ {
+          are_as_named(given, answers, (old passage).clashes(copies), copies)
+        }
     }
   }
 
@@ -74,6 +77,8 @@ fn wording_at(place: Str, copies: [Sighting]) -> Wording {
 
 // What goes at each clash.
 fn answered(answers: [Text], found: [Place], copies: [Sighting]) -> List<Wording> {
+  claim if succeeds { are_as_named(result, answers, found, copies) }
+
   if answers.size != found.size {
     how = if answers.size > found.size { "many" } else { "few" }
     count = found.size.with_noun("clash", "clashes")
@@ -82,15 +87,45 @@ fn answered(answers: [Text], found: [Place], copies: [Sighting]) -> List<Wording
 
   var wordings = List<Wording>()
   for index, answer in answers {
-    var versions = List<Wording>()
-    for name in names_in(answer, copies) {
-      versions.push_unique(version_named(name, found[index], index + 1))
-    }
+    invariant are_as_named(wordings, answers[..index], found[..index], copies)
 
-    wordings.push(versions.join(""))
+    wordings.push(versions_named(names_in(answer, copies), found[index], index + 1).join(""))
   }
 
   wordings
+}
+
+spec fn are_as_named(
+  wordings: [Wording],
+  answers: [Text],
+  found: [Place],
+  copies: [Sighting],
+) -> Bool {
+  wordings.size == found.size and answers.size == found.size and every at in 0..found.size {
+    wordings[at] == each_once(names_in(answers[at], copies), found[at]).join("")
+  }
+}
+
+// The versions that `names` stand for, in that order and each once.
+spec fn each_once(names: [Str], clash: Place) -> [Wording] {
+  last = names.last() else return []
+  earlier = each_once(names[..names.size - 1], clash)
+  named = clash.versions.first_where(seen => is_named(seen, last))?.wording else []
+  version = if last == "agreed" { clash.agreed } else { named }
+  if earlier.has(version) { earlier } else { earlier + [version] }
+}
+
+fn versions_named(names: [Str], clash: Place, number: Int) -> List<Wording> {
+  claim if succeeds { result == each_once(names, clash) }
+
+  var versions = List<Wording>()
+  for done, name in names {
+    invariant versions == each_once(names[..done], clash)
+
+    versions.push_unique(version_named(name, clash, number))
+  }
+
+  versions
 }
 
 // A file's name may have a comma in it.
@@ -101,6 +136,14 @@ fn names_in(answer: Str, copies: [Sighting]) -> List<Str> {
 }
 
 fn version_named(name: Str, clash: Place, number: Int) -> Wording {
+  // It's accepted only if it stands for one version of this clash.
+  claim if name == "agreed" {
+    succeeds and result == clash.agreed
+  } else if succeeds {
+    (any seen in clash.versions { is_named(seen, name) })
+      and every seen in clash.versions { not is_named(seen, name) or seen.wording == result }
+  }
+
   if name == "agreed" { return clash.agreed }
   if name.is_empty() {
     fail Mistake { message: "a name is missing from the answer to clash {number}" }

@@ -380,19 +380,41 @@ pub fn Passage.reconcile(edit self, copies: [Sighting], are_all_seen: Bool) {
 
   prove if every seen in copies { seen.wording == agreed } { edits.is_empty() }
   combined = if @is_stopped { none } else { combine_edits(agreed, edits) }
-  @is_stopped = combined is none
-  @move_on(copies, standings, combined else agreed)
+  @move_on(copies, standings, combined)
 }
 
-// Agrees on `wording`, and remembers how each copy stood. The ones that wait go on waiting.
-fn Passage.move_on(edit self, copies: [Sighting], standings: [Standing], wording: Wording) {
-  proved require not is_blank(wording)
-  require standings.size == copies.size
+// Agrees on `wording`, or is stopped if there's none. Either way, the copies that wait go on
+// waiting.
+fn Passage.move_on(edit self, copies: [Sighting], standings: [Standing], wording: Wording?) {
+  proved require standings == @standings(copies)
+  proved require if wording is some(next) { not is_blank(next) }
+
+  claim @is_stopped == (wording is none)
+  claim if @is_stopped {
+    @agreed == old @agreed and @history == old @history
+  } else {
+    @agreed == wording
+  }
+
+  claim every at in 0..copies.size { trail.filed(@trails, copies, at) is not none }
+  claim every at, seen in copies {
+    if standings[at] is :returned | :unmatched { trail.is_waiting(@trails, seen) }
+  }
+
+  claim every at, standing in @standings(copies) {
+    standing is :current
+      or if waits(standings[at]) { waits(standing) } else { @is_stopped or standing is :behind }
+  }
+
+  claim every at, standing in @standings(copies) {
+    standing is not :returned or returns.has_noted(@returns, copies[at])
+  }
 
   was_agreed = @agreed else panic("a wording has been agreed")
   followed = trail.follow(@trails, copies)
+  @is_stopped = wording is none
   @record(copies, standings)
-  @agree(wording)
+  if wording is some(next) { @agree(next) }
   @returns = @returns_after_round(copies, followed, was_agreed)
 }
 
@@ -483,6 +505,7 @@ fn Passage.record(edit self, copies: [Sighting], standings: [Standing]) {
 
   spec followed = trail.follow(old @trails, copies)
   claim @agreed == old @agreed and @is_stopped == old @is_stopped
+  claim if @is_stopped { @history == old @history }
   claim every at in 0..copies.size {
     trail.filed(@trails, copies, at) is some(now)
       and has_moved_on(followed[at], now, standings[at], copies[at].wording, @history, @is_stopped)
@@ -545,13 +568,32 @@ pub fn Passage.clashes(self, copies: [Sighting]) -> List<Place> {
 
 // Only an edited copy has a version at any of them. One that's waiting is left out.
 fn Passage.places(self, copies: [Sighting]) -> List<Place> {
+  claim @agreed is some(agreed)
+    and result == clashes.places(agreed, edited_among(copies, @standings(copies)))
+
   agreed = @agreed else panic("edits conflicted with nothing agreed")
+  standings = @standings(copies)
   var edited = List<EditedCopy>()
-  for at, standing in @standings(copies) {
+  for at, standing in standings {
+    invariant edited == edited_among(copies[..at], standings[..at])
+
     if standing is :edited(base) { edited.push(EditedCopy { seen: copies[at], base }) }
   }
 
   clashes.places(agreed, edited)
+}
+
+spec fn edited_among(copies: [Sighting], standings: [Standing]) -> [EditedCopy] {
+  require standings.size == copies.size
+  claim result.size <= copies.size
+
+  last = standings.last() else return []
+  earlier = edited_among(copies[..copies.size - 1], standings[..standings.size - 1])
+  if last is :edited(base) {
+    earlier + [EditedCopy { seen: copies[copies.size - 1], base }]
+  } else {
+    earlier
+  }
 }
 
 // Why a decision was refused.
@@ -586,12 +628,33 @@ pub fn Passage.choose(edit self, copies: [Sighting], wording: Wording) {
 pub fn Passage.resolve(edit self, copies: [Sighting], answers: [Wording]) {
   require @is_stopped
 
+  spec found = (old self).standings(copies)
+  spec outcome = clashes.settled((old self).places(copies), answers)
+
+  // It's refused only if nothing would be left. Otherwise the outcome is agreed.
+  claim fails == every byte in outcome { byte.is_space() }
+  claim if fails { identical(self, old self) }
+  claim if succeeds { not @is_stopped and @agreed is some(now) and now == outcome }
+
+  // A copy that was waiting goes on waiting, unless it has that very wording. Every other copy has
+  // it or is due to get it.
+  claim if succeeds {
+    every at, standing in @standings(copies) {
+      standing is :current or if waits(found[at]) { waits(standing) } else { standing is :behind }
+    }
+  }
+
+  // Each return is still noted, ready for `confirm`.
+  claim if succeeds {
+    every at, standing in @standings(copies) {
+      standing is not :returned or returns.has_noted(@returns, copies[at])
+    }
+  }
+
   settled = clashes.settle(@places(copies), answers)
   if is_blank(settled) { fail Refusal.blank_result }
 
-  standings = @standings(copies)
-  @is_stopped = false
-  @move_on(copies, standings, settled)
+  @move_on(copies, @standings(copies), settled)
 }
 
 // Takes in a return to an earlier wording, as an edit of what was agreed until the latest copy went
