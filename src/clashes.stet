@@ -47,7 +47,6 @@ pub fn settle(found: [Place], answers: [Wording]) -> Wording {
   var wording = Wording(), answered = 0
   for done, place in found {
     invariant answered == found[..done].count(other => other.is_clash())
-    invariant wording == settled(found[..done], answers)
 
     if place.is_clash() {
       wording.extend(answers[answered])

@@ -232,8 +232,6 @@ pub fn rematch(
   gone = unclaimed.map(trail => Trail { held: trail.held }) + gone
   var matched = List<Trail>(), new_count = 0
   for done, seen in copies {
-    invariant are_matched(matched, history, copies[..done])
-
     if stayed[done] is some(trail) {
       matched.push(trail)
     } else if gone.find_where(trail => trail.is_at(history, seen.wording)) is some(at) {

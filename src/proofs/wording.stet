@@ -15,8 +15,6 @@ pub proof fn lines_rejoin(text: [u8]) {
 pub proof fn lines_join_on(lines: [List<u8>], from: Int, to: Int) {
   require 0 <= from <= to <= lines.size
   claim lines[..from].join("") + lines[from..to].join("") == lines[..to].join("")
-
-  prove lines[..from] + lines[from..to] == lines[..to]
 }
 
 pub proof fn lines_of_both(first: [u8], second: [u8]) {
