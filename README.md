@@ -45,20 +45,22 @@ It doesn't know your files' languages, so take care with two things:
 | `passages status` | Lists the copies and what needs attention |
 | `passages show setup` | Compares the copies with the agreed wording |
 | `passages history setup` | Prints every wording that the passage has had |
+| `passages clashes setup` | Lists the lines and places where edits conflict |
+| `passages resolve setup a.md agreed` | Settles each clash with one answer, and keeps the other edits |
 | `passages choose setup guide.md` | Gives every copy the wording in that file, or at `guide.md:1` |
 | `passages keep setup` | Gives every copy the agreed wording |
 | `passages confirm setup` | Lets a return to an earlier wording spread, along with the edits made since |
 
 They can all run beside the watcher. Run them in the same top folder, or name it with `-C FOLDER`.
 The exit code is 1 if `status`, or a command that updates files, leaves something that needs
-attention, and 2 if the command couldn't be carried out.
+attention, or if `clashes` finds any. It's 2 if the command couldn't be carried out.
 
 ## What happens when
 
 | You | It |
 |-|-|
 | edit different lines in several copies | combines the edits, even on neighboring lines |
-| edit the same line differently | stops that passage, and lists the conflict until you `choose` or `keep` |
+| edit the same line differently | stops that passage, and lists the conflict until you `resolve`, `choose` or `keep` |
 | save an old editor buffer with a new edit in it | keeps your edit and the changes that the buffer missed |
 | save a copy with an earlier wording | leaves that copy alone until you `confirm` or `keep` |
 | make every copy the same, as a checkout or a pull does | takes that wording as it is, and changes no file |
@@ -83,6 +85,50 @@ The wordings are remembered in `.passages/`, which keeps itself out of git. Link
 backups, patches, `.git` and `node_modules` are passed over, and so is what the top folder's
 `.gitignore` lists. A `!` rule in that can't bring the others back. A `.passagesignore` there takes
 the same patterns, and has the last word.
+
+## Settling a conflict
+
+A *clash* is one line that edits change or delete differently, or one place where they add different
+lines. An old buffer counts only for what it edited, and can clash with a change that has already
+spread. A copy that's waiting takes no part. `passages clashes setup` lists them as the files are now:
+
+    Clash 1
+    agreed:
+      Install Node 18.
+    a.md:2, c.md:2:
+      Install Node 20.
+    b.md:2:
+      Install Node 22.
+
+    Clash 2
+    agreed: nothing
+    a.md:2:
+      Sign in.
+    b.md:2:
+      Run the smoke tests.
+
+Give `resolve` one answer for each, in order. `passages resolve setup b.md a.md,b.md` takes Node 22
+and both last steps. An answer is `agreed`, or a copy that's listed in that clash, as `b.md` or
+`b.md:2`. Names that are joined by commas put those versions one after another, each distinct one
+once. An answer that's a copy's whole name isn't split, and `./agreed` names a file.
+
+The result has your answers and every edit that didn't clash, even one that was saved after the
+passage stopped. Every copy that isn't waiting gets it, and the history has what it replaced. A later
+`confirm` counts it as an edit made since.
+
+If the passage is stopped and there are no clashes, `resolve` with no answers takes in the edits.
+That happens once you've removed them by hand, and now and then when three or more edits meet at
+neighboring lines.
+
+It's refused, and changes nothing, if the passage isn't stopped, the number of answers is wrong, a
+name isn't in its clash or has several versions there, the result would be blank, or a file that had
+a copy is being left alone.
+
+**Some conflicts can't be pinned to lines.** That's so if one edit moves a line that another deletes,
+rewords or moves somewhere else, or if the edits together delete every line. Then the whole passage
+is one clash, whose versions are the copies' whole wordings. So your answer keeps only the edits in
+the versions that it names, and naming an old buffer undoes the changes that it missed. To keep the
+rest, take back the move or a deletion by hand, and list the clashes again.
 
 ## Old buffers
 
@@ -136,7 +182,7 @@ a panic, and take the standard library and the disk at their word.
 - A draft is made or removed only once its folder has been locked. That the lock lasts until the
   drafts are finished with, and keeps out a run on another top folder, is only tested. A test looks
   at the lock before each file operation of an update, a failed update and a cleanup.
-- `status`, `show` and `history` change no file.
+- `status`, `show`, `history` and `clashes` change no file.
 
 **What spreads**
 
@@ -148,7 +194,8 @@ a panic, and take the standard library and the disk at their word.
   all taken in, and every copy that isn't waiting has the result or is picked to get it. A lone edit
   of the agreed wording is taken in just as it is.
 - While a passage is stopped, its wording stays and none of its copies is written. It goes on only
-  if you `choose` or `keep`, or make every copy the same, even by deleting those that differ.
+  if you `resolve`, `choose` or `keep`, or make every copy the same, even by deleting those that
+  differ.
 - A copy waits if it's saved with a wording from the history, other than the agreed one or the last
   that it had, or if it's emptied after it has been in step. A waiting copy is left out of every
   edit, and isn't written over, until you decide or what it says is agreed. So it can't change the
@@ -160,13 +207,30 @@ a panic, and take the standard library and the disk at their word.
   or didn't look at it. In a file whose count has changed, no copy is taken for an edit. So nor is
   one that's marked where a copy was found gone. Telling which files were left alone or not looked
   at, and knowing a copy that comes back as it was, are only tested.
-- `choose` and `keep` pick every copy that differs. No other command chooses or confirms.
+- `choose` and `keep` pick every copy that differs. No other command chooses, and only `confirm`
+  confirms and only `resolve` resolves.
 - `confirm` is accepted exactly when the passage isn't stopped, some copies went back, all to one
   wording, and that combines with the edits since the last return that was noted. The result is
   agreed, and has every line that's new since then. Every copy that isn't emptied or new has it, or
   is picked to get it.
-- Unless the passage is stopped, every return is noted. That it's noted with what was agreed at the
-  time, and that the last one noted is the latest, are only tested.
+- Every return is noted, even while the passage is stopped. That it's noted with what was agreed at
+  the time, and that the last one noted is the latest, are only tested.
+
+**Resolving**
+
+- The agreed wording is cut into places, which together are the whole of it. They're worked out from
+  the edited copies alone, so a waiting copy has no say.
+- A place is a clash if two of its versions differ. The result has, at each clash, the versions that
+  you named, in your order and each once. Any other place has the version that its editors share, or
+  is as it was if it has none.
+- That each edit is found and put at the right place, an old buffer's clash with what has spread, and
+  telling when a conflict can't be pinned, are only tested. The tests compare them with models that
+  know which lines were really edited.
+- `resolve` is accepted only for a stopped passage, with one answer for each clash, and each name
+  standing for one version there. Splitting an answer at its commas, matching a name to a copy, and
+  that good answers aren't refused, are only tested.
+- The result is agreed, unless it's blank. Every copy that wasn't waiting has it, or is picked to get
+  it. A waiting copy isn't picked, and goes on waiting unless it already has that very wording.
 
 **Combining edits**
 
