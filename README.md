@@ -262,7 +262,8 @@ a panic, and take the standard library and the disk at their word.
 **Checked as it runs**
 
 - Each reworded copy is checked to have no marker in it, and to read back as the agreed wording.
-- Each combined wording is checked for a doubled or brought-back line, which makes it a conflict.
+- Each wording that a round or `confirm` combines is checked for a doubled or brought-back line,
+  which makes it a conflict. `resolve` looks for conflicting moves instead, which is only tested.
 - The diff's matches are checked to be in order, and the program stops if they aren't.
 
 **Only tested**
