@@ -1,11 +1,12 @@
 # Notes
 
 ## Open questions
-- **If one edit moves a line and another rewords it, is that a clash at that line?** It's taken to be
-  a conflict that can't be pinned, so the whole passage is one clash. Otherwise the copy that moved
-  the line would seem to have deleted it, and any other answer would leave it in both places.
-- **When the whole passage is one clash, what's an old buffer's version?** It's the wording in its
-  file, as for `choose`. So naming it undoes the changes that it missed, as the listing shows.
+- **May `.passages` keep a digest of each forgotten line?** It does, since otherwise an old buffer
+  would spread the secret again, against rules 4 and 7. The line can't be read from its digest, but
+  someone with a backup could check a guess at it. That matters for a short password.
+- **If an old buffer brings a forgotten line back along with an edit of its own, should that save go
+  in the history?** It does, under a new number, as every edit that's taken in does (rule 6). So the
+  line is in `.passages` again until that wording is forgotten too.
 
 ## Rules that must always hold
 1. My text outside the markers is never changed.
@@ -24,6 +25,9 @@
 12. Resolving keeps every edit that didn't clash, and puts at each clash exactly what I named.
 13. Resolving never spreads or overwrites a waiting copy.
 14. Listing the clashes changes nothing.
+15. Forgetting removes the wordings that I named, and every other wording stays in the history under
+    its number.
+16. Forgetting changes no document.
 
 ## Other rules
 - If an old buffer fits several earlier wordings, it's taken to be from the one with the fewest
@@ -75,11 +79,21 @@
 - An old buffer's clash with a change that has spread is listed even if a fresh edit agrees with it.
 - Where lines have been deleted, each one that an old buffer rewords is a clash. But if copies that
   were edited from different wordings write there, all that they write is at one place.
+- If one edit moves a line and another rewords it, the whole passage is one clash.
+- When the whole passage is one clash, an old buffer's version is the wording in its file, as for
+  `choose`. So naming it undoes the changes that it missed.
 - If a line is moved to where another edit adds one, that place is a clash. The line has still gone
   from where it was, so an answer that leaves it out drops it.
 - An answer isn't split if it's the whole name of any copy of the passage, even one that isn't in
   that clash. A file's name stands for those of its copies that are in the clash.
 - A passage that isn't stopped has no clashes, even if its first copies differ.
+- `forget` goes by the history and the agreed wording as `history` prints them. It takes in no edit,
+  notes no return and finds no copy gone. It works while the passage is stopped.
+- A forgotten wording still counts as an earlier one. A copy that goes back to it waits, and one that
+  was cut with it is brought up to date. Writing over such a copy doesn't put it back in the history.
+  If it comes to be agreed again, it gets a new number.
+- A forgotten line's words are known only while some copy has that line. Otherwise a wording that
+  had it counts as nearer to a save only if it's nearer in whole lines.
 - A copy is known by its file's path. After a rename it counts as new, so if it was edited in the
   same moment it has to be chosen. Empty markers that take the place of a copy in one save count as
   emptied, unless the save changes how many copies the file has. Then they're filled in, apart from
