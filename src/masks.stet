@@ -1,0 +1,47 @@
+// Stands a digest in for a line that has to be forgotten. The line can't be read from its mask, but
+// it's recognized if a copy has it again.
+import codec
+import sha256
+import ./wording { Wording, lines_of }
+
+// No line of a copy's wording ends so, since a file's line endings are no part of that.
+const mask_ending = "\r\n"
+
+pub fn is_mask(line: [u8]) -> Bool { line.ends_with(mask_ending) }
+
+pub fn has_mask(wording: Wording) -> Bool { wording.contains(mask_ending) }
+
+fn mask_of(line: [u8]) -> List<u8> { concat([codec.hex(sha256.sha256(line)[..16]), mask_ending]) }
+
+// Lines to replace, wherever they are in a wording.
+pub type Swaps { by_line: Map<List<u8>, List<u8>> }
+
+// Masks the lines that `forgotten` have and `kept` don't.
+pub fn Swaps.masking(forgotten: [Wording], kept: [Wording]) -> Swaps {
+  var by_line = Map<List<u8>, List<u8>>()
+  kept_lines = distinct_lines(kept)
+  for line in distinct_lines(forgotten) {
+    if not is_mask(line) and not kept_lines.has(line) { by_line[line] = mask_of(line) }
+  }
+
+  Swaps { by_line }
+}
+
+// Puts the lines of `known` back in place of their masks.
+pub fn Swaps.unmasking(known: [Wording]) -> Swaps {
+  var by_line = Map<List<u8>, List<u8>>()
+  for line in distinct_lines(known) { by_line[mask_of(line)] = line }
+  Swaps { by_line }
+}
+
+pub fn Swaps.apply(self, wording: Wording) -> Wording {
+  var swapped = Wording()
+  for line in lines_of(wording) { swapped.extend(@by_line.get(line) else line) }
+  swapped
+}
+
+fn distinct_lines(wordings: [Wording]) -> Set<[u8]> {
+  var lines = Set<[u8]>()
+  for wording in wordings { lines.extend(lines_of(wording)) }
+  lines
+}
