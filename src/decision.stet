@@ -63,6 +63,37 @@ pub fn Answer.apply(self, edit passage: Passage, copies: [Sighting]) {
   }
 }
 
+// Forgets all of the wordings that have these numbers in the history, or none of them.
+pub fn forget(edit passage: Passage, numbers: [Int], copies: [Sighting]) {
+  if numbers.is_empty() {
+    fail Mistake { message: "give the number of each wording to forget" }
+  }
+
+  listed = passage.listed()
+  var named = Map<Wording, Int>()
+  for number in numbers {
+    if not (1 <= number <= listed.size) {
+      fail Mistake { message: "there's no wording {number} in its history" }
+    }
+
+    wording = listed[number - 1]
+      else fail Mistake { message: "wording {number} is already forgotten" }
+    if passage.agreed == wording {
+      fail Mistake { message: "wording {number} is the agreed one" }
+    }
+
+    named[wording] = number
+  }
+
+  in_use =
+    copies.filter_map(seen => "{report.place(seen)} has wording {try named.get(seen.wording)}")
+  if not in_use.is_empty() {
+    fail Mistake { message: "a copy has to be changed first: {in_use.join(", ")}" }
+  }
+
+  passage.forget(numbers)
+}
+
 fn wording_at(place: Str, copies: [Sighting]) -> Wording {
   named = copies.filter(seen => is_named(seen, place))
   first = named.first() else fail Mistake { message: "there's no readable copy of it at {place}" }

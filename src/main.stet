@@ -51,6 +51,7 @@ type Command =
   | choose(label: Text, file: Text)  // give every copy the wording in FILE, or in FILE:LINE
   | keep(label: Text)  // give every copy the agreed wording
   | confirm(label: Text)  // let a return to an earlier wording spread
+  | forget(label: Text, numbers: List<Int>)  // remove the wordings with those numbers in history
 
 // How long an update that's under way has to finish, after a signal.
 const grace = 10s
@@ -98,6 +99,15 @@ fn history(memory: Memory, label: Str) -> u8 {
   0
 }
 
+fn forget(folder: io.Folder, label: Str, numbers: [Int]) -> u8 {
+  Round.forget(folder, label, numbers)
+  for number in Set.of(numbers).keys().sorted() {
+    Console.print("{label}: forgot wording {number}")
+  }
+
+  0
+}
+
 fn run(top: Path, command: Command) -> u8 {
   // The commands that only look change nothing.
   claim if command is :status | :show(_) | :history(_) | :clashes(_) {
@@ -124,6 +134,7 @@ fn run(top: Path, command: Command) -> u8 {
     :choose(label, file) => sync(folder, Decision { label, answer: :choose(file) })
     :keep(label) => sync(folder, Decision { label, answer: :keep })
     :confirm(label) => sync(folder, Decision { label, answer: :confirm })
+    :forget(label, numbers) => forget(folder, label, numbers)
   }
 }
 

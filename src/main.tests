@@ -1000,6 +1000,190 @@ test "resolve and another command at once act as if one ran after the other" wit
   })
 }
 
+const secret = "sk-live-4242"
+
+fn setup(node: Int, token: Str) -> Text { "Install Node {node}./Set TOKEN to {token}./Run make./" }
+
+fn memory_has(text: Str) -> Bool {
+  disk_contents()
+    .any((name, contents) => name.starts_with(".passages/") and contents.contains(text))
+}
+
+const history_without_secret = """
+  Wording 1:
+    Install Node 18.
+    Set TOKEN to your token.
+    Run make.
+
+  Wording 2 was forgotten.
+
+  Wording 3:
+    Install Node 18.
+    Set TOKEN to the one from the vault.
+    Run make.
+
+  Wording 4 was forgotten.
+
+  Wording 5, which is agreed:
+    Install Node 20.
+    Set TOKEN to the one from the vault.
+    Run make.
+
+  """
+
+fn refusal(message: Str) -> CommandResult {
+  CommandResult { exit_code: 2, stderr: "passages: {message}\n" }
+}
+
+test "forget removes the wordings that had a secret, and rewrites no document" with scenarios {
+  scenarios.run(main, autostart: false, () => {
+    (oldest, newest) = (setup(18, "your token"), setup(20, "the one from the vault"))
+    write_file("a.md", markdown("A", oldest))
+    write_file("b.md", markdown("B", oldest))
+    write_file("c.py", python(oldest))
+    expect run_command("sync") == CommandResult {}
+
+    write_file("a.md", markdown("A", setup(18, secret)))
+    expect run_command("sync") == CommandResult {
+      stdout: "setup: a.md was edited\nsetup: updated b.md\nsetup: updated c.py\n",
+    }
+
+    write_file("a.md", markdown("A", setup(18, "the one from the vault")))
+    write_file("b.md", markdown("B", setup(20, secret)))
+    updates = "setup: updated a.md\nsetup: updated b.md\nsetup: updated c.py\n"
+    expect run_command("sync")
+      == CommandResult { stdout: "setup: a.md was edited\nsetup: b.md was edited\n{updates}" }
+
+    in_step = document_contents()
+    expect run_command("forget setup 2 5") == refusal("wording 5 is the agreed one")
+    expect memory_has(secret)
+    expect run_command("forget setup 4 2 4")
+      == CommandResult { stdout: "setup: forgot wording 2\nsetup: forgot wording 4\n" }
+    expect not memory_has(secret)
+    expect run_command("history setup") == CommandResult { stdout: history_without_secret }
+    expect document_contents() == in_step
+
+    write_file("b.md", markdown("B", oldest))
+    gone_back = disk_contents()
+    expect run_command("forget setup 1")
+      == refusal("a copy has to be changed first: b.md:2 has wording 1")
+    expect disk_contents() == gone_back
+
+    last = "{newest}Sign in./"
+    write_file("b.md", markdown("B", last))
+    expect run_command("sync") == CommandResult {
+      stdout: "setup: b.md was edited\nsetup: updated a.md\nsetup: updated c.py\n",
+    }
+
+    expect read_file("a.md") == markdown("A", last) and read_file("b.md") == markdown("B", last)
+    expect read_file("c.py") == python(last)
+    expect run_command("history setup").stdout.contains("Wording 6, which is agreed:")
+  })
+}
+
+const leaked = "get node 18/run it with {secret}/"
+const mended = "get node 18/run it with your key/"
+
+// Wording 2 has the secret, and wording 3 is agreed. The history also has a blank wording before
+// them, which has no number.
+fn with_leak(scene: fn()) {
+  with_documents(() => {
+    write_file("docs/b.md", guide(""))
+    for wording in [first, leaked, mended] {
+      write_file("a.md", guide(wording))
+      expect run_command("sync").exit_code == 0
+    }
+
+    scene()
+  })
+}
+
+const forgot_the_leak = CommandResult { stdout: "setup: forgot wording 2\n" }
+
+test "a forget that's refused says why, and forgets nothing" with scenarios {
+  with_leak(() => {
+    expect run_command("forget setup 1").exit_code == 0
+    (contents, command, message) = each(
+      (guide(mended), "other 2", "no passage has had that label"),
+      (guide(mended), "setup", "give the number of each wording to forget"),
+      (guide(mended), "setup 2 4", "there's no wording 4 in its history"),
+      (guide(mended), "setup 0 2", "there's no wording 0 in its history"),
+      (guide(mended), "setup 2 -1", "there's no wording -1 in its history"),
+      (guide(mended), "setup 2 1", "wording 1 is already forgotten"),
+      (guide(mended), "setup 2 3", "wording 3 is the agreed one"),
+      (
+        guide(leaked) + "\n" + source(leaked),
+        "setup 2",
+        "a copy has to be changed first: a.md:2 has wording 2, a.md:8 has wording 2",
+      ),
+      (
+        "<!-- passage:begin setup -->\n",
+        "setup 2",
+        "a copy has to be put right first. a.md:1: left alone: this copy has no end marker",
+      ),
+    )
+    write_file("a.md", contents)
+    before = disk_contents()
+    expect run_command("forget {command}") == refusal(message)
+    expect run_command("forget setup 2 two").exit_code == 2
+    expect disk_contents() == before
+  })
+}
+
+test "forget leaves an edit, a new copy and a leftover draft for the next sync" with scenarios {
+  with_leak(() => {
+    write_file("a.md", guide("{mended}enjoy/"))
+    write_file("new.md", guide(""))
+    write_file(".passages-unfinished", "half a guide")
+    before = document_contents()
+    expect run_command("forget setup 2") == forgot_the_leak and document_contents() == before
+    expect not memory_has("enjoy")
+    expect run_command("sync").stdout.starts_with("setup: a.md was edited\n")
+    expect all_say("{mended}enjoy/") and not memory_has(secret)
+  })
+}
+
+test "forget works with no copies left, and beside a broken file that never had one"
+    with scenarios {
+  with_leak(() => {
+    for path in ["a.md", "docs/b.md", "src/c.c"] { remove_file(path) }
+    if each(true, false) { expect run_command("sync") == CommandResult {} }
+    write_file("other.md", "<!-- passage:begin other -->\n")
+    expect run_command("forget setup 2") == forgot_the_leak and not memory_has(secret)
+  })
+}
+
+test "a line goes once the last wording that has it is forgotten" with scenarios {
+  with_leak(() => {
+    for wording in ["get node 20/run it with {secret}/", "get node 20/"] {
+      write_file("a.md", guide(wording))
+      expect run_command("choose setup a.md").exit_code == 0
+    }
+
+    expect run_command("forget setup 2") == forgot_the_leak and memory_has(secret)
+    expect run_command("forget setup 4").exit_code == 0 and not memory_has(secret)
+  })
+}
+
+test "forget also removes the secret from what was noted about a waiting copy" with scenarios {
+  with_leak(() => {
+    path = each("a.md", "new.md")
+    for wording in [leaked, each(leaked, "{leaked}and more/")] {
+      write_file(path, guide(wording))
+      expect run_command("sync").exit_code == 1
+    }
+
+    write_file("a.md", guide(mended))
+    write_file("new.md", "")
+    expect run_command("forget setup 2") == forgot_the_leak and not memory_has(secret)
+    expect run_command("sync") == CommandResult {}
+  })
+}
+
+test "the help has forget" with scenarios {
+  with_documents(() => { expect run_command("--help").stdout.contains("forget") })
+}
+
 test "backups, other programs' folders and ignored files are left out" with scenarios {
   with_agreed_documents(() => {
     ignored = ["a.md~", "docs/#b.md#", "a.md.orig", ".git/a.md", "site/a.html", "docs/v1/a.md"]

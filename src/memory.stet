@@ -28,6 +28,13 @@ pub fn Memory.files(self) -> Set<Text> {
   files
 }
 
+// What may be saved of it.
+pub fn Memory.concealed(self) -> Memory {
+  var concealed = copy self
+  for _, edit passage in concealed.passages { passage.conceal() }
+  concealed
+}
+
 pub data Damaged {}
 
 pub Damaged is Shown {

@@ -1,7 +1,10 @@
 // The rules for one passage: what its copies should say, and which of them may be rewritten.
+part forgetting
+
 import bytes { Bytes }
 import ./clashes { EditedCopy, Place }
 import ./edits { Edit, all_combined, combine_edits, harms_no_line }
+import ./masks { Swaps }
 import ./merge
 import ./returns { Return, Waiting }
 import ./trail { Sighting, Trail, Trails }
@@ -10,7 +13,8 @@ import ./wording { Wording, is_blank, is_whole, lines_in }
 pub type Passage {
   // It's none until the copies first agree.
   pub readonly agreed: Wording? = none,
-  // Each wording that was ever agreed, taken in or written over, once, with the oldest first.
+  // Each wording that was ever agreed, taken in or written over, with the oldest first. One is
+  // there a second time only if it was agreed again after it had been forgotten.
   pub readonly history: List<Wording> = [],
   // A conflict stays even if one side of it goes away, unless all the copies left are the same.
   pub readonly is_stopped: Bool = false,
@@ -19,11 +23,18 @@ pub type Passage {
   gone: Trails = Map(),
   // The copies that are waiting to be confirmed, in the order in which they went back.
   returns: List<Return> = [],
+  // The positions in the history of the wordings that have been forgotten.
+  pub readonly forgotten: Set<Size> = Set(),
 }
+  claim every at in @forgotten { at < @history.size }
   // Only the agreed wording is ever written to a copy, so no copy is ever emptied.
   claim if @agreed is some(wording) { not is_blank(wording) }
   // Every agreed wording is in the history, and stays there, so a return to one is never new.
   claim if @agreed is some(wording) { @history.has(wording) }
+  // It isn't a forgotten one.
+  claim if @agreed is some(wording) {
+    any at in 0..@history.size { @history[at] == wording and not @forgotten.has(at) }
+  }
   claim every method {
     every wording in old @history { @history.has(wording) }
   }
@@ -743,7 +754,9 @@ fn Passage.with_return_to(self, wording: Wording) -> Wording? {
 fn Passage.agree(edit self, wording: Wording) {
   proved require not is_blank(wording)
 
-  _ = @remember(wording)
+  // A forgotten wording's number isn't used again, even for the same text.
+  latest = @history.find_last_where(other => other == wording)
+  if latest is not some(at) or @forgotten.has(at) { @history.push(wording) }
   @agreed = wording
 }
 

@@ -5,7 +5,7 @@ import ./clashes { Place }
 import ./passage { Passage, Standing }
 import ./survey { Problem }
 import ./trail { Sighting }
-import ./wording { Wording, is_blank, lines_of, without_ending }
+import ./wording { Wording, lines_of, without_ending }
 
 // Files' names and contents mustn't be able to control the terminal.
 pub fn printable(text: Str) -> Text {
@@ -126,9 +126,13 @@ fn version(names: Str, wording: Wording) -> Text {
 
 pub fn history(passage: Passage) -> Text {
   var sections = List<Text>()
-  for index, wording in passage.history.filter(wording => not is_blank(wording)) {
-    remark = if passage.agreed == wording { ", which is agreed" } else { "" }
-    sections.push("Wording {index + 1}{remark}:\n{quoted(wording)}")
+  for index, entry in passage.listed() {
+    if entry is some(wording) {
+      remark = if passage.agreed == wording { ", which is agreed" } else { "" }
+      sections.push("Wording {index + 1}{remark}:\n{quoted(wording)}")
+    } else {
+      sections.push("Wording {index + 1} was forgotten.")
+    }
   }
 
   sections.join("\n\n")

@@ -1,7 +1,7 @@
 // One round of work: read the files, decide, and update the copies that are behind.
 import io
 import tasks
-import ./decision { Decision, Mistake }
+import ./decision { Decision, Mistake, forget }
 import ./document { Document, MarkedCopy }
 import ./drafts
 import ./memory { Memory }
@@ -52,9 +52,26 @@ pub fn Round.preview(folder: io.Folder) -> Round {
   Round.begin(folder, [""])
 }
 
-fn Round.begin(folder: io.Folder, paths: [Text]) -> Round {
+// Forgets some wordings of one passage. Any edits are left for the next round.
+pub fn Round.forget(folder: io.Folder, label: Str, numbers: [Int]) {
+  _lock = folder.lock()
+  var round = Round.read(folder, [""])
+  edit passage = round.memory.passages.get(label)
+    else fail Mistake { message: "no passage has had that label" }
+  forget(edit passage, numbers, round.survey.passages().get(label) else [])
+
+  // That copy may have one of these wordings.
+  check_none_is_left_alone(passage, round.survey.problems)
+  round.save(folder)
+}
+
+fn Round.read(folder: io.Folder, paths: [Text]) -> Round {
   saved = Memory.load(folder)
-  var round = Round { survey: Survey.of(folder, paths, saved.files()), memory: saved, saved }
+  Round { survey: Survey.of(folder, paths, saved.files()), memory: saved, saved }
+}
+
+fn Round.begin(folder: io.Folder, paths: [Text]) -> Round {
+  var round = Round.read(folder, paths)
   round.take_roll()
   round.reconcile()
   round
@@ -133,6 +150,12 @@ fn problem_hiding(passage: Passage, problems: [Problem]) -> read Problem? {
   problems.first_where(problem => passage.was_seen_in(problem.path))
 }
 
+fn check_none_is_left_alone(passage: Passage, problems: [Problem]) {
+  if problem_hiding(passage, problems) is some(problem) {
+    fail Mistake { message: "a copy has to be put right first. {report.problem(problem)}" }
+  }
+}
+
 pub fn Round.copies_of(self, label: Str) -> List<Sighting> {
   @survey.passages().get(label) else fail Mistake { message: "no readable copy has that label" }
 }
@@ -146,10 +169,7 @@ fn Round.decide(edit self, decision: Decision) {
   edit passage = @memory.passages[decision.label]
 
   // A copy that the decision missed would bring its edit back later, and undo it.
-  if problem_hiding(passage, @survey.problems) is some(problem) {
-    fail Mistake { message: "a copy has to be put right first. {report.problem(problem)}" }
-  }
-
+  check_none_is_left_alone(passage, @survey.problems)
   decision.answer.apply(edit passage, copies)
 }
 
@@ -208,8 +228,9 @@ spec fn may_be_replaced(memory: Memory, label: Str, wording: Wording) -> Bool {
 }
 
 fn Round.save(edit self, folder: io.Folder) {
-  @memory.save(folder, @saved)
-  @saved = @memory
+  concealed = @memory.concealed()
+  concealed.save(folder, @saved)
+  @saved = concealed
 }
 
 data Update { label: Text, seen: Sighting }
