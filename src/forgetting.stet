@@ -1,5 +1,6 @@
 // A forgotten wording keeps its place in the history, so that no number or trail changes. What goes
-// is the text of the lines that no other wording has, each of which is saved as a mask.
+// is the text of the lines that no other wording has, each of which is saved as a mask. A round
+// puts back those that a copy has again, so that it recognizes an old buffer by the usual rules.
 part of passage
 
 // The history as the writer is shown it, from number 1 up. A forgotten wording is none.
@@ -35,6 +36,14 @@ pub fn Passage.conceal(edit self) {
   }
 
   @swap_lines(Swaps.masking(forgotten, kept))
+}
+
+// Undoes `conceal` for the lines that these copies have.
+pub fn Passage.recall(edit self, copies: [Sighting]) {
+  if @forgotten.is_empty() { return }
+
+  changed = copies.filter(seen => @agreed != seen.wording).map(seen => copy seen.wording)
+  @swap_lines(Swaps.unmasking(changed))
 }
 
 fn Passage.swap_lines(edit self, swaps: Swaps) {

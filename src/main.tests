@@ -1180,6 +1180,112 @@ test "forget also removes the secret from what was noted about a waiting copy" w
   })
 }
 
+fn with_forgotten_leak(scene: fn()) {
+  with_leak(() => {
+    expect run_command("forget setup 2") == forgot_the_leak
+    scene()
+  })
+}
+
+test "going back to a forgotten wording waits, and neither that nor keep remembers it again"
+    with scenarios {
+  with_forgotten_leak(() => {
+    history = run_command("history setup")
+    path = each("a.md", "docs/b.md", "new.md")
+    write_file(path, guide(leaked))
+    for _ in 0..2 {
+      expect run_command("sync").stdout.contains("{path}:2  went back to an earlier wording")
+      expect read_file("src/c.c") == source(mended) and not memory_has(secret)
+    }
+
+    expect run_command("keep setup").exit_code == 0 and all_say(mended)
+    expect run_command("history setup") == history and not memory_has(secret)
+  })
+}
+
+test "a forgotten wording that's agreed again gets a new number, and can be forgotten again"
+    with scenarios {
+  with_forgotten_leak(() => {
+    command = each("confirm setup", "choose setup a.md", "sync")
+    if command == "sync" { check_out(leaked) } else { write_file("a.md", guide(leaked)) }
+    expect run_command(command).exit_code == 0 and all_say(leaked)
+    expect run_command("sync") == CommandResult {}
+    history = run_command("history setup").stdout
+    expect history.contains("Wording 2 was forgotten.") and history.count("Wording") == 4
+    expect history.ends_with("Wording 4, which is agreed:\n  get node 18\n  run it with {secret}\n")
+
+    write_file("a.md", guide(mended))
+    expect run_command("confirm setup").exit_code == 0 and all_say(mended)
+    expect run_command("forget setup 4").exit_code == 0 and not memory_has(secret)
+  })
+}
+
+test "an old buffer of a forgotten wording spreads its edit, and not the secret" with scenarios {
+  with_leak(() => {
+    is_saved_first = each(true, false)
+    if is_saved_first { write_file("docs/b.md", guide(leaked.replace("18", "20"))) }
+    expect run_command("forget setup 2") == forgot_the_leak
+    if not is_saved_first { write_file("docs/b.md", guide(leaked.replace("18", "20"))) }
+    expect run_command("sync").stdout.starts_with("setup: docs/b.md was edited in an old buffer")
+    expect all_say(mended.replace("18", "20"))
+    expect run_command("forget setup 4").exit_code == 0 and not memory_has(secret)
+  })
+}
+
+test "a copy that's waiting with the secret in another wording goes on waiting" with scenarios {
+  with_leak(() => {
+    path = each("a.md", "new.md")
+    for wording in [leaked, "{leaked}and more/"] {
+      write_file(path, guide(wording))
+      expect run_command("sync").exit_code == 1
+    }
+
+    listing = run_command("sync")
+    expect run_command("forget setup 2") == forgot_the_leak
+    expect run_command("sync") == listing and not memory_has(secret)
+  })
+}
+
+test "a copy that was cut with a forgotten wording is brought up to date" with scenarios {
+  with_agreed_documents(() => {
+    write_file("a.md", guide(leaked))
+    expect run_command("sync").exit_code == 0
+    remove_file("docs/b.md")
+    write_file("a.md", guide(mended))
+    expect run_command("sync").exit_code == 0
+    expect run_command("forget setup 2") == forgot_the_leak
+    write_file("docs/b.md", guide(leaked))
+    expect run_command("sync") == CommandResult { stdout: "setup: updated docs/b.md\n" }
+    expect all_say(mended) and not memory_has(secret)
+  })
+}
+
+test "confirm keeps the edits since a return, if what was agreed then is forgotten" with scenarios {
+  with_agreed_documents(() => {
+    write_file("a.md", guide("{first}{secret}/"))
+    expect run_command("sync").exit_code == 0
+    write_file("docs/b.md", guide(first))
+    write_file("a.md", guide("get node 20/run it/"))
+    expect run_command("sync").exit_code == 1
+    expect run_command("forget setup 2") == forgot_the_leak and not memory_has(secret)
+    expect run_command("confirm setup").exit_code == 0 and all_say("get node 20/run it/")
+  })
+}
+
+test "a stopped passage has the same clashes after a forget" with scenarios {
+  with_leak(() => {
+    write_file("a.md", guide(mended.replace("18", "20")))
+    write_file("docs/b.md", guide(leaked.replace("18", "22")))
+    expect run_command("sync").exit_code == 1
+    listing = run_command("clashes setup")
+    expect run_command("forget setup 2") == forgot_the_leak
+    expect run_command("sync").exit_code == 1 and not memory_has(secret)
+    expect run_command("clashes setup") == listing
+    expect run_command("resolve setup docs/b.md").exit_code == 0
+    expect all_say(mended.replace("18", "22"))
+  })
+}
+
 test "the help has forget" with scenarios {
   with_documents(() => { expect run_command("--help").stdout.contains("forget") })
 }

@@ -72,9 +72,16 @@ fn Round.read(folder: io.Folder, paths: [Text]) -> Round {
 
 fn Round.begin(folder: io.Folder, paths: [Text]) -> Round {
   var round = Round.read(folder, paths)
+  round.recall()
   round.take_roll()
   round.reconcile()
   round
+}
+
+fn Round.recall(edit self) {
+  for label, copies in @survey.passages() {
+    if edit @memory.passages.get(label) is some(passage) { passage.recall(copies) }
+  }
 }
 
 fn Round.take_roll(edit self) {
