@@ -2,6 +2,7 @@
 // it's recognized if a copy has it again.
 import codec
 import sha256
+import ./merge
 import ./wording { Wording, lines_of }
 
 // No line of a copy's wording ends so, since a file's line endings are no part of that.
@@ -12,6 +13,21 @@ pub fn is_mask(line: [u8]) -> Bool { line.ends_with(mask_ending) }
 pub fn has_mask(wording: Wording) -> Bool { wording.contains(mask_ending) }
 
 fn mask_of(line: [u8]) -> List<u8> { concat([codec.hex(sha256.sha256(line)[..16]), mask_ending]) }
+
+// For comparing words. Each masked line is taken to say what `agreed` has in its place, so that it
+// makes a save no nearer to one of the two than to the other.
+pub fn filled_in(wording: Wording, agreed: Wording) -> Wording {
+  if not has_mask(wording) { return wording }
+
+  (lines, agreed_lines) = (lines_of(wording), lines_of(agreed))
+  slots = merge.slots(lines, agreed_lines)
+  var filled = Wording()
+  for at, line in lines {
+    if is_mask(line) { filled.extend(slots[2 * at + 1].join("")) } else { filled.extend(line) }
+  }
+
+  filled
+}
 
 // Lines to replace, wherever they are in a wording.
 pub type Swaps { by_line: Map<List<u8>, List<u8>> }

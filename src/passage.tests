@@ -26,6 +26,7 @@ fn Desk.leave_last_alone(edit self) {
 }
 
 fn Desk.sync(edit self) {
+  @passage.recall(@copies)
   @passage.take_roll(@copies, unchecked: @left_alone)
   @passage.reconcile(@copies, are_all_seen: true)
   for at in @passage.due_for_update(@copies) {
@@ -836,4 +837,63 @@ test "resolving puts the answer at each line that was touched differently, and k
 
   desk.resolve(answers.map(answer => answer[..]))
   expect desk.all_say("{expected}done/")
+}
+
+// Makes the passage as it would be read from the disk after these wordings were forgotten.
+fn Desk.forget(edit self, numbers: [Int]) {
+  @passage.forget(numbers)
+  @passage.conceal()
+}
+
+const leaked = "get node 18/set the token to sk-live-4242 and then restart the server/"
+
+test "a reloaded buffer may edit what took a forgotten line's place, or delete it" {
+  (after, saved) = each(
+    ("get node 18/use the key from the vault/", "get node 18/use the key from the safe/"),
+    ("get node 18/use the key from the vault/", "get node 18/ask Ann/"),
+    ("get node 18/use the key from the vault/", "get node 18/"),
+    ("get node 18/", "get node 18/ask Ann/"),
+    ("get node 18/step a 1/step b 1/step c 1/", "get node 18/step a 2/step b 2/step c 2/"),
+  )
+  var desk = Desk([leaked, leaked])
+  desk.save(0, after)
+  desk.forget([1])
+  desk.save(1, saved)
+  expect desk.all_say(saved)
+}
+
+test "an old buffer that edits a forgotten line doesn't undo a change to another" {
+  var desk = Desk([leaked, leaked])
+  agreed = "get node 20/set the token to yours and then restart the server/"
+  desk.save(0, agreed)
+  desk.forget([1])
+  saved = each(leaked.replace("4242", "4343"), "get node 18/")
+  desk.save(1, saved)
+  expect desk.passage.is_stopped and desk.texts() == [agreed, saved]
+}
+
+test "a waiting copy goes on waiting if its forgotten line is edited, and not if it's put right" {
+  var desk = Desk([leaked, leaked])
+  agreed = "get node {each(18, 20)}/set the token to yours and then restart the server/"
+  desk.save(0, agreed)
+  at = each(0, 1)
+  desk.save(at, leaked)
+  desk.forget([1])
+  if each(true, false) {
+    desk.save(at, leaked.replace("server", "app"))
+    expect desk.standings()[at] is :returned and desk.texts()[1 - at] == agreed
+  } else {
+    desk.save(at, "{agreed}sign in/")
+    expect desk.all_say("{agreed}sign in/")
+  }
+}
+
+test "a return that conflicts with an edit of a forgotten line isn't confirmed" {
+  earlier = each("get node 18/", "get node 18/set the token/")
+  var desk = Desk([earlier, earlier, earlier])
+  desk.save(0, leaked)
+  desk.save(1, earlier)
+  desk.save(0, leaked.replace("sk-live-4242", "yours"))
+  desk.forget([2])
+  expect desk.passage.confirm(desk.copies) fails :overtaken
 }

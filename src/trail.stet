@@ -1,4 +1,5 @@
 // What's remembered about each copy, and how it's found again after its file changes.
+import ./masks { filled_in, has_mask }
 import ./merge
 import ./old_buffer
 import ./wording { Wording, distance, has_words, is_blank, line_distance, lines_in, lines_of }
@@ -86,7 +87,9 @@ pub fn Trail.base_of(self, history: [Wording], agreed: Wording, edited: Wording)
   // Any other save that's nearest to the latest wording is an edit of that.
   claim if old_buffer.opened_at(held, agreed, edited) is none
       and @unconfirmed is none
-      and every other in held { distance(held[0], edited) <= distance(other, edited) } {
+      and every other in held {
+        distance(filled_in(held[0], agreed), edited) <= distance(filled_in(other, agreed), edited)
+      } {
     result == held[0]
   }
 
@@ -94,15 +97,23 @@ pub fn Trail.base_of(self, history: [Wording], agreed: Wording, edited: Wording)
   if @unconfirmed == edited { return none }
 
   base = old_buffer.opened_at(newest_first, agreed, edited)
-    else newest_first.min_by(wording => distance(wording, edited))
+    else newest_first.min_by(wording => distance(filled_in(wording, agreed), edited))
     else panic("the copy has held a wording")
-  if @unconfirmed is some(waiting) and distance(waiting, edited) < distance(base, edited) {
-    return none
-  }
+  if @unconfirmed is some(waiting) and is_further_edit(waiting, base, edited) { return none }
 
   latest = newest_first[0]
   if base == latest or not shares_a_change(base, latest, edited) { return base }
   if keeps_every_change(base, latest, edited) { latest } else { none }
+}
+
+// Whether `edited` is nearer to the wording that's waiting than to `base`. Only whole lines can be
+// compared with a forgotten one, and then a tie may be an edit of that line.
+fn is_further_edit(waiting: Wording, base: Wording, edited: Wording) -> Bool {
+  if has_mask(waiting) or has_mask(base) {
+    line_distance(waiting, edited) <= line_distance(base, edited)
+  } else {
+    distance(waiting, edited) < distance(base, edited)
+  }
 }
 
 // It does if a shortest way from `base` to `edited` goes through `latest`.
