@@ -1286,6 +1286,38 @@ test "a stopped passage has the same clashes after a forget" with scenarios {
   })
 }
 
+test "whatever fails during forget, it's done entirely or not at all" with scenarios {
+  with_leak(() => {
+    (history, before) = (run_command("history setup"), document_contents())
+    result = simulate(() => run_command("forget setup 1 2"))
+    power_loss()
+    if run_command("history setup") == history {
+      expect result.exit_code != 0 and run_command("forget setup 1 2").exit_code == 0
+    }
+
+    expect run_command("history setup").stdout
+      .starts_with("Wording 1 was forgotten.\n\nWording 2 was forgotten.\n\nWording 3, which")
+    expect not memory_has(secret) and document_contents() == before
+  })
+}
+
+test "the secret doesn't stay in a file that an interrupted save left in .passages" with scenarios {
+  with_leak(() => {
+    write_file("a.md", guide("{mended}enjoy/"))
+    _ = simulate(() => run_command("sync"))
+    expect run_command("forget setup 2") == forgot_the_leak
+    power_loss()
+    expect not memory_has(secret)
+  })
+}
+
+test "forget and another command at once act as if one ran after the other" with scenarios {
+  with_leak(() => {
+    write_file("a.md", guide("{mended}enjoy/"))
+    check_concurrent("forget setup 2", each("sync", "forget setup 1", "forget setup 2"))
+  })
+}
+
 test "the help has forget" with scenarios {
   with_documents(() => { expect run_command("--help").stdout.contains("forget") })
 }
@@ -1398,6 +1430,20 @@ test "a conflict can be listed and resolved beside the watcher" with scenarios {
     // An editor still has the version that lost, and its next edit doesn't bring that back.
     save_and_wait("a.md", guide("get node 20/run it/enjoy/"))
     expect all_say("get node 22/run it twice/enjoy/")
+  })
+}
+
+test "the watcher doesn't bring back what's forgotten beside it" with scenarios {
+  with_watcher(_ => {
+    for wording in [leaked, mended] { save_and_wait("a.md", guide(wording)) }
+    write_file("docs/b.md", guide("{mended}enjoy/"))
+    wait(20ms * each(0..20))
+    expect run_command("forget setup 2") == forgot_the_leak
+    wait(1s)
+    expect all_say("{mended}enjoy/") and not memory_has(secret)
+
+    save_and_wait("src/c.c", source(leaked))
+    expect read_file("a.md") == guide("{mended}enjoy/") and not memory_has(secret)
   })
 }
 

@@ -872,6 +872,32 @@ test "an old buffer that edits a forgotten line doesn't undo a change to another
   expect desk.passage.is_stopped and desk.texts() == [agreed, saved]
 }
 
+test "an old buffer that lacks a forgotten line keeps the changes that it missed" {
+  var desk = Desk(["a 1/b 1/the secret/", "a 1/b 1/the secret/"])
+  desk.save(0, "a 2/b 1/")
+  desk.forget([1])
+  desk.save(1, "a 1/b 2/")
+  expect desk.all_say("a 2/b 2/")
+}
+
+test "an old buffer's edits are combined as before, whichever earlier wording is forgotten" (
+  steps: Steps,
+) {
+  var desk = Desk(List.filled(3, written_by(steps, [])))
+  desk.save(0, written_by(steps, [:first]))
+  desk.save(0, written_by(steps, [:first, :second]))
+  earlier = List.filled_by(desk.passage.listed().size - 1, at => at + 1)
+  desk.forget(each(earlier.first_items(1), earlier.last_items(1), earlier[..]))
+
+  had_seen: List<Author> = if each(true, false) { [:first] } else { [] }
+  saved = written_by(steps, had_seen + [Author.last])
+  if saved == written_by(steps, had_seen) { return }
+
+  desk.save(2, saved)
+  if refills_a_gap(steps, had_seen) and desk.passage.is_stopped { return }
+  expect desk.all_say(written_by(steps, Author.all))
+}
+
 test "a waiting copy goes on waiting if its forgotten line is edited, and not if it's put right" {
   var desk = Desk([leaked, leaked])
   agreed = "get node {each(18, 20)}/set the token to yours and then restart the server/"
@@ -886,6 +912,15 @@ test "a waiting copy goes on waiting if its forgotten line is edited, and not if
     desk.save(at, "{agreed}sign in/")
     expect desk.all_say("{agreed}sign in/")
   }
+}
+
+test "a waiting copy that loses its forgotten line goes on waiting if it's nearer in whole lines" {
+  var desk = Desk(["a 1/b 1/the secret/", "a 1/b 1/the secret/"])
+  desk.save(0, "a 2/b 1/")
+  desk.save(0, "a 1/b 1/the secret/")
+  desk.forget([1])
+  desk.save(0, "a 1/b 2/")
+  expect desk.standings()[0] is :returned and desk.texts()[1] == "a 2/b 1/"
 }
 
 test "a return that conflicts with an edit of a forgotten line isn't confirmed" {

@@ -1,6 +1,7 @@
 // These tests compare whole rounds with plain models of the rules.
 import system { FakeDisk }
 import ./decision { Answer }
+import ./wording { line_distance, lines_of }
 
 with Fs, Disk, FileInfo, FileControl = FakeDisk.new()
 
@@ -229,4 +230,141 @@ test "confirm undoes just what came before the latest return, or is refused" (tu
 
   expect read(3) == marked(steps(model.agreed))
   for file in 0..3 { expect read(model.names[file]) == model.contents(file) }
+}
+
+// A file is saved from an editor that has what the file said `age` saves ago, with or without an
+// edit. Then there may be a round.
+type Age = Int where 0 <= it < 6
+type Then = nothing | sync | keep | confirm | choose
+data Visit { file: File, age: Age, reworded: Line?, then: Then }
+type Visits = List<Visit> where it.size <= 8
+
+// What each file has said, with the latest last.
+type Editors {
+  said: List<List<Text>> = [[], [], []],
+  at_last_round: List<Text> = ["", "", ""],
+  edit_count: Int = 0,
+}
+
+fn Editors.visit(edit self, visit: Visit) {
+  @save(visit)
+  @run_round(visit)
+}
+
+fn Editors.save(edit self, visit: Visit) {
+  for file, edit texts in @said {
+    if texts.last() != read(file) { texts.push(read(file)) }
+  }
+
+  var lines = @said[visit.file].last_items(visit.age + 1)[0].lines().map(line => "{line}\n")
+  if visit.reworded is some(line) {
+    @edit_count += 1
+    lines[line + 1] = "step{line} of{line} many{line} v{@edit_count}\n"
+  }
+
+  write(visit.file, lines.join(""))
+}
+
+fn Editors.run_round(edit self, visit: Visit) {
+  {
+    match visit.then {
+      :nothing => return
+      :sync => sync()
+      :keep => sync(:keep)
+      :confirm => sync(:confirm)
+      :choose => sync(:choose("guide{visit.file}"))
+    }
+  } catch Mistake(_) {
+    return
+  }
+
+  @at_last_round = List.filled_by(3, file => read(file))
+}
+
+// Whether the file has a new wording without the secret, other than a fresh edit of the agreed one.
+// How near that is to the secret's words can't be known, so NOTES.md has a rule of its own for it.
+fn Editors.may_go_by_forgotten_words(self, file: Int) -> Bool {
+  (text, agreed) = (read(file), marked((remembered().agreed else []).utf8_lossy()))
+  is_fresh = @at_last_round[file] == agreed and line_distance(agreed.bytes, text.bytes) <= 2
+  is_new = not listed().any(entry => entry.map(kept => marked(kept.utf8_lossy())) == text)
+  is_new and not is_fresh and not text.contains("the secret")
+}
+
+fn remembered() -> Passage { Memory.load(io.Folder.open_to_edit(".")).passages["setup"] }
+
+fn listed() -> List<Wording?> { remembered().listed() }
+
+fn forget_in_folder(numbers: [Int]) { Round.forget(io.Folder.open_to_edit("."), "setup", numbers) }
+
+fn is_on_disk(line: [u8]) -> Bool { Fs.files[".passages/memory"].contains(line) }
+
+// The second wording has a secret below the steps, and the third is agreed.
+fn editors_after_leak() -> Editors {
+  Fs.files.clear()
+  var editors = Editors {}
+  for file in 0..3 { write(file, marked(steps(earliest))) }
+  for last_line in ["", "the secret\n", "ask Ann for one\n"] {
+    write(0, marked(steps(earliest) + last_line))
+    editors.visit(Visit { file: 0, age: 0, reworded: none, then: :sync })
+  }
+
+  editors
+}
+
+// What the files say after each visit.
+fn outcomes(visits: Visits, is_forgotten: Bool) -> List<Text> {
+  var editors = editors_after_leak(), texts = List<Text>()
+  if is_forgotten { forget_in_folder([2]) }
+  for visit in visits {
+    editors.save(visit)
+    if editors.may_go_by_forgotten_words(visit.file) { break }
+    editors.run_round(visit)
+    for file in 0..3 { texts.push(read(file)) }
+  }
+
+  texts
+}
+
+test "the same saves spread, wait and conflict whether or not a wording was forgotten" (
+  visits: Visits,
+) {
+  expect outcomes(visits, is_forgotten: true) == outcomes(visits, is_forgotten: false)
+}
+
+type Number = Int where 0 <= it < 8
+type Sittings = List<(Visit, Number, Number)> where it.size <= 8
+
+test "forget removes just what's named, and its lines are on the disk only if history has them" (
+  sittings: Sittings,
+) {
+  var editors = editors_after_leak(), forgotten_lines = Set<List<u8>>()
+  for (visit, first, second) in sittings {
+    var expected = listed()
+    editors.visit(visit)
+    expect listed().first_items(expected.size) == expected
+
+    expected = listed()
+    texts = [0, 1, 2].map(file => read(file))
+    agreed = remembered().agreed
+    may_go = [first, second].all(number => {
+      expected.get(number - 1) is some(some(wording))
+        and agreed != wording
+        and not texts.has(marked(wording.utf8_lossy()))
+    })
+
+    if may_go {
+      forget_in_folder([first, second])
+      for number in [first, second] {
+        wording = replace(edit expected[number - 1], none) else continue
+        for line in lines_of(wording) { _ = forgotten_lines.add(line) }
+      }
+    } else {
+      expect forget_in_folder([first, second]) fails Mistake { .. }
+    }
+
+    expect listed() == expected and [0, 1, 2].map(file => read(file)) == texts
+    for line in forgotten_lines {
+      expect is_on_disk(line) == expected.any(entry => entry is some(kept) and kept.contains(line))
+    }
+  }
 }
