@@ -1,7 +1,7 @@
 // The writer's answers to what the status lists.
 import system
 import ./clashes { Place }
-import ./passage { Passage, Refusal }
+import ./passage { Passage, Refusal, is_without }
 import ./report
 import ./trail { Sighting }
 import ./wording { Wording }
@@ -65,13 +65,30 @@ pub fn Answer.apply(self, edit passage: Passage, copies: [Sighting]) {
 
 // Forgets all of the wordings that have these numbers in the history, or none of them.
 pub fn forget(edit passage: Passage, numbers: [Int], copies: [Sighting]) {
+  spec was = (old passage).listed()
+
+  // It's accepted exactly when each is in the history, isn't agreed and isn't in a copy.
+  claim succeeds
+    == (not numbers.is_empty() and every number in numbers {
+      was.get(number - 1) is some(some(wording))
+        and (old passage).agreed != wording
+        and every seen in copies { seen.wording != wording }
+    })
+
+  claim if succeeds { is_without(passage.listed(), was, numbers) }
+  claim if fails { identical(passage, old passage) }
+
   if numbers.is_empty() {
     fail Mistake { message: "give the number of each wording to forget" }
   }
 
   listed = passage.listed()
   var named = Map<Wording, Int>()
-  for number in numbers {
+  for done, number in numbers {
+    invariant every wording: Wording {
+      named.has(wording) == any other in numbers[..done] { listed.get(other - 1) == some(wording) }
+    }
+
     if not (1 <= number <= listed.size) {
       fail Mistake { message: "there's no wording {number} in its history" }
     }

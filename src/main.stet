@@ -17,6 +17,11 @@ claim before drafts.replace_file(_, _, _, _) inside Round.finish {
   Memory.save returned _ and memory.make_durable returned _
 }
 
+// Only a memory that has had its forgotten lines masked is ever saved.
+claim before Memory.save(saved, _, _) {
+  last Memory.concealed returned concealed and identical(saved, concealed)
+}
+
 // There's no other way to change a file.
 claim never uses files except [
   files.read,
@@ -114,10 +119,16 @@ fn run(top: Path, command: Command) -> u8 {
     Memory.save never called and drafts.replace_file never called and drafts.clear_away never called
   }
 
-  // Nothing is chosen, confirmed or resolved for the writer.
+  // Forgetting changes nothing but the memory.
+  claim if command is :forget(_, _) {
+    drafts.replace_file never called and drafts.clear_away never called
+  }
+
+  // Nothing is chosen, confirmed, resolved or forgotten for the writer.
   claim if command is not :choose(_, _) | :keep(_) { Passage.choose never called }
   claim if command is not :confirm(_) { Passage.confirm never called }
   claim if command is not :resolve(_, _) { Passage.resolve never called }
+  claim if command is not :forget(_, _) { Passage.forget never called }
 
   folder = io.Folder.open_to_edit(top)
   match command {

@@ -3,7 +3,9 @@
 import codec
 import sha256
 import ./merge
-import ./wording { Wording, lines_of }
+import ./wording {
+  Wording, is_line, is_whole, lines_in, lines_of, lines_of_both, lines_stand_alone,
+}
 
 // No line of a copy's wording ends so, since a file's line endings are no part of that.
 const mask_ending = "\r\n"
@@ -12,7 +14,11 @@ pub fn is_mask(line: [u8]) -> Bool { line.ends_with(mask_ending) }
 
 pub fn has_mask(wording: Wording) -> Bool { wording.contains(mask_ending) }
 
-fn mask_of(line: [u8]) -> List<u8> { concat([codec.hex(sha256.sha256(line)[..16]), mask_ending]) }
+fn mask_of(line: [u8]) -> List<u8> {
+  claim is_mask(result) and is_line(result)
+
+  concat([codec.hex(sha256.sha256(line)[..16]), mask_ending])
+}
 
 // For comparing words. Each masked line is taken to say what `agreed` has in its place, so that it
 // makes a save no nearer to one of the two than to the other.
@@ -32,8 +38,31 @@ pub fn filled_in(wording: Wording, agreed: Wording) -> Wording {
 // Lines to replace, wherever they are in a wording.
 pub type Swaps { by_line: Map<List<u8>, List<u8>> }
 
+// Whether the line, unless it's a mask already, is one that `forgotten` have and `kept` don't.
+pub spec fn is_secret(line: [u8], forgotten: [Wording], kept: [Wording]) -> Bool {
+  not is_mask(line) and is_in_any(line, forgotten) and not is_in_any(line, kept)
+}
+
+pub spec fn is_in_any(line: [u8], wordings: [Wording]) -> Bool {
+  any wording in wordings { lines_in(wording).has(line) }
+}
+
+pub spec fn Swaps.only_masks(self) -> Bool {
+  every _, mask in @by_line { is_mask(mask) and is_line(mask) }
+}
+
+pub spec fn Swaps.replaces(self, line: [u8]) -> Bool { @by_line.has(line) }
+
+// Whether the wording has none of the lines that are to be replaced.
+pub spec fn Swaps.is_done_with(self, wording: Wording) -> Bool {
+  every line in lines_in(wording) { is_mask(line) or not @replaces(line) }
+}
+
 // Masks the lines that `forgotten` have and `kept` don't.
 pub fn Swaps.masking(forgotten: [Wording], kept: [Wording]) -> Swaps {
+  claim result.only_masks()
+  claim every line: List<u8> { result.replaces(line) == is_secret(line, forgotten, kept) }
+
   var by_line = Map<List<u8>, List<u8>>()
   kept_lines = distinct_lines(kept)
   for line in distinct_lines(forgotten) {
@@ -51,12 +80,28 @@ pub fn Swaps.unmasking(known: [Wording]) -> Swaps {
 }
 
 pub fn Swaps.apply(self, wording: Wording) -> Wording {
+  claim if @only_masks() { @is_done_with(result) }
+
   var swapped = Wording()
-  for line in lines_of(wording) { swapped.extend(@by_line.get(line) else line) }
+  lines = lines_of(wording)
+  proof lines_stand_alone(wording)
+  for at, line in lines {
+    invariant if @only_masks() {
+      @is_done_with(swapped) and (at == lines.size or is_whole(swapped))
+    }
+
+    replacement = @by_line.get(line) else line
+    proof if @only_masks() { lines_of_both(swapped, replacement) }
+    prove if @only_masks() { lines_in(replacement) == [replacement] }
+    swapped.extend(replacement)
+  }
+
   swapped
 }
 
 fn distinct_lines(wordings: [Wording]) -> Set<[u8]> {
+  claim every line: List<u8> { result.has(line) == is_in_any(line, wordings) }
+
   var lines = Set<[u8]>()
   for wording in wordings { lines.extend(lines_of(wording)) }
   lines

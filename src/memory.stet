@@ -14,10 +14,16 @@ Memory is Bytes { is_saved = true }
 // What's saved reads back the same.
 claim every memory: Memory { bytes.try_decode<Memory>(bytes.encode(memory)) == memory }
 
-// Whether this has every wording that `earlier` had.
+// Whether this has every wording that `earlier` had, apart from those that it had forgotten.
 pub spec fn Memory.has_history_of(self, earlier: Memory) -> Bool {
   every label, was in earlier.passages {
-    @passages.get(label) is some(passage) and was.history.is_prefix_of(passage.history)
+    @passages.get(label) is some(passage) and passage.has_history_of(was)
+  }
+}
+
+pub proof fn history_carries_on(first: Memory, second: Memory, third: Memory) {
+  claim if second.has_history_of(first) and third.has_history_of(second) {
+    third.has_history_of(first)
   }
 }
 
@@ -30,6 +36,11 @@ pub fn Memory.files(self) -> Set<Text> {
 
 // What may be saved of it.
 pub fn Memory.concealed(self) -> Memory {
+  claim result.has_history_of(self) and @has_history_of(result)
+  claim every label, was in @passages {
+    result.passages.get(label) is some(passage) and passage.is_concealed_from(was)
+  }
+
   var concealed = copy self
   for _, edit passage in concealed.passages { passage.conceal() }
   concealed
@@ -72,6 +83,10 @@ pub fn Memory.save(self, folder: io.Folder, previous: Memory) {
   claim before io.Folder.save(_, name, data, _, _) {
     name != file_name or data == bytes.encode(self)
   }
+
+  // No document is touched.
+  claim never uses files except [files.read, io.Folder.make_folders, io.Folder.save]
+  claim before io.Folder.save(_, name, _, _, _) { name.starts_with(".passages/") }
 
   if self == previous { return }
 

@@ -35,11 +35,13 @@ pub type Passage {
   claim if @agreed is some(wording) {
     any at in 0..@history.size { @history[at] == wording and not @forgotten.has(at) }
   }
-  claim every method {
+  claim every method except [conceal, recall, swap_lines] {
     every wording in old @history { @history.has(wording) }
   }
   // Nor does any wording move, since the trails refer to them by position.
-  claim every method { (old @history).is_prefix_of(@history) }
+  claim every method except [conceal, recall, swap_lines] { (old @history).is_prefix_of(@history) }
+  // Those three change only forgotten wordings, and only `forget` changes which those are.
+  claim every method except [forget] { @has_history_of(old self) }
   // So no change can make the saved memory one that the next run would refuse as damaged.
   claim every method {
     if trail.are_within(old @trails, (old @history).size)

@@ -5,7 +5,7 @@ import ./decision { Decision, Mistake, forget }
 import ./document { Document, MarkedCopy }
 import ./drafts
 import ./memory { Memory }
-import ./passage { Passage }
+import ./passage { Passage, is_without }
 import ./report
 import ./survey { Problem, Survey, is_seen_as }
 import ./trail { Sighting }
@@ -54,6 +54,19 @@ pub fn Round.preview(folder: io.Folder) -> Round {
 
 // Forgets some wordings of one passage. Any edits are left for the next round.
 pub fn Round.forget(folder: io.Folder, label: Str, numbers: [Int]) {
+  // What's saved is what was on the disk, less just the wordings that were named.
+  claim before Memory.save(now, _, previous) {
+    last Memory.load returned loaded
+      and identical(previous, loaded)
+      and every other, was in loaded.passages {
+        now.passages.get(other) is some(passage)
+          and is_without(passage.listed(), was.listed(), if other == label { numbers } else { [] })
+      }
+  }
+
+  claim before Memory.load(_) { io.Folder.lock returned _ }
+  claim if succeeds { Memory.save returned _ }
+
   _lock = folder.lock()
   var round = Round.read(folder, [""])
   edit passage = round.memory.passages.get(label)
@@ -71,6 +84,12 @@ fn Round.read(folder: io.Folder, paths: [Text]) -> Round {
 }
 
 fn Round.begin(folder: io.Folder, paths: [Text]) -> Round {
+  claim if succeeds {
+    result.memory.has_history_of(result.saved)
+      and last Memory.load returned loaded
+      and identical(result.saved, loaded)
+  }
+
   var round = Round.read(folder, paths)
   round.recall()
   round.take_roll()
@@ -79,6 +98,8 @@ fn Round.begin(folder: io.Folder, paths: [Text]) -> Round {
 }
 
 fn Round.recall(edit self) {
+  claim @memory.has_history_of(old @memory)
+
   for label, copies in @survey.passages() {
     if edit @memory.passages.get(label) is some(passage) { passage.recall(copies) }
   }
@@ -171,6 +192,7 @@ fn Round.decide(edit self, decision: Decision) {
   claim if decision.answer is not :choose(_) | :keep { Passage.choose never called }
   claim if decision.answer is not :confirm { Passage.confirm never called }
   claim if decision.answer is not :resolve(_) { Passage.resolve never called }
+  claim @memory.has_history_of(old @memory)
 
   copies = @copies_of(decision.label)
   edit passage = @memory.passages[decision.label]
@@ -190,9 +212,12 @@ fn Round.finish(edit self, folder: io.Folder) {
       and changes_only(updates, old @memory, path, original, reworded)
   }
 
-  // The memory that has just been saved has the wording that's about to be written over.
+  // The memory that has just been saved has the wording that's about to be written over, unless
+  // that's a forgotten one.
   claim before replace_document(_, _, original, reworded) {
-    last Memory.save(saved, _, _) returned _ and loses_nothing(saved, original, reworded)
+    last Memory.save(saved, _, _) returned _
+      and saved.has_history_of(old @memory)
+      and loses_nothing(old @memory, original, reworded)
   }
 
   // Every copy that was picked is written, unless the round fails or lists a problem.
@@ -213,7 +238,9 @@ fn Round.finish(edit self, folder: io.Folder) {
 
     memory.make_durable(folder)
     @update_files(folder, due)
+    spec before = @memory
     @reconcile()
+    proof memory.history_carries_on(@saved, before, @memory)
     @save(folder)
   })
 }
@@ -235,7 +262,10 @@ spec fn may_be_replaced(memory: Memory, label: Str, wording: Wording) -> Bool {
 }
 
 fn Round.save(edit self, folder: io.Folder) {
+  claim if succeeds { @memory.has_history_of(@saved) }
+
   concealed = @memory.concealed()
+  proof memory.history_carries_on(@saved, @memory, concealed)
   concealed.save(folder, @saved)
   @saved = concealed
 }

@@ -1,5 +1,5 @@
 // What's remembered about each copy, and how it's found again after its file changes.
-import ./masks { filled_in, has_mask }
+import ./masks { Swaps, filled_in, has_mask }
 import ./merge
 import ./old_buffer
 import ./wording { Wording, distance, has_words, is_blank, line_distance, lines_in, lines_of }
@@ -141,6 +141,30 @@ fn shares_a_change(base: Wording, latest: Wording, edited: Wording) -> Bool {
 // Whether some copy in the same file was last seen waiting with this wording.
 pub fn is_waiting(trails: Trails, seen: Sighting) -> Bool {
   trails.get(seen.path) is some(in_file) and in_file.any(trail => trail.unconfirmed == seen.wording)
+}
+
+// Replaces lines in the wordings that are waiting, which are the only text that trails have.
+pub fn swap_lines(edit trails: Trails, swaps: Swaps) {
+  claim every path, in_file in trails {
+    (old trails).get(path) is some(was) and are_swapped(in_file, was, swaps)
+  }
+
+  for _, edit in_file in trails { swap_lines_in_file(edit in_file, swaps) }
+}
+
+fn swap_lines_in_file(edit in_file: List<Trail>, swaps: Swaps) {
+  claim are_swapped(in_file, old in_file, swaps)
+
+  for edit trail in in_file {
+    if trail.unconfirmed is some(waiting) { trail.unconfirmed = swaps.apply(waiting) }
+  }
+}
+
+spec fn are_swapped(now: [Trail], was: [Trail], swaps: Swaps) -> Bool {
+  now.size == was.size and every at, trail in now {
+    trail.held == was[at].held
+      and (not swaps.only_masks() or swaps.is_done_with(trail.unconfirmed else []))
+  }
 }
 
 pub spec fn count_in(copies: [Sighting], path: Str) -> Int {

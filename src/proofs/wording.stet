@@ -42,3 +42,9 @@ pub proof fn one_more_line(text: [u8], from: Int, at: Int, end: Int) {
 
   lines_of_both(text[from..at], text[at..end])
 }
+
+pub proof fn lines_stand_alone(text: [u8]) {
+  claim every at, line in lines_in(text) {
+    lines_in(line) == [line] and (is_whole(line) or at == lines_in(text).size - 1)
+  }
+}
