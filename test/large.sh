@@ -66,3 +66,22 @@ moved '' > repeated/a
 moved '# one more' > repeated/b
 "$PROGRAM" -C repeated resolve steps b > out
 moved '# one more' | cmp - repeated/a
+
+# A wording of 50,000 lines is forgotten, and is then recognized in an old buffer.
+mkdir forgetting
+for name in a b c; do passage 50000 > forgetting/$name; done
+"$PROGRAM" -C forgetting sync
+sed -i '2,50000s/many/some/' forgetting/a
+"$PROGRAM" -C forgetting sync > out
+"$PROGRAM" -C forgetting forget steps 1 > out
+if grep -rq 'step 49999 of many' forgetting/.passages; then fail "a forgotten line was kept"; fi
+passage 50000 | sed '50001s/many/all/' > forgetting/b
+"$PROGRAM" -C forgetting sync > out
+for name in a b c; do
+  passage 50000 | sed '50001s/many/all/; s/many/some/' | cmp - forgetting/$name
+done
+
+# A fresh edit is measured against all of those masks, and spreads.
+sed -i '2s/some/few/' forgetting/c
+"$PROGRAM" -C forgetting sync > out
+cmp forgetting/a forgetting/c
