@@ -93,8 +93,8 @@
   was cut with it is brought up to date. Writing over such a copy doesn't put it back in the history.
   If it comes to be agreed again, it gets a new number.
 - A forgotten line's words are known only while some copy has that line. Otherwise they make no
-  difference to which wording a save is nearest. A copy that was waiting with that line goes on
-  waiting, unless it's nearer in whole lines to a wording that it has held.
+  difference to which wording a save is nearest, unless the save has the line that took its place. A
+  copy that was waiting with it goes on waiting, unless it's nearer in whole lines to its base.
 - A copy is known by its file's path. After a rename it counts as new, so if it was edited in the
   same moment it has to be chosen. Empty markers that take the place of a copy in one save count as
   emptied, unless the save changes how many copies the file has. Then they're filled in, apart from

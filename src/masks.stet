@@ -20,16 +20,19 @@ fn mask_of(line: [u8]) -> List<u8> {
   concat([codec.hex(sha256.sha256(line)[..16]), mask_ending])
 }
 
-// For comparing words. Each masked line is taken to say what `agreed` has in its place, so that it
-// makes a save no nearer to one of the two than to the other.
-pub fn filled_in(wording: Wording, agreed: Wording) -> Wording {
+// For comparing its words with those of `saved`. Each masked line is taken to say what `agreed` has
+// in its place, so that it favors neither. But if `saved` has that very line, it favors `agreed`.
+pub fn filled_in(wording: Wording, agreed: Wording, saved: Wording) -> Wording {
   if not has_mask(wording) { return wording }
 
   (lines, agreed_lines) = (lines_of(wording), lines_of(agreed))
-  slots = merge.slots(lines, agreed_lines)
+  (slots, saved_lines) = (merge.slots(lines, agreed_lines), Set.of(lines_of(saved)))
   var filled = Wording()
   for at, line in lines {
-    if is_mask(line) { filled.extend(slots[2 * at + 1].join("")) } else { filled.extend(line) }
+    successor = slots[2 * at + 1].join("")
+    filled.extend(
+      if is_mask(line) and not saved_lines.has(successor) { successor[..] } else { line }
+    )
   }
 
   filled

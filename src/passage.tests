@@ -853,6 +853,7 @@ test "a reloaded buffer may edit what took a forgotten line's place, or delete i
     ("get node 18/use the key from the vault/", "get node 18/ask Ann/"),
     ("get node 18/use the key from the vault/", "get node 18/"),
     ("get node 18/", "get node 18/ask Ann/"),
+    ("get node 18/set the token to yours/sign in/", "get node 18/set the token to yours/enjoy/"),
     ("get node 18/step a 1/step b 1/step c 1/", "get node 18/step a 2/step b 2/step c 2/"),
   )
   var desk = Desk([leaked, leaked])

@@ -88,7 +88,8 @@ pub fn Trail.base_of(self, history: [Wording], agreed: Wording, edited: Wording)
   claim if old_buffer.opened_at(held, agreed, edited) is none
       and @unconfirmed is none
       and every other in held {
-        distance(filled_in(held[0], agreed), edited) <= distance(filled_in(other, agreed), edited)
+        distance(filled_in(held[0], agreed, edited), edited)
+          <= distance(filled_in(other, agreed, edited), edited)
       } {
     result == held[0]
   }
@@ -97,7 +98,7 @@ pub fn Trail.base_of(self, history: [Wording], agreed: Wording, edited: Wording)
   if @unconfirmed == edited { return none }
 
   base = old_buffer.opened_at(newest_first, agreed, edited)
-    else newest_first.min_by(wording => distance(filled_in(wording, agreed), edited))
+    else newest_first.min_by(wording => distance(filled_in(wording, agreed, edited), edited))
     else panic("the copy has held a wording")
   if @unconfirmed is some(waiting) and is_further_edit(waiting, base, edited) { return none }
 
