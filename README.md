@@ -45,6 +45,7 @@ It doesn't know your files' languages, so take care with two things:
 | `passages status` | Lists the copies and what needs attention |
 | `passages show setup` | Compares the copies with the agreed wording |
 | `passages history setup` | Prints every wording that the passage has had |
+| `passages forget setup 2 4` | Removes the wordings that have those numbers in the history |
 | `passages clashes setup` | Lists the lines and places where edits conflict |
 | `passages resolve setup a.md agreed` | Settles each clash with one answer, and keeps the other edits |
 | `passages choose setup guide.md` | Gives every copy the wording in that file, or at `guide.md:1` |
@@ -130,6 +131,31 @@ is one clash, whose versions are the copies' whole wordings. So your answer keep
 the versions that it names, and naming an old buffer undoes the changes that it missed. To keep the
 rest, take back the move or a deletion by hand, and list the clashes again.
 
+## Forgetting a wording
+
+If a secret has got into a passage, take it out and let that spread. Then find each wording that has
+it in `passages history setup`, and give their numbers: `passages forget setup 2 4`. Afterwards no
+file in `.passages` has the text of a line that only those wordings had. The others keep their
+numbers, and in place of each forgotten one, `history` prints `Wording 2 was forgotten.`
+
+It rewrites no document, and leaves any edits for the next `sync` or the watcher. It works even if
+the passage is stopped or has no copies left. It's refused, and forgets nothing, if:
+
+- no passage has had that label;
+- there's no number, or one isn't in the history, is already forgotten or is the agreed wording;
+- a copy has one of those wordings now;
+- a file that had a copy is being left alone.
+
+**A digest of each forgotten line is kept,** so that an editor that still has the secret can't spread
+it again unasked. Saving that wording waits for `confirm` or `keep`, and saving it with an edit to
+another line spreads only the edit. A digest can't be read, but a guess can be checked against it, so
+it doesn't protect a short password.
+
+**The secret can get back into the history,** under a new number. That happens if you confirm or
+choose it, or if a new wording that has it is taken in or written over, like that old buffer's. Then
+forget that one too. Backups that you've already made still have it, and so may the `.passages` of
+any other top folder, so revoke a real token as well.
+
 ## Old buffers
 
 A save with a new wording counts as an old buffer if both of these are true, however alike the
@@ -153,6 +179,8 @@ Only the text shows how old a buffer is, so these can't be recognized for sure:
   behind your editor's back. That's so that you can take back your own typing. A change to every
   copy alike, such as a pull, doesn't count as an edit here.
 - One that missed a change from before its file was renamed or moved.
+- One that rewords a forgotten line. Its words are gone, so that looks like a fresh edit there, even
+  if the new line still has the secret in it.
 
 Such a save may stop the passage or wait for confirmation. But it may also spread as a fresh edit,
 and replace the changes that it missed, even on other lines. The history has what it replaced: run
@@ -174,8 +202,9 @@ a panic, and take the standard library and the disk at their word.
 - Every copy that's picked is written, unless the round fails or lists a problem. That it doesn't do
   so needlessly, and finding the files in the first place, are only tested.
 - A copy is written over only if it's blank, or its wording is in the memory that has just been
-  saved or was on the disk already. That memory reads back the same, and no save drops a wording
-  from its history.
+  saved or was on the disk already, or is one that you've forgotten. That memory reads back the
+  same, and only `forget` drops a wording from its history. Knowing a forgotten wording by its
+  digests is only tested.
 - A file is replaced only after it's been seen to be unchanged, and by a draft that's on the disk. A
   draft is removed only if it's unfinished, or has the contents that its name says. Putting back a
   save that came during the update is only tested.
@@ -183,6 +212,20 @@ a panic, and take the standard library and the disk at their word.
   drafts are finished with, and keeps out a run on another top folder, is only tested. A test looks
   at the lock before each file operation of an update, a failed update and a cleanup.
 - `status`, `show`, `history` and `clashes` change no file.
+
+**Forgetting**
+
+- `forget` removes exactly the wordings that you name. Every other wording, of every passage, stays
+  under its number. No other command forgets, and a forgotten wording's place is never used again.
+  Printing the history is only tested.
+- It changes no document, since it saves only in `.passages`.
+- The numbers are accepted exactly when there's at least one, and each is that of a wording that
+  isn't forgotten, agreed or in a copy. The other refusals, and finding the copies, are only tested.
+- Whenever the memory is saved, each line that only a passage's forgotten wordings have is left out
+  of its history, and of what's noted about its waiting copies. That nothing else in `.passages` has
+  it, even after a crash, is only tested.
+- Recognizing a forgotten wording in a copy is only tested. The claims below take it as it's been
+  recognized, with a digest in place of any forgotten line that no copy has.
 
 **What spreads**
 
