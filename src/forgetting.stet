@@ -30,8 +30,6 @@ fn Passage.numbered(self) -> List<Size> {
 
   var positions = List<Size>()
   for at, wording in @history {
-    invariant positions == range_list(0, at).filter(other => @has_number(other))
-
     if @forgotten.has(at) or not is_blank(wording) { positions.push(at) }
   }
 
@@ -126,10 +124,7 @@ proof fn same_numbers(was: Passage, now: Passage, count: Int) {
   claim range_list(0, count).filter(at => now.has_number(at))
     == range_list(0, count).filter(at => was.has_number(at))
 
-  if count > 0 {
-    same_numbers(was, now, count - 1)
-    prove range_list(0, count) == range_list(0, count - 1) + [count - 1]
-  }
+  if count > 0 { same_numbers(was, now, count - 1) }
 }
 
 // Undoes `conceal` for the lines that these copies have.

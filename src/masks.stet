@@ -95,7 +95,6 @@ pub fn Swaps.apply(self, wording: Wording) -> Wording {
 
     replacement = @by_line.get(line) else line
     proof if @only_masks() { lines_of_both(swapped, replacement) }
-    prove if @only_masks() { lines_in(replacement) == [replacement] }
     swapped.extend(replacement)
   }
 

@@ -530,6 +530,7 @@ fn Passage.record(edit self, copies: [Sighting], standings: [Standing]) {
       every moved in trails { moved.is_within(@history.size) }
     }
 
+    // The history only grows, so the trails that are done stay right.
     invariant every other in 0..at {
       has_moved_on(
         followed[other],
