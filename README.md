@@ -151,6 +151,10 @@ it again unasked. Saving that wording waits for `confirm` or `keep`, and saving 
 another line spreads only the edit. A digest can't be read, but a guess can be checked against it, so
 it doesn't protect a short password.
 
+**The secret can still spread from an old buffer that isn't recognized.** That includes one of the
+very file in which you took it out, saved with an edit to another line. So reload every editor that
+had it open. "Old buffers" lists the cases.
+
 **The secret can get back into the history,** under a new number. That happens if you confirm or
 choose it, or if a new wording that has it is taken in or written over, like that old buffer's. Then
 forget that one too. Backups that you've already made still have it, and so may the `.passages` of
@@ -188,9 +192,17 @@ and replace the changes that it missed, even on other lines. The history has wha
 
 ## What's proved
 
-A copy *waits* if it went back to an earlier wording, was emptied, or is new and differs. A *worded*
-line has a letter, a digit or a character outside ASCII. The proofs are about calls that end without
-a panic, and take the standard library and the disk at their word.
+A *round* is one pass over the files, by a command or the watcher. It *picks* the copies that are to
+be updated. A copy *waits* if it went back to an earlier wording, was emptied, or is new and differs.
+An edit's *base* is the wording that it's taken to have been made from. A *worded* line has a letter,
+a digit or a character outside ASCII. The proofs are about calls that end without a panic, and take
+the standard library and the disk at their word.
+
+**Two guesses aren't proved right:** which wording is an edit's base, and which of its lines became
+which. The rules below about edits, conflicts and clashes take both as given. Where steps have a line
+in common, such as a code fence or `cd app`, the guesses can be wrong without a warning. Then an edit
+can land in the wrong step, or a fresh edit can be taken for an old buffer, and lose a line or wait.
+REVIEWS.md has examples.
 
 **Your files**
 
@@ -222,10 +234,10 @@ a panic, and take the standard library and the disk at their word.
 - The numbers are accepted exactly when there's at least one, and each is that of a wording that
   isn't forgotten, agreed or in a copy. The other refusals, and finding the copies, are only tested.
 - Whenever the memory is saved, each line that only a passage's forgotten wordings have is left out
-  of its history, and of what's noted about its waiting copies. That nothing else in `.passages` has
-  it, even after a crash, is only tested.
-- Recognizing a forgotten wording in a copy is only tested. The claims below take it as it's been
-  recognized, with a digest in place of any forgotten line that no copy has.
+  of its history, and of what's noted about its waiting copies. That the digest in its place hides
+  the text, and that nothing else in `.passages` has it, even after a crash, are only tested.
+- It isn't proved that a forgotten line stays out of your files. Recognizing one in a copy is only
+  tested, and the rules below rely on that.
 
 **What spreads**
 
@@ -234,22 +246,24 @@ a panic, and take the standard library and the disk at their word.
 - That never happens while a file that had a copy is being left alone. Noticing that a file can't be
   read, or is being saved, is only tested.
 - Apart from that, once a wording is agreed, edits that conflict stop the passage. Otherwise they're
-  all taken in, and every copy that isn't waiting has the result or is picked to get it. A lone edit
-  of the agreed wording is taken in just as it is.
+  all combined, and every copy that isn't waiting has the result or is picked to get it. A lone edit
+  is taken in just as it is, if its base is found to be the agreed wording.
 - While a passage is stopped, its wording stays and none of its copies is written. It goes on only
   if you `resolve`, `choose` or `keep`, or make every copy the same, even by deleting those that
   differ.
 - A copy waits if it's saved with a wording from the history, other than the agreed one or the last
-  that it had, or if it's emptied after it has been in step. A waiting copy is left out of every
-  edit, and isn't written over, until you decide or what it says is agreed. So it can't change the
-  agreed wording, unless there are several copies and all say the same. Nor can deleting a copy.
-- That holds from round to round while its file has the same number of copies, in the same order.
-  Wherever it's moved in its file, the wording that it was waiting with isn't taken for an edit. The
-  rest of following a copy within its file is only tested.
-- Each round first counts the copies in every file that has had one, unless it left that file alone
-  or didn't look at it. In a file whose count has changed, no copy is taken for an edit. So nor is
-  one that's marked where a copy was found gone. Telling which files were left alone or not looked
-  at, and knowing a copy that comes back as it was, are only tested.
+  that it had, or if it's emptied after it has been in step.
+- As long as you don't change a waiting copy, it doesn't spread and isn't written over, until you
+  decide or what it says is agreed. If you edit it again, that may count as an edit, and spread.
+- That holds from round to round while its file has the same number of copies, in the same order. If
+  it's moved within its file unchanged, it still isn't taken for an edit. The rest of following a
+  copy within its file is only tested.
+- Deleting a copy, emptying it or going back can't change the agreed wording, unless that leaves
+  several copies that all say the same.
+- If a file has gained or lost a copy of a passage since the last round, none of its copies of that
+  passage is taken for an edit. So nor is one that's marked where a copy was found gone. Telling a
+  gone copy from one in a file that wasn't read, and knowing a copy that comes back as it was, are
+  only tested.
 - `choose` and `keep` pick every copy that differs. No other command chooses, and only `confirm`
   confirms and only `resolve` resolves.
 - `confirm` is accepted exactly when the passage isn't stopped, some copies went back, all to one
@@ -277,30 +291,31 @@ a panic, and take the standard library and the disk at their word.
 
 **Combining edits**
 
+A line is *new* in an edit if its base has that text nowhere. So a second `cd app` or code fence isn't
+new, and it isn't proved to be kept.
+
 - Lining an edit up with its base keeps each of its lines, once and in order. Two edits conflict
   exactly when they differ at the same place, or when making both would double or bring back a
-  worded line. Otherwise the result has both changes, each in its place.
-- However two edits are lined up, the result has every line that either wrote, and no line that
-  neither has. The lines that only one wrote keep their number and order.
-- A line that was agreed, or that an edit wrote, is dropped only if an edit removed it from its own
-  base, or that base repeats it. So an old buffer whose base is found can't drop a newer line.
-- Which line became which is proposed by a diff, and that it guesses well is only tested. A bad
-  guess could raise a needless conflict, miss a real one, or misplace a line.
+  worded line. Otherwise the result has both changes, each where it was lined up.
+- However two edits are lined up, the result has every line that's new in either, and no line that
+  neither has. The lines that are new in just one keep their number and order.
+- A line that was agreed, or is new in an edit, is still somewhere in the result, unless an edit
+  removed it from its own base, or that base repeats it. So an old buffer whose base is found can't
+  drop a line that it never had.
 
 **Old buffers**
 
 - An edit's base is always a wording that its copy has held.
-- A new wording is recognized as an old buffer exactly when it fits an earlier one of those: it has
-  no worded line that was written since, and its edits are elsewhere. NOTES.md has an exception for
-  lines that were only moved. It has no worded line that's newer than the base that's chosen, and no
-  wording that it fits has fewer edited lines.
-- If such a save adds an edit of its own, it's combined from that base, unless the copy was already
-  waiting. A save that isn't recognized, from a copy that isn't waiting for confirmation, is an edit
-  of the copy's latest wording if it's nearest to that. Either waits instead if another copy in its
-  file was waiting with the same wording.
-- That this is the wording that the editor really had can't be proved, and is only tested. So are
-  the measures of nearness, the choice among wordings that tie, and asking about a save that undoes
-  only a part of a change.
+- A save with a new wording counts as an old buffer exactly when it fits an earlier one of those. It
+  *fits* if it has no worded line that was written since, and its edits line up away from the changes
+  made since. NOTES.md has an exception for lines that were only moved.
+- An old buffer has no worded line that's newer than its base, and no wording that it fits needs fewer
+  edited lines. Its own edit is combined from that base, unless the copy was already waiting.
+- Any other new wording is an edit of the copy's latest wording if it's nearest to that, and the copy
+  isn't waiting for confirmation.
+- Both kinds of save wait instead if another copy in the file was waiting with the same wording.
+- The measures of nearness, the choice among wordings that tie, and asking about a save that undoes
+  only a part of a change are only tested.
 
 **Checked as it runs**
 
