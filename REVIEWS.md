@@ -83,3 +83,95 @@ README.md or NOTES.md allows each of these. Each was seen, and could hurt.
 6. **An old buffer can overwrite a line that it missed.** After "Node 18" becomes "Node 20", an old
    buffer's "Node 22" spreads. If it also missed a later edit, the log says that the newer changes are
    kept, although "Node 20" isn't.
+
+## 2027-01-09, of e16caa9
+
+**Tried, on the built program, where the review above didn't look:** passages whose lines all differ,
+in English, Russian and Chinese; 12,000 random sessions of fresh edits, and 11,000 of edits made at once,
+old buffers, `confirm` and `resolve`, against known answers; copies that began as empty markers; long
+histories; and a 4.5 GB data file. These went well: the watcher, as folders are moved, replaced or
+ignored, events overflow or a log is written; vim, `nohup`, and git's stash, checkout and merge; 600
+`.gitignore` files, compared with git; and 52,000 random commands on files with several copies and mixed
+line endings, which never panicked or changed text outside the markers.
+
+### Bugs
+
+None of these needs a repeated line. Unless it says otherwise, each starts with a.md, b.md and c.md in
+step, between `<!-- passage:begin s -->` markers. Here ` / ` separates lines.
+
+**1. Two edits put the steps in the wrong order, and `resolve` drops a step that didn't clash.**
+
+- Agreed: `Stop the server. / Clear the cache. / Run the migration.`
+- Save a.md as `Stop the server. / Run the migration as admin. / Start the server.` In b.md, add
+  `Back up the database.` just before `Run the migration.` Run `sync`.
+- Right: the backup comes before the migration, or the passage stops (rule 2).
+- Got: exit 0, and every copy has
+  `Stop the server. / Run the migration as admin. / Back up the database. / Start the server.`
+  It's the same if a.md only deletes and adds, b.md adds `as admin` and c.md adds the backup. But if
+  b.md and c.md then trade edits, the order is right.
+
+Make the same save of a.md, but in b.md reword the last line to `Run the migration twice.` `clashes`
+lists a.md's version of that line as `Start the server.` Then `resolve s b.md` should give
+`Stop the server. / Run the migration twice. / Start the server.` (rule 12). It exits with 0 and gives
+`Stop the server. / Run the migration as admin. / Run the migration twice.`
+
+**2. A lone fresh edit doubles a line in every copy, if that line has no ASCII letter.**
+
+- Agreed: `Allowed hosts: / 10.0.0.1 / 10.0.0.2`. In a.md, add `10.0.0.3` at the end, and sync.
+- Reload b.md, delete `10.0.0.2`, and sync.
+- Right: `Allowed hosts: / 10.0.0.1 / 10.0.0.3` (rule 8). By README.md it isn't an old buffer, since it
+  has the line that was written since.
+- Got: exit 0, "b.md was edited in an old buffer, and the newer changes are kept", and every copy has
+  `Allowed hosts: / 10.0.0.1 / 10.0.0.3 / 10.0.0.3`.
+
+Ordinary Russian or Chinese does the same. Add `Запустите тесты.` after `Запустите сборку.`, sync, and
+delete `Запустите сборку.` in b.md: the tests are there twice. In English, that comes out right. Moving
+the new line to the top doubles it too. Of 3,000 random sessions of six small fresh edits, 151 silently
+doubled or misplaced a line in Cyrillic letters, and 2 did with the same words in Latin ones.
+
+A blank line, a closing fence or an indented `}` can be doubled as well, which breaks the code. Start
+with the lines below. In a.md, add the missing `  }` after `root /srv;`, and sync. Delete `gzip on;` in a
+reloaded b.md and sync, and every copy has a `}` too many.
+
+    server {
+      location / {
+        root /srv;
+      gzip on;
+    }
+
+**3. A copy that began as empty markers can't be shortened much without a question.**
+
+- a.md and b.md have `For help, email support@example.com or call us on weekdays.`, and c.md has empty
+  markers, as README.md suggests. Run `sync`, which fills them in.
+- Reload c.md, change the line to `Email support@example.com.`, and sync.
+- Right: it spreads, as it does from a.md. It's the only edit that the passage has ever had (rule 2).
+- Got: exit 1, "stopped by conflicting edits", and nothing spreads until she settles it.
+
+If she deletes the last three of five steps in c.md instead, it "went back to an earlier wording",
+although `history` lists only one. Nothing is lost, but both offer `keep`, which would undo her edit.
+
+**4. A pull takes minutes, once a passage in Russian has a long history.**
+
+- 30 files have 40 lines of 12 random Cyrillic words. Change one word in the first file and sync, 1,000
+  times, as autosave would. Rewrite a line in the second file and sync. Then rewrite one line in all 30
+  alike, as a pull does, and sync.
+- Right: about a second, since the copies are all the same and no file has to change.
+- Got: 210 s, and 6 s for the edit before it. With 12 files it took 80 s, and 2 s in Latin letters. In
+  those, 12 files of 100 lines took 25 s after 2,000 saves.
+
+### For the owner to decide
+
+README.md or NOTES.md allows each of these, or doesn't rule it out. Each was seen, and could hurt.
+
+1. **`git clean -fdx` deletes the whole history,** since `.passages` keeps itself out of git. The
+   watcher starts afresh without a word, and the wordings that it wrote over are gone.
+2. **Another checkout, or a backup, counts as a copy.** An edit in a git worktree below the top folder
+   rewrote the main branch's files. Also rewritten were `a.md.save`, `a_BACKUP_123.md`, a snapshot in
+   `.history/`, and a file in a `.venv` whose own `.gitignore` has `*`. Should those be passed over?
+3. **Damage inside a copy spreads,** with exit 0. Zero bytes in place of a line, as a crash can leave,
+   were written to every copy. Commenting out a script that has a `bare` copy, by putting `#` in front
+   of each line, put that `#` in every guide.
+4. **Moving a step that another file has just added is called a return,** and waits for `confirm`. Does
+   that edit "keep the latest changes", as rule 8 means it?
+5. **A data file with `passage:` anywhere in it takes twice its size in memory,** on every `sync`. One
+   of 4.5 GB, with no marker, took 9 GB and 11 s.
