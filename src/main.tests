@@ -1511,3 +1511,58 @@ test "a save that a kill strands in a draft is listed, and never removed" with s
     expect read_file(draft) == guide("saved at the last moment/") and all_say(first)
   })
 }
+
+// a.md and b.md are in step, with this wording.
+fn with_two_guides(wording: Str, scene: fn()) {
+  scenarios.run(main, autostart: false, () => {
+    for path in ["a.md", "b.md"] { write_file(path, guide(wording)) }
+    expect run_command("sync") == CommandResult {}
+    scene()
+  })
+}
+
+fn guides_say(in_a: Str, in_b: Str) -> Bool {
+  read_file("a.md") == guide(in_a) and read_file("b.md") == guide(in_b)
+}
+
+fn code_step(title: Str, commands: Str) -> Text { "{title}://```sh/{commands}/```/" }
+
+const two_guides_stopped = """
+  setup: stopped by conflicting edits
+    a.md:2  was edited
+    b.md:2  was edited
+    To settle it and keep the other edits: passages clashes setup
+    To compare them: passages show setup
+    To use one copy's wording everywhere: passages choose setup FILE
+    To put the agreed wording back everywhere: passages keep setup
+
+  """
+
+test "swapping two steps conflicts with a flag for the command that they share" with scenarios {
+  staging = code_step("Staging", "ssh staging/make deploy")
+  production = code_step("Production", "ssh prod/make deploy")
+  with_two_guides("{staging}/{production}", () => {
+    swapped = "{production}/{staging}"
+    flagged = "{staging.replace("deploy", "deploy RESET_DB=1")}/{production}"
+    write_file("a.md", guide(swapped))
+    write_file("b.md", guide(flagged))
+    expect run_command("sync") == CommandResult { exit_code: 1, stdout: two_guides_stopped }
+    expect run_command("resolve setup")
+      == refusal("there are too few answers, since it has 1 clash")
+    expect guides_say(swapped, flagged)
+    expect run_command("resolve setup b.md").exit_code == 0 and guides_say(flagged, flagged)
+  })
+}
+
+test "a command stays in its step when the one above is deleted and one is added below"
+    with scenarios {
+  (lint, deploy) = (code_step("Lint", "make lint"), code_step("Deploy", "make deploy"))
+  (tests, cleaned) = (code_step("Test", "make test"), code_step("Test", "make test/make clean"))
+  with_two_guides("{lint}/{tests}", () => {
+    write_file("a.md", guide("{tests}/{deploy}"))
+    if each(true, false) { expect run_command("sync").exit_code == 0 }
+    write_file("b.md", guide("{lint}/{cleaned}"))
+    expect run_command("sync").exit_code == 0
+    expect guides_say("{cleaned}/{deploy}", "{cleaned}/{deploy}")
+  })
+}
