@@ -933,3 +933,62 @@ test "a return that conflicts with an edit of a forgotten line isn't confirmed" 
   desk.forget([2])
   expect desk.passage.confirm(desk.copies) fails :overtaken
 }
+
+type Timing = together | ours_first | theirs_first
+
+// Two copies of `before` are edited. Unless they're saved together, the second is an old buffer.
+fn desk_after_both(before: Str, ours: Str, theirs: Str, timing: Timing) -> Desk {
+  var desk = Desk([before, before])
+  if timing is :theirs_first { desk.save(1, theirs) }
+  desk.write(0, ours)
+  if timing is :ours_first { desk.sync() }
+  if timing is not :theirs_first { desk.write(1, theirs) }
+  desk.sync()
+  desk
+}
+
+type StepId = Int where 0 <= it < 6
+type StepEdit = add_line | add_flag | delete_cd
+
+// The steps have all but two of their lines in common. Step `edited` has `change` made to it.
+fn code_steps(ids: [StepId], edited: StepId, change: StepEdit?) -> Text {
+  steps = ids.map(id => {
+    commands: Text = match if id == edited { change } else { none } {
+      none => "cd app/build{id}/make deploy"
+      some(:add_line) => "cd app/build{id}/clean/make deploy"
+      some(:add_flag) => "cd app/build{id}/make deploy RESET=1"
+      some(:delete_cd) => "build{id}/make deploy"
+    }
+
+    "Step{id}://```sh/{commands}/```/"
+  })
+
+  steps.join("/")
+}
+
+test "an edit stays in its step however the steps are rearranged, or conflicts if they're reordered" (
+  drawn: List<StepId>,
+  change: StepEdit,
+  timing: Timing,
+) {
+  (before, after) = (List.filled_by(4, id => StepId(id)), Set.of(drawn).keys())
+  kept = before.filter(id => after.has(id))
+  if kept.is_empty() or after == before { return }
+
+  at = each(0..kept.size)
+  theirs = code_steps(before, kept[at], change)
+  desk = desk_after_both(code_steps(before, 0, none), code_steps(after, 0, none), theirs, timing)
+
+  // What follows a step's last line of its own is in a stretch with the next step.
+  near = if change is :delete_cd { kept[at..at + 1] } else { kept[at..].first_items(2) }
+  is_reordered = near.any(id => {
+    kept.any(other => (id < other) != ((after.find(id) else 0) < (after.find(other) else 0)))
+  })
+
+  if is_reordered {
+    expect desk.passage.is_stopped and desk.texts() == [code_steps(after, 0, none), theirs]
+    expect desk.passage.clashes(desk.copies).size == 1
+  } else {
+    expect desk.all_say(code_steps(after, kept[at], change))
+  }
+}

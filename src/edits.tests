@@ -1,0 +1,42 @@
+// In these tests, each letter is a line.
+fn wording_of(letters: Str) -> Wording { letters.bytes.flat_map(letter => [letter, '\n']) }
+
+fn combined(agreed: Str, base: Str, edits: [Text]) -> Text? {
+  made = edits.map(text => Edit { base: wording_of(base), wording: wording_of(text) })
+  combine_edits(wording_of(agreed), made).map(wording => wording.utf8_lossy().replace("\n", ""))
+}
+
+// Every way to keep, delete or move each line.
+fn arrangements(letters: Str) -> Set<Text> {
+  var found: List<Text> = [""]
+  for letter in letters.chars {
+    for text in copy found {
+      for at in 0..=text.size { found.push("{text[..at]}{letter}{text[at..]}") }
+    }
+  }
+
+  Set.of(found)
+}
+
+fn lines_above_n(text: Str) -> Str { text.cut('n').0 }
+
+test "an added line is never carried past one that's there just once in each of the wordings" {
+  base = each("abcd", "axbxc")
+  at = each(0..=base.size)
+  mine: Text = "{base[..at]}n{base[at..]}"
+  for second in arrangements(base) {
+    // A third edit may reword or delete a line, so that the first two don't seem to cross.
+    for third in [copy base, base.replace("b", "B"), base.replace("b", "")] {
+      // Either of the two may have spread already, which makes the other edits old buffers.
+      for agreed in [base, second, mine] {
+        edits = [second, third, mine].filter(text => text != agreed)
+        merged = combined(agreed, base, edits) else continue
+        for line in base.bytes {
+          if [base, second, third].all(text => text.bytes.count(other => other == line) == 1) {
+            expect lines_above_n(merged).has(line) == lines_above_n(mine).has(line)
+          }
+        }
+      }
+    }
+  }
+}
