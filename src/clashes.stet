@@ -1,8 +1,8 @@
 // Cuts the agreed wording into places, and says what each edited copy has at each. The places where
 // they disagree are the clashes.
-import ./merge { Lines }
+import ./merge
 import ./trail { Sighting }
-import ./wording { Wording, is_blank, is_worded, lines_of }
+import ./wording { Lines, Wording, is_blank, is_worded, lines_of }
 
 // A copy that has a new wording, and the one that it was made from.
 pub data EditedCopy { seen: Sighting, base: Wording }

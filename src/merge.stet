@@ -2,10 +2,8 @@
 // which are most of the edits in a short passage.
 part proofs/merge
 
-import diff
-import ./wording { Wording, has_words, is_whole, is_worded, lines_in, lines_of }
-
-pub type Lines = [[u8]]
+import ./matching { matching_lines }
+import ./wording { Lines, Wording, has_words, is_whole, is_worded, lines_in, lines_of }
 
 // Returns none if the two conflict. They do if they can't be overlaid, or if one moved a line that
 // the other deleted or moved somewhere else.
@@ -219,7 +217,7 @@ pub fn unedited(base: Lines) -> List<Slot> {
   slots
 }
 
-// The diff only proposes which lines match. Its answer can't lose a line, or repeat or move one.
+// The matching lines are only a guess, but a bad one can't lose a line, or repeat or move one.
 pub fn slots(base: Lines, edited: Lines) -> List<Slot> {
   claim lines_up(result, base, edited)
 
@@ -250,26 +248,4 @@ fn add_slots(edit slots: List<Slot>, lines: Lines, size: Int) {
 
   slots.push(lines)
   while slots.size < size { slots.push([]) }
-}
-
-// The positions in `base` and `edited` of each line that was kept or reworded, in order.
-fn matching_lines(base: Lines, edited: Lines) -> List<(Int, Int)> {
-  var kept = List<(Int, Int)>()
-  for change in diff.items(base, edited) {
-    if change is :same(base_at, edited_at) { kept.push((base_at, edited_at)) }
-  }
-
-  var matches = List<(Int, Int)>(), next_base = 0, next_edited = 0
-  for (base_at, edited_at) in kept + [(base.size, edited.size)] {
-    removed = base[next_base..base_at]
-    added = edited[next_edited..edited_at]
-    for (from, to) in diff.pair_lines(removed, added, line => line) {
-      matches.push((next_base + from, next_edited + to))
-    }
-
-    if base_at < base.size { matches.push((base_at, edited_at)) }
-    (next_base, next_edited) = (base_at + 1, edited_at + 1)
-  }
-
-  matches
 }

@@ -6,6 +6,8 @@ import diff
 // line ends in LF. It's bytes, since a file needn't be UTF-8.
 pub type Wording = List<u8>
 
+pub type Lines = [[u8]]
+
 pub fn is_blank(wording: Wording) -> Bool { wording.all(byte => byte.is_space()) }
 
 // The lines of a text, for claims. Each keeps its LF, and only the last may have none.
