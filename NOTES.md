@@ -28,6 +28,8 @@
 15. Forgetting removes the wordings that I named, and every other wording stays in the history under
     its number.
 16. Forgetting changes no document.
+17. Combining never carries a line that I added past one that's there just once in each of the
+    wordings.
 
 ## Other rules
 - If an old buffer fits several earlier wordings, it's taken to be from the one with the fewest
@@ -50,6 +52,12 @@
 - Adding different lines at the same place is a conflict. So are edits that together delete every
   line, and moving a line that another edit deletes or moves somewhere else. Blank lines and bare
   punctuation don't count as moved.
+- A line that's there just once, both before and after an edit, is the same line. That goes for a
+  blank line or a code fence too. An edit that reorders such lines conflicts with a different edit,
+  even an old buffer's or a confirmed return, that adds a line or changes a repeated one in that
+  stretch. The stretch reaches to the nearest such lines that weren't reordered, or the passage's ends.
+- There, moving such a line isn't adding one, and deleting a line is changing it. A line is repeated
+  if either edit or their base has it twice. Edits that leave the stretch the same aren't different.
 - If two edits add the same line at different places, it's kept at both. Two edits may both add or
   delete the same blank line or bare punctuation, such as a code fence.
 - Making every copy the same by hand, as a checkout does, counts as choosing or confirming, if there
@@ -79,10 +87,11 @@
 - An old buffer's clash with a change that has spread is listed even if a fresh edit agrees with it.
 - Where lines have been deleted, each one that an old buffer rewords is a clash. But if copies that
   were edited from different wordings write there, all that they write is at one place.
-- If one edit moves a line and another rewords it, the whole passage is one clash.
+- If one edit moves a line and another rewords it, the whole passage is one clash. So it is for a
+  conflict in a reordered stretch.
 - When the whole passage is one clash, an old buffer's version is the wording in its file, as for
   `choose`. So naming it undoes the changes that it missed.
-- If a line is moved to where another edit adds one, that place is a clash. The line has still gone
+- If two edits move different lines to one place, that place is a clash. Each line has still gone
   from where it was, so an answer that leaves it out drops it.
 - An answer isn't split if it's the whole name of any copy of the passage, even one that isn't in
   that clash. A file's name stands for those of its copies that are in the clash.

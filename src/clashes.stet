@@ -1,6 +1,8 @@
 // Cuts the agreed wording into places, and says what each edited copy has at each. The places where
 // they disagree are the clashes.
+import ./edits { Edit }
 import ./merge
+import ./reordering
 import ./trail { Sighting }
 import ./wording { Lines, Wording, is_blank, is_worded, lines_of }
 
@@ -82,6 +84,9 @@ fn Place.is_emptied(self) -> Bool {
 // Returns none if there's a conflict about a moved line.
 fn pinned_places(agreed: Wording, edited: [EditedCopy]) -> List<Place>? {
   claim if result is some(found) { agreed_in(found) == agreed }
+
+  made = edited.map(one => Edit { base: one.base, wording: one.seen.wording })
+  if reordering.is_contested(agreed, made) { return none }
 
   lines = lines_of(agreed)
   var by_editor = List<List<Change>>()

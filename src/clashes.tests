@@ -96,9 +96,22 @@ test "the whole passage is one clash if a moved line is also deleted, reworded o
   expect is_one_clash(moved, [(before, other)]) and is_one_clash(other, [(before, moved)])
 }
 
+test "the whole passage is one clash if a line is added in a stretch that's reordered" {
+  (before, moved) = ("a/b/c/d/", "b/c/d/a/")
+  added = each("n/a/b/c/d/", "a/b/n/c/d/", "a/b/c/d/n/")
+  expect is_one_clash(before, [(before, moved), (before, added)])
+  expect is_one_clash(moved, [(before, added)]) and is_one_clash(added, [(before, moved)])
+
+  // An old buffer's other clash doesn't hide it.
+  expect is_one_clash("{before}z/y 1/", [
+    ("{before}z/y 0/", "{added}z/y 2/"),
+    ("{before}z/y 1/", "{moved}z/y 1/"),
+  ])
+}
+
 test "a move that nobody contests is kept" {
   expect outline("a/b/c/d/", ["b/c/d/a/", "b/C/d/a/", "a/b/X/d/"]) == "b/[c/ 1:C/ 2:X/]d/a/"
-  expect outline("a/b/c/d/", ["b/c/d/a/", "a/b/c/d/n/"]) == "b/c/d/[ 0:a/ 1:n/]"
+  expect outline("a/b/c/d/z/", ["b/c/d/a/z/", "a/b/c/d/z/n/"]) == "b/c/d/a/z/n/"
   expect outline("a//b/c/d/", ["a/b/c//d/", "a/b/c/d//"]) == "a/b/c//d//"
   expect outline_from("b/c/d/a/", [("a/b/c/d/", "a/B/c/d/"), ("b/c/d/a/", "b/c/d/A/")])
     == "B/c/d/A/"

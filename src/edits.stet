@@ -1,13 +1,16 @@
 // Takes any number of edits into the agreed wording, one after another.
 import ./merge
+import ./reordering
 import ./wording { Wording, is_blank, is_whole, lines_in }
 
 // A new wording, and the one that it was made from.
 pub data Edit { base: Wording, wording: Wording }
 
-// Edits that would leave nothing between them count as a conflict.
+// Edits that would leave nothing between them count as a conflict, as does a contested reordering.
 pub fn combine_edits(agreed: Wording, edits: [Edit]) -> Wording? {
-  claim if all_combined(agreed, edits) is some(wording) and not is_blank(wording) {
+  claim if all_combined(agreed, edits) is some(wording)
+      and not is_blank(wording)
+      and not reordering.is_contested(agreed, edits) {
     result == wording
   } else {
     result is none
@@ -34,7 +37,7 @@ pub fn combine_edits(agreed: Wording, edits: [Edit]) -> Wording? {
     combined = try merge.combine(change.base, combined, change.wording)
   }
 
-  if is_blank(combined) { none } else { combined }
+  if is_blank(combined) or reordering.is_contested(agreed, edits) { none } else { combined }
 }
 
 // It's none if any edit conflicts with what the ones before it have made.

@@ -40,3 +40,25 @@ test "an added line is never carried past one that's there just once in each of 
     }
   }
 }
+
+test "a stretch reaches to the nearest lines that are there once and weren't reordered" {
+  (base, swapped) = ("paxbcxdq", "paxcbxdq")
+  for other in ["panxbcxdq", "paxbcxndq", "paXbcxdq", "paxbcdq"] {
+    expect combined(base, base, [swapped, other]) is none
+  }
+
+  for other in ["pnaxbcxdq", "paxbcxdnq", "PAxbcxD"] {
+    expect combined(base, base, [swapped, other]) == other.replace("bc", "cb")
+  }
+}
+
+test "a line counts as repeated if the edit that reorders repeats it" {
+  expect combined("axbcd", "axbcd", ["bxcdax", "aXbcd"]) is none
+}
+
+test "a reordering that two edits share conflicts only with a line that one of them adds there" {
+  (base, swapped) = ("axbxyz", "bxaxyz")
+  expect combined(base, base, [swapped, "bxaxyZ"]) == "bxaxyZ"
+  expect combined(base, base, ["bxaxnyz", "axbxyZ", "bxaxnyz"]) == "bxaxnyZ"
+  expect combined(base, base, [swapped, "bxaxnyz"]) is none
+}

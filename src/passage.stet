@@ -6,6 +6,7 @@ import ./clashes { EditedCopy, Place }
 import ./edits { Edit, all_combined, combine_edits, harms_no_line }
 import ./masks { Swaps }
 import ./merge
+import ./reordering
 import ./returns { Return, Waiting }
 import ./trail { Sighting, Trail, Trails }
 import ./wording { Wording, is_blank, is_whole, lines_in }
@@ -291,7 +292,9 @@ pub fn Passage.reconcile(edit self, copies: [Sighting], are_all_seen: Bool) {
 
   // Edits that conflict stop the passage. Otherwise they're all taken in, and nothing else is.
   claim if old @agreed is some(was) and not old @is_stopped and not is_by_hand {
-    if all_combined(was, made) is some(combined) and not is_blank(combined) {
+    if all_combined(was, made) is some(combined)
+        and not is_blank(combined)
+        and not reordering.is_contested(was, made) {
       not @is_stopped and @agreed == combined
     } else {
       @is_stopped
@@ -737,11 +740,13 @@ fn Passage.with_return_to(self, wording: Wording) -> Wording? {
   // It goes by the usual rules, from what was agreed until the last copy went back to that wording.
   claim @agreed is some(was)
     and returns.latest_base(@returns, wording) is some(base)
-    and if merge.combine(base, was, wording) is some(combined) and not is_blank(combined) {
-      result == combined
-    } else {
-      result is none
-    }
+    and if merge.combine(base, was, wording) is some(combined)
+        and not is_blank(combined)
+        and not reordering.is_contested(was, [Edit { base, wording }]) {
+          result == combined
+        } else {
+          result is none
+        }
 
   // So no line that was written since is dropped.
   claim if result is some(now) and @agreed is some(was) and is_whole(was) and is_whole(wording) {

@@ -947,6 +947,8 @@ fn desk_after_both(before: Str, ours: Str, theirs: Str, timing: Timing) -> Desk 
   desk
 }
 
+fn lines_apart(a: Str, b: Str) -> Int { wording.line_distance(as_wording(a), as_wording(b)) }
+
 type StepId = Int where 0 <= it < 6
 type StepEdit = add_line | add_flag | delete_cd
 
@@ -976,8 +978,14 @@ test "an edit stays in its step however the steps are rearranged, or conflicts i
   if kept.is_empty() or after == before { return }
 
   at = each(0..kept.size)
+  (base, ours) = (code_steps(before, 0, none), code_steps(after, 0, none))
   theirs = code_steps(before, kept[at], change)
-  desk = desk_after_both(code_steps(before, 0, none), code_steps(after, 0, none), theirs, timing)
+  desk = desk_after_both(base, ours, theirs, timing)
+
+  // A buffer that's as near to the latest wording as to its own may be taken for a fresh edit.
+  if timing is :theirs_first and lines_apart(theirs, ours) <= lines_apart(base, ours) {
+    if desk.all_say(ours) { return }
+  }
 
   // What follows a step's last line of its own is in a stretch with the next step.
   near = if change is :delete_cd { kept[at..at + 1] } else { kept[at..].first_items(2) }
@@ -986,7 +994,7 @@ test "an edit stays in its step however the steps are rearranged, or conflicts i
   })
 
   if is_reordered {
-    expect desk.passage.is_stopped and desk.texts() == [code_steps(after, 0, none), theirs]
+    expect desk.passage.is_stopped and desk.texts() == [ours, theirs]
     expect desk.passage.clashes(desk.copies).size == 1
   } else {
     expect desk.all_say(code_steps(after, kept[at], change))

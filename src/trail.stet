@@ -1,7 +1,9 @@
 // What's remembered about each copy, and how it's found again after its file changes.
+import ./edits { Edit }
 import ./masks { Swaps, filled_in, has_mask }
 import ./merge
 import ./old_buffer
+import ./reordering
 import ./wording { Wording, distance, has_words, is_blank, line_distance, lines_in, lines_of }
 
 // A copy as it is in its file now.
@@ -136,7 +138,11 @@ fn shares_a_change(base: Wording, latest: Wording, edited: Wording) -> Bool {
     latest_lines.has(line) and not base_lines.has(line) and line.any(byte => byte.is_letter())
   })
 
-  has_a_new_line or merge.overlay(base, latest, edited) == latest
+  if has_a_new_line { return true }
+
+  // A line that was moved is lined up as deleted, but deleting it is no part of that change.
+  merge.overlay(base, latest, edited) == latest
+    and not reordering.is_contested(latest, [Edit { base, wording: edited }])
 }
 
 // Whether some copy in the same file was last seen waiting with this wording.

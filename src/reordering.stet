@@ -1,0 +1,90 @@
+// Where one edit reorders lines, nothing says which of them another edit's new line belongs with,
+// or which of several identical lines it changed. So the two conflict.
+import ./edits { Edit }
+import ./matching { anchors, sole_positions }
+import ./merge
+import ./wording { Lines, Wording, lines_of }
+
+// Whether an edit reorders lines, and a different one adds a line or changes a repeated one in that
+// stretch. What an old buffer missed counts as an edit too. They're compared two at a time, since
+// combining one with a third could hide its reordering.
+pub fn is_contested(agreed: Wording, edits: [Edit]) -> Bool {
+  claim if edits.is_empty() or (edits.size == 1 and edits[0].base == agreed) { not result }
+
+  for Edit { base, wording } in edits {
+    if base != agreed and is_contested_among(base, [agreed[..], wording[..]]) { return true }
+  }
+
+  if edits.size < 2 { return false }
+
+  fresh = Set.of(edits.map(change => made_to(agreed, change)))
+  is_contested_among(agreed, fresh.map(wording => wording[..]))
+}
+
+// What `agreed` would be with this edit alone, if the edit won wherever they conflict.
+fn made_to(agreed: Wording, change: Edit) -> Wording {
+  if change.base == agreed { return change.wording }
+
+  base = lines_of(change.base)
+  (saved, spread) =
+    (merge.slots(base, lines_of(change.wording)), merge.slots(base, lines_of(agreed)))
+  var made = Wording()
+  for at, was in merge.unedited(base) {
+    made.extend(if saved[at] == was { spread[at].join("") } else { saved[at].join("") })
+  }
+
+  made
+}
+
+fn is_contested_among(base: Wording, wordings: [[u8]]) -> Bool {
+  lines = lines_of(base)
+  wordings.any(mover => {
+    moved = lines_of(mover)
+    found = stretches(lines, moved)
+    not found.is_empty()
+      and wordings.any(other => other != mover and disturbs(found, lines, moved, lines_of(other)))
+  })
+}
+
+// The slots `from..to`. They reach from one anchor that wasn't reordered to the next, or to an end
+// of the passage, and have some that were.
+data Stretch { from: Int, to: Int }
+
+fn stretches(base: Lines, edited: Lines) -> List<Stretch> {
+  anchored = anchors(base, edited) + [(base.size, edited.size)]
+  in_order = anchored.map(pair => pair.1).sorted()
+  var found = List<Stretch>(), from = 0, furthest = 0, has_reordered = false
+  for rank, (before, after) in anchored {
+    furthest = max(furthest, after)
+    if after == furthest and after == in_order[rank] {
+      if has_reordered { found.push(Stretch { from, to: 2 * before + 1 }) }
+      (from, has_reordered) = (2 * before + 2, false)
+    } else {
+      has_reordered = true
+    }
+  }
+
+  found
+}
+
+// Whether `other` adds a line, or changes a repeated one, in one of the stretches that `moved` has.
+fn disturbs(found: [Stretch], base: Lines, moved: Lines, other: Lines) -> Bool {
+  (moved_slots, other_slots) = (merge.slots(base, moved), merge.slots(base, other))
+  anchor_lines = Set.of(anchors(base, other).map(pair => base[pair.0]))
+  positions = [base, moved, other].map(lines => sole_positions(lines))
+  for Stretch { from, to } in found {
+    // Here the two are the same edit.
+    if other_slots[from..to] == moved_slots[from..to] { continue }
+
+    for at in from..to {
+      slot = other_slots[at]
+      if at % 2 == 0 {
+        if slot.any(line => not anchor_lines.has(line)) { return true }
+      } else if slot != [base[at / 2]] {
+        if positions.any(sole => sole.get(base[at / 2]) is some(none)) { return true }
+      }
+    }
+  }
+
+  false
+}
