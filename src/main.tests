@@ -1566,3 +1566,46 @@ test "a command stays in its step when the one above is deleted and one is added
     expect guides_say("{cleaned}/{deploy}", "{cleaned}/{deploy}")
   })
 }
+
+const migration = "Stop the server./Clear the cache./Run the migration./"
+const migration_as_admin = "Stop the server./Run the migration as admin./Start the server./"
+
+test "a step that's added above a reworded one stays above it" with scenarios {
+  with_two_guides(migration, () => {
+    write_file("a.md", guide(migration_as_admin))
+    write_file("b.md", guide(migration.replace("Run", "Back up the database./Run")))
+    expect run_command("sync") == CommandResult {
+      stdout: "setup: a.md was edited\nsetup: b.md was edited\nsetup: updated a.md\nsetup: updated b.md\n",
+    }
+
+    expect run_command("show setup").stdout == """
+      The agreed wording:
+        Stop the server.
+        Back up the database.
+        Run the migration as admin.
+        Start the server.
+
+      """
+  })
+}
+
+test "two rewordings of a step clash, and resolve keeps the step that was added below it"
+    with scenarios {
+  with_two_guides(migration, () => {
+    write_file("a.md", guide(migration_as_admin))
+    write_file("b.md", guide(migration.replace("migration", "migration twice")))
+    expect run_command("clashes setup").stdout == """
+      Clash 1
+      agreed:
+        Run the migration.
+      a.md:2:
+        Run the migration as admin.
+      b.md:2:
+        Run the migration twice.
+
+      """
+
+    settled = "Stop the server./Run the migration twice./Start the server./"
+    expect run_command("resolve setup b.md").exit_code == 0 and guides_say(settled, settled)
+  })
+}
