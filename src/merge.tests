@@ -113,3 +113,30 @@ test "however two sides move and delete lines, what's combined has those that bo
     }
   }
 }
+
+type Fate = kept | reworded | deleted
+
+// What became of a line, and whether one was added above it.
+data Row { fate: Fate, has_new_line: Bool }
+type Rows = List<Row> where it.size <= 8
+
+// The lines have some words in common, but each is closest to its own rewording.
+test "a reworded line is lined up with what it was, whatever is deleted or added around it" (
+  rows: Rows,
+) {
+  (common, own) = each(("", "step"), ("run the big old ", "step"), ("запустите ", "шаг"))
+  var base = List<Text>(), edited = List<Text>(), expected = List<(Int, Text)>()
+  for at, row in rows {
+    line: Text = "{common}{own}{at} {at}{own} {at}\n"
+    base.push(line)
+    if row.has_new_line { edited.push("{common}new{at}\n") }
+    if row.fate is :deleted { continue }
+
+    now = if row.fate is :kept { line } else { line.replace(" {at}\n", ", and so on.\n") }
+    edited.push(now)
+    expected.push((at, now))
+  }
+
+  found = slots(base.map(line => line.bytes), edited.map(line => line.bytes))
+  for (at, now) in expected { expect found[2 * at + 1] == [now.bytes] }
+}
