@@ -58,6 +58,11 @@
   stretch. The stretch reaches to the nearest such lines that weren't reordered, or the passage's ends.
 - There, moving such a line isn't adding one, and deleting a line is changing it. A line is repeated
   if either edit or their base has it twice. Edits that leave the stretch the same aren't different.
+- Among neighboring changed lines, one that keeps more than half of an old line's words is its
+  rewording. A word is a run of letters, digits or characters outside ASCII, and case counts. The
+  closest match wins: it's the one with the most words kept less words lost, and then the fewest
+  added. Of two matches that cross, only the closer counts. Ties and other lines are paired off in
+  order, leaving over those that are least alike.
 - If two edits add the same line at different places, it's kept at both. Two edits may both add or
   delete the same blank line or bare punctuation, such as a code fence.
 - Making every copy the same by hand, as a checkout does, counts as choosing or confirming, if there

@@ -1,5 +1,6 @@
 // Guesses which lines of a wording became which lines of an edit of it.
 import diff
+import ./rewordings { rewordings }
 import ./wording { Lines }
 
 // A line's positions before and after an edit.
@@ -22,6 +23,22 @@ pub fn sole_positions(lines: Lines) -> Map<[u8], Int?> {
   positions
 }
 
+// For each position, whether it's above all that come before it, and below all that come after.
+pub fn are_in_order(positions: [Int]) -> List<Bool> {
+  var found = List<Bool>(), highest = -1, lowest = Int.max_value()
+  for position in positions {
+    found.push(position > highest)
+    highest = max(highest, position)
+  }
+
+  for at, position in reverse positions {
+    if position >= lowest { found[at] = false }
+    lowest = min(lowest, position)
+  }
+
+  found
+}
+
 // Each line that was kept or reworded, in order. The anchors are matched first, since a shortest
 // diff would sooner match the fences and commands of two different steps.
 pub fn matching_lines(base: Lines, edited: Lines) -> List<Pair> {
@@ -34,9 +51,15 @@ pub fn matching_lines(base: Lines, edited: Lines) -> List<Pair> {
   anchor_lines = Set.of(anchored.map(pair => base[pair.0]))
   fill_between(kept, base, edited, (removed, added) => {
     (from, to) = (positions_without(anchor_lines, removed), positions_without(anchor_lines, added))
-    diff
-      .pair_lines(from.map(at => removed[at]), to.map(at => added[at]), line => line)
+    changed_lines(from.map(at => removed[at]), to.map(at => added[at]))
       .map(pair => (from[pair.0], to[pair.1]))
+  })
+}
+
+// Between the rewordings, as many lines as can be are taken to have replaced one another.
+fn changed_lines(removed: Lines, added: Lines) -> List<Pair> {
+  fill_between(rewordings(removed, added), removed, added, (before, after) => {
+    diff.pair_lines(before, after, line => line).map(((from, to)) => (Int(from), Int(to)))
   })
 }
 

@@ -1,7 +1,7 @@
 // Where one edit reorders lines, nothing says which of them another edit's new line belongs with,
 // or which of several identical lines it changed. So the two conflict.
 import ./edits { Edit }
-import ./matching { anchors, sole_positions }
+import ./matching { anchors, are_in_order, sole_positions }
 import ./merge
 import ./wording { Lines, Wording, lines_of }
 
@@ -52,11 +52,10 @@ data Stretch { from: Int, to: Int }
 
 fn stretches(base: Lines, edited: Lines) -> List<Stretch> {
   anchored = anchors(base, edited) + [(base.size, edited.size)]
-  in_order = anchored.map(pair => pair.1).sorted()
-  var found = List<Stretch>(), from = 0, furthest = 0, has_reordered = false
-  for rank, (before, after) in anchored {
-    furthest = max(furthest, after)
-    if after == furthest and after == in_order[rank] {
+  in_order = are_in_order(anchored.map(pair => pair.1))
+  var found = List<Stretch>(), from = 0, has_reordered = false
+  for at, (before, _) in anchored {
+    if in_order[at] {
       if has_reordered { found.push(Stretch { from, to: 2 * before + 1 }) }
       (from, has_reordered) = (2 * before + 2, false)
     } else {

@@ -51,6 +51,21 @@ pub spec fn has_words(line: [u8]) -> Bool {
   any byte in line { byte is 'a'..='z' | 'A'..='Z' | '0'..='9' | 128..=255 }
 }
 
+// A run of letters, digits or characters outside ASCII, and how often its line has had it before.
+pub type Word = ([u8], Int)
+
+pub fn words_of(line: [u8]) -> List<Word> {
+  var words = List<Word>(), counts = Map<[u8], Int>()
+  for text in line.split_where(byte => not is_worded([byte])) {
+    if text.is_empty() { continue }
+
+    words.push((text, counts.get(text) else 0))
+    counts.increment(text)
+  }
+
+  words
+}
+
 pub fn without_ending(line: [u8]) -> [u8] { line.trim_end_chars(line_endings) }
 
 pub const line_endings = ascii_set("\r\n")

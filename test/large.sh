@@ -67,6 +67,17 @@ moved '# one more' > repeated/b
 "$PROGRAM" -C repeated resolve steps b > out
 moved '# one more' | cmp - repeated/a
 
+# One copy deletes the first of 50,000 lines, rewords the rest in two ways and adds one. Nearly any
+# line could be a rewording of any other. Another copy adds a line in the middle.
+mkdir shifted
+for name in a b; do passage 50000 > shifted/$name; done
+"$PROGRAM" -C shifted sync
+shift_steps() { sed '2d; /^# step/{1~2s/many/some/; s/many/many more/}; $i# the end'; }
+passage 50000 | shift_steps > shifted/a
+sed -i '/step 25000 of/i# back up' shifted/b
+"$PROGRAM" -C shifted sync > out
+passage 50000 | shift_steps | sed '/step 25000 of/i# back up' | cmp - shifted/a
+
 # A wording of 50,000 lines is forgotten, and is then recognized in an old buffer.
 mkdir forgetting
 for name in a b c; do passage 50000 > forgetting/$name; done
