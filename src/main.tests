@@ -1609,3 +1609,47 @@ test "two rewordings of a step clash, and resolve keeps the step that was added 
     expect run_command("resolve setup b.md").exit_code == 0 and guides_say(settled, settled)
   })
 }
+
+const without_token = "Install Node 18./Run make./"
+
+// The token's line was taken out in a.md, and then forgotten.
+fn with_forgotten_token(scene: fn()) {
+  with_two_guides(setup(18, secret), () => {
+    write_file("a.md", guide(without_token))
+    expect run_command("sync").exit_code == 0
+    expect run_command("forget setup 1") == CommandResult { stdout: "setup: forgot wording 1\n" }
+    scene()
+  })
+}
+
+fn listed_as_going_back(path: Str) -> CommandResult {
+  listing = """
+    setup: 2 copies, not in step
+      a.md:2
+      b.md:2
+      To compare them: passages show setup
+      To let the earlier wording spread: passages confirm setup
+      To put the agreed wording back everywhere: passages keep setup
+
+    """
+  remark = "went back to an earlier wording, perhaps from an old editor buffer"
+  CommandResult { exit_code: 1, stdout: listing.replace("{path}:2", "{path}:2  {remark}") }
+}
+
+test "an old buffer that would spread a forgotten line, or a rewording of it, waits"
+    with scenarios {
+  with_forgotten_token(() => {
+    (edited, reworded) = (setup(20, secret), setup(18, "{secret} first"))
+    write_file("a.md", guide(edited))
+    for _ in 0..2 { expect run_command("sync") == listed_as_going_back("a.md") }
+    expect guides_say(edited, without_token) and not memory_has(secret)
+
+    write_file("a.md", guide(without_token))
+    write_file("b.md", guide(reworded))
+    for _ in 0..2 { expect run_command("sync") == listed_as_going_back("b.md") }
+    expect guides_say(without_token, reworded)
+
+    (command, chosen) = each(("confirm setup", reworded[..]), ("keep setup", without_token))
+    expect run_command(command).exit_code == 0 and guides_say(chosen, chosen)
+  })
+}
