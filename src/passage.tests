@@ -1000,3 +1000,61 @@ test "an edit stays in its step however the steps are rearranged, or conflicts i
     expect desk.all_say(code_steps(after, kept[at], change))
   }
 }
+
+type Deed = edit_line(Writer) | save_buffer(Writer) | reload(Writer) | sync | keep | resolve
+
+// Each writer's editor still has the token, until she reloads. They edit any line, and one of them
+// settles whatever comes up, without ever confirming or naming a copy.
+test "a forgotten line never spreads, whatever is saved, kept or resolved" (
+  deeds: List<(Deed, Length)>,
+  is_replaced: Bool,
+) {
+  first = "a 0/token sk4242/b 0/"
+  var desk = Desk(List.filled(4, first)), buffers = desk.texts()
+  desk.save(0, first.replace("token sk4242/", if is_replaced { "ask Ann/" } else { "" }))
+  desk.forget([1])
+  for step, (deed, place) in deeds {
+    match deed {
+      :edit_line(writer) => {
+        line = ["a ", "b ", "a ", "b "][place]
+        buffers[writer] = buffers[writer].replace(line, "{line}{if place < 2 { step } else { 7 }} ")
+        desk.write(writer, buffers[writer])
+      }
+      :save_buffer(writer) => desk.write(writer, buffers[writer])
+      :reload(writer) => buffers[writer] = desk.texts()[writer]
+      :sync => {}
+      :keep => {
+        desk.sync()
+        desk.passage.choose(desk.copies, try desk.passage.agreed)
+      }
+      :resolve => {
+        desk.sync()
+        answers = desk.passage.clashes(desk.copies).map(clash => copy clash.agreed)
+        if desk.passage.is_stopped { desk.passage.resolve(desk.copies, answers) }
+      }
+    }
+
+    if deed is :sync | :keep | :resolve or place != 0 {
+      desk.sync()
+      desk.passage.conceal()
+      expect not desk.texts()[3].contains("sk4242")
+    }
+  }
+}
+
+// Rewording the token's line in an old buffer looks just like writing there in a reloaded one.
+test "a new line in a forgotten one's place doesn't spread, whatever is done to its neighbors" (
+  above: Touch,
+  below: Touch,
+  is_replaced: Bool,
+) {
+  (top, bottom) = (touched_line(0, :keep), touched_line(1, :keep))
+  var desk = Desk(List.filled(2, "{top}set the token to sk4242/{bottom}"))
+  agreed: Text = "{top}{if is_replaced { "ask Ann/" } else { "" }}{bottom}"
+  desk.save(0, agreed)
+  desk.forget([1])
+  line = each("set the token to sk4242 first/", "sk4242/", "first/use sk4242/")
+  desk.save(1, "{touched_line(0, above)}{line}{touched_line(1, below)}")
+  expect desk.texts()[0] == agreed
+  expect desk.standings()[1] is :returned or desk.passage.is_stopped
+}
