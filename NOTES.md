@@ -1,12 +1,12 @@
 # Notes
 
 ## Open questions
-- **May `.passages` keep a digest of each forgotten line?** It does, since otherwise an old buffer
-  would spread the secret again, against rules 4 and 7. The line can't be read from its digest, but
-  someone with a backup could check a guess at it. That matters for a short password.
-- **If an old buffer brings a forgotten line back along with an edit of its own, should that save go
-  in the history?** It does, under a new number, as every edit that's taken in does (rule 6). So the
-  line is in `.passages` again until that wording is forgotten too.
+- **Does naming a copy in `resolve` count as choosing its forgotten line?** It does, since rule 12
+  puts at each clash exactly what I named. A save that conflicts with a change that has spread still
+  stops the passage, so its forgotten line is listed as a clash of its own, to keep rule 18.
+- **Should a save that waits over a forgotten line also stop the passage, if it conflicts with another
+  edit in the same round?** It doesn't, as no waiting copy does. The other edit spreads, and `confirm`
+  is then refused.
 
 ## Rules that must always hold
 1. My text outside the markers is never changed.
@@ -30,6 +30,7 @@
 16. Forgetting changes no document.
 17. Combining never carries a line that I added past one that's there just once in each of the
     wordings.
+18. A forgotten line never spreads until I confirm or choose it.
 
 ## Other rules
 - If an old buffer fits several earlier wordings, it's taken to be from the one with the fewest
@@ -106,6 +107,18 @@
 - A forgotten wording still counts as an earlier one. A copy that goes back to it waits, and one that
   was cut with it is brought up to date. Writing over such a copy doesn't put it back in the history.
   If it comes to be agreed again, it gets a new number.
+- `.passages` keeps a digest of each forgotten line. The line can't be read from it, but someone with
+  a backup could check a guess at it.
+- If an old buffer brings a forgotten line back along with an edit of its own, and the edit is taken
+  in, that save goes in the history under a new number (rule 6). So the line is in `.passages` again
+  until that wording is forgotten too.
+- A line is forgotten once only forgotten wordings have it, whether or not it was the secret. It stays
+  so until it's agreed again, even if the history has it again before that.
+- An edit that would spread a forgotten line waits, and is listed as going back. So does one that would
+  spread a new line in its place, if the copy has held the forgotten line since its own last edit, and
+  the save has no line written since, apart from blank lines and bare punctuation.
+- That place reaches to the nearest lines that the save kept. A changed line counts as kept if it
+  shares at least half of its old words or of its new ones.
 - A forgotten line's words are known only while some copy has that line. Otherwise they make no
   difference to which wording a save is nearest, unless the save has the line that took its place. A
   copy that was waiting with it goes on waiting, unless it's nearer in whole lines to its base.

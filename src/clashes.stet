@@ -1,6 +1,7 @@
 // Cuts the agreed wording into places, and says what each edited copy has at each. The places where
 // they disagree are the clashes.
 import ./edits { Edit }
+import ./leaks { Withheld }
 import ./merge
 import ./reordering
 import ./trail { Sighting }
@@ -38,6 +39,22 @@ pub fn places(agreed: Wording, edited: [EditedCopy]) -> List<Place> {
   }
 
   [Place { agreed, versions: edited.map(one => one.seen), needs_answer: true }]
+}
+
+// Makes a clash of each place where an edit has a withheld line, so that it spreads only if it's
+// named.
+pub fn asking_about(withheld: Withheld, take found: List<Place>) -> List<Place> {
+  claim result.size == (old found).size and every at, place in result {
+    place == Place { ..(old found)[at], needs_answer: place.needs_answer }
+  }
+
+  for edit place in found {
+    if place.versions.any(version => leaks.has_any(version.wording, withheld)) {
+      place.needs_answer = true
+    }
+  }
+
+  found
 }
 
 // The wording that has the next of `answers` at each clash, and the edits at the other places.

@@ -132,7 +132,37 @@ pub fn Passage.recall(edit self, copies: [Sighting]) {
   if @forgotten.is_empty() { return }
 
   changed = copies.filter(seen => @agreed != seen.wording).map(seen => copy seen.wording)
-  @swap_lines(Swaps.unmasking(changed))
+  unmasking = Swaps.unmasking(changed)
+  for at in @forgotten { @resurfaced.note(@history[at], unmasking) }
+  @swap_lines(unmasking)
+}
+
+// The lines of a save that don't spread unless they're confirmed, chosen or named in an answer.
+fn Passage.withheld_from(self, followed: Trail, wording: Wording) -> Withheld {
+  agreed = @agreed else return Set()
+  if @forgotten.is_empty() { return Set() }
+
+  leaks.withheld_lines(followed.held_wordings(@history), agreed, wording, @resurfaced)
+}
+
+// Whether this edit, on its own, would spread one of those.
+fn Passage.would_leak(self, followed: Trail, agreed: Wording, change: Edit) -> Bool {
+  withheld = @withheld_from(followed, change.wording)
+  not withheld.is_empty()
+    and combine_edits(agreed, [change]) is some(combined)
+    and leaks.has_any(combined, withheld)
+}
+
+// Those of all the edited copies. One that conflicts doesn't wait, and so may have some to spread.
+fn Passage.withheld(self, copies: [Sighting], standings: [Standing]) -> Withheld {
+  var withheld = Withheld()
+  for at, followed in trail.follow(@trails, copies) {
+    if standings[at] is :edited(_) {
+      withheld.add_all(@withheld_from(followed, copies[at].wording))
+    }
+  }
+
+  withheld
 }
 
 fn Passage.swap_lines(edit self, swaps: Swaps) {

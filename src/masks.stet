@@ -1,5 +1,6 @@
 // Stands a digest in for a line that has to be forgotten. The line can't be read from its mask, but
 // it's recognized if a copy has it again.
+import bytes { Bytes }
 import codec
 import sha256
 import ./merge
@@ -18,6 +19,32 @@ fn mask_of(line: [u8]) -> List<u8> {
   claim is_mask(result) and is_line(result)
 
   concat([codec.hex(sha256.sha256(line)[..16]), mask_ending])
+}
+
+// The forgotten lines that have been in a copy again, and haven't been agreed since. The history
+// can't tell these from other lines, since a round unmasks them, and may keep the save that had
+// them.
+pub type Resurfaced { masks: Set<List<u8>> = Set() }
+
+pub Resurfaced is Bytes
+
+pub fn Resurfaced.new() -> Resurfaced { Resurfaced {} }
+
+pub fn Resurfaced.is_forgotten(self, line: [u8]) -> Bool {
+  is_mask(line) or (not @masks.is_empty() and @masks.has(mask_of(line)))
+}
+
+// Notes the lines of a forgotten wording that are about to be unmasked.
+pub fn Resurfaced.note(edit self, forgotten: Wording, unmasking: Swaps) {
+  for line in lines_of(forgotten) {
+    if unmasking.by_line.has(line) { @masks.add(line) }
+  }
+}
+
+pub fn Resurfaced.release(edit self, agreed: Wording) {
+  if @masks.is_empty() { return }
+
+  for line in lines_of(agreed) { _ = @masks.swap_remove(mask_of(line)) }
 }
 
 // For comparing its words with those of `saved`. Each masked line is taken to say what `agreed` has

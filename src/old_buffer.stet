@@ -67,7 +67,7 @@ pub spec fn is_in_any(line: [u8], later: [Wording], agreed: Wording) -> Bool {
 }
 
 // Keeps each earlier wording if `edited` has none of the lines that were written after it.
-fn without_newer_lines(held: [Wording], agreed: Wording, edited: Wording) -> List<Wording> {
+pub fn without_newer_lines(held: [Wording], agreed: Wording, edited: Wording) -> List<Wording> {
   claim result
     == range_list(0, held.size)
       .filter(at => lacks_newer_lines(held, at, agreed, edited))

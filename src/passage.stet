@@ -4,7 +4,8 @@ part forgetting
 import bytes { Bytes }
 import ./clashes { EditedCopy, Place }
 import ./edits { Edit, all_combined, combine_edits, harms_no_line }
-import ./masks { Swaps }
+import ./leaks { Withheld }
+import ./masks { Resurfaced, Swaps }
 import ./merge
 import ./reordering
 import ./returns { Return, Waiting }
@@ -26,6 +27,7 @@ pub type Passage {
   returns: List<Return> = [],
   // The positions in the history of the wordings that have been forgotten.
   pub readonly forgotten: Set<Size> = Set(),
+  resurfaced: Resurfaced = Resurfaced(),
 }
   claim every at in @forgotten { at < @history.size }
   // Only the agreed wording is ever written to a copy, so no copy is ever emptied.
@@ -213,7 +215,9 @@ fn Passage.standing(self, followed: Trail, seen: Sighting) -> Standing {
   }
 
   claim if result is :returned and not @history.has(seen.wording) {
-    @agreed is some(agreed) and followed.base_of(@history, agreed, seen.wording) is none
+    @agreed is some(agreed)
+      and (followed.base_of(@history, agreed, seen.wording) is not some(base)
+        or @would_leak(followed, agreed, Edit { base, wording: seen.wording }))
   }
 
   wording = seen.wording
@@ -231,7 +235,7 @@ fn Passage.standing(self, followed: Trail, seen: Sighting) -> Standing {
   if followed.unconfirmed != wording and trail.is_waiting(@trails, seen) { return :unmatched }
 
   base = followed.base_of(@history, agreed, wording) else return :returned
-  :edited(base)
+  if @would_leak(followed, agreed, Edit { base, wording }) { :returned } else { :edited(base) }
 }
 
 // Whatever happens to the other copies, one keeps its standing until the next `reconcile`, as long
@@ -294,7 +298,8 @@ pub fn Passage.reconcile(edit self, copies: [Sighting], are_all_seen: Bool) {
   claim if old @agreed is some(was) and not old @is_stopped and not is_by_hand {
     if all_combined(was, made) is some(combined)
         and not is_blank(combined)
-        and not reordering.is_contested(was, made) {
+        and not reordering.is_contested(was, made)
+        and not leaks.has_any(combined, (old self).withheld(copies, found)) {
       not @is_stopped and @agreed == combined
     } else {
       @is_stopped
@@ -396,7 +401,10 @@ pub fn Passage.reconcile(edit self, copies: [Sighting], are_all_seen: Bool) {
 
   prove if every seen in copies { seen.wording == agreed } { edits.is_empty() }
   combined = if @is_stopped { none } else { combine_edits(agreed, edits) }
-  @move_on(copies, standings, combined)
+
+  // One edit can take away the conflict that kept another's forgotten line from spreading.
+  is_leak = combined is some(next) and leaks.has_any(next, @withheld(copies, standings))
+  @move_on(copies, standings, if is_leak { none } else { combined })
 }
 
 // Agrees on `wording`, or is stopped if there's none. Either way, the copies that wait go on
@@ -586,7 +594,10 @@ pub fn Passage.clashes(self, copies: [Sighting]) -> List<Place> {
 // Only an edited copy has a version at any of them. One that's waiting is left out.
 fn Passage.places(self, copies: [Sighting]) -> List<Place> {
   claim @agreed is some(agreed)
-    and result == clashes.places(agreed, edited_among(copies, @standings(copies)))
+    and result == clashes.asking_about(
+      @withheld(copies, @standings(copies)),
+      clashes.places(agreed, edited_among(copies, @standings(copies))),
+    )
 
   agreed = @agreed else panic("edits conflicted with nothing agreed")
   standings = @standings(copies)
@@ -597,7 +608,7 @@ fn Passage.places(self, copies: [Sighting]) -> List<Place> {
     if standing is :edited(base) { edited.push(EditedCopy { seen: copies[at], base }) }
   }
 
-  clashes.places(agreed, edited)
+  clashes.asking_about(@withheld(copies, standings), clashes.places(agreed, edited))
 }
 
 spec fn edited_among(copies: [Sighting], standings: [Standing]) -> [EditedCopy] {
@@ -766,6 +777,7 @@ fn Passage.agree(edit self, wording: Wording) {
   latest = @history.find_last_where(other => other == wording)
   if latest is not some(at) or @forgotten.has(at) { @history.push(wording) }
   @agreed = wording
+  @resurfaced.release(wording)
 }
 
 // Returns the wording's position in the history.

@@ -847,19 +847,31 @@ fn Desk.forget(edit self, numbers: [Int]) {
 
 const leaked = "get node 18/set the token to sk-live-4242 and then restart the server/"
 
-test "a reloaded buffer may edit what took a forgotten line's place, or delete it" {
-  (after, saved) = each(
-    ("get node 18/use the key from the vault/", "get node 18/use the key from the safe/"),
-    ("get node 18/use the key from the vault/", "get node 18/ask Ann/"),
-    ("get node 18/use the key from the vault/", "get node 18/"),
-    ("get node 18/", "get node 18/ask Ann/"),
-    ("get node 18/set the token to yours/sign in/", "get node 18/set the token to yours/enjoy/"),
-    ("get node 18/step a 1/step b 1/step c 1/", "get node 18/step a 2/step b 2/step c 2/"),
+test "an edit of what took a forgotten line's place waits, unless it can't be an old buffer's" {
+  (after, saved, may_be_old) = each(
+    ("get node 18/use the key from the vault/", "get node 18/use the key from the safe/", true),
+    ("get node 18/use the key from the vault/", "get node 18/ask Ann/", true),
+    ("get node 18/use the key from the vault/", "get node 18/", false),
+    ("get node 18/", "get node 18/ask Ann/", true),
+    (
+      "get node 18/set the token to yours/sign in/",
+      "get node 18/set the token to yours/enjoy/",
+      false,
+    ),
+    ("get node 18/step a 1/step b 1/step c 1/", "get node 18/step a 2/step b 2/step c 2/", true),
   )
   var desk = Desk([leaked, leaked])
   desk.save(0, after)
   desk.forget([1])
-  desk.save(1, saved)
+
+  // The first copy hasn't held that line since its own last edit.
+  at = each(0, 1)
+  desk.save(at, saved)
+  if at == 1 and may_be_old {
+    expect desk.texts() == [after, saved] and desk.standings()[1] is :returned
+    desk.confirm()
+  }
+
   expect desk.all_say(saved)
 }
 
@@ -896,6 +908,15 @@ test "an old buffer's edits are combined as before, whichever earlier wording is
 
   desk.save(2, saved)
   if refills_a_gap(steps, had_seen) and desk.passage.is_stopped { return }
+
+  // A new line where a forgotten one was waits, if the buffer has no line that was written since.
+  in_buffer =
+    steps.map(step => if step.author is :second { Step { ..step, change: :keep } } else { step })
+  if refills_a_gap(in_buffer, had_seen) and desk.standings()[2] is :returned {
+    expect desk.passage.forgotten.has(0) and desk.texts()[0] == written_by(steps, [:first, :second])
+    return
+  }
+
   expect desk.all_say(written_by(steps, Author.all))
 }
 
@@ -1057,4 +1078,58 @@ test "a new line in a forgotten one's place doesn't spread, whatever is done to 
   desk.save(1, "{touched_line(0, above)}{line}{touched_line(1, below)}")
   expect desk.texts()[0] == agreed
   expect desk.standings()[1] is :returned or desk.passage.is_stopped
+}
+
+fn desk_with_forgotten_token() -> Desk {
+  var desk = Desk(List.filled(3, "a 1/token sk4242/b 1/"))
+  desk.save(0, "a 1/b 1/")
+  desk.forget([1])
+  desk
+}
+
+test "a line stays forgotten when the history has it again, until it's confirmed" {
+  var desk = desk_with_forgotten_token()
+  desk.save(1, "a 2/token sk4242/b 1/")
+  desk.passage.conceal()
+  expect desk.all_say("a 2/b 1/")
+
+  desk.save(1, "a 2/b 2/")
+  desk.save(1, "a 2/b 2/token sk4242/")
+  expect desk.standings()[1] is :returned
+  desk.confirm()
+  for text in ["a 3/b 2/", "token sk4242/a 3/b 2/"] {
+    desk.save(1, text)
+    expect desk.all_say(text)
+  }
+}
+
+test "a fresh line in a forgotten one's place spreads if something shows that it's fresh" {
+  var desk = desk_with_forgotten_token()
+  (at, earlier, saved) = each(
+    (0, "a 1/b 1/", "a 1/new/b 1/"),
+    (1, "a 1/b 2/", "a 1/new/b 2/"),
+    (1, "a 1/b 1/", "a 1/b 1/new/"),
+    (1, "a 1/b 1/", "a 2/b 2/"),
+  )
+  desk.save(2, earlier)
+  desk.save(at, saved)
+  expect desk.all_say(saved)
+}
+
+// The first file's old buffer has the token, and an edit to a line that has changed since.
+test "a forgotten line in a conflicting edit is a clash, even if another edit ends the conflict" {
+  var desk = desk_with_forgotten_token()
+  desk.save(1, "a 1/b 1 and so on/")
+
+  // Edits are combined in order, so the other one has to come first.
+  desk.copies.swap(0, 2)
+  if each(true, false) { desk.write(0, "a 1/b 3/") }
+  desk.save(2, "a 1/token sk4242/b 3/")
+  expect desk.passage.is_stopped
+  expect desk.passage.clashes(desk.copies).map(clash => copy clash.agreed)
+    == ["", "b 1 and so on/"].map(text => as_wording(text))
+
+  answer = each("", "token sk4242/")
+  desk.resolve([answer, "b 3/"])
+  expect desk.all_say("a 1/{answer}b 3/")
 }

@@ -290,6 +290,14 @@ fn Editors.may_go_by_forgotten_words(self, file: Int) -> Bool {
   is_new and not is_fresh and not text.contains("the secret")
 }
 
+// Whether the file brings the secret back as its own edit, which waits only if that was forgotten.
+fn writes_the_secret(file: Int) -> Bool {
+  (text, passage) = (read(file), remembered())
+  wording = text.lines()[1..text.lines().size - 1].map(line => "{line}\n").join("").into_bytes()
+  standing = passage.standings([Sighting { path: "guide{file}", line_number: 1, wording }])[0]
+  standing is :edited(base) and text.contains("the secret") and not base.contains("the secret")
+}
+
 fn remembered() -> Passage { Memory.load(io.Folder.open_to_edit(".")).passages["setup"] }
 
 fn listed() -> List<Wording?> { remembered().listed() }
@@ -318,6 +326,7 @@ fn outcomes(visits: Visits, is_forgotten: Bool) -> List<Text> {
   for visit in visits {
     editors.save(visit)
     if editors.may_go_by_forgotten_words(visit.file) { break }
+    if not is_forgotten and [0, 1, 2].any(file => writes_the_secret(file)) { break }
     editors.run_round(visit)
     for file in 0..3 { texts.push(read(file)) }
   }
@@ -325,10 +334,11 @@ fn outcomes(visits: Visits, is_forgotten: Bool) -> List<Text> {
   texts
 }
 
-test "the same saves spread, wait and conflict whether or not a wording was forgotten" (
+test "saves that don't write a forgotten line spread, wait and conflict as if it weren't forgotten" (
   visits: Visits,
 ) {
-  expect outcomes(visits, is_forgotten: true) == outcomes(visits, is_forgotten: false)
+  expected = outcomes(visits, is_forgotten: false)
+  expect outcomes(copy visits[..expected.size / 3], is_forgotten: true) == expected
 }
 
 type Number = Int where 0 <= it < 8
