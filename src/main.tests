@@ -1653,3 +1653,30 @@ test "an old buffer that would spread a forgotten line, or a rewording of it, wa
     expect run_command(command).exit_code == 0 and guides_say(chosen, chosen)
   })
 }
+
+test "a reloaded guide's edit spreads just as it was saved, though it fits an earlier wording"
+    with scenarios {
+  (tests, shortened) = (code_step("Test", "cd app/make test"), code_step("Test", "make test"))
+  (before, after, saved) = each(
+    (tests[..], shortened[..], "{code_step("Build", "cd app/make build")}/{shortened}"),
+    (
+      "Allowed hosts:/10.0.0.1/10.0.0.2/",
+      "Allowed hosts:/10.0.0.1/10.0.0.2/10.0.0.3/",
+      "Allowed hosts:/10.0.0.1/10.0.0.3/",
+    ),
+    ("Запустите сборку./", "Запустите сборку./Запустите тесты./", "Запустите тесты./"),
+    (
+      "a \{/  b \{/    root;/  gzip on;/}/",
+      "a \{/  b \{/    root;/  }/  gzip on;/}/",
+      "a \{/  b \{/    root;/  }/}/",
+    ),
+  )
+  with_two_guides(before, () => {
+    write_file("a.md", guide(after))
+    expect run_command("sync").exit_code == 0
+    write_file("b.md", guide(saved))
+    expect run_command("sync")
+      == CommandResult { stdout: "setup: b.md was edited\nsetup: updated a.md\n" }
+    expect guides_say(saved, saved)
+  })
+}
