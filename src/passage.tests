@@ -1133,3 +1133,48 @@ test "a forgotten line in a conflicting edit is a clash, even if another edit en
   desk.resolve([answer, "b 3/"])
   expect desk.all_say("a 1/{answer}b 3/")
 }
+
+type Spot = Int where 0 <= it < 8
+type Keystroke = type_line(Spot, Spot) | delete_line(Spot) | move_line(Spot, Spot)
+type Saves = List<(Writer, Keystroke, Keystroke?)> where it.size <= 6
+
+const some_lines = ["cd app", "make test", "10.0.0.2", "10.0.0.3", "шаг один", "шаг два", "}", ""]
+
+fn Keystroke.apply(self, edit lines: List<Str>) {
+  match self {
+    :type_line(at, line) => lines.insert(at % (lines.size + 1), some_lines[line])
+    :delete_line(at) => if lines.size > 1 { _ = lines.remove(at % lines.size) }
+    :move_line(from, to) => {
+      line = lines.remove(from % lines.size)
+      lines.insert(to % (lines.size + 1), line)
+    }
+  }
+}
+
+// Every save is made in a reloaded buffer, and is chosen if it doesn't spread.
+test "a lone save that's nearest in lines to the latest wording is never altered" (saves: Saves) {
+  var lines: List<Str> = ["Test:", "cd app", "10.0.0.2", "шаг один", "}"]
+  var earlier = List<Text>(), latest: Text = "{lines.join("/")}/"
+  var desk = Desk(List.filled(3, latest[..]))
+  for (writer, keystroke, another) in saves {
+    keystroke.apply(edit lines)
+    if another is some(next) { next.apply(edit lines) }
+    saved: Text = "{lines.join("/")}/"
+    if saved == latest or is_blank(as_wording(saved)) { return }
+
+    desk.save(writer, saved)
+    if earlier.all(text => lines_apart(latest, saved) < lines_apart(text, saved)) {
+      expect desk.texts()[writer] == saved
+      expect desk.all_say(saved) or desk.passage.agreed == as_wording(latest)
+    }
+
+    if not desk.all_say(saved) {
+      desk.passage.choose(desk.copies, as_wording(saved))
+      desk.sync()
+    }
+
+    earlier = desk.passage.history.map(text => text.utf8_lossy().replace("\n", "/"))
+    earlier.retain(text => text != saved)
+    latest = saved
+  }
+}

@@ -79,6 +79,12 @@ pub fn Trail.base_of(self, history: [Wording], agreed: Wording, edited: Wording)
   // A wording that's waiting to be confirmed goes on waiting.
   claim if @unconfirmed == edited { result is none }
 
+  // A save that's nearest in lines to the latest wording is never combined as an old buffer. It's an
+  // edit of that wording, unless it waits or conflicts.
+  claim if result is some(base) and is_nearest_to_latest(held, edited) {
+    base == held[0] or merge.combine(base, agreed, edited) is none
+  }
+
   // An old buffer with an edit of its own gets the base that was found for it, however alike the
   // words are. It can only be held back instead if the copy was already waiting.
   claim if old_buffer.opened_at(held, agreed, edited) is some(base)
@@ -107,6 +113,17 @@ pub fn Trail.base_of(self, history: [Wording], agreed: Wording, edited: Wording)
   latest = newest_first[0]
   if base == latest or not shares_a_change(base, latest, edited) { return base }
   if keeps_every_change(base, latest, edited) { latest } else { none }
+}
+
+// Whether it's fewer edited lines from the first of `held` than from any other.
+fn is_nearest_to_latest(held: [Wording], edited: Wording) -> Bool {
+  claim result == every other in held {
+    other == held[0] or line_distance(held[0], edited) < line_distance(other, edited)
+  }
+
+  latest = held.first() else return true
+  from_latest = line_distance(latest, edited)
+  held.all(other => other == latest or from_latest < line_distance(other, edited))
 }
 
 // Whether `edited` is nearer to the wording that's waiting than to `base`. Only whole lines can be
