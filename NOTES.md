@@ -31,12 +31,16 @@
 17. Combining never carries a line that I added past one that's there just once in each of the
     wordings.
 18. A forgotten line never spreads until I confirm or choose it.
+19. A lone save that's nearest in lines to the latest wording is never altered.
 
 ## Other rules
 - If an old buffer fits several earlier wordings, it's taken to be from the one with the fewest
   edited lines, and of those the latest. A rewording is two edited lines, one removed and one added.
-- A save that fits an earlier wording is an old buffer of it, with three exceptions, which keep rules
-  4, 7 and 8:
+- A save that's fewer edited lines from its copy's latest wording than from any earlier one that the
+  copy has held is a fresh edit, unless the rules below stop it or make it wait. A deleted line that's
+  typed again among new ones doesn't count as moved, but one that's put back elsewhere by itself can.
+- Any other save that fits an earlier wording is an old buffer of it, with three exceptions, which
+  keep rules 4, 7 and 8:
   - It's nearer to a wording that's waiting to be confirmed. Then it waits too.
   - It has fewer edited lines from a wording that's older still, and lacks one of the changes that
     came between the two. Then it's an edit of the older one, which is usually a conflict.

@@ -1178,3 +1178,11 @@ test "a lone save that's nearest in lines to the latest wording is never altered
     latest = saved
   }
 }
+
+test "a deleted line may be typed again in a new step anywhere, but moving it is still a conflict" {
+  (before, after) = ("Test:/As admin:/cd app/make test/z/", "Test:/As admin:/make test/z/")
+  build = "Build:/cd app/make build/"
+  saved = each("{build}{after}", "{after}{build}")
+  expect desk_after(before, [after], saved).all_say(saved)
+  expect desk_after(before, [after], "{after}cd app/").passage.is_stopped
+}

@@ -4,7 +4,9 @@ import ./masks { Swaps, filled_in, has_mask }
 import ./merge
 import ./old_buffer
 import ./reordering
-import ./wording { Wording, distance, has_words, is_blank, line_distance, lines_in, lines_of }
+import ./wording {
+  Wording, distance, has_words, is_blank, is_worded, line_distance, lines_in, lines_of,
+}
 
 // A copy as it is in its file now.
 pub data Sighting { path: Text, line_number: Int, wording: Wording }
@@ -65,13 +67,13 @@ pub fn Trail.held_wordings(self, history: [Wording]) -> List<Wording> {
   @held.reversed().map(position => copy history[position])
 }
 
-// Returns the wording that `edited` was made from. Unless its lines show it to be an old buffer,
-// that's taken to be the one with the nearest words that the copy has held, or the latest of those
-// that are as near. Returns none if it may be going back to an earlier wording on purpose.
+// Returns the wording that `edited` was made from, or none if it may be going back to an earlier
+// wording on purpose.
 pub fn Trail.base_of(self, history: [Wording], agreed: Wording, edited: Wording) -> Wording? {
   require not @held.is_empty()
 
   spec held = @held_wordings(history)
+  spec likely = @likely_base(history, agreed, edited)
 
   // The base is a wording that this copy has held.
   claim if result is some(base) { held.has(base) }
@@ -79,11 +81,37 @@ pub fn Trail.base_of(self, history: [Wording], agreed: Wording, edited: Wording)
   // A wording that's waiting to be confirmed goes on waiting.
   claim if @unconfirmed == edited { result is none }
 
-  // A save that's nearest in lines to the latest wording is never combined as an old buffer. It's an
-  // edit of that wording, unless it waits or conflicts.
+  // A save that's nearest in lines to the latest wording is never combined as an old buffer. It's
+  // an edit of that wording, unless it waits or conflicts.
   claim if result is some(base) and is_nearest_to_latest(held, edited) {
     base == held[0] or merge.combine(base, agreed, edited) is none
   }
+
+  // Nothing else overrules the likely base.
+  claim result == likely
+    or (likely is not none and is_nearest_to_latest(held, edited) and result == held[0])
+
+  base = try @likely_base(history, agreed, edited)
+  newest_first = @held_wordings(history)
+  latest = newest_first[0]
+  if base == latest or not is_nearest_to_latest(newest_first, edited) { return base }
+  if merge.combine(base, agreed, edited) is not none { return latest }
+
+  // A line that's typed again in a new step looks like one that was both moved and deleted.
+  is_typed_again = merge.overlay(base, agreed, edited) is not none
+    and has_new_step_with_deleted_line(base, latest, edited)
+  if is_typed_again { latest } else { base }
+}
+
+// Unless its lines show it to be an old buffer, that's the wording with the nearest words that the
+// copy has held, or the latest of those that are as near.
+fn Trail.likely_base(self, history: [Wording], agreed: Wording, edited: Wording) -> Wording? {
+  require not @held.is_empty()
+
+  spec held = @held_wordings(history)
+
+  claim if result is some(base) { held.has(base) }
+  claim if @unconfirmed == edited { result is none }
 
   // An old buffer with an edit of its own gets the base that was found for it, however alike the
   // words are. It can only be held back instead if the copy was already waiting.
@@ -124,6 +152,15 @@ fn is_nearest_to_latest(held: [Wording], edited: Wording) -> Bool {
   latest = held.first() else return true
   from_latest = line_distance(latest, edited)
   held.all(other => other == latest or from_latest < line_distance(other, edited))
+}
+
+// Whether `edited` adds a line that was deleted since `base`, together with one that's new.
+fn has_new_step_with_deleted_line(base: Wording, latest: Wording, edited: Wording) -> Bool {
+  (base_lines, latest_lines) = (Set.of(lines_of(base)), Set.of(lines_of(latest)))
+  merge.slots(lines_of(latest), lines_of(edited)).any(slot => {
+    added = slot.filter(line => is_worded(line) and not latest_lines.has(line))
+    added.any(line => base_lines.has(line)) and added.any(line => not base_lines.has(line))
+  })
 }
 
 // Whether `edited` is nearer to the wording that's waiting than to `base`. Only whole lines can be
