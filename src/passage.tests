@@ -1186,3 +1186,10 @@ test "a deleted line may be typed again in a new step anywhere, but moving it is
   expect desk_after(before, [after], saved).all_say(saved)
   expect desk_after(before, [after], "{after}cd app/").passage.is_stopped
 }
+
+test "moving a line that has just been added doesn't double it, in any script" {
+  added = each("run the tests", "10.0.0.3", "запустите тесты")
+  (before, saved) = ("first of all/then this/z/", "{added}/first of all/then this/z/")
+  desk = desk_after(before, ["first of all/then this/{added}/z/"], saved)
+  expect desk.texts()[1] == saved and desk.standings()[1] is :returned
+}
