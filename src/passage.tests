@@ -1189,7 +1189,7 @@ test "a deleted line may be typed again in a new step anywhere, but moving it is
 
 test "moving a line that has just been added doesn't double it, in any script" {
   added = each("run the tests", "10.0.0.3", "запустите тесты")
-  (before, saved) = ("first of all/then this/z/", "{added}/first of all/then this/z/")
-  desk = desk_after(before, ["first of all/then this/{added}/z/"], saved)
-  expect desk.texts()[1] == saved and desk.standings()[1] is :returned
+  steps = "get the code from the repo and open it/then build it with the usual flags/"
+  desk = desk_after("{steps}z/", ["{steps}{added}/z/"], "{added}/{steps}z/")
+  expect desk.texts()[1] == "{added}/{steps}z/" and desk.standings()[1] is :returned
 }

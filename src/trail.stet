@@ -189,7 +189,7 @@ fn shares_a_change(base: Wording, latest: Wording, edited: Wording) -> Bool {
 
   (base_lines, latest_lines) = (Set.of(lines_of(base)), Set.of(lines_of(latest)))
   has_a_new_line = lines_of(edited).any(line => {
-    latest_lines.has(line) and not base_lines.has(line) and line.any(byte => byte.is_letter())
+    latest_lines.has(line) and not base_lines.has(line) and is_worded(line)
   })
 
   if has_a_new_line { return true }
