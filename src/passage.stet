@@ -211,7 +211,9 @@ fn Passage.standing(self, followed: Trail, seen: Sighting) -> Standing {
   claim fits(result, seen.wording, @history)
   claim @allows(result, followed, seen)
   claim if result is :edited(base) {
-    @agreed is some(agreed) and followed.base_of(@history, agreed, seen.wording) == base
+    @agreed is some(agreed)
+      and followed.base_of(@history, agreed, seen.wording) == base
+      and not @would_leak(followed, agreed, Edit { base, wording: seen.wording })
   }
 
   claim if result is :returned and not @history.has(seen.wording) {
@@ -323,6 +325,13 @@ pub fn Passage.reconcile(edit self, copies: [Sighting], are_all_seen: Bool) {
     }
   }
 
+  // No forgotten line is agreed, unless every copy has been given it by hand.
+  claim if old @agreed is some(was) and not is_by_hand {
+    if is_whole(was) and every seen in copies { is_whole(seen.wording) } {
+      @agreed is some(now) and (old self).adds_no_forgotten_line(was, now)
+    }
+  }
+
   // Unless it's stopped, every copy that wasn't waiting has the agreed wording or is due to get it.
   claim if old @agreed is not none and not @is_stopped {
     every at, standing in @standings(copies) { waits(found[at]) or standing is :current | :behind }
@@ -397,14 +406,57 @@ pub fn Passage.reconcile(edit self, copies: [Sighting], are_all_seen: Bool) {
 
   agreed = @agreed else return
   standings = @standings(copies)
-  edits = edits_in(copies, standings)
+  combined = if @is_stopped { none } else { @with_edits(agreed, copies, standings) }
+  @move_on(copies, standings, combined)
+}
 
-  prove if every seen in copies { seen.wording == agreed } { edits.is_empty() }
-  combined = if @is_stopped { none } else { combine_edits(agreed, edits) }
+// Returns none if the edits conflict.
+fn Passage.with_edits(
+  self,
+  agreed: Wording,
+  copies: [Sighting],
+  standings: [Standing],
+) -> Wording? {
+  proved require @agreed == agreed and standings == @standings(copies)
+
+  spec made = edits_among(copies, standings)
+  claim if all_combined(agreed, made) is some(combined)
+      and not is_blank(combined)
+      and not reordering.is_contested(agreed, made)
+      and not leaks.has_any(combined, @withheld(copies, standings)) {
+    result == combined
+  } else {
+    result is none
+  }
+
+  claim if every seen in copies { not is_new(seen.wording, @history) } { result == agreed }
+  claim if made.size == 1 and made[0].base == agreed { result == made[0].wording }
+  claim if result is some(now)
+      and is_whole(agreed)
+      and every seen in copies { is_whole(seen.wording) } {
+    harms_no_line(agreed, made, now) and @adds_no_forgotten_line(agreed, now)
+  }
+
+  combined = try combine_edits(agreed, edits_in(copies, standings))
+
+  // A lone edit would have waited, if it had a line to hold back.
+  prove if made.size == 1 and made[0].base == agreed {
+    every at, followed in trail.follow(@trails, copies) {
+      if standings[at] is :edited(_) {
+        not leaks.has_any(combined, @withheld_from(followed, copies[at].wording))
+      }
+    }
+  } by {
+    prove every at, followed in trail.follow(@trails, copies) {
+      if standings[at] is :edited(base) {
+        Edit { base, wording: copies[at].wording } == made[0]
+          and not @would_leak(followed, agreed, made[0])
+      }
+    }
+  }
 
   // One edit can take away the conflict that kept another's forgotten line from spreading.
-  is_leak = combined is some(next) and leaks.has_any(next, @withheld(copies, standings))
-  @move_on(copies, standings, if is_leak { none } else { combined })
+  if leaks.has_any(combined, @withheld(copies, standings)) { none } else { combined }
 }
 
 // Agrees on `wording`, or is stopped if there's none. Either way, the copies that wait go on
@@ -512,6 +564,10 @@ fn edits_in(copies: [Sighting], standings: [Standing]) -> List<Edit> {
     any at in 0..copies.size {
       standings[at] is :edited(_) and copies[at].wording == change.wording
     }
+  }
+
+  claim every at, standing in standings {
+    if standing is :edited(base) { result.has(Edit { base, wording: copies[at].wording }) }
   }
 
   var made = List<Edit>()
