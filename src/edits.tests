@@ -62,3 +62,11 @@ test "a reordering that two edits share conflicts only with a line that one of t
   expect combined(base, base, ["bxaxnyz", "axbxyZ", "bxaxnyz"]) == "bxaxnyZ"
   expect combined(base, base, [swapped, "bxaxnyz"]) is none
 }
+
+test "an added line isn't carried when a third edit hides that two others move the same line" {
+  (base, edits) = ("xaxbcz", ["xaxbzc", "xcaxnbz", "xaxcz"].map(text => "{text}"))
+  for order in arrangements("012") {
+    if order.size < 3 { continue }
+    expect combined(base, base, order.bytes.map(digit => copy edits[digit - '0'])) is none
+  }
+}
