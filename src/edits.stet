@@ -10,7 +10,7 @@ pub data Edit { base: Wording, wording: Wording }
 pub fn combine_edits(agreed: Wording, edits: [Edit]) -> Wording? {
   claim if all_combined(agreed, edits) is some(wording)
       and not is_blank(wording)
-      and not reordering.is_contested(agreed, edits) {
+      and not reordering.rules_out(agreed, edits, wording) {
     result == wording
   } else {
     result is none
@@ -37,7 +37,7 @@ pub fn combine_edits(agreed: Wording, edits: [Edit]) -> Wording? {
     combined = try merge.combine(change.base, combined, change.wording)
   }
 
-  if is_blank(combined) or reordering.is_contested(agreed, edits) { none } else { combined }
+  if is_blank(combined) or reordering.rules_out(agreed, edits, combined) { none } else { combined }
 }
 
 // It's none if any edit conflicts with what the ones before it have made.

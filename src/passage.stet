@@ -300,7 +300,7 @@ pub fn Passage.reconcile(edit self, copies: [Sighting], are_all_seen: Bool) {
   claim if old @agreed is some(was) and not old @is_stopped and not is_by_hand {
     if all_combined(was, made) is some(combined)
         and not is_blank(combined)
-        and not reordering.is_contested(was, made)
+        and not reordering.rules_out(was, made, combined)
         and not leaks.has_any(combined, (old self).withheld(copies, found)) {
       not @is_stopped and @agreed == combined
     } else {
@@ -422,7 +422,7 @@ fn Passage.with_edits(
   spec made = edits_among(copies, standings)
   claim if all_combined(agreed, made) is some(combined)
       and not is_blank(combined)
-      and not reordering.is_contested(agreed, made)
+      and not reordering.rules_out(agreed, made, combined)
       and not leaks.has_any(combined, @withheld(copies, standings)) {
     result == combined
   } else {
@@ -809,7 +809,7 @@ fn Passage.with_return_to(self, wording: Wording) -> Wording? {
     and returns.latest_base(@returns, wording) is some(base)
     and if merge.combine(base, was, wording) is some(combined)
         and not is_blank(combined)
-        and not reordering.is_contested(was, [Edit { base, wording }]) {
+        and not reordering.rules_out(was, [Edit { base, wording }], combined) {
           result == combined
         } else {
           result is none

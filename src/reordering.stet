@@ -1,9 +1,58 @@
 // Where one edit reorders lines, nothing says which of them another edit's new line belongs with,
 // or which of several identical lines it changed. So the two conflict.
 import ./edits { Edit }
-import ./matching { anchors, are_in_order, sole_positions }
+import ./matching { Pair, anchors, are_in_order, sole_positions }
 import ./merge
 import ./wording { Lines, Wording, lines_of }
+
+// Whether the edits conflict over a reordering, although they could be `combined` slot by slot.
+pub fn rules_out(agreed: Wording, edits: [Edit], combined: Wording) -> Bool {
+  claim if edits.is_empty() or (edits.size == 1 and edits[0].base == agreed) { not result }
+
+  // Each partial result is lined up afresh, and may then seem to have moved other lines.
+  is_contested(agreed, edits) or (edits.size > 1 and carries_an_added_line(agreed, edits, combined))
+}
+
+// Whether a line that an edit added has passed one that's there just once in each of the wordings.
+fn carries_an_added_line(agreed: Wording, edits: [Edit], combined: Wording) -> Bool {
+  (distinct, result_lines) = (Set.of(edits), lines_of(combined))
+  var landmarks = sole_positions(lines_of(agreed))
+  for change in distinct {
+    (before, after) =
+      (sole_positions(lines_of(change.base)), sole_positions(lines_of(change.wording)))
+    landmarks.retain(
+      (line, at) => [at, before.get(line) else none, after.get(line) else none].all(
+        sole => sole is not none
+      )
+    )
+  }
+
+  distinct.any(change => {
+    (base, lines) = (lines_of(change.base), lines_of(change.wording))
+    found = anchors(lines, result_lines)
+    if found.map(pair => pair.1).is_sorted() { return false }
+
+    var added = Set<[u8]>()
+    for at, slot in merge.slots(base, lines) {
+      if at % 2 == 0 { added.extend(slot) }
+    }
+
+    added = added.difference(Set.of(base))
+    crosses(found, at => added.has(lines[at]), at => landmarks.has(lines[at]))
+      or crosses(found, at => landmarks.has(lines[at]), at => added.has(lines[at]))
+  })
+}
+
+// Whether a line that `is_upper` was above one that `is_lower`, and is now below it.
+fn crosses(pairs: [Pair], is_upper: fn(Int) -> Bool, is_lower: fn(Int) -> Bool) -> Bool {
+  var furthest = -1
+  for (before, after) in pairs {
+    if is_upper(before) { furthest = max(furthest, after) }
+    if is_lower(before) and after < furthest { return true }
+  }
+
+  false
+}
 
 // Whether an edit reorders lines, and a different one adds a line or changes a repeated one in that
 // stretch. What an old buffer missed counts as an edit too. They're compared two at a time, since
