@@ -96,3 +96,18 @@ done
 sed -i '2s/some/few/' forgetting/c
 "$PROGRAM" -C forgetting sync > out
 cmp forgetting/a forgetting/c
+
+# That file's old buffer is older than its own edit, and so isn't recognized. It waits.
+passage 50000 | sed '50001s/many/most/' > forgetting/c
+if "$PROGRAM" -C forgetting sync > out; then fail "forgotten lines spread"; fi
+grep -q 'c:1  went back' out || fail "the save didn't wait: $(cat out)"
+cmp forgetting/a forgetting/b
+
+# One copy reverses 50,000 lines, and another adds one among them.
+mkdir reversed
+for name in a b; do passage 50000 > reversed/$name; done
+"$PROGRAM" -C reversed sync
+{ passage 1 | sed 1q; passage 50000 | sed '1d; $d' | tac; passage 1 | sed '$!d'; } > reversed/a
+sed -i '/step 25000 of/i# back up' reversed/b
+"$PROGRAM" -C reversed clashes steps > out || test $? = 1
+test "$(grep -c '^Clash' out)" = 1 || fail "expected one clash: $(head out)"
