@@ -16,15 +16,13 @@ pub fn rules_out(agreed: Wording, edits: [Edit], combined: Wording) -> Bool {
 // Whether a line that an edit added has passed one that's there just once in each of the wordings.
 fn carries_an_added_line(agreed: Wording, edits: [Edit], combined: Wording) -> Bool {
   (distinct, result_lines) = (Set.of(edits), lines_of(combined))
-  var landmarks = sole_positions(lines_of(agreed))
+  var landmarks =
+    Set.of(sole_positions(lines_of(agreed)).filter_map((line, at) => at.map(_ => line)))
   for change in distinct {
-    (before, after) =
-      (sole_positions(lines_of(change.base)), sole_positions(lines_of(change.wording)))
-    landmarks.retain(
-      (line, at) => [at, before.get(line) else none, after.get(line) else none].all(
-        sole => sole is not none
-      )
-    )
+    for wording in [change.base[..], change.wording[..]] {
+      positions = sole_positions(lines_of(wording))
+      landmarks.retain(line => positions.get(line) is some(some(_)))
+    }
   }
 
   distinct.any(change => {
