@@ -123,7 +123,7 @@
   the save has no line written since, apart from blank lines and bare punctuation.
 - That place reaches to the nearest lines that the save kept. A changed line counts as kept if it
   shares at least half of its old words or of its new ones.
-- A forgotten line's words are known only while some copy has that line. Otherwise they make no
+- A forgotten line's words are known only while a copy or the history has it. Otherwise they make no
   difference to which wording a save is nearest, unless the save has the line that took its place. A
   copy that was waiting with it goes on waiting, unless it's nearer in whole lines to its base.
 - A copy is known by its file's path. After a rename it counts as new, so if it was edited in the

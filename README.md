@@ -62,8 +62,10 @@ attention, or if `clashes` finds any. It's 2 if the command couldn't be carried 
 |-|-|
 | edit different lines in several copies | combines the edits, even on neighboring lines |
 | edit the same line differently | stops that passage, and lists the conflict until you `resolve`, `choose` or `keep` |
+| reorder lines, while another copy adds a line or changes a repeated one among them | stops that passage too |
 | save an old editor buffer with a new edit in it | keeps your edit and the changes that the buffer missed |
 | save a copy with an earlier wording | leaves that copy alone until you `confirm` or `keep` |
+| make an edit that would spread a forgotten line | leaves that copy alone until you `confirm` or `keep` |
 | make every copy the same, as a checkout or a pull does | takes that wording as it is, and changes no file |
 | delete a copy or its file | carries on with the others |
 | empty a copy, or mark a new one that differs | leaves that copy alone, and lists it |
@@ -86,6 +88,35 @@ The wordings are remembered in `.passages/`, which keeps itself out of git. Link
 backups, patches, `.git` and `node_modules` are passed over, and so is what the top folder's
 `.gitignore` lists. A `!` rule in that can't bring the others back. A `.passagesignore` there takes
 the same patterns, and has the last word.
+
+## Which line is which
+
+To combine edits, it has to tell which lines each one changed, from the text alone.
+
+- **A line that's there just once, both before and after an edit, is the same line.** So an edit stays
+  in its step when other steps are deleted or added, even if they share fences and commands.
+- **An edit that reorders such lines conflicts** with a different edit that adds a line, or changes or
+  deletes a repeated one, in that stretch. The stretch reaches to the nearest such lines that weren't
+  reordered, or the passage's ends. That goes for an old buffer too, and for `confirm`.
+- **Among neighboring changed lines, one that keeps more than half of an old line's words is its
+  rewording.** The closest match wins. Ties and other lines are paired off in order.
+
+That leaves these limits. With the first four, another copy's edit can land in the wrong place
+without a warning, or `clashes` can show the wrong line:
+
+- Steps are told apart only by their lines that are there just once. If you replace a step with
+  another in the same place, or reword all such lines as you move it, an edit to the old step may
+  land in the new one. A line that's added to a step that you delete is left behind.
+- Where identical lines are side by side, or between the same two such lines, which one you changed
+  is a guess.
+- A rewording that keeps half of the words or fewer, or ties with another, may be taken for a
+  different line's. Words are runs of letters, digits and characters outside ASCII, so a sentence
+  that's written without spaces, as in Chinese, is one word.
+- A rewording isn't followed past a line that was kept, even a blank one, or past a closer rewording.
+- A lone blank line or fence counts like any other line. So deleting one and adding one elsewhere is
+  a reordering, and can stop a passage needlessly.
+- If thousands of neighboring lines change at once, and have only common words, combining takes
+  longer: about 4 s for 20,000 lines.
 
 ## Settling a conflict
 
@@ -126,10 +157,11 @@ name isn't in its clash or has several versions there, the result would be blank
 a copy is being left alone.
 
 **Some conflicts can't be pinned to lines.** That's so if one edit moves a line that another deletes,
-rewords or moves somewhere else, or if the edits together delete every line. Then the whole passage
-is one clash, whose versions are the copies' whole wordings. So your answer keeps only the edits in
-the versions that it names, and naming an old buffer undoes the changes that it missed. To keep the
-rest, take back the move or a deletion by hand, and list the clashes again.
+rewords or moves somewhere else, if they conflict in a reordered stretch, or if the edits together
+delete every line. Then the whole passage is one clash, whose versions are the copies' whole wordings.
+So your answer keeps only the edits in the versions that it names, and naming an old buffer undoes the
+changes that it missed. To keep the rest, take back the move or a deletion by hand, and list the
+clashes again.
 
 ## Forgetting a wording
 
@@ -147,23 +179,40 @@ the passage is stopped or has no copies left. It's refused, and forgets nothing,
 - a file that had a copy is being left alone.
 
 **A digest of each forgotten line is kept,** so that an editor that still has the secret can't spread
-it again unasked. Saving that wording waits for `confirm` or `keep`, and saving it with an edit to
-another line spreads only the edit. A digest can't be read, but a guess can be checked against it, so
-it doesn't protect a short password.
+it again unasked. A digest can't be read, but a guess can be checked against it, so it doesn't protect
+a short password. Every line that only the forgotten wordings had counts, whether or not it was the
+secret, until it's agreed again.
 
-**The secret can still spread from an old buffer that isn't recognized.** That includes one of the
-very file in which you took it out, saved with an edit to another line. So reload every editor that
-had it open. "Old buffers" lists the cases.
+- An old buffer that's recognized spreads only its edit to another line.
+- Any edit that would spread a forgotten line waits for `confirm` or `keep`, and is listed as going
+  back.
+- So does one that would spread a new line in its place, since that may be a rewording. That's only if
+  the copy has held the forgotten line since its own last edit, and the save has no line that was
+  written since. It applies to a fresh edit too, which looks the same.
+- An edit that conflicts with a change that has spread still stops the passage. Any such line in it is
+  then a clash, so `resolve` spreads it only if you name that copy there.
+- Making every copy the same still counts as confirming.
+
+**A reworded secret can still spread,** since only the exact line is known. That happens if it's
+reworded in the very file in which you took it out, or in any file that has been edited or renamed
+since. It also happens if the save has a line that was written since, if the line is moved as well, or
+if it's taken for a rewording of a neighbor that changed too. So reload every editor that had it open.
 
 **The secret can get back into the history,** under a new number. That happens if you confirm or
-choose it, or if a new wording that has it is taken in or written over, like that old buffer's. Then
-forget that one too. Backups that you've already made still have it, and so may the `.passages` of
-any other top folder, so revoke a real token as well.
+choose it, or if a new wording that has it is taken in or written over, as by `keep`. Then forget that
+one too. While a copy waits with a rewording of the line, `.passages` has that text as well. Backups
+that you've already made still have it, and so may the `.passages` of any other top folder, so revoke
+a real token as well.
 
 ## Old buffers
 
-A save with a new wording counts as an old buffer if both of these are true, however alike the
-words of its lines are:
+A save that's fewer edited lines from its copy's latest wording than from any earlier one is a fresh
+edit. If it's the only one, and its copy was in step, it's never altered. It may still wait or stop
+the passage, as when it undoes part of a change, or writes a line just where one was deleted. Here a
+rewording counts as two edited lines.
+
+Any other save with a new wording counts as an old buffer if both of these are true, however alike
+the words of its lines are:
 
 - It's an earlier wording that this copy has held, edited only at lines and places that haven't
   changed since.
@@ -183,26 +232,30 @@ Only the text shows how old a buffer is, so these can't be recognized for sure:
   behind your editor's back. That's so that you can take back your own typing. A change to every
   copy alike, such as a pull, doesn't count as an edit here.
 - One that missed a change from before its file was renamed or moved.
-- One that rewords a forgotten line. Its words are gone, so that looks like a fresh edit there, even
-  if the new line still has the secret in it.
+- One that's as near in lines to the latest wording as to its own, as when it deletes or moves a step
+  whose lines have changed since.
+- One that rewords a forgotten line. "Forgetting a wording" says when that waits.
 
 Such a save may stop the passage or wait for confirmation. But it may also spread as a fresh edit,
 and replace the changes that it missed, even on other lines. The history has what it replaced: run
 `passages history setup`.
 
+A fresh edit can be mistaken too, if it's at least as near in lines to an earlier wording. Reordering
+steps just after a line that they shared was deleted is one example, and deleting a step just after a
+similar one was added is another. It may then wait or conflict. Or it may be combined as an old buffer
+and lose or double a line, which the log shows by saying "in an old buffer".
+
 ## What's proved
 
 A *round* is one pass over the files, by a command or the watcher. It *picks* the copies that are to
-be updated. A copy *waits* if it went back to an earlier wording, was emptied, or is new and differs.
+be updated. A copy *waits* if it's listed as going back, was emptied, or is new and differs.
 An edit's *base* is the wording that it's taken to have been made from. A *worded* line has a letter,
 a digit or a character outside ASCII. The proofs are about calls that end without a panic, and take
 the standard library and the disk at their word.
 
 **Two guesses aren't proved right:** which wording is an edit's base, and which of its lines became
-which. The rules below about edits, conflicts and clashes take both as given. Where steps have a line
-in common, such as a code fence or `cd app`, the guesses can be wrong without a warning. Then an edit
-can land in the wrong step, or a fresh edit can be taken for an old buffer, and lose a line or wait.
-REVIEWS.md has examples.
+which. The rules below about edits, conflicts and clashes take both as given. "Which line is which"
+and "Old buffers" say where they can be wrong. The rules in the first of those are only tested.
 
 **Your files**
 
@@ -236,8 +289,10 @@ REVIEWS.md has examples.
 - Whenever the memory is saved, each line that only a passage's forgotten wordings have is left out
   of its history, and of what's noted about its waiting copies. That the digest in its place hides
   the text, and that nothing else in `.passages` has it, even after a crash, are only tested.
-- It isn't proved that a forgotten line stays out of your files. Recognizing one in a copy is only
-  tested, and the rules below rely on that.
+- Taking edits in never adds a line that's known to be forgotten to the agreed wording, unless you've
+  made every copy the same. Knowing it by its digest is only tested, and the rules below rely on that.
+- Holding back a new line in its place, and keeping both kinds out of `resolve`, are only tested. No
+  line is held back in a passage that has forgotten nothing.
 
 **What spreads**
 
@@ -245,9 +300,10 @@ REVIEWS.md has examples.
   two copies that hadn't just fallen behind. A copy that's been deleted doesn't count.
 - That never happens while a file that had a copy is being left alone. Noticing that a file can't be
   read, or is being saved, is only tested.
-- Apart from that, once a wording is agreed, edits that conflict stop the passage. Otherwise they're
-  all combined, and every copy that isn't waiting has the result or is picked to get it. A lone edit
-  is taken in just as it is, if its base is found to be the agreed wording.
+- Apart from that, once a wording is agreed, edits that conflict stop the passage. So do edits that
+  would together spread a line that's held back. Otherwise they're all combined, and every copy that
+  isn't waiting has the result or is picked to get it. A lone edit that doesn't wait is taken in just
+  as it is, if its base is found to be the agreed wording.
 - While a passage is stopped, its wording stays and none of its copies is written. It goes on only
   if you `resolve`, `choose` or `keep`, or make every copy the same, even by deleting those that
   differ.
@@ -295,8 +351,10 @@ A line is *new* in an edit if its base has that text nowhere. So a second `cd ap
 new, and it isn't proved to be kept.
 
 - Lining an edit up with its base keeps each of its lines, once and in order. Two edits conflict
-  exactly when they differ at the same place, or when making both would double or bring back a
-  worded line. Otherwise the result has both changes, each where it was lined up.
+  exactly when they differ at the same place, when making both would double or bring back a worded
+  line, or when a reordering is found to be contested. Otherwise the result has both changes, each
+  where it was lined up. Finding a contested reordering is only tested, as is the rule that an added
+  line is never carried past one that's there just once in each of the wordings.
 - However two edits are lined up, the result has every line that's new in either, and no line that
   neither has. The lines that are new in just one keep their number and order.
 - A line that was agreed, or is new in an edit, is still somewhere in the result, unless an edit
@@ -306,6 +364,9 @@ new, and it isn't proved to be kept.
 **Old buffers**
 
 - An edit's base is always a wording that its copy has held.
+- A save that's nearest in lines to its copy's latest wording is an edit of that, unless it waits, or
+  keeps a base from which it conflicts with the agreed wording. The next three rules are about all
+  other saves, apart from those that wait over a forgotten line.
 - A save with a new wording counts as an old buffer exactly when it fits an earlier one of those. It
   *fits* if it has no worded line that was written since, and its edits line up away from the changes
   made since. NOTES.md has an exception for lines that were only moved.
@@ -322,6 +383,8 @@ new, and it isn't proved to be kept.
 - Each reworded copy is checked to have no marker in it, and to read back as the agreed wording.
 - Each wording that a round or `confirm` combines is checked for a doubled or brought-back line,
   which makes it a conflict. `resolve` looks for conflicting moves instead, which is only tested.
+- When several edits are combined, the result is checked for an added line that has been carried past
+  one that's there just once in each wording, which makes it a conflict.
 - The diff's matches are checked to be in order, and the program stops if they aren't.
 
 **Only tested**
