@@ -161,17 +161,21 @@ test "two edits have a clash if they conflict, and otherwise give what a sync wo
   if is_blank(b) or is_blank(o) or is_blank(t) { return }
 
   (before, first, second) = (as_text(b), as_text(o), as_text(t))
-  text = if each(true, false) {
-    outline(before, [first, second])
+  (text, synced) = if each(true, false) {
+    made = [o, t].map(wording => Edit { base: b, wording })
+    (outline(before, [first, second]), edits.combine_edits(b, made))
   } else {
-    outline_from(first, [(before, second)])
+    (
+      outline_from(first, [(before, second)]),
+      edits.combine_edits(o, [Edit { base: b, wording: t }]),
+    )
   }
 
-  if merge.combine(b, o, t) is some(merged) and not is_blank(merged) {
-    expect text == as_text(merged)
-  } else {
-    expect text.has('[')
-  }
+  if synced is some(merged) { expect text == as_text(merged) } else { expect text.has('[') }
+}
+
+test "a stretch reaches to the end if the line below it is deleted by the edit that reorders" {
+  expect is_one_clash("d/a/b/", [("d/a/b/", "a/d/"), ("d/a/b/", "d/b/c/")])
 }
 
 type Touch = keep | reword | rewrite | delete
