@@ -1680,3 +1680,66 @@ test "a reloaded guide's edit spreads just as it was saved, though it fits an ea
     expect guides_say(saved, saved)
   })
 }
+
+const lint_step = code_step("Lint", "make lint")
+const test_step = code_step("Test", "make test")
+const lint_and_test = "{lint_step}/{test_step}"
+
+fn indented(wording: Str) -> Text {
+  wording.replace("/", "\n").lines().map(line => "  {line}\n").join("")
+}
+
+test "deleting a step conflicts with a command that's added to it" with scenarios {
+  (command, shortened) = each(("make lint", test_step), ("make test", lint_step))
+  cleaned = lint_and_test.replace(command, "{command}/make clean")
+  (in_a, in_b) = each((cleaned[..], shortened[..]), (shortened[..], cleaned[..]))
+  with_two_guides(lint_and_test, () => {
+    write_file("a.md", guide(in_a))
+    is_old_buffer = each(true, false)
+    if is_old_buffer { expect run_command("sync").exit_code == 0 }
+    write_file("b.md", guide(in_b))
+    listing = two_guides_stopped.replace(
+      "a.md:2  was edited",
+      if is_old_buffer { "a.md:2" } else { "a.md:2  was edited" },
+    )
+    expect run_command("sync") == CommandResult { exit_code: 1, stdout: listing }
+    expect guides_say(in_a, in_b)
+
+    versions = if is_old_buffer {
+      "agreed:\n{indented(in_a)}"
+    } else {
+      "agreed:\n{indented(lint_and_test)}a.md:2:\n{indented(in_a)}"
+    }
+
+    expect run_command("clashes setup")
+      == CommandResult { exit_code: 1, stdout: "Clash 1\n{versions}b.md:2:\n{indented(in_b)}" }
+    expect run_command("resolve setup b.md") == CommandResult { stdout: "setup: updated a.md\n" }
+    expect guides_say(in_b, in_b)
+  })
+}
+
+test "a return isn't confirmed if it and an edit since would leave a command behind"
+    with scenarios {
+  cleaned = lint_and_test.replace("make lint", "make lint/make clean")
+  (earlier, since) = each((test_step[..], cleaned[..]), (cleaned[..], test_step[..]))
+  with_two_guides(earlier, () => {
+    write_file("a.md", guide(lint_and_test))
+    expect run_command("sync").exit_code == 0
+    write_file("b.md", guide(earlier))
+    write_file("a.md", guide(since))
+    expect run_command("sync").stdout.ends_with(listed_as_going_back("b.md").stdout)
+    expect run_command("confirm setup")
+      == refusal("the earlier wording conflicts with an edit made since, so use choose or keep")
+    expect guides_say(since, earlier)
+  })
+}
+
+test "a line that's added beside a kept one stays, though the two above it are deleted"
+    with scenarios {
+  with_two_guides("Install Node./Clone the repo./Run make./Sign in./", () => {
+    write_file("a.md", guide("Install Node./Sign in./"))
+    write_file("b.md", guide("Install Node./Clone the repo./Run make./Tell the team./Sign in./"))
+    both = "Install Node./Tell the team./Sign in./"
+    expect run_command("sync").exit_code == 0 and guides_say(both, both)
+  })
+}
