@@ -70,3 +70,34 @@ test "an added line isn't carried when a third edit hides that two others move t
     expect combined(base, base, order.bytes.map(digit => copy edits[digit - '0'])) is none
   }
 }
+
+// Every way to keep, reword or delete each line.
+fn touchings(letters: Str) -> List<Text> {
+  var found: List<Text> = [""]
+  for letter in letters.chars {
+    line: Text = "{letter}"
+    found = found.flat_map(text => ["{text}{line}", "{text}{line.upper_ascii()}", copy text])
+  }
+
+  found
+}
+
+test "no added line is left between two that another edit deleted, whatever a third one does" {
+  base = "abcd"
+  at = each(1..base.size)
+  mine: Text = "{base[..at]}n{base[at..]}"
+  neighbors = base[at - 1..at + 1].bytes
+  for second in touchings(base) {
+    if second.is_empty() or neighbors.any(line => second.lower_ascii().has(line)) { continue }
+
+    for third in touchings(base) {
+      for order in [[mine[..], second, third], [third[..], second, mine]] {
+        // Any of them may have spread already, which makes the others old buffers.
+        for agreed in [base, mine, second, third] {
+          edits = order.filter(text => text != agreed).map(text => "{text}")
+          expect combined(agreed, base, edits) is none
+        }
+      }
+    }
+  }
+}

@@ -1193,3 +1193,55 @@ test "moving a line that has just been added doesn't double it, in any script" {
   desk = desk_after("{steps}z/", ["{steps}{added}/z/"], "{added}/{steps}z/")
   expect desk.texts()[1] == "{added}/{steps}z/" and desk.standings()[1] is :returned
 }
+
+// This knows which lines were really deleted, and where the new one went.
+test "an added line stops the passage exactly when another edit deletes both of its neighbors" (
+  touches: List<Touch>,
+  timing: Timing,
+) {
+  lines = touches.first_items(5)
+  if lines.all(touch => touch is :delete) or lines.all(touch => touch is :keep) { return }
+
+  gap = each(0..=lines.size)
+  var base = "", ours = "", theirs = "", both = ""
+  for at in 0..=lines.size {
+    added = if at == gap { "new/" } else { "" }
+    (was, now) = if at < lines.size {
+      (touched_line(at, :keep), touched_line(at, lines[at]))
+    } else {
+      ("", "")
+    }
+
+    (base, ours, theirs, both) = (base + was, ours + now, theirs + added + was, both + added + now)
+  }
+
+  desk = desk_after_both(base, ours, theirs, timing)
+  if lines.get(gap - 1) is some(:delete) and lines.get(gap) is some(:delete) {
+    expect desk.passage.is_stopped and desk.texts() == [ours, theirs]
+    expect desk.passage.clashes(desk.copies).map(clash => copy clash.agreed)
+      == [try desk.passage.agreed]
+  } else {
+    expect desk.all_say(both)
+  }
+}
+
+test "a line that's added anywhere in a step conflicts with deleting it, though steps share lines" (
+  is_deleted: [Bool; 4],
+  timing: Timing,
+) {
+  before = List.filled_by(4, id => StepId(id))
+  kept = before.filter(id => not is_deleted[id])
+  if kept.is_empty() { return }
+
+  (base, ours) = (code_steps(before, 0, none), code_steps(kept, 0, none))
+  for id in before.filter(id => is_deleted[id]) {
+    step = code_steps([id], 0, none)
+    for at in 1..step.size {
+      if step[at - 1] != '/' { continue }
+
+      theirs = base.replace(step, "{step[..at]}clean/{step[at..]}")
+      desk = desk_after_both(base, ours, theirs, timing)
+      expect desk.passage.is_stopped and desk.texts() == [ours, theirs]
+    }
+  }
+}
