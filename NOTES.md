@@ -32,6 +32,7 @@
     wordings.
 18. A forgotten line never spreads until I confirm or choose it.
 19. A lone save that's nearest in lines to the latest wording is never altered.
+20. Combining never leaves a line that I added between two that another edit deleted.
 
 ## Other rules
 - If an old buffer fits several earlier wordings, it's taken to be from the one with the fewest
@@ -63,6 +64,12 @@
   stretch. The stretch reaches to the nearest such lines that weren't reordered, or the passage's ends.
 - There, moving such a line isn't adding one, and deleting a line is changing it. A line is repeated
   if either edit or their base has it twice. Edits that leave the stretch the same aren't different.
+- Adding lines between two neighboring lines conflicts with a different edit that deletes both, even
+  an old buffer's or a confirmed return. What an old buffer missed counts as one edit. Edits that
+  leave those lines and that place the same aren't different.
+- There, moving a line in between the two counts as adding it. A neighbor isn't deleted if it's moved,
+  or if a changed line is paired off with it. An old buffer's line goes between the nearest lines that
+  the other edit had, so deleting those conflicts too.
 - Among neighboring changed lines, one that keeps more than half of an old line's words is its
   rewording. A word is a run of letters, digits or characters outside ASCII, and case counts. The
   closest match wins: it's the one with the most words kept less words lost, and then the fewest
@@ -98,7 +105,7 @@
 - Where lines have been deleted, each one that an old buffer rewords is a clash. But if copies that
   were edited from different wordings write there, all that they write is at one place.
 - If one edit moves a line and another rewords it, the whole passage is one clash. So it is for a
-  conflict in a reordered stretch.
+  conflict in a reordered stretch, and for lines that are added between two deleted ones.
 - When the whole passage is one clash, an old buffer's version is the wording in its file, as for
   `choose`. So naming it undoes the changes that it missed.
 - If two edits move different lines to one place, that place is a clash. Each line has still gone

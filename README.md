@@ -63,6 +63,7 @@ attention, or if `clashes` finds any. It's 2 if the command couldn't be carried 
 | edit different lines in several copies | combines the edits, even on neighboring lines |
 | edit the same line differently | stops that passage, and lists the conflict until you `resolve`, `choose` or `keep` |
 | reorder lines, while another copy adds a line or changes a repeated one among them | stops that passage too |
+| add a line between two that another copy deletes | stops that passage too |
 | save an old editor buffer with a new edit in it | keeps your edit and the changes that the buffer missed |
 | save a copy with an earlier wording | leaves that copy alone until you `confirm` or `keep` |
 | make an edit that would spread a forgotten line | leaves that copy alone until you `confirm` or `keep` |
@@ -98,15 +99,22 @@ To combine edits, it has to tell which lines each one changed, from the text alo
 - **An edit that reorders such lines conflicts** with a different edit that adds a line, or changes or
   deletes a repeated one, in that stretch. The stretch reaches to the nearest such lines that weren't
   reordered, or the passage's ends. That goes for an old buffer too, and for `confirm`.
+- **Adding lines between two neighbors conflicts** with a different edit that deletes both, so a command
+  doesn't outlive its step. That too goes for an old buffer, and for `confirm`. They still combine if
+  either neighbor is kept or reworded, or if the lines are added at the very top or bottom.
 - **Among neighboring changed lines, one that keeps more than half of an old line's words is its
   rewording.** The closest match wins. Ties and other lines are paired off in order.
 
-That leaves these limits. With the first four, another copy's edit can land in the wrong place
+That leaves these limits. With the first five, another copy's edit can land in the wrong place
 without a warning, or `clashes` can show the wrong line:
 
 - Steps are told apart only by their lines that are there just once. If you replace a step with
   another in the same place, or reword all such lines as you move it, an edit to the old step may
-  land in the new one. A line that's added to a step that you delete is left behind.
+  land in the new one.
+- A line that's added to a step that you delete is still left behind if it's at the step's very edge,
+  next to a line that stays or at an end of the passage. So it is if one neighbor only seems to stay,
+  because an identical line is kept or a new one is paired off with it, or if the two neighbors are
+  deleted by different edits in the same round.
 - Where identical lines are side by side, or between the same two such lines, which one you changed
   is a guess.
 - A rewording that keeps half of the words or fewer, or ties with another, may be taken for a
@@ -157,11 +165,11 @@ name isn't in its clash or has several versions there, the result would be blank
 a copy is being left alone.
 
 **Some conflicts can't be pinned to lines.** That's so if one edit moves a line that another deletes,
-rewords or moves somewhere else, if they conflict in a reordered stretch, or if the edits together
-delete every line. Then the whole passage is one clash, whose versions are the copies' whole wordings.
-So your answer keeps only the edits in the versions that it names, and naming an old buffer undoes the
-changes that it missed. To keep the rest, take back the move or a deletion by hand, and list the
-clashes again.
+rewords or moves somewhere else, if they conflict in a reordered stretch, if one adds lines between
+two that another deletes, or if the edits together delete every line. Then the whole passage is one
+clash, whose versions are the copies' whole wordings. So your answer keeps only the edits in the
+versions that it names, and naming an old buffer undoes the changes that it missed. To keep the rest,
+take back the move, the addition or a deletion by hand, and list the clashes again.
 
 ## Forgetting a wording
 
@@ -352,9 +360,10 @@ new, and it isn't proved to be kept.
 
 - Lining an edit up with its base keeps each of its lines, once and in order. Two edits conflict
   exactly when they differ at the same place, when making both would double or bring back a worded
-  line, or when a reordering is found to be contested. Otherwise the result has both changes, each
-  where it was lined up. Finding a contested reordering is only tested, as is the rule that an added
-  line is never carried past one that's there just once in each of the wordings.
+  line, when a reordering is found to be contested, or when a line is found to be added between two
+  deleted ones. Otherwise the result has both changes, each where it was lined up. Finding those last
+  two is only tested, as is the rule that an added line is never carried past one that's there just
+  once in each of the wordings.
 - However two edits are lined up, the result has every line that's new in either, and no line that
   neither has. The lines that are new in just one keep their number and order.
 - A line that was agreed, or is new in an edit, is still somewhere in the result, unless an edit

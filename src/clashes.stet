@@ -4,6 +4,7 @@ import ./edits { Edit }
 import ./leaks { Withheld }
 import ./merge
 import ./reordering
+import ./stranding
 import ./trail { Sighting }
 import ./wording { Lines, Wording, is_blank, is_worded, lines_of }
 
@@ -98,12 +99,12 @@ fn Place.is_emptied(self) -> Bool {
   @versions.all(version => is_blank(version.wording))
 }
 
-// Returns none if there's a conflict about a moved line.
+// Returns none if there's a conflict about a moved line, or one that would be left behind.
 fn pinned_places(agreed: Wording, edited: [EditedCopy]) -> List<Place>? {
   claim if result is some(found) { agreed_in(found) == agreed }
 
   made = edited.map(one => Edit { base: one.base, wording: one.seen.wording })
-  if reordering.is_contested(agreed, made) { return none }
+  if reordering.is_contested(agreed, made) or stranding.strands_a_line(agreed, made) { return none }
 
   lines = lines_of(agreed)
   var by_editor = List<List<Change>>()

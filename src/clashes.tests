@@ -74,8 +74,11 @@ test "an edit among the lines that an old buffer clashes with is in that clash" 
 
 test "each deleted line that an old buffer rewords is a clash" {
   before = "a/b 0/c 0/z/"
-  expect outline_from("a/z/", [(before, "a/b 1/new/c 1/z/"), (before, "a/b 0/c 2/z/")])
-    == "a/[ 0:b 1/]new/[ 0:c 1/ 1:c 2/]z/"
+  expect outline_from("a/z/", [(before, "a/b 1/c 1/new/z/"), (before, "a/b 0/c 2/z/")])
+    == "a/[ 0:b 1/][ 0:c 1/ 1:c 2/]new/z/"
+
+  // A line that's added between the two would be left behind.
+  expect is_one_clash("a/z/", [(before, "a/b 1/new/c 1/z/"), (before, "a/b 0/c 2/z/")])
 
   // Nothing says where among them the fresh edit's line goes.
   expect outline_from("a/z/", [(before, "a/b 1/c 1/z/"), ("a/z/", "a/new/z/")])

@@ -1,16 +1,17 @@
 // Takes any number of edits into the agreed wording, one after another.
 import ./merge
 import ./reordering
+import ./stranding
 import ./wording { Wording, is_blank, is_whole, lines_in }
 
 // A new wording, and the one that it was made from.
 pub data Edit { base: Wording, wording: Wording }
 
-// Edits that would leave nothing between them count as a conflict, as does a contested reordering.
+// Edits that would leave nothing between them count as a conflict.
 pub fn combine_edits(agreed: Wording, edits: [Edit]) -> Wording? {
   claim if all_combined(agreed, edits) is some(wording)
       and not is_blank(wording)
-      and not reordering.rules_out(agreed, edits, wording) {
+      and not rules_out(agreed, edits, wording) {
     result == wording
   } else {
     result is none
@@ -37,7 +38,14 @@ pub fn combine_edits(agreed: Wording, edits: [Edit]) -> Wording? {
     combined = try merge.combine(change.base, combined, change.wording)
   }
 
-  if is_blank(combined) or reordering.rules_out(agreed, edits, combined) { none } else { combined }
+  if is_blank(combined) or rules_out(agreed, edits, combined) { none } else { combined }
+}
+
+// Whether the edits conflict, although they could be `combined` slot by slot.
+pub fn rules_out(agreed: Wording, edits: [Edit], combined: Wording) -> Bool {
+  claim if edits.is_empty() or (edits.size == 1 and edits[0].base == agreed) { not result }
+
+  reordering.rules_out(agreed, edits, combined) or stranding.strands_a_line(agreed, edits)
 }
 
 // It's none if any edit conflicts with what the ones before it have made.

@@ -72,32 +72,58 @@ test "an added line isn't carried when a third edit hides that two others move t
 }
 
 // Every way to keep, reword or delete each line.
-fn touchings(letters: Str) -> List<Text> {
+fn touchings(lines: [Str]) -> List<Text> {
   var found: List<Text> = [""]
-  for letter in letters.chars {
-    line: Text = "{letter}"
-    found = found.flat_map(text => ["{text}{line}", "{text}{line.upper_ascii()}", copy text])
+  for line in lines {
+    found = found.flat_map(text => ["{text}{line}\n", "{text}{line} now\n", copy text])
   }
 
   found
 }
 
 test "no added line is left between two that another edit deleted, whatever a third one does" {
-  base = "abcd"
-  at = each(1..base.size)
-  mine: Text = "{base[..at]}n{base[at..]}"
-  neighbors = base[at - 1..at + 1].bytes
-  for second in touchings(base) {
-    if second.is_empty() or neighbors.any(line => second.lower_ascii().has(line)) { continue }
+  (lines, base) = (["a", "b", "c", "d"], "a\nb\nc\nd\n")
+  at = each(1..lines.size)
+  mine = base.replace(lines[at], "x\n{lines[at]}")
+  for second in touchings(lines) {
+    if second.is_empty() or second.contains(lines[at - 1]) or second.contains(lines[at]) {
+      continue
+    }
 
-    for third in touchings(base) {
+    for third in touchings(lines) {
       for order in [[mine[..], second, third], [third[..], second, mine]] {
         // Any of them may have spread already, which makes the others old buffers.
         for agreed in [base, mine, second, third] {
-          edits = order.filter(text => text != agreed).map(text => "{text}")
-          expect combined(agreed, base, edits) is none
+          edits = order
+            .filter(text => text != agreed)
+            .map(text => Edit { base: base.bytes, wording: text.bytes })
+          expect combine_edits(agreed.bytes, edits) is none
         }
       }
     }
   }
+}
+
+test "deleting both neighbors conflicts, though the two edits were made from different wordings" {
+  for (agreed, adder, deleter) in [
+    ("opqr", ("opqr", "opnqr"), ("opmqr", "omr")),
+    ("oqr", ("opqr", "opnqr"), ("oqr", "r")),
+    ("opqr", ("opq", "opnq"), ("pqr", "r")),
+  ] {
+    edits = [adder, deleter].map(((base, saved)) => {
+      Edit { base: wording_of(base), wording: wording_of(saved) }
+    })
+
+    expect combine_edits(wording_of(agreed), edits) is none
+    expect combine_edits(wording_of(agreed), edits.reversed()) is none
+  }
+}
+
+test "a line that's moved between two counts as added there, and moving those isn't deleting them" {
+  expect combined("apqbcx", "apqbcx", ["apxqbc", "abcx"]) is none
+  expect combined("pqabcxde", "pqabcxde", ["pxqabcde", "abcxdepq"]) is not none
+}
+
+test "neighbors that two different edits delete don't conflict with a line between them" {
+  expect combined("opqr", "opqr", ["oqr", "opr", "opnqr"]) == "onr"
 }

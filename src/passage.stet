@@ -3,11 +3,10 @@ part forgetting
 
 import bytes { Bytes }
 import ./clashes { EditedCopy, Place }
-import ./edits { Edit, all_combined, combine_edits, harms_no_line }
+import ./edits { Edit, all_combined, combine_edits, harms_no_line, rules_out }
 import ./leaks { Withheld }
 import ./masks { Resurfaced, Swaps }
 import ./merge
-import ./reordering
 import ./returns { Return, Waiting }
 import ./trail { Sighting, Trail, Trails }
 import ./wording { Wording, is_blank, is_whole, lines_in }
@@ -300,7 +299,7 @@ pub fn Passage.reconcile(edit self, copies: [Sighting], are_all_seen: Bool) {
   claim if old @agreed is some(was) and not old @is_stopped and not is_by_hand {
     if all_combined(was, made) is some(combined)
         and not is_blank(combined)
-        and not reordering.rules_out(was, made, combined)
+        and not rules_out(was, made, combined)
         and not leaks.has_any(combined, (old self).withheld(copies, found)) {
       not @is_stopped and @agreed == combined
     } else {
@@ -422,7 +421,7 @@ fn Passage.with_edits(
   spec made = edits_among(copies, standings)
   claim if all_combined(agreed, made) is some(combined)
       and not is_blank(combined)
-      and not reordering.rules_out(agreed, made, combined)
+      and not rules_out(agreed, made, combined)
       and not leaks.has_any(combined, @withheld(copies, standings)) {
     result == combined
   } else {
@@ -809,7 +808,7 @@ fn Passage.with_return_to(self, wording: Wording) -> Wording? {
     and returns.latest_base(@returns, wording) is some(base)
     and if merge.combine(base, was, wording) is some(combined)
         and not is_blank(combined)
-        and not reordering.rules_out(was, [Edit { base, wording }], combined) {
+        and not rules_out(was, [Edit { base, wording }], combined) {
           result == combined
         } else {
           result is none
