@@ -1743,3 +1743,28 @@ test "a line that's added beside a kept one stays, though the two above it are d
     expect run_command("sync").exit_code == 0 and guides_say(both, both)
   })
 }
+
+test "a copy that began as empty markers can be shortened" with scenarios {
+  scenarios.run(main, autostart: false, () => {
+    shortened = "Install Node./Clone the repo./"
+    write_file("a.md", guide("{shortened}Run make./Sign in./Tell the team./"))
+    write_file("b.md", guide(""))
+    expect run_command("sync") == CommandResult { stdout: "setup: updated b.md\n" }
+    write_file("b.md", guide(shortened))
+    expect run_command("sync")
+      == CommandResult { stdout: "setup: b.md was edited\nsetup: updated a.md\n" }
+    expect guides_say(shortened, shortened)
+  })
+}
+
+test "typing into a buffer that still has the empty markers stops the passage" with scenarios {
+  scenarios.run(main, autostart: false, () => {
+    write_file("a.md", guide(without_token))
+    write_file("b.md", guide(""))
+    expect run_command("sync").exit_code == 0
+    write_file("b.md", guide("Ask for help./"))
+    listing = two_guides_stopped.replace("a.md:2  was edited", "a.md:2")
+    expect run_command("sync") == CommandResult { exit_code: 1, stdout: listing }
+    expect guides_say(without_token, "Ask for help./")
+  })
+}
