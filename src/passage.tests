@@ -1245,3 +1245,28 @@ test "a line that's added anywhere in a step conflicts with deleting it, though 
     }
   }
 }
+
+// The two desks differ only in how the second copy began. It saves some of the lines that it has
+// held, in any order, and fewer new ones.
+test "having begun as empty markers makes no difference to a save that's mostly lines it has held" (
+  missed: List<Touch>,
+  kept: List<(Spot, Bool)>,
+  new_count: Length,
+) {
+  touches = List.filled_by(8, at => missed.get(at) else Touch.keep)
+  (first, latest) = (touched(List.filled(8, Touch.keep)), touched(touches))
+  lines = kept.first_items(5)
+    .map(((at, is_old)) => touched_line(at, if is_old { :keep } else { touches[at] }))
+    .filter(line => not line.is_empty())
+  if lines.size <= new_count { return }
+
+  saved = lines.join(each("", "```//")) + "mine/".repeat(new_count)
+  [filled, marked] = [first[..], each("", " /")].map(text => {
+    var desk = Desk([first, text])
+    desk.save(0, latest)
+    desk.save(1, saved)
+    (desk.texts(), desk.standings(), desk.passage.is_stopped)
+  }) else panic("there are two desks")
+
+  expect marked == filled
+}
