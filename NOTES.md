@@ -33,8 +33,13 @@
 18. A forgotten line never spreads until I confirm or choose it.
 19. A lone save that's nearest in lines to the latest wording is never altered.
 20. Combining never leaves a line that I added between two that another edit deleted.
+21. Having begun as empty markers makes no difference to a save that keeps some worded lines, and adds
+    none.
 
 ## Other rules
+- If more than half of a save's worded lines are ones that its copy has held, it's judged as if the
+  copy had never been empty. A repeated line counts each time. That goes for an emptied copy that
+  `keep` or `choose` filled in, too. Any other save may be an old buffer of the empty markers.
 - If an old buffer fits several earlier wordings, it's taken to be from the one with the fewest
   edited lines, and of those the latest. A rewording is two edited lines, one removed and one added.
 - A save that's fewer edited lines from its copy's latest wording than from any earlier one that the

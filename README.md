@@ -230,6 +230,11 @@ Both edits are then kept, and the log says "was edited in an old buffer, and the
 kept". If you undo another file's change by hand and edit a second line in the same save, that looks
 the same, so the change is kept. Undo it again, and you're asked to confirm.
 
+An editor may still have a copy's empty markers, and typing there mustn't replace the passage. So they
+count as an earlier wording, unless more than half of the save's worded lines are ones that the copy
+has held. That leaves a limit. If your first edit of such a copy replaces most of its words, and at
+least half of the worded lines that you save are new, it may wait or stop the passage. Then `choose` it.
+
 Only the text shows how old a buffer is, so these can't be recognized for sure:
 
 - One that edits a line that has changed since, or adds a line where another has been added. If it
@@ -373,6 +378,8 @@ new, and it isn't proved to be kept.
 **Old buffers**
 
 - An edit's base is always a wording that its copy has held.
+- The empty ones are left out, here and in the rules below, exactly when more than half of the save's
+  worded lines are in a wording that the copy has held.
 - A save that's nearest in lines to its copy's latest wording is an edit of that, unless it waits, or
   keeps a base from which it conflicts with the agreed wording. The next three rules are about all
   other saves, apart from those that wait over a forgotten line.

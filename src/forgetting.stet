@@ -108,7 +108,7 @@ spec fn Passage.is_secret(self, line: [u8]) -> Bool {
 }
 
 spec fn Passage.has_line(self, line: [u8]) -> Bool {
-  masks.is_in_any(line, @history)
+  wording.is_in_any(line, @history)
     or (any _, in_file in @trails {
       any followed in in_file {
         followed.unconfirmed is some(waiting) and lines_in(waiting).has(line)

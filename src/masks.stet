@@ -5,7 +5,8 @@ import codec
 import sha256
 import ./merge
 import ./wording {
-  Wording, is_line, is_whole, lines_in, lines_of, lines_of_both, lines_stand_alone,
+  Wording, distinct_lines, is_in_any, is_line, is_whole, lines_in, lines_of, lines_of_both,
+  lines_stand_alone,
 }
 
 // No line of a copy's wording ends so, since a file's line endings are no part of that.
@@ -73,10 +74,6 @@ pub spec fn is_secret(line: [u8], forgotten: [Wording], kept: [Wording]) -> Bool
   not is_mask(line) and is_in_any(line, forgotten) and not is_in_any(line, kept)
 }
 
-pub spec fn is_in_any(line: [u8], wordings: [Wording]) -> Bool {
-  any wording in wordings { lines_in(wording).has(line) }
-}
-
 pub spec fn Swaps.only_masks(self) -> Bool {
   every _, mask in @by_line { is_mask(mask) and is_line(mask) }
 }
@@ -126,12 +123,4 @@ pub fn Swaps.apply(self, wording: Wording) -> Wording {
   }
 
   swapped
-}
-
-fn distinct_lines(wordings: [Wording]) -> Set<[u8]> {
-  claim every line: List<u8> { result.has(line) == is_in_any(line, wordings) }
-
-  var lines = Set<[u8]>()
-  for wording in wordings { lines.extend(lines_of(wording)) }
-  lines
 }

@@ -1270,3 +1270,25 @@ test "having begun as empty markers makes no difference to a save that's mostly 
 
   expect marked == filled
 }
+
+test "a save may still be from the empty markers, if only half of its worded lines were held" {
+  before = "get it/then build the whole app with all of the usual flags/and tell the team about it/"
+  for (saved, spreads) in [
+    ("get it/mine/", false),
+    ("get it//```/mine/", false),
+    ("get it/", true),
+  ] {
+    var desk = Desk([before, ""])
+    desk.save(1, saved)
+    expect desk.texts() == [if spreads { saved } else { before }, saved]
+  }
+}
+
+test "an emptied copy that has been filled in again can be shortened" {
+  var desk = Desk(List.filled(2, "a/b/c/d/e/"))
+  desk.save(1, "")
+  desk.passage.choose(desk.copies, try desk.passage.agreed)
+  desk.sync()
+  desk.save(1, "a/")
+  expect desk.all_say("a/")
+}

@@ -5,7 +5,8 @@ import ./merge
 import ./old_buffer
 import ./reordering
 import ./wording {
-  Wording, distance, has_words, is_blank, is_worded, line_distance, lines_in, lines_of,
+  Wording, distance, distinct_lines, has_words, is_blank, is_in_any, is_worded, line_distance,
+  lines_in, lines_of,
 }
 
 // A copy as it is in its file now.
@@ -67,16 +68,38 @@ pub fn Trail.held_wordings(self, history: [Wording]) -> List<Wording> {
   @held.reversed().map(position => copy history[position])
 }
 
+// The held wordings that `edited` may have been made from, with the latest first. It wasn't typed
+// into empty markers if most of its worded lines are ones that the copy has held.
+fn Trail.possible_bases(self, history: [Wording], edited: Wording) -> List<Wording> {
+  spec held = @held_wordings(history)
+  spec worded = lines_in(edited).filter(line => has_words(line))
+  claim if 2 * worded.count(line => is_in_any(line, held)) > worded.size {
+    result == held.filter(wording => not is_blank(wording))
+  } else {
+    result == held
+  }
+
+  claim result.is_empty() == @held.is_empty()
+
+  newest_first = @held_wordings(history)
+  if not newest_first.any(wording => is_blank(wording)) { return newest_first }
+
+  known = distinct_lines(newest_first)
+  saved = lines_of(edited).filter(line => is_worded(line))
+  if 2 * saved.count(line => known.has(line)) <= saved.size { return newest_first }
+  newest_first.filter(wording => not is_blank(wording))
+}
+
 // Returns the wording that `edited` was made from, or none if it may be going back to an earlier
 // wording on purpose.
 pub fn Trail.base_of(self, history: [Wording], agreed: Wording, edited: Wording) -> Wording? {
   require not @held.is_empty()
 
-  spec held = @held_wordings(history)
-  spec likely = @likely_base(history, agreed, edited)
+  spec held = @possible_bases(history, edited)
+  spec likely = @likely_base(held, agreed, edited)
 
   // The base is a wording that this copy has held.
-  claim if result is some(base) { held.has(base) }
+  claim if result is some(base) { @held_wordings(history).has(base) }
 
   // A wording that's waiting to be confirmed goes on waiting.
   claim if @unconfirmed == edited { result is none }
@@ -91,8 +114,8 @@ pub fn Trail.base_of(self, history: [Wording], agreed: Wording, edited: Wording)
   claim result == likely
     or (likely is not none and is_nearest_to_latest(held, edited) and result == held[0])
 
-  base = try @likely_base(history, agreed, edited)
-  newest_first = @held_wordings(history)
+  newest_first = @possible_bases(history, edited)
+  base = try @likely_base(newest_first, agreed, edited)
   latest = newest_first[0]
   if base == latest or not is_nearest_to_latest(newest_first, edited) { return base }
   if merge.combine(base, agreed, edited) is not none { return latest }
@@ -103,12 +126,10 @@ pub fn Trail.base_of(self, history: [Wording], agreed: Wording, edited: Wording)
   if is_typed_again { latest } else { base }
 }
 
-// Unless its lines show it to be an old buffer, that's the wording with the nearest words that the
-// copy has held, or the latest of those that are as near.
-fn Trail.likely_base(self, history: [Wording], agreed: Wording, edited: Wording) -> Wording? {
-  require not @held.is_empty()
-
-  spec held = @held_wordings(history)
+// Unless its lines show it to be an old buffer, that's the one of `held` with the nearest words, or
+// the latest of those that are as near. `held` has the latest first.
+fn Trail.likely_base(self, held: [Wording], agreed: Wording, edited: Wording) -> Wording? {
+  require not held.is_empty()
 
   claim if result is some(base) { held.has(base) }
   claim if @unconfirmed == edited { result is none }
@@ -130,15 +151,14 @@ fn Trail.likely_base(self, history: [Wording], agreed: Wording, edited: Wording)
     result == held[0]
   }
 
-  newest_first = @held_wordings(history)
   if @unconfirmed == edited { return none }
 
-  base = old_buffer.opened_at(newest_first, agreed, edited)
-    else newest_first.min_by(wording => distance(filled_in(wording, agreed, edited), edited))
+  base = old_buffer.opened_at(held, agreed, edited)
+    else held.min_by(wording => distance(filled_in(wording, agreed, edited), edited))
     else panic("the copy has held a wording")
   if @unconfirmed is some(waiting) and is_further_edit(waiting, base, edited) { return none }
 
-  latest = newest_first[0]
+  latest = held[0]
   if base == latest or not shares_a_change(base, latest, edited) { return base }
   if keeps_every_change(base, latest, edited) { latest } else { none }
 }

@@ -39,6 +39,18 @@ pub fn lines_of(text: [u8]) -> List<[u8]> {
   lines
 }
 
+pub spec fn is_in_any(line: [u8], wordings: [Wording]) -> Bool {
+  any wording in wordings { lines_in(wording).has(line) }
+}
+
+pub fn distinct_lines(wordings: [Wording]) -> Set<[u8]> {
+  claim every line: List<u8> { result.has(line) == is_in_any(line, wordings) }
+
+  var lines = Set<[u8]>()
+  for wording in wordings { lines.extend(lines_of(wording)) }
+  lines
+}
+
 // A blank line or bare punctuation, such as a code fence, isn't worded. Two people often write the
 // same one, so it says nothing about where a line came from.
 pub fn is_worded(line: [u8]) -> Bool {
