@@ -1768,3 +1768,31 @@ test "typing into a buffer that still has the empty markers stops the passage" w
     expect guides_say(without_token, "Ask for help./")
   })
 }
+
+test "a reloaded guide may move a step that has just changed, or delete one that's like a new one"
+    with scenarios {
+  (fixing, deploy) = (code_step("Lint", "make lint FIX=1"), code_step("Deploy", "make deploy"))
+  (after, saved) = each(
+    ("{fixing}/{test_step}", "{test_step}/{fixing}"),
+    ("{lint_and_test}/{deploy}", "{lint_step}/{deploy}"),
+  )
+  with_two_guides(lint_and_test, () => {
+    write_file("a.md", guide(after))
+    expect run_command("sync").exit_code == 0
+    write_file("b.md", guide(saved))
+    expect run_command("sync")
+      == CommandResult { stdout: "setup: b.md was edited\nsetup: updated a.md\n" }
+    expect guides_say(saved, saved)
+  })
+}
+
+test "a save that drops one of the lines that were written since still waits" with scenarios {
+  with_two_guides(without_token, () => {
+    saved = "Install Node 20./Run make./"
+    after = "{saved}Sign in with the account that you were given./"
+    write_file("a.md", guide(after))
+    expect run_command("sync").exit_code == 0
+    write_file("b.md", guide(saved))
+    expect run_command("sync") == listed_as_going_back("b.md") and guides_say(after, saved)
+  })
+}
