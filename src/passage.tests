@@ -969,6 +969,7 @@ fn desk_after_both(before: Str, ours: Str, theirs: Str, timing: Timing) -> Desk 
 }
 
 fn lines_apart(a: Str, b: Str) -> Int { wording.line_distance(as_wording(a), as_wording(b)) }
+fn words_apart(a: Str, b: Str) -> Int { wording.distance(as_wording(a), as_wording(b)) }
 
 type StepId = Int where 0 <= it < 6
 type StepEdit = add_line | add_flag | delete_cd
@@ -1291,4 +1292,50 @@ test "an emptied copy that has been filled in again can be shortened" {
   desk.sync()
   desk.save(1, "a/")
   expect desk.all_say("a/")
+}
+
+test "a reloaded buffer that keeps a step's new line spreads, however it rearranges the steps" (
+  drawn: List<StepId>,
+  changed: StepId,
+  adds_a_flag: Bool,
+) {
+  before = List.filled_by(4, id => StepId(id))
+  var (after, kept) = (copy before, Set.of(drawn).keys())
+  after.push_unique(changed)
+  kept.push_unique(changed)
+  change = if adds_a_flag { StepEdit.add_flag } else { StepEdit.add_line }
+  saved = code_steps(kept, changed, change)
+  desk = desk_after(code_steps(before, 0, none), [code_steps(after, changed, change)], saved)
+  expect desk.all_say(saved)
+}
+
+// The lines are much alike, so most of these saves are nearest in words to the earlier wording.
+test "a save that's nearer to an earlier wording spreads exactly when it undoes no change" (
+  missed: [Touch; 4],
+  drawn: List<(Length, Bool)>,
+) {
+  touches = List.filled_by(4, at => missed[at])
+  before = touched(List.filled(4, Touch.keep))
+  added = "a last step that's a good deal longer than the others/"
+  after: Text = "{touched(touches)}new/{added}"
+  var lines = Set.of(drawn.map(((at, is_old)) => {
+    touched_line(at, if is_old { :keep } else { touches[at] })
+  }))
+
+  lines.add("new/")
+  saved: Text = "{each("", added)}{lines.keys().join("")}done/"
+  (from_before, from_after) = (words_apart(before, saved), words_apart(after, saved))
+  if from_after <= from_before { return }
+
+  undoes_a_change = not saved.contains(added) or [0, 1, 2, 3].any(at => {
+    (was, now) = (touched_line(at, :keep), touched_line(at, touches[at]))
+    was != now and (saved.contains(was) or not saved.contains(now))
+  })
+
+  desk = desk_after(before, [after], saved)
+  if undoes_a_change {
+    expect desk.texts() == [after, saved] and desk.standings()[1] is :returned
+  } else {
+    expect desk.all_say(saved)
+  }
 }
