@@ -58,6 +58,13 @@
   words to the wording before the deletion. Rule 3 outranks rule 8.
 - A save that keeps the latest change, but undoes an earlier one from another file, waits if that
   leaves its words nearer to the wording before both. Rule 4 outranks rule 8.
+- A save that would wait as going back to an earlier wording is a fresh edit instead, if the agreed
+  wording has worded lines that the earlier one lacks, and the save has every one of them, and no
+  worded line that has been deleted or reworded since. A wording from the history, a copy that's already
+  waiting or emptied, and a save that waits over a forgotten line all wait regardless.
+- There, a line that was both written and deleted since counts, if the copy held it. If the agreed
+  wording still has the same text elsewhere, a line counts only if the save has it more often than that,
+  and between the same two lines as before.
 - Any other save with a new wording is taken to be from the wording with the nearest words that its
   copy has held, and of those the latest.
 - Adding different lines at the same place is a conflict. So are edits that together delete every
@@ -90,7 +97,8 @@
   same. So does an editor's removing the file for a moment, if a round falls just then.
 - If a passage's first copies differ, nothing is agreed or changed until one is chosen.
 - A save that undoes only part of another file's change needs confirmation, if it's nearer to the
-  earlier wording than to the latest. So does a further edit of a wording that's waiting for it.
+  earlier wording than to the latest, unless the rule above makes it a fresh edit. So does a further
+  edit of a wording that's waiting for it.
 - A return dates from the round that finds it. Only copies that are still waiting count toward the
   latest. One keeps its date if it's moved within its file, or the file is renamed or left alone,
   but not once it has been found gone.

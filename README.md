@@ -253,10 +253,17 @@ Such a save may stop the passage or wait for confirmation. But it may also sprea
 and replace the changes that it missed, even on other lines. The history has what it replaced: run
 `passages history setup`.
 
+A save that has only some of the changes since an earlier wording, and is nearer to that in words, waits
+as going back. But it's a fresh edit if worded lines have been written since, and it has them all, and no
+worded line that has been deleted or reworded since. So you can move a step that has just changed, or
+delete the one beside a new one. A wording from the history, a copy that's already waiting and a save
+that would spread a forgotten line wait all the same. Such a fresh edit may undo a move unasked, or a
+change to blank lines, bare punctuation or a repeated line.
+
 A fresh edit can be mistaken too, if it's at least as near in lines to an earlier wording. Reordering
-steps just after a line that they shared was deleted is one example, and deleting a step just after a
-similar one was added is another. It may then wait or conflict. Or it may be combined as an old buffer
-and lose or double a line, which the log shows by saying "in an old buffer".
+steps just after a line that they shared was deleted is one example, and moving a step while you reword a
+line that was just written is another. It may then wait or conflict. Or it may be combined as an old
+buffer and lose or double a line, which the log shows by saying "in an old buffer".
 
 ## What's proved
 
@@ -391,8 +398,8 @@ new, and it isn't proved to be kept.
 - Any other new wording is an edit of the copy's latest wording if it's nearest to that, and the copy
   isn't waiting for confirmation.
 - Both kinds of save wait instead if another copy in the file was waiting with the same wording.
-- The measures of nearness, the choice among wordings that tie, and asking about a save that undoes
-  only a part of a change are only tested.
+- The measures of nearness, the choice among wordings that tie, and whether a save that has only
+  a part of a change waits or is a fresh edit, are only tested.
 
 **Checked as it runs**
 

@@ -50,7 +50,7 @@ pub spec fn has_no_extra_line(
 
 pub spec fn times(line: [u8], wording: Wording) -> Int { lines_in(wording).count_of(line) }
 
-fn line_counts(wording: Wording) -> Map<[u8], Int> {
+pub fn line_counts(wording: Wording) -> Map<[u8], Int> {
   claim every line: List<u8> { (result.get(line) else 0) == times(line, wording) }
   claim every line, _ in result { lines_in(wording).has(line) }
 

@@ -1192,7 +1192,7 @@ test "moving a line that has just been added doesn't double it, in any script" {
   added = each("run the tests", "10.0.0.3", "запустите тесты")
   steps = "get the code from the repo and open it/then build it with the usual flags/"
   desk = desk_after("{steps}z/", ["{steps}{added}/z/"], "{added}/{steps}z/")
-  expect desk.texts()[1] == "{added}/{steps}z/" and desk.standings()[1] is :returned
+  expect desk.all_say("{added}/{steps}z/")
 }
 
 // This knows which lines were really deleted, and where the new one went.
@@ -1338,4 +1338,37 @@ test "a save that's nearer to an earlier wording spreads exactly when it undoes 
   } else {
     expect desk.all_say(saved)
   }
+}
+
+const long_steps = "get the code from the repo and open it/then build it with the usual flags/"
+
+// Each save moves a new line to the top, which by itself would spread.
+test "a save with every newer line still waits if it has a line that has gone since" {
+  (before, after) = ("cd app/{long_steps}", "cd app/{long_steps}new step/")
+  for desk in [
+    desk_after(before, ["{long_steps}new step/"], "new step/{before}"),
+    desk_after("{before}cd app/z/", ["{before}z/new step/"], "new step/{before}cd app/z/"),
+    desk_after(before, ["{before}oops/and a much longer line/", after], "new step/oops/{before}"),
+  ] {
+    expect desk.texts()[0].ends_with("new step/") and desk.standings()[1] is :returned
+  }
+}
+
+test "a save with every newer line still waits if it's in the history, or its copy was waiting" {
+  (after, moved) = ("{long_steps}new step/", "new step/{long_steps}")
+  var desk = desk_after(long_steps, [after], each("", long_steps))
+  desk.save(1, moved)
+  expect desk.texts() == [after, moved] and desk.standings()[1] is :returned
+
+  desk = desk_after(moved, [long_steps, after], moved)
+  expect desk.texts() == [after, moved] and desk.standings()[1] is :returned
+}
+
+test "a save with every newer line still waits if it has a forgotten one" {
+  var desk = Desk(List.filled(2, "{long_steps}token sk4242/"))
+  desk.save(1, long_steps)
+  desk.forget([1])
+  desk.save(0, "{long_steps}new step/")
+  desk.save(1, "new step/{long_steps}token sk4242/")
+  expect desk.texts()[0] == "{long_steps}new step/" and desk.standings()[1] is :returned
 }

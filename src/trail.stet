@@ -4,6 +4,7 @@ import ./masks { Swaps, filled_in, has_mask }
 import ./merge
 import ./old_buffer
 import ./reordering
+import ./undoing { undoes_no_line }
 import ./wording {
   Wording, distance, distinct_lines, has_words, is_blank, is_in_any, is_worded, line_distance,
   lines_in, lines_of,
@@ -160,7 +161,11 @@ fn Trail.likely_base(self, held: [Wording], agreed: Wording, edited: Wording) ->
 
   latest = held[0]
   if base == latest or not shares_a_change(base, latest, edited) { return base }
-  if keeps_every_change(base, latest, edited) { latest } else { none }
+  if keeps_every_change(base, latest, edited) { return latest }
+  if @unconfirmed is not none or @is_emptied { return none }
+
+  at = held.find(base) else panic("it's one of those")
+  if undoes_no_line(held, at, agreed, edited) { latest } else { none }
 }
 
 // Whether it's fewer edited lines from the first of `held` than from any other.
