@@ -265,6 +265,10 @@ steps just after a line that they shared was deleted is one example, and moving 
 line that was just written is another. It may then wait or conflict. Or it may be combined as an old
 buffer and lose or double a line, which the log shows by saying "in an old buffer".
 
+Nearness in words goes by single bytes outside ASCII, so that it works without spaces too. Comparing a
+save with a long history takes about as long in any script, unless it rewrites most of the passage. For
+40 lines and 300 wordings, that takes about 4 s in Russian or Chinese, and 0.05 s in Latin letters.
+
 ## What's proved
 
 A *round* is one pass over the files, by a command or the watcher. It *picks* the copies that are to

@@ -173,7 +173,20 @@ pub fn Passage.standings(self, copies: [Sighting]) -> List<Standing> {
   }
 
   trails = trail.follow(@trails, copies)
-  List.filled_by(copies.size, at => @standing(trails[at], copies[at]))
+  var found = List<Standing>()
+  for at, seen in copies {
+    invariant found.size == at
+    invariant every done in 0..at { found[done] == @standing(trails[done], copies[done]) }
+
+    // A pull changes many copies alike, and each would be compared with the same long history.
+    is_like_last = at > 0
+      and trails[at - 1] == trails[at]
+      and copies[at - 1].wording == seen.wording
+      and trail.is_waiting(@trails, copies[at - 1]) == trail.is_waiting(@trails, seen)
+    found.push(if is_like_last { found[at - 1] } else { @standing(trails[at], seen) })
+  }
+
+  found
 }
 
 spec fn fits(standing: Standing, wording: Wording, history: [Wording]) -> Bool {

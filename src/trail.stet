@@ -2,6 +2,7 @@
 import ./edits { Edit }
 import ./masks { Swaps, filled_in, has_mask }
 import ./merge
+import ./nearest
 import ./old_buffer
 import ./reordering
 import ./undoing { undoes_no_line }
@@ -155,8 +156,7 @@ fn Trail.likely_base(self, held: [Wording], agreed: Wording, edited: Wording) ->
   if @unconfirmed == edited { return none }
 
   base = old_buffer.opened_at(held, agreed, edited)
-    else held.min_by(wording => distance(filled_in(wording, agreed, edited), edited))
-    else panic("the copy has held a wording")
+    else held[nearest.position(held.map(wording => filled_in(wording, agreed, edited)), edited)]
   if @unconfirmed is some(waiting) and is_further_edit(waiting, base, edited) { return none }
 
   latest = held[0]

@@ -96,7 +96,7 @@ fn count_changes(from: [[u8]], to: [[u8]]) -> Int {
 
 const word_bytes = ascii_set_where(c => c is 'a'..='z' | 'A'..='Z' | '0'..='9')
 
-fn tokens(text: [u8]) -> List<[u8]> {
+pub fn tokens(text: [u8]) -> List<[u8]> {
   var found = List<[u8]>(), start = 0
   while start < text.size {
     end = max(text.skip(start, word_bytes), start + 1)
