@@ -122,6 +122,11 @@ pub fn Passage.take_roll(edit self, copies: [Sighting], unchecked: Set<Text>) {
       }
     }
 
+    // The proof takes a long search without this.
+    invariant every other, now in @trails {
+      _rest.has(other) or unchecked.has(other) or now.size == trail.count_in(copies, other)
+    }
+
     invariant if trail.are_within(earlier, @history.size)
         and trail.are_within(old @gone, @history.size) {
       trail.are_within(@trails, @history.size) and trail.are_within(@gone, @history.size)
@@ -172,11 +177,24 @@ pub fn Passage.standings(self, copies: [Sighting]) -> List<Standing> {
     result[at] is not :edited(_) or not trail.is_waiting(@trails, copies[at])
   }
 
-  trails = trail.follow(@trails, copies)
+  @standings_along(trail.follow(@trails, copies), copies)
+}
+
+fn Passage.standings_along(self, trails: [Trail], copies: [Sighting]) -> List<Standing> {
+  require trails.size == copies.size
+
+  claim result.size == copies.size
+  claim every at in 0..copies.size {
+    @standing(trails[at], copies[at]) returns _ and result[at] == @standing(trails[at], copies[at])
+  }
+
   var found = List<Standing>()
   for at, seen in copies {
     invariant found.size == at
-    invariant every done in 0..at { found[done] == @standing(trails[done], copies[done]) }
+    invariant every done in 0..at {
+      @standing(trails[done], copies[done]) returns _
+        and found[done] == @standing(trails[done], copies[done])
+    }
 
     // A pull changes many copies alike, and each would be compared with the same long history.
     is_like_last = at > 0

@@ -89,6 +89,17 @@ fn Trail.possible_bases(self, history: [Wording], edited: Wording) -> List<Wordi
   known = distinct_lines(newest_first)
   saved = lines_of(edited).filter(line => is_worded(line))
   if 2 * saved.count(line => known.has(line)) <= saved.size { return newest_first }
+
+  // Some wording has a worded line, so that one is left.
+  prove every other in held {
+    not is_blank(other) or every line in lines_in(other) { not has_words(line) }
+  } by {
+    wording.lines_of_blank(other)
+  }
+
+  prove any line in saved { known.has(line) }
+  prove any other in held { not is_blank(other) }
+
   newest_first.filter(wording => not is_blank(wording))
 }
 
@@ -100,8 +111,8 @@ pub fn Trail.base_of(self, history: [Wording], agreed: Wording, edited: Wording)
   spec held = @possible_bases(history, edited)
   spec likely = @likely_base(held, agreed, edited)
 
-  // The base is a wording that this copy has held.
-  claim if result is some(base) { @held_wordings(history).has(base) }
+  // The base is a wording that this copy has held, and an empty one only if that's possible.
+  claim if result is some(base) { @held_wordings(history).has(base) and held.has(base) }
 
   // A wording that's waiting to be confirmed goes on waiting.
   claim if @unconfirmed == edited { result is none }

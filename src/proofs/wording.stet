@@ -48,3 +48,9 @@ pub proof fn lines_stand_alone(text: [u8]) {
     lines_in(line) == [line] and (is_whole(line) or at == lines_in(text).size - 1)
   }
 }
+
+pub proof fn lines_of_blank(text: [u8]) {
+  claim if every byte in text { byte.is_space() } {
+    every line in lines_in(text) { not has_words(line) }
+  }
+}
