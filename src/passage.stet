@@ -486,7 +486,37 @@ fn Passage.with_edits(
   }
 
   // One edit can take away the conflict that kept another's forgotten line from spreading.
-  if leaks.has_any(combined, @withheld(copies, standings)) { none } else { combined }
+  withheld = @withheld(copies, standings)
+  spec trails = trail.follow(@trails, copies)
+  prove every line in withheld {
+    any at in 0..copies.size {
+      standings[at] is :edited(_) and @withheld_from(trails[at], copies[at].wording).has(line)
+    }
+  }
+
+  prove if made.size == 1 and made[0].base == agreed {
+    every at in 0..copies.size {
+      if standings[at] is :edited(_) {
+        not leaks.has_any(combined, @withheld_from(trails[at], copies[at].wording))
+      }
+    }
+  }
+
+  prove if made.size == 1 and made[0].base == agreed {
+    every at in 0..copies.size {
+      if standings[at] is :edited(_) {
+        every line in lines_in(combined) {
+          not @withheld_from(trails[at], copies[at].wording).has(line)
+        }
+      }
+    }
+  }
+
+  prove if made.size == 1 and made[0].base == agreed {
+    every line in lines_in(combined) { not withheld.has(line) }
+  }
+
+  if leaks.has_any(combined, withheld) { none } else { combined }
 }
 
 // Agrees on `wording`, or is stopped if there's none. Either way, the copies that wait go on
