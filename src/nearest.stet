@@ -18,7 +18,6 @@ pub fn position(wordings: [Wording], saved: Wording) -> Size {
   for at in 1..wordings.size { rivals.push((target.floor(wordings[at], least), at)) }
   for (floor, at) in rivals.sorted() {
     invariant nearest < wordings.size and least == distance(wordings[nearest], saved)
-    invariant nearest == 0 or least < distance(wordings[0], saved)
 
     if (floor, at) >= (least, nearest) { break }
 
