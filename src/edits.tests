@@ -127,3 +127,8 @@ test "a line that's moved between two counts as added there, and moving those is
 test "neighbors that two different edits delete don't conflict with a line between them" {
   expect combined("opqr", "opqr", ["oqr", "opr", "opnqr"]) == "onr"
 }
+
+test "edits that replace two lines with the same one aren't different" {
+  expect combined("opqrs", "opqrs", ["onrs", "onrS"]) == "onrS"
+  expect combined("onrs", "opqrs", ["onrS"]) == "onrS"
+}

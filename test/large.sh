@@ -111,3 +111,27 @@ for name in a b; do passage 50000 > reversed/$name; done
 sed -i '/step 25000 of/i# back up' reversed/b
 "$PROGRAM" -C reversed clashes steps > out || test $? = 1
 test "$(grep -c '^Clash' out)" = 1 || fail "expected one clash: $(head out)"
+
+# One copy deletes 40,000 lines, and another adds one among them.
+mkdir stranded
+for name in a b; do passage 50000 > stranded/$name; done
+"$PROGRAM" -C stranded sync
+sed -i '5001,45000d' stranded/a
+sed -i '/step 25000 of/i# back up' stranded/b
+"$PROGRAM" -C stranded clashes steps > out || test $? = 1
+test "$(grep -c '^Clash' out)" = 1 || fail "expected one clash: $(head out)"
+
+# A copy that began empty keeps a fifth of 50,000 lines. It then moves 5,000 new ones to the top.
+mkdir fresh
+passage 50000 > fresh/a
+passage 0 > fresh/b
+"$PROGRAM" -C fresh sync > out
+passage 10000 > fresh/b
+"$PROGRAM" -C fresh sync > out
+passage 10000 | cmp - fresh/a
+passage 15000 > fresh/a
+"$PROGRAM" -C fresh sync > out
+rotated() { passage 15000 | sed '2,10001d; $d'; passage 10000 | sed 1d; }
+rotated > fresh/b
+"$PROGRAM" -C fresh sync > out
+rotated | cmp - fresh/a
