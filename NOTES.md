@@ -1,12 +1,14 @@
 # Notes
 
 ## Open questions
-- **Does naming a copy in `resolve` count as choosing its forgotten line?** It does, since rule 12
-  puts at each clash exactly what I named. A save that conflicts with a change that has spread still
-  stops the passage, so its forgotten line is listed as a clash of its own, to keep rule 18.
-- **Should a save that waits over a forgotten line also stop the passage, if it conflicts with another
-  edit in the same round?** It doesn't, as no waiting copy does. The other edit spreads, and `confirm`
-  is then refused.
+- **Should a line conflict if its two neighbors are deleted by two different edits in one round?** It
+  doesn't, since neither edit deletes both, so the line stays. If both deletions had already spread,
+  they'd count as one edit that the buffer missed, and it would conflict.
+- **Is moving a line in between two that another edit deletes the same as adding it there?** It is,
+  since it would be left behind just the same. The passage stops.
+- **Has a line "been deleted or reworded since", if the agreed wording still has its text elsewhere?**
+  Only if the save puts it back between the same two lines. That waits, to keep rule 4. In a new step,
+  the same text doesn't hold the save up.
 
 ## Rules that must always hold
 1. My text outside the markers is never changed.
@@ -82,6 +84,8 @@
 - There, moving a line in between the two counts as adding it. A neighbor isn't deleted if it's moved,
   or if a changed line is paired off with it. An old buffer's line goes between the nearest lines that
   the other edit had, so deleting those conflicts too.
+- A reloaded buffer that deletes a line that was just added, along with both of its neighbors, looks
+  like an old buffer that never had it. So that conflicts too. Rule 20 outranks rule 8.
 - Among neighboring changed lines, one that keeps more than half of an old line's words is its
   rewording. A word is a run of letters, digits or characters outside ASCII, and case counts. The
   closest match wins: it's the one with the most words kept less words lost, and then the fewest
@@ -97,7 +101,7 @@
   same. So does an editor's removing the file for a moment, if a round falls just then.
 - If a passage's first copies differ, nothing is agreed or changed until one is chosen.
 - A save that undoes only part of another file's change needs confirmation, if it's nearer to the
-  earlier wording than to the latest, unless the rule above makes it a fresh edit. So does a further
+  earlier wording than to the latest, unless it keeps every newer line as above. So does a further
   edit of a wording that's waiting for it.
 - A return dates from the round that finds it. Only copies that are still waiting count toward the
   latest. One keeps its date if it's moved within its file, or the file is renamed or left alone,
@@ -143,6 +147,10 @@
   the save has no line written since, apart from blank lines and bare punctuation.
 - That place reaches to the nearest lines that the save kept. A changed line counts as kept if it
   shares at least half of its old words or of its new ones.
+- A save that waits over a forgotten line doesn't stop the passage, even if it conflicts with another
+  edit in the same round. The other edit spreads, and `confirm` is then refused.
+- A save that conflicts with a change that has spread still stops the passage, and its forgotten line
+  is a clash of its own. Naming that copy in `resolve` counts as choosing the line.
 - A forgotten line's words are known only while a copy or the history has it. Otherwise they make no
   difference to which wording a save is nearest, unless the save has the line that took its place. A
   copy that was waiting with it goes on waiting, unless it's nearer in whole lines to its base.

@@ -121,6 +121,8 @@ without a warning, or `clashes` can show the wrong line:
   different line's. Words are runs of letters, digits and characters outside ASCII, so a sentence
   that's written without spaces, as in Chinese, is one word.
 - A rewording isn't followed past a line that was kept, even a blank one, or past a closer rewording.
+- Deleting a step just after another guide added a line to it stops the passage, even if you had
+  reloaded, since an old buffer would save the same text.
 - A lone blank line or fence counts like any other line. So deleting one and adding one elsewhere is
   a reordering, and can stop a passage needlessly.
 - If thousands of neighboring lines change at once, and have only common words, combining takes
@@ -197,6 +199,7 @@ secret, until it's agreed again.
 - So does one that would spread a new line in its place, since that may be a rewording. That's only if
   the copy has held the forgotten line since its own last edit, and the save has no line that was
   written since. It applies to a fresh edit too, which looks the same.
+- A copy that waits like that doesn't stop another edit from spreading, even one that it conflicts with.
 - An edit that conflicts with a change that has spread still stops the passage. Any such line in it is
   then a clash, so `resolve` spreads it only if you name that copy there.
 - Making every copy the same still counts as confirming.
@@ -232,7 +235,7 @@ the same, so the change is kept. Undo it again, and you're asked to confirm.
 
 An editor may still have a copy's empty markers, and typing there mustn't replace the passage. So they
 count as an earlier wording, unless more than half of the save's worded lines are ones that the copy
-has held. That leaves a limit. If your first edit of such a copy replaces most of its words, and at
+has held. That leaves a limit. If your first edit of such a copy drops most of its words, and at
 least half of the worded lines that you save are new, it may wait or stop the passage. Then `choose` it.
 
 Only the text shows how old a buffer is, so these can't be recognized for sure:
@@ -390,7 +393,7 @@ new, and it isn't proved to be kept.
 
 - An edit's base is always a wording that its copy has held.
 - The empty ones are left out, here and in the rules below, exactly when more than half of the save's
-  worded lines are in a wording that the copy has held.
+  worded lines are in wordings that the copy has held.
 - A save that's nearest in lines to its copy's latest wording is an edit of that, unless it waits, or
   keeps a base from which it conflicts with the agreed wording. The next three rules are about all
   other saves, apart from those that wait over a forgotten line.
@@ -402,8 +405,8 @@ new, and it isn't proved to be kept.
 - Any other new wording is an edit of the copy's latest wording if it's nearest to that, and the copy
   isn't waiting for confirmation.
 - Both kinds of save wait instead if another copy in the file was waiting with the same wording.
-- The measures of nearness, the choice among wordings that tie, and whether a save that has only
-  a part of a change waits or is a fresh edit, are only tested.
+- The measures of nearness, finding the nearest of the earlier wordings, the choice among ties, and
+  whether a save that has only a part of a change waits or is a fresh edit, are only tested.
 
 **Checked as it runs**
 
