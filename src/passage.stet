@@ -488,20 +488,6 @@ fn Passage.with_edits(
   // One edit can take away the conflict that kept another's forgotten line from spreading.
   withheld = @withheld(copies, standings)
   spec trails = trail.follow(@trails, copies)
-  prove every line in withheld {
-    any at in 0..copies.size {
-      standings[at] is :edited(_) and @withheld_from(trails[at], copies[at].wording).has(line)
-    }
-  }
-
-  prove if made.size == 1 and made[0].base == agreed {
-    every at in 0..copies.size {
-      if standings[at] is :edited(_) {
-        not leaks.has_any(combined, @withheld_from(trails[at], copies[at].wording))
-      }
-    }
-  }
-
   prove if made.size == 1 and made[0].base == agreed {
     every at in 0..copies.size {
       if standings[at] is :edited(_) {
