@@ -1,15 +1,5 @@
 # Notes
 
-## Open questions
-- **Should a line conflict if its two neighbors are deleted by two different edits in one round?** It
-  doesn't, since neither edit deletes both, so the line stays. If both deletions had already spread,
-  they'd count as one edit that the buffer missed, and it would conflict.
-- **Is moving a line in between two that another edit deletes the same as adding it there?** It is,
-  since it would be left behind just the same. The passage stops.
-- **Has a line "been deleted or reworded since", if the agreed wording still has its text elsewhere?**
-  Only if the save puts it back between the same two lines. That waits, to keep rule 4. In a new step,
-  the same text doesn't hold the save up.
-
 ## Rules that must always hold
 1. My text outside the markers is never changed.
 2. An edit to one copy reaches the others, in each file's own indentation and comment marks, and
@@ -84,6 +74,7 @@
 - There, moving a line in between the two counts as adding it. A neighbor isn't deleted if it's moved,
   or if a changed line is paired off with it. An old buffer's line goes between the nearest lines that
   the other edit had, so deleting those conflicts too.
+- If the two neighbors are deleted by two different edits in one round, the added line stays.
 - A reloaded buffer that deletes a line that was just added, along with both of its neighbors, looks
   like an old buffer that never had it. So that conflicts too. Rule 20 outranks rule 8.
 - Among neighboring changed lines, one that keeps more than half of an old line's words is its
