@@ -1796,3 +1796,87 @@ test "a save that drops one of the lines that were written since still waits" wi
     expect run_command("sync") == listed_as_going_back("b.md") and guides_say(after, saved)
   })
 }
+
+fn titled(title: Str, body: Str) -> Text {
+  "# {title}\n<!-- passage:begin setup -->\n{body}<!-- passage:end setup -->\n"
+}
+
+const nothing_agreed_listing = """
+  setup: no wording has been agreed yet
+    a.md:2
+    b.py:2
+    c.md:2
+    To compare them: passages show setup
+    To use one copy's wording everywhere: passages choose setup FILE
+
+  """
+
+const three_wordings = """
+  Wording 1:
+    Install Node 18.
+    Run make.
+
+  Wording 2, which is agreed:
+    Install Node 20.
+    Run make.
+
+  Wording 3:
+    Install Node 20.
+    Run make.
+    Sign in.
+
+  """
+
+// Runs a command that mustn't rewrite any document.
+fn run_without_writing(command: Str) -> CommandResult {
+  before = document_contents()
+  result = run_command(command)
+  expect document_contents() == before
+  result
+}
+
+// These guides end at their end markers.
+test "a passage is chosen, edited, broken, mended and taken back, and ignored copies stay out of it"
+    with scenarios {
+  scenarios.run(main, autostart: false, () => {
+    (node_20, signed_in) = ("Install Node 20.\nRun make.\n", "Install Node 20./Run make./Sign in./")
+    ignored = [
+      ("a.md.orig", titled("A", "An old backup.\n")),
+      ("drafts/d.md", titled("D", "A draft.\n")),
+    ]
+    for (path, contents) in ignored { write_file(path, contents) }
+    write_file(".passagesignore", "drafts/\n")
+    write_file("a.md", titled("A", "Install Node 18.\nRun make.\n"))
+    write_file("b.py", python("Install Node 20./Run make./"))
+    write_file("c.md", titled("C", ""))
+    expect run_without_writing("status")
+      == CommandResult { exit_code: 1, stdout: nothing_agreed_listing }
+    expect run_without_writing("keep setup")
+      == refusal("no wording has been agreed yet, so one has to be chosen")
+    expect run_command("choose setup b.py:2")
+      == CommandResult { stdout: "setup: updated a.md\nsetup: updated c.md\n" }
+    expect read_file("a.md") == titled("A", node_20) and read_file("c.md") == titled("C", node_20)
+
+    problem = "c.md:2: left alone: this copy has no end marker"
+    write_file("a.md", titled("A", "{node_20}Sign in.\n"))
+    write_file("c.md", "# C\n<!-- passage:begin setup -->\n{node_20}")
+    expect run_command("sync") == CommandResult {
+      exit_code: 1,
+      stdout: "setup: a.md was edited\nsetup: updated b.py\n{problem}\n",
+    }
+
+    expect read_file("b.py") == python(signed_in)
+    expect run_without_writing("keep setup")
+      == refusal("a copy has to be put right first. {problem}")
+    write_file("c.md", titled("C", ""))
+    expect run_command("keep setup") == CommandResult { stdout: "setup: updated c.md\n" }
+    expect read_file("c.md") == titled("C", "{node_20}Sign in.\n")
+
+    write_file("a.md", titled("A", node_20))
+    write_file("b.py", python("Install Node 20./Run make./"))
+    write_file("c.md", titled("C", node_20))
+    expect run_without_writing("sync") == CommandResult {}
+    expect run_without_writing("history setup") == CommandResult { stdout: three_wordings }
+    for (path, contents) in ignored { expect read_file(path) == contents }
+  })
+}
