@@ -2,6 +2,7 @@
 part forgetting
 
 import bytes { Bytes }
+import ./bases
 import ./clashes { EditedCopy, Place }
 import ./edits { Edit, all_combined, combine_edits, harms_no_line, rules_out }
 import ./leaks { Withheld }
@@ -217,7 +218,7 @@ spec fn fits(standing: Standing, wording: Wording, history: [Wording]) -> Bool {
 }
 
 // Whether a copy with this trail and wording may have this standing. That leaves only one, unless
-// the wording is new. Then `Trail.base_of` says whether it's an edit, and of what.
+// the wording is new. Then `bases.base_of` says whether it's an edit, and of what.
 spec fn Passage.allows(self, standing: Standing, followed: Trail, seen: Sighting) -> Bool {
   wording = seen.wording
   agreed = @agreed else return standing is :unmatched
@@ -242,13 +243,13 @@ fn Passage.standing(self, followed: Trail, seen: Sighting) -> Standing {
   claim @allows(result, followed, seen)
   claim if result is :edited(base) {
     @agreed is some(agreed)
-      and followed.base_of(@history, agreed, seen.wording) == base
+      and bases.base_of(followed, @history, agreed, seen.wording) == base
       and not @would_leak(followed, agreed, Edit { base, wording: seen.wording })
   }
 
   claim if result is :returned and not @history.has(seen.wording) {
     @agreed is some(agreed)
-      and (followed.base_of(@history, agreed, seen.wording) is not some(base)
+      and (bases.base_of(followed, @history, agreed, seen.wording) is not some(base)
         or @would_leak(followed, agreed, Edit { base, wording: seen.wording }))
   }
 
@@ -266,7 +267,7 @@ fn Passage.standing(self, followed: Trail, seen: Sighting) -> Standing {
   // It has been moved to the place of another copy, whose trail says nothing about it.
   if followed.unconfirmed != wording and trail.is_waiting(@trails, seen) { return :unmatched }
 
-  base = followed.base_of(@history, agreed, wording) else return :returned
+  base = bases.base_of(followed, @history, agreed, wording) else return :returned
   if @would_leak(followed, agreed, Edit { base, wording }) { :returned } else { :edited(base) }
 }
 

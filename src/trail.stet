@@ -1,15 +1,6 @@
 // What's remembered about each copy, and how it's found again after its file changes.
-import ./edits { Edit }
-import ./masks { Swaps, filled_in, has_mask }
-import ./merge
-import ./nearest
-import ./old_buffer
-import ./reordering
-import ./undoing { undoes_no_line }
-import ./wording {
-  Wording, distance, distinct_lines, has_words, is_blank, is_in_any, is_worded, line_distance,
-  lines_in, lines_of,
-}
+import ./masks { Swaps }
+import ./wording { Wording, is_blank }
 
 // A copy as it is in its file now.
 pub data Sighting { path: Text, line_number: Int, wording: Wording }
@@ -68,171 +59,6 @@ pub fn Trail.held_wordings(self, history: [Wording]) -> List<Wording> {
   claim every at in 0..result.size { history.get(@held[@held.size - 1 - at]) == result[at] }
 
   @held.reversed().map(position => copy history[position])
-}
-
-// The held wordings that `edited` may have been made from, with the latest first. It wasn't typed
-// into empty markers if most of its worded lines are ones that the copy has held.
-fn Trail.possible_bases(self, history: [Wording], edited: Wording) -> List<Wording> {
-  spec held = @held_wordings(history)
-  spec worded = lines_in(edited).filter(line => has_words(line))
-  claim if 2 * worded.count(line => is_in_any(line, held)) > worded.size {
-    result == held.filter(wording => not is_blank(wording))
-  } else {
-    result == held
-  }
-
-  claim result.is_empty() == @held.is_empty()
-
-  newest_first = @held_wordings(history)
-  if not newest_first.any(wording => is_blank(wording)) { return newest_first }
-
-  known = distinct_lines(newest_first)
-  saved = lines_of(edited).filter(line => is_worded(line))
-  if 2 * saved.count(line => known.has(line)) <= saved.size { return newest_first }
-
-  // Some wording has a worded line, so that one is left.
-  prove every other in held {
-    not is_blank(other) or every line in lines_in(other) { not has_words(line) }
-  } by {
-    wording.lines_of_blank(other)
-  }
-
-  prove any line in saved { known.has(line) }
-  prove any other in held { not is_blank(other) }
-
-  newest_first.filter(wording => not is_blank(wording))
-}
-
-// Returns the wording that `edited` was made from, or none if it may be going back to an earlier
-// wording on purpose.
-pub fn Trail.base_of(self, history: [Wording], agreed: Wording, edited: Wording) -> Wording? {
-  require not @held.is_empty()
-
-  spec held = @possible_bases(history, edited)
-  spec likely = @likely_base(held, agreed, edited)
-
-  // The base is a wording that this copy has held, and an empty one only if that's possible.
-  claim if result is some(base) { @held_wordings(history).has(base) and held.has(base) }
-
-  // A wording that's waiting to be confirmed goes on waiting.
-  claim if @unconfirmed == edited { result is none }
-
-  // A save that's nearest in lines to the latest wording is never combined as an old buffer. It's
-  // an edit of that wording, unless it waits or conflicts.
-  claim if result is some(base) and is_nearest_to_latest(held, edited) {
-    base == held[0] or merge.combine(base, agreed, edited) is none
-  }
-
-  // Nothing else overrules the likely base.
-  claim result == likely
-    or (likely is not none and is_nearest_to_latest(held, edited) and result == held[0])
-
-  newest_first = @possible_bases(history, edited)
-  base = try @likely_base(newest_first, agreed, edited)
-  latest = newest_first[0]
-  if base == latest or not is_nearest_to_latest(newest_first, edited) { return base }
-  if merge.combine(base, agreed, edited) is not none { return latest }
-
-  // A line that's typed again in a new step looks like one that was both moved and deleted.
-  is_typed_again = merge.overlay(base, agreed, edited) is not none
-    and has_new_step_with_deleted_line(base, latest, edited)
-  if is_typed_again { latest } else { base }
-}
-
-// Unless its lines show it to be an old buffer, that's the one of `held` with the nearest words, or
-// the latest of those that are as near. `held` has the latest first.
-fn Trail.likely_base(self, held: [Wording], agreed: Wording, edited: Wording) -> Wording? {
-  require not held.is_empty()
-
-  claim if result is some(base) { held.has(base) }
-  claim if @unconfirmed == edited { result is none }
-
-  // An old buffer with an edit of its own gets the base that was found for it, however alike the
-  // words are. It can only be held back instead if the copy was already waiting.
-  claim if old_buffer.opened_at(held, agreed, edited) is some(base)
-      and merge.overlay(base, held[0], edited) != held[0] {
-    result == base or (result is none and @unconfirmed is not none)
-  }
-
-  // Any other save that's nearest to the latest wording is an edit of that.
-  claim if old_buffer.opened_at(held, agreed, edited) is none
-      and @unconfirmed is none
-      and every other in held {
-        distance(filled_in(held[0], agreed, edited), edited)
-          <= distance(filled_in(other, agreed, edited), edited)
-      } {
-    result == held[0]
-  }
-
-  if @unconfirmed == edited { return none }
-
-  base = old_buffer.opened_at(held, agreed, edited)
-    else held[nearest.position(held.map(wording => filled_in(wording, agreed, edited)), edited)]
-  if @unconfirmed is some(waiting) and is_further_edit(waiting, base, edited) { return none }
-
-  latest = held[0]
-  if base == latest or not shares_a_change(base, latest, edited) { return base }
-  if keeps_every_change(base, latest, edited) { return latest }
-  if @unconfirmed is not none or @is_emptied { return none }
-
-  at = held.find(base) else panic("it's one of those")
-  if undoes_no_line(held, at, agreed, edited) { latest } else { none }
-}
-
-// Whether it's fewer edited lines from the first of `held` than from any other.
-fn is_nearest_to_latest(held: [Wording], edited: Wording) -> Bool {
-  claim result == every other in held {
-    other == held[0] or line_distance(held[0], edited) < line_distance(other, edited)
-  }
-
-  latest = held.first() else return true
-  from_latest = line_distance(latest, edited)
-  held.all(other => other == latest or from_latest < line_distance(other, edited))
-}
-
-// Whether `edited` adds a line that was deleted since `base`, together with one that's new.
-fn has_new_step_with_deleted_line(base: Wording, latest: Wording, edited: Wording) -> Bool {
-  (base_lines, latest_lines) = (Set.of(lines_of(base)), Set.of(lines_of(latest)))
-  merge.slots(lines_of(latest), lines_of(edited)).any(slot => {
-    added = slot.filter(line => is_worded(line) and not latest_lines.has(line))
-    added.any(line => base_lines.has(line)) and added.any(line => not base_lines.has(line))
-  })
-}
-
-// Whether `edited` is nearer to the wording that's waiting than to `base`. Only whole lines can be
-// compared with a forgotten one, and then a tie may be an edit of that line.
-fn is_further_edit(waiting: Wording, base: Wording, edited: Wording) -> Bool {
-  if has_mask(waiting) or has_mask(base) {
-    line_distance(waiting, edited) <= line_distance(base, edited)
-  } else {
-    distance(waiting, edited) < distance(base, edited)
-  }
-}
-
-// It does if a shortest way from `base` to `edited` goes through `latest`.
-fn keeps_every_change(base: Wording, latest: Wording, edited: Wording) -> Bool {
-  line_distance(base, latest) + line_distance(latest, edited) == line_distance(base, edited)
-}
-
-// A buffer that was opened at `base` wouldn't have the changes that were made since. One that has
-// some of them was more likely reloaded, and then had the others undone.
-fn shares_a_change(base: Wording, latest: Wording, edited: Wording) -> Bool {
-  claim if result and merge.overlay(base, latest, edited) != latest {
-    any line in lines_in(edited) {
-      has_words(line) and lines_in(latest).has(line) and not lines_in(base).has(line)
-    }
-  }
-
-  (base_lines, latest_lines) = (Set.of(lines_of(base)), Set.of(lines_of(latest)))
-  has_a_new_line = lines_of(edited).any(line => {
-    latest_lines.has(line) and not base_lines.has(line) and is_worded(line)
-  })
-
-  if has_a_new_line { return true }
-
-  // A line that was moved is lined up as deleted, but deleting it is no part of that change.
-  merge.overlay(base, latest, edited) == latest
-    and not reordering.is_contested(latest, [Edit { base, wording: edited }])
 }
 
 // Whether some copy in the same file was last seen waiting with this wording.
