@@ -48,14 +48,14 @@ fn replacements(earlier: Wording, edited: Wording, resurfaced: Resurfaced) -> Wi
   known = Set.of(lines)
   var found = Withheld(), in_place = List<[u8]>(), had_forgotten = false
   for at, slot in merge.slots(lines, lines_of(edited)) {
-    if at % 2 == 1 {
-      line = lines[at / 2]
-      if slot == [line] or (not is_forgotten[at / 2] and are_alike(line, slot)) {
+    if merge.line_of(at) is some(line_at) {
+      line = lines[line_at]
+      if slot == [line] or (not is_forgotten[line_at] and are_alike(line, slot)) {
         (in_place, had_forgotten) = ([], false)
         continue
       }
 
-      if is_forgotten[at / 2] { had_forgotten = true }
+      if is_forgotten[line_at] { had_forgotten = true }
     }
 
     in_place.extend(slot.filter(line => not known.has(line)))

@@ -57,7 +57,7 @@ pub fn filled_in(wording: Wording, agreed: Wording, saved: Wording) -> Wording {
   (slots, saved_lines) = (merge.slots(lines, agreed_lines), Set.of(lines_of(saved)))
   var filled = Wording()
   for at, line in lines {
-    successor = slots[2 * at + 1].join("")
+    successor = slots[merge.slot_of(at)].join("")
     filled.extend(
       if is_mask(line) and not saved_lines.has(successor) { successor[..] } else { line }
     )

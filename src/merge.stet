@@ -135,9 +135,20 @@ pub fn misses_a_change(base: Wording, ours: Wording, theirs: Wording) -> Bool {
   false
 }
 
-// What an edit has at one place in the base. Slot 2n has the lines that it added before line n, and
-// slot 2n + 1 has what became of line n, which is nothing if it was deleted.
+// What an edit has at one place in the base. Gaps and lines take turns, with a gap at each end. A
+// gap's slot has the lines that were added there. A line's has what became of it, which is nothing
+// if it was deleted.
 pub type Slot = Lines
+
+pub fn is_gap(slot_at: Int) -> Bool { slot_at % 2 == 0 }
+
+// The position among the slots of the base's line at `line_at`.
+pub fn slot_of(line_at: Int) -> Int { 2 * line_at + 1 }
+
+// The reverse of that. It's none for a gap.
+pub fn line_of(slot_at: Int) -> Int? {
+  if is_gap(slot_at) { none } else { slot_at / 2 }
+}
 
 spec fn flat(slots: [Slot]) -> Lines { slots.flat_map(slot => slot) }
 

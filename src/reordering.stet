@@ -32,7 +32,7 @@ fn carries_an_added_line(agreed: Wording, edits: [Edit], combined: Wording) -> B
 
     var added = Set<[u8]>()
     for at, slot in merge.slots(base, lines) {
-      if at % 2 == 0 { added.extend(slot) }
+      if merge.is_gap(at) { added.extend(slot) }
     }
 
     added = added.difference(Set.of(base))
@@ -103,8 +103,8 @@ fn stretches(base: Lines, edited: Lines) -> List<Stretch> {
   var found = List<Stretch>(), from = 0, has_reordered = false
   for at, (before, _) in anchored {
     if in_order[at] {
-      if has_reordered { found.push(Stretch { from, to: 2 * before + 1 }) }
-      (from, has_reordered) = (2 * before + 2, false)
+      if has_reordered { found.push(Stretch { from, to: merge.slot_of(before) }) }
+      (from, has_reordered) = (merge.slot_of(before) + 1, false)
     } else {
       has_reordered = true
     }
@@ -124,10 +124,11 @@ fn disturbs(found: [Stretch], base: Lines, moved: Lines, other: Lines) -> Bool {
 
     for at in from..to {
       slot = other_slots[at]
-      if at % 2 == 0 {
-        if slot.any(line => not anchor_lines.has(line)) { return true }
-      } else if slot != [base[at / 2]] {
-        if positions.any(sole => sole.get(base[at / 2]) is some(none)) { return true }
+      if merge.line_of(at) is some(line_at) {
+        line = base[line_at]
+        if slot != [line] and positions.any(sole => sole.get(line) is some(none)) { return true }
+      } else if slot.any(line => not anchor_lines.has(line)) {
+        return true
       }
     }
   }

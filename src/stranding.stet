@@ -43,7 +43,7 @@ fn deletes_around(base: Wording, deleters: [Edit], adders: [Edit]) -> Bool {
 // Their positions in `base`. A line that was moved has an empty slot too, but it's kept.
 fn deleted_lines(base: Lines, edited: Lines) -> Set<Int> {
   slots = merge.slots(base, edited)
-  emptied = List.filled_by(base.size, at => at).filter(at => slots[2 * at + 1].is_empty())
+  emptied = List.filled_by(base.size, at => at).filter(at => slots[merge.slot_of(at)].is_empty())
   Set.of(emptied).difference(Set.of(anchors(base, edited).map(pair => pair.0)))
 }
 
@@ -54,7 +54,7 @@ fn neighbors_of_additions(change: Edit, lines: Lines) -> List<(Int, Int)> {
   saved = merge.slots(base, lines_of(change.wording))
   var found = List<(Int, Int)>(), next_line = 0
   for at, slot in merge.slots(base, lines) {
-    if at % 2 == 0 and not saved[at].is_empty() and saved[at] != slot {
+    if merge.is_gap(at) and not saved[at].is_empty() and saved[at] != slot {
       found.push((next_line - 1, next_line + slot.size))
     }
 
