@@ -8,9 +8,6 @@ import ./stranding
 import ./trail { Sighting }
 import ./wording { Lines, Wording, is_blank, is_worded, lines_of }
 
-// A copy that has a new wording, and the one that it was made from.
-pub data EditedCopy { seen: Sighting, base: Wording }
-
 // Usually a line or a gap that was edited, or the unedited lines between two of those.
 pub data Place {
   agreed: Wording,
@@ -31,15 +28,17 @@ pub fn Place.is_clash(self) -> Bool {
 }
 
 // From the top. Together they have the whole of `agreed`. If a conflict can't be pinned to lines
-// and gaps, there's just one, whose versions are whole wordings.
-pub fn places(agreed: Wording, edited: [EditedCopy]) -> List<Place> {
+// and gaps, there's just one, whose versions are whole wordings. `editors` has the copy in which
+// each edit was made, and only gives the versions their names.
+pub fn places(agreed: Wording, edits: [Edit], editors: [Sighting]) -> List<Place> {
   claim agreed_in(result) == agreed
 
-  if pinned_places(agreed, edited) is some(found) and not found.all(place => place.is_emptied()) {
+  if pinned_places(agreed, edits, editors) is some(found)
+      and not found.all(place => place.is_emptied()) {
     return found
   }
 
-  [Place { agreed, versions: edited.map(one => one.seen), needs_answer: true }]
+  [Place { agreed, versions: editors, needs_answer: true }]
 }
 
 // Makes a clash of each place where an edit has a withheld line, so that it spreads only if it's
@@ -100,16 +99,17 @@ fn Place.is_emptied(self) -> Bool {
 }
 
 // Returns none if there's a conflict about a moved line, or one that would be left behind.
-fn pinned_places(agreed: Wording, edited: [EditedCopy]) -> List<Place>? {
+fn pinned_places(agreed: Wording, edits: [Edit], editors: [Sighting]) -> List<Place>? {
   claim if result is some(found) { agreed_in(found) == agreed }
 
-  made = edited.map(one => Edit { base: one.base, wording: one.seen.wording })
-  if reordering.is_contested(agreed, made) or stranding.strands_a_line(agreed, made) { return none }
+  if reordering.is_contested(agreed, edits) or stranding.strands_a_line(agreed, edits) {
+    return none
+  }
 
   lines = lines_of(agreed)
   var by_editor = List<List<Change>>()
-  for editor, EditedCopy { seen, base } in edited {
-    (base_lines, saved) = (lines_of(base), lines_of(seen.wording))
+  for editor, Edit { base, wording } in edits {
+    (base_lines, saved) = (lines_of(base), lines_of(wording))
     if base != agreed {
       own = changes_in(editor, base_lines, saved, base_lines)
       missed = changes_in(editor, base_lines, lines, base_lines)
@@ -128,7 +128,7 @@ fn pinned_places(agreed: Wording, edited: [EditedCopy]) -> List<Place>? {
     found.push(Place { agreed: lines[next_line..span.from].join("") })
     proof wording.lines_join_on(lines, next_line, span.from)
     prove agreed_in(found) == lines[..span.from].join("")
-    found.append(span.places(lines, edited))
+    found.append(span.places(lines, edits, editors))
     proof wording.lines_join_on(lines, span.from, span.to)
     next_line = span.to
   }
@@ -217,23 +217,23 @@ fn spans_of(take changes: List<Change>) -> List<Span> {
 
 // Where lines have been deleted, several slots of an old buffer fall in one gap. They're separate
 // places, unless a copy with another base writes there too, since its slots aren't the same ones.
-fn Span.places(self, lines: Lines, edited: [EditedCopy]) -> List<Place> {
+fn Span.places(self, lines: Lines, edits: [Edit], editors: [Sighting]) -> List<Place> {
   require 0 <= @from <= @to <= lines.size
 
   claim agreed_in(result) == lines[@from..@to].join("")
 
-  base = edited[@changes[0].editor].base
-  if @from < @to or @changes.any(change => edited[change.editor].base != base) {
-    return [@place(lines, edited)]
+  base = edits[@changes[0].editor].base
+  if @from < @to or @changes.any(change => edits[change.editor].base != base) {
+    return [@place(lines, editors)]
   }
 
   by_slot = @changes.sorted_by(change => change.slot)
   by_slot
     .chunks_by(change => change.slot)
-    .map(changes => Span { from: @from, to: @to, changes }.place(lines, edited))
+    .map(changes => Span { from: @from, to: @to, changes }.place(lines, editors))
 }
 
-fn Span.place(self, lines: Lines, edited: [EditedCopy]) -> Place {
+fn Span.place(self, lines: Lines, editors: [Sighting]) -> Place {
   claim 0 <= @from <= @to <= lines.size and result.agreed == lines[@from..@to].join("")
 
   by_editor = @changes.sorted_by(change => change.editor)
@@ -246,7 +246,7 @@ fn Span.place(self, lines: Lines, edited: [EditedCopy]) -> Place {
     }
 
     wording += lines[next_line..@to].join("")
-    seen = edited[own[0].editor].seen
+    seen = editors[own[0].editor]
     versions.push(Sighting { path: seen.path, line_number: seen.line_number, wording })
   }
 

@@ -2,18 +2,20 @@
 fn as_wording(text: Str) -> Wording { text.replace("/", "\n").into_bytes() }
 fn as_text(wording: Wording) -> Text { wording.utf8_lossy().replace("\n", "/") }
 
-// Each of `edits` is a base, and what was made of it.
-fn edited_copies(edits: [(Str, Str)]) -> List<EditedCopy> {
-  List.filled_by(edits.size, at => EditedCopy {
-    seen: Sighting { path: "{at}", line_number: 1, wording: as_wording(edits[at].1) },
-    base: as_wording(edits[at].0),
+fn places_of(agreed: Wording, edits: [Edit]) -> List<Place> {
+  editors = List.filled_by(edits.size, at => {
+    Sighting { path: "{at}", line_number: 1, wording: edits[at].wording }
   })
+
+  places(agreed, edits, editors)
 }
 
-// The passage with its edits made, and each clash as `[agreed 0:version 1:version]`.
+// The passage with its edits made, and each clash as `[agreed 0:version 1:version]`. Each of
+// `edits` is a base, and what was made of it.
 fn outline_from(agreed: Str, edits: [(Str, Str)]) -> Text {
+  made = edits.map(((base, saved)) => Edit { base: as_wording(base), wording: as_wording(saved) })
   var text = ""
-  for place in places(as_wording(agreed), edited_copies(edits)) {
+  for place in places_of(as_wording(agreed), made) {
     if place.is_clash() {
       versions = place.versions.map(version => " {version.path}:{as_text(version.wording)}")
       text += "[{as_text(place.agreed)}{versions.join("")}]"
@@ -137,20 +139,19 @@ test "the places make up the agreed wording and each edit of it, even among repe
   agreed: List<Letter>,
   edits: List<(List<Letter>?, List<Letter>)>,
 ) {
-  edited = List.filled_by(edits.size, at => EditedCopy {
-    seen: Sighting { path: "{at}", line_number: 1, wording: wording_of(edits[at].1) },
-    base: wording_of(edits[at].0 else agreed),
+  made = edits.map(((base, saved)) => {
+    Edit { base: wording_of(base else agreed), wording: wording_of(saved) }
   })
 
-  found = places(wording_of(agreed), edited)
+  found = places_of(wording_of(agreed), made)
   expect found.flat_map(place => place.agreed) == wording_of(agreed)
-  for EditedCopy { seen, base } in edited {
+  for at, change in made {
     own = found.flat_map(place => {
-      place.versions.first_where(version => version.path == seen.path)?.wording else place.agreed
+      place.versions.first_where(version => version.path == "{at}")?.wording else place.agreed
     })
 
-    if base == wording_of(agreed) { expect own == seen.wording }
-    expect seen.wording.all(byte => base.has(byte) or own.has(byte))
+    if change.base == wording_of(agreed) { expect own == change.wording }
+    expect change.wording.all(byte => change.base.has(byte) or own.has(byte))
   }
 }
 

@@ -3,7 +3,7 @@ part forgetting
 
 import bytes { Bytes }
 import ./bases
-import ./clashes { EditedCopy, Place }
+import ./clashes { Place }
 import ./edits { Edit, all_combined, combine_edits, harms_no_line, rules_out }
 import ./leaks { Withheld }
 import ./masks { Resurfaced, Swaps }
@@ -696,35 +696,34 @@ pub fn Passage.clashes(self, copies: [Sighting]) -> List<Place> {
 
 // Only an edited copy has a version at any of them. One that's waiting is left out.
 fn Passage.places(self, copies: [Sighting]) -> List<Place> {
+  spec found = @standings(copies)
   claim @agreed is some(agreed)
     and result == clashes.asking_about(
-      @withheld(copies, @standings(copies)),
-      clashes.places(agreed, edited_among(copies, @standings(copies))),
+      @withheld(copies, found),
+      clashes.places(agreed, edits_among(copies, found), editors_in(copies, found)),
     )
 
   agreed = @agreed else panic("edits conflicted with nothing agreed")
   standings = @standings(copies)
-  var edited = List<EditedCopy>()
-  for at, standing in standings {
-    invariant edited == edited_among(copies[..at], standings[..at])
-
-    if standing is :edited(base) { edited.push(EditedCopy { seen: copies[at], base }) }
-  }
-
-  clashes.asking_about(@withheld(copies, standings), clashes.places(agreed, edited))
+  clashes.asking_about(
+    @withheld(copies, standings),
+    clashes.places(agreed, edits_in(copies, standings), editors_in(copies, standings)),
+  )
 }
 
-spec fn edited_among(copies: [Sighting], standings: [Standing]) -> [EditedCopy] {
+// The copy in which each of `edits_in` was made.
+fn editors_in(copies: [Sighting], standings: [Standing]) -> List<Sighting> {
   require standings.size == copies.size
-  claim result.size <= copies.size
 
-  last = standings.last() else return []
-  earlier = edited_among(copies[..copies.size - 1], standings[..standings.size - 1])
-  if last is :edited(base) {
-    earlier + [EditedCopy { seen: copies[copies.size - 1], base }]
-  } else {
-    earlier
+  claim result
+    == range_list(0, copies.size).filter(at => standings[at] is :edited(_)).map(at => copies[at])
+
+  var editors = List<Sighting>()
+  for at, standing in standings {
+    if standing is :edited(_) { editors.push(copies[at]) }
   }
+
+  editors
 }
 
 // Why a decision was refused.
