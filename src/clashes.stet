@@ -1,12 +1,11 @@
 // Cuts the agreed wording into places, and says what each edited copy has at each. The places where
-// they disagree are the clashes.
+// they disagree are the clashes. conflicts.stet says how those compare with what stops a sync.
+import ./changes { Change }
+import ./conflicts
 import ./edits { Edit }
 import ./leaks { Withheld }
-import ./merge
-import ./reordering
-import ./stranding
 import ./trail { Sighting }
-import ./wording { Lines, Wording, is_blank, is_worded, lines_of }
+import ./wording { Lines, Wording, is_blank, lines_of }
 
 // Usually a line or a gap that was edited, or the unedited lines between two of those.
 pub data Place {
@@ -98,31 +97,14 @@ fn Place.is_emptied(self) -> Bool {
   @versions.all(version => is_blank(version.wording))
 }
 
-// Returns none if there's a conflict about a moved line, or one that would be left behind.
+// Returns none if there's a conflict that belongs to no one line or gap.
 fn pinned_places(agreed: Wording, edits: [Edit], editors: [Sighting]) -> List<Place>? {
   claim if result is some(found) { agreed_in(found) == agreed }
 
-  if reordering.is_contested(agreed, edits) or stranding.strands_a_line(agreed, edits) {
-    return none
-  }
-
+  pinned = try conflicts.pinned_changes(agreed, edits)
   lines = lines_of(agreed)
-  var by_editor = List<List<Change>>()
-  for editor, Edit { base, wording } in edits {
-    (base_lines, saved) = (lines_of(base), lines_of(wording))
-    if base != agreed {
-      own = changes_in(editor, base_lines, saved, base_lines)
-      missed = changes_in(editor, base_lines, lines, base_lines)
-      if has_contested_move(base_lines, [own, missed]) { return none }
-    }
-
-    by_editor.push(changes_in(editor, base_lines, saved, lines))
-  }
-
-  if has_contested_move(lines, by_editor) { return none }
-
   var found = List<Place>(), next_line = 0
-  for span in spans_of(by_editor.flat_map(changes => copy changes)) {
+  for span in spans_of(pinned) {
     invariant 0 <= next_line <= lines.size and agreed_in(found) == lines[..next_line].join("")
 
     found.push(Place { agreed: lines[next_line..span.from].join("") })
@@ -137,63 +119,6 @@ fn pinned_places(agreed: Wording, edits: [Edit], editors: [Sighting]) -> List<Pl
   proof wording.lines_join_on(lines, next_line, lines.size)
   proof wording.lines_rejoin(agreed)
   found
-}
-
-// What one copy put in a slot of its base. That slot now holds the agreed lines `from..to`.
-data Change { editor: Int, slot: Int, from: Int, to: Int, text: Wording, is_overtaken: Bool }
-
-// An old buffer counts only for what it edited, and not for a change that has been made already.
-fn changes_in(editor: Int, base: Lines, edited: Lines, agreed: Lines) -> List<Change> {
-  (saved, spread) = (merge.slots(base, edited), merge.slots(base, agreed))
-  var changes = List<Change>(), from = 0
-  for slot, was in merge.unedited(base) {
-    to = from + spread[slot].size
-    if saved[slot] != was and saved[slot] != spread[slot] {
-      text = saved[slot].join("")
-      changes.push(Change { editor, slot, from, to, text, is_overtaken: spread[slot] != was })
-    }
-
-    from = to
-  }
-
-  changes
-}
-
-// Whether one edit moves a worded line that another deletes, rewords or moves somewhere else. A
-// move is lined up as a deletion and an addition, so answering for one place could double the line.
-fn has_contested_move(lines: Lines, by_editor: [List<Change>]) -> Bool {
-  // Each list of destinations is given a number, since a repeated line's list can be long.
-  var numbers = Map<List<(Int, Int)>, Int>(), first_moves = Map<Int, Int?>()
-  for changes in by_editor {
-    var moves = Map<[u8], Int>()
-    for line, written_at in destinations(changes) {
-      next_number = numbers.size
-      moves[line] = numbers.get_or_insert(written_at, next_number)
-    }
-
-    for change in changes {
-      for at in change.from..change.to {
-        move = moves.get(lines[at])
-        if first_moves.get_or_insert(at, move) != move { return true }
-      }
-    }
-  }
-
-  false
-}
-
-// Where these changes write each worded line.
-fn destinations(changes: [Change]) -> Map<[u8], List<(Int, Int)>> {
-  var written_at = Map<[u8], List<(Int, Int)>>()
-  for change in changes {
-    for line in lines_of(change.text) {
-      if is_worded(line) {
-        written_at.get_or_insert(line, []).push((change.from, change.to))
-      }
-    }
-  }
-
-  written_at
 }
 
 // Changes that overlap, and the agreed lines that they cover. There's more than one line only if an

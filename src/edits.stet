@@ -1,7 +1,6 @@
 // Takes any number of edits into the agreed wording, one after another.
+import ./conflicts { rules_out }
 import ./merge
-import ./reordering
-import ./stranding
 import ./wording { Wording, is_blank, is_whole, lines_in }
 
 // A new wording, and the one that it was made from.
@@ -39,13 +38,6 @@ pub fn combine_edits(agreed: Wording, edits: [Edit]) -> Wording? {
   }
 
   if is_blank(combined) or rules_out(agreed, edits, combined) { none } else { combined }
-}
-
-// Whether the edits conflict, although they could be `combined` slot by slot.
-pub fn rules_out(agreed: Wording, edits: [Edit], combined: Wording) -> Bool {
-  claim if edits.is_empty() or (edits.size == 1 and edits[0].base == agreed) { not result }
-
-  reordering.rules_out(agreed, edits, combined) or stranding.strands_a_line(agreed, edits)
 }
 
 // It's none if any edit conflicts with what the ones before it have made.

@@ -4,7 +4,8 @@ part forgetting
 import bytes { Bytes }
 import ./bases
 import ./clashes { Place }
-import ./edits { Edit, all_combined, combine_edits, harms_no_line, rules_out }
+import ./conflicts { rules_out }
+import ./edits { Edit, all_combined, combine_edits, harms_no_line }
 import ./leaks { Withheld }
 import ./masks { Resurfaced, Swaps }
 import ./merge

@@ -5,16 +5,8 @@ import ./matching { Pair, anchors, are_in_order, sole_positions }
 import ./merge
 import ./wording { Lines, Wording, lines_of }
 
-// Whether the edits conflict over a reordering, although they could be `combined` slot by slot.
-pub fn rules_out(agreed: Wording, edits: [Edit], combined: Wording) -> Bool {
-  claim if edits.is_empty() or (edits.size == 1 and edits[0].base == agreed) { not result }
-
-  // Each partial result is lined up afresh, and may then seem to have moved other lines.
-  is_contested(agreed, edits) or (edits.size > 1 and carries_an_added_line(agreed, edits, combined))
-}
-
 // Whether a line that an edit added has passed one that's there just once in each of the wordings.
-fn carries_an_added_line(agreed: Wording, edits: [Edit], combined: Wording) -> Bool {
+pub fn carries_an_added_line(agreed: Wording, edits: [Edit], combined: Wording) -> Bool {
   (distinct, result_lines) = (Set.of(edits), lines_of(combined))
   var landmarks =
     Set.of(sole_positions(lines_of(agreed)).filter_map((line, at) => at.map(_ => line)))
