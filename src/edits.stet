@@ -6,16 +6,9 @@ import ./wording { Wording, is_blank, is_whole, lines_in }
 // A new wording, and the one that it was made from.
 pub data Edit { base: Wording, wording: Wording }
 
-// Edits that would leave nothing between them count as a conflict.
+// Returns none if they conflict.
 pub fn combine_edits(agreed: Wording, edits: [Edit]) -> Wording? {
-  claim if all_combined(agreed, edits) is some(wording)
-      and not is_blank(wording)
-      and not rules_out(agreed, edits, wording) {
-    result == wording
-  } else {
-    result is none
-  }
-
+  claim result == outcome(agreed, edits)
   claim if result is some(wording)
       and is_whole(agreed)
       and every change in edits { is_whole(change.wording) } {
@@ -40,8 +33,17 @@ pub fn combine_edits(agreed: Wording, edits: [Edit]) -> Wording? {
   if is_blank(combined) or rules_out(agreed, edits, combined) { none } else { combined }
 }
 
+// What the edits make of the agreed wording, or none if they conflict. They do if they can't be
+// combined in turn, if that would leave nothing, or if conflicts.stet rules the result out.
+pub spec fn outcome(agreed: Wording, edits: [Edit]) -> Wording? {
+  require agreed.size <= Size.max_items(), edits.size <= Size.max_items()
+
+  combined = try all_combined(agreed, edits)
+  if is_blank(combined) or rules_out(agreed, edits, combined) { none } else { combined }
+}
+
 // It's none if any edit conflicts with what the ones before it have made.
-pub spec fn all_combined(agreed: Wording, edits: [Edit]) -> Wording? {
+spec fn all_combined(agreed: Wording, edits: [Edit]) -> Wording? {
   require agreed.size <= Size.max_items()
   claim if result is some(wording) { wording.size <= Size.max_items() }
 

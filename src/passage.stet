@@ -4,11 +4,9 @@ part forgetting
 import bytes { Bytes }
 import ./bases
 import ./clashes { Place }
-import ./conflicts { rules_out }
-import ./edits { Edit, all_combined, combine_edits, harms_no_line }
+import ./edits { Edit, combine_edits, harms_no_line, outcome }
 import ./leaks { Withheld }
 import ./masks { Resurfaced, Swaps }
-import ./merge
 import ./returns { Return, Waiting }
 import ./trail { Sighting, Trail, Trails }
 import ./wording { Wording, is_blank, is_whole, lines_in }
@@ -330,10 +328,7 @@ pub fn Passage.reconcile(edit self, copies: [Sighting], are_all_seen: Bool) {
 
   // Edits that conflict stop the passage. Otherwise they're all taken in, and nothing else is.
   claim if old @agreed is some(was) and not old @is_stopped and not is_by_hand {
-    if all_combined(was, made) is some(combined)
-        and not is_blank(combined)
-        and not rules_out(was, made, combined)
-        and not leaks.has_any(combined, (old self).withheld(copies, found)) {
+    if safe_outcome(was, made, (old self).withheld(copies, found)) is some(combined) {
       not @is_stopped and @agreed == combined
     } else {
       @is_stopped
@@ -442,6 +437,14 @@ pub fn Passage.reconcile(edit self, copies: [Sighting], are_all_seen: Bool) {
   @move_on(copies, standings, combined)
 }
 
+// Edits also conflict if together they would spread a withheld line.
+spec fn safe_outcome(agreed: Wording, made: [Edit], withheld: Withheld) -> Wording? {
+  require agreed.size <= Size.max_items(), made.size <= Size.max_items()
+
+  combined = try outcome(agreed, made)
+  if any line in lines_in(combined) { withheld.has(line) } { none } else { combined }
+}
+
 // Returns none if the edits conflict.
 fn Passage.with_edits(
   self,
@@ -452,15 +455,7 @@ fn Passage.with_edits(
   proved require @agreed == agreed and standings == @standings(copies)
 
   spec made = edits_among(copies, standings)
-  claim if all_combined(agreed, made) is some(combined)
-      and not is_blank(combined)
-      and not rules_out(agreed, made, combined)
-      and not leaks.has_any(combined, @withheld(copies, standings)) {
-    result == combined
-  } else {
-    result is none
-  }
-
+  claim result == safe_outcome(agreed, made, @withheld(copies, standings))
   claim if every seen in copies { not is_new(seen.wording, @history) } { result == agreed }
   claim if made.size == 1 and made[0].base == agreed { result == made[0].wording }
   claim if result is some(now)
@@ -594,6 +589,7 @@ pub fn Passage.is_settled_by_hand(self, copies: [Sighting], are_all_seen: Bool) 
 // Only an edited copy counts. One that's waiting for someone is left out.
 spec fn edits_among(copies: [Sighting], standings: [Standing]) -> [Edit] {
   require standings.size == copies.size
+  claim result.size <= copies.size
 
   last = standings.last() else return []
   earlier = edits_among(copies[..copies.size - 1], standings[..standings.size - 1])
@@ -760,12 +756,12 @@ pub fn Passage.resolve(edit self, copies: [Sighting], answers: [Wording]) {
   require @is_stopped
 
   spec found = (old self).standings(copies)
-  spec outcome = clashes.settled((old self).places(copies), answers)
+  spec answered = clashes.settled((old self).places(copies), answers)
 
-  // It's refused only if nothing would be left. Otherwise the outcome is agreed.
-  claim fails == every byte in outcome { byte.is_space() }
+  // It's refused only if nothing would be left. Otherwise the result is agreed.
+  claim fails == every byte in answered { byte.is_space() }
   claim if fails { identical(self, old self) }
-  claim if succeeds { not @is_stopped and @agreed is some(now) and now == outcome }
+  claim if succeeds { not @is_stopped and @agreed is some(now) and now == answered }
 
   // A copy that was waiting goes on waiting, unless it has that very wording. Every other copy has
   // it or is due to get it.
@@ -854,13 +850,7 @@ fn Passage.with_return_to(self, wording: Wording) -> Wording? {
   // It goes by the usual rules, from what was agreed until the last copy went back to that wording.
   claim @agreed is some(was)
     and returns.latest_base(@returns, wording) is some(base)
-    and if merge.combine(base, was, wording) is some(combined)
-        and not is_blank(combined)
-        and not rules_out(was, [Edit { base, wording }], combined) {
-          result == combined
-        } else {
-          result is none
-        }
+    and result == outcome(was, [Edit { base, wording }])
 
   // So no line that was written since is dropped.
   claim if result is some(now) and @agreed is some(was) and is_whole(was) and is_whole(wording) {
