@@ -3,7 +3,6 @@
 import ./changes { Change }
 import ./conflicts
 import ./edits { Edit }
-import ./leaks { Withheld }
 import ./trail { Sighting }
 import ./wording { Lines, Wording, is_blank, lines_of }
 
@@ -38,22 +37,6 @@ pub fn places(agreed: Wording, edits: [Edit], editors: [Sighting]) -> List<Place
   }
 
   [Place { agreed, versions: editors, needs_answer: true }]
-}
-
-// Makes a clash of each place where an edit has a withheld line, so that it spreads only if it's
-// named.
-pub fn asking_about(withheld: Withheld, take found: List<Place>) -> List<Place> {
-  claim result.size == (old found).size and every at, place in result {
-    place == Place { ..(old found)[at], needs_answer: place.needs_answer }
-  }
-
-  for edit place in found {
-    if place.versions.any(version => leaks.has_any(version.wording, withheld)) {
-      place.needs_answer = true
-    }
-  }
-
-  found
 }
 
 // The wording that has the next of `answers` at each clash, and the edits at the other places.

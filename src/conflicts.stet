@@ -17,8 +17,9 @@
 //    sees that no answer could leave a line.
 // 6. Combining several has carried an added line past another line. Only `rules_out` looks for
 //    that, since it comes of lining up each partial result afresh.
-// 7. Together they would spread a line that leaks.stet withholds. That stops a sync, and is a clash
-//    at that line. `confirm` doesn't look for it, since it's a way to let such a line spread.
+// 7. Together they would spread a line that's withheld (passage/leaks.stet). That stops a sync, and
+//    is a clash at that line. `confirm` doesn't look for it, since it's a way to let such a line
+//    spread.
 import ./changes { Change, changes_in, has_contested_move }
 import ./edits { Edit }
 import ./reordering

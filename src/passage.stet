@@ -3,17 +3,18 @@
 // each copy's standing, reconciles the edits and records the result, and then carries out any
 // decision.
 part passage/roll_call, passage/standings, passage/reconciling, passage/recording
-part passage/deciding, passage/forgetting
+part passage/deciding, passage/forgetting, passage/leaks
 
 import bytes { Bytes }
 import ./bases
 import ./clashes { Place }
 import ./edits { Edit, combine_edits, harms_no_line, outcome }
-import ./leaks { Withheld }
 import ./masks { Resurfaced, Swaps }
+import ./merge { Slot }
+import ./old_buffer
 import ./returns { Return, Waiting }
 import ./trail { Sighting, Trail, Trails }
-import ./wording { Wording, is_blank, is_whole, lines_in }
+import ./wording { Wording, is_blank, is_whole, lines_in, lines_of, words_of }
 
 pub type Passage {
   // It's none until the copies first agree.

@@ -38,15 +38,15 @@ pub fn Passage.clashes(self, copies: [Sighting]) -> List<Place> {
 fn Passage.places(self, copies: [Sighting]) -> List<Place> {
   spec found = @standings(copies)
   claim @agreed is some(agreed)
-    and result == clashes.asking_about(
-      @withheld(copies, found),
+    and result == asking_about(
+      @withheld_from_edits(copies, found),
       clashes.places(agreed, edits_among(copies, found), editors_in(copies, found)),
     )
 
   agreed = @agreed else panic("edits conflicted with nothing agreed")
   standings = @standings(copies)
-  clashes.asking_about(
-    @withheld(copies, standings),
+  asking_about(
+    @withheld_from_edits(copies, standings),
     clashes.places(agreed, edits_in(copies, standings), editors_in(copies, standings)),
   )
 }

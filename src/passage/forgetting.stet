@@ -137,62 +137,6 @@ pub fn Passage.recall(edit self, copies: [Sighting]) {
   @swap_lines(unmasking)
 }
 
-spec fn Passage.is_forgotten(self, line: [u8]) -> Bool {
-  not @forgotten.is_empty() and @resurfaced.is_forgotten(line)
-}
-
-spec fn Passage.adds_no_forgotten_line(self, was: Wording, now: Wording) -> Bool {
-  every line in lines_in(now) { lines_in(was).has(line) or not @is_forgotten(line) }
-}
-
-// The lines of a save that don't spread unless they're confirmed, chosen or named in an answer.
-fn Passage.withheld_from(self, followed: Trail, wording: Wording) -> Withheld {
-  agreed = @agreed else return Set()
-  if @forgotten.is_empty() { return Set() }
-
-  leaks.withheld_lines(followed.held_wordings(@history), agreed, wording, @resurfaced)
-}
-
-// Whether this edit, on its own, would spread one of those.
-fn Passage.would_leak(self, followed: Trail, agreed: Wording, change: Edit) -> Bool {
-  claim if change.base == agreed and not is_blank(change.wording) {
-    result == leaks.has_any(change.wording, @withheld_from(followed, change.wording))
-  }
-
-  withheld = @withheld_from(followed, change.wording)
-  not withheld.is_empty()
-    and combine_edits(agreed, [change]) is some(combined)
-    and leaks.has_any(combined, withheld)
-}
-
-// Those of all the edited copies. One that conflicts doesn't wait, and so may have some to spread.
-fn Passage.withheld(self, copies: [Sighting], standings: [Standing]) -> Withheld {
-  spec trails = trail.follow(@trails, copies)
-  claim if @forgotten.is_empty() { result.is_empty() }
-  claim every line in result {
-    any at in 0..copies.size {
-      standings[at] is :edited(_) and @withheld_from(trails[at], copies[at].wording).has(line)
-    }
-  }
-
-  claim every at, seen in copies {
-    if standings[at] is :edited(_) and @agreed is some(agreed) {
-      every line in lines_in(seen.wording) {
-        if @is_forgotten(line) and not lines_in(agreed).has(line) { result.has(line) }
-      }
-    }
-  }
-
-  var withheld = Withheld()
-  for at, followed in trail.follow(@trails, copies) {
-    if standings[at] is :edited(_) {
-      withheld.add_all(@withheld_from(followed, copies[at].wording))
-    }
-  }
-
-  withheld
-}
-
 fn Passage.swap_lines(edit self, swaps: Swaps) {
   claim @history.size == (old @history).size
   claim if swaps.only_masks() {

@@ -14,7 +14,7 @@ pub fn Passage.reconcile(edit self, copies: [Sighting], are_all_seen: Bool) {
 
   // Edits that conflict stop the passage. Otherwise they're all taken in, and nothing else is.
   claim if old @agreed is some(was) and not old @is_stopped and not is_by_hand {
-    if safe_outcome(was, made, (old self).withheld(copies, found)) is some(combined) {
+    if safe_outcome(was, made, (old self).withheld_from_edits(copies, found)) is some(combined) {
       not @is_stopped and @agreed == combined
     } else {
       @is_stopped
@@ -145,7 +145,7 @@ fn Passage.with_edits(
   proved require @agreed == agreed and standings == @standings(copies)
 
   spec made = edits_among(copies, standings)
-  claim result == safe_outcome(agreed, made, @withheld(copies, standings))
+  claim result == safe_outcome(agreed, made, @withheld_from_edits(copies, standings))
   claim if every seen in copies { not is_new(seen.wording, @history) } { result == agreed }
   claim if made.size == 1 and made[0].base == agreed { result == made[0].wording }
   claim if result is some(now)
@@ -160,7 +160,7 @@ fn Passage.with_edits(
   prove if made.size == 1 and made[0].base == agreed {
     every at, followed in trail.follow(@trails, copies) {
       if standings[at] is :edited(_) {
-        not leaks.has_any(combined, @withheld_from(followed, copies[at].wording))
+        not has_withheld_line(combined, @withheld_from(followed, copies[at].wording))
       }
     }
   } by {
@@ -173,7 +173,7 @@ fn Passage.with_edits(
   }
 
   // One edit can take away the conflict that kept another's forgotten line from spreading.
-  withheld = @withheld(copies, standings)
+  withheld = @withheld_from_edits(copies, standings)
   spec trails = trail.follow(@trails, copies)
   prove if made.size == 1 and made[0].base == agreed {
     every at in 0..copies.size {
@@ -189,7 +189,7 @@ fn Passage.with_edits(
     every line in lines_in(combined) { not withheld.has(line) }
   }
 
-  if leaks.has_any(combined, withheld) { none } else { combined }
+  if has_withheld_line(combined, withheld) { none } else { combined }
 }
 
 fn Passage.agree_at_first(edit self, copies: [Sighting]) {
