@@ -13,7 +13,7 @@ import ./old_buffer
 import ./reordering
 import ./trail { Trail }
 import ./wording {
-  Wording, distance, distinct_lines, has_words, is_blank, is_in_any, is_worded, line_distance,
+  Wording, token_distance, distinct_lines, has_words, is_blank, is_in_any, is_worded, line_distance,
   lines_in, lines_of,
 }
 
@@ -52,10 +52,10 @@ pub fn base_of(trail: Trail, history: [Wording], agreed: Wording, edited: Wordin
       or (result == possible[0] and is_nearest_to_latest(possible, edited))
   }
 
-  // Any other save whose words are nearest to the latest wording's is an edit of that.
+  // Any other save whose tokens are nearest to the latest wording's is an edit of that.
   claim if opened_at is none and trail.unconfirmed is none and every other in possible {
-    distance(filled_in(possible[0], agreed, edited), edited)
-      <= distance(filled_in(other, agreed, edited), edited)
+    token_distance(filled_in(possible[0], agreed, edited), edited)
+      <= token_distance(filled_in(other, agreed, edited), edited)
   } {
     result == possible[0]
   }
@@ -134,7 +134,7 @@ fn possible_bases(trail: Trail, history: [Wording], edited: Wording) -> List<Wor
 }
 
 // The earlier wording that its whole lines show it to be an old buffer of, if there is one.
-// Otherwise it's the one with the nearest words, or the latest of those that are as near.
+// Otherwise it's the one with the nearest tokens, or the latest of those that are as near.
 fn likeliest_base(held: [Wording], agreed: Wording, edited: Wording) -> Wording {
   require not held.is_empty()
 
@@ -150,7 +150,7 @@ fn is_further_edit(waiting: Wording, base: Wording, edited: Wording) -> Bool {
   if has_mask(waiting) or has_mask(base) {
     line_distance(waiting, edited) <= line_distance(base, edited)
   } else {
-    distance(waiting, edited) < distance(base, edited)
+    token_distance(waiting, edited) < token_distance(base, edited)
   }
 }
 

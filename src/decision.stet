@@ -9,10 +9,10 @@ import ./wording { Wording }
 pub data Decision { label: Text, answer: Answer }
 
 pub type Answer =
-  | choose(place: Text)  // a path as the status lists it, with or without its line number
+  | choose(name: Text)  // a path as the status lists it, with or without its line number
   | keep
   | confirm
-  | resolve(answers: List<Text>)  // for each clash, `agreed` or places, joined by commas
+  | resolve(answers: List<Text>)  // for each clash, `agreed` or names, joined by commas
 
 // The command can't be carried out as it was given.
 pub data Mistake { message: Text }
@@ -25,8 +25,8 @@ pub fn Answer.apply(self, edit passage: Passage, copies: [Sighting]) {
   claim if fails { identical(passage, old passage) }
   claim if succeeds {
     not passage.is_stopped and match self {
-      :choose(place) => any seen in copies {
-        is_named(seen, place) and passage.agreed == seen.wording
+      :choose(name) => any seen in copies {
+        is_named(seen, name) and passage.agreed == seen.wording
       }
       :keep => passage.agreed == (old passage).agreed
       :confirm => Passage.confirm returned _
@@ -43,7 +43,7 @@ pub fn Answer.apply(self, edit passage: Passage, copies: [Sighting]) {
 
   {
     match self {
-      :choose(place) => passage.choose(copies, wording_at(place, copies))
+      :choose(name) => passage.choose(copies, wording_named(name, copies))
       :keep => {
         agreed = passage.agreed
           else fail Mistake { message: "no wording has been agreed yet, so one has to be chosen" }
@@ -103,7 +103,7 @@ pub fn forget(edit passage: Passage, numbers: [Int], copies: [Sighting]) {
   }
 
   in_use =
-    copies.filter_map(seen => "{report.place(seen)} has wording {try named.get(seen.wording)}")
+    copies.filter_map(seen => "{report.copy_name(seen)} has wording {try named.get(seen.wording)}")
   if not in_use.is_empty() {
     fail Mistake { message: "a copy has to be changed first: {in_use.join(", ")}" }
   }
@@ -111,12 +111,12 @@ pub fn forget(edit passage: Passage, numbers: [Int], copies: [Sighting]) {
   passage.forget(numbers)
 }
 
-fn wording_at(place: Str, copies: [Sighting]) -> Wording {
-  named = copies.filter(seen => is_named(seen, place))
-  first = named.first() else fail Mistake { message: "there's no readable copy of it at {place}" }
+fn wording_named(name: Str, copies: [Sighting]) -> Wording {
+  named = copies.filter(seen => is_named(seen, name))
+  first = named.first() else fail Mistake { message: "there's no readable copy of it at {name}" }
   if named.any(seen => seen.wording != first.wording) {
     fail Mistake {
-      message: "the copies in {place} differ, so name one, as in {report.place(first)}",
+      message: "the copies in {name} differ, so name one, as in {report.copy_name(first)}",
     }
   }
 
@@ -201,14 +201,14 @@ fn version_named(name: Str, clash: Place, number: Int) -> Wording {
   first = named.first() else fail Mistake { message: "{name} isn't listed in clash {number}" }
   if named.any(seen => seen.wording != first.wording) {
     fail Mistake {
-      message: "{name} has several versions in clash {number}, so name one, as in {report.place(first)}",
+      message: "{name} has several versions in clash {number}, so name one, as in {report.copy_name(first)}",
     }
   }
 
   first.wording
 }
 
-fn is_named(seen: Sighting, place: Str) -> Bool {
-  name = place.trim_prefix("./")
-  seen.path == name or report.place(seen) == name
+fn is_named(seen: Sighting, given: Str) -> Bool {
+  name = given.trim_prefix("./")
+  seen.path == name or report.copy_name(seen) == name
 }

@@ -48,8 +48,9 @@ pub fn Resurfaced.release(edit self, agreed: Wording) {
   for line in lines_of(agreed) { _ = @masks.swap_remove(mask_of(line)) }
 }
 
-// For comparing its words with those of `saved`. Each masked line is taken to say what `agreed` has
-// in its place, so that it favors neither. But if `saved` has that very line, it favors `agreed`.
+// For comparing its tokens with those of `saved`. Each masked line is taken to say what `agreed`
+// has in its place, so that it favors neither. But if `saved` has that very line, it favors
+// `agreed`.
 pub fn filled_in(wording: Wording, agreed: Wording, saved: Wording) -> Wording {
   if not has_mask(wording) { return wording }
 

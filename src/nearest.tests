@@ -11,7 +11,7 @@ test "it finds what comparing every wording in full would" (
   saved: List<Piece>,
 ) {
   wordings = drawn.map(one => text_of(one))
-  expected = wordings.find_min_by(wording => distance(wording, text_of(saved))) else return
+  expected = wordings.find_min_by(wording => token_distance(wording, text_of(saved))) else return
   expect position(wordings, text_of(saved)) == expected
 }
 
@@ -27,7 +27,7 @@ test "a floor is never too high, and outside ASCII it's exact up to its limit" (
   }
 
   (wording, target) = (text_of(drawn), Target(saved))
-  exact = distance(wording, saved)
+  exact = token_distance(wording, saved)
   for limit in [0, max(exact - 1, 0), exact, exact + 1, rng.below(400)] {
     floor = target.floor(wording, limit)
     expect if first_piece == 0 { floor <= exact } else { floor == min(exact, limit + 1) }

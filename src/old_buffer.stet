@@ -1,6 +1,6 @@
 // Recognizes a save from an old editor buffer by its whole lines, however alike their words are.
 import ./merge
-import ./wording { Wording, has_words, is_worded, line_distance, lines_in, lines_of }
+import ./wording { Wording, has_words, is_in_any, is_worded, line_distance, lines_in, lines_of }
 
 // Returns the earlier wording that `edited` was made from, if it's one of `held` with edits only at
 // lines and places that haven't changed since, and has none of the lines that were written since.
@@ -58,12 +58,14 @@ pub fn opened_at(held: [Wording], agreed: Wording, edited: Wording) -> Wording? 
 // Whether `held[at]` is an earlier wording, and `edited` has no worded line that only came later.
 pub spec fn lacks_newer_lines(held: [Wording], at: Int, agreed: Wording, edited: Wording) -> Bool {
   0 <= at < held.size and held[at] != agreed and every line in lines_in(edited) {
-    if has_words(line) and is_in_any(line, held[..at], agreed) { lines_in(held[at]).has(line) }
+    if has_words(line) and is_in_later(line, held[..at], agreed) { lines_in(held[at]).has(line) }
   }
 }
 
-pub spec fn is_in_any(line: [u8], later: [Wording], agreed: Wording) -> Bool {
-  lines_in(agreed).has(line) or any wording in later { lines_in(wording).has(line) }
+// Whether a later wording has the line. The agreed one counts, though the copy may never have held
+// it.
+pub spec fn is_in_later(line: [u8], later: [Wording], agreed: Wording) -> Bool {
+  lines_in(agreed).has(line) or is_in_any(line, later)
 }
 
 // Keeps each earlier wording if `edited` has none of the lines that were written after it.
@@ -77,7 +79,7 @@ pub fn without_newer_lines(held: [Wording], agreed: Wording, edited: Wording) ->
   var seen_later = saved.intersection(worded_lines(agreed)), found = List<Wording>()
   for done, base in held {
     invariant every line: List<u8> {
-      seen_later.has(line) == (saved.has(line) and is_in_any(line, held[..done], agreed))
+      seen_later.has(line) == (saved.has(line) and is_in_later(line, held[..done], agreed))
     }
 
     invariant found

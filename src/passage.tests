@@ -969,7 +969,7 @@ fn desk_after_both(before: Str, ours: Str, theirs: Str, timing: Timing) -> Desk 
 }
 
 fn lines_apart(a: Str, b: Str) -> Int { wording.line_distance(as_wording(a), as_wording(b)) }
-fn words_apart(a: Str, b: Str) -> Int { wording.distance(as_wording(a), as_wording(b)) }
+fn tokens_apart(a: Str, b: Str) -> Int { wording.token_distance(as_wording(a), as_wording(b)) }
 
 type StepId = Int where 0 <= it < 6
 type StepEdit = add_line | add_flag | delete_cd
@@ -1324,7 +1324,7 @@ test "a save that's nearer to an earlier wording spreads exactly when it undoes 
 
   lines.add("new/")
   saved: Text = "{each("", added)}{lines.keys().join("")}done/"
-  (from_before, from_after) = (words_apart(before, saved), words_apart(after, saved))
+  (from_before, from_after) = (tokens_apart(before, saved), tokens_apart(after, saved))
   if from_after <= from_before { return }
 
   undoes_a_change = not saved.contains(added) or [0, 1, 2, 3].any(at => {

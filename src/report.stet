@@ -12,7 +12,8 @@ pub fn printable(text: Str) -> Text {
   text.split('\t').map(part => printf.replace_control_chars(part)).join("\t")
 }
 
-pub fn place(seen: Sighting) -> Text { "{printable(seen.path)}:{seen.line_number}" }
+// How the writer names a copy, as in `guide.md:2`.
+pub fn copy_name(seen: Sighting) -> Text { "{printable(seen.path)}:{seen.line_number}" }
 
 pub fn problem(found: Problem) -> Text {
   line = if found.line_number is some(number) { ":{number}" } else { "" }
@@ -46,7 +47,7 @@ pub fn passage_status(label: Str, passage: Passage, copies: [Sighting]) -> Text 
   var lines: List<Text> = ["{label}: {heading(passage, copies)}"]
   for at, standing in passage.standings(copies) {
     remark = if passage.agreed is none { "" } else { remark_on(standing) }
-    lines.push("  {place(copies[at])}  {remark}".trim_end())
+    lines.push("  {copy_name(copies[at])}  {remark}".trim_end())
   }
 
   for advice in advice_on(label, passage, copies) { lines.push("  {advice}") }
@@ -98,7 +99,7 @@ pub fn comparison(passage: Passage, copies: [Sighting]) -> Text {
       quoted(seen.wording)
     }
 
-    sections.push("{place(seen)}:\n{shown}")
+    sections.push("{copy_name(seen)}:\n{shown}")
   }
 
   sections.join("\n\n")
@@ -111,7 +112,7 @@ pub fn clash_list(found: [Place]) -> Text {
   for index, clash in found {
     var lines: List<Text> = ["Clash {index + 1}", version("agreed", clash.agreed)]
     for wording, alike in clash.versions.group_by(seen => seen.wording) {
-      lines.push(version(alike.map(seen => place(seen)).join(", "), wording))
+      lines.push(version(alike.map(seen => copy_name(seen)).join(", "), wording))
     }
 
     sections.push(lines.join("\n"))

@@ -98,7 +98,7 @@ pub spec fn copies_in(copies: [Sighting], path: Str) -> [Sighting] {
   copies.filter(seen => seen.path == path)
 }
 
-pub proof fn place_in_file(copies: [Sighting], at: Int) {
+pub proof fn position_in_file(copies: [Sighting], at: Int) {
   require 0 <= at < copies.size
   claim copies_in(copies, copies[at].path).get(count_in(copies[..at], copies[at].path))
     == copies[at]
@@ -116,7 +116,7 @@ pub spec fn filed(trails: Trails, copies: [Sighting], at: Int) -> Trail? {
 }
 
 // Whether two copies are in the same file, with as many others before and after them in it.
-pub spec fn is_in_same_place(
+pub spec fn is_in_same_position(
   copies: [Sighting],
   at: Int,
   later: [Sighting],

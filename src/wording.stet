@@ -64,6 +64,8 @@ pub spec fn has_words(line: [u8]) -> Bool {
 }
 
 // A run of letters, digits or characters outside ASCII, and how often its line has had it before.
+// Words say whether one line is a rewording of another, so spacing and punctuation don't count, and
+// a Russian word has to be whole, or any two lines would share most of their letters.
 pub type Word = ([u8], Int)
 
 pub fn words_of(line: [u8]) -> List<Word> {
@@ -82,8 +84,8 @@ pub fn without_ending(line: [u8]) -> [u8] { line.trim_end_chars(line_endings) }
 
 pub const line_endings = ascii_set("\r\n")
 
-// How many words, spaces and marks have to be removed or added to turn one into the other.
-pub fn distance(from: Wording, to: Wording) -> Int { count_changes(tokens(from), tokens(to)) }
+// How many tokens have to be removed or added to turn one into the other.
+pub fn token_distance(from: Wording, to: Wording) -> Int { count_changes(tokens(from), tokens(to)) }
 
 // The same for whole lines, so rewording a line counts as two.
 pub fn line_distance(from: Wording, to: Wording) -> Int {
@@ -94,12 +96,16 @@ fn count_changes(from: [[u8]], to: [[u8]]) -> Int {
   diff.items(from, to).count(change => change is not :same(_, _))
 }
 
-const word_bytes = ascii_set_where(c => c is 'a'..='z' | 'A'..='Z' | '0'..='9')
+const token_bytes = ascii_set_where(c => c is 'a'..='z' | 'A'..='Z' | '0'..='9')
 
+// A token is a run of ASCII letters and digits, or any other single byte. Tokens say how near two
+// wordings are, so unlike words they leave nothing out, and are finer outside ASCII. A Chinese
+// sentence is one word, and an old buffer's edit of it would be as near to any other version of it
+// as to the one that it was made from.
 pub fn tokens(text: [u8]) -> List<[u8]> {
   var found = List<[u8]>(), start = 0
   while start < text.size {
-    end = max(text.skip(start, word_bytes), start + 1)
+    end = max(text.skip(start, token_bytes), start + 1)
     found.push(text[start..end])
     start = end
   }
@@ -107,8 +113,8 @@ pub fn tokens(text: [u8]) -> List<[u8]> {
   found
 }
 
-expect distance("get node 18\n".bytes, "get node 20\n".bytes) == 2
-expect distance("a\nb\n".bytes, "a\n\nb\n".bytes) == 1
+expect token_distance("get node 18\n".bytes, "get node 20\n".bytes) == 2
+expect token_distance("a\nb\n".bytes, "a\n\nb\n".bytes) == 1
 
 test "the lines of a text make up that text" (text: List<u8>) {
   expect lines_of(text).join("") == text

@@ -57,7 +57,7 @@ pub fn Passage.take_roll(edit self, copies: [Sighting], unchecked: Set<Text>) {
       now == Trail {} or now.knows(@history, copies[at].wording)
     }
   } by {
-    trail.place_in_file(copies, at)
+    trail.position_in_file(copies, at)
   }
 }
 

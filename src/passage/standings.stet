@@ -134,7 +134,7 @@ pub proof fn standing_is_its_own(
 ) {
   require at < copies.size, later_at < later.size, copies[at].wording == later[later_at].wording
   require trail.filed(passage.trails, copies, at) is not none
-  require trail.is_in_same_place(copies, at, later, later_at)
+  require trail.is_in_same_position(copies, at, later, later_at)
 
   claim if passage.standings(copies) returns now and passage.standings(later) returns then {
     now[at] == then[later_at]
