@@ -238,6 +238,10 @@ fn Round.finish(edit self, folder: io.Folder) {
 
     memory.make_durable(folder)
     @update_files(folder, due)
+
+    // There are no edits left to take in. This moves the trails of the copies that were just
+    // written on to the agreed wording. Otherwise a save of what they had before would pass for
+    // being behind, and be written over without a question.
     spec before = @memory
     @reconcile()
     proof memory.history_carries_on(@saved, before, @memory)

@@ -24,6 +24,10 @@ pub fn Passage.choose(edit self, copies: [Sighting], wording: Wording) {
   if is_blank(wording) { fail Refusal.blank }
 
   @is_stopped = false
+
+  // Any copy may now be written over, which is just what being behind allows. Recording one so puts
+  // its wording in the history and ends its wait. It keeps its trail, as an edited copy wouldn't,
+  // so its editor's old buffers are still recognized.
   @record(copies, List.filled(copies.size, Standing.behind))
   @agree(wording)
   @returns.clear()
@@ -136,6 +140,10 @@ pub fn Passage.confirm(edit self, copies: [Sighting]) {
 
     if standings[at] is not :returned { continue }
     if seen.wording != wording { fail Refusal.several_to_confirm }
+
+    // A confirmed return is the copy's own edit. So its trail starts afresh, and its next save
+    // isn't taken for an old buffer of what it undid. `record` ignores the base, so any wording
+    // will do.
     standings[at] = :edited(wording)
   }
 
