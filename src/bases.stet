@@ -60,14 +60,14 @@ pub fn base_of(trail: Trail, history: [Wording], agreed: Wording, edited: Wordin
     result == possible[0]
   }
 
+  held = possible_bases(trail, history, edited)
+  latest = held[0]
+
   // 1. A wording that's waiting goes on waiting.
   if trail.unconfirmed == edited { return none }
 
-  held = possible_bases(trail, history, edited)
-  latest = held[0]
-  likeliest = likeliest_base(held, agreed, edited)
-
   // 2. So does a further edit of it.
+  likeliest = likeliest_base(held, agreed, edited)
   if trail.unconfirmed is some(waiting) and is_further_edit(waiting, likeliest, edited) {
     return none
   }

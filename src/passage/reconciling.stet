@@ -13,8 +13,8 @@ pub fn Passage.reconcile(edit self, copies: [Sighting], are_all_seen: Bool) {
     and (old @is_stopped or old @agreed != copies[0].wording)
 
   // Edits that conflict stop the passage. Otherwise they're all taken in, and nothing else is.
-  claim if old @agreed is some(was) and not old @is_stopped and not is_by_hand {
-    if safe_outcome(was, made, (old self).withheld_from_edits(copies, found)) is some(combined) {
+  claim if old @agreed is not none and not old @is_stopped and not is_by_hand {
+    if (old self).safe_outcome(copies, found) is some(combined) {
       not @is_stopped and @agreed == combined
     } else {
       @is_stopped
@@ -128,11 +128,11 @@ spec fn differ(copies: [Sighting]) -> Bool {
 }
 
 // Edits also conflict if together they would spread a withheld line.
-spec fn safe_outcome(agreed: Wording, made: [Edit], withheld: Withheld) -> Wording? {
-  require agreed.size <= Size.max_items(), made.size <= Size.max_items()
+spec fn Passage.safe_outcome(self, copies: [Sighting], standings: [Standing]) -> Wording? {
+  require standings.size == copies.size, copies.size <= Size.max_items()
 
-  combined = try outcome(agreed, made)
-  if any line in lines_in(combined) { withheld.has(line) } { none } else { combined }
+  combined = try outcome(try @agreed, edits_among(copies, standings))
+  if has_withheld_line(combined, @withheld_from_edits(copies, standings)) { none } else { combined }
 }
 
 // Returns none if the edits conflict.
@@ -145,7 +145,7 @@ fn Passage.with_edits(
   proved require @agreed == agreed and standings == @standings(copies)
 
   spec made = edits_among(copies, standings)
-  claim result == safe_outcome(agreed, made, @withheld_from_edits(copies, standings))
+  claim result == @safe_outcome(copies, standings)
   claim if every seen in copies { not is_new(seen.wording, @history) } { result == agreed }
   claim if made.size == 1 and made[0].base == agreed { result == made[0].wording }
   claim if result is some(now)
