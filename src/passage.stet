@@ -3,7 +3,7 @@
 // each copy's standing, reconciles the edits and records the result, and then carries out any
 // decision.
 part passage/roll_call, passage/standings, passage/reconciling, passage/recording
-part passage/deciding, passage/forgetting, passage/leaks
+part passage/deciding, passage/forgetting, passage/leaks, proofs/passage
 
 import bytes { Bytes }
 import ./bases

@@ -156,39 +156,9 @@ fn Passage.with_edits(
 
   combined = try combine_edits(agreed, edits_in(copies, standings))
 
-  // A lone edit would have waited, if it had a line to hold back.
-  prove if made.size == 1 and made[0].base == agreed {
-    every at, followed in trail.follow(@trails, copies) {
-      if standings[at] is :edited(_) {
-        not has_withheld_line(combined, @withheld_from(followed, copies[at].wording))
-      }
-    }
-  } by {
-    prove every at, followed in trail.follow(@trails, copies) {
-      if standings[at] is :edited(base) {
-        Edit { base, wording: copies[at].wording } == made[0]
-          and not @would_leak(followed, agreed, made[0])
-      }
-    }
-  }
-
   // One edit can take away the conflict that kept another's forgotten line from spreading.
   withheld = @withheld_from_edits(copies, standings)
-  spec trails = trail.follow(@trails, copies)
-  prove if made.size == 1 and made[0].base == agreed {
-    every at in 0..copies.size {
-      if standings[at] is :edited(_) {
-        every line in lines_in(combined) {
-          not @withheld_from(trails[at], copies[at].wording).has(line)
-        }
-      }
-    }
-  }
-
-  prove if made.size == 1 and made[0].base == agreed {
-    every line in lines_in(combined) { not withheld.has(line) }
-  }
-
+  proof lone_edit_leaks_nothing(self, agreed, copies, standings)
   if has_withheld_line(combined, withheld) { none } else { combined }
 }
 
@@ -214,6 +184,9 @@ pub fn Passage.is_settled_by_hand(self, copies: [Sighting], are_all_seen: Bool) 
 spec fn edits_among(copies: [Sighting], standings: [Standing]) -> [Edit] {
   require standings.size == copies.size
   claim result.size <= copies.size
+  claim every at, standing in standings {
+    if standing is :edited(base) { result.has(Edit { base, wording: copies[at].wording }) }
+  }
 
   last = standings.last() else return []
   earlier = edits_among(copies[..copies.size - 1], standings[..standings.size - 1])
@@ -232,10 +205,6 @@ fn edits_in(copies: [Sighting], standings: [Standing]) -> List<Edit> {
     any at in 0..copies.size {
       standings[at] is :edited(_) and copies[at].wording == change.wording
     }
-  }
-
-  claim every at, standing in standings {
-    if standing is :edited(base) { result.has(Edit { base, wording: copies[at].wording }) }
   }
 
   var made = List<Edit>()
