@@ -1,6 +1,5 @@
 // In these tests, a slash ends each line, and the copies are named 0, 1 and so on.
-fn as_wording(text: Str) -> Wording { text.replace("/", "\n").into_bytes() }
-fn as_text(wording: Wording) -> Text { wording.utf8_lossy().replace("\n", "/") }
+import ./tests/wordings { Letter, Touch, as_text, as_wording, touched_line, wording_of }
 
 fn places_of(agreed: Wording, edits: [Edit]) -> List<Place> {
   editors = List.filled_by(edits.size, at => {
@@ -131,10 +130,6 @@ test "the whole passage is one clash if the edits together delete every line" {
   expect outline("a 0/b 0/", ["a 1/", "b 0/"]) == "[a 0/ 0:a 1/ 1:]"
 }
 
-type Letter = u8 where 'a' <= it <= 'e'
-
-fn wording_of(letters: [Letter]) -> Wording { letters.flat_map(letter => [letter, '\n']) }
-
 test "the places make up the agreed wording and each edit of it, even among repeated lines" (
   agreed: List<Letter>,
   edits: List<(List<Letter>?, List<Letter>)>,
@@ -182,19 +177,12 @@ test "a stretch reaches to the end if the line below it is deleted by the edit t
   expect is_one_clash("d/a/b/", [("d/a/b/", "a/d/"), ("d/a/b/", "d/b/c/")])
 }
 
-type Touch = keep | reword | rewrite | delete
-
 // What a change that has spread, and then three copies, did to one line or one gap.
 data Spot { is_gap: Bool, spread: Touch, touches: [Touch; 3] }
 type Spots = List<Spot> where it.size <= 6
 
 fn Spot.text(self, at: Int, touch: Touch) -> Text {
-  match touch {
-    :keep => if @is_gap { "" } else { "step{at} of{at} many{at}/" }
-    :reword => "step{at} of{at} many{at} now/"
-    :rewrite => "step{at} of{at} few/"
-    :delete => ""
-  }
+  if @is_gap and touch is :keep { "" } else { touched_line(at, touch) }
 }
 
 // A deletion and an addition with nothing between them would be a rewording.

@@ -1,21 +1,9 @@
 // In these tests, each letter is a line.
-fn wording_of(letters: Str) -> Wording { letters.bytes.flat_map(letter => [letter, '\n']) }
+import ./tests/wordings { arrangements, wording_of }
 
 fn combined(agreed: Str, base: Str, edits: [Text]) -> Text? {
   made = edits.map(text => Edit { base: wording_of(base), wording: wording_of(text) })
   combine_edits(wording_of(agreed), made).map(wording => wording.utf8_lossy().replace("\n", ""))
-}
-
-// Every way to keep, delete or move each line.
-fn arrangements(letters: Str) -> Set<Text> {
-  var found: List<Text> = [""]
-  for letter in letters.chars {
-    for text in copy found {
-      for at in 0..=text.size { found.push("{text[..at]}{letter}{text[at..]}") }
-    }
-  }
-
-  Set.of(found)
 }
 
 fn lines_above_n(text: Str) -> Str { text.cut('n').0 }

@@ -1,6 +1,6 @@
 type Line = Int where 0 <= it < 6
 
-fn wording_of(lines: [Line]) -> Wording {
+fn lines_at(lines: [Line]) -> Wording {
   lines
     .map(line => ["one\n", "two\n", "secret\n", "```\n", "\n", "a\rb\n"][line])
     .join("")
@@ -12,17 +12,17 @@ test "a line is masked unless it's kept, and comes back only from a wording that
   kept: List<Line>,
   known: List<Line>,
 ) {
-  masked = Swaps.masking([wording_of(forgotten)], [wording_of(kept)]).apply(wording_of(forgotten))
-  recalled = Swaps.unmasking([wording_of(known)]).apply(masked)
+  masked = Swaps.masking([lines_at(forgotten)], [lines_at(kept)]).apply(lines_at(forgotten))
+  recalled = Swaps.unmasking([lines_at(known)]).apply(masked)
   for (swapped, readable) in [(masked, copy kept), (recalled, kept + known)] {
     lines = lines_of(swapped)
     expect lines.size == forgotten.size
     expect has_mask(swapped) == forgotten.any(line => not readable.has(line))
     for at, line in forgotten {
-      expect if readable.has(line) { lines[at] == wording_of([line]) } else { is_mask(lines[at]) }
+      expect if readable.has(line) { lines[at] == lines_at([line]) } else { is_mask(lines[at]) }
     }
   }
 
   // Masking again changes nothing, so a round that has nothing new to remember saves nothing.
-  expect Swaps.masking([recalled], [wording_of(kept)]).apply(recalled) == masked
+  expect Swaps.masking([recalled], [lines_at(kept)]).apply(recalled) == masked
 }

@@ -1,9 +1,11 @@
 // In these tests, a slash ends each line.
+import ./tests/wordings { Letter, arrangements, as_text, as_wording, wording_of }
+
 fn combined(base: Str, ours: Str, theirs: Str) -> Text? {
-  [b, o, t] = [base, ours, theirs].map(text => text.replace("/", "\n").into_bytes()) else panic("")
+  (b, o, t) = (as_wording(base), as_wording(ours), as_wording(theirs))
   merged = combine(b, o, t)
   expect combine(b, t, o) == merged
-  merged.map(wording => wording.utf8_lossy().replace("\n", "/"))
+  merged.map(wording => as_text(wording))
 }
 
 test "edits to different lines combine, even neighboring ones" {
@@ -75,10 +77,6 @@ test "edits that are shared out between two sides all come back" (edits: List<(E
   expect combined(base, ours, theirs) == both
 }
 
-type Letter = u8 where 'a' <= it <= 'e'
-
-fn wording_of(letters: [Letter]) -> Wording { letters.flat_map(letter => [letter, '\n']) }
-
 test "no new line is dropped and none is invented, even among repeated lines" (
   base: List<Letter>,
   ours: List<Letter>,
@@ -92,21 +90,10 @@ test "no new line is dropped and none is invented, even among repeated lines" (
   expect merged.all(byte => byte == '\n' or (ours + theirs).any(letter => letter == byte))
 }
 
-// Every way to keep, delete or move each of the four lines.
-fn arrangements() -> List<Text> {
-  var found: List<Text> = [""]
-  for line in ["a/", "b/", "c/", "d/"] {
-    for text in copy found {
-      for at in 0..=text.size by 2 { found.push("{text[..at]}{line}{text[at..]}") }
-    }
-  }
-
-  found
-}
-
 test "however two sides move and delete lines, what's combined has those that both kept, once" {
-  ours = each(arrangements())
-  for theirs in arrangements() {
+  sides = arrangements("abcd").map(letters => as_text(wording_of(letters)))
+  ours = each(sides)
+  for theirs in sides {
     merged = combined("a/b/c/d/", ours, theirs) else continue
     for line in ["a/", "b/", "c/", "d/"] {
       expect merged.count(line) == min(ours.count(line), theirs.count(line))

@@ -1,11 +1,11 @@
 // A passage and its copies, with no files. In these tests, a slash ends each line.
+import ./tests/wordings { Touch, as_text, as_wording, touched, touched_line }
+
 type Desk {
   passage: Passage = Passage {},
   copies: List<Sighting> = [],
   left_alone: Set<Text> = Set(),
 }
-
-fn as_wording(text: Str) -> Wording { text.replace("/", "\n").into_bytes() }
 
 fn Desk.new(texts: [Str]) -> Desk {
   var desk = Desk {}
@@ -41,9 +41,7 @@ fn Desk.save(edit self, at: Size, text: Str) {
   @sync()
 }
 
-fn Desk.texts(self) -> List<Text> {
-  @copies.map(seen => seen.wording.utf8_lossy().replace("\n", "/"))
-}
+fn Desk.texts(self) -> List<Text> { @copies.map(seen => as_text(seen.wording)) }
 
 fn Desk.all_say(self, text: Str) -> Bool { @texts().all(said => said == text) }
 fn Desk.standings(self) -> List<Standing> { @passage.standings(@copies) }
@@ -719,23 +717,7 @@ test "an old buffer's edits never undo the edits to other lines, however alike t
   expect desk.all_say(written_by(steps, Author.all))
 }
 
-type Touch = keep | reword | rewrite | delete
 type Touches = List<(Touch, Touch, Touch)> where it.size <= 6
-
-fn touched_line(at: Int, touch: Touch) -> Text {
-  match touch {
-    :keep => "step{at} of{at} many{at}/"
-    :reword => "step{at} of{at} many{at} now/"
-    :rewrite => "step{at} of{at} few/"
-    :delete => ""
-  }
-}
-
-fn touched(touches: [Touch]) -> Text {
-  var text = ""
-  for at, touch in touches { text += touched_line(at, touch) }
-  text + "done/"
-}
 
 // The proofs start from how the diff lines edits up. This knows which lines were really edited.
 test "three edits at once stop the passage exactly when two touch one line differently" (
@@ -1174,7 +1156,7 @@ test "a lone save that's nearest in lines to the latest wording is never altered
       desk.sync()
     }
 
-    earlier = desk.passage.history.map(text => text.utf8_lossy().replace("\n", "/"))
+    earlier = desk.passage.history.map(text => as_text(text))
     earlier.retain(text => text != saved)
     latest = saved
   }

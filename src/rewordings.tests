@@ -27,8 +27,9 @@ test "lines that tie are left out, and aren't given to a match that's less close
   expect paired("a b c d/a b c e/a x z", "a b c x") == []
 }
 
-type Letter = u8 where 'a' <= it <= 'h'
-type Line = List<Letter> where it.size <= 5
+// Each word is one letter.
+type ShortWord = u8 where 'a' <= it <= 'h'
+type Line = List<ShortWord> where it.size <= 5
 
 fn text_of(line: Line) -> List<u8> { line.flat_map(letter => [letter, ' ']) }
 
