@@ -5,23 +5,40 @@ import server/scenarios {
   read_file, read_file_bytes, remove_file, run_command, write_file,
 }
 
-fn guide(wording: Str) -> Text {
-  body = wording.replace("/", "\n")
-  "# Guide\n<!-- passage:begin setup -->\n{body}<!-- passage:end setup -->\nThe end"
+// How a file marks its copy, and what it has after the end marker's line.
+table Style  | lead: Str | closer: Str | margin: Str | line_ending: Str | rest: Str {
+  markdown   | "<!-- "   | " -->"      | ""          | "\n"             | "The end"
+  final_copy | "<!-- "   | " -->"      | ""          | "\n"             | ""
+  python     | "    # "  | ""          | "    # "    | "\n"             | "    pass\n"
+  windows_c  | "\t// "   | ""          | "\t// "     | "\r\n"           | "int y;\r\n"
 }
 
-fn source(wording: Str) -> Text {
-  body = wording.replace("/", "\n").lines().map(line => "\t// {line}\r\n").join("")
-  "int x;\r\n\t// passage:begin setup\r\n{body}\t// passage:end setup\r\nint y;\r\n"
+fn style_of(path: Str) -> Style {
+  if path.ends_with(".py") { return :python }
+  if path.ends_with(".c") { return :windows_c }
+  if path == "c.md" { :final_copy } else { :markdown }
 }
+
+// What the file at `path` has, if its copy has this wording. The begin marker is on line 2.
+fn marked(path: Str, wording: Str) -> Text {
+  style = style_of(path)
+  [begin, end] = ["begin", "end"].map(edge => "{style.lead}passage:{edge} setup{style.closer}")
+    else panic("there are two markers")
+  body = wording.replace("/", "\n").lines().map(line => "{style.margin}{line}")
+  lines = ["This is {path}.", begin] + body + [end]
+  "{lines.join(style.line_ending)}{style.line_ending}{style.rest}"
+}
+
+fn save(path: Str, wording: Str) { write_file(path, marked(path, wording)) }
+fn says(path: Str, wording: Str) -> Bool { read_file(path) == marked(path, wording) }
 
 const first = "get node 18/run it/"
 
 fn with_documents(scene: fn()) {
   scenarios.run(main, autostart: false, () => {
-    write_file("a.md", guide(first))
-    write_file("docs/b.md", guide(first))
-    write_file("src/c.c", source(first))
+    save("a.md", first)
+    save("docs/b.md", first)
+    save("src/c.c", first)
     scene()
   })
 }
@@ -49,7 +66,7 @@ test "status lists the files that can't be understood or read" with scenarios {
 
 test "a file that isn't text is passed over" with scenarios {
   with_documents(() => {
-    write_file("archive.tar", concat([[0], guide("other/")]))
+    write_file("archive.tar", concat([[0], marked("a.md", "other/")]))
     expect run_command("status") == CommandResult { stdout: all_in_step }
   })
 }
@@ -70,15 +87,13 @@ fn with_agreed_documents(scene: fn()) {
 }
 
 fn all_say(wording: Str) -> Bool {
-  read_file("a.md") == guide(wording)
-    and read_file("docs/b.md") == guide(wording)
-    and read_file("src/c.c") == source(wording)
+  says("a.md", wording) and says("docs/b.md", wording) and says("src/c.c", wording)
 }
 
 test "sync spreads an edit, and status doesn't" with scenarios {
   with_agreed_documents(() => {
-    write_file("src/c.c", source("get node 20/run it/"))
-    expect run_command("status").exit_code == 1 and read_file("a.md") == guide(first)
+    save("src/c.c", "get node 20/run it/")
+    expect run_command("status").exit_code == 1 and says("a.md", first)
     expect run_command("sync") == CommandResult {
       stdout: "setup: src/c.c was edited\nsetup: updated a.md\nsetup: updated docs/b.md\n",
     }
@@ -90,21 +105,12 @@ test "sync spreads an edit, and status doesn't" with scenarios {
 
 test "an old buffer is recognized in a later run" with scenarios {
   with_agreed_documents(() => {
-    write_file("a.md", guide("get node 20/run it/"))
+    save("a.md", "get node 20/run it/")
     expect run_command("sync").exit_code == 0
-    write_file("docs/b.md", guide("get node 18/run it twice/"))
+    save("docs/b.md", "get node 18/run it twice/")
     expect run_command("sync").stdout.starts_with("setup: docs/b.md was edited in an old buffer")
     expect all_say("get node 20/run it twice/")
   })
-}
-
-fn markdown(title: Str, wording: Str) -> Text {
-  "# {title}\n<!-- passage:begin setup -->\n{wording.replace("/", "\n")}<!-- passage:end setup -->\n"
-}
-
-fn python(wording: Str) -> Text {
-  body = wording.replace("/", "\n").lines().map(line => "    # {line}\n").join("")
-  "def build():\n    # passage:begin setup\n{body}    # passage:end setup\n    pass\n"
 }
 
 const old_buffer_event = "setup: b.py was edited in an old buffer, and the newer changes are kept\n"
@@ -112,17 +118,17 @@ const old_buffer_event = "setup: b.py was edited in an old buffer, and the newer
 test "an old buffer that adds a step keeps the edit to the line above" with scenarios {
   scenarios.run(main, autostart: false, () => {
     before = "Install Node 18/Clone the repo./"
-    write_file("a.md", markdown("A", before))
-    write_file("b.py", python(before))
-    write_file("c.md", markdown("C", before))
+    save("a.md", before)
+    save("b.py", before)
+    save("c.md", before)
     expect run_command("sync") == CommandResult {}
 
-    write_file("a.md", markdown("A", "Install Node 18 LTS/Clone the repo./"))
+    save("a.md", "Install Node 18 LTS/Clone the repo./")
     expect run_command("sync") == CommandResult {
       stdout: "setup: a.md was edited\nsetup: updated b.py\nsetup: updated c.md\n",
     }
 
-    write_file("b.py", python("Install Node 18/Install Docker/Clone the repo./"))
+    save("b.py", "Install Node 18/Install Docker/Clone the repo./")
     expect run_command("sync") == CommandResult {
       stdout: "{old_buffer_event}setup: updated a.md\nsetup: updated b.py\nsetup: updated c.md\n",
     }
@@ -132,23 +138,23 @@ test "an old buffer that adds a step keeps the edit to the line above" with scen
     }
 
     both = "Install Node 18 LTS/Install Docker/Clone the repo./"
-    expect read_file("a.md") == markdown("A", both) and read_file("c.md") == markdown("C", both)
-    expect read_file("b.py") == python(both)
+    expect says("a.md", both) and says("c.md", both)
+    expect says("b.py", both)
   })
 }
 
 test "an old buffer that deletes a step keeps the edit to the line above" with scenarios {
   scenarios.run(main, autostart: false, () => {
     before = "Install Node 18/Clone the repo and open it in a terminal./Run npm install/"
-    write_file("a.md", markdown("A", before))
-    write_file("b.py", python(before))
+    save("a.md", before)
+    save("b.py", before)
     expect run_command("sync") == CommandResult {}
 
-    write_file("a.md", markdown("A", before.replace("Node 18", "Node")))
+    save("a.md", before.replace("Node 18", "Node"))
     expect run_command("sync")
       == CommandResult { stdout: "setup: a.md was edited\nsetup: updated b.py\n" }
 
-    write_file("b.py", python("Install Node 18/Run npm install/"))
+    save("b.py", "Install Node 18/Run npm install/")
     expect run_command("sync")
       == CommandResult { stdout: "{old_buffer_event}setup: updated a.md\nsetup: updated b.py\n" }
 
@@ -156,7 +162,7 @@ test "an old buffer that deletes a step keeps the edit to the line above" with s
       == CommandResult { stdout: "The agreed wording:\n  Install Node\n  Run npm install\n" }
 
     both = "Install Node/Run npm install/"
-    expect read_file("a.md") == markdown("A", both) and read_file("b.py") == python(both)
+    expect says("a.md", both) and says("b.py", both)
   })
 }
 
@@ -165,7 +171,7 @@ test "deleting a file, or a copy in one, leaves the others" with scenarios {
     remove_file("a.md")
     write_file("src/c.c", "int x;\n")
     expect run_command("sync") == CommandResult {}
-    expect read_file("docs/b.md") == guide(first)
+    expect says("docs/b.md", first)
     expect read_file("a.md") is none and read_file("src/c.c") == "int x;\n"
   })
 }
@@ -177,15 +183,15 @@ test "a new wording waits in a copy that was found gone, and empty markers are f
     expect run_command(each("sync", "keep setup")) == CommandResult {}
 
     if each(true, false) {
-      write_file("a.md", guide(""))
+      save("a.md", "")
       expect run_command("sync").exit_code == 0 and all_say(first)
       return
     }
 
-    write_file("a.md", guide("TODO/"))
+    save("a.md", "TODO/")
     result = run_command("sync")
     expect result.exit_code == 1 and result.stdout.contains("a.md:2  is new, and differs")
-    expect read_file("docs/b.md") == guide(first) and read_file("src/c.c") == source(first)
+    expect says("docs/b.md", first) and says("src/c.c", first)
 
     (command, chosen) = each(("choose setup a.md", "TODO/"), ("keep setup", first))
     expect run_command(command).exit_code == 0 and all_say(chosen)
@@ -203,18 +209,18 @@ test "a copy isn't gone while it can't be read, or if only status has missed it"
       expect run_command("status").exit_code == 0
     }
 
-    write_file("docs/b.md", guide("get node 20/run it/"))
+    save("docs/b.md", "get node 20/run it/")
     expect run_command("sync").exit_code == 0 and all_say("get node 20/run it/")
   })
 }
 
 test "an emptied copy is listed and left alone, until the agreed wording is kept" with scenarios {
   with_agreed_documents(() => {
-    write_file("docs/b.md", guide(""))
-    write_file("a.md", guide("get node 20/run it/"))
+    save("docs/b.md", "")
+    save("a.md", "get node 20/run it/")
     expect run_command("sync") == CommandResult { exit_code: 1, stdout: emptied_listing }
-    expect read_file("docs/b.md") == guide("")
-    expect read_file("src/c.c") == source("get node 20/run it/")
+    expect says("docs/b.md", "")
+    expect says("src/c.c", "get node 20/run it/")
     expect run_command("keep setup").exit_code == 0 and all_say("get node 20/run it/")
   })
 }
@@ -232,7 +238,7 @@ const emptied_listing = """
 
 test "copies that differ from the start are listed, and one has to be chosen" with scenarios {
   with_documents(() => {
-    write_file("a.md", guide("mine/"))
+    save("a.md", "mine/")
     result = run_command("sync")
     expect result.exit_code == 1 and result.stdout.starts_with("setup: no wording has been agreed")
     expect run_command("keep setup") == CommandResult {
@@ -240,23 +246,28 @@ test "copies that differ from the start are listed, and one has to be chosen" wi
       stderr: "passages: no wording has been agreed yet, so one has to be chosen\n",
     }
 
-    expect read_file("a.md") == guide("mine/") and read_file("docs/b.md") == guide(first)
+    expect says("a.md", "mine/") and says("docs/b.md", first)
     expect run_command("choose setup a.md").exit_code == 0 and all_say("mine/")
   })
+}
+
+// The middle one is in another style, and has `other` above it.
+fn three_copies(outer: Str, other: Str, middle: Str) -> Text {
+  "{marked("a.md", outer)}\n{other}{marked("src/c.c", middle)}{marked("a.md", outer)}"
 }
 
 test "of several copies in one file, only those that are behind are written" with scenarios {
   with_agreed_documents(() => {
     // A rewritten copy would lose the trailing space on its blank line.
     other = "# passage:begin other\n# a\n# \n# passage:end other\n"
-    write_file("a.md", guide(first) + "\n" + other + source(first) + guide(first))
+    write_file("a.md", three_copies(first, other, first))
     expect run_command("sync").exit_code == 0
 
-    write_file("a.md", guide(first) + "\n" + other + source("") + guide(first))
+    write_file("a.md", three_copies(first, other, ""))
     longer = "get node 18/run it/enjoy/"
-    write_file("docs/b.md", guide(longer))
+    save("docs/b.md", longer)
     expect run_command("sync").exit_code == 1
-    expect read_file("a.md") == guide(longer) + "\n" + other + source("") + guide(longer)
+    expect read_file("a.md") == three_copies(longer, other, "")
   })
 }
 
@@ -264,22 +275,22 @@ test "a copy that can't hold the wording is listed, and the others in its file a
     with scenarios {
   with_agreed_documents(() => {
     block = "/*\n * passage:begin setup\n * passage:end setup\n */\n"
-    write_file("src/c.c", source(first) + block)
-    write_file("a.md", guide(first).replace("run it", "rm a/*/b"))
+    write_file("src/c.c", marked("src/c.c", first) + block)
+    write_file("a.md", marked("a.md", first).replace("run it", "rm a/*/b"))
     result = run_command("sync")
     expect result.exit_code == 1
       and result.stdout.contains("src/c.c:8: left alone: the wording has */")
-    expect read_file("src/c.c") == source(first).replace("run it", "rm a/*/b") + block
+    expect read_file("src/c.c") == marked("src/c.c", first).replace("run it", "rm a/*/b") + block
   })
 }
 
 test "damaged memory stops everything" with scenarios {
   with_agreed_documents(() => {
     write_file(".passages/memory", "nonsense")
-    write_file("a.md", guide("new/"))
+    save("a.md", "new/")
     result = run_command("sync")
     expect result.exit_code == 2 and result.stderr.contains("is damaged")
-    expect read_file("docs/b.md") == guide(first) and read_file(".passages/memory") == "nonsense"
+    expect says("docs/b.md", first) and read_file(".passages/memory") == "nonsense"
   })
 }
 
@@ -291,8 +302,8 @@ fn file_names() -> List<Text> {
 
 test "whatever fails during a sync, the next one finishes it, and no draft stays" with scenarios {
   with_agreed_documents(() => {
-    write_file("a.md", guide("get node 20/run it/"))
-    write_file("src/c.c", source("get node 18/run it twice/"))
+    save("a.md", "get node 20/run it/")
+    save("src/c.c", "get node 18/run it twice/")
     _ = simulate(() => run_command("sync"))
     expect run_command("sync").exit_code == 0
     expect all_say("get node 20/run it twice/")
@@ -307,27 +318,27 @@ test "whatever fails during a sync, the next one finishes it, and no draft stays
 test "a save at any moment of a sync is kept, inside the markers and outside" with scenarios {
   set_time_limit(120s)
   with_agreed_documents(() => {
-    write_file("a.md", guide("get node 20/run it/"))
+    save("a.md", "get node 20/run it/")
     operation = each(1..=400)
     (_, saved) = sim.pause_at_file_operation(
       operation,
       1m,
       () => run_command("sync"),
-      _ => write_file("docs/b.md", guide("get node 18/run it twice/") + ", really"),
+      _ => write_file("docs/b.md", marked("docs/b.md", "get node 18/run it twice/") + ", really"),
     )
 
     if operation == 400 { expect saved is none }  // So no operation was left out.
     if saved is none { return }
 
     expect run_command("sync").exit_code == 0
-    expect read_file("docs/b.md") == guide("get node 20/run it twice/") + ", really"
-    expect read_file("a.md") == guide("get node 20/run it twice/")
+    expect read_file("docs/b.md") == marked("docs/b.md", "get node 20/run it twice/") + ", really"
+    expect says("a.md", "get node 20/run it twice/")
   })
 }
 
 test "two commands at once act as if one ran after the other" with scenarios {
   with_agreed_documents(() => {
-    write_file("a.md", guide("get node 20/run it/"))
+    save("a.md", "get node 20/run it/")
     check_concurrent("sync", each("sync", "status", "choose setup docs/b.md"))
   })
 }
@@ -351,8 +362,8 @@ fn glimpse_of_sync(work: DraftWork, folder: Str, operation: Int) -> Glimpse? {
     if work is :leftover {
       write_file("{folder}/.passages-unfinished", "half a guide")
     } else {
-      write_file("{folder}/a.md", guide(first))
-      write_file("{folder}/b.md", guide(""))
+      save("{folder}/a.md", first)
+      save("{folder}/b.md", "")
       if work is :failed_update { FileControl.swap_in.answer_next(:failed(:denied)) }
     }
 
@@ -386,8 +397,8 @@ test "a folder stays locked from before its drafts are touched until they're fin
 
 fn with_conflict(scene: fn()) {
   with_agreed_documents(() => {
-    write_file("a.md", guide("get node 20/run it/"))
-    write_file("src/c.c", source("get node 22/run it/"))
+    save("a.md", "get node 20/run it/")
+    save("src/c.c", "get node 22/run it/")
     expect run_command("sync") == CommandResult { exit_code: 1, stdout: conflict_listing }
     scene()
   })
@@ -408,7 +419,7 @@ const conflict_listing = """
 test "a conflict changes no file until someone chooses" with scenarios {
   with_conflict(() => {
     expect run_command("status") == CommandResult { exit_code: 1, stdout: conflict_listing }
-    expect read_file("docs/b.md") == guide(first)
+    expect says("docs/b.md", first)
 
     (command, chosen) = each(
       ("choose setup ./a.md", "get node 20/run it/"),
@@ -422,21 +433,21 @@ test "a conflict changes no file until someone chooses" with scenarios {
 test "a conflict doesn't stop another passage in the same files" with scenarios {
   with_conflict(() => {
     other = "\npassage:begin other\nhello\npassage:end other\n"
-    write_file("docs/b.md", guide(first) + other)
-    write_file("a.md", guide("get node 20/run it/") + other.replace("hello\n", ""))
+    write_file("docs/b.md", marked("docs/b.md", first) + other)
+    write_file("a.md", marked("a.md", "get node 20/run it/") + other.replace("hello\n", ""))
     expect run_command("sync").stdout == "other: updated a.md\n{conflict_listing}"
-    expect read_file("a.md") == guide("get node 20/run it/") + other
+    expect read_file("a.md") == marked("a.md", "get node 20/run it/") + other
   })
 }
 
 test "an earlier wording spreads only once it's confirmed" with scenarios {
   with_agreed_documents(() => {
-    write_file("a.md", guide("get node 20/run it/"))
+    save("a.md", "get node 20/run it/")
     expect run_command("sync").exit_code == 0
-    write_file("docs/b.md", guide(first))
+    save("docs/b.md", first)
     result = run_command("sync")
     expect result.exit_code == 1 and result.stdout.contains("docs/b.md:2  went back to an earlier")
-    expect read_file("a.md") == guide("get node 20/run it/")
+    expect says("a.md", "get node 20/run it/")
 
     (command, chosen) = each(("confirm setup", first), ("keep setup", "get node 20/run it/"))
     expect run_command(command).exit_code == 0 and all_say(chosen)
@@ -488,32 +499,30 @@ fn documents() -> List<Text?> { ["a.md", "b.md", "c.md"].map(path => read_file(p
 test "confirm keeps an edit that came with the return, and is refused if they conflict"
     with scenarios {
   scenarios.run(main, autostart: false, () => {
-    for (path, title) in [("a.md", "A"), ("b.md", "B"), ("c.md", "C")] {
-      write_file(path, markdown(title, steps(18, "make")))
-    }
+    for path in ["a.md", "b.md", "c.md"] { save(path, steps(18, "make")) }
 
     expect run_command("sync") == CommandResult {}
-    write_file("a.md", markdown("A", steps(20, "make")))
+    save("a.md", steps(20, "make"))
     write_file("c.md", "# C\n")
     expect run_command("sync")
       == CommandResult { stdout: "setup: a.md was edited\nsetup: updated b.md\n" }
 
-    write_file("a.md", markdown("A", steps(18, "make")))
-    write_file("b.md", markdown("B", steps(20, "make test")))
+    save("a.md", steps(18, "make"))
+    save("b.md", steps(20, "make test"))
     expect run_command("sync") == CommandResult { exit_code: 1, stdout: listed_return }
     expect run_command("confirm setup")
       == CommandResult { stdout: "setup: updated a.md\nsetup: updated b.md\n" }
-    expect read_file("a.md") == markdown("A", steps(18, "make test"))
-    expect read_file("b.md") == markdown("B", steps(18, "make test"))
+    expect says("a.md", steps(18, "make test"))
+    expect says("b.md", steps(18, "make test"))
 
-    write_file("c.md", markdown("C", "TODO/"))
+    save("c.md", "TODO/")
     marked_again = documents()
     expect run_command("sync") == CommandResult { exit_code: 1, stdout: listed_with_new_copy("") }
     expect run_command("show setup") == CommandResult { stdout: compared_with_new_copy }
     expect documents() == marked_again
 
-    write_file("a.md", markdown("A", steps(20, "make test")))
-    write_file("b.md", markdown("B", steps(22, "make test")))
+    save("a.md", steps(20, "make test"))
+    save("b.md", steps(22, "make test"))
     saved = documents()
     listing =
       listed_with_new_copy("  went back to an earlier wording, perhaps from an old editor buffer")
@@ -528,22 +537,22 @@ test "confirm keeps an edit that came with the return, and is refused if they co
     expect run_command("sync") == CommandResult { exit_code: 1, stdout: listing }
 
     expect run_command("choose setup a.md").exit_code == 0
-    expect read_file("b.md") == markdown("B", steps(20, "make test"))
+    expect says("b.md", steps(20, "make test"))
   })
 }
 
 fn check_out(wording: Str) {
-  write_file("a.md", guide(wording))
-  write_file("docs/b.md", guide(wording))
-  write_file("src/c.c", source(wording))
+  save("a.md", wording)
+  save("docs/b.md", wording)
+  save("src/c.c", wording)
 }
 
 test "a checkout isn't mixed with the edits of the branch before" with scenarios {
   with_agreed_documents(() => {
     // This branch has a guide of its own, and the last edit was made there.
-    write_file("d.md", guide(first))
+    save("d.md", first)
     expect run_command("sync").exit_code == 0
-    write_file("d.md", guide("get node 20/run it/"))
+    save("d.md", "get node 20/run it/")
     expect run_command("sync").exit_code == 0
 
     other = "get node 18/run it twice/"
@@ -560,7 +569,7 @@ const all_were_edited =
 test "a file that a checkout brings back doesn't get the other branch's wording" with scenarios {
   with_agreed_documents(() => {
     remove_file("docs/b.md")
-    write_file("a.md", guide("get node 20/run it/"))
+    save("a.md", "get node 20/run it/")
     expect run_command("sync").exit_code == 0
     check_out(first)
     expect run_command("sync") == CommandResult {} and all_say(first)
@@ -571,15 +580,15 @@ test "an old buffer doesn't undo a change that was pulled into every copy" with 
   with_agreed_documents(() => {
     check_out("get node 20/run it/")
     expect run_command("sync") == CommandResult { stdout: all_were_edited }
-    write_file("docs/b.md", guide("get node 18/run it twice/"))
+    save("docs/b.md", "get node 18/run it twice/")
     expect run_command("sync").exit_code == 0 and all_say("get node 20/run it twice/")
   })
 }
 
 test "a decision that makes no sense is refused, and changes nothing" with scenarios {
   with_conflict(() => {
-    write_file("empty.md", guide(""))
-    write_file("two.md", guide("one/") + "\n" + guide("two/"))
+    save("empty.md", "")
+    write_file("two.md", marked("two.md", "one/") + "\n" + marked("two.md", "two/"))
     before = run_command("status")
     (command, message) = each(
       ("keep other", "no readable copy has that label"),
@@ -597,39 +606,39 @@ fn with_broken_marker(text: Str) -> Text { text.replace("end setup", "end") }
 
 test "a decision waits for a copy that can't be read" with scenarios {
   with_conflict(() => {
-    write_file("a.md", with_broken_marker(guide("get node 20/run it/")))
+    write_file("a.md", with_broken_marker(marked("a.md", "get node 20/run it/")))
     result = run_command("keep setup")
     expect result.exit_code == 2 and result.stderr.contains("put right first. a.md:5")
-    expect read_file("src/c.c") == source("get node 22/run it/")
+    expect says("src/c.c", "get node 22/run it/")
   })
 }
 
 test "a conflict stays while the copy that caused it can't be read" with scenarios {
   with_agreed_documents(() => {
-    write_file("a.md", guide("get node 20/run it/"))
+    save("a.md", "get node 20/run it/")
     expect run_command("sync").exit_code == 0
-    conflicting = guide("install node 18/run it/")
+    conflicting = marked("docs/b.md", "install node 18/run it/")
     for contents in [conflicting, with_broken_marker(conflicting), conflicting] {
       write_file("docs/b.md", contents)
       expect run_command("sync").stdout.starts_with("setup: stopped by conflicting edits")
     }
 
-    write_file("a.md", guide("get node 20/run it twice/"))
+    save("a.md", "get node 20/run it twice/")
     expect run_command("sync").exit_code == 1
-    expect read_file("src/c.c") == source("get node 20/run it/")
+    expect says("src/c.c", "get node 20/run it/")
   })
 }
 
 test "an earlier wording isn't confirmed by the newer one's being unreadable" with scenarios {
   with_agreed_documents(() => {
     newer = "get node 20/run it/"
-    write_file("a.md", guide(newer))
+    save("a.md", newer)
     expect run_command("sync").exit_code == 0
-    write_file("docs/b.md", guide(first))
-    write_file("src/c.c", source(first))
-    write_file("a.md", with_broken_marker(guide(newer)))
+    save("docs/b.md", first)
+    save("src/c.c", first)
+    write_file("a.md", with_broken_marker(marked("a.md", newer)))
     expect run_command("sync").exit_code == 1
-    write_file("a.md", guide(newer))
+    save("a.md", newer)
     expect run_command("keep setup").exit_code == 0 and all_say(newer)
   })
 }
@@ -647,7 +656,7 @@ test "whatever fails during a choice, a wording that's written over is in the hi
   with_conflict(() => {
     _ = simulate(() => run_command("choose setup a.md"))
     power_loss()
-    expect read_file("src/c.c") == source("get node 22/run it/")
+    expect says("src/c.c", "get node 22/run it/")
       or run_command("history setup").stdout.contains("get node 22")
   })
 }
@@ -675,7 +684,7 @@ test "show compares the copies with the agreed wording" with scenarios {
 
 test "show prints each copy if nothing is agreed, without its control characters" with scenarios {
   with_documents(() => {
-    write_file("a.md", guide("\tred\u{1b}[31m/"))
+    save("a.md", "\tred\u{1b}[31m/")
     expect run_command("show setup").stdout
       .starts_with("a.md:2:\n  \tred\u{fffd}[31m\n\ndocs/b.md:2:\n")
   })
@@ -716,17 +725,17 @@ const no_clashes = CommandResult { stdout: "No clashes.\n" }
 
 test "clashes lists the files as they are now, and changes nothing" with scenarios {
   with_agreed_documents(() => {
-    write_file("a.md", guide("run it/\tred\u{1b}[31m//"))
-    write_file("docs/b.md", guide("get node 22/run it/"))
-    write_file("src/c.c", source("get node 22/run it/enjoy/"))
-    write_file("new.md", guide("get node 24/run it/"))
+    save("a.md", "run it/\tred\u{1b}[31m//")
+    save("docs/b.md", "get node 22/run it/")
+    save("src/c.c", "get node 22/run it/enjoy/")
+    save("new.md", "get node 24/run it/")
     if each(true, false) { expect run_command("sync").exit_code == 1 }
 
     before = disk_contents()
     expect run_command("clashes setup") == CommandResult { exit_code: 1, stdout: two_clashes }
     expect disk_contents() == before
 
-    write_file("a.md", guide(first))
+    save("a.md", first)
     expect run_command("clashes setup") == no_clashes
   })
 }
@@ -752,7 +761,7 @@ const two_clashes = """
 test "a passage that isn't stopped has no clashes, and an unknown one is refused" with scenarios {
   with_documents(() => {
     if each(true, false) { expect run_command("sync").exit_code == 0 }
-    write_file("a.md", guide("mine/"))
+    save("a.md", "mine/")
     expect run_command("clashes setup") == no_clashes
     expect run_command("clashes other")
       == CommandResult { exit_code: 2, stderr: "passages: no readable copy has that label\n" }
@@ -836,28 +845,20 @@ const old_buffer_clash = """
   """
 
 fn all_but_the_emptied_say(wording: Str) -> Bool {
-  [("a.md", "A"), ("b.md", "B"), ("d.md", "D")].all(((path, title)) => {
-    read_file(path) == markdown(title, wording)
-  })
-    and read_file("c.py") == python(wording)
-    and read_file("e.md") == markdown("E", "")
+  ["a.md", "b.md", "c.py", "d.md"].all(path => says(path, wording)) and says("e.md", "")
 }
 
 test "resolve settles each clash and keeps the other edits, and then an old buffer's"
     with scenarios {
   scenarios.run(main, autostart: false, () => {
     before = "{steps(18, "make")}Open the app./"
-    for (path, title) in [("a.md", "A"), ("b.md", "B"), ("d.md", "D"), ("e.md", "E")] {
-      write_file(path, markdown(title, before))
-    }
-
-    write_file("c.py", python(before))
+    for path in ["a.md", "b.md", "c.py", "d.md", "e.md"] { save(path, before) }
     expect run_command("sync") == CommandResult {}
 
-    write_file("a.md", markdown("A", "{steps(20, "make")}Open the app./Sign in./"))
-    write_file("b.md", markdown("B", "{steps(22, "make test")}Open the app./Run the smoke tests./"))
-    write_file("c.py", python(before.replace("18", "20").replace("repo", "repo with git")))
-    write_file("e.md", markdown("E", ""))
+    save("a.md", "{steps(20, "make")}Open the app./Sign in./")
+    save("b.md", "{steps(22, "make test")}Open the app./Run the smoke tests./")
+    save("c.py", before.replace("18", "20").replace("repo", "repo with git"))
+    save("e.md", "")
     saved = document_contents()
     expect run_command("sync") == CommandResult { exit_code: 1, stdout: two_edits_listing }
     expect run_command("clashes setup")
@@ -873,7 +874,7 @@ test "resolve settles each clash and keeps the other edits, and then an old buff
     expect run_command("show setup") == CommandResult { stdout: compared_with_emptied_copy }
     expect all_but_the_emptied_say("{settled}{last_steps}")
 
-    write_file("d.md", markdown("D", "{before}Start the server./"))
+    save("d.md", "{before}Start the server./")
     with_old_buffer = disk_contents()
     expect run_command("clashes setup") == CommandResult { exit_code: 1, stdout: old_buffer_clash }
     expect disk_contents() == with_old_buffer
@@ -887,17 +888,20 @@ test "resolve settles each clash and keeps the other edits, and then an old buff
 fn with_awkward_names(scene: fn()) {
   scenarios.run(main, autostart: false, () => {
     for (path, lines) in [("agreed", 1), ("a", 1), ("b", 1), ("a,b", 1), ("b,a", 1), ("two", 2)] {
-      write_file(path, "{guide("v 0/")}\n".repeat(lines))
+      write_file(path, "{marked(path, "v 0/")}\n".repeat(lines))
     }
 
-    write_file("three", "{guide("v 0/")}\n".repeat(3))
+    write_file("three", "{marked("three", "v 0/")}\n".repeat(3))
     expect run_command("sync") == CommandResult {}
     for (path, text) in [("agreed", "v 1/"), ("a", "v 2/"), ("b", "v 3/"), ("a,b", "v 4/")] {
-      write_file(path, guide(text))
+      save(path, text)
     }
 
-    write_file("two", "{guide("v 5/")}\n{guide("v 6/")}")
-    write_file("three", "{guide("v 0/")}\n{guide("v 2/")}\n{guide("v 2/")}")
+    write_file("two", "{marked("two", "v 5/")}\n{marked("two", "v 6/")}")
+    write_file(
+      "three",
+      "{marked("three", "v 0/")}\n{marked("three", "v 2/")}\n{marked("three", "v 2/")}",
+    )
     scene()
   })
 }
@@ -916,13 +920,13 @@ test "an answer names versions in order, each once, and a copy's whole name isn'
       ("two:7,two:2", "v 6/v 5/"),
     )
     expect run_command("resolve setup {answer}").exit_code == 0
-    expect read_file("b,a") == "{guide(settled)}\n"
+    expect read_file("b,a") == "{marked("b,a", settled)}\n"
   })
 }
 
 test "answers that don't fit the clashes are refused, and change nothing" with scenarios {
   with_awkward_names(() => {
-    write_file("new", guide("v 7/"))
+    save("new", "v 7/")
     before = disk_contents()
     (answers, message) = each(
       ("", "there are too few answers, since it has 1 clash"),
@@ -944,12 +948,12 @@ test "resolve is refused if nothing is stopped, nothing would be left, or a file
     with scenarios {
   with_agreed_documents(() => {
     (in_a, in_b, message) = each(
-      (guide("get node 20/run it/"), guide(first), "it isn't stopped by conflicting edits"),
-      (guide("get node 18/"), guide("run it twice/"), "those answers would leave it blank"),
-      (with_broken_marker(guide(first)), guide(first), "a copy has to be put right first. a.md"),
+      (marked("a.md", "get node 20/run it/"), first, "it isn't stopped by conflicting edits"),
+      (marked("a.md", "get node 18/"), "run it twice/", "those answers would leave it blank"),
+      (with_broken_marker(marked("a.md", first)), first, "a copy has to be put right first. a.md"),
     )
     write_file("a.md", in_a)
-    write_file("docs/b.md", in_b)
+    save("docs/b.md", in_b)
     before = disk_contents()
     refused = run_command("resolve setup a.md")
     expect refused.exit_code == 2 and refused.stderr.starts_with("passages: {message}")
@@ -959,7 +963,7 @@ test "resolve is refused if nothing is stopped, nothing would be left, or a file
 
 test "once the clashes have been removed by hand, resolve takes in the other edits" with scenarios {
   with_conflict(() => {
-    write_file("src/c.c", source(each("get node 18/run it twice/", "get node 20/run it twice/")))
+    save("src/c.c", each("get node 18/run it twice/", "get node 20/run it twice/"))
     expect run_command("sync").stdout == conflict_listing
     expect run_command("clashes setup") == no_clashes
     expect run_command("resolve setup").exit_code == 0 and all_say("get node 20/run it twice/")
@@ -968,8 +972,8 @@ test "once the clashes have been removed by hand, resolve takes in the other edi
 
 test "a conflict that can't be pinned is listed and resolved as whole wordings" with scenarios {
   with_agreed_documents(() => {
-    write_file("a.md", guide("get node 18/"))
-    write_file("src/c.c", source("run it/"))
+    save("a.md", "get node 18/")
+    save("src/c.c", "run it/")
     expect run_command("clashes setup").stdout
       == "Clash 1\nagreed:\n  get node 18\n  run it\na.md:2:\n  get node 18\nsrc/c.c:2:\n  run it\n"
     expect run_command("resolve setup src/c.c,a.md").exit_code == 0
@@ -980,10 +984,10 @@ test "a conflict that can't be pinned is listed and resolved as whole wordings" 
 test "whatever fails during resolve, it's made everywhere or nowhere, and no wording is lost"
     with scenarios {
   with_conflict(() => {
-    write_file("docs/b.md", guide("get node 18/run it twice/"))
+    save("docs/b.md", "get node 18/run it twice/")
     _ = simulate(() => run_command("resolve setup a.md"))
     power_loss()
-    expect read_file("src/c.c") == source("get node 22/run it/")
+    expect says("src/c.c", "get node 22/run it/")
       or run_command("history setup").stdout.contains("get node 22")
 
     if run_command("sync").exit_code == 1 {
@@ -1038,18 +1042,18 @@ fn refusal(message: Str) -> CommandResult {
 test "forget removes the wordings that had a secret, and rewrites no document" with scenarios {
   scenarios.run(main, autostart: false, () => {
     (oldest, newest) = (setup(18, "your token"), setup(20, "the one from the vault"))
-    write_file("a.md", markdown("A", oldest))
-    write_file("b.md", markdown("B", oldest))
-    write_file("c.py", python(oldest))
+    save("a.md", oldest)
+    save("b.md", oldest)
+    save("c.py", oldest)
     expect run_command("sync") == CommandResult {}
 
-    write_file("a.md", markdown("A", setup(18, secret)))
+    save("a.md", setup(18, secret))
     expect run_command("sync") == CommandResult {
       stdout: "setup: a.md was edited\nsetup: updated b.md\nsetup: updated c.py\n",
     }
 
-    write_file("a.md", markdown("A", setup(18, "the one from the vault")))
-    write_file("b.md", markdown("B", setup(20, secret)))
+    save("a.md", setup(18, "the one from the vault"))
+    save("b.md", setup(20, secret))
     updates = "setup: updated a.md\nsetup: updated b.md\nsetup: updated c.py\n"
     expect run_command("sync")
       == CommandResult { stdout: "setup: a.md was edited\nsetup: b.md was edited\n{updates}" }
@@ -1063,20 +1067,20 @@ test "forget removes the wordings that had a secret, and rewrites no document" w
     expect run_command("history setup") == CommandResult { stdout: history_without_secret }
     expect document_contents() == in_step
 
-    write_file("b.md", markdown("B", oldest))
+    save("b.md", oldest)
     gone_back = disk_contents()
     expect run_command("forget setup 1")
       == refusal("a copy has to be changed first: b.md:2 has wording 1")
     expect disk_contents() == gone_back
 
     last = "{newest}Sign in./"
-    write_file("b.md", markdown("B", last))
+    save("b.md", last)
     expect run_command("sync") == CommandResult {
       stdout: "setup: b.md was edited\nsetup: updated a.md\nsetup: updated c.py\n",
     }
 
-    expect read_file("a.md") == markdown("A", last) and read_file("b.md") == markdown("B", last)
-    expect read_file("c.py") == python(last)
+    expect says("a.md", last) and says("b.md", last)
+    expect says("c.py", last)
     expect run_command("history setup").stdout.contains("Wording 6, which is agreed:")
   })
 }
@@ -1088,9 +1092,9 @@ const mended = "get node 18/run it with your key/"
 // them, which has no number.
 fn with_leak(scene: fn()) {
   with_documents(() => {
-    write_file("docs/b.md", guide(""))
+    save("docs/b.md", "")
     for wording in [first, leaked, mended] {
-      write_file("a.md", guide(wording))
+      save("a.md", wording)
       expect run_command("sync").exit_code == 0
     }
 
@@ -1103,16 +1107,17 @@ const forgot_the_leak = CommandResult { stdout: "setup: forgot wording 2\n" }
 test "a forget that's refused says why, and forgets nothing" with scenarios {
   with_leak(() => {
     expect run_command("forget setup 1").exit_code == 0
+    in_step = marked("a.md", mended)
     (contents, command, message) = each(
-      (guide(mended), "other 2", "no passage has had that label"),
-      (guide(mended), "setup", "give the number of each wording to forget"),
-      (guide(mended), "setup 2 4", "there's no wording 4 in its history"),
-      (guide(mended), "setup 0 2", "there's no wording 0 in its history"),
-      (guide(mended), "setup 2 -1", "there's no wording -1 in its history"),
-      (guide(mended), "setup 2 1", "wording 1 is already forgotten"),
-      (guide(mended), "setup 2 3", "wording 3 is the agreed one"),
+      (in_step, "other 2", "no passage has had that label"),
+      (in_step, "setup", "give the number of each wording to forget"),
+      (in_step, "setup 2 4", "there's no wording 4 in its history"),
+      (in_step, "setup 0 2", "there's no wording 0 in its history"),
+      (in_step, "setup 2 -1", "there's no wording -1 in its history"),
+      (in_step, "setup 2 1", "wording 1 is already forgotten"),
+      (in_step, "setup 2 3", "wording 3 is the agreed one"),
       (
-        guide(leaked) + "\n" + source(leaked),
+        marked("a.md", leaked) + "\n" + marked("src/c.c", leaked),
         "setup 2",
         "a copy has to be changed first: a.md:2 has wording 2, a.md:8 has wording 2",
       ),
@@ -1132,8 +1137,8 @@ test "a forget that's refused says why, and forgets nothing" with scenarios {
 
 test "forget leaves an edit, a new copy and a leftover draft for the next sync" with scenarios {
   with_leak(() => {
-    write_file("a.md", guide("{mended}enjoy/"))
-    write_file("new.md", guide(""))
+    save("a.md", "{mended}enjoy/")
+    save("new.md", "")
     write_file(".passages-unfinished", "half a guide")
     before = document_contents()
     expect run_command("forget setup 2") == forgot_the_leak and document_contents() == before
@@ -1156,7 +1161,7 @@ test "forget works with no copies left, and beside a broken file that never had 
 test "a line goes once the last wording that has it is forgotten" with scenarios {
   with_leak(() => {
     for wording in ["get node 20/run it with {secret}/", "get node 20/"] {
-      write_file("a.md", guide(wording))
+      save("a.md", wording)
       expect run_command("choose setup a.md").exit_code == 0
     }
 
@@ -1169,11 +1174,11 @@ test "forget also removes the secret from what was noted about a waiting copy" w
   with_leak(() => {
     path = each("a.md", "new.md")
     for wording in [leaked, each(leaked, "{leaked}and more/")] {
-      write_file(path, guide(wording))
+      save(path, wording)
       expect run_command("sync").exit_code == 1
     }
 
-    write_file("a.md", guide(mended))
+    save("a.md", mended)
     write_file("new.md", "")
     expect run_command("forget setup 2") == forgot_the_leak and not memory_has(secret)
     expect run_command("sync") == CommandResult {}
@@ -1192,10 +1197,10 @@ test "going back to a forgotten wording waits, and neither that nor keep remembe
   with_forgotten_leak(() => {
     history = run_command("history setup")
     path = each("a.md", "docs/b.md", "new.md")
-    write_file(path, guide(leaked))
+    save(path, leaked)
     for _ in 0..2 {
       expect run_command("sync").stdout.contains("{path}:2  went back to an earlier wording")
-      expect read_file("src/c.c") == source(mended) and not memory_has(secret)
+      expect says("src/c.c", mended) and not memory_has(secret)
     }
 
     expect run_command("keep setup").exit_code == 0 and all_say(mended)
@@ -1207,14 +1212,14 @@ test "a forgotten wording that's agreed again gets a new number, and can be forg
     with scenarios {
   with_forgotten_leak(() => {
     command = each("confirm setup", "choose setup a.md", "sync")
-    if command == "sync" { check_out(leaked) } else { write_file("a.md", guide(leaked)) }
+    if command == "sync" { check_out(leaked) } else { save("a.md", leaked) }
     expect run_command(command).exit_code == 0 and all_say(leaked)
     expect run_command("sync") == CommandResult {}
     history = run_command("history setup").stdout
     expect history.contains("Wording 2 was forgotten.") and history.count("Wording") == 4
     expect history.ends_with("Wording 4, which is agreed:\n  get node 18\n  run it with {secret}\n")
 
-    write_file("a.md", guide(mended))
+    save("a.md", mended)
     expect run_command("confirm setup").exit_code == 0 and all_say(mended)
     expect run_command("forget setup 4").exit_code == 0 and not memory_has(secret)
   })
@@ -1223,9 +1228,9 @@ test "a forgotten wording that's agreed again gets a new number, and can be forg
 test "an old buffer of a forgotten wording spreads its edit, and not the secret" with scenarios {
   with_leak(() => {
     is_saved_first = each(true, false)
-    if is_saved_first { write_file("docs/b.md", guide(leaked.replace("18", "20"))) }
+    if is_saved_first { save("docs/b.md", leaked.replace("18", "20")) }
     expect run_command("forget setup 2") == forgot_the_leak
-    if not is_saved_first { write_file("docs/b.md", guide(leaked.replace("18", "20"))) }
+    if not is_saved_first { save("docs/b.md", leaked.replace("18", "20")) }
     expect run_command("sync").stdout.starts_with("setup: docs/b.md was edited in an old buffer")
     expect all_say(mended.replace("18", "20"))
     expect run_command("forget setup 4").exit_code == 0 and not memory_has(secret)
@@ -1236,7 +1241,7 @@ test "a copy that's waiting with the secret in another wording goes on waiting" 
   with_leak(() => {
     path = each("a.md", "new.md")
     for wording in [leaked, "{leaked}and more/"] {
-      write_file(path, guide(wording))
+      save(path, wording)
       expect run_command("sync").exit_code == 1
     }
 
@@ -1248,13 +1253,13 @@ test "a copy that's waiting with the secret in another wording goes on waiting" 
 
 test "a copy that was cut with a forgotten wording is brought up to date" with scenarios {
   with_agreed_documents(() => {
-    write_file("a.md", guide(leaked))
+    save("a.md", leaked)
     expect run_command("sync").exit_code == 0
     remove_file("docs/b.md")
-    write_file("a.md", guide(mended))
+    save("a.md", mended)
     expect run_command("sync").exit_code == 0
     expect run_command("forget setup 2") == forgot_the_leak
-    write_file("docs/b.md", guide(leaked))
+    save("docs/b.md", leaked)
     expect run_command("sync") == CommandResult { stdout: "setup: updated docs/b.md\n" }
     expect all_say(mended) and not memory_has(secret)
   })
@@ -1262,10 +1267,10 @@ test "a copy that was cut with a forgotten wording is brought up to date" with s
 
 test "confirm keeps the edits since a return, if what was agreed then is forgotten" with scenarios {
   with_agreed_documents(() => {
-    write_file("a.md", guide("{first}{secret}/"))
+    save("a.md", "{first}{secret}/")
     expect run_command("sync").exit_code == 0
-    write_file("docs/b.md", guide(first))
-    write_file("a.md", guide("get node 20/run it/"))
+    save("docs/b.md", first)
+    save("a.md", "get node 20/run it/")
     expect run_command("sync").exit_code == 1
     expect run_command("forget setup 2") == forgot_the_leak and not memory_has(secret)
     expect run_command("confirm setup").exit_code == 0 and all_say("get node 20/run it/")
@@ -1274,8 +1279,8 @@ test "confirm keeps the edits since a return, if what was agreed then is forgott
 
 test "a stopped passage has the same clashes after a forget" with scenarios {
   with_leak(() => {
-    write_file("a.md", guide(mended.replace("18", "20")))
-    write_file("docs/b.md", guide(leaked.replace("18", "22")))
+    save("a.md", mended.replace("18", "20"))
+    save("docs/b.md", leaked.replace("18", "22"))
     expect run_command("sync").exit_code == 1
     listing = run_command("clashes setup")
     expect run_command("forget setup 2") == forgot_the_leak
@@ -1303,7 +1308,7 @@ test "whatever fails during forget, it's done entirely or not at all" with scena
 
 test "the secret doesn't stay in a file that an interrupted save left in .passages" with scenarios {
   with_leak(() => {
-    write_file("a.md", guide("{mended}enjoy/"))
+    save("a.md", "{mended}enjoy/")
     _ = simulate(() => run_command("sync"))
     expect run_command("forget setup 2") == forgot_the_leak
     power_loss()
@@ -1313,7 +1318,7 @@ test "the secret doesn't stay in a file that an interrupted save left in .passag
 
 test "forget and another command at once act as if one ran after the other" with scenarios {
   with_leak(() => {
-    write_file("a.md", guide("{mended}enjoy/"))
+    save("a.md", "{mended}enjoy/")
     check_concurrent("forget setup 2", each("sync", "forget setup 1", "forget setup 2"))
   })
 }
@@ -1325,15 +1330,15 @@ test "the help has forget" with scenarios {
 test "backups, other programs' folders and ignored files are left out" with scenarios {
   with_agreed_documents(() => {
     ignored = ["a.md~", "docs/#b.md#", "a.md.orig", ".git/a.md", "site/a.html", "docs/v1/a.md"]
-    for path in ignored { write_file(path, guide(first)) }
+    for path in ignored { save(path, first) }
     write_file(".gitignore", "site/\n/local.md\n")
     write_file(".passagesignore", "docs/v1\n!/local.md")
-    write_file("local.md", guide(first))
+    save("local.md", first)
 
-    write_file("a.md", guide("new/"))
+    save("a.md", "new/")
     expect run_command("sync").exit_code == 0
-    expect all_say("new/") and read_file("local.md") == guide("new/")
-    expect ignored.all(path => read_file(path) == guide(first))
+    expect all_say("new/") and says("local.md", "new/")
+    expect ignored.all(path => says(path, first))
 
     write_file(".passagesignore", "*")
     expect run_command("status") == CommandResult { stdout: "No marked passages were found.\n" }
@@ -1343,17 +1348,17 @@ test "backups, other programs' folders and ignored files are left out" with scen
 test "a .gitignore that lists what to keep doesn't let git's own files be changed" with scenarios {
   with_agreed_documents(() => {
     ignored = [".git/rr-cache/1/a.md", "node_modules/tool/a.md"]
-    for path in ignored { write_file(path, guide(first)) }
+    for path in ignored { save(path, first) }
     write_file(".gitignore", "*\n!*/\n!*.md\n!*.c\n")
-    write_file("a.md", guide("new/"))
+    save("a.md", "new/")
     expect run_command("sync").exit_code == 0 and all_say("new/")
-    expect ignored.all(path => read_file(path) == guide(first))
+    expect ignored.all(path => says(path, first))
   })
 }
 
 test "the first rule counts in a file that begins with a byte-order mark" with scenarios {
   with_agreed_documents(() => {
-    write_file("site/a.md", guide(first))
+    save("site/a.md", first)
     write_file(each(".gitignore", ".passagesignore"), "\u{feff}site/\r\n")
     expect run_command("status") == CommandResult { stdout: all_in_step }
   })
@@ -1369,19 +1374,21 @@ fn with_watcher(scene: fn(HostProcess)) {
   })
 }
 
-fn save_and_wait(path: Str, contents: Str) {
+fn save_and_wait(path: Str, wording: Str) { write_and_wait(path, marked(path, wording)) }
+
+fn write_and_wait(path: Str, contents: Str) {
   write_file(path, contents)
   wait(1s)
 }
 
 test "the watcher spreads an edit from any file, and fills in a new copy" with scenarios {
   with_watcher(_ => {
-    save_and_wait("docs/b.md", guide("get node 20/run it/"))
+    save_and_wait("docs/b.md", "get node 20/run it/")
     expect all_say("get node 20/run it/")
-    save_and_wait("src/c.c", source("get node 20/run it twice/"))
+    save_and_wait("src/c.c", "get node 20/run it twice/")
     expect all_say("get node 20/run it twice/")
-    save_and_wait("new/deep/d.md", guide(""))
-    expect read_file("new/deep/d.md") == guide("get node 20/run it twice/")
+    save_and_wait("new/deep/d.md", "")
+    expect says("new/deep/d.md", "get node 20/run it twice/")
   })
 }
 
@@ -1389,83 +1396,83 @@ test "a new wording waits in a copy that the watcher found gone" with scenarios 
   with_watcher(_ => {
     remove_file("a.md")
     wait(1s)
-    save_and_wait("a.md", guide("TODO/"))
-    expect read_file("a.md") == guide("TODO/") and read_file("docs/b.md") == guide(first)
+    save_and_wait("a.md", "TODO/")
+    expect says("a.md", "TODO/") and says("docs/b.md", first)
   })
 }
 
 test "the watcher spreads a save that removes the file for a moment" with scenarios {
   with_watcher(_ => {
-    write_file("a.md~", guide(first))
+    save("a.md~", first)
     remove_file("a.md")
     wait(100ms)
-    save_and_wait("a.md", guide("get node 20/run it/"))
+    save_and_wait("a.md", "get node 20/run it/")
     expect all_say("get node 20/run it/")
   })
 }
 
 test "the watcher lists a conflict once, and carries on after a choice" with scenarios {
   with_watcher(watcher => {
-    write_file("a.md", guide("get node 20/run it/"))
-    save_and_wait("src/c.c", source("get node 22/run it/"))
-    save_and_wait("unrelated", "hello")
+    save("a.md", "get node 20/run it/")
+    save_and_wait("src/c.c", "get node 22/run it/")
+    write_and_wait("unrelated", "hello")
     expect watcher.stdout() == "Watching for edits.\n{conflict_listing}"
 
     expect run_command("choose setup a.md").exit_code == 0
-    save_and_wait("docs/b.md", guide("get node 20/run it twice/"))
+    save_and_wait("docs/b.md", "get node 20/run it twice/")
     expect all_say("get node 20/run it twice/")
   })
 }
 
 test "a conflict can be listed and resolved beside the watcher" with scenarios {
   with_watcher(_ => {
-    write_file("a.md", guide("get node 20/run it/"))
-    save_and_wait("src/c.c", source("get node 22/run it/"))
-    save_and_wait("docs/b.md", guide("get node 18/run it twice/"))
+    save("a.md", "get node 20/run it/")
+    save_and_wait("src/c.c", "get node 22/run it/")
+    save_and_wait("docs/b.md", "get node 18/run it twice/")
     expect run_command("clashes setup").exit_code == 1
     expect run_command("resolve setup src/c.c").exit_code == 0
     wait(1s)
     expect all_say("get node 22/run it twice/")
 
     // An editor still has the version that lost, and its next edit doesn't bring that back.
-    save_and_wait("a.md", guide("get node 20/run it/enjoy/"))
+    save_and_wait("a.md", "get node 20/run it/enjoy/")
     expect all_say("get node 22/run it twice/enjoy/")
   })
 }
 
 test "the watcher doesn't bring back what's forgotten beside it" with scenarios {
   with_watcher(_ => {
-    for wording in [leaked, mended] { save_and_wait("a.md", guide(wording)) }
-    write_file("docs/b.md", guide("{mended}enjoy/"))
+    for wording in [leaked, mended] { save_and_wait("a.md", wording) }
+    save("docs/b.md", "{mended}enjoy/")
     wait(20ms * each(0..20))
     expect run_command("forget setup 2") == forgot_the_leak
     wait(1s)
     expect all_say("{mended}enjoy/") and not memory_has(secret)
 
-    save_and_wait("src/c.c", source(leaked))
-    expect read_file("a.md") == guide("{mended}enjoy/") and not memory_has(secret)
+    save_and_wait("src/c.c", leaked)
+    expect says("a.md", "{mended}enjoy/") and not memory_has(secret)
   })
 }
 
 test "the watcher follows a change to what's ignored" with scenarios {
   with_watcher(_ => {
-    save_and_wait(".passagesignore", "docs/")
-    save_and_wait("a.md", guide("get node 20/run it/"))
-    expect read_file("docs/b.md") == guide(first)
+    write_and_wait(".passagesignore", "docs/")
+    save_and_wait("a.md", "get node 20/run it/")
+    expect says("docs/b.md", first)
 
-    save_and_wait(".passagesignore", "")
+    write_and_wait(".passagesignore", "")
     expect all_say("get node 20/run it/")
-    save_and_wait("docs/b.md", guide("get node 20/run it twice/"))
+    save_and_wait("docs/b.md", "get node 20/run it twice/")
     expect all_say("get node 20/run it twice/")
   })
 }
 
 test "the watcher waits out a full disk" with scenarios {
   with_watcher(watcher => {
-    write_file("a.md", guide("get node 20/run it/"))
+    save("a.md", "get node 20/run it/")
     main_host().edit_disk(disk => disk.free_bytes = 0)
     wait(30s)
-    expect read_file("docs/b.md") == guide(first)
+    expect says("docs/b.md", first)
     expect watcher.stdout().count("Nothing can spread for now") == 1
 
     main_host().edit_disk(disk => disk.free_bytes = 1_000_000)
@@ -1476,7 +1483,7 @@ test "the watcher waits out a full disk" with scenarios {
 
 test "a file that's saved all the time doesn't keep an edit from spreading" with scenarios {
   with_watcher(_ => {
-    write_file("a.md", guide("get node 20/run it/"))
+    save("a.md", "get node 20/run it/")
     for count in 0..30 {
       write_file("log", "{count}")
       wait(100ms)
@@ -1488,14 +1495,14 @@ test "a file that's saved all the time doesn't keep an edit from spreading" with
 
 test "three writers and two watchers can work at once" with scenarios {
   with_watcher(_ => {
-    save_and_wait("a.md", guide("ann/bob/cy/"))
+    save_and_wait("a.md", "ann/bob/cy/")
     second = start_command("watch")
     gap = 10ms * each(0..40)
-    write_file("a.md", guide("Ann/bob/cy/"))
+    save("a.md", "Ann/bob/cy/")
     wait(gap)
-    write_file("docs/b.md", guide("ann/Bob/cy/"))
+    save("docs/b.md", "ann/Bob/cy/")
     wait(gap)
-    write_file("src/c.c", source("ann/bob/Cy/"))
+    save("src/c.c", "ann/bob/Cy/")
     wait(3s)
     expect all_say("Ann/Bob/Cy/")
     second.signal(:kill)
@@ -1505,25 +1512,23 @@ test "three writers and two watchers can work at once" with scenarios {
 test "a save that a kill strands in a draft is listed, and never removed" with scenarios {
   with_agreed_documents(() => {
     draft = "docs/.passages-draft-0123-4567-b.md"
-    write_file(draft, guide("saved at the last moment/"))
+    save(draft, "saved at the last moment/")
     result = run_command("sync")
     expect result.exit_code == 1 and result.stdout.starts_with("{draft}: left alone: it has a save")
-    expect read_file(draft) == guide("saved at the last moment/") and all_say(first)
+    expect says(draft, "saved at the last moment/") and all_say(first)
   })
 }
 
 // a.md and b.md are in step, with this wording.
 fn with_two_guides(wording: Str, scene: fn()) {
   scenarios.run(main, autostart: false, () => {
-    for path in ["a.md", "b.md"] { write_file(path, guide(wording)) }
+    for path in ["a.md", "b.md"] { save(path, wording) }
     expect run_command("sync") == CommandResult {}
     scene()
   })
 }
 
-fn guides_say(in_a: Str, in_b: Str) -> Bool {
-  read_file("a.md") == guide(in_a) and read_file("b.md") == guide(in_b)
-}
+fn guides_say(in_a: Str, in_b: Str) -> Bool { says("a.md", in_a) and says("b.md", in_b) }
 
 fn code_step(title: Str, commands: Str) -> Text { "{title}://```sh/{commands}/```/" }
 
@@ -1544,8 +1549,8 @@ test "swapping two steps conflicts with a flag for the command that they share" 
   with_two_guides("{staging}/{production}", () => {
     swapped = "{production}/{staging}"
     flagged = "{staging.replace("deploy", "deploy RESET_DB=1")}/{production}"
-    write_file("a.md", guide(swapped))
-    write_file("b.md", guide(flagged))
+    save("a.md", swapped)
+    save("b.md", flagged)
     expect run_command("sync") == CommandResult { exit_code: 1, stdout: two_guides_stopped }
     expect run_command("resolve setup")
       == refusal("there are too few answers, since it has 1 clash")
@@ -1559,9 +1564,9 @@ test "a command stays in its step when the one above is deleted and one is added
   (lint, deploy) = (code_step("Lint", "make lint"), code_step("Deploy", "make deploy"))
   (tests, cleaned) = (code_step("Test", "make test"), code_step("Test", "make test/make clean"))
   with_two_guides("{lint}/{tests}", () => {
-    write_file("a.md", guide("{tests}/{deploy}"))
+    save("a.md", "{tests}/{deploy}")
     if each(true, false) { expect run_command("sync").exit_code == 0 }
-    write_file("b.md", guide("{lint}/{cleaned}"))
+    save("b.md", "{lint}/{cleaned}")
     expect run_command("sync").exit_code == 0
     expect guides_say("{cleaned}/{deploy}", "{cleaned}/{deploy}")
   })
@@ -1572,8 +1577,8 @@ const migration_as_admin = "Stop the server./Run the migration as admin./Start t
 
 test "a step that's added above a reworded one stays above it" with scenarios {
   with_two_guides(migration, () => {
-    write_file("a.md", guide(migration_as_admin))
-    write_file("b.md", guide(migration.replace("Run", "Back up the database./Run")))
+    save("a.md", migration_as_admin)
+    save("b.md", migration.replace("Run", "Back up the database./Run"))
     expect run_command("sync") == CommandResult {
       stdout: "setup: a.md was edited\nsetup: b.md was edited\nsetup: updated a.md\nsetup: updated b.md\n",
     }
@@ -1592,8 +1597,8 @@ test "a step that's added above a reworded one stays above it" with scenarios {
 test "two rewordings of a step clash, and resolve keeps the step that was added below it"
     with scenarios {
   with_two_guides(migration, () => {
-    write_file("a.md", guide(migration_as_admin))
-    write_file("b.md", guide(migration.replace("migration", "migration twice")))
+    save("a.md", migration_as_admin)
+    save("b.md", migration.replace("migration", "migration twice"))
     expect run_command("clashes setup").stdout == """
       Clash 1
       agreed:
@@ -1615,7 +1620,7 @@ const without_token = "Install Node 18./Run make./"
 // The token's line was taken out in a.md, and then forgotten.
 fn with_forgotten_token(scene: fn()) {
   with_two_guides(setup(18, secret), () => {
-    write_file("a.md", guide(without_token))
+    save("a.md", without_token)
     expect run_command("sync").exit_code == 0
     expect run_command("forget setup 1") == CommandResult { stdout: "setup: forgot wording 1\n" }
     scene()
@@ -1640,12 +1645,12 @@ test "an old buffer that would spread a forgotten line, or a rewording of it, wa
     with scenarios {
   with_forgotten_token(() => {
     (edited, reworded) = (setup(20, secret), setup(18, "{secret} first"))
-    write_file("a.md", guide(edited))
+    save("a.md", edited)
     for _ in 0..2 { expect run_command("sync") == listed_as_going_back("a.md") }
     expect guides_say(edited, without_token) and not memory_has(secret)
 
-    write_file("a.md", guide(without_token))
-    write_file("b.md", guide(reworded))
+    save("a.md", without_token)
+    save("b.md", reworded)
     for _ in 0..2 { expect run_command("sync") == listed_as_going_back("b.md") }
     expect guides_say(without_token, reworded)
 
@@ -1672,9 +1677,9 @@ test "a reloaded guide's edit spreads just as it was saved, though it fits an ea
     ),
   )
   with_two_guides(before, () => {
-    write_file("a.md", guide(after))
+    save("a.md", after)
     expect run_command("sync").exit_code == 0
-    write_file("b.md", guide(saved))
+    save("b.md", saved)
     expect run_command("sync")
       == CommandResult { stdout: "setup: b.md was edited\nsetup: updated a.md\n" }
     expect guides_say(saved, saved)
@@ -1694,10 +1699,10 @@ test "deleting a step conflicts with a command that's added to it" with scenario
   cleaned = lint_and_test.replace(command, "{command}/make clean")
   (in_a, in_b) = each((cleaned[..], shortened[..]), (shortened[..], cleaned[..]))
   with_two_guides(lint_and_test, () => {
-    write_file("a.md", guide(in_a))
+    save("a.md", in_a)
     is_old_buffer = each(true, false)
     if is_old_buffer { expect run_command("sync").exit_code == 0 }
-    write_file("b.md", guide(in_b))
+    save("b.md", in_b)
     listing = two_guides_stopped.replace(
       "a.md:2  was edited",
       if is_old_buffer { "a.md:2" } else { "a.md:2  was edited" },
@@ -1723,10 +1728,10 @@ test "a return isn't confirmed if it and an edit since would leave a command beh
   cleaned = lint_and_test.replace("make lint", "make lint/make clean")
   (earlier, since) = each((test_step[..], cleaned[..]), (cleaned[..], test_step[..]))
   with_two_guides(earlier, () => {
-    write_file("a.md", guide(lint_and_test))
+    save("a.md", lint_and_test)
     expect run_command("sync").exit_code == 0
-    write_file("b.md", guide(earlier))
-    write_file("a.md", guide(since))
+    save("b.md", earlier)
+    save("a.md", since)
     expect run_command("sync").stdout.ends_with(listed_as_going_back("b.md").stdout)
     expect run_command("confirm setup")
       == refusal("the earlier wording conflicts with an edit made since, so use choose or keep")
@@ -1737,8 +1742,8 @@ test "a return isn't confirmed if it and an edit since would leave a command beh
 test "a line that's added beside a kept one stays, though the two above it are deleted"
     with scenarios {
   with_two_guides("Install Node./Clone the repo./Run make./Sign in./", () => {
-    write_file("a.md", guide("Install Node./Sign in./"))
-    write_file("b.md", guide("Install Node./Clone the repo./Run make./Tell the team./Sign in./"))
+    save("a.md", "Install Node./Sign in./")
+    save("b.md", "Install Node./Clone the repo./Run make./Tell the team./Sign in./")
     both = "Install Node./Tell the team./Sign in./"
     expect run_command("sync").exit_code == 0 and guides_say(both, both)
   })
@@ -1747,10 +1752,10 @@ test "a line that's added beside a kept one stays, though the two above it are d
 test "a copy that began as empty markers can be shortened" with scenarios {
   scenarios.run(main, autostart: false, () => {
     shortened = "Install Node./Clone the repo./"
-    write_file("a.md", guide("{shortened}Run make./Sign in./Tell the team./"))
-    write_file("b.md", guide(""))
+    save("a.md", "{shortened}Run make./Sign in./Tell the team./")
+    save("b.md", "")
     expect run_command("sync") == CommandResult { stdout: "setup: updated b.md\n" }
-    write_file("b.md", guide(shortened))
+    save("b.md", shortened)
     expect run_command("sync")
       == CommandResult { stdout: "setup: b.md was edited\nsetup: updated a.md\n" }
     expect guides_say(shortened, shortened)
@@ -1759,10 +1764,10 @@ test "a copy that began as empty markers can be shortened" with scenarios {
 
 test "typing into a buffer that still has the empty markers stops the passage" with scenarios {
   scenarios.run(main, autostart: false, () => {
-    write_file("a.md", guide(without_token))
-    write_file("b.md", guide(""))
+    save("a.md", without_token)
+    save("b.md", "")
     expect run_command("sync").exit_code == 0
-    write_file("b.md", guide("Ask for help./"))
+    save("b.md", "Ask for help./")
     listing = two_guides_stopped.replace("a.md:2  was edited", "a.md:2")
     expect run_command("sync") == CommandResult { exit_code: 1, stdout: listing }
     expect guides_say(without_token, "Ask for help./")
@@ -1777,9 +1782,9 @@ test "a reloaded guide may move a step that has just changed, or delete one that
     ("{lint_and_test}/{deploy}", "{lint_step}/{deploy}"),
   )
   with_two_guides(lint_and_test, () => {
-    write_file("a.md", guide(after))
+    save("a.md", after)
     expect run_command("sync").exit_code == 0
-    write_file("b.md", guide(saved))
+    save("b.md", saved)
     expect run_command("sync")
       == CommandResult { stdout: "setup: b.md was edited\nsetup: updated a.md\n" }
     expect guides_say(saved, saved)
@@ -1790,15 +1795,11 @@ test "a save that drops one of the lines that were written since still waits" wi
   with_two_guides(without_token, () => {
     saved = "Install Node 20./Run make./"
     after = "{saved}Sign in with the account that you were given./"
-    write_file("a.md", guide(after))
+    save("a.md", after)
     expect run_command("sync").exit_code == 0
-    write_file("b.md", guide(saved))
+    save("b.md", saved)
     expect run_command("sync") == listed_as_going_back("b.md") and guides_say(after, saved)
   })
-}
-
-fn titled(title: Str, body: Str) -> Text {
-  "# {title}\n<!-- passage:begin setup -->\n{body}<!-- passage:end setup -->\n"
 }
 
 const nothing_agreed_listing = """
@@ -1835,48 +1836,43 @@ fn run_without_writing(command: Str) -> CommandResult {
   result
 }
 
-// These guides end at their end markers.
 test "a passage is chosen, edited, broken, mended and taken back, and ignored copies stay out of it"
     with scenarios {
   scenarios.run(main, autostart: false, () => {
-    (node_20, signed_in) = ("Install Node 20.\nRun make.\n", "Install Node 20./Run make./Sign in./")
-    ignored = [
-      ("a.md.orig", titled("A", "An old backup.\n")),
-      ("drafts/d.md", titled("D", "A draft.\n")),
-    ]
-    for (path, contents) in ignored { write_file(path, contents) }
+    (node_20, signed_in) = ("Install Node 20./Run make./", "Install Node 20./Run make./Sign in./")
+    copies = ["a.md", "b.py", "c.md"]
+    ignored = [("a.md.orig", "An old backup./"), ("drafts/d.md", "A draft./")]
+    for (path, wording) in ignored { save(path, wording) }
     write_file(".passagesignore", "drafts/\n")
-    write_file("a.md", titled("A", "Install Node 18.\nRun make.\n"))
-    write_file("b.py", python("Install Node 20./Run make./"))
-    write_file("c.md", titled("C", ""))
+    save("a.md", "Install Node 18./Run make./")
+    save("b.py", node_20)
+    save("c.md", "")
     expect run_without_writing("status")
       == CommandResult { exit_code: 1, stdout: nothing_agreed_listing }
     expect run_without_writing("keep setup")
       == refusal("no wording has been agreed yet, so one has to be chosen")
     expect run_command("choose setup b.py:2")
       == CommandResult { stdout: "setup: updated a.md\nsetup: updated c.md\n" }
-    expect read_file("a.md") == titled("A", node_20) and read_file("c.md") == titled("C", node_20)
+    expect copies.all(path => says(path, node_20))
 
     problem = "c.md:2: left alone: this copy has no end marker"
-    write_file("a.md", titled("A", "{node_20}Sign in.\n"))
-    write_file("c.md", "# C\n<!-- passage:begin setup -->\n{node_20}")
+    save("a.md", signed_in)
+    write_file("c.md", marked("c.md", node_20).replace("<!-- passage:end setup -->\n", ""))
     expect run_command("sync") == CommandResult {
       exit_code: 1,
       stdout: "setup: a.md was edited\nsetup: updated b.py\n{problem}\n",
     }
 
-    expect read_file("b.py") == python(signed_in)
+    expect says("b.py", signed_in)
     expect run_without_writing("keep setup")
       == refusal("a copy has to be put right first. {problem}")
-    write_file("c.md", titled("C", ""))
+    save("c.md", "")
     expect run_command("keep setup") == CommandResult { stdout: "setup: updated c.md\n" }
-    expect read_file("c.md") == titled("C", "{node_20}Sign in.\n")
+    expect copies.all(path => says(path, signed_in))
 
-    write_file("a.md", titled("A", node_20))
-    write_file("b.py", python("Install Node 20./Run make./"))
-    write_file("c.md", titled("C", node_20))
+    for path in copies { save(path, node_20) }
     expect run_without_writing("sync") == CommandResult {}
     expect run_without_writing("history setup") == CommandResult { stdout: three_wordings }
-    for (path, contents) in ignored { expect read_file(path) == contents }
+    expect ignored.all(((path, wording)) => says(path, wording))
   })
 }
