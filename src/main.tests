@@ -404,17 +404,21 @@ fn with_conflict(scene: fn()) {
   })
 }
 
-const conflict_listing = """
-  setup: stopped by conflicting edits
-    a.md:2  was edited
-    docs/b.md:2
-    src/c.c:2  was edited
-    To settle it and keep the other edits: passages clashes setup
-    To compare them: passages show setup
-    To use one copy's wording everywhere: passages choose setup FILE
-    To put the agreed wording back everywhere: passages keep setup
-
+// What's printed for a stopped passage. Each of `copies` is one's name, with any remark on it.
+fn stopped_listing(copies: [Str]) -> Text {
   """
+    setup: stopped by conflicting edits
+      {copies.join("\n  ")}
+      To settle it and keep the other edits: passages clashes setup
+      To compare them: passages show setup
+      To use one copy's wording everywhere: passages choose setup FILE
+      To put the agreed wording back everywhere: passages keep setup
+
+    """
+}
+
+const conflict_listing =
+  stopped_listing(["a.md:2  was edited", "docs/b.md:2", "src/c.c:2  was edited"])
 
 test "a conflict changes no file until someone chooses" with scenarios {
   with_conflict(() => {
@@ -455,17 +459,6 @@ test "an earlier wording spreads only once it's confirmed" with scenarios {
 }
 
 fn steps(node: Int, make: Str) -> Text { "Install Node {node}./Clone the repo./Run {make}./" }
-
-const listed_return = """
-  setup: b.md was edited
-  setup: 2 copies, not in step
-    a.md:2  went back to an earlier wording, perhaps from an old editor buffer
-    b.md:2
-    To compare them: passages show setup
-    To let the earlier wording spread: passages confirm setup
-    To put the agreed wording back everywhere: passages keep setup
-
-  """
 
 fn listed_with_new_copy(remark: Str) -> Text {
   """
@@ -509,7 +502,9 @@ test "confirm keeps an edit that came with the return, and is refused if they co
 
     save("a.md", steps(18, "make"))
     save("b.md", steps(20, "make test"))
-    expect run_command("sync") == CommandResult { exit_code: 1, stdout: listed_return }
+    gone_back = listed_as_going_back("a.md").stdout
+    expect run_command("sync")
+      == CommandResult { exit_code: 1, stdout: "setup: b.md was edited\n{gone_back}" }
     expect run_command("confirm setup")
       == CommandResult { stdout: "setup: updated a.md\nsetup: updated b.md\n" }
     expect says("a.md", steps(18, "make test"))
@@ -597,7 +592,7 @@ test "a decision that makes no sense is refused, and changes nothing" with scena
       ("choose setup two.md", "the copies in two.md differ, so name one, as in two.md:2"),
       ("confirm setup", "it has conflicting edits, so one copy has to be chosen"),
     )
-    expect run_command(command) == CommandResult { exit_code: 2, stderr: "passages: {message}\n" }
+    expect run_command(command) == refusal(message)
     expect run_command("status") == before
   })
 }
@@ -763,24 +758,17 @@ test "a passage that isn't stopped has no clashes, and an unknown one is refused
     if each(true, false) { expect run_command("sync").exit_code == 0 }
     save("a.md", "mine/")
     expect run_command("clashes setup") == no_clashes
-    expect run_command("clashes other")
-      == CommandResult { exit_code: 2, stderr: "passages: no readable copy has that label\n" }
+    expect run_command("clashes other") == refusal("no readable copy has that label")
   })
 }
 
-const two_edits_listing = """
-  setup: stopped by conflicting edits
-    a.md:2  was edited
-    b.md:2  was edited
-    c.py:2  was edited
-    d.md:2
-    e.md:2  was emptied
-    To settle it and keep the other edits: passages clashes setup
-    To compare them: passages show setup
-    To use one copy's wording everywhere: passages choose setup FILE
-    To put the agreed wording back everywhere: passages keep setup
-
-  """
+const two_edits_listing = stopped_listing([
+  "a.md:2  was edited",
+  "b.md:2  was edited",
+  "c.py:2  was edited",
+  "d.md:2",
+  "e.md:2  was emptied",
+])
 
 const version_and_last_step = """
   Clash 1
@@ -863,8 +851,7 @@ test "resolve settles each clash and keeps the other edits, and then an old buff
     expect run_command("sync") == CommandResult { exit_code: 1, stdout: two_edits_listing }
     expect run_command("clashes setup")
       == CommandResult { exit_code: 1, stdout: version_and_last_step }
-    expect run_command("resolve setup b.md c.py")
-      == CommandResult { exit_code: 2, stderr: "passages: c.py isn't listed in clash 2\n" }
+    expect run_command("resolve setup b.md c.py") == refusal("c.py isn't listed in clash 2")
     expect document_contents() == saved
 
     resolved = CommandResult { exit_code: 1, stdout: resolved_listing }
@@ -938,8 +925,7 @@ test "answers that don't fit the clashes are refused, and change nothing" with s
       ("new", "new isn't listed in clash 1"),
       ("a,two", "two has several versions in clash 1, so name one, as in two:2"),
     )
-    expect run_command("resolve setup {answers}".trim())
-      == CommandResult { exit_code: 2, stderr: "passages: {message}\n" }
+    expect run_command("resolve setup {answers}".trim()) == refusal(message)
     expect disk_contents() == before
   })
 }
@@ -1532,16 +1518,8 @@ fn guides_say(in_a: Str, in_b: Str) -> Bool { says("a.md", in_a) and says("b.md"
 
 fn code_step(title: Str, commands: Str) -> Text { "{title}://```sh/{commands}/```/" }
 
-const two_guides_stopped = """
-  setup: stopped by conflicting edits
-    a.md:2  was edited
-    b.md:2  was edited
-    To settle it and keep the other edits: passages clashes setup
-    To compare them: passages show setup
-    To use one copy's wording everywhere: passages choose setup FILE
-    To put the agreed wording back everywhere: passages keep setup
-
-  """
+const both_edited_listing = stopped_listing(["a.md:2  was edited", "b.md:2  was edited"])
+const old_buffer_listing = stopped_listing(["a.md:2", "b.md:2  was edited"])
 
 test "swapping two steps conflicts with a flag for the command that they share" with scenarios {
   staging = code_step("Staging", "ssh staging/make deploy")
@@ -1551,7 +1529,7 @@ test "swapping two steps conflicts with a flag for the command that they share" 
     flagged = "{staging.replace("deploy", "deploy RESET_DB=1")}/{production}"
     save("a.md", swapped)
     save("b.md", flagged)
-    expect run_command("sync") == CommandResult { exit_code: 1, stdout: two_guides_stopped }
+    expect run_command("sync") == CommandResult { exit_code: 1, stdout: both_edited_listing }
     expect run_command("resolve setup")
       == refusal("there are too few answers, since it has 1 clash")
     expect guides_say(swapped, flagged)
@@ -1703,10 +1681,7 @@ test "deleting a step conflicts with a command that's added to it" with scenario
     is_old_buffer = each(true, false)
     if is_old_buffer { expect run_command("sync").exit_code == 0 }
     save("b.md", in_b)
-    listing = two_guides_stopped.replace(
-      "a.md:2  was edited",
-      if is_old_buffer { "a.md:2" } else { "a.md:2  was edited" },
-    )
+    listing = if is_old_buffer { old_buffer_listing } else { both_edited_listing }
     expect run_command("sync") == CommandResult { exit_code: 1, stdout: listing }
     expect guides_say(in_a, in_b)
 
@@ -1768,8 +1743,7 @@ test "typing into a buffer that still has the empty markers stops the passage" w
     save("b.md", "")
     expect run_command("sync").exit_code == 0
     save("b.md", "Ask for help./")
-    listing = two_guides_stopped.replace("a.md:2  was edited", "a.md:2")
-    expect run_command("sync") == CommandResult { exit_code: 1, stdout: listing }
+    expect run_command("sync") == CommandResult { exit_code: 1, stdout: old_buffer_listing }
     expect guides_say(without_token, "Ask for help./")
   })
 }
