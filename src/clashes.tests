@@ -1,5 +1,5 @@
 // In these tests, a slash ends each line, and the copies are named 0, 1 and so on.
-import ./tests/wordings { Letter, Touch, as_text, as_wording, touched_line, wording_of }
+import ./tests/helpers/wordings { Letter, Touch, as_text, as_wording, touched_line, wording_of }
 
 fn places_of(agreed: Wording, edits: [Edit]) -> List<Place> {
   editors = List.filled_by(edits.size, at => {

@@ -1,5 +1,5 @@
 // In these tests, each letter is a line.
-import ./tests/wordings { arrangements, wording_of }
+import ./tests/helpers/wordings { arrangements, wording_of }
 
 fn combined(agreed: Str, base: Str, edits: [Text]) -> Text? {
   made = edits.map(text => Edit { base: wording_of(base), wording: wording_of(text) })

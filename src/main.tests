@@ -1,49 +1,24 @@
 // These tests run the real main on a simulated machine. In a wording, a slash ends each line.
 import sim
 import server/scenarios {
-  check_concurrent, CommandResult, main_host, HostProcess, start_command, wait, power_loss,
-  read_file, read_file_bytes, remove_file, run_command, write_file,
+  CommandResult, HostProcess, check_concurrent, main_host, power_loss, read_file, read_file_bytes,
+  remove_file, run_command, start_command, wait, write_file,
+}
+import ./tests/helpers/listings {
+  all_in_step, all_were_edited, conflict_listing, forgot_the_leak, listed_as_going_back,
+  old_buffer_listing, refusal, stopped_listing,
+}
+import ./tests/helpers/machine {
+  all_say, check_out, disk_contents, document_contents, first, guides_say, marked, memory_has, save,
+  says, with_agreed_documents, with_broken_marker, with_conflict, with_documents, with_leak,
+  with_two_guides,
+}
+import ./tests/helpers/wordings {
+  build_steps, code_step, leaked, lint_and_test, lint_step, mended, migration, migration_as_admin,
+  secret, test_step, token_steps, without_token,
 }
 
-// How a file marks its copy, and what it has after the end marker's line.
-table Style  | lead: Str | closer: Str | margin: Str | line_ending: Str | rest: Str {
-  markdown   | "<!-- "   | " -->"      | ""          | "\n"             | "The end"
-  final_copy | "<!-- "   | " -->"      | ""          | "\n"             | ""
-  python     | "    # "  | ""          | "    # "    | "\n"             | "    pass\n"
-  windows_c  | "\t// "   | ""          | "\t// "     | "\r\n"           | "int y;\r\n"
-}
-
-fn style_of(path: Str) -> Style {
-  if path.ends_with(".py") { return :python }
-  if path.ends_with(".c") { return :windows_c }
-  if path == "c.md" { :final_copy } else { :markdown }
-}
-
-// What the file at `path` has, if its copy has this wording. The begin marker is on line 2.
-fn marked(path: Str, wording: Str) -> Text {
-  style = style_of(path)
-  [begin, end] = ["begin", "end"].map(edge => "{style.lead}passage:{edge} setup{style.closer}")
-    else panic("there are two markers")
-  body = wording.replace("/", "\n").lines().map(line => "{style.margin}{line}")
-  lines = ["This is {path}.", begin] + body + [end]
-  "{lines.join(style.line_ending)}{style.line_ending}{style.rest}"
-}
-
-fn save(path: Str, wording: Str) { write_file(path, marked(path, wording)) }
-fn says(path: Str, wording: Str) -> Bool { read_file(path) == marked(path, wording) }
-
-const first = "get node 18/run it/"
-
-fn with_documents(scene: fn()) {
-  scenarios.run(main, autostart: false, () => {
-    save("a.md", first)
-    save("docs/b.md", first)
-    save("src/c.c", first)
-    scene()
-  })
-}
-
-const all_in_step = "setup: 3 copies, in step\n  a.md:2\n  docs/b.md:2\n  src/c.c:2\n"
+pub fn with_empty_folder(scene: fn()) { scenarios.run(main, autostart: false, () => scene()) }
 
 test "status lists each passage's copies" with scenarios {
   with_documents(() => {
@@ -79,17 +54,6 @@ test "a wrong folder or command exits with 2" with scenarios {
   })
 }
 
-fn with_agreed_documents(scene: fn()) {
-  with_documents(() => {
-    expect run_command("sync") == CommandResult {}
-    scene()
-  })
-}
-
-fn all_say(wording: Str) -> Bool {
-  says("a.md", wording) and says("docs/b.md", wording) and says("src/c.c", wording)
-}
-
 test "sync spreads an edit, and status doesn't" with scenarios {
   with_agreed_documents(() => {
     save("src/c.c", "get node 20/run it/")
@@ -116,7 +80,7 @@ test "an old buffer is recognized in a later run" with scenarios {
 const old_buffer_event = "setup: b.py was edited in an old buffer, and the newer changes are kept\n"
 
 test "an old buffer that adds a step keeps the edit to the line above" with scenarios {
-  scenarios.run(main, autostart: false, () => {
+  with_empty_folder(() => {
     before = "Install Node 18/Clone the repo./"
     save("a.md", before)
     save("b.py", before)
@@ -144,7 +108,7 @@ test "an old buffer that adds a step keeps the edit to the line above" with scen
 }
 
 test "an old buffer that deletes a step keeps the edit to the line above" with scenarios {
-  scenarios.run(main, autostart: false, () => {
+  with_empty_folder(() => {
     before = "Install Node 18/Clone the repo and open it in a terminal./Run npm install/"
     save("a.md", before)
     save("b.py", before)
@@ -358,7 +322,7 @@ type DraftWork = update | failed_update | leftover
 // Returns none if the sync has fewer file operations than that.
 fn glimpse_of_sync(work: DraftWork, folder: Str, operation: Int) -> Glimpse? {
   var seen: Glimpse? = none
-  scenarios.run(main, autostart: false, () => {
+  with_empty_folder(() => {
     if work is :leftover {
       write_file("{folder}/.passages-unfinished", "half a guide")
     } else {
@@ -394,31 +358,6 @@ test "a folder stays locked from before its drafts are touched until they're fin
   expect not glimpses[0].is_locked
   expect glimpses.chunks_by(seen => seen.is_locked).count(run => run[0].is_locked) == 1
 }
-
-fn with_conflict(scene: fn()) {
-  with_agreed_documents(() => {
-    save("a.md", "get node 20/run it/")
-    save("src/c.c", "get node 22/run it/")
-    expect run_command("sync") == CommandResult { exit_code: 1, stdout: conflict_listing }
-    scene()
-  })
-}
-
-// What's printed for a stopped passage. Each of `copies` is one's name, with any remark on it.
-fn stopped_listing(copies: [Str]) -> Text {
-  """
-    setup: stopped by conflicting edits
-      {copies.join("\n  ")}
-      To settle it and keep the other edits: passages clashes setup
-      To compare them: passages show setup
-      To use one copy's wording everywhere: passages choose setup FILE
-      To put the agreed wording back everywhere: passages keep setup
-
-    """
-}
-
-const conflict_listing =
-  stopped_listing(["a.md:2  was edited", "docs/b.md:2", "src/c.c:2  was edited"])
 
 test "a conflict changes no file until someone chooses" with scenarios {
   with_conflict(() => {
@@ -458,8 +397,6 @@ test "an earlier wording spreads only once it's confirmed" with scenarios {
   })
 }
 
-fn steps(node: Int, make: Str) -> Text { "Install Node {node}./Clone the repo./Run {make}./" }
-
 fn listed_with_new_copy(remark: Str) -> Text {
   """
     setup: 3 copies, not in step
@@ -491,24 +428,24 @@ fn documents() -> List<Text?> { ["a.md", "b.md", "c.md"].map(path => read_file(p
 
 test "confirm keeps an edit that came with the return, and is refused if they conflict"
     with scenarios {
-  scenarios.run(main, autostart: false, () => {
-    for path in ["a.md", "b.md", "c.md"] { save(path, steps(18, "make")) }
+  with_empty_folder(() => {
+    for path in ["a.md", "b.md", "c.md"] { save(path, build_steps(18, "make")) }
 
     expect run_command("sync") == CommandResult {}
-    save("a.md", steps(20, "make"))
+    save("a.md", build_steps(20, "make"))
     write_file("c.md", "# C\n")
     expect run_command("sync")
       == CommandResult { stdout: "setup: a.md was edited\nsetup: updated b.md\n" }
 
-    save("a.md", steps(18, "make"))
-    save("b.md", steps(20, "make test"))
+    save("a.md", build_steps(18, "make"))
+    save("b.md", build_steps(20, "make test"))
     gone_back = listed_as_going_back("a.md").stdout
     expect run_command("sync")
       == CommandResult { exit_code: 1, stdout: "setup: b.md was edited\n{gone_back}" }
     expect run_command("confirm setup")
       == CommandResult { stdout: "setup: updated a.md\nsetup: updated b.md\n" }
-    expect says("a.md", steps(18, "make test"))
-    expect says("b.md", steps(18, "make test"))
+    expect says("a.md", build_steps(18, "make test"))
+    expect says("b.md", build_steps(18, "make test"))
 
     save("c.md", "TODO/")
     marked_again = documents()
@@ -516,8 +453,8 @@ test "confirm keeps an edit that came with the return, and is refused if they co
     expect run_command("show setup") == CommandResult { stdout: compared_with_new_copy }
     expect documents() == marked_again
 
-    save("a.md", steps(20, "make test"))
-    save("b.md", steps(22, "make test"))
+    save("a.md", build_steps(20, "make test"))
+    save("b.md", build_steps(22, "make test"))
     saved = documents()
     listing =
       listed_with_new_copy("  went back to an earlier wording, perhaps from an old editor buffer")
@@ -532,14 +469,8 @@ test "confirm keeps an edit that came with the return, and is refused if they co
     expect run_command("sync") == CommandResult { exit_code: 1, stdout: listing }
 
     expect run_command("choose setup a.md").exit_code == 0
-    expect says("b.md", steps(20, "make test"))
+    expect says("b.md", build_steps(20, "make test"))
   })
-}
-
-fn check_out(wording: Str) {
-  save("a.md", wording)
-  save("docs/b.md", wording)
-  save("src/c.c", wording)
 }
 
 test "a checkout isn't mixed with the edits of the branch before" with scenarios {
@@ -557,9 +488,6 @@ test "a checkout isn't mixed with the edits of the branch before" with scenarios
     expect all_say(other)
   })
 }
-
-const all_were_edited =
-  "setup: a.md was edited\nsetup: docs/b.md was edited\nsetup: src/c.c was edited\n"
 
 test "a file that a checkout brings back doesn't get the other branch's wording" with scenarios {
   with_agreed_documents(() => {
@@ -596,8 +524,6 @@ test "a decision that makes no sense is refused, and changes nothing" with scena
     expect run_command("status") == before
   })
 }
-
-fn with_broken_marker(text: Str) -> Text { text.replace("end setup", "end") }
 
 test "a decision waits for a copy that can't be read" with scenarios {
   with_conflict(() => {
@@ -706,14 +632,6 @@ test "the history has the wording that lost, even once every copy is deleted" wi
 
       """
   })
-}
-
-fn disk_contents() -> Map<Text, List<u8>> { main_host().edit_disk(disk => copy disk.files) }
-
-fn document_contents() -> Map<Text, List<u8>> {
-  var files = disk_contents()
-  files.retain((name, _) => not name.starts_with(".passages/"))
-  files
 }
 
 const no_clashes = CommandResult { stdout: "No clashes.\n" }
@@ -838,13 +756,13 @@ fn all_but_the_emptied_say(wording: Str) -> Bool {
 
 test "resolve settles each clash and keeps the other edits, and then an old buffer's"
     with scenarios {
-  scenarios.run(main, autostart: false, () => {
-    before = "{steps(18, "make")}Open the app./"
+  with_empty_folder(() => {
+    before = "{build_steps(18, "make")}Open the app./"
     for path in ["a.md", "b.md", "c.py", "d.md", "e.md"] { save(path, before) }
     expect run_command("sync") == CommandResult {}
 
-    save("a.md", "{steps(20, "make")}Open the app./Sign in./")
-    save("b.md", "{steps(22, "make test")}Open the app./Run the smoke tests./")
+    save("a.md", "{build_steps(20, "make")}Open the app./Sign in./")
+    save("b.md", "{build_steps(22, "make test")}Open the app./Run the smoke tests./")
     save("c.py", before.replace("18", "20").replace("repo", "repo with git"))
     save("e.md", "")
     saved = document_contents()
@@ -873,7 +791,7 @@ test "resolve settles each clash and keeps the other edits, and then an old buff
 // The one line has been reworded by a file that's named `agreed`, one with a comma in its name, and
 // two of the three copies in another.
 fn with_awkward_names(scene: fn()) {
-  scenarios.run(main, autostart: false, () => {
+  with_empty_folder(() => {
     for (path, lines) in [("agreed", 1), ("a", 1), ("b", 1), ("a,b", 1), ("b,a", 1), ("two", 2)] {
       write_file(path, "{marked(path, "v 0/")}\n".repeat(lines))
     }
@@ -990,15 +908,6 @@ test "resolve and another command at once act as if one ran after the other" wit
   })
 }
 
-const secret = "sk-live-4242"
-
-fn setup(node: Int, token: Str) -> Text { "Install Node {node}./Set TOKEN to {token}./Run make./" }
-
-fn memory_has(text: Str) -> Bool {
-  disk_contents()
-    .any((name, contents) => name.starts_with(".passages/") and contents.contains(text))
-}
-
 const history_without_secret = """
   Wording 1:
     Install Node 18.
@@ -1021,25 +930,21 @@ const history_without_secret = """
 
   """
 
-fn refusal(message: Str) -> CommandResult {
-  CommandResult { exit_code: 2, stderr: "passages: {message}\n" }
-}
-
 test "forget removes the wordings that had a secret, and rewrites no document" with scenarios {
-  scenarios.run(main, autostart: false, () => {
-    (oldest, newest) = (setup(18, "your token"), setup(20, "the one from the vault"))
+  with_empty_folder(() => {
+    (oldest, newest) = (token_steps(18, "your token"), token_steps(20, "the one from the vault"))
     save("a.md", oldest)
     save("b.md", oldest)
     save("c.py", oldest)
     expect run_command("sync") == CommandResult {}
 
-    save("a.md", setup(18, secret))
+    save("a.md", token_steps(18, secret))
     expect run_command("sync") == CommandResult {
       stdout: "setup: a.md was edited\nsetup: updated b.md\nsetup: updated c.py\n",
     }
 
-    save("a.md", setup(18, "the one from the vault"))
-    save("b.md", setup(20, secret))
+    save("a.md", token_steps(18, "the one from the vault"))
+    save("b.md", token_steps(20, secret))
     updates = "setup: updated a.md\nsetup: updated b.md\nsetup: updated c.py\n"
     expect run_command("sync")
       == CommandResult { stdout: "setup: a.md was edited\nsetup: b.md was edited\n{updates}" }
@@ -1070,25 +975,6 @@ test "forget removes the wordings that had a secret, and rewrites no document" w
     expect run_command("history setup").stdout.contains("Wording 6, which is agreed:")
   })
 }
-
-const leaked = "get node 18/run it with {secret}/"
-const mended = "get node 18/run it with your key/"
-
-// Wording 2 has the secret, and wording 3 is agreed. The history also has a blank wording before
-// them, which has no number.
-fn with_leak(scene: fn()) {
-  with_documents(() => {
-    save("docs/b.md", "")
-    for wording in [first, leaked, mended] {
-      save("a.md", wording)
-      expect run_command("sync").exit_code == 0
-    }
-
-    scene()
-  })
-}
-
-const forgot_the_leak = CommandResult { stdout: "setup: forgot wording 2\n" }
 
 test "a forget that's refused says why, and forgets nothing" with scenarios {
   with_leak(() => {
@@ -1505,21 +1391,7 @@ test "a save that a kill strands in a draft is listed, and never removed" with s
   })
 }
 
-// a.md and b.md are in step, with this wording.
-fn with_two_guides(wording: Str, scene: fn()) {
-  scenarios.run(main, autostart: false, () => {
-    for path in ["a.md", "b.md"] { save(path, wording) }
-    expect run_command("sync") == CommandResult {}
-    scene()
-  })
-}
-
-fn guides_say(in_a: Str, in_b: Str) -> Bool { says("a.md", in_a) and says("b.md", in_b) }
-
-fn code_step(title: Str, commands: Str) -> Text { "{title}://```sh/{commands}/```/" }
-
 const both_edited_listing = stopped_listing(["a.md:2  was edited", "b.md:2  was edited"])
-const old_buffer_listing = stopped_listing(["a.md:2", "b.md:2  was edited"])
 
 test "swapping two steps conflicts with a flag for the command that they share" with scenarios {
   staging = code_step("Staging", "ssh staging/make deploy")
@@ -1549,9 +1421,6 @@ test "a command stays in its step when the one above is deleted and one is added
     expect guides_say("{cleaned}/{deploy}", "{cleaned}/{deploy}")
   })
 }
-
-const migration = "Stop the server./Clear the cache./Run the migration./"
-const migration_as_admin = "Stop the server./Run the migration as admin./Start the server./"
 
 test "a step that's added above a reworded one stays above it" with scenarios {
   with_two_guides(migration, () => {
@@ -1593,11 +1462,9 @@ test "two rewordings of a step clash, and resolve keeps the step that was added 
   })
 }
 
-const without_token = "Install Node 18./Run make./"
-
 // The token's line was taken out in a.md, and then forgotten.
 fn with_forgotten_token(scene: fn()) {
-  with_two_guides(setup(18, secret), () => {
+  with_two_guides(token_steps(18, secret), () => {
     save("a.md", without_token)
     expect run_command("sync").exit_code == 0
     expect run_command("forget setup 1") == CommandResult { stdout: "setup: forgot wording 1\n" }
@@ -1605,24 +1472,10 @@ fn with_forgotten_token(scene: fn()) {
   })
 }
 
-fn listed_as_going_back(path: Str) -> CommandResult {
-  listing = """
-    setup: 2 copies, not in step
-      a.md:2
-      b.md:2
-      To compare them: passages show setup
-      To let the earlier wording spread: passages confirm setup
-      To put the agreed wording back everywhere: passages keep setup
-
-    """
-  remark = "went back to an earlier wording, perhaps from an old editor buffer"
-  CommandResult { exit_code: 1, stdout: listing.replace("{path}:2", "{path}:2  {remark}") }
-}
-
 test "an old buffer that would spread a forgotten line, or a rewording of it, waits"
     with scenarios {
   with_forgotten_token(() => {
-    (edited, reworded) = (setup(20, secret), setup(18, "{secret} first"))
+    (edited, reworded) = (token_steps(20, secret), token_steps(18, "{secret} first"))
     save("a.md", edited)
     for _ in 0..2 { expect run_command("sync") == listed_as_going_back("a.md") }
     expect guides_say(edited, without_token) and not memory_has(secret)
@@ -1663,10 +1516,6 @@ test "a reloaded guide's edit spreads just as it was saved, though it fits an ea
     expect guides_say(saved, saved)
   })
 }
-
-const lint_step = code_step("Lint", "make lint")
-const test_step = code_step("Test", "make test")
-const lint_and_test = "{lint_step}/{test_step}"
 
 fn indented(wording: Str) -> Text {
   wording.replace("/", "\n").lines().map(line => "  {line}\n").join("")
@@ -1725,7 +1574,7 @@ test "a line that's added beside a kept one stays, though the two above it are d
 }
 
 test "a copy that began as empty markers can be shortened" with scenarios {
-  scenarios.run(main, autostart: false, () => {
+  with_empty_folder(() => {
     shortened = "Install Node./Clone the repo./"
     save("a.md", "{shortened}Run make./Sign in./Tell the team./")
     save("b.md", "")
@@ -1738,7 +1587,7 @@ test "a copy that began as empty markers can be shortened" with scenarios {
 }
 
 test "typing into a buffer that still has the empty markers stops the passage" with scenarios {
-  scenarios.run(main, autostart: false, () => {
+  with_empty_folder(() => {
     save("a.md", without_token)
     save("b.md", "")
     expect run_command("sync").exit_code == 0
@@ -1812,7 +1661,7 @@ fn run_without_writing(command: Str) -> CommandResult {
 
 test "a passage is chosen, edited, broken, mended and taken back, and ignored copies stay out of it"
     with scenarios {
-  scenarios.run(main, autostart: false, () => {
+  with_empty_folder(() => {
     (node_20, signed_in) = ("Install Node 20./Run make./", "Install Node 20./Run make./Sign in./")
     copies = ["a.md", "b.py", "c.md"]
     ignored = [("a.md.orig", "An old backup./"), ("drafts/d.md", "A draft./")]

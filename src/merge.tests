@@ -1,5 +1,5 @@
 // In these tests, a slash ends each line.
-import ./tests/wordings { Letter, arrangements, as_text, as_wording, wording_of }
+import ./tests/helpers/wordings { Letter, arrangements, as_text, as_wording, wording_of }
 
 fn combined(base: Str, ours: Str, theirs: Str) -> Text? {
   (b, o, t) = (as_wording(base), as_wording(ours), as_wording(theirs))

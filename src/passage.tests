@@ -1,50 +1,13 @@
-// A passage and its copies, with no files. In these tests, a slash ends each line.
-import ./tests/wordings { Touch, as_text, as_wording, touched, touched_line }
-
-type Desk {
-  passage: Passage = Passage {},
-  copies: List<Sighting> = [],
-  left_alone: Set<Text> = Set(),
+// In a wording, a slash ends each line.
+import ./tests/helpers/desk { Desk, desk_after, desk_in_conflict, desk_with_old_buffer }
+import ./tests/helpers/generated {
+  Author, Length, Spot, Step, StepEdit, StepId, Steps, Touches, Writer, code_steps, refills_a_gap,
+  written_by,
 }
-
-fn Desk.new(texts: [Str]) -> Desk {
-  var desk = Desk {}
-  for text in texts { desk.add(text) }
-  desk.sync()
-  desk
+import ./tests/helpers/wordings {
+  Touch, as_text, as_wording, lines_apart, long_steps, touched, touched_line, with_token,
 }
-
-fn Desk.add(edit self, text: Str) {
-  @copies.push(Sighting { path: "file{@copies.size}", line_number: 1, wording: as_wording(text) })
-}
-
-fn Desk.write(edit self, at: Size, text: Str) { @copies[at].wording = as_wording(text) }
-
-// Hides the last copy from the rounds, without its being gone.
-fn Desk.leave_last_alone(edit self) {
-  if @copies.pop() is some(seen) { @left_alone.add(seen.path) }
-}
-
-fn Desk.sync(edit self) {
-  @passage.recall(@copies)
-  @passage.take_roll(@copies, unchecked: @left_alone)
-  @passage.reconcile(@copies, are_all_seen: true)
-  for at in @passage.due_for_update(@copies) {
-    @copies[at].wording = @passage.agreed else panic("a copy is due with nothing agreed")
-  }
-
-  @passage.reconcile(@copies, are_all_seen: true)
-}
-
-fn Desk.save(edit self, at: Size, text: Str) {
-  @write(at, text)
-  @sync()
-}
-
-fn Desk.texts(self) -> List<Text> { @copies.map(seen => as_text(seen.wording)) }
-
-fn Desk.all_say(self, text: Str) -> Bool { @texts().all(said => said == text) }
-fn Desk.standings(self) -> List<Standing> { @passage.standings(@copies) }
+import ./wording { token_distance }
 
 test "an edit spreads from any copy" {
   var desk = Desk(["a/b/", "a/b/", "a/b/"])
@@ -275,13 +238,6 @@ test "undoing most of a change isn't confirmed by moving that copy within its fi
   expect desk.texts() == [agreed, agreed, "a/short/"]
 }
 
-// The second file's editor was opened before the first file's edit spread.
-fn desk_with_old_buffer() -> Desk {
-  var desk = Desk(["get node 18/run it/done/", "get node 18/run it/done/", ""])
-  desk.save(0, "get node 20/run it/done/")
-  desk
-}
-
 test "going back to an earlier wording doesn't spread, and doesn't hold up the others" {
   var desk = desk_with_old_buffer()
   at = each(0, 1)
@@ -303,14 +259,6 @@ test "an old buffer's own edit spreads, and doesn't undo what it missed" {
   desk.save(0, "get node 20/run it twice/enjoy/")
   desk.save(1, "get node 18/run it three times/done/")
   expect desk.all_say("get node 20/run it three times/enjoy/")
-}
-
-// Spreads `edits` from the first of two copies, and then saves the second.
-fn desk_after(before: Str, edits: [Str], saved: Str) -> Desk {
-  var desk = Desk([before, before])
-  for text in edits { desk.save(0, text) }
-  desk.save(1, saved)
-  desk
 }
 
 test "of the wordings that an old buffer fits, the one with the fewest edited lines is its base" {
@@ -465,13 +413,6 @@ test "typing in a buffer that still has the empty markers doesn't replace the pa
   expect desk.texts() == ["get node/run it/", "mine/"]
 }
 
-fn desk_in_conflict() -> Desk {
-  var desk = Desk(["a/", "a/", "a/"])
-  desk.write(1, "X/")
-  desk.save(2, "Y/")
-  desk
-}
-
 test "a copy that goes back while its passage is stopped goes on waiting if it's edited further" {
   var desk = desk_with_old_buffer()
   desk.write(1, "get node 20/run it/enjoy/")
@@ -534,11 +475,6 @@ fn desk_with_return() -> Desk {
   desk.save(0, "get node 20/run it/done/")
   desk.save(2, "get node 20/run it twice/done now/")
   desk
-}
-
-fn Desk.confirm(edit self) {
-  @passage.confirm(@copies)
-  @sync()
 }
 
 test "a waiting copy counts from its first return, even if it's changed again" {
@@ -628,7 +564,6 @@ test "a copy that has only fallen behind doesn't confirm another's return to its
   expect desk.passage.agreed == as_wording("b/") and desk.texts() == ["a/", "b/"]
 }
 
-type Writer = Int where 0 <= it < 3
 type Action = edit_and_save(Writer) | reload(Writer) | sync
 
 // Three writers each have one file open, and only ever edit a line of their own. They reload when
@@ -656,50 +591,6 @@ test "however old their buffers are, every writer's last edit ends up in every c
   expect desk.all_say("{latest.join("/")}/")
 }
 
-type Change = keep | reword | shorten | delete | add_before
-type Author = first | second | last
-type Length = Int where 0 <= it < 4
-
-// A line of a passage, and what one of three authors does to it.
-data Step { length: Length, change: Change, author: Author }
-type Steps = List<Step> where it.size <= 8
-
-// The passage with the changes of `authors` made. Its lines differ, but share most of their words.
-fn written_by(steps: [Step], authors: [Author]) -> Text {
-  var text = ""
-  for at, step in steps {
-    tail = " and so on".repeat(step.length)
-    text += match if authors.has(step.author) { step.change } else { Change.keep } {
-      :keep => "install tool {at}{tail}/"
-      :reword => "install tool {at}{tail} now/"
-      :shorten => "install {at}/"
-      :delete => ""
-      :add_before => "install new{at}{tail}/install tool {at}{tail}/"
-    }
-  }
-
-  text + "done/"
-}
-
-// Whether the others only deleted lines that the last author had seen go, and she wrote a line in
-// the place of one. That can't be told from rewording it in an old buffer, which is a conflict.
-fn refills_a_gap(steps: [Step], had_seen: [Author]) -> Bool {
-  others = steps.filter(step => step.author is not :last and step.change is not :keep)
-  if others.any(step => step.change is not :delete or not had_seen.has(step.author)) {
-    return false
-  }
-
-  var has_gap = false, has_new_line = false
-  for step in steps {
-    if step.change is :delete and step.author is not :last { has_gap = true }
-    if step.change is :reword | :shorten | :add_before { has_new_line = true }
-    if has_gap and has_new_line { return true }
-    if step.change is :keep | :add_before { (has_gap, has_new_line) = (false, false) }
-  }
-
-  false
-}
-
 test "an old buffer's edits never undo the edits to other lines, however alike the lines are" (
   steps: Steps,
 ) {
@@ -716,8 +607,6 @@ test "an old buffer's edits never undo the edits to other lines, however alike t
   if refills_a_gap(steps, had_seen) and desk.passage.is_stopped { return }
   expect desk.all_say(written_by(steps, Author.all))
 }
-
-type Touches = List<(Touch, Touch, Touch)> where it.size <= 6
 
 // The proofs start from how the diff lines edits up. This knows which lines were really edited.
 test "three edits at once stop the passage exactly when two touch one line differently" (
@@ -736,11 +625,6 @@ test "three edits at once stop the passage exactly when two touch one line diffe
   } else {
     expect desk.all_say(touched(changes.map(made => made.first() else Touch.keep)))
   }
-}
-
-fn Desk.resolve(edit self, answers: [Str]) {
-  @passage.resolve(@copies, answers.map(text => as_wording(text)))
-  @sync()
 }
 
 test "resolving leaves out a waiting copy, whenever it began to wait, and leaves it waiting" {
@@ -821,14 +705,6 @@ test "resolving puts the answer at each line that was touched differently, and k
   expect desk.all_say("{expected}done/")
 }
 
-// Makes the passage as it would be read from the disk after these wordings were forgotten.
-fn Desk.forget(edit self, numbers: [Int]) {
-  @passage.forget(numbers)
-  @passage.conceal()
-}
-
-const leaked = "get node 18/set the token to sk-live-4242 and then restart the server/"
-
 test "an edit of what took a forgotten line's place waits, unless it can't be an old buffer's" {
   (after, saved, may_be_old) = each(
     ("get node 18/use the key from the vault/", "get node 18/use the key from the safe/", true),
@@ -842,7 +718,7 @@ test "an edit of what took a forgotten line's place waits, unless it can't be an
     ),
     ("get node 18/step a 1/step b 1/step c 1/", "get node 18/step a 2/step b 2/step c 2/", true),
   )
-  var desk = Desk([leaked, leaked])
+  var desk = Desk([with_token, with_token])
   desk.save(0, after)
   desk.forget([1])
 
@@ -858,11 +734,11 @@ test "an edit of what took a forgotten line's place waits, unless it can't be an
 }
 
 test "an old buffer that edits a forgotten line doesn't undo a change to another" {
-  var desk = Desk([leaked, leaked])
+  var desk = Desk([with_token, with_token])
   agreed = "get node 20/set the token to yours and then restart the server/"
   desk.save(0, agreed)
   desk.forget([1])
-  saved = each(leaked.replace("4242", "4343"), "get node 18/")
+  saved = each(with_token.replace("4242", "4343"), "get node 18/")
   desk.save(1, saved)
   expect desk.passage.is_stopped and desk.texts() == [agreed, saved]
 }
@@ -903,14 +779,14 @@ test "an old buffer's edits are combined as before, whichever earlier wording is
 }
 
 test "a waiting copy goes on waiting if its forgotten line is edited, and not if it's put right" {
-  var desk = Desk([leaked, leaked])
+  var desk = Desk([with_token, with_token])
   agreed = "get node {each(18, 20)}/set the token to yours and then restart the server/"
   desk.save(0, agreed)
   at = each(0, 1)
-  desk.save(at, leaked)
+  desk.save(at, with_token)
   desk.forget([1])
   if each(true, false) {
-    desk.save(at, leaked.replace("server", "app"))
+    desk.save(at, with_token.replace("server", "app"))
     expect desk.standings()[at] is :returned and desk.texts()[1 - at] == agreed
   } else {
     desk.save(at, "{agreed}sign in/")
@@ -930,9 +806,9 @@ test "a waiting copy that loses its forgotten line goes on waiting if it's neare
 test "a return that conflicts with an edit of a forgotten line isn't confirmed" {
   earlier = each("get node 18/", "get node 18/set the token/")
   var desk = Desk([earlier, earlier, earlier])
-  desk.save(0, leaked)
+  desk.save(0, with_token)
   desk.save(1, earlier)
-  desk.save(0, leaked.replace("sk-live-4242", "yours"))
+  desk.save(0, with_token.replace("sk-live-4242", "yours"))
   desk.forget([2])
   expect desk.passage.confirm(desk.copies) fails :overtaken
 }
@@ -950,27 +826,7 @@ fn desk_after_both(before: Str, ours: Str, theirs: Str, timing: Timing) -> Desk 
   desk
 }
 
-fn lines_apart(a: Str, b: Str) -> Int { wording.line_distance(as_wording(a), as_wording(b)) }
-fn tokens_apart(a: Str, b: Str) -> Int { wording.token_distance(as_wording(a), as_wording(b)) }
-
-type StepId = Int where 0 <= it < 6
-type StepEdit = add_line | add_flag | delete_cd
-
-// The steps have all but two of their lines in common. Step `edited` has `change` made to it.
-fn code_steps(ids: [StepId], edited: StepId, change: StepEdit?) -> Text {
-  steps = ids.map(id => {
-    commands: Text = match if id == edited { change } else { none } {
-      none => "cd app/build{id}/make deploy"
-      some(:add_line) => "cd app/build{id}/clean/make deploy"
-      some(:add_flag) => "cd app/build{id}/make deploy RESET=1"
-      some(:delete_cd) => "build{id}/make deploy"
-    }
-
-    "Step{id}://```sh/{commands}/```/"
-  })
-
-  steps.join("/")
-}
+fn tokens_apart(a: Str, b: Str) -> Int { token_distance(as_wording(a), as_wording(b)) }
 
 test "an edit stays in its step however the steps are rearranged, or conflicts if they're reordered" (
   drawn: List<StepId>,
@@ -1117,7 +973,6 @@ test "a forgotten line in a conflicting edit is a clash, even if another edit en
   expect desk.all_say("a 1/{answer}b 3/")
 }
 
-type Spot = Int where 0 <= it < 8
 type Keystroke = type_line(Spot, Spot) | delete_line(Spot) | move_line(Spot, Spot)
 type Saves = List<(Writer, Keystroke, Keystroke?)> where it.size <= 6
 
@@ -1321,8 +1176,6 @@ test "a save that's nearer to an earlier wording spreads exactly when it undoes 
     expect desk.all_say(saved)
   }
 }
-
-const long_steps = "get the code from the repo and open it/then build it with the usual flags/"
 
 // Each save moves a new line to the top, which by itself would spread.
 test "a save with every newer line still waits if it has a line that has gone since" {
