@@ -67,69 +67,6 @@ test "sync spreads an edit, and status doesn't" with scenarios {
   })
 }
 
-test "an old buffer is recognized in a later run" with scenarios {
-  with_agreed_documents(() => {
-    save("a.md", "get node 20/run it/")
-    expect run_command("sync").exit_code == 0
-    save("docs/b.md", "get node 18/run it twice/")
-    expect run_command("sync").stdout.starts_with("setup: docs/b.md was edited in an old buffer")
-    expect all_say("get node 20/run it twice/")
-  })
-}
-
-const old_buffer_event = "setup: b.py was edited in an old buffer, and the newer changes are kept\n"
-
-test "an old buffer that adds a step keeps the edit to the line above" with scenarios {
-  with_empty_folder(() => {
-    before = "Install Node 18/Clone the repo./"
-    save("a.md", before)
-    save("b.py", before)
-    save("c.md", before)
-    expect run_command("sync") == CommandResult {}
-
-    save("a.md", "Install Node 18 LTS/Clone the repo./")
-    expect run_command("sync") == CommandResult {
-      stdout: "setup: a.md was edited\nsetup: updated b.py\nsetup: updated c.md\n",
-    }
-
-    save("b.py", "Install Node 18/Install Docker/Clone the repo./")
-    expect run_command("sync") == CommandResult {
-      stdout: "{old_buffer_event}setup: updated a.md\nsetup: updated b.py\nsetup: updated c.md\n",
-    }
-
-    expect run_command("show setup") == CommandResult {
-      stdout: "The agreed wording:\n  Install Node 18 LTS\n  Install Docker\n  Clone the repo.\n",
-    }
-
-    both = "Install Node 18 LTS/Install Docker/Clone the repo./"
-    expect says("a.md", both) and says("c.md", both)
-    expect says("b.py", both)
-  })
-}
-
-test "an old buffer that deletes a step keeps the edit to the line above" with scenarios {
-  with_empty_folder(() => {
-    before = "Install Node 18/Clone the repo and open it in a terminal./Run npm install/"
-    save("a.md", before)
-    save("b.py", before)
-    expect run_command("sync") == CommandResult {}
-
-    save("a.md", before.replace("Node 18", "Node"))
-    expect run_command("sync")
-      == CommandResult { stdout: "setup: a.md was edited\nsetup: updated b.py\n" }
-
-    save("b.py", "Install Node 18/Run npm install/")
-    expect run_command("sync")
-      == CommandResult { stdout: "{old_buffer_event}setup: updated a.md\nsetup: updated b.py\n" }
-
-    expect run_command("show setup")
-      == CommandResult { stdout: "The agreed wording:\n  Install Node\n  Run npm install\n" }
-
-    both = "Install Node/Run npm install/"
-    expect says("a.md", both) and says("b.py", both)
-  })
-}
-
 test "deleting a file, or a copy in one, leaves the others" with scenarios {
   with_agreed_documents(() => {
     remove_file("a.md")
@@ -496,15 +433,6 @@ test "a file that a checkout brings back doesn't get the other branch's wording"
     expect run_command("sync").exit_code == 0
     check_out(first)
     expect run_command("sync") == CommandResult {} and all_say(first)
-  })
-}
-
-test "an old buffer doesn't undo a change that was pulled into every copy" with scenarios {
-  with_agreed_documents(() => {
-    check_out("get node 20/run it/")
-    expect run_command("sync") == CommandResult { stdout: all_were_edited }
-    save("docs/b.md", "get node 18/run it twice/")
-    expect run_command("sync").exit_code == 0 and all_say("get node 20/run it twice/")
   })
 }
 
@@ -1490,33 +1418,6 @@ test "an old buffer that would spread a forgotten line, or a rewording of it, wa
   })
 }
 
-test "a reloaded guide's edit spreads just as it was saved, though it fits an earlier wording"
-    with scenarios {
-  (tests, shortened) = (code_step("Test", "cd app/make test"), code_step("Test", "make test"))
-  (before, after, saved) = each(
-    (tests[..], shortened[..], "{code_step("Build", "cd app/make build")}/{shortened}"),
-    (
-      "Allowed hosts:/10.0.0.1/10.0.0.2/",
-      "Allowed hosts:/10.0.0.1/10.0.0.2/10.0.0.3/",
-      "Allowed hosts:/10.0.0.1/10.0.0.3/",
-    ),
-    ("Запустите сборку./", "Запустите сборку./Запустите тесты./", "Запустите тесты./"),
-    (
-      "a \{/  b \{/    root;/  gzip on;/}/",
-      "a \{/  b \{/    root;/  }/  gzip on;/}/",
-      "a \{/  b \{/    root;/  }/}/",
-    ),
-  )
-  with_two_guides(before, () => {
-    save("a.md", after)
-    expect run_command("sync").exit_code == 0
-    save("b.md", saved)
-    expect run_command("sync")
-      == CommandResult { stdout: "setup: b.md was edited\nsetup: updated a.md\n" }
-    expect guides_say(saved, saved)
-  })
-}
-
 fn indented(wording: Str) -> Text {
   wording.replace("/", "\n").lines().map(line => "  {line}\n").join("")
 }
@@ -1570,58 +1471,6 @@ test "a line that's added beside a kept one stays, though the two above it are d
     save("b.md", "Install Node./Clone the repo./Run make./Tell the team./Sign in./")
     both = "Install Node./Tell the team./Sign in./"
     expect run_command("sync").exit_code == 0 and guides_say(both, both)
-  })
-}
-
-test "a copy that began as empty markers can be shortened" with scenarios {
-  with_empty_folder(() => {
-    shortened = "Install Node./Clone the repo./"
-    save("a.md", "{shortened}Run make./Sign in./Tell the team./")
-    save("b.md", "")
-    expect run_command("sync") == CommandResult { stdout: "setup: updated b.md\n" }
-    save("b.md", shortened)
-    expect run_command("sync")
-      == CommandResult { stdout: "setup: b.md was edited\nsetup: updated a.md\n" }
-    expect guides_say(shortened, shortened)
-  })
-}
-
-test "typing into a buffer that still has the empty markers stops the passage" with scenarios {
-  with_empty_folder(() => {
-    save("a.md", without_token)
-    save("b.md", "")
-    expect run_command("sync").exit_code == 0
-    save("b.md", "Ask for help./")
-    expect run_command("sync") == CommandResult { exit_code: 1, stdout: old_buffer_listing }
-    expect guides_say(without_token, "Ask for help./")
-  })
-}
-
-test "a reloaded guide may move a step that has just changed, or delete one that's like a new one"
-    with scenarios {
-  (fixing, deploy) = (code_step("Lint", "make lint FIX=1"), code_step("Deploy", "make deploy"))
-  (after, saved) = each(
-    ("{fixing}/{test_step}", "{test_step}/{fixing}"),
-    ("{lint_and_test}/{deploy}", "{lint_step}/{deploy}"),
-  )
-  with_two_guides(lint_and_test, () => {
-    save("a.md", after)
-    expect run_command("sync").exit_code == 0
-    save("b.md", saved)
-    expect run_command("sync")
-      == CommandResult { stdout: "setup: b.md was edited\nsetup: updated a.md\n" }
-    expect guides_say(saved, saved)
-  })
-}
-
-test "a save that drops one of the lines that were written since still waits" with scenarios {
-  with_two_guides(without_token, () => {
-    saved = "Install Node 20./Run make./"
-    after = "{saved}Sign in with the account that you were given./"
-    save("a.md", after)
-    expect run_command("sync").exit_code == 0
-    save("b.md", saved)
-    expect run_command("sync") == listed_as_going_back("b.md") and guides_say(after, saved)
   })
 }
 

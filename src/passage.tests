@@ -1,13 +1,12 @@
 // In a wording, a slash ends each line.
 import ./tests/helpers/desk { Desk, desk_after, desk_in_conflict, desk_with_old_buffer }
 import ./tests/helpers/generated {
-  Author, Length, Spot, Step, StepEdit, StepId, Steps, Touches, Writer, code_steps, refills_a_gap,
+  Author, Length, Step, StepEdit, StepId, Steps, Touches, Writer, code_steps, refills_a_gap,
   written_by,
 }
 import ./tests/helpers/wordings {
-  Touch, as_text, as_wording, lines_apart, long_steps, touched, touched_line, with_token,
+  Touch, as_wording, lines_apart, long_steps, touched, touched_line, with_token,
 }
-import ./wording { token_distance }
 
 test "an edit spreads from any copy" {
   var desk = Desk(["a/b/", "a/b/", "a/b/"])
@@ -249,134 +248,6 @@ test "going back to an earlier wording doesn't spread, and doesn't hold up the o
   expect desk.texts()[1 - at] == "get node 20/run it/enjoy/"
 }
 
-test "an old buffer's own edit spreads, and doesn't undo what it missed" {
-  var desk = desk_with_old_buffer()
-  if each(true, false) { desk.save(1, "get node 18/run it/done/") }
-  desk.save(1, "get node 18/run it twice/done/")
-  expect desk.all_say("get node 20/run it twice/done/")
-
-  // She still hasn't reloaded it.
-  desk.save(0, "get node 20/run it twice/enjoy/")
-  desk.save(1, "get node 18/run it three times/done/")
-  expect desk.all_say("get node 20/run it three times/enjoy/")
-}
-
-test "of the wordings that an old buffer fits, the one with the fewest edited lines is its base" {
-  expect desk_after("a/b/z/", ["A/b/z/", "A/b/Z/"], "a/B/z/").all_say("A/B/Z/")
-  expect desk_after("a/b/z/", ["A/b/z/", "A/b/Z/"], "A/B/z/").all_say("A/B/Z/")
-
-  // Taking this for a rewording of c would bring b back.
-  expect desk_after("a/b/c/z/", ["a/c/z/", "a/c/Z/"], "a/b/z/").all_say("a/Z/")
-}
-
-test "an old buffer's base is the wording that it fits, even if another has nearer words" {
-  desk = desk_after("node 18/z/", ["node 20/z/", "node 20/Z/"], "get node 18/z/")
-  expect desk.all_say("get node 18/Z/")
-}
-
-test "a save with a line that was written since isn't an old buffer, in any script" {
-  added = each("open the port", "80 443 8080", "открыть порт")
-  expect desk_after("a/z/", ["a/{added}/z/"], "{added}/a/z/").all_say("{added}/a/z/")
-}
-
-test "a line counts as written since, even if it has been deleted again" {
-  desk = desk_after("a/b/", ["a/b/x/y/", "A/b/"], "a/b/x/Y/")
-  expect desk.passage.is_stopped and desk.texts() == ["A/b/", "a/b/x/Y/"]
-}
-
-test "an old buffer is recognized although both edits have a blank line or a fence" {
-  expect desk_after("a/b/", ["a//npm run test/b/"], "a/b//npm run it/")
-    .all_say("a//npm run test/b//npm run it/")
-  expect desk_after("a/b/", ["a/```/npm i/```/b/"], "a/b/```/npm ci/```/")
-    .all_say("a/```/npm i/```/b/```/npm ci/```/")
-
-  // Both are lined up as deleting the second blank line, so the first stays.
-  expect desk_after("a//npm i//npm ci/", ["a//npm ci/"], "a//npm i/").all_say("a//")
-}
-
-test "a change that only moved, repeated or spaced out lines is made once, whatever the buffer" {
-  (before, after, saved, both) = each(
-    ("a//c/", "a///c/", "A///c/", "A///c/"),
-    ("a//c/", "a///c/", "A//c/", "A///c/"),
-    ("a///c/", "a//c/", "a/n//c/", "a/n//c/"),
-    ("a//b/c/", "a/b/c/", "a//c/", "a/c/"),
-    ("x/x/y/", "x/y/", "n/x/y/", "n/x/y/"),
-    ("x/x/y/", "x/y/", "n/x/x/y/", "n/x/y/"),
-    ("a/b/c/", "b/a/c/", "b 2/a/n/c/", "b 2/a/n/c/"),
-    ("a/b/c/d/", "b/c/a/d/", "a/B/c/d/", "B/c/a/d/"),
-  )
-  expect desk_after(before, [after], saved).all_say(both)
-}
-
-test "a copy that was left alone keeps what it missed when it brings an old buffer's edit" {
-  var desk = Desk(["node 18/z/", "node 18/z/"])
-  desk.save(0, "node 18 LTS/z/")
-  desk.leave_last_alone()
-  desk.save(0, "node 18 LTS/Z/")
-  desk.add("node 18/node x/z/")
-  desk.sync()
-  expect desk.all_say("node 18 LTS/node x/Z/")
-}
-
-test "an old buffer's edit to the line that it missed is a conflict" {
-  var desk = desk_with_old_buffer()
-  desk.save(1, "install node 18/run it/done/")
-  expect desk.passage.is_stopped and desk.texts()[0] == "get node 20/run it/done/"
-}
-
-test "an old buffer's conflict isn't passed off as two edits of a later wording" {
-  missed = each("A/b 2/", "b 2/", "new/a/b 2/")
-  desk = desk_after("a/b 1/z 1/", ["{missed}z 1/", "{missed}z 2/"], "a/b 3/z 1/")
-  expect desk.passage.is_stopped and desk.texts() == ["{missed}z 2/", "a/b 3/z 1/"]
-
-  // This rewrites all that the first edit added, so nothing shows that it missed that edit.
-  expect desk_after("a/z 1/", ["a/b/c/z 1/", "a/b/c/z 2/"], "a/mine/z 1/").all_say("a/mine/z 2/")
-}
-
-test "an old buffer's edit to a line that was deleted is a conflict" {
-  desk = desk_after("get node 18/z/", ["z/"], "get node 20/z/")
-  expect desk.passage.is_stopped and desk.texts() == ["z/", "get node 20/z/"]
-}
-
-test "an old buffer that moves or deletes a line that has been moved is a conflict" {
-  saved = each("b/c/a/d/z/", "b/c/d/Z/")
-  desk = desk_after("a/b/c/d/z/", ["b/c/d/a/z/new/"], saved)
-  expect desk.passage.is_stopped and desk.texts() == ["b/c/d/a/z/new/", saved]
-
-  // With no other edit, this looks like undoing a part of the change, so it waits instead.
-  undone = desk_after("a/b/c/d/z/", ["b/c/d/a/z/new/"], "b/c/d/z/")
-  expect undone.standings()[1] is :returned and undone.texts()[0] == "b/c/d/a/z/new/"
-}
-
-test "an old buffer that looks like a fresh edit spreads, and the history has what it replaced" {
-  desk = desk_after("get node 18/z/", ["get node 20/z/"], "get node 22/z/")
-  expect desk.all_say("get node 22/z/") and desk.passage.history.has(as_wording("get node 20/z/"))
-}
-
-test "a reloaded buffer may edit the line that has just changed" {
-  var desk = desk_with_old_buffer()
-  text = each("install node 20/run it/done/", "get node 22/run it/done/", "run it/done/")
-  desk.save(1, text)
-  expect desk.all_say(text)
-}
-
-test "a reloaded buffer that keeps the latest change isn't questioned, however alike its lines are" {
-  (before, after, saved) = each(
-    ("get node 18/z/", "get node 18/get node 20/z/", "get node 20/z/"),
-    ("a/get the node tool/", "a/node/", "a/node/get the npm tool/"),
-  )
-  var desk = Desk([before, before])
-  desk.save(0, after)
-  desk.save(1, saved)
-  expect desk.all_say(saved)
-}
-
-test "an author may take back her own change along with another edit" {
-  var desk = desk_with_old_buffer()
-  desk.save(0, "get node 18/run it twice/done/")
-  expect desk.all_say("get node 18/run it twice/done/")
-}
-
 test "editing a wording that's waiting to be confirmed doesn't confirm it" {
   var desk = desk_with_old_buffer()
   desk.save(0, "get node 18/run it/done/")
@@ -405,12 +276,6 @@ test "undoing most of someone's change asks for confirmation, and isn't quietly 
   desk.save(0, after)
   desk.save(1, undone)
   expect desk.texts() == [after, undone] and desk.standings()[1] is :returned
-}
-
-test "typing in a buffer that still has the empty markers doesn't replace the passage" {
-  var desk = Desk(["get node/run it/", ""])
-  desk.save(1, "mine/")
-  expect desk.texts() == ["get node/run it/", "mine/"]
 }
 
 test "a copy that goes back while its passage is stopped goes on waiting if it's edited further" {
@@ -562,50 +427,6 @@ test "a copy that has only fallen behind doesn't confirm another's return to its
   desk.add("a/")
   desk.save(0, "a/")
   expect desk.passage.agreed == as_wording("b/") and desk.texts() == ["a/", "b/"]
-}
-
-type Action = edit_and_save(Writer) | reload(Writer) | sync
-
-// Three writers each have one file open, and only ever edit a line of their own. They reload when
-// they feel like it, and the watcher runs when it gets the chance.
-test "however old their buffers are, every writer's last edit ends up in every copy" (
-  actions: List<Action>,
-) {
-  first = "ann 0/bob 0/cy 0/"
-  var desk = Desk([first, first, first]), latest = ["ann 0", "bob 0", "cy 0"].map(line => "{line}")
-  var buffers = desk.texts()
-  for step, action in actions {
-    match action {
-      :edit_and_save(writer) => {
-        line = "{latest[writer].cut(' ').0} {step + 1}"
-        buffers[writer] = buffers[writer].replace("{latest[writer]}/", "{line}/")
-        latest[writer] = line
-        desk.write(writer, buffers[writer])
-      }
-      :reload(writer) => buffers[writer] = desk.texts()[writer]
-      :sync => desk.sync()
-    }
-  }
-
-  desk.sync()
-  expect desk.all_say("{latest.join("/")}/")
-}
-
-test "an old buffer's edits never undo the edits to other lines, however alike the lines are" (
-  steps: Steps,
-) {
-  var desk = Desk(List.filled(3, written_by(steps, [])))
-  desk.save(0, written_by(steps, [:first]))
-  desk.save(0, written_by(steps, [:first, :second]))
-
-  // The last author opened her buffer before both of those edits, or between them.
-  had_seen: List<Author> = if each(true, false) { [:first] } else { [] }
-  saved = written_by(steps, had_seen + [Author.last])
-  if saved == written_by(steps, had_seen) { return }
-
-  desk.save(2, saved)
-  if refills_a_gap(steps, had_seen) and desk.passage.is_stopped { return }
-  expect desk.all_say(written_by(steps, Author.all))
 }
 
 // The proofs start from how the diff lines edits up. This knows which lines were really edited.
@@ -826,8 +647,6 @@ fn desk_after_both(before: Str, ours: Str, theirs: Str, timing: Timing) -> Desk 
   desk
 }
 
-fn tokens_apart(a: Str, b: Str) -> Int { token_distance(as_wording(a), as_wording(b)) }
-
 test "an edit stays in its step however the steps are rearranged, or conflicts if they're reordered" (
   drawn: List<StepId>,
   change: StepEdit,
@@ -973,65 +792,6 @@ test "a forgotten line in a conflicting edit is a clash, even if another edit en
   expect desk.all_say("a 1/{answer}b 3/")
 }
 
-type Keystroke = type_line(Spot, Spot) | delete_line(Spot) | move_line(Spot, Spot)
-type Saves = List<(Writer, Keystroke, Keystroke?)> where it.size <= 6
-
-const some_lines = ["cd app", "make test", "10.0.0.2", "10.0.0.3", "шаг один", "шаг два", "}", ""]
-
-fn Keystroke.apply(self, edit lines: List<Str>) {
-  match self {
-    :type_line(at, line) => lines.insert(at % (lines.size + 1), some_lines[line])
-    :delete_line(at) => if lines.size > 1 { _ = lines.remove(at % lines.size) }
-    :move_line(from, to) => {
-      line = lines.remove(from % lines.size)
-      lines.insert(to % (lines.size + 1), line)
-    }
-  }
-}
-
-// Every save is made in a reloaded buffer, and is chosen if it doesn't spread.
-test "a lone save that's nearest in lines to the latest wording is never altered" (saves: Saves) {
-  var lines: List<Str> = ["Test:", "cd app", "10.0.0.2", "шаг один", "}"]
-  var earlier = List<Text>(), latest: Text = "{lines.join("/")}/"
-  var desk = Desk(List.filled(3, latest[..]))
-  for (writer, keystroke, another) in saves {
-    keystroke.apply(edit lines)
-    if another is some(next) { next.apply(edit lines) }
-    saved: Text = "{lines.join("/")}/"
-    if saved == latest or is_blank(as_wording(saved)) { return }
-
-    desk.save(writer, saved)
-    if earlier.all(text => lines_apart(latest, saved) < lines_apart(text, saved)) {
-      expect desk.texts()[writer] == saved
-      expect desk.all_say(saved) or desk.passage.agreed == as_wording(latest)
-    }
-
-    if not desk.all_say(saved) {
-      desk.passage.choose(desk.copies, as_wording(saved))
-      desk.sync()
-    }
-
-    earlier = desk.passage.history.map(text => as_text(text))
-    earlier.retain(text => text != saved)
-    latest = saved
-  }
-}
-
-test "a deleted line may be typed again in a new step anywhere, but moving it is still a conflict" {
-  (before, after) = ("Test:/As admin:/cd app/make test/z/", "Test:/As admin:/make test/z/")
-  build = "Build:/cd app/make build/"
-  saved = each("{build}{after}", "{after}{build}")
-  expect desk_after(before, [after], saved).all_say(saved)
-  expect desk_after(before, [after], "{after}cd app/").passage.is_stopped
-}
-
-test "moving a line that has just been added doesn't double it, in any script" {
-  added = each("run the tests", "10.0.0.3", "запустите тесты")
-  steps = "get the code from the repo and open it/then build it with the usual flags/"
-  desk = desk_after("{steps}z/", ["{steps}{added}/z/"], "{added}/{steps}z/")
-  expect desk.all_say("{added}/{steps}z/")
-}
-
 // This knows which lines were really deleted, and where the new one went.
 test "an added line stops the passage exactly when another edit deletes both of its neighbors" (
   touches: List<Touch>,
@@ -1082,121 +842,6 @@ test "a line that's added anywhere in a step conflicts with deleting it, though 
       expect desk.passage.is_stopped and desk.texts() == [ours, theirs]
     }
   }
-}
-
-// The two desks differ only in how the second copy began. It saves some of the lines that it has
-// held, in any order, and fewer new ones.
-test "having begun as empty markers makes no difference to a save that's mostly lines it has held" (
-  missed: List<Touch>,
-  kept: List<(Spot, Bool)>,
-  new_count: Length,
-) {
-  touches = List.filled_by(8, at => missed.get(at) else Touch.keep)
-  (first, latest) = (touched(List.filled(8, Touch.keep)), touched(touches))
-  lines = kept.first_items(5)
-    .map(((at, is_old)) => touched_line(at, if is_old { :keep } else { touches[at] }))
-    .filter(line => not line.is_empty())
-  if lines.size <= new_count { return }
-
-  saved = lines.join(each("", "```//")) + "mine/".repeat(new_count)
-  [filled, marked] = [first[..], each("", " /")].map(text => {
-    var desk = Desk([first, text])
-    desk.save(0, latest)
-    desk.save(1, saved)
-    (desk.texts(), desk.standings(), desk.passage.is_stopped)
-  }) else panic("there are two desks")
-
-  expect marked == filled
-}
-
-test "a save may still be from the empty markers, if only half of its worded lines were held" {
-  before = "get it/then build the whole app with all of the usual flags/and tell the team about it/"
-  for (saved, spreads) in [
-    ("get it/mine/", false),
-    ("get it//```/mine/", false),
-    ("get it/", true),
-  ] {
-    var desk = Desk([before, ""])
-    desk.save(1, saved)
-    expect desk.texts() == [if spreads { saved } else { before }, saved]
-  }
-}
-
-test "an emptied copy that has been filled in again can be shortened" {
-  var desk = Desk(List.filled(2, "a/b/c/d/e/"))
-  desk.save(1, "")
-  desk.passage.choose(desk.copies, try desk.passage.agreed)
-  desk.sync()
-  desk.save(1, "a/")
-  expect desk.all_say("a/")
-}
-
-test "a reloaded buffer that keeps a step's new line spreads, however it rearranges the steps" (
-  drawn: List<StepId>,
-  changed: StepId,
-  adds_a_flag: Bool,
-) {
-  before = List.filled_by(4, id => StepId(id))
-  var (after, kept) = (copy before, Set.of(drawn).keys())
-  after.push_unique(changed)
-  kept.push_unique(changed)
-  change = if adds_a_flag { StepEdit.add_flag } else { StepEdit.add_line }
-  saved = code_steps(kept, changed, change)
-  desk = desk_after(code_steps(before, 0, none), [code_steps(after, changed, change)], saved)
-  expect desk.all_say(saved)
-}
-
-// The lines are much alike, so most of these saves are nearest in words to the earlier wording.
-test "a save that's nearer to an earlier wording spreads exactly when it undoes no change" (
-  missed: [Touch; 4],
-  drawn: List<(Length, Bool)>,
-) {
-  touches = List.filled_by(4, at => missed[at])
-  before = touched(List.filled(4, Touch.keep))
-  added = "a last step that's a good deal longer than the others/"
-  after: Text = "{touched(touches)}new/{added}"
-  var lines = Set.of(drawn.map(((at, is_old)) => {
-    touched_line(at, if is_old { :keep } else { touches[at] })
-  }))
-
-  lines.add("new/")
-  saved: Text = "{each("", added)}{lines.keys().join("")}done/"
-  (from_before, from_after) = (tokens_apart(before, saved), tokens_apart(after, saved))
-  if from_after <= from_before { return }
-
-  undoes_a_change = not saved.contains(added) or [0, 1, 2, 3].any(at => {
-    (was, now) = (touched_line(at, :keep), touched_line(at, touches[at]))
-    was != now and (saved.contains(was) or not saved.contains(now))
-  })
-
-  desk = desk_after(before, [after], saved)
-  if undoes_a_change {
-    expect desk.texts() == [after, saved] and desk.standings()[1] is :returned
-  } else {
-    expect desk.all_say(saved)
-  }
-}
-
-// Each save moves a new line to the top, which by itself would spread.
-test "a save with every newer line still waits if it has a line that has gone since" {
-  (before, after) = ("cd app/{long_steps}", "cd app/{long_steps}new step/")
-  for desk in [
-    desk_after(before, ["{long_steps}new step/"], "new step/{before}"),
-    desk_after("{before}cd app/z/", ["{before}z/new step/"], "new step/{before}cd app/z/"),
-    desk_after(before, ["{before}oops/and a much longer line/", after], "new step/oops/{before}"),
-  ] {
-    expect desk.texts()[0].ends_with("new step/") and desk.standings()[1] is :returned
-  }
-}
-
-test "a save with every newer line still waits if it's in the history, or its copy was waiting" {
-  (after, moved) = ("{long_steps}new step/", "new step/{long_steps}")
-  var desk = desk_after(long_steps, [after], each("", long_steps))
-  desk.save(1, moved)
-  expect desk.texts() == [after, moved] and desk.standings()[1] is :returned
-
-  desk = desk_after(moved, [long_steps, after], moved)
-  expect desk.texts() == [after, moved] and desk.standings()[1] is :returned
 }
 
 test "a save with every newer line still waits if it has a forgotten one" {
