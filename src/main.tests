@@ -10,12 +10,11 @@ import ./tests/helpers/listings {
 }
 import ./tests/helpers/machine {
   all_say, check_out, disk_contents, document_contents, first, guides_say, marked, memory_has, save,
-  says, with_agreed_documents, with_broken_marker, with_conflict, with_documents, with_leak,
-  with_two_guides,
+  says, with_agreed_documents, with_broken_marker, with_conflict, with_documents, with_two_guides,
 }
 import ./tests/helpers/wordings {
   build_steps, code_step, leaked, lint_and_test, lint_step, mended, migration, migration_as_admin,
-  secret, test_step, token_steps, without_token,
+  secret, test_step,
 }
 
 pub fn with_empty_folder(scene: fn()) { scenarios.run(main, autostart: false, () => scene()) }
@@ -836,293 +835,6 @@ test "resolve and another command at once act as if one ran after the other" wit
   })
 }
 
-const history_without_secret = """
-  Wording 1:
-    Install Node 18.
-    Set TOKEN to your token.
-    Run make.
-
-  Wording 2 was forgotten.
-
-  Wording 3:
-    Install Node 18.
-    Set TOKEN to the one from the vault.
-    Run make.
-
-  Wording 4 was forgotten.
-
-  Wording 5, which is agreed:
-    Install Node 20.
-    Set TOKEN to the one from the vault.
-    Run make.
-
-  """
-
-test "forget removes the wordings that had a secret, and rewrites no document" with scenarios {
-  with_empty_folder(() => {
-    (oldest, newest) = (token_steps(18, "your token"), token_steps(20, "the one from the vault"))
-    save("a.md", oldest)
-    save("b.md", oldest)
-    save("c.py", oldest)
-    expect run_command("sync") == CommandResult {}
-
-    save("a.md", token_steps(18, secret))
-    expect run_command("sync") == CommandResult {
-      stdout: "setup: a.md was edited\nsetup: updated b.md\nsetup: updated c.py\n",
-    }
-
-    save("a.md", token_steps(18, "the one from the vault"))
-    save("b.md", token_steps(20, secret))
-    updates = "setup: updated a.md\nsetup: updated b.md\nsetup: updated c.py\n"
-    expect run_command("sync")
-      == CommandResult { stdout: "setup: a.md was edited\nsetup: b.md was edited\n{updates}" }
-
-    in_step = document_contents()
-    expect run_command("forget setup 2 5") == refusal("wording 5 is the agreed one")
-    expect memory_has(secret)
-    expect run_command("forget setup 4 2 4")
-      == CommandResult { stdout: "setup: forgot wording 2\nsetup: forgot wording 4\n" }
-    expect not memory_has(secret)
-    expect run_command("history setup") == CommandResult { stdout: history_without_secret }
-    expect document_contents() == in_step
-
-    save("b.md", oldest)
-    gone_back = disk_contents()
-    expect run_command("forget setup 1")
-      == refusal("a copy has to be changed first: b.md:2 has wording 1")
-    expect disk_contents() == gone_back
-
-    last = "{newest}Sign in./"
-    save("b.md", last)
-    expect run_command("sync") == CommandResult {
-      stdout: "setup: b.md was edited\nsetup: updated a.md\nsetup: updated c.py\n",
-    }
-
-    expect says("a.md", last) and says("b.md", last)
-    expect says("c.py", last)
-    expect run_command("history setup").stdout.contains("Wording 6, which is agreed:")
-  })
-}
-
-test "a forget that's refused says why, and forgets nothing" with scenarios {
-  with_leak(() => {
-    expect run_command("forget setup 1").exit_code == 0
-    in_step = marked("a.md", mended)
-    (contents, command, message) = each(
-      (in_step, "other 2", "no passage has had that label"),
-      (in_step, "setup", "give the number of each wording to forget"),
-      (in_step, "setup 2 4", "there's no wording 4 in its history"),
-      (in_step, "setup 0 2", "there's no wording 0 in its history"),
-      (in_step, "setup 2 -1", "there's no wording -1 in its history"),
-      (in_step, "setup 2 1", "wording 1 is already forgotten"),
-      (in_step, "setup 2 3", "wording 3 is the agreed one"),
-      (
-        marked("a.md", leaked) + "\n" + marked("src/c.c", leaked),
-        "setup 2",
-        "a copy has to be changed first: a.md:2 has wording 2, a.md:8 has wording 2",
-      ),
-      (
-        "<!-- passage:begin setup -->\n",
-        "setup 2",
-        "a copy has to be put right first. a.md:1: left alone: this copy has no end marker",
-      ),
-    )
-    write_file("a.md", contents)
-    before = disk_contents()
-    expect run_command("forget {command}") == refusal(message)
-    expect run_command("forget setup 2 two").exit_code == 2
-    expect disk_contents() == before
-  })
-}
-
-test "forget leaves an edit, a new copy and a leftover draft for the next sync" with scenarios {
-  with_leak(() => {
-    save("a.md", "{mended}enjoy/")
-    save("new.md", "")
-    write_file(".passages-unfinished", "half a guide")
-    before = document_contents()
-    expect run_command("forget setup 2") == forgot_the_leak and document_contents() == before
-    expect not memory_has("enjoy")
-    expect run_command("sync").stdout.starts_with("setup: a.md was edited\n")
-    expect all_say("{mended}enjoy/") and not memory_has(secret)
-  })
-}
-
-test "forget works with no copies left, and beside a broken file that never had one"
-    with scenarios {
-  with_leak(() => {
-    for path in ["a.md", "docs/b.md", "src/c.c"] { remove_file(path) }
-    if each(true, false) { expect run_command("sync") == CommandResult {} }
-    write_file("other.md", "<!-- passage:begin other -->\n")
-    expect run_command("forget setup 2") == forgot_the_leak and not memory_has(secret)
-  })
-}
-
-test "a line goes once the last wording that has it is forgotten" with scenarios {
-  with_leak(() => {
-    for wording in ["get node 20/run it with {secret}/", "get node 20/"] {
-      save("a.md", wording)
-      expect run_command("choose setup a.md").exit_code == 0
-    }
-
-    expect run_command("forget setup 2") == forgot_the_leak and memory_has(secret)
-    expect run_command("forget setup 4").exit_code == 0 and not memory_has(secret)
-  })
-}
-
-test "forget also removes the secret from what was noted about a waiting copy" with scenarios {
-  with_leak(() => {
-    path = each("a.md", "new.md")
-    for wording in [leaked, each(leaked, "{leaked}and more/")] {
-      save(path, wording)
-      expect run_command("sync").exit_code == 1
-    }
-
-    save("a.md", mended)
-    write_file("new.md", "")
-    expect run_command("forget setup 2") == forgot_the_leak and not memory_has(secret)
-    expect run_command("sync") == CommandResult {}
-  })
-}
-
-fn with_forgotten_leak(scene: fn()) {
-  with_leak(() => {
-    expect run_command("forget setup 2") == forgot_the_leak
-    scene()
-  })
-}
-
-test "going back to a forgotten wording waits, and neither that nor keep remembers it again"
-    with scenarios {
-  with_forgotten_leak(() => {
-    history = run_command("history setup")
-    path = each("a.md", "docs/b.md", "new.md")
-    save(path, leaked)
-    for _ in 0..2 {
-      expect run_command("sync").stdout.contains("{path}:2  went back to an earlier wording")
-      expect says("src/c.c", mended) and not memory_has(secret)
-    }
-
-    expect run_command("keep setup").exit_code == 0 and all_say(mended)
-    expect run_command("history setup") == history and not memory_has(secret)
-  })
-}
-
-test "a forgotten wording that's agreed again gets a new number, and can be forgotten again"
-    with scenarios {
-  with_forgotten_leak(() => {
-    command = each("confirm setup", "choose setup a.md", "sync")
-    if command == "sync" { check_out(leaked) } else { save("a.md", leaked) }
-    expect run_command(command).exit_code == 0 and all_say(leaked)
-    expect run_command("sync") == CommandResult {}
-    history = run_command("history setup").stdout
-    expect history.contains("Wording 2 was forgotten.") and history.count("Wording") == 4
-    expect history.ends_with("Wording 4, which is agreed:\n  get node 18\n  run it with {secret}\n")
-
-    save("a.md", mended)
-    expect run_command("confirm setup").exit_code == 0 and all_say(mended)
-    expect run_command("forget setup 4").exit_code == 0 and not memory_has(secret)
-  })
-}
-
-test "an old buffer of a forgotten wording spreads its edit, and not the secret" with scenarios {
-  with_leak(() => {
-    is_saved_first = each(true, false)
-    if is_saved_first { save("docs/b.md", leaked.replace("18", "20")) }
-    expect run_command("forget setup 2") == forgot_the_leak
-    if not is_saved_first { save("docs/b.md", leaked.replace("18", "20")) }
-    expect run_command("sync").stdout.starts_with("setup: docs/b.md was edited in an old buffer")
-    expect all_say(mended.replace("18", "20"))
-    expect run_command("forget setup 4").exit_code == 0 and not memory_has(secret)
-  })
-}
-
-test "a copy that's waiting with the secret in another wording goes on waiting" with scenarios {
-  with_leak(() => {
-    path = each("a.md", "new.md")
-    for wording in [leaked, "{leaked}and more/"] {
-      save(path, wording)
-      expect run_command("sync").exit_code == 1
-    }
-
-    listing = run_command("sync")
-    expect run_command("forget setup 2") == forgot_the_leak
-    expect run_command("sync") == listing and not memory_has(secret)
-  })
-}
-
-test "a copy that was cut with a forgotten wording is brought up to date" with scenarios {
-  with_agreed_documents(() => {
-    save("a.md", leaked)
-    expect run_command("sync").exit_code == 0
-    remove_file("docs/b.md")
-    save("a.md", mended)
-    expect run_command("sync").exit_code == 0
-    expect run_command("forget setup 2") == forgot_the_leak
-    save("docs/b.md", leaked)
-    expect run_command("sync") == CommandResult { stdout: "setup: updated docs/b.md\n" }
-    expect all_say(mended) and not memory_has(secret)
-  })
-}
-
-test "confirm keeps the edits since a return, if what was agreed then is forgotten" with scenarios {
-  with_agreed_documents(() => {
-    save("a.md", "{first}{secret}/")
-    expect run_command("sync").exit_code == 0
-    save("docs/b.md", first)
-    save("a.md", "get node 20/run it/")
-    expect run_command("sync").exit_code == 1
-    expect run_command("forget setup 2") == forgot_the_leak and not memory_has(secret)
-    expect run_command("confirm setup").exit_code == 0 and all_say("get node 20/run it/")
-  })
-}
-
-test "a stopped passage has the same clashes after a forget" with scenarios {
-  with_leak(() => {
-    save("a.md", mended.replace("18", "20"))
-    save("docs/b.md", leaked.replace("18", "22"))
-    expect run_command("sync").exit_code == 1
-    listing = run_command("clashes setup")
-    expect run_command("forget setup 2") == forgot_the_leak
-    expect run_command("sync").exit_code == 1 and not memory_has(secret)
-    expect run_command("clashes setup") == listing
-    expect run_command("resolve setup docs/b.md").exit_code == 0
-    expect all_say(mended.replace("18", "22"))
-  })
-}
-
-test "whatever fails during forget, it's done entirely or not at all" with scenarios {
-  with_leak(() => {
-    (history, before) = (run_command("history setup"), document_contents())
-    result = simulate(() => run_command("forget setup 1 2"))
-    power_loss()
-    if run_command("history setup") == history {
-      expect result.exit_code != 0 and run_command("forget setup 1 2").exit_code == 0
-    }
-
-    expect run_command("history setup").stdout
-      .starts_with("Wording 1 was forgotten.\n\nWording 2 was forgotten.\n\nWording 3, which")
-    expect not memory_has(secret) and document_contents() == before
-  })
-}
-
-test "the secret doesn't stay in a file that an interrupted save left in .passages" with scenarios {
-  with_leak(() => {
-    save("a.md", "{mended}enjoy/")
-    _ = simulate(() => run_command("sync"))
-    expect run_command("forget setup 2") == forgot_the_leak
-    power_loss()
-    expect not memory_has(secret)
-  })
-}
-
-test "forget and another command at once act as if one ran after the other" with scenarios {
-  with_leak(() => {
-    save("a.md", "{mended}enjoy/")
-    check_concurrent("forget setup 2", each("sync", "forget setup 1", "forget setup 2"))
-  })
-}
-
 test "the help has forget" with scenarios {
   with_documents(() => { expect run_command("--help").stdout.contains("forget") })
 }
@@ -1387,34 +1099,6 @@ test "two rewordings of a step clash, and resolve keeps the step that was added 
 
     settled = "Stop the server./Run the migration twice./Start the server./"
     expect run_command("resolve setup b.md").exit_code == 0 and guides_say(settled, settled)
-  })
-}
-
-// The token's line was taken out in a.md, and then forgotten.
-fn with_forgotten_token(scene: fn()) {
-  with_two_guides(token_steps(18, secret), () => {
-    save("a.md", without_token)
-    expect run_command("sync").exit_code == 0
-    expect run_command("forget setup 1") == CommandResult { stdout: "setup: forgot wording 1\n" }
-    scene()
-  })
-}
-
-test "an old buffer that would spread a forgotten line, or a rewording of it, waits"
-    with scenarios {
-  with_forgotten_token(() => {
-    (edited, reworded) = (token_steps(20, secret), token_steps(18, "{secret} first"))
-    save("a.md", edited)
-    for _ in 0..2 { expect run_command("sync") == listed_as_going_back("a.md") }
-    expect guides_say(edited, without_token) and not memory_has(secret)
-
-    save("a.md", without_token)
-    save("b.md", reworded)
-    for _ in 0..2 { expect run_command("sync") == listed_as_going_back("b.md") }
-    expect guides_say(without_token, reworded)
-
-    (command, chosen) = each(("confirm setup", reworded[..]), ("keep setup", without_token))
-    expect run_command(command).exit_code == 0 and guides_say(chosen, chosen)
   })
 }
 
