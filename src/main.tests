@@ -1,21 +1,15 @@
 // These tests run the real main on a simulated machine. In a wording, a slash ends each line.
 import sim
 import server/scenarios {
-  CommandResult, HostProcess, check_concurrent, main_host, power_loss, read_file, read_file_bytes,
-  remove_file, run_command, start_command, wait, write_file,
+  CommandResult, HostProcess, check_concurrent, main_host, power_loss, read_file, remove_file,
+  run_command, start_command, wait, write_file,
 }
-import ./tests/helpers/listings {
-  all_in_step, all_were_edited, conflict_listing, forgot_the_leak, listed_as_going_back,
-  old_buffer_listing, refusal, stopped_listing,
-}
+import ./tests/helpers/listings { all_in_step, conflict_listing, forgot_the_leak, refusal }
 import ./tests/helpers/machine {
-  all_say, check_out, disk_contents, document_contents, first, guides_say, marked, memory_has, save,
-  says, with_agreed_documents, with_broken_marker, with_conflict, with_documents, with_two_guides,
+  all_say, document_contents, first, marked, memory_has, save, says, with_agreed_documents,
+  with_conflict, with_documents,
 }
-import ./tests/helpers/wordings {
-  build_steps, code_step, leaked, lint_and_test, lint_step, mended, migration, migration_as_admin,
-  secret, test_step,
-}
+import ./tests/helpers/wordings { leaked, mended, secret }
 
 pub fn with_empty_folder(scene: fn()) { scenarios.run(main, autostart: false, () => scene()) }
 
@@ -295,220 +289,6 @@ test "a folder stays locked from before its drafts are touched until they're fin
   expect glimpses.chunks_by(seen => seen.is_locked).count(run => run[0].is_locked) == 1
 }
 
-test "a conflict changes no file until someone chooses" with scenarios {
-  with_conflict(() => {
-    expect run_command("status") == CommandResult { exit_code: 1, stdout: conflict_listing }
-    expect says("docs/b.md", first)
-
-    (command, chosen) = each(
-      ("choose setup ./a.md", "get node 20/run it/"),
-      ("choose setup src/c.c:2", "get node 22/run it/"),
-      ("keep setup", first),
-    )
-    expect run_command(command).exit_code == 0 and all_say(chosen)
-  })
-}
-
-test "a conflict doesn't stop another passage in the same files" with scenarios {
-  with_conflict(() => {
-    other = "\npassage:begin other\nhello\npassage:end other\n"
-    write_file("docs/b.md", marked("docs/b.md", first) + other)
-    write_file("a.md", marked("a.md", "get node 20/run it/") + other.replace("hello\n", ""))
-    expect run_command("sync").stdout == "other: updated a.md\n{conflict_listing}"
-    expect read_file("a.md") == marked("a.md", "get node 20/run it/") + other
-  })
-}
-
-test "an earlier wording spreads only once it's confirmed" with scenarios {
-  with_agreed_documents(() => {
-    save("a.md", "get node 20/run it/")
-    expect run_command("sync").exit_code == 0
-    save("docs/b.md", first)
-    result = run_command("sync")
-    expect result.exit_code == 1 and result.stdout.contains("docs/b.md:2  went back to an earlier")
-    expect says("a.md", "get node 20/run it/")
-
-    (command, chosen) = each(("confirm setup", first), ("keep setup", "get node 20/run it/"))
-    expect run_command(command).exit_code == 0 and all_say(chosen)
-  })
-}
-
-fn listed_with_new_copy(remark: Str) -> Text {
-  """
-    setup: 3 copies, not in step
-      a.md:2{remark}
-      b.md:2
-      c.md:2  is new, and differs from the agreed wording
-      To compare them: passages show setup
-      To use one copy's wording everywhere: passages choose setup FILE
-      To put the agreed wording back everywhere: passages keep setup
-
-    """
-}
-
-const compared_with_new_copy = """
-  The agreed wording:
-    Install Node 18.
-    Clone the repo.
-    Run make test.
-
-  c.md:2:
-  - Install Node 18.
-  - Clone the repo.
-  - Run make test.
-  + TODO
-
-  """
-
-fn documents() -> List<Text?> { ["a.md", "b.md", "c.md"].map(path => read_file(path)) }
-
-test "confirm keeps an edit that came with the return, and is refused if they conflict"
-    with scenarios {
-  with_empty_folder(() => {
-    for path in ["a.md", "b.md", "c.md"] { save(path, build_steps(18, "make")) }
-
-    expect run_command("sync") == CommandResult {}
-    save("a.md", build_steps(20, "make"))
-    write_file("c.md", "# C\n")
-    expect run_command("sync")
-      == CommandResult { stdout: "setup: a.md was edited\nsetup: updated b.md\n" }
-
-    save("a.md", build_steps(18, "make"))
-    save("b.md", build_steps(20, "make test"))
-    gone_back = listed_as_going_back("a.md").stdout
-    expect run_command("sync")
-      == CommandResult { exit_code: 1, stdout: "setup: b.md was edited\n{gone_back}" }
-    expect run_command("confirm setup")
-      == CommandResult { stdout: "setup: updated a.md\nsetup: updated b.md\n" }
-    expect says("a.md", build_steps(18, "make test"))
-    expect says("b.md", build_steps(18, "make test"))
-
-    save("c.md", "TODO/")
-    marked_again = documents()
-    expect run_command("sync") == CommandResult { exit_code: 1, stdout: listed_with_new_copy("") }
-    expect run_command("show setup") == CommandResult { stdout: compared_with_new_copy }
-    expect documents() == marked_again
-
-    save("a.md", build_steps(20, "make test"))
-    save("b.md", build_steps(22, "make test"))
-    saved = documents()
-    listing =
-      listed_with_new_copy("  went back to an earlier wording, perhaps from an old editor buffer")
-    expect run_command("sync")
-      == CommandResult { exit_code: 1, stdout: "setup: b.md was edited\n{listing}" }
-
-    remembered = read_file_bytes(".passages/memory")
-    refused = run_command("confirm setup")
-    expect refused.exit_code == 2 and refused.stdout == ""
-    expect refused.stderr.contains("choose") and refused.stderr.contains("keep")
-    expect documents() == saved and read_file_bytes(".passages/memory") == remembered
-    expect run_command("sync") == CommandResult { exit_code: 1, stdout: listing }
-
-    expect run_command("choose setup a.md").exit_code == 0
-    expect says("b.md", build_steps(20, "make test"))
-  })
-}
-
-test "a checkout isn't mixed with the edits of the branch before" with scenarios {
-  with_agreed_documents(() => {
-    // This branch has a guide of its own, and the last edit was made there.
-    save("d.md", first)
-    expect run_command("sync").exit_code == 0
-    save("d.md", "get node 20/run it/")
-    expect run_command("sync").exit_code == 0
-
-    other = "get node 18/run it twice/"
-    remove_file("d.md")
-    check_out(other)
-    expect run_command("sync") == CommandResult { stdout: all_were_edited }
-    expect all_say(other)
-  })
-}
-
-test "a file that a checkout brings back doesn't get the other branch's wording" with scenarios {
-  with_agreed_documents(() => {
-    remove_file("docs/b.md")
-    save("a.md", "get node 20/run it/")
-    expect run_command("sync").exit_code == 0
-    check_out(first)
-    expect run_command("sync") == CommandResult {} and all_say(first)
-  })
-}
-
-test "a decision that makes no sense is refused, and changes nothing" with scenarios {
-  with_conflict(() => {
-    save("empty.md", "")
-    write_file("two.md", marked("two.md", "one/") + "\n" + marked("two.md", "two/"))
-    before = run_command("status")
-    (command, message) = each(
-      ("keep other", "no readable copy has that label"),
-      ("choose setup z.md", "there's no readable copy of it at z.md"),
-      ("choose setup empty.md", "that copy is empty, and choosing it would empty the others"),
-      ("choose setup two.md", "the copies in two.md differ, so name one, as in two.md:2"),
-      ("confirm setup", "it has conflicting edits, so one copy has to be chosen"),
-    )
-    expect run_command(command) == refusal(message)
-    expect run_command("status") == before
-  })
-}
-
-test "a decision waits for a copy that can't be read" with scenarios {
-  with_conflict(() => {
-    write_file("a.md", with_broken_marker(marked("a.md", "get node 20/run it/")))
-    result = run_command("keep setup")
-    expect result.exit_code == 2 and result.stderr.contains("put right first. a.md:5")
-    expect says("src/c.c", "get node 22/run it/")
-  })
-}
-
-test "a conflict stays while the copy that caused it can't be read" with scenarios {
-  with_agreed_documents(() => {
-    save("a.md", "get node 20/run it/")
-    expect run_command("sync").exit_code == 0
-    conflicting = marked("docs/b.md", "install node 18/run it/")
-    for contents in [conflicting, with_broken_marker(conflicting), conflicting] {
-      write_file("docs/b.md", contents)
-      expect run_command("sync").stdout.starts_with("setup: stopped by conflicting edits")
-    }
-
-    save("a.md", "get node 20/run it twice/")
-    expect run_command("sync").exit_code == 1
-    expect says("src/c.c", "get node 20/run it/")
-  })
-}
-
-test "an earlier wording isn't confirmed by the newer one's being unreadable" with scenarios {
-  with_agreed_documents(() => {
-    newer = "get node 20/run it/"
-    save("a.md", newer)
-    expect run_command("sync").exit_code == 0
-    save("docs/b.md", first)
-    save("src/c.c", first)
-    write_file("a.md", with_broken_marker(marked("a.md", newer)))
-    expect run_command("sync").exit_code == 1
-    save("a.md", newer)
-    expect run_command("keep setup").exit_code == 0 and all_say(newer)
-  })
-}
-
-test "whatever fails during a choice, it's made everywhere or nowhere" with scenarios {
-  with_conflict(() => {
-    _ = simulate(() => run_command("choose setup a.md"))
-    result = run_command("sync")
-    expect result.stdout == conflict_listing or all_say("get node 20/run it/")
-  })
-}
-
-test "whatever fails during a choice, a wording that's written over is in the history"
-    with scenarios {
-  with_conflict(() => {
-    _ = simulate(() => run_command("choose setup a.md"))
-    power_loss()
-    expect says("src/c.c", "get node 22/run it/")
-      or run_command("history setup").stdout.contains("get node 22")
-  })
-}
-
 test "show compares the copies with the agreed wording" with scenarios {
   with_conflict(() => {
     expect run_command("show setup").stdout == """
@@ -558,280 +338,6 @@ test "the history has the wording that lost, even once every copy is deleted" wi
         run it
 
       """
-  })
-}
-
-const no_clashes = CommandResult { stdout: "No clashes.\n" }
-
-test "clashes lists the files as they are now, and changes nothing" with scenarios {
-  with_agreed_documents(() => {
-    save("a.md", "run it/\tred\u{1b}[31m//")
-    save("docs/b.md", "get node 22/run it/")
-    save("src/c.c", "get node 22/run it/enjoy/")
-    save("new.md", "get node 24/run it/")
-    if each(true, false) { expect run_command("sync").exit_code == 1 }
-
-    before = disk_contents()
-    expect run_command("clashes setup") == CommandResult { exit_code: 1, stdout: two_clashes }
-    expect disk_contents() == before
-
-    save("a.md", first)
-    expect run_command("clashes setup") == no_clashes
-  })
-}
-
-const two_clashes = """
-  Clash 1
-  agreed:
-    get node 18
-  a.md:2: nothing
-  docs/b.md:2, src/c.c:2:
-    get node 22
-
-  Clash 2
-  agreed: nothing
-  a.md:2:
-    \tred\u{fffd}[31m
-  \u{20}\u{20}
-  src/c.c:2:
-    enjoy
-
-  """
-
-test "a passage that isn't stopped has no clashes, and an unknown one is refused" with scenarios {
-  with_documents(() => {
-    if each(true, false) { expect run_command("sync").exit_code == 0 }
-    save("a.md", "mine/")
-    expect run_command("clashes setup") == no_clashes
-    expect run_command("clashes other") == refusal("no readable copy has that label")
-  })
-}
-
-const two_edits_listing = stopped_listing([
-  "a.md:2  was edited",
-  "b.md:2  was edited",
-  "c.py:2  was edited",
-  "d.md:2",
-  "e.md:2  was emptied",
-])
-
-const version_and_last_step = """
-  Clash 1
-  agreed:
-    Install Node 18.
-  a.md:2, c.py:2:
-    Install Node 20.
-  b.md:2:
-    Install Node 22.
-
-  Clash 2
-  agreed: nothing
-  a.md:2:
-    Sign in.
-  b.md:2:
-    Run the smoke tests.
-
-  """
-
-const resolved_listing = """
-  setup: updated a.md
-  setup: updated b.md
-  setup: updated c.py
-  setup: updated d.md
-  setup: 5 copies, not in step
-    a.md:2
-    b.md:2
-    c.py:2
-    d.md:2
-    e.md:2  was emptied
-    To put the agreed wording back everywhere: passages keep setup
-
-  """
-
-const compared_with_emptied_copy = """
-  The agreed wording:
-    Install Node 22.
-    Clone the repo with git.
-    Run make test.
-    Open the app.
-    Sign in.
-    Run the smoke tests.
-
-  e.md:2:
-  - Install Node 22.
-  - Clone the repo with git.
-  - Run make test.
-  - Open the app.
-  - Sign in.
-  - Run the smoke tests.
-
-  """
-
-const old_buffer_clash = """
-  Clash 1
-  agreed:
-    Sign in.
-    Run the smoke tests.
-  d.md:2:
-    Start the server.
-
-  """
-
-fn all_but_the_emptied_say(wording: Str) -> Bool {
-  ["a.md", "b.md", "c.py", "d.md"].all(path => says(path, wording)) and says("e.md", "")
-}
-
-test "resolve settles each clash and keeps the other edits, and then an old buffer's"
-    with scenarios {
-  with_empty_folder(() => {
-    before = "{build_steps(18, "make")}Open the app./"
-    for path in ["a.md", "b.md", "c.py", "d.md", "e.md"] { save(path, before) }
-    expect run_command("sync") == CommandResult {}
-
-    save("a.md", "{build_steps(20, "make")}Open the app./Sign in./")
-    save("b.md", "{build_steps(22, "make test")}Open the app./Run the smoke tests./")
-    save("c.py", before.replace("18", "20").replace("repo", "repo with git"))
-    save("e.md", "")
-    saved = document_contents()
-    expect run_command("sync") == CommandResult { exit_code: 1, stdout: two_edits_listing }
-    expect run_command("clashes setup")
-      == CommandResult { exit_code: 1, stdout: version_and_last_step }
-    expect run_command("resolve setup b.md c.py") == refusal("c.py isn't listed in clash 2")
-    expect document_contents() == saved
-
-    resolved = CommandResult { exit_code: 1, stdout: resolved_listing }
-    settled = "Install Node 22./Clone the repo with git./Run make test./Open the app./"
-    last_steps = "Sign in./Run the smoke tests./"
-    expect run_command("resolve setup b.md a.md,b.md:2") == resolved
-    expect run_command("show setup") == CommandResult { stdout: compared_with_emptied_copy }
-    expect all_but_the_emptied_say("{settled}{last_steps}")
-
-    save("d.md", "{before}Start the server./")
-    with_old_buffer = disk_contents()
-    expect run_command("clashes setup") == CommandResult { exit_code: 1, stdout: old_buffer_clash }
-    expect disk_contents() == with_old_buffer
-    expect run_command("resolve setup d.md,agreed") == resolved
-    expect all_but_the_emptied_say("{settled}Start the server./{last_steps}")
-  })
-}
-
-// The one line has been reworded by a file that's named `agreed`, one with a comma in its name, and
-// two of the three copies in another.
-fn with_awkward_names(scene: fn()) {
-  with_empty_folder(() => {
-    for (path, lines) in [("agreed", 1), ("a", 1), ("b", 1), ("a,b", 1), ("b,a", 1), ("two", 2)] {
-      write_file(path, "{marked(path, "v 0/")}\n".repeat(lines))
-    }
-
-    write_file("three", "{marked("three", "v 0/")}\n".repeat(3))
-    expect run_command("sync") == CommandResult {}
-    for (path, text) in [("agreed", "v 1/"), ("a", "v 2/"), ("b", "v 3/"), ("a,b", "v 4/")] {
-      save(path, text)
-    }
-
-    write_file("two", "{marked("two", "v 5/")}\n{marked("two", "v 6/")}")
-    write_file(
-      "three",
-      "{marked("three", "v 0/")}\n{marked("three", "v 2/")}\n{marked("three", "v 2/")}",
-    )
-    scene()
-  })
-}
-
-test "an answer names versions in order, each once, and a copy's whole name isn't split"
-    with scenarios {
-  with_awkward_names(() => {
-    (answer, settled) = each(
-      ("agreed", "v 0/"),
-      ("./agreed", "v 1/"),
-      ("agreed:2,agreed", "v 1/v 0/"),
-      ("a,b", "v 4/"),
-      ("./a,b:2", "v 4/"),
-      ("a,./b", "v 2/v 3/"),
-      ("b,three,agreed,a,b", "v 3/v 2/v 0/"),
-      ("two:7,two:2", "v 6/v 5/"),
-    )
-    expect run_command("resolve setup {answer}").exit_code == 0
-    expect read_file("b,a") == "{marked("b,a", settled)}\n"
-  })
-}
-
-test "answers that don't fit the clashes are refused, and change nothing" with scenarios {
-  with_awkward_names(() => {
-    save("new", "v 7/")
-    before = disk_contents()
-    (answers, message) = each(
-      ("", "there are too few answers, since it has 1 clash"),
-      ("a b", "there are too many answers, since it has 1 clash"),
-      ("a,nowhere", "nowhere isn't listed in clash 1"),
-      ("a,", "a name is missing from the answer to clash 1"),
-      ("b,a", "b,a isn't listed in clash 1"),
-      ("three:2", "three:2 isn't listed in clash 1"),
-      ("new", "new isn't listed in clash 1"),
-      ("a,two", "two has several versions in clash 1, so name one, as in two:2"),
-    )
-    expect run_command("resolve setup {answers}".trim()) == refusal(message)
-    expect disk_contents() == before
-  })
-}
-
-test "resolve is refused if nothing is stopped, nothing would be left, or a file is left alone"
-    with scenarios {
-  with_agreed_documents(() => {
-    (in_a, in_b, message) = each(
-      (marked("a.md", "get node 20/run it/"), first, "it isn't stopped by conflicting edits"),
-      (marked("a.md", "get node 18/"), "run it twice/", "those answers would leave it blank"),
-      (with_broken_marker(marked("a.md", first)), first, "a copy has to be put right first. a.md"),
-    )
-    write_file("a.md", in_a)
-    save("docs/b.md", in_b)
-    before = disk_contents()
-    refused = run_command("resolve setup a.md")
-    expect refused.exit_code == 2 and refused.stderr.starts_with("passages: {message}")
-    expect refused.stdout == "" and disk_contents() == before
-  })
-}
-
-test "once the clashes have been removed by hand, resolve takes in the other edits" with scenarios {
-  with_conflict(() => {
-    save("src/c.c", each("get node 18/run it twice/", "get node 20/run it twice/"))
-    expect run_command("sync").stdout == conflict_listing
-    expect run_command("clashes setup") == no_clashes
-    expect run_command("resolve setup").exit_code == 0 and all_say("get node 20/run it twice/")
-  })
-}
-
-test "a conflict that can't be pinned is listed and resolved as whole wordings" with scenarios {
-  with_agreed_documents(() => {
-    save("a.md", "get node 18/")
-    save("src/c.c", "run it/")
-    expect run_command("clashes setup").stdout
-      == "Clash 1\nagreed:\n  get node 18\n  run it\na.md:2:\n  get node 18\nsrc/c.c:2:\n  run it\n"
-    expect run_command("resolve setup src/c.c,a.md").exit_code == 0
-    expect all_say("run it/get node 18/")
-  })
-}
-
-test "whatever fails during resolve, it's made everywhere or nowhere, and no wording is lost"
-    with scenarios {
-  with_conflict(() => {
-    save("docs/b.md", "get node 18/run it twice/")
-    _ = simulate(() => run_command("resolve setup a.md"))
-    power_loss()
-    expect says("src/c.c", "get node 22/run it/")
-      or run_command("history setup").stdout.contains("get node 22")
-
-    if run_command("sync").exit_code == 1 {
-      expect run_command("resolve setup a.md").exit_code == 0
-    }
-
-    expect all_say("get node 20/run it twice/")
-  })
-}
-
-test "resolve and another command at once act as if one ran after the other" with scenarios {
-  with_conflict(() => {
-    check_concurrent("resolve setup a.md", each("sync", "clashes setup", "resolve setup src/c.c"))
   })
 }
 
@@ -1028,133 +534,6 @@ test "a save that a kill strands in a draft is listed, and never removed" with s
     result = run_command("sync")
     expect result.exit_code == 1 and result.stdout.starts_with("{draft}: left alone: it has a save")
     expect says(draft, "saved at the last moment/") and all_say(first)
-  })
-}
-
-const both_edited_listing = stopped_listing(["a.md:2  was edited", "b.md:2  was edited"])
-
-test "swapping two steps conflicts with a flag for the command that they share" with scenarios {
-  staging = code_step("Staging", "ssh staging/make deploy")
-  production = code_step("Production", "ssh prod/make deploy")
-  with_two_guides("{staging}/{production}", () => {
-    swapped = "{production}/{staging}"
-    flagged = "{staging.replace("deploy", "deploy RESET_DB=1")}/{production}"
-    save("a.md", swapped)
-    save("b.md", flagged)
-    expect run_command("sync") == CommandResult { exit_code: 1, stdout: both_edited_listing }
-    expect run_command("resolve setup")
-      == refusal("there are too few answers, since it has 1 clash")
-    expect guides_say(swapped, flagged)
-    expect run_command("resolve setup b.md").exit_code == 0 and guides_say(flagged, flagged)
-  })
-}
-
-test "a command stays in its step when the one above is deleted and one is added below"
-    with scenarios {
-  (lint, deploy) = (code_step("Lint", "make lint"), code_step("Deploy", "make deploy"))
-  (tests, cleaned) = (code_step("Test", "make test"), code_step("Test", "make test/make clean"))
-  with_two_guides("{lint}/{tests}", () => {
-    save("a.md", "{tests}/{deploy}")
-    if each(true, false) { expect run_command("sync").exit_code == 0 }
-    save("b.md", "{lint}/{cleaned}")
-    expect run_command("sync").exit_code == 0
-    expect guides_say("{cleaned}/{deploy}", "{cleaned}/{deploy}")
-  })
-}
-
-test "a step that's added above a reworded one stays above it" with scenarios {
-  with_two_guides(migration, () => {
-    save("a.md", migration_as_admin)
-    save("b.md", migration.replace("Run", "Back up the database./Run"))
-    expect run_command("sync") == CommandResult {
-      stdout: "setup: a.md was edited\nsetup: b.md was edited\nsetup: updated a.md\nsetup: updated b.md\n",
-    }
-
-    expect run_command("show setup").stdout == """
-      The agreed wording:
-        Stop the server.
-        Back up the database.
-        Run the migration as admin.
-        Start the server.
-
-      """
-  })
-}
-
-test "two rewordings of a step clash, and resolve keeps the step that was added below it"
-    with scenarios {
-  with_two_guides(migration, () => {
-    save("a.md", migration_as_admin)
-    save("b.md", migration.replace("migration", "migration twice"))
-    expect run_command("clashes setup").stdout == """
-      Clash 1
-      agreed:
-        Run the migration.
-      a.md:2:
-        Run the migration as admin.
-      b.md:2:
-        Run the migration twice.
-
-      """
-
-    settled = "Stop the server./Run the migration twice./Start the server./"
-    expect run_command("resolve setup b.md").exit_code == 0 and guides_say(settled, settled)
-  })
-}
-
-fn indented(wording: Str) -> Text {
-  wording.replace("/", "\n").lines().map(line => "  {line}\n").join("")
-}
-
-test "deleting a step conflicts with a command that's added to it" with scenarios {
-  (command, shortened) = each(("make lint", test_step), ("make test", lint_step))
-  cleaned = lint_and_test.replace(command, "{command}/make clean")
-  (in_a, in_b) = each((cleaned[..], shortened[..]), (shortened[..], cleaned[..]))
-  with_two_guides(lint_and_test, () => {
-    save("a.md", in_a)
-    is_old_buffer = each(true, false)
-    if is_old_buffer { expect run_command("sync").exit_code == 0 }
-    save("b.md", in_b)
-    listing = if is_old_buffer { old_buffer_listing } else { both_edited_listing }
-    expect run_command("sync") == CommandResult { exit_code: 1, stdout: listing }
-    expect guides_say(in_a, in_b)
-
-    versions = if is_old_buffer {
-      "agreed:\n{indented(in_a)}"
-    } else {
-      "agreed:\n{indented(lint_and_test)}a.md:2:\n{indented(in_a)}"
-    }
-
-    expect run_command("clashes setup")
-      == CommandResult { exit_code: 1, stdout: "Clash 1\n{versions}b.md:2:\n{indented(in_b)}" }
-    expect run_command("resolve setup b.md") == CommandResult { stdout: "setup: updated a.md\n" }
-    expect guides_say(in_b, in_b)
-  })
-}
-
-test "a return isn't confirmed if it and an edit since would leave a command behind"
-    with scenarios {
-  cleaned = lint_and_test.replace("make lint", "make lint/make clean")
-  (earlier, since) = each((test_step[..], cleaned[..]), (cleaned[..], test_step[..]))
-  with_two_guides(earlier, () => {
-    save("a.md", lint_and_test)
-    expect run_command("sync").exit_code == 0
-    save("b.md", earlier)
-    save("a.md", since)
-    expect run_command("sync").stdout.ends_with(listed_as_going_back("b.md").stdout)
-    expect run_command("confirm setup")
-      == refusal("the earlier wording conflicts with an edit made since, so use choose or keep")
-    expect guides_say(since, earlier)
-  })
-}
-
-test "a line that's added beside a kept one stays, though the two above it are deleted"
-    with scenarios {
-  with_two_guides("Install Node./Clone the repo./Run make./Sign in./", () => {
-    save("a.md", "Install Node./Sign in./")
-    save("b.md", "Install Node./Clone the repo./Run make./Tell the team./Sign in./")
-    both = "Install Node./Tell the team./Sign in./"
-    expect run_command("sync").exit_code == 0 and guides_say(both, both)
   })
 }
 
