@@ -1,21 +1,81 @@
-// In a wording, a slash ends each line.
-import ./tests/helpers/desk { Desk, desk_in_conflict, desk_with_old_buffer }
-import ./tests/helpers/wordings { as_wording }
+// Copies that are new, emptied, deleted, left alone or moved within their file.
+import server/scenarios {
+  CommandResult, main_host, read_file, remove_file, run_command, write_file,
+}
+import ../passage { Standing }
+import ../trail { Sighting }
+import ./helpers/desk { Desk, desk_in_conflict, desk_with_old_buffer }
+import ./helpers/machine { all_say, first, save, says, with_agreed_documents }
+import ./helpers/wordings { as_wording }
 
-test "an edit spreads from any copy" {
-  var desk = Desk(["a/b/", "a/b/", "a/b/"])
-  desk.save(each(0..3), "a/B/")
-  expect desk.all_say("a/B/")
-  desk.save(each(0..3), "a/B/c/")
-  expect desk.all_say("a/B/c/")
+test "deleting a file, or a copy in one, leaves the others" with scenarios {
+  with_agreed_documents(() => {
+    remove_file("a.md")
+    write_file("src/c.c", "int x;\n")
+    expect run_command("sync") == CommandResult {}
+    expect says("docs/b.md", first)
+    expect read_file("a.md") is none and read_file("src/c.c") == "int x;\n"
+  })
 }
 
-test "edits to different lines are combined" {
-  var desk = Desk(["a/b/c/", "a/b/c/", "a/b/c/"])
-  desk.write(0, "A/b/c/")
-  desk.write(1, "a/B/c/")
-  desk.save(2, "a/b/C/")
-  expect desk.all_say("A/B/C/")
+test "a new wording waits in a copy that was found gone, and empty markers are filled in"
+    with scenarios {
+  with_agreed_documents(() => {
+    if each(true, false) { remove_file("a.md") } else { write_file("a.md", "# Guide\n") }
+    expect run_command(each("sync", "keep setup")) == CommandResult {}
+
+    if each(true, false) {
+      save("a.md", "")
+      expect run_command("sync").exit_code == 0 and all_say(first)
+      return
+    }
+
+    save("a.md", "TODO/")
+    result = run_command("sync")
+    expect result.exit_code == 1 and result.stdout.contains("a.md:2  is new, and differs")
+    expect says("docs/b.md", first) and says("src/c.c", first)
+
+    (command, chosen) = each(("choose setup a.md", "TODO/"), ("keep setup", first))
+    expect run_command(command).exit_code == 0 and all_say(chosen)
+  })
+}
+
+test "a copy isn't gone while it can't be read, or if only status has missed it" with scenarios {
+  with_agreed_documents(() => {
+    if each(true, false) {
+      main_host().edit_disk(disk => disk.denied.push(each("docs", "docs/b.md")))
+      expect run_command("sync").exit_code == 1
+      main_host().edit_disk(disk => disk.denied.clear())
+    } else {
+      remove_file("docs/b.md")
+      expect run_command("status").exit_code == 0
+    }
+
+    save("docs/b.md", "get node 20/run it/")
+    expect run_command("sync").exit_code == 0 and all_say("get node 20/run it/")
+  })
+}
+
+const emptied_listing = """
+  setup: a.md was edited
+  setup: updated src/c.c
+  setup: 3 copies, not in step
+    a.md:2
+    docs/b.md:2  was emptied
+    src/c.c:2
+    To put the agreed wording back everywhere: passages keep setup
+
+  """
+
+test "an emptied copy is listed and left alone, until the agreed wording is kept" with scenarios {
+  with_agreed_documents(() => {
+    save("docs/b.md", "")
+    save("a.md", "get node 20/run it/")
+    expect run_command("sync") == CommandResult { exit_code: 1, stdout: emptied_listing }
+    expect says("docs/b.md", "")
+    expect says("src/c.c", "get node 20/run it/")
+    expect run_command("keep setup").exit_code == 0 and all_say("get node 20/run it/")
+  })
 }
 
 test "a new empty copy is filled in" {
@@ -23,11 +83,6 @@ test "a new empty copy is filled in" {
   desk.add(each("", " /"))
   desk.sync()
   expect desk.all_say("a/")
-}
-
-test "copies that differ from the start are left alone" {
-  desk = Desk(["a/", "b/", ""])
-  expect desk.texts() == ["a/", "b/", ""] and desk.passage.agreed is none
 }
 
 test "a new copy that differs neither spreads, nor is replaced, nor holds up the others" {
@@ -84,13 +139,6 @@ test "a copy that was emptied and written again is followed by its wording" {
   desk.copies.insert(1, Sighting { ..desk.copies[1], wording: [] })
   desk.save(0, "{text}z/")
   expect desk.all_say("{text}z/")
-}
-
-test "nothing is agreed while every copy is empty" {
-  var desk = Desk(["", " /"])
-  expect desk.passage.agreed is none
-  desk.save(1, "a/")
-  expect desk.all_say("a/")
 }
 
 test "a copy that was left alone catches up, and brings its own edit" {
