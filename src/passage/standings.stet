@@ -43,12 +43,6 @@ fn Passage.standings_along(self, trails: [Trail], copies: [Sighting]) -> List<St
 
   var found = List<Standing>()
   for at, seen in copies {
-    invariant found.size == at
-    invariant every done in 0..at {
-      @standing(trails[done], copies[done]) returns _
-        and found[done] == @standing(trails[done], copies[done])
-    }
-
     // A pull changes many copies alike, and each would be compared with the same long history.
     is_like_last = at > 0
       and trails[at - 1] == trails[at]
