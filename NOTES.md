@@ -55,8 +55,8 @@ spaces and marks too, and goes by single bytes outside ASCII.
 - Of a line's rewordings, the closest is the one with the most words kept less words lost, and then the
   fewest added. Of two matches that cross, only the closer counts. When the other lines are paired off
   in order, those that are least alike are left over.
-- If two edits add the same line at different places, it's kept at both. Two edits may both add, move or
-  delete the same line that isn't worded.
+- If two edits add the same line at different places, it's kept at both. Two edits may both add or
+  delete the same line that isn't worded, and that doesn't count as moving it.
 - In a reordered stretch, moving a line that's there just once isn't adding one. A line is repeated if
   either edit or their base has it twice. Edits that leave the stretch the same don't conflict.
 - Moving a line in between two that another edit deletes counts as adding it. A neighbor isn't deleted

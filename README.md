@@ -47,7 +47,8 @@ panic, and they take the standard library and the disk at their word.
   copy the same. Two edits give every line that's new in either, and no line that neither has. A second
   copy of a line, such as a code fence, doesn't count as new. Every copy that isn't waiting for you is
   then updated, unless the run fails or lists a problem.
-- **A save from an editor that missed a change can't drop a line that it never had.**
+- **A save from an editor that missed a change can't drop a line that it never had,** if the wording
+  that it was made from is guessed right.
 - **A stopped passage doesn't change** until you `resolve`, `choose` or `keep`, or make every copy
   the same.
 - **Deleting a copy, emptying it or going back to a wording in the history can't change the agreed
